@@ -1,0 +1,16 @@
+import unicode
+
+// What people call a dancer, a piece, a role, a passage, a skill or a tour.
+pub type Name = Text
+  where is_name(it),
+    "must be 1 to 100 characters, with no control characters and no space at either end"
+
+fn is_name(text: Str) -> Bool {
+  1 <= text.char_count() <= 100
+    and unicode.trim(text) == text
+    and text.bytes.all(byte => byte >= ' ' and byte != 0x7f)
+}
+
+expect Name.of("Zoë's solo") is not none
+expect Name.of(each("", " Moon", "Moon ", "Mo\0on", "Mo\non")) is none
+expect Name.of("é".repeat(100)) is not none and Name.of("e".repeat(101)) is none
