@@ -14,3 +14,9 @@ fn is_name(text: Str) -> Bool {
 expect Name.of("Zoë's solo") is not none
 expect Name.of(each("", " Moon", "Moon ", "Mo\0on", "Mo\non")) is none
 expect Name.of("é".repeat(100)) is not none and Name.of("e".repeat(101)) is none
+
+// Skills are matched by their spelling, so each has only one.
+pub type Skill = Name where it == unicode.name_key(it), "must be in lower case"
+
+expect Skill.of(each("wheelie", "counter-balance tilt", "plié")) is not none
+expect Skill.of(each("Wheelie", "plie\u{301}")) is none

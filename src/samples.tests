@@ -1,0 +1,25 @@
+// Short ways to write pieces in tests.
+import ./name { Name, Skill }
+import ./piece { Passage, Role, Script, Seconds, Side }
+
+pub fn passage(
+  name: Name,
+  start: Seconds,
+  end: Seconds,
+  entry: Side = :left,
+  exit: Side = :left,
+  skills: List<Skill> = [],
+  partners: List<Name> = [],
+) -> Passage {
+  Passage { name, start, end, entry, exit, skills, partners }
+}
+
+// The roles are called "role 1", "role 2" and so on, and are danced by dancers 1, 2 and so on.
+pub fn script(roles: [List<Passage>]) -> Script {
+  Script {
+    title: "Tides",
+    roles: List.filled_by(roles.size, i => {
+      Role { name: "role {i + 1}", dancer_id: i + 1, passages: roles[i] }
+    }),
+  }
+}
