@@ -1,6 +1,7 @@
-// Short ways to write pieces in tests.
+// Short ways to write pieces and dancers in tests.
 import ./name { Name, Skill }
 import ./piece { Passage, Role, Script, Seconds, Side }
+import ./plan { Abilities }
 
 pub fn passage(
   name: Name,
@@ -22,4 +23,8 @@ pub fn script(roles: [List<Passage>]) -> Script {
       Role { name: "role {i + 1}", dancer_id: i + 1, passages: roles[i] }
     }),
   }
+}
+
+pub fn able(crossing_seconds: Seconds, skills: List<Skill> = []) -> Abilities {
+  Abilities { skills, crossing_seconds }
 }

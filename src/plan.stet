@@ -1,0 +1,148 @@
+// Who dances what in a touring copy, and what stops a dancer from taking a passage over.
+// A Plan may break the rules, as a proposal can. A Tour is a Plan that keeps them.
+import json { Json }
+import ./name { Name, Skill }
+import ./piece { DancerId, Passage, Piece, Seconds }
+import ./rules
+
+pub type Skills = List<Skill> where it.size <= 100, "can have at most 100 skills"
+
+// What a dancer says of themselves. Crossing is getting from one side to the other, off stage.
+pub data Abilities { skills: Skills, crossing_seconds: Seconds }
+pub Abilities is Json
+
+// What becomes of a passage. It's kept for as long as its own role is in the cast.
+pub type Fate = kept | reassigned(DancerId) | cut | unfilled
+
+// A passage is known by its position in the piece's slots, and its fate has the same position.
+pub data Plan {
+  piece: Piece,
+  cast: List<DancerId>,                 // The dancers whose roles haven't been removed.
+  abilities: Map<DancerId, Abilities>,  // A dancer who has stated nothing has no entry.
+  fates: List<Fate>,
+} where fates.size == piece.slots.size
+
+// Why a dancer can't take a passage. A Name is that of one of the dancer's other passages.
+pub type Obstacle =
+  | not_in_cast
+  | nothing_stated
+  | lacks_skill(Skill)
+  | own_partner(Name)
+  | busy(Name)
+  | cannot_cross_from(Name)
+  | cannot_cross_to(Name)
+
+pub fn Plan.passage(self, at: Size) -> read Passage { @piece.slots[at].passage }
+
+// Returns none if the passage is cut or unfilled.
+pub fn Plan.dancer_of(self, at: Size) -> DancerId? {
+  match @fates[at] {
+    :kept => @piece.slots[at].dancer_id
+    :reassigned(dancer) => dancer
+    :cut | :unfilled => none
+  }
+}
+
+// What stops a dancer from dancing a passage as well as their others, whoever has it now.
+pub fn Plan.obstacle(self, at: Size, dancer: DancerId) -> Obstacle? {
+  require at < @fates.size
+  claim if rules.can_take(self, dancer, at) { result is none }
+  claim if result is none { rules.is_free(self, dancer, at) }
+  claim if result is none and rules.has_no_overlaps(self) { rules.can_take(self, dancer, at) }
+
+  @personal_obstacle(at, dancer) else @clash(at, dancer) else @crossing_obstacle(at, dancer)
+}
+
+// An obstacle that doesn't depend on what else the dancer is doing.
+pub fn Plan.personal_obstacle(self, at: Size, dancer: DancerId) -> Obstacle? {
+  require at < @fates.size
+  claim (result is none) == (@cast.has(dancer) and rules.has_skills(self, dancer, at))
+
+  if not @cast.has(dancer) { return :not_in_cast }
+  stated = @abilities.get(dancer) else return :nothing_stated
+  :lacks_skill(try @passage(at).skills.first_where(skill => not stated.skills.has(skill)))
+}
+
+// Partners are on stage together, so dancing with oneself is one kind of clash.
+fn Plan.clash(self, at: Size, dancer: DancerId) -> Obstacle? {
+  require at < @fates.size
+  claim (result is none) == rules.is_free(self, dancer, at)
+
+  wanted = @passage(at)
+  for other in 0..@fates.size {
+    own = @passage(other)
+    if other != at and @dancer_of(other) == dancer and own.overlaps(wanted) {
+      return if own.is_partner_of(wanted) { :own_partner(own.name) } else { :busy(own.name) }
+    }
+  }
+
+  none
+}
+
+// Only the passages just before and just after matter, since one may carry its dancer across.
+fn Plan.crossing_obstacle(self, at: Size, dancer: DancerId) -> Obstacle? {
+  require at < @fates.size and @abilities.has(dancer)
+  claim if rules.has_time(self, dancer, at) { result is none }
+  claim if result is none and rules.has_no_overlaps(self) { rules.has_time(self, dancer, at) }
+
+  crossing = @abilities[dancer].crossing_seconds
+  if @last_before(at, dancer) is some(last)
+      and not can_cross(@passage(last), @passage(at), crossing) {
+    return :cannot_cross_from(@passage(last).name)
+  }
+
+  if @first_after(at, dancer) is some(next)
+      and not can_cross(@passage(at), @passage(next), crossing) {
+    return :cannot_cross_to(@passage(next).name)
+  }
+
+  none
+}
+
+fn Plan.last_before(self, at: Size, dancer: DancerId) -> Size? {
+  require at < @fates.size
+  claim if result is some(last) {
+    rules.dances(self, dancer, last) and rules.precedes(self, last, at)
+  }
+
+  claim every other in 0..@fates.size {
+    if rules.dances(self, dancer, other) and rules.precedes(self, other, at) {
+      result is some(last) and @passage(other).end <= @passage(last).end
+    }
+  }
+
+  var found: Size? = none
+  for other in 0..@fates.size {
+    if @dancer_of(other) != dancer or @passage(other).end > @passage(at).start { continue }
+    if found is some(last) and @passage(last).end >= @passage(other).end { continue }
+    found = other
+  }
+
+  found
+}
+
+fn Plan.first_after(self, at: Size, dancer: DancerId) -> Size? {
+  require at < @fates.size
+  claim if result is some(next) {
+    rules.dances(self, dancer, next) and rules.precedes(self, at, next)
+  }
+
+  claim every other in 0..@fates.size {
+    if rules.dances(self, dancer, other) and rules.precedes(self, at, other) {
+      result is some(next) and @passage(next).start <= @passage(other).start
+    }
+  }
+
+  var found: Size? = none
+  for other in 0..@fates.size {
+    if @dancer_of(other) != dancer or @passage(other).start < @passage(at).end { continue }
+    if found is some(next) and @passage(next).start <= @passage(other).start { continue }
+    found = other
+  }
+
+  found
+}
+
+fn can_cross(first: Passage, second: Passage, crossing: Seconds) -> Bool {
+  first.exit == second.entry or second.start - first.end >= crossing
+}

@@ -1,0 +1,82 @@
+// The rules of a touring copy, for claims. They call none of the code that they judge.
+import ./piece { DancerId, share_time }
+import ./plan { Plan }
+
+pub spec fn dances(plan: Plan, dancer: DancerId, at: Int) -> Bool {
+  0 <= at < plan.fates.size and match plan.fates[at] {
+    :kept => plan.piece.slots[at].dancer_id == dancer
+    :reassigned(to) => to == dancer
+    :cut | :unfilled => false
+  }
+}
+
+// The dancer has listed every skill that the passage needs.
+pub spec fn has_skills(plan: Plan, dancer: DancerId, at: Int) -> Bool {
+  0 <= at < plan.fates.size
+    and plan.abilities.get(dancer) is some(stated)
+    and every skill in plan.piece.slots[at].passage.skills { stated.skills.has(skill) }
+}
+
+// Two different passages are on stage at the same time.
+pub spec fn overlap(plan: Plan, a: Int, b: Int) -> Bool {
+  0 <= a < plan.fates.size
+    and 0 <= b < plan.fates.size
+    and a != b
+    and share_time(plan.piece.slots[a].passage, plan.piece.slots[b].passage)
+}
+
+pub spec fn is_free(plan: Plan, dancer: DancerId, at: Int) -> Bool {
+  every other in 0..plan.fates.size {
+    if dances(plan, dancer, other) { not overlap(plan, at, other) }
+  }
+}
+
+// The first passage is over by the time that the second starts.
+pub spec fn precedes(plan: Plan, first: Int, second: Int) -> Bool {
+  0 <= first < plan.fates.size
+    and 0 <= second < plan.fates.size
+    and plan.piece.slots[first].passage.end <= plan.piece.slots[second].passage.start
+}
+
+// The second passage enters on the other side from the first one's exit, too soon for this dancer.
+pub spec fn is_too_tight(plan: Plan, dancer: DancerId, first: Int, second: Int) -> Bool {
+  if not precedes(plan, first, second) { return false }
+  stated = plan.abilities.get(dancer) else return true
+  (a, b) = (plan.piece.slots[first].passage, plan.piece.slots[second].passage)
+  a.exit != b.entry and a.end + stated.crossing_seconds > b.start
+}
+
+pub spec fn dances_between(plan: Plan, dancer: DancerId, first: Int, second: Int) -> Bool {
+  any at in 0..plan.fates.size {
+    dances(plan, dancer, at) and precedes(plan, first, at) and precedes(plan, at, second)
+  }
+}
+
+// The dancer would have to go straight from one passage to the other, faster than they can.
+pub spec fn is_rushed(plan: Plan, dancer: DancerId, first: Int, second: Int) -> Bool {
+  is_too_tight(plan, dancer, first, second) and not dances_between(plan, dancer, first, second)
+}
+
+pub spec fn has_time(plan: Plan, dancer: DancerId, at: Int) -> Bool {
+  every other in 0..plan.fates.size {
+    if dances(plan, dancer, other) {
+      not is_rushed(plan, dancer, other, at) and not is_rushed(plan, dancer, at, other)
+    }
+  }
+}
+
+pub spec fn can_take(plan: Plan, dancer: DancerId, at: Int) -> Bool {
+  plan.cast.has(dancer)
+    and has_skills(plan, dancer, at)
+    and is_free(plan, dancer, at)
+    and has_time(plan, dancer, at)
+}
+
+// Nobody is given two passages that overlap.
+pub spec fn has_no_overlaps(plan: Plan) -> Bool {
+  every dancer: DancerId {
+    every at in 0..plan.fates.size {
+      if dances(plan, dancer, at) { is_free(plan, dancer, at) }
+    }
+  }
+}
