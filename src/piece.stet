@@ -36,6 +36,9 @@ pub data Slot { role: Name, dancer_id: DancerId, passage: Passage }
 // A script that can be danced. Its slots are in order of their starts.
 pub type Piece { pub readonly script: Script, pub readonly slots: List<Slot> }
   claim is_danceable(@slots)
+  claim every slot in @slots {
+    any role in @script.roles { role.dancer_id == slot.dancer_id }
+  }
 
 // Why a script isn't a piece.
 pub type Flaw =
@@ -88,6 +91,12 @@ pub fn Piece.new(take script: Script) -> Piece {
   check_names(slots)
   check_timing(slots)
   Piece { script, slots }
+}
+
+pub fn Piece.cast(self) -> List<DancerId> {
+  claim every slot in @slots { result.has(slot.dancer_id) }
+
+  @script.roles.map(role => role.dancer_id)
 }
 
 pub fn Piece.role_named(self, name: Str) -> read Role? {

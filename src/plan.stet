@@ -43,6 +43,21 @@ pub fn Plan.dancer_of(self, at: Size) -> DancerId? {
   }
 }
 
+// The positions of the passages that a dancer dances, in order of time.
+pub fn Plan.passages_of(self, dancer: DancerId) -> List<Size> {
+  claim every at in result { rules.dances(self, dancer, at) }
+  claim every at in 0..@fates.size {
+    if rules.dances(self, dancer, at) { result.has(at) }
+  }
+
+  var found = List<Size>()
+  for at in 0..@fates.size {
+    if @dancer_of(at) == dancer { found.push(at) }
+  }
+
+  found
+}
+
 // What stops a dancer from dancing a passage as well as their others, whoever has it now.
 pub fn Plan.obstacle(self, at: Size, dancer: DancerId) -> Obstacle? {
   require at < @fates.size
@@ -145,4 +160,30 @@ fn Plan.first_after(self, at: Size, dancer: DancerId) -> Size? {
 
 fn can_cross(first: Passage, second: Passage, crossing: Seconds) -> Bool {
   first.exit == second.entry or second.start - first.end >= crossing
+}
+
+// A reassignment that can't be danced.
+pub data Conflict { at: Size, dancer: DancerId, obstacle: Obstacle }
+
+pub fn Plan.first_conflict(self) -> Conflict? {
+  claim (result is none) == every at in 0..@fates.size { rules.is_fair(self, at) }
+  claim if result is some(found) {
+    found.at < @fates.size and @fates[found.at] == :reassigned(found.dancer)
+  }
+
+  for at, fate in @fates {
+    invariant every done in 0..at {
+      if @fates[done] is :reassigned(dancer) {
+        rules.is_free(self, dancer, done)
+          and (not rules.has_no_overlaps(self) or rules.can_take(self, dancer, done))
+      }
+    }
+
+    if fate is :reassigned(dancer) and @obstacle(at, dancer) is some(obstacle) {
+      return Conflict { at, dancer, obstacle }
+    }
+  }
+
+  prove rules.has_no_overlaps(self)
+  none
 }

@@ -80,3 +80,21 @@ pub spec fn has_no_overlaps(plan: Plan) -> Bool {
     }
   }
 }
+
+// A passage is kept exactly when its own role is still in the cast.
+pub spec fn accounts_for_all(plan: Plan) -> Bool {
+  every at in 0..plan.fates.size {
+    (plan.fates[at] is :kept) == plan.cast.has(plan.piece.slots[at].dancer_id)
+  }
+}
+
+pub spec fn is_fair(plan: Plan, at: Int) -> Bool {
+  0 <= at < plan.fates.size and match plan.fates[at] {
+    :reassigned(dancer) => can_take(plan, dancer, at)
+    :kept | :cut | :unfilled => true
+  }
+}
+
+pub spec fn is_sound(plan: Plan) -> Bool {
+  accounts_for_all(plan) and every at in 0..plan.fates.size { is_fair(plan, at) }
+}

@@ -1,7 +1,8 @@
 // Short ways to write pieces and dancers in tests.
 import ./name { Name, Skill }
-import ./piece { Passage, Role, Script, Seconds, Side }
+import ./piece { DancerId, Passage, Piece, Role, Script, Seconds, Side }
 import ./plan { Abilities }
+import ./tour { Tour }
 
 pub fn passage(
   name: Name,
@@ -27,4 +28,11 @@ pub fn script(roles: [List<Passage>]) -> Script {
 
 pub fn able(crossing_seconds: Seconds, skills: List<Skill> = []) -> Abilities {
   Abilities { skills, crossing_seconds }
+}
+
+// A touring copy for the full cast, who have stated these abilities, in the same order.
+pub fn full_tour(roles: [List<Passage>], stated: [Abilities]) -> Tour {
+  var abilities = Map<DancerId, Abilities>()
+  for i, each_one in stated { abilities[i + 1] = each_one }
+  Tour(Piece(script(roles)), abilities)
 }

@@ -1,0 +1,78 @@
+// A touring copy of a piece. Every Tour keeps the rules, however it was made or changed.
+import ./piece { DancerId, Piece }
+import ./plan { Abilities, Conflict, Fate, Plan }
+import ./rules
+
+pub type Tour { pub readonly plan: Plan }
+  claim rules.is_sound(@plan)
+
+// Why a change wasn't made. A Size is a passage's position.
+pub type Refusal = already_removed | last_role | role_not_removed(Size) | conflict(Conflict)
+
+// The harms that no touring copy does.
+pub proof fn nobody_is_harmed(tour: Tour, dancer: DancerId, a: Size, b: Size) {
+  require rules.dances(tour.plan, dancer, a) and rules.dances(tour.plan, dancer, b)
+
+  spec (first, second) = (tour.plan.piece.slots[a].passage, tour.plan.piece.slots[b].passage)
+
+  // Nobody is in two places at once, or is their own partner, or dances after they were removed.
+  claim a == b or first.end <= second.start or second.end <= first.start
+  claim not first.partners.has(second.name)
+  claim tour.plan.cast.has(dancer)
+}
+
+// A copy for the full cast.
+pub fn Tour.new(take piece: Piece, take abilities: Map<DancerId, Abilities>) -> Tour {
+  cast = piece.cast()
+  fates = List.filled(piece.slots.size, Fate.kept)
+  Tour { plan: Plan { piece, cast, abilities, fates } }
+}
+
+// Takes a dancer's role out, and leaves all that they danced unfilled, including what they'd taken
+// over from others. Returns those passages.
+pub fn Tour.remove(edit self, dancer: DancerId) -> List<Size> {
+  claim if fails { identical(self, old self) }
+  claim identical(@plan, Plan { ..old @plan, cast: @plan.cast, fates: @plan.fates })
+  claim if succeeds {
+    every other: DancerId {
+      @plan.cast.has(other) == (other != dancer and (old @plan).cast.has(other))
+    }
+  }
+
+  claim if succeeds {
+    every at in 0..@plan.fates.size {
+      if rules.dances(old @plan, dancer, at) {
+        @plan.fates[at] is :unfilled and result.has(at)
+      } else {
+        @plan.fates[at] == (old @plan).fates[at] and not result.has(at)
+      }
+    }
+  }
+
+  if not @plan.cast.has(dancer) { fail Refusal.already_removed }
+  if @plan.cast.size == 1 { fail Refusal.last_role }
+
+  vacated = @plan.passages_of(dancer)
+  @plan.fates = List.filled_by(@plan.fates.size, at => {
+    if @plan.dancer_of(at) == dancer { Fate.unfilled } else { @plan.fates[at] }
+  })
+
+  @plan.cast.retain(other => other != dancer)
+  vacated
+}
+
+// Gives the passages the fates that a director has chosen. They're judged together, so two dancers
+// can swap. Even a cut can be refused, if that passage carried its dancer across to another.
+pub fn Tour.revise(edit self, fates: [Fate]) {
+  require fates.size == @plan.fates.size
+  claim succeeds == rules.is_sound(Plan { ..old @plan, fates })
+  claim identical(@plan, if succeeds { Plan { ..old @plan, fates } } else { old @plan })
+
+  for at, fate in fates {
+    if (fate is :kept) != (@plan.fates[at] is :kept) { fail Refusal.role_not_removed(at) }
+  }
+
+  proposal = Plan { ..copy @plan, fates }
+  if proposal.first_conflict() is some(conflict) { fail Refusal.conflict(conflict) }
+  @plan = proposal
+}
