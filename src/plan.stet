@@ -58,6 +58,25 @@ pub fn Plan.passages_of(self, dancer: DancerId) -> List<Size> {
   found
 }
 
+pub fn Plan.stage_seconds(self, dancer: DancerId) -> Int {
+  @passages_of(dancer).sum(at => @passage(at).end - @passage(at).start)
+}
+
+// Who could dance a passage, in the order of the cast.
+pub fn Plan.takers(self, at: Size) -> List<DancerId> {
+  require at < @fates.size
+  claim if rules.has_no_overlaps(self) {
+    every dancer: DancerId { result.has(dancer) == rules.can_take(self, dancer, at) }
+  }
+
+  var found = List<DancerId>()
+  for dancer in @cast {
+    if @obstacle(at, dancer) is none { found.push(dancer) }
+  }
+
+  found
+}
+
 // What stops a dancer from dancing a passage as well as their others, whoever has it now.
 pub fn Plan.obstacle(self, at: Size, dancer: DancerId) -> Obstacle? {
   require at < @fates.size

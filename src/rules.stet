@@ -98,3 +98,9 @@ pub spec fn is_fair(plan: Plan, at: Int) -> Bool {
 pub spec fn is_sound(plan: Plan) -> Bool {
   accounts_for_all(plan) and every at in 0..plan.fates.size { is_fair(plan, at) }
 }
+
+pub spec fn is_filled_if_possible(plan: Plan, at: Int) -> Bool {
+  0 <= at < plan.fates.size
+    and (plan.fates[at] is not :unfilled
+      or every dancer in plan.cast { not can_take(plan, dancer, at) })
+}

@@ -61,6 +61,58 @@ pub fn Tour.remove(edit self, dancer: DancerId) -> List<Size> {
   vacated
 }
 
+// Offers unfilled passages to the cast, until nobody can take any that's left. This doesn't search
+// for the arrangement that fills the most.
+pub fn Tour.offer(edit self, wanted: [Size]) {
+  require every at in wanted { at < @plan.fates.size }
+  claim identical(@plan, Plan { ..old @plan, fates: @plan.fates })
+  claim fills_only(wanted, (old @plan).fates, @plan.fates)
+  claim every at in wanted { rules.is_filled_if_possible(@plan, at) }
+
+  // Those with the fewest takers go first, so that an easy passage doesn't use up a rare dancer.
+  var queue = wanted.map(at => (@plan.takers(at).size, at))
+  queue.sort()
+
+  // A passage can carry its dancer to the side of one that they couldn't reach, so go round again.
+  while @fill_round(queue.map(((_, at)) => at)) {}
+}
+
+// Returns whether it filled any.
+fn Tour.fill_round(edit self, wanted: [Size]) -> Bool {
+  require every at in wanted { at < @plan.fates.size }
+  claim identical(@plan, Plan { ..old @plan, fates: @plan.fates })
+  claim fills_only(wanted, (old @plan).fates, @plan.fates)
+  claim result or every at in wanted { rules.is_filled_if_possible(@plan, at) }
+
+  var has_filled = false
+  for at in wanted {
+    if @fill(at) { has_filled = true }
+  }
+
+  has_filled
+}
+
+// Gives an unfilled passage to whichever of its takers has the least time on stage.
+fn Tour.fill(edit self, at: Size) -> Bool {
+  require at < @plan.fates.size
+  claim identical(@plan, Plan { ..old @plan, fates: @plan.fates })
+  claim fills_only([at], (old @plan).fates, @plan.fates)
+  claim result or (identical(self, old self) and rules.is_filled_if_possible(@plan, at))
+
+  if @plan.fates[at] is not :unfilled { return false }
+  dancer = @plan.takers(at).min_by(taker => @plan.stage_seconds(taker)) else return false
+  @plan.fates[at] = :reassigned(dancer)
+  true
+}
+
+// The only changes are that some wanted passages went from unfilled to reassigned.
+pub spec fn fills_only(wanted: [Size], before: [Fate], after: [Fate]) -> Bool {
+  after.size == before.size and every at in 0..before.size {
+    after[at] == before[at]
+      or (wanted.has(at) and before[at] is :unfilled and after[at] is :reassigned(_))
+  }
+}
+
 // Gives the passages the fates that a director has chosen. They're judged together, so two dancers
 // can swap. Even a cut can be refused, if that passage carried its dancer across to another.
 pub fn Tour.revise(edit self, fates: [Fate]) {
