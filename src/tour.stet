@@ -28,6 +28,37 @@ pub fn Tour.new(take piece: Piece, take abilities: Map<DancerId, Abilities>) -> 
   Tour { plan: Plan { piece, cast, abilities, fates } }
 }
 
+// Takes up a plan that was saved earlier, with the abilities that its dancers state now. Whatever
+// they can no longer dance is left unfilled.
+pub fn Tour.resume(saved: Plan) -> Tour {
+  require every at in 0..saved.fates.size {
+    (saved.fates[at] is :kept) == saved.cast.has(saved.piece.slots[at].dancer_id)
+  }
+
+  claim identical(result.plan, Plan { ..saved, fates: result.plan.fates })
+  claim withdraws_only(saved.fates, result.plan.fates)
+  claim if rules.is_sound(saved) { result.plan.fates == saved.fates }
+
+  // A passage that needs a withdrawn skill has to go, so drop it before it crowds out another.
+  var plan = copy saved
+  for at, fate in saved.fates {
+    if fate is :reassigned(dancer) and saved.personal_obstacle(at, dancer) is not none {
+      plan.fates[at] = :unfilled
+    }
+  }
+
+  // Dropping one passage can strand its dancer on the wrong side for another.
+  while plan.first_conflict() is some(conflict) { plan.fates[conflict.at] = :unfilled }
+  Tour { plan }
+}
+
+// The only changes are that some passages went from reassigned to unfilled.
+pub spec fn withdraws_only(before: [Fate], after: [Fate]) -> Bool {
+  after.size == before.size and every at in 0..before.size {
+    after[at] == before[at] or (before[at] is :reassigned(_) and after[at] is :unfilled)
+  }
+}
+
 // Takes a dancer's role out, and leaves all that they danced unfilled, including what they'd taken
 // over from others. Returns those passages.
 pub fn Tour.remove(edit self, dancer: DancerId) -> List<Size> {

@@ -1,4 +1,6 @@
-import ./piece { Passage }
+import random
+import ./name { Skill }
+import ./piece { Passage, Side }
 import ./samples { able, full_tour, passage }
 
 // Dancer 1 has two solos, and the others have nothing to dance.
@@ -94,4 +96,133 @@ test "a later removal leaves alone what the director cut or left unfilled" {
   tour.revise([:cut, :unfilled])
   tour.offer(tour.remove(2))
   expect tour.plan.fates == [:cut, :unfilled]
+}
+
+// ## Abilities that change
+
+fn Tour.restated(self, dancer: DancerId, stated: Abilities) -> Tour {
+  var saved = copy @plan
+  saved.abilities[dancer] = stated
+  Tour.resume(saved)
+}
+
+test "a withdrawn skill also drops the passage that it led across to" {
+  across = passage("across", 10, 12, :left, :right, skills: ["tilt"])
+  removed = [across, passage("solo", 12, 20, :right), passage("later", 200, 210)]
+  var tour = full_tour([removed, [passage("own", 0, 10)]], [able(60), able(60, ["tilt"])])
+  tour.offer(tour.remove(1))
+  expect tour.restated(2, able(60, ["tilt", "spin"])).plan.fates == tour.plan.fates
+  expect tour.restated(2, able(60)).plan.fates == [:kept, :unfilled, :unfilled, :reassigned(2)]
+}
+
+test "a slower crossing drops no passage that still fits" {
+  removed = [passage("a", 0, 10, :left, :right), passage("b", 15, 20, skills: ["tilt"])]
+  var tour = full_tour([removed, []], [able(5), able(5, ["tilt"])])
+  tour.offer(tour.remove(1))
+  expect tour.restated(2, able(6, ["tilt"])).plan.fates == [:unfilled, :reassigned(2)]
+  expect tour.restated(2, able(6)).plan.fates == [:reassigned(2), :unfilled]
+}
+
+// ## A run-through
+// This model plays a plan one second at a time, and shares nothing with the code or the claims.
+
+// Whether a dancer gets through the show, with these fates.
+fn gets_through(plan: Plan, fates: [Fate], dancer: DancerId) -> Bool {
+  var side: Side? = none, seconds_off = 0, was_new = false
+  for now in 0..60 {
+    var on_stage = 0
+    for at, slot in plan.piece.slots {
+      is_new = fates[at] == :reassigned(dancer)
+      is_own = fates[at] == :kept and slot.dancer_id == dancer
+      if not ((is_new or is_own) and slot.passage.start <= now < slot.passage.end) { continue }
+
+      on_stage += 1
+      stated = plan.abilities[dancer]
+      if is_new and not slot.passage.skills.all(skill => stated.skills.has(skill)) { return false }
+      if now == slot.passage.start and (is_new or was_new) and side is some(was_at) {
+        if was_at != slot.passage.entry and seconds_off < stated.crossing_seconds { return false }
+      }
+
+      side = slot.passage.exit
+      was_new = is_new
+    }
+
+    if on_stage > 1 { return false }
+    seconds_off = if on_stage == 0 { seconds_off + 1 } else { 0 }
+  }
+
+  true
+}
+
+fn random_skills(edit rng: random.Rng) -> List<Skill> {
+  var skills = List<Skill>()
+  if rng.below(2) == 0 { skills.push("tilt") }
+  if rng.below(2) == 0 { skills.push("spin") }
+  skills
+}
+
+fn random_abilities(edit rng: random.Rng) -> Abilities {
+  able(rng.below(12), random_skills(edit rng) + random_skills(edit rng))
+}
+
+fn random_role(edit rng: random.Rng, role: Int) -> List<Passage> {
+  var passages = List<Passage>(), free_at = 0
+  for i in 0..rng.below(6) {
+    start = free_at + rng.below(8)
+    free_at = start + 1 + rng.below(4)
+    (entry, exit) = (Side.all[rng.below(2)], Side.all[rng.below(2)])
+    passages.push(passage("{role}.{i}", start, free_at, entry, exit, random_skills(edit rng)))
+  }
+
+  passages
+}
+
+test "every plan can be danced, and nothing that could be is refused or left out" (seed: u64) {
+  var rng = random.new(seed), roles = List<List<Passage>>(), stated = List<Abilities>()
+  for role in 1..=4 {
+    roles.push(random_role(edit rng, role))
+    stated.push(random_abilities(edit rng))
+  }
+
+  var tour = full_tour(roles, stated)
+  for _ in 0..12 {
+    cast = copy tour.plan.cast
+    dancer = cast[rng.below(cast.size)]
+    match rng.below(4) {
+      0 => if cast.size > 1 { expect_removal(edit tour, dancer) }
+      1 => tour = tour.restated(dancer, random_abilities(edit rng))
+      else => expect_revision(edit tour, edit rng, dancer)
+    }
+
+    expect tour.plan.cast.all(each_one => gets_through(tour.plan, tour.plan.fates, each_one))
+    expect tour.plan.piece.script.roles.map(role => role.passages) == roles
+  }
+}
+
+fn expect_removal(edit tour: Tour, removed: DancerId) {
+  vacated = tour.remove(removed)
+  tour.offer(vacated)
+  for at in vacated {
+    if tour.plan.fates[at] is not :unfilled { continue }
+    for dancer in tour.plan.cast {
+      var tried = copy tour.plan.fates
+      tried[at] = :reassigned(dancer)
+      expect not gets_through(tour.plan, tried, dancer)
+    }
+  }
+}
+
+fn expect_revision(edit tour: Tour, edit rng: random.Rng, dancer: DancerId) {
+  var fates = copy tour.plan.fates
+  for edit fate in fates {
+    if fate is :kept or rng.below(3) > 0 { continue }
+    fate = [Fate.cut, Fate.unfilled, Fate.reassigned(dancer)][rng.below(3)]
+  }
+
+  if tour.plan.cast.all(each_one => gets_through(tour.plan, fates, each_one)) {
+    tour.revise(fates)
+    expect tour.plan.fates == fates
+  } else {
+    expect tour.revise(fates) fails :conflict(_)
+  }
 }
