@@ -5,7 +5,7 @@ import json { Json }
 import keys
 import sql { Row }
 import server/auth
-import server/http { Staff }
+import server/http { SignedIn, Staff }
 import server/tables
 
 // ## Callers
@@ -47,4 +47,26 @@ Accounts is tables.OfMember {
 
 pub fn all_accounts(director: Staff<Text>) -> sql.Writable<Accounts, sql.Everyone> {
   Accounts.whole().for_staff(director)
+}
+
+pub fn own_account(caller: SignedIn<Text>) -> sql.Rows<Accounts> {
+  Accounts.readable(caller.owner())
+}
+
+// ## Abilities
+// Only the dancer can write these. Directors can read them.
+
+pub type AbilityRows {}
+
+AbilityRows is tables.OfMember {
+  name = "abilities"
+  member_column = "dancer_id"
+}
+
+pub fn own_abilities(dancer: SignedIn<Text>) -> sql.Writable<AbilityRows> {
+  AbilityRows.writable(dancer.owner())
+}
+
+pub fn all_abilities(director: Staff<Text>) -> sql.Rows<AbilityRows> {
+  AbilityRows.whole().for_staff(director).read_only()
 }

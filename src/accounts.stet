@@ -1,14 +1,26 @@
-// Directors add accounts.
+// Directors add accounts and hand out their tokens, and dancers say what they can do.
 import json { Json }
 import sql { Row }
-import server/db { Tx }
-import server/http { Created, Staff }
+import server/auth
+import server/db { Page, Tx }
+import server/http { Created, SignedIn, Staff }
+import server/owned
 import server/row
 import server/verbs { Verbs }
 import ./access { Rank }
 import ./name { Name }
+import ./piece { Seconds }
+import ./plan { Abilities, Skills }
 
-pub fn add_routes(edit router: http.Router<Text>) { router.change("POST /accounts", add_account) }
+pub fn add_routes(edit router: http.Router<Text>) {
+  router.change("POST /accounts", add_account)
+  router.read("GET /accounts", list_accounts)
+  router.read("GET /me", show_own_account)
+  router.change("PUT /me/abilities", state_abilities)
+
+  // A token is never stored, so a retry can't be sent the same one. It gets a new one.
+  router.change("POST /accounts/:id/token", replace_token, key: :ignored)
+}
 
 data NewAccount is Json { name: Name, rank: Rank }
 data Added is Json, Row { id: Int }
@@ -18,4 +30,46 @@ fn add_account(director: Staff<Text>, edit tx: Tx, new: NewAccount) -> Created<A
     insert into {access.all_accounts(director)} (name, rank) values ({new.name}, {new.rank})
     returning id
     """)))
+}
+
+// The account's last token stops working.
+fn replace_token(director: Staff<Text>, edit tx: Tx, id: Int) -> http.Response {
+  token = auth.new_token()
+  tx.must_change(
+    "update {access.all_accounts(director)} set token_hash = {token.hash} where id = {id}"
+  )
+  http.json_with_token(201, "token", token)
+}
+
+// The last two are left out until the dancer has stated them.
+data Account is Json, Row {
+  id: Int,
+  name: Name,
+  rank: Rank,
+  skills: Skills?,
+  crossing_seconds: Seconds?,
+}
+
+fn list_accounts(director: Staff<Text>, paging: owned.Wanted<100>) -> Page<Account> {
+  rows: sql.Rows<Account> = """
+    select id, name, rank, skills, crossing_seconds
+    from {access.all_accounts(director)} left join {access.all_abilities(director)} on dancer_id = id
+    """
+  db.page<Account>(rows, "id", paging.page())
+}
+
+fn show_own_account(caller: SignedIn<Text>) -> Account {
+  row.required(db.one<Account>("""
+    select id, name, rank, skills, crossing_seconds
+    from {access.own_account(caller)} left join {access.own_abilities(caller)} on dancer_id = id
+    """))
+}
+
+fn state_abilities(dancer: SignedIn<Text>, edit tx: Tx, stated: Abilities) {
+  tx.execute("""
+    insert into {access.own_abilities(dancer)} (skills, crossing_seconds)
+    values ({stated.skills}::text[], {stated.crossing_seconds})
+    on conflict (dancer_id)
+    do update set skills = excluded.skills, crossing_seconds = excluded.crossing_seconds
+    """)
 }

@@ -22,5 +22,14 @@ pub Migrations is db.Schema {
         insert into account (name, rank) values ('admin', 'director')
         """,
     ),
+    db.step(
+      "create_abilities",
+      """
+        create table abilities (
+          dancer_id bigint primary key references account,
+          skills text[] not null,
+          crossing_seconds integer not null check (crossing_seconds between 0 and 86400))
+        """,
+    ),
   ]
 }
