@@ -7,6 +7,8 @@ import sql { Row }
 import server/auth
 import server/http { SignedIn, Staff }
 import server/tables
+import ./name { Name }
+import ./piece { Piece, Script }
 
 // ## Callers
 
@@ -69,4 +71,25 @@ pub fn own_abilities(dancer: SignedIn<Text>) -> sql.Writable<AbilityRows> {
 
 pub fn all_abilities(director: Staff<Text>) -> sql.Rows<AbilityRows> {
   AbilityRows.whole().for_staff(director).read_only()
+}
+
+// ## Pieces
+// These can be added and read. Nothing here lets a statement update or delete one.
+
+pub data PieceRow is Row { id: Int, title: Name, script: json.AsText<Script> }
+
+type Pieces {}
+
+Pieces is tables.Unowned {
+  name = "piece"
+  Public = PieceRow
+}
+
+pub fn pieces(_caller: SignedIn<Text>) -> sql.Rows<PieceRow> { Pieces.readable() }
+
+pub fn add_piece(director: Staff<Text>, piece: Piece) -> sql.Statement<sql.Returning<Int>> {
+  """
+    insert into {Pieces.whole().for_staff(director)} (title, script)
+    values ({piece.script.title}, {json.AsText(piece.script)}) returning id
+    """
 }

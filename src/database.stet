@@ -1,5 +1,6 @@
 // The tables.
 import server/db
+import server/db_rules
 import server/idempotency_sql
 
 pub type Migrations {}
@@ -31,5 +32,11 @@ pub Migrations is db.Schema {
           crossing_seconds integer not null check (crossing_seconds between 0 and 86400))
         """,
     ),
+    db.step(
+      "create_piece",
+      "create table piece (id bigserial primary key, title text not null, script jsonb not null)",
+    ),
+    db_rules.on_update("piece_never_changes", "piece", "false"),
+    db_rules.on_delete("piece_is_never_deleted", "piece", "false"),
   ]
 }

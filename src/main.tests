@@ -4,6 +4,8 @@ import keys { FakeKeys }
 import server/db { Schema }
 import server/scenarios { TestClient, anonymous, as_user }
 import server/test_db
+import ./piece { Role, Script }
+import ./samples { passage }
 
 with scenarios
 
@@ -68,5 +70,77 @@ test "a dancer states their own abilities, which only they and the directors see
     expect director().get("/accounts").int_at("items.1.crossing_seconds") == 20
     expect bo.client.get("/me").body == `{"id":3,"name":"Bo","rank":"dancer"}`
     expect bo.client.get("/accounts").status() == 403
+  })
+}
+
+// ## Pieces
+
+// Ann dances the Moon, Bo the Sea and Cy the Wind.
+data Company { ann: Dancer, bo: Dancer, cy: Dancer }
+
+fn add_company() -> Company {
+  company = Company { ann: add_account("Ann"), bo: add_account("Bo"), cy: add_account("Cy") }
+  expect company.ann.states(20, ["spin", "tilt", "wheelie"]) == 204
+  expect company.bo.states(30, ["spin", "tilt"]) == 204
+  expect company.cy.states(15, ["tilt"]) == 204
+  company
+}
+
+fn Company.tides(self) -> Script {
+  moon = [
+    passage("moonrise", 0, 40, :left, :right, ["spin"]),
+    passage("pull", 80, 120, :right, :right, ["tilt"], partners: ["swell"]),
+    passage("eclipse", 200, 240, :left, :left, ["wheelie"], partners: ["gust"]),
+  ]
+
+  Script {
+    title: "Tides",
+    roles: [
+      Role { name: "Moon", dancer_id: @ann.id, passages: moon },
+      Role { name: "Sea", dancer_id: @bo.id, passages: [passage("swell", 70, 130)] },
+      Role { name: "Wind", dancer_id: @cy.id, passages: [passage("gust", 190, 240)] },
+    ],
+  }
+}
+
+fn add_piece(script: Script) -> Int { director().post("/pieces", json.encode(script)).int_at("id") }
+
+test "a director writes a piece down, and the company reads it" {
+  with_server(() => {
+    company = add_company()
+    id = add_piece(company.tides())
+    expect company.ann.client.get("/pieces").text_at("items.0.title") == "Tides"
+    expect company.ann.client.get("/pieces/{id}").json_at("roles")
+      == json.encode(company.tides().roles)
+    expect company.ann.client.get("/pieces/99").status() == 404
+    expect company.ann.client.post("/pieces", json.encode(company.tides())).status() == 403
+    expect anonymous().get("/pieces/{id}").status() == 401
+  })
+}
+
+test "a piece that can't be danced is refused, with the reason" {
+  with_server(() => {
+    tides = json.encode(add_company().tides())
+    overlapping = director().post("/pieces", tides.replace(`"end":40`, `"end":81`))
+    expect overlapping.status() == 400 and overlapping.text_at("code") == "overlap"
+    expect overlapping.text_at("passage") == "moonrise"
+      and overlapping.text_at("other_passage") == "pull"
+
+    stranger = director().post("/pieces", tides.replace(`"dancer_id":3`, `"dancer_id":99`))
+    expect stranger.text_at("code") == "unknown_dancer" and stranger.text_at("role") == "Sea"
+    expect director().post("/pieces", tides.replace(`"end":40`, `"end":0`)).status() == 400
+    expect director().get("/pieces").int_at("items.size") == 0
+  })
+}
+
+test "the database refuses to change or delete a piece" {
+  with_server(() => {
+    id = add_piece(add_company().tides())
+    with db.Pool = db.new_pool(), db.Db = test_db.of_scene() {
+      expect db.transaction(tx => tx.execute("update piece set title = 'Ebb'")) fails _
+      expect db.transaction(tx => tx.execute("delete from piece")) fails _
+    }
+
+    expect director().get("/pieces/{id}").text_at("title") == "Tides"
   })
 }

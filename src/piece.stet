@@ -25,6 +25,7 @@ pub data Passage {
 } where start < end, "must end after it starts"
 
 pub data Role { name: Name, dancer_id: DancerId, passages: List<Passage> }
+pub Role is Json
 
 // A piece as a director writes it down. Nothing has been checked across its passages.
 pub data Script { title: Name, roles: List<Role> }

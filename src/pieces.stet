@@ -1,0 +1,51 @@
+// Directors write pieces down, and the whole company can read them. None is changed or deleted.
+import error
+import json { Json }
+import sql { Row }
+import server/db { Page, Tx }
+import server/http { Created, SignedIn, Staff }
+import server/owned
+import server/row
+import server/verbs { Verbs }
+import ./access { PieceRow }
+import ./name { Name }
+import ./piece { Piece, Role, Script }
+import ./refusals
+
+pub fn add_routes(edit router: http.Router<Text>) {
+  router.with(http.Options { max_body: 4 << 20, cpu: 2s }, group => {
+    group.change("POST /pieces", add_piece)
+  })
+
+  router.read("GET /pieces", list_pieces)
+  router.read("GET /pieces/:id", show_piece)
+}
+
+data Added is Json { id: Int }
+
+fn add_piece(director: Staff<Text>, edit tx: Tx, script: Script) -> Created<Added> {
+  made = Piece(script) catch flaw { fail refusals.of_flaw(flaw) }
+  known =
+    tx.all<Int>("select id from {access.all_accounts(director)} where id = any({made.cast()})")
+  if script.roles.first_where(role => not known.has(role.dancer_id)) is some(role) {
+    fail refusals.bad_request("unknown_dancer", "This role's dancer has no account.", [
+      ("role", role.name),
+    ])
+  }
+
+  Created(Added { id: row.required(tx.execute_one<Int>(access.add_piece(director, made))) })
+}
+
+data Listed is Json, Row { id: Int, title: Name }
+
+fn list_pieces(caller: SignedIn<Text>, paging: owned.Wanted<100>) -> Page<Listed> {
+  rows: sql.Rows<Listed> = "select id, title from {access.pieces(caller)}"
+  db.page<Listed>(rows, "id", paging.page())
+}
+
+data Shown is Json { id: Int, title: Name, roles: List<Role> }
+
+fn show_piece(caller: SignedIn<Text>, id: Int) -> Shown {
+  script = error.found(db.find<PieceRow>(access.pieces(caller), id)).script.value
+  Shown { id, title: script.title, roles: script.roles }
+}

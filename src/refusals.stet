@@ -1,0 +1,46 @@
+// How a refusal is worded for the client. Names that people wrote go in the reply, and not the log.
+import error { Error }
+import json
+import server/http
+import ./piece { Flaw }
+
+// The library's `error` and `code`, and a field for each thing that the refusal is about.
+pub fn respond(request: http.Request, e: Error) -> http.Response {
+  (sentence, details) = e.sentence() else return http.json_errors(request, e)
+  var body = json.object().put("error", sentence).put("code", e.client_code())
+  for (field, value) in details { body = body.put(field, value) }
+  http.json(e.status, body.finish())
+}
+
+pub fn bad_request(code: Literal, sentence: Literal, details: [(Text, Text)] = []) -> Error {
+  error.with_sentence(error.bad_request(code: "{code}"), sentence, details)
+}
+
+pub fn of_flaw(flaw: Flaw) -> Error {
+  match flaw {
+    :no_roles => bad_request("no_roles", "A piece needs a role.")
+    :too_many_roles => bad_request("too_many_roles", "A piece can have at most 40 roles.")
+    :too_many_passages => bad_request("too_many_passages", "A piece can have at most 500 passages.")
+    :repeated_role(role) =>
+      bad_request("repeated_role", "Two roles have this name.", [("role", role)])
+    :dancer_in_two_roles(role) =>
+      bad_request("dancer_in_two_roles", "This role's dancer has another.", [("role", role)])
+    :repeated_passage(passage) =>
+      bad_request("repeated_passage", "Two passages have this name.", [("passage", passage)])
+    :unknown_partner(passage, other) =>
+      bad_request("unknown_partner", "A partner has to name a passage.", pair(passage, other))
+    :own_partner(passage) =>
+      bad_request("own_partner", "A passage can't partner itself.", [("passage", passage)])
+    :overlap(passage, other) =>
+      bad_request("overlap", "A role's passages can't overlap.", pair(passage, other))
+    :partners_never_meet(passage, other) => bad_request(
+      "partners_never_meet",
+      "Partners have to be on stage together.",
+      pair(passage, other),
+    )
+  }
+}
+
+fn pair(passage: Str, other: Str) -> List<(Text, Text)> {
+  [("passage", passage), ("other_passage", other)]
+}
