@@ -104,6 +104,24 @@ pub fn Piece.role_named(self, name: Str) -> read Role? {
   @script.roles.first_where(role => role.name == name)
 }
 
+pub fn Piece.role_of(self, dancer: DancerId) -> Name {
+  role = @script.roles.first_where(role => role.dancer_id == dancer)
+    else panic("the dancer has a role in the piece")
+  role.name
+}
+
+// The positions of the slots that are danced with this one.
+pub fn Piece.partners_of(self, at: Size) -> List<Size> {
+  passage = @slots[at].passage
+  var found = List<Size>()
+  for other, slot in @slots {
+    // Partners always overlap, and times are quicker to compare than names.
+    if slot.passage.overlaps(passage) and slot.passage.is_partner_of(passage) { found.push(other) }
+  }
+
+  found
+}
+
 fn check_roles(roles: [Role]) {
   if roles.is_empty() { fail Flaw.no_roles }
   if roles.size > max_roles { fail Flaw.too_many_roles }
