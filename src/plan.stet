@@ -32,6 +32,30 @@ pub type Obstacle =
   | cannot_cross_from(Name)
   | cannot_cross_to(Name)
 
+pub fn Obstacle.code(self) -> Literal {
+  match self {
+    :not_in_cast => "not_in_cast"
+    :nothing_stated => "nothing_stated"
+    :lacks_skill(_) => "lacks_skill"
+    :own_partner(_) => "own_partner"
+    :busy(_) => "busy"
+    :cannot_cross_from(_) => "cannot_cross_from"
+    :cannot_cross_to(_) => "cannot_cross_to"
+  }
+}
+
+pub fn Obstacle.skill(self) -> Skill? {
+  if self is :lacks_skill(skill) { skill } else { none }
+}
+
+pub fn Obstacle.other_passage(self) -> Name? {
+  match self {
+    :not_in_cast | :nothing_stated | :lacks_skill(_) => none
+    :own_partner(other) | :busy(other) | :cannot_cross_from(other) | :cannot_cross_to(other) =>
+      other
+  }
+}
+
 pub fn Plan.passage(self, at: Size) -> read Passage { @piece.slots[at].passage }
 
 // Returns none if the passage is cut or unfilled.
