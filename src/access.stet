@@ -8,7 +8,8 @@ import server/auth
 import server/http { SignedIn, Staff }
 import server/tables
 import ./name { Name }
-import ./piece { Piece, Script }
+import ./piece { DancerId, Piece, Script, Seconds }
+import ./plan { Skills }
 
 // ## Callers
 
@@ -73,6 +74,13 @@ pub fn all_abilities(director: Staff<Text>) -> sql.Rows<AbilityRows> {
   AbilityRows.whole().for_staff(director).read_only()
 }
 
+pub data StatedAbilities is Row { dancer_id: DancerId, skills: Skills, crossing_seconds: Seconds }
+
+// For judging a touring copy, whoever is calling. package.stet lets only saved_tours.stet use it.
+pub fn abilities_of(cast: [DancerId]) -> sql.Rows<StatedAbilities> {
+  AbilityRows.whole().any_owner_read<StatedAbilities>("dancer_id = any({cast})")
+}
+
 // ## Pieces
 // These can be added and read. Nothing here lets a statement update or delete one.
 
@@ -85,7 +93,7 @@ Pieces is tables.Unowned {
   Public = PieceRow
 }
 
-pub fn pieces(_caller: SignedIn<Text>) -> sql.Rows<PieceRow> { Pieces.readable() }
+pub fn pieces() -> sql.Rows<PieceRow> { Pieces.readable() }
 
 pub fn add_piece(director: Staff<Text>, piece: Piece) -> sql.Statement<sql.Returning<Int>> {
   """
@@ -93,3 +101,16 @@ pub fn add_piece(director: Staff<Text>, piece: Piece) -> sql.Statement<sql.Retur
     values ({piece.script.title}, {json.AsText(piece.script)}) returning id
     """
 }
+
+// ## Touring copies
+
+pub type Tours {}
+
+Tours is tables.Shared {
+  name = "tour"
+  fixed = ["piece_id"]
+}
+
+pub fn tours() -> sql.Rows<Tours> { Tours.rows().read_only() }
+
+pub fn editable_tours(_director: Staff<Text>) -> sql.Writable<Tours, sql.Everyone> { Tours.rows() }

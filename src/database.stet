@@ -38,5 +38,16 @@ pub Migrations is db.Schema {
     ),
     db_rules.on_update("piece_never_changes", "piece", "false"),
     db_rules.on_delete("piece_is_never_deleted", "piece", "false"),
+    db.step(
+      "create_tour",
+      """
+        create table tour (
+          id bigserial primary key,
+          name text not null,
+          piece_id bigint not null references piece,
+          dancer_ids bigint[] not null check (cardinality(dancer_ids) > 0),
+          changes jsonb not null)
+        """,
+    ),
   ]
 }

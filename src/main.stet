@@ -13,10 +13,12 @@ import ./accounts
 import ./database
 import ./pieces
 import ./refusals
+import ./tours
 
 fn add_routes(edit router: http.Router<Text>) {
   accounts.add_routes(edit router)
   pieces.add_routes(edit router)
+  tours.add_routes(edit router)
   router.health("/healthz", () => true)
 }
 

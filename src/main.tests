@@ -1,8 +1,9 @@
 // These tests run the real server beside an empty database, on a simulated network and clock.
 import json
 import keys { FakeKeys }
+import tasks
 import server/db { Schema }
-import server/scenarios { TestClient, anonymous, as_user }
+import server/scenarios { Reply, TestClient, anonymous, as_user, kill, start }
 import server/test_db
 import ./piece { Role, Script }
 import ./samples { passage }
@@ -142,5 +143,105 @@ test "the database refuses to change or delete a piece" {
     }
 
     expect director().get("/pieces/{id}").text_at("title") == "Tides"
+  })
+}
+
+// ## Touring copies
+
+fn add_tour(piece_id: Int, name: Str = "Spring") -> Int {
+  director()
+    .post("/tours", json.object().put("piece_id", piece_id).put("name", name).finish())
+    .int_at("id")
+}
+
+fn remove(tour_id: Int, role: Str, by: TestClient = director()) -> Reply {
+  by.post("/tours/{tour_id}/removals", json.object().put("role", role).finish())
+}
+
+// Such as "Sea: moonrise swell | Wind: pull gust".
+fn running_order(view: Reply) -> Text {
+  List
+    .filled_by(view.int_at("running_sheets.size"), i => {
+      sheet = "running_sheets.{i}"
+      cues = List.filled_by(
+        view.int_at("{sheet}.cues.size"),
+        j => view.text_at("{sheet}.cues.{j}.passage"),
+      )
+      "{view.text_at("{sheet}.role")}: {cues.join(" ")}"
+    })
+    .join(" | ")
+}
+
+const full_order: Str = "Moon: moonrise pull eclipse | Sea: swell | Wind: gust"
+const order_without_moon: Str = "Sea: moonrise swell | Wind: pull gust"
+
+test "removing a role gives new sheets, unfilled passages and rehearsals, which outlast a kill" {
+  with_server(() => {
+    id = add_tour(add_piece(add_company().tides()))
+    view = remove(id, "Moon")
+    expect running_order(view) == order_without_moon
+    expect view.json_at("removed_roles") == `["Moon"]` and view.int_at("reassigned.size") == 2
+    expect view.int_at("unfilled.size") == 1 and view.text_at("unfilled.0.passage") == "eclipse"
+    expect view.text_at("unfilled.0.candidates.0.skill") == "wheelie"
+    expect view.int_at("rehearsals.size") == 2
+    expect view.text_at("rehearsals.0.reason") == "new_pairing"
+    expect view.json_at("rehearsals.1.between")
+      == `[{"passage":"gust","role":"Wind"},{"passage":"eclipse"}]`
+
+    kill()
+    start([])
+    expect director().get("/tours/{id}").body == view.body
+  })
+}
+
+test "a copy's changes touch neither its piece nor another copy" {
+  with_server(() => {
+    piece_id = add_piece(add_company().tides())
+    original = director().get("/pieces/{piece_id}").body
+    (first, second) = (add_tour(piece_id), add_tour(piece_id, "Autumn"))
+    expect remove(first, "Moon").status() == 200 and remove(first, "Sea").status() == 200
+    expect director().delete("/tours/{first}").status() == 204
+
+    expect director().get("/tours/{first}").status() == 404
+    expect director().get("/tours").text_at("items.0.name") == "Autumn"
+    expect running_order(director().get("/tours/{second}")) == full_order
+    expect director().get("/pieces/{piece_id}").body == original
+  })
+}
+
+test "a removal needs a director, and a role that's in the cast with another" {
+  with_server(() => {
+    company = add_company()
+    id = add_tour(add_piece(company.tides()))
+    expect director().post("/tours", `{"piece_id":99,"name":"Lost"}`).status() == 404
+    expect remove(id, "Moon", company.bo.client).status() == 403
+      and remove(99, "Moon").status() == 404
+    expect remove(id, "Sun").text_at("code") == "unknown_role"
+    expect remove(id, "Moon").status() == 200
+      and remove(id, "Moon").text_at("code") == "already_removed"
+    expect remove(id, "Sea").status() == 200 and remove(id, "Wind").text_at("code") == "last_role"
+  })
+}
+
+test "when two directors remove roles at once, both removals count" {
+  with_server(() => {
+    id = add_tour(add_piece(add_company().tides()))
+    (directors, roles) = ([director(), add_account("Dee", "director").client], ["Moon", "Sea"])
+    statuses =
+      simulate(only: [], () => tasks.map_index(2, i => remove(id, roles[i], directors[i]).status()))
+    expect statuses == [200, 200]
+
+    view = director().get("/tours/{id}")
+    expect view.json_at("removed_roles") == `["Moon","Sea"]`
+    expect view.int_at("reassigned.size") == 1 and view.int_at("unfilled.size") == 3
+  })
+}
+
+test "a retried removal succeeds, even if a reply is lost" {
+  with_server(() => {
+    id = add_tour(add_piece(add_company().tides()))
+    retrying = director().with_header("idempotency-key", "k")
+    _ = simulate(only: [:lost_reply], () => remove(id, "Moon", retrying))
+    expect running_order(remove(id, "Moon", retrying)) == order_without_moon
   })
 }

@@ -38,14 +38,14 @@ fn add_piece(director: Staff<Text>, edit tx: Tx, script: Script) -> Created<Adde
 
 data Listed is Json, Row { id: Int, title: Name }
 
-fn list_pieces(caller: SignedIn<Text>, paging: owned.Wanted<100>) -> Page<Listed> {
-  rows: sql.Rows<Listed> = "select id, title from {access.pieces(caller)}"
+fn list_pieces(_: SignedIn<Text>, paging: owned.Wanted<100>) -> Page<Listed> {
+  rows: sql.Rows<Listed> = "select id, title from {access.pieces()}"
   db.page<Listed>(rows, "id", paging.page())
 }
 
 data Shown is Json { id: Int, title: Name, roles: List<Role> }
 
-fn show_piece(caller: SignedIn<Text>, id: Int) -> Shown {
-  script = error.found(db.find<PieceRow>(access.pieces(caller), id)).script.value
+fn show_piece(_: SignedIn<Text>, id: Int) -> Shown {
+  script = error.found(db.find<PieceRow>(access.pieces(), id)).script.value
   Shown { id, title: script.title, roles: script.roles }
 }

@@ -3,6 +3,8 @@ import error { Error }
 import json
 import server/http
 import ./piece { Flaw }
+import ./plan { Conflict, Plan }
+import ./tour { Refusal }
 
 // The library's `error` and `code`, and a field for each thing that the refusal is about.
 pub fn respond(request: http.Request, e: Error) -> http.Response {
@@ -43,4 +45,32 @@ pub fn of_flaw(flaw: Flaw) -> Error {
 
 fn pair(passage: Str, other: Str) -> List<(Text, Text)> {
   [("passage", passage), ("other_passage", other)]
+}
+
+fn conflict(code: Literal, sentence: Literal, details: [(Text, Text)] = []) -> Error {
+  error.with_sentence(error.conflict(code: "{code}"), sentence, details)
+}
+
+pub fn of_change(plan: Plan, refusal: Refusal) -> Error {
+  match refusal {
+    :already_removed => conflict("already_removed", "That role has already been removed.")
+    :last_role => conflict("last_role", "A touring copy has to keep one role.")
+    :role_not_removed(at) => conflict(
+      "role_not_removed",
+      "This passage's role is still in the cast.",
+      [("passage", plan.passage(at).name)],
+    )
+    :conflict(found) => of_conflict(plan, found)
+  }
+}
+
+fn of_conflict(plan: Plan, found: Conflict) -> Error {
+  var details: List<(Text, Text)> = [
+    ("passage", plan.passage(found.at).name),
+    ("role", plan.piece.role_of(found.dancer)),
+  ]
+
+  if found.obstacle.skill() is some(skill) { details.push(("skill", skill)) }
+  if found.obstacle.other_passage() is some(other) { details.push(("other_passage", other)) }
+  conflict(found.obstacle.code(), "This role's dancer couldn't dance this passage.", details)
 }

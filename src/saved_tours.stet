@@ -1,0 +1,79 @@
+// Touring copies in the database. A copy refers to its piece, and holds only what differs from it.
+import error
+import json { Json }
+import sql { Row }
+import server/db { Tx }
+import server/http { SignedIn, Staff }
+import server/row
+import ./access { PieceRow, StatedAbilities }
+import ./name { Name }
+import ./piece { DancerId, Piece }
+import ./plan { Abilities, Fate, Plan }
+import ./tour { Tour }
+
+pub data SavedTour { id: Int, name: Name, piece_id: Int, tour: Tour }
+
+// The fates that aren't `kept`, by the names of their passages.
+data Changes is Json { fates: Map<Text, Fate> }
+
+data TourRow is Row {
+  id: Int,
+  name: Name,
+  piece_id: Int,
+  dancer_ids: List<DancerId>,
+  changes: json.AsText<Changes>,
+}
+
+// Adds a copy for the full cast, and returns its id.
+pub fn add(director: Staff<Text>, edit tx: Tx, piece_id: Int, name: Name) -> Int {
+  made = load_piece(edit tx, piece_id) else fail error.not_found("there's no such piece")
+  plan = Tour(made, Map()).plan
+  row.required(tx.execute_one<Int>("""
+    insert into {access.editable_tours(director)} (name, piece_id, dancer_ids, changes)
+    values ({name}, {piece_id}, {plan.cast}::bigint[], {changes_in(plan)}) returning id
+    """))
+}
+
+// Dancers restate their abilities without touching any copy, so each load judges it afresh.
+pub fn load(edit tx: Tx, id: Int) -> SavedTour? {
+  saved = try tx.find<TourRow>(access.tours(), id)
+  made = load_piece(edit tx, saved.piece_id) else panic("a piece is never deleted")
+  stated = tx.all<StatedAbilities>("select * from {access.abilities_of(saved.dancer_ids)}")
+  abilities = Map.of(stated, one => {
+    (one.dancer_id, Abilities { skills: one.skills, crossing_seconds: one.crossing_seconds })
+  })
+
+  fates = made.slots.map(slot => saved.changes.value.fates.get(slot.passage.name) else Fate.kept)
+  resumed = Tour.resume(Plan { piece: made, cast: saved.dancer_ids, abilities, fates })
+  SavedTour { id, name: saved.name, piece_id: saved.piece_id, tour: resumed }
+}
+
+// Loads a copy, changes it and saves it. Fails with 404 if there's none.
+pub fn update(
+  director: Staff<Text>,
+  edit tx: Tx,
+  id: Int,
+  change: pure fn(edit Tour) fails error.Error,
+) {
+  var changed = error.found(load(edit tx, id)).tour
+  change(edit changed)
+  tx.must_change("""
+    update {access.editable_tours(director)}
+    set dancer_ids = {changed.plan.cast}::bigint[], changes = {changes_in(changed.plan)}
+    where id = {id}
+    """)
+}
+
+fn load_piece(edit tx: Tx, id: Int) -> Piece? {
+  saved = try tx.find<PieceRow>(access.pieces(), id)
+  Piece(saved.script.value) catch _ { panic("a piece is checked before it's saved") }
+}
+
+fn changes_in(plan: Plan) -> json.AsText<Changes> {
+  var fates = Map<Text, Fate>()
+  for at, fate in plan.fates {
+    if fate is not :kept { fates[plan.passage(at).name] = fate }
+  }
+
+  json.AsText(Changes { fates })
+}

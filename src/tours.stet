@@ -1,0 +1,84 @@
+// The routes for touring copies.
+import error
+import format { Flat }
+import json { Json }
+import sql { Row }
+import server/db { Page, Tx }
+import server/http { Created, SignedIn, Staff }
+import server/owned
+import server/verbs { Verbs }
+import ./name { Name }
+import ./access
+import ./piece { DancerId }
+import ./plan { Plan }
+import ./refusals
+import ./report { Report }
+import ./saved_tours
+
+// A change replies with the copy as it now is, even to a repeat, since an old running sheet could
+// have a passage that its dancer has since ruled out.
+pub fn add_routes(edit router: http.Router<Text>) {
+  router.read("GET /tours", list_tours)
+  router.change("DELETE /tours/:id", delete_tour)
+  router.with(http.Options { cpu: 5s }, group => {
+    group.change_then("POST /tours", add_tour, show_added)
+    group.query("GET /tours/:id", show_tour)
+    group.change_then("POST /tours/:id/removals", remove_role, view)
+  })
+}
+
+data Listed is Json, Row { id: Int, name: Name, piece_id: Int }
+
+fn list_tours(_: SignedIn<Text>, paging: owned.Wanted<100>) -> Page<Listed> {
+  rows: sql.Rows<Listed> = "select id, name, piece_id from {access.tours()}"
+  db.page<Listed>(rows, "id", paging.page())
+}
+
+fn delete_tour(director: Staff<Text>, edit tx: Tx, id: Int) {
+  tx.must_change("delete from {access.editable_tours(director)} where id = {id}")
+}
+
+// It says why each dancer can't take a passage, so it's only for directors.
+data View is Json { id: Int, name: Name, piece_id: Int, report: Flat<Report> }
+
+fn view(_: Staff<Text>, edit tx: Tx, id: Int) -> View? {
+  saved = try saved_tours.load(edit tx, id)
+  View { id, name: saved.name, piece_id: saved.piece_id, report: Flat(Report.of(saved.tour.plan)) }
+}
+
+fn show_tour(director: Staff<Text>, edit tx: Tx, id: Int) -> View {
+  error.found(view(director, edit tx, id))
+}
+
+// A change returns the id of its copy, from which `view` makes the reply.
+type Changed = http.Noted<db.NoNote, Int>
+
+fn changed(id: Int) -> Changed { http.Noted { note: (), reply: id } }
+
+data NewTour is Json { piece_id: Int, name: Name }
+
+fn add_tour(director: Staff<Text>, edit tx: Tx, new: NewTour) -> Changed {
+  changed(saved_tours.add(director, edit tx, new.piece_id, new.name))
+}
+
+fn show_added(director: Staff<Text>, edit tx: Tx, id: Int) -> Created<View>? {
+  Created(try view(director, edit tx, id))
+}
+
+data Removal is Json { role: Name }
+
+fn remove_role(director: Staff<Text>, edit tx: Tx, id: Int, removal: Removal) -> Changed {
+  saved_tours.update(director, edit tx, id, tour => {
+    dancer = dancer_in(tour.plan, removal.role)
+    vacated = tour.remove(dancer) catch refusal { fail refusals.of_change(tour.plan, refusal) }
+    tour.offer(vacated)
+  })
+
+  changed(id)
+}
+
+fn dancer_in(plan: Plan, role: Name) -> DancerId {
+  found = plan.piece.role_named(role)
+    else fail refusals.bad_request("unknown_role", "The piece has no such role.", [("role", role)])
+  found.dancer_id
+}
