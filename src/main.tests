@@ -245,3 +245,96 @@ test "a retried removal succeeds, even if a reply is lost" {
     expect running_order(remove(id, "Moon", retrying)) == order_without_moon
   })
 }
+
+// ## Decisions
+
+fn decide(tour_id: Int, decisions: [Text]) -> Reply {
+  director().post("/tours/{tour_id}/decisions", `{"decisions":[` + decisions.join(",") + "]}")
+}
+
+fn mark(passage_name: Str, outcome: Str) -> Text {
+  json.object().put("passage", passage_name).put("outcome", outcome).finish()
+}
+
+fn give(passage_name: Str, role: Str) -> Text {
+  json.object().put("passage", passage_name).put("outcome", "reassigned").put("role", role).finish()
+}
+
+fn Company.tour_without_moon(self) -> Int {
+  id = add_tour(add_piece(@tides()))
+  expect running_order(remove(id, "Moon")) == order_without_moon
+  id
+}
+
+test "a director cuts a passage, takes one back and gives one to someone else" {
+  with_server(() => {
+    company = add_company()
+    id = company.tour_without_moon()
+    expect company.cy.states(15, ["spin", "tilt"]) == 204
+
+    view = decide(id, [mark("eclipse", "cut"), mark("pull", "unfilled"), give("moonrise", "Wind")])
+    expect running_order(view) == "Sea: swell | Wind: moonrise gust"
+    expect view.json_at("cut") == `[{"passage":"eclipse","from_role":"Moon"}]`
+    expect view.text_at("unfilled.0.candidates.0.obstacle") == "own_partner"
+    expect view.json_at("unfilled.0.candidates.1") == `{"role":"Wind","can_take":true}`
+  })
+}
+
+test "a director can't break a rule, and a refused request changes nothing" {
+  with_server(() => {
+    id = add_company().tour_without_moon()
+    before = director().get("/tours/{id}").body
+    refused: List<(Text, Int, Text)> = [
+      (give("pull", "Sea"), 409, "own_partner"),
+      (give("moonrise", "Wind"), 409, "lacks_skill"),
+      (give("moonrise", "Moon"), 409, "not_in_cast"),
+      (mark("swell", "cut"), 409, "role_not_removed"),
+      (give("moonrise", "Sun"), 400, "unknown_role"),
+      (mark("sunrise", "cut"), 400, "unknown_passage"),
+      (mark("eclipse", "unfilled"), 400, "repeated_passage"),
+    ]
+
+    for (decision, status, code) in refused {
+      reply = decide(id, [mark("eclipse", "cut"), decision])
+      expect reply.status() == status and reply.text_at("code") == code
+    }
+
+    expect director().get("/tours/{id}").body == before
+  })
+}
+
+test "a dancer who needs longer to cross loses the passage, and can't be given it back" {
+  with_server(() => {
+    company = add_company()
+    id = company.tour_without_moon()
+    expect company.bo.states(31, ["spin"]) == 204
+
+    view = director().get("/tours/{id}")
+    expect running_order(view) == "Sea: swell | Wind: pull gust"
+    expect view.text_at("unfilled.0.passage") == "moonrise"
+
+    refusal = decide(id, [give("moonrise", "Sea")])
+    expect refusal.text_at("code") == "cannot_cross_to"
+      and refusal.text_at("other_passage") == "swell"
+  })
+}
+
+test "two directors at once can't give one dancer passages that don't fit together" {
+  with_server(() => {
+    company = add_company()
+    expect company.cy.states(41, ["spin", "tilt"]) == 204
+    var script = company.tides()
+    script.roles[0].passages[1].entry = :left
+    tight = add_tour(add_piece(script))
+    _ = remove(tight, "Moon")
+    expect decide(tight, [mark("moonrise", "unfilled"), mark("pull", "unfilled")]).status() == 200
+
+    passages = ["moonrise", "pull"]
+    statuses = simulate(only: [], () => {
+      tasks.map_index(2, i => decide(tight, [give(passages[i], "Wind")]).status())
+    })
+
+    expect statuses.sorted() == [200, 409]
+    expect director().get("/tours/{tight}").int_at("reassigned.size") == 1
+  })
+}

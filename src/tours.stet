@@ -10,7 +10,7 @@ import server/verbs { Verbs }
 import ./name { Name }
 import ./access
 import ./piece { DancerId }
-import ./plan { Plan }
+import ./plan { Fate, Plan }
 import ./refusals
 import ./report { Report }
 import ./saved_tours
@@ -20,10 +20,11 @@ import ./saved_tours
 pub fn add_routes(edit router: http.Router<Text>) {
   router.read("GET /tours", list_tours)
   router.change("DELETE /tours/:id", delete_tour)
-  router.with(http.Options { cpu: 5s }, group => {
+  router.with(http.Options { max_body: 1 << 20, cpu: 5s }, group => {
     group.change_then("POST /tours", add_tour, show_added)
     group.query("GET /tours/:id", show_tour)
     group.change_then("POST /tours/:id/removals", remove_role, view)
+    group.change_then("POST /tours/:id/decisions", decide, view)
   })
 }
 
@@ -75,6 +76,47 @@ fn remove_role(director: Staff<Text>, edit tx: Tx, id: Int, removal: Removal) ->
   })
 
   changed(id)
+}
+
+data OfPassage { passage: Name }
+data ToRole { passage: Name, role: Name }
+type Decision = reassigned(ToRole) | cut(OfPassage) | unfilled(OfPassage)
+Decision is Json { tag = :member("outcome") }
+
+data Decisions is Json { decisions: List<Decision> }
+
+fn decide(director: Staff<Text>, edit tx: Tx, id: Int, sent: Decisions) -> Changed {
+  saved_tours.update(director, edit tx, id, tour => {
+    fates = fates_after(tour.plan, sent.decisions)
+    tour.revise(fates) catch refusal { fail refusals.of_change(tour.plan, refusal) }
+  })
+
+  changed(id)
+}
+
+fn fates_after(plan: Plan, decisions: [Decision]) -> List<Fate> {
+  var fates = copy plan.fates, decided = Set<Size>()
+  for decision in decisions {
+    (passage, fate) = match decision {
+      :reassigned(to) => (to.passage, Fate.reassigned(dancer_in(plan, to.role)))
+      :cut(of) => (of.passage, Fate.cut)
+      :unfilled(of) => (of.passage, Fate.unfilled)
+    }
+
+    at = plan.piece.slots.find_where(slot => slot.passage.name == passage)
+      else fail refusals.bad_request("unknown_passage", "The piece has no such passage.", [
+        ("passage", passage),
+      ])
+    if not decided.add(at) {
+      fail refusals.bad_request("repeated_passage", "This passage is decided twice.", [
+        ("passage", passage),
+      ])
+    }
+
+    fates[at] = fate
+  }
+
+  fates
 }
 
 fn dancer_in(plan: Plan, role: Name) -> DancerId {
