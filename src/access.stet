@@ -39,6 +39,10 @@ pub fn sign_in(request: http.SignInRequest, admin_token: keys.Key) -> auth.SignI
   })
 }
 
+pub fn account_id(caller: SignedIn<Text>) -> Int {
+  caller.id.to_int() else panic("sign_in names a caller by their account's id")
+}
+
 // ## Accounts
 
 pub type Accounts {}

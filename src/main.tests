@@ -2,6 +2,7 @@
 import json
 import keys { FakeKeys }
 import tasks
+import server/access_test { Customer }
 import server/db { Schema }
 import server/scenarios { Reply, TestClient, anonymous, as_user, kill, start }
 import server/test_db
@@ -337,4 +338,59 @@ test "two directors at once can't give one dancer passages that don't fit togeth
     expect statuses.sorted() == [200, 409]
     expect director().get("/tours/{tight}").int_at("reassigned.size") == 1
   })
+}
+
+// ## What dancers see
+
+test "a dancer gets their own sheet and rehearsals, and not the director's view" {
+  with_server(() => {
+    company = add_company()
+    id = company.tour_without_moon()
+    own = company.bo.client.get("/tours/{id}/sheet")
+    expect own.json_at("cues") == director().get("/tours/{id}").json_at("running_sheets.0.cues")
+    expect own.text_at("role") == "Sea" and own.int_at("rehearsals.size") == 1
+    expect company.cy.client.get("/tours/{id}/sheet").int_at("rehearsals.size") == 2
+    expect company.ann.client.get("/tours/{id}/sheet").status() == 404
+    expect company.bo.client.get("/tours/{id}").status() == 403
+
+    expect company.bo.states(30) == 204
+    expect company.bo.client.get("/tours/{id}/sheet").int_at("cues.size") == 1
+  })
+}
+
+// Each dancer has a skill with their name in it, which no passage needs.
+fn set_up_dancer(name: Str) -> Customer {
+  (dancer, other) = (add_account(name), add_account("understudy"))
+  expect dancer.states(10, ["{name.lower_ascii()} glide"]) == 204
+  lead = passage("a", 0, 10, :right, :right, ["tilt"], partners: ["b"])
+  var script = samples.script([[lead], [passage("b", 0, 10), passage("c", 20, 30)]])
+  script.roles[0].dancer_id = dancer.id
+  script.roles[1].dancer_id = other.id
+
+  piece_id = add_piece(script)
+  (id, spare) = (add_tour(piece_id), add_tour(piece_id))
+  expect remove(id, "role 2").status() == 200 and decide(id, [mark("b", "cut")]).status() == 200
+  expect dancer.client.get("/tours/{id}/sheet").status() == 200
+  expect director().delete("/tours/{spare}").status() == 204
+  Customer {
+    people: [dancer.client],
+    staff: [director()],
+    staff_only: [
+      "/accounts/*",
+      "POST /pieces",
+      "POST /tours",
+      "GET DELETE /tours/:id",
+      "/tours/:id/removals",
+      "/tours/:id/decisions",
+    ],
+  }
+}
+
+// This finds each route by itself, including any that's added later.
+test "no route shows or changes another dancer's data, or lets a dancer direct" {
+  set_time_limit(5m)
+  access_test.run(with_server, set_up_dancer, [
+    :shared("GET /pieces/*"),  // The whole company reads its pieces, and the list of its tours.
+    :shared("GET /tours"),
+  ])
 }

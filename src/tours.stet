@@ -14,6 +14,7 @@ import ./plan { Fate, Plan }
 import ./refusals
 import ./report { Report }
 import ./saved_tours
+import ./sheets { Rehearsal, Sheet }
 
 // A change replies with the copy as it now is, even to a repeat, since an old running sheet could
 // have a passage that its dancer has since ruled out.
@@ -23,6 +24,7 @@ pub fn add_routes(edit router: http.Router<Text>) {
   router.with(http.Options { max_body: 1 << 20, cpu: 5s }, group => {
     group.change_then("POST /tours", add_tour, show_added)
     group.query("GET /tours/:id", show_tour)
+    group.query("GET /tours/:id/sheet", show_own_sheet)
     group.change_then("POST /tours/:id/removals", remove_role, view)
     group.change_then("POST /tours/:id/decisions", decide, view)
   })
@@ -49,6 +51,19 @@ fn view(_: Staff<Text>, edit tx: Tx, id: Int) -> View? {
 
 fn show_tour(director: Staff<Text>, edit tx: Tx, id: Int) -> View {
   error.found(view(director, edit tx, id))
+}
+
+data OwnSheet is Json { sheet: Flat<Sheet>, rehearsals: List<Rehearsal> }
+
+fn show_own_sheet(caller: SignedIn<Text>, edit tx: Tx, id: Int) -> OwnSheet {
+  plan = error.found(saved_tours.load(edit tx, id)).tour.plan
+  dancer = access.account_id(caller)
+  if not plan.cast.has(dancer) { fail error.not_found("you aren't in this cast") }
+
+  sheet = sheets.running_sheet(plan, dancer)
+  rehearsals =
+    sheets.rehearsals(plan).filter(one => one.between.any(side => side.role == sheet.role))
+  OwnSheet { sheet: Flat(sheet), rehearsals }
 }
 
 // A change returns the id of its copy, from which `view` makes the reply.
