@@ -23,6 +23,8 @@ pub proof fn nobody_is_harmed(tour: Tour, dancer: DancerId, a: Size, b: Size) {
 
 // A copy for the full cast.
 pub fn Tour.new(take piece: Piece, take abilities: Map<DancerId, Abilities>) -> Tour {
+  claim result.plan.piece == old piece and every fate in result.plan.fates { fate is :kept }
+
   cast = piece.cast()
   fates = List.filled(piece.slots.size, Fate.kept)
   Tour { plan: Plan { piece, cast, abilities, fates } }
@@ -62,6 +64,7 @@ pub spec fn withdraws_only(before: [Fate], after: [Fate]) -> Bool {
 // Takes a dancer's role out, and leaves all that they danced unfilled, including what they'd taken
 // over from others. Returns those passages.
 pub fn Tour.remove(edit self, dancer: DancerId) -> List<Size> {
+  claim succeeds == ((old @plan).cast.has(dancer) and (old @plan).cast.size > 1)
   claim if fails { identical(self, old self) }
   claim identical(@plan, Plan { ..old @plan, cast: @plan.cast, fates: @plan.fates })
   claim if succeeds {
