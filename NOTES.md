@@ -8,7 +8,8 @@
   dancer's own passages are never refused or dropped for their skills or for a crossing between two
   of them.
 - **What if a dancer withdraws a skill, or needs longer to cross, after a reassignment?** Their word
-  wins: the passage is listed as unfilled from then on. Nobody is notified.
+  wins: the passage is listed as unfilled, and nobody is notified. It comes back if they change their
+  mind before a director next changes that copy.
 - **Is one service one company?** It's taken to be. Every director can change every touring copy.
 
 ## Rules that must always hold
@@ -20,3 +21,26 @@
    everyone who stays keeps their own passages.
 6. The original piece never changes.
 7. Only a dancer says what they can do, and other dancers don't see it.
+
+## Other rules
+- A dancer has one role in a piece, and a copy starts with the piece's cast. To recast or correct a
+  piece, add it again. To bring a removed role back, make a new copy.
+- Partners have to share at least a second on stage. It's enough for one to name the other.
+- A passage may start in the second that another ends. Coming back on the same side takes no time.
+- A dancer who hasn't stated their abilities is offered nothing, not even a passage with no skills.
+- Skills and names are matched by their exact spelling, and skills have to be in lower case.
+- Passages with the fewest takers are offered first, and each goes to the taker with the least time
+  on stage, or on a tie to the earlier role. They're placed one at a time, so a director may find an
+  arrangement that fills more.
+- A removal offers all that the role danced, including what it had taken over. It doesn't offer what
+  was already cut or unfilled, and nor does a dancer's new skill.
+- The last role can't be removed, and a remaining role's own passages can't be cut or moved.
+- The decisions in one request are made together or not at all. Taking a passage away is refused if
+  it carried its dancer across to another that they took over, unless that one goes too.
+- If a slower crossing leaves two reassigned passages too close, the earlier one is unfilled.
+- A partnership needs rehearsal as a `new_pairing` if either passage was reassigned, or as
+  `partner_missing` if just one of the two is cut or unfilled.
+- Accounts aren't deleted. A director shuts someone out by issuing a token and not handing it over.
+  Since directors issue the tokens, they're trusted not to sign in as a dancer.
+- A piece has at most 40 roles, 500 passages and 4 MiB of JSON. A passage has at most 20 skills and
+  20 partners, a dancer 100 skills, and a name 100 characters. No time is over 24 hours.
