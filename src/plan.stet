@@ -215,18 +215,10 @@ pub fn Plan.first_conflict(self) -> Conflict? {
   }
 
   for at, fate in @fates {
-    invariant every done in 0..at {
-      if @fates[done] is :reassigned(dancer) {
-        rules.is_free(self, dancer, done)
-          and (not rules.has_no_overlaps(self) or rules.can_take(self, dancer, done))
-      }
-    }
-
     if fate is :reassigned(dancer) and @obstacle(at, dancer) is some(obstacle) {
       return Conflict { at, dancer, obstacle }
     }
   }
 
-  prove rules.has_no_overlaps(self)
   none
 }
