@@ -139,6 +139,8 @@ test "the database refuses to change or delete a piece" {
   with_server(() => {
     id = add_piece(add_company().tides())
     with db.Pool = db.new_pool(), db.Db = test_db.of_scene() {
+      // This shows that the others fail for the rules, and not for want of a connection.
+      db.transaction(tx => tx.execute("update piece set title = 'Ebb' where false"))
       expect db.transaction(tx => tx.execute("update piece set title = 'Ebb'")) fails _
       expect db.transaction(tx => tx.execute("delete from piece")) fails _
     }
