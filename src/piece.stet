@@ -34,12 +34,16 @@ pub Script is Json
 // A passage, with the role and the dancer that it was made for.
 pub data Slot { role: Name, dancer_id: DancerId, passage: Passage }
 
-// A script that can be danced. Its slots are in order of their starts.
+// A script that can be danced. Its slots are the script's passages, in order of their starts.
 pub type Piece { pub readonly script: Script, pub readonly slots: List<Slot> }
   claim is_danceable(@slots)
-  claim every slot in @slots {
-    any role in @script.roles { role.dancer_id == slot.dancer_id }
-  }
+  claim has_every_passage(@slots, @script.roles)
+  claim has_only_passages(@slots, @script.roles)
+  claim @slots.size == @script.roles.sum(role => role.passages.size)
+  claim is_in_order(@slots)
+  claim roles_differ(@script.roles)
+  claim names_differ(@slots)
+  claim partners_exist(@slots)
 
 // Why a script isn't a piece.
 pub type Flaw =
@@ -69,6 +73,61 @@ pub spec fn is_danceable(slots: [Slot]) -> Bool {
   }
 }
 
+pub spec fn is_slot_for(slot: Slot, role: Role, passage: Passage) -> Bool {
+  slot.role == role.name and slot.dancer_id == role.dancer_id and slot.passage == passage
+}
+
+pub spec fn has_every_passage(slots: [Slot], roles: [Role]) -> Bool {
+  opaque
+  every role in roles {
+    every passage in role.passages {
+      any slot in slots { is_slot_for(slot, role, passage) }
+    }
+  }
+}
+
+pub spec fn has_only_passages(slots: [Slot], roles: [Role]) -> Bool {
+  opaque
+  every slot in slots {
+    any role in roles {
+      any passage in role.passages { is_slot_for(slot, role, passage) }
+    }
+  }
+}
+
+pub spec fn is_in_order(slots: [Slot]) -> Bool {
+  opaque
+  every j in 0..slots.size {
+    every i in 0..j { slots[i].passage.start <= slots[j].passage.start }
+  }
+}
+
+// No two roles have the same name or the same dancer.
+pub spec fn roles_differ(roles: [Role]) -> Bool {
+  opaque
+  every j in 0..roles.size {
+    every i in 0..j {
+      roles[i].name != roles[j].name and roles[i].dancer_id != roles[j].dancer_id
+    }
+  }
+}
+
+pub spec fn names_differ(slots: [Slot]) -> Bool {
+  opaque
+  every j in 0..slots.size {
+    every i in 0..j { slots[i].passage.name != slots[j].passage.name }
+  }
+}
+
+pub spec fn partners_exist(slots: [Slot]) -> Bool {
+  opaque
+  every slot in slots {
+    every partner in slot.passage.partners {
+      any other in slots { other.passage.name == partner }
+    }
+  }
+}
+
 pub fn Passage.overlaps(self, other: Passage) -> Bool {
   claim result == share_time(self, other)
 
@@ -84,14 +143,29 @@ pub fn Piece.new(take script: Script) -> Piece {
   claim if succeeds { result.script == old script }
 
   check_roles(script.roles)
-  var slots = script.roles.flat_map(role => role.passages.map(passage => {
-    Slot { role: role.name, dancer_id: role.dancer_id, passage }
-  }))
-
-  slots.sort_by(slot => slot.passage.start)
+  slots = slots_of(script.roles)
   check_names(slots)
   check_timing(slots)
   Piece { script, slots }
+}
+
+fn slots_of(roles: [Role]) -> List<Slot> {
+  claim has_every_passage(result, roles) and has_only_passages(result, roles)
+  claim result.size == roles.sum(role => role.passages.size)
+  claim is_in_order(result)
+
+  var slots = List<Slot>()
+  for at, role in roles {
+    invariant has_every_passage(slots, roles[..at]) and has_only_passages(slots, roles)
+    invariant slots.size == roles[..at].sum(done => done.passages.size)
+
+    slots.append(role.passages.map(passage => {
+      Slot { role: role.name, dancer_id: role.dancer_id, passage }
+    }))
+  }
+
+  slots.sort_by(slot => slot.passage.start)
+  slots
 }
 
 pub fn Piece.cast(self) -> List<DancerId> {
@@ -105,6 +179,8 @@ pub fn Piece.role_named(self, name: Str) -> read Role? {
 }
 
 pub fn Piece.role_of(self, dancer: DancerId) -> Name {
+  claim any role in @script.roles { role.dancer_id == dancer and role.name == result }
+
   role = @script.roles.first_where(role => role.dancer_id == dancer)
     else panic("the dancer has a role in the piece")
   role.name
@@ -123,18 +199,33 @@ pub fn Piece.partners_of(self, at: Size) -> List<Size> {
 }
 
 fn check_roles(roles: [Role]) {
+  claim succeeds
+    == (1 <= roles.size <= 40
+      and roles.sum(role => role.passages.size) <= 500
+      and roles_differ(roles))
+
   if roles.is_empty() { fail Flaw.no_roles }
   if roles.size > max_roles { fail Flaw.too_many_roles }
   if roles.sum(role => role.passages.size) > max_passages { fail Flaw.too_many_passages }
 
   var names = Set<Text>(), dancers = Set<DancerId>()
-  for role in roles {
+  for at, role in roles {
+    invariant every name in names {
+      any i in 0..at { roles[i].name == name }
+    }
+
+    invariant every dancer in dancers {
+      any i in 0..at { roles[i].dancer_id == dancer }
+    }
+
     if not names.add(role.name) { fail Flaw.repeated_role(role.name) }
     if not dancers.add(role.dancer_id) { fail Flaw.dancer_in_two_roles(role.name) }
   }
 }
 
 fn check_names(slots: [Slot]) {
+  claim succeeds == (names_differ(slots) and partners_exist(slots))
+
   var names = Set<Text>()
   for slot in slots {
     if not names.add(slot.passage.name) { fail Flaw.repeated_passage(slot.passage.name) }
