@@ -37,7 +37,8 @@
 - The last role can't be removed, and a remaining role's own passages can't be cut or moved.
 - The decisions in one request are made together or not at all. Taking a passage away is refused if
   it carried its dancer across to another that they took over, unless that one goes too.
-- If a slower crossing leaves two reassigned passages too close, the earlier one is unfilled.
+- A dancer who restates their abilities loses no passage, or set of passages, that still fits with
+  the rest. Where there's a choice, they keep the later passage, even if it costs two earlier ones.
 - A partnership needs rehearsal as a `new_pairing` if either passage was reassigned, or as
   `partner_missing` if just one of the two is cut or unfilled.
 - Accounts aren't deleted. A director shuts someone out by issuing a token and not handing it over.

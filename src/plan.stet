@@ -201,6 +201,15 @@ fn Plan.first_after(self, at: Size, dancer: DancerId) -> Size? {
   found
 }
 
+// Whether a dancer could go straight from one passage to another.
+pub fn Plan.can_follow(self, dancer: DancerId, first: Size, second: Size) -> Bool {
+  require first < @fates.size and second < @fates.size and @abilities.has(dancer)
+  claim result == rules.can_follow(self, dancer, first, second)
+
+  @passage(first).end <= @passage(second).start
+    and can_cross(@passage(first), @passage(second), @abilities[dancer].crossing_seconds)
+}
+
 fn can_cross(first: Passage, second: Passage, crossing: Seconds) -> Bool {
   first.exit == second.entry or second.start - first.end >= crossing
 }

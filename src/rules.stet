@@ -46,6 +46,10 @@ pub spec fn is_too_tight(plan: Plan, dancer: DancerId, first: Int, second: Int) 
   a.exit != b.entry and a.end + stated.crossing_seconds > b.start
 }
 
+pub spec fn can_follow(plan: Plan, dancer: DancerId, first: Int, second: Int) -> Bool {
+  precedes(plan, first, second) and not is_too_tight(plan, dancer, first, second)
+}
+
 pub spec fn dances_between(plan: Plan, dancer: DancerId, first: Int, second: Int) -> Bool {
   any at in 0..plan.fates.size {
     dances(plan, dancer, at) and precedes(plan, first, at) and precedes(plan, at, second)
@@ -103,4 +107,34 @@ pub spec fn is_filled_if_possible(plan: Plan, at: Int) -> Bool {
   0 <= at < plan.fates.size
     and (plan.fates[at] is not :unfilled
       or every dancer in plan.cast { not can_take(plan, dancer, at) })
+}
+
+// The dancer can dance all that they've taken over.
+pub spec fn suits(plan: Plan, dancer: DancerId) -> Bool {
+  every at in 0..plan.fates.size {
+    if plan.fates[at] == :reassigned(dancer) { can_take(plan, dancer, at) }
+  }
+}
+
+// The only changes are that some passages went from reassigned to unfilled.
+pub spec fn withdraws_only(before: Plan, after: Plan) -> Bool {
+  identical(after.piece, before.piece)
+    and after.cast == before.cast
+    and identical(after.abilities, before.abilities)
+    and every at in 0..before.fates.size {
+      after.fates[at] == before.fates[at]
+        or (before.fates[at] is :reassigned(_) and after.fates[at] is :unfilled)
+    }
+}
+
+// The dancer has a passage in `other` that they lack in `chosen` only if, in exchange, `chosen`
+// gives them a later one that `other` doesn't.
+pub spec fn is_no_worse(chosen: Plan, other: Plan, dancer: DancerId) -> Bool {
+  every at in 0..other.fates.size {
+    if dances(other, dancer, at) and not dances(chosen, dancer, at) {
+      any later in at + 1..other.fates.size {
+        dances(chosen, dancer, later) and not dances(other, dancer, later)
+      }
+    }
+  }
 }

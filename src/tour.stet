@@ -2,6 +2,7 @@
 import ./piece { DancerId, Piece }
 import ./plan { Abilities, Conflict, Fate, Plan }
 import ./rules
+import ./withdrawals
 
 pub type Tour { pub readonly plan: Plan }
   claim rules.is_sound(@plan)
@@ -37,28 +38,35 @@ pub fn Tour.resume(saved: Plan) -> Tour {
     (saved.fates[at] is :kept) == saved.cast.has(saved.piece.slots[at].dancer_id)
   }
 
-  claim identical(result.plan, Plan { ..saved, fates: result.plan.fates })
-  claim withdraws_only(saved.fates, result.plan.fates)
+  claim rules.withdraws_only(saved, result.plan)
   claim if rules.is_sound(saved) { result.plan.fates == saved.fates }
 
-  // A passage that needs a withdrawn skill has to go, so drop it before it crowds out another.
-  var plan = copy saved
-  for at, fate in saved.fates {
-    if fate is :reassigned(dancer) and saved.personal_obstacle(at, dancer) is not none {
-      plan.fates[at] = :unfilled
+  // A dancer whose passages all still fit loses none, whatever happens to the others.
+  claim every at in 0..saved.fates.size {
+    if saved.fates[at] is :reassigned(dancer) and rules.suits(saved, dancer) {
+      result.plan.fates[at] == saved.fates[at]
     }
   }
 
-  // Dropping one passage can strand its dancer on the wrong side for another.
-  while plan.first_conflict() is some(conflict) { plan.fates[conflict.at] = :unfilled }
-  Tour { plan }
-}
-
-// The only changes are that some passages went from reassigned to unfilled.
-pub spec fn withdraws_only(before: [Fate], after: [Fate]) -> Bool {
-  after.size == before.size and every at in 0..before.size {
-    after[at] == before[at] or (before[at] is :reassigned(_) and after[at] is :unfilled)
+  // Nobody loses a passage that they could still take.
+  claim every dancer: DancerId {
+    every at in 0..saved.fates.size {
+      if rules.dances(saved, dancer, at) and rules.can_take(result.plan, dancer, at) {
+        rules.dances(result.plan, dancer, at)
+      }
+    }
   }
+
+  // Nor could they take several back together. Where there's a choice, they keep the later ones.
+  claim every other: Plan {
+    every dancer: DancerId {
+      if rules.withdraws_only(saved, other) and rules.suits(other, dancer) {
+        rules.is_no_worse(result.plan, other, dancer)
+      }
+    }
+  }
+
+  Tour { plan: withdrawals.withdraw_unfit(saved) }
 }
 
 // Takes a dancer's role out, and leaves all that they danced unfilled, including what they'd taken

@@ -123,6 +123,29 @@ test "a slower crossing drops no passage that still fits" {
   expect tour.restated(2, able(6)).plan.fates == [:reassigned(2), :unfilled]
 }
 
+test "a passage isn't dropped for being too close to one that has to go anyway" {
+  moon = [passage("x", 0, 10), passage("y", 20, 30, :right, :right)]
+  var tour = full_tour([moon, [passage("z", 40, 50)]], [able(10), able(10)])
+  tour.offer(tour.remove(1))
+  expect tour.plan.fates == [:reassigned(2), :reassigned(2), :kept]
+  expect tour.restated(2, able(11)).plan.fates == [:reassigned(2), :unfilled, :kept]
+}
+
+test "two passages that only fit together are both kept" {
+  removed = [
+    passage("over", 10, 20, :left, :right),
+    passage("back", 20, 30, :right, :left),
+    passage("far", 33, 35, :right, :right),
+  ]
+
+  own = [passage("first", 0, 10), passage("last", 38, 50)]
+  var tour = full_tour([removed, own], [able(3), able(3)])
+  _ = tour.remove(1)
+  tour.revise([:kept, :reassigned(2), :reassigned(2), :reassigned(2), :kept])
+  expect tour.restated(2, able(60)).plan.fates
+    == [:kept, :reassigned(2), :reassigned(2), :unfilled, :kept]
+}
+
 // ## A run-through
 // This model plays a plan one second at a time, and shares nothing with the code or the claims.
 
@@ -190,7 +213,7 @@ test "every plan can be danced, and nothing that could be is refused or left out
     dancer = cast[rng.below(cast.size)]
     match rng.below(4) {
       0 => if cast.size > 1 { expect_removal(edit tour, dancer) }
-      1 => tour = tour.restated(dancer, random_abilities(edit rng))
+      1 => expect_restatement(edit tour, dancer, random_abilities(edit rng))
       else => expect_revision(edit tour, edit rng, dancer)
     }
 
@@ -210,6 +233,28 @@ fn expect_removal(edit tour: Tour, removed: DancerId) {
       expect not gets_through(tour.plan, tried, dancer)
     }
   }
+}
+
+// Tries every choice of what the dancer could give up, starting with those that keep later
+// passages.
+fn expect_restatement(edit tour: Tour, dancer: DancerId, stated: Abilities) {
+  before = copy tour.plan.fates
+  tour = tour.restated(dancer, stated)
+  for choice in 0..1 << before.count(fate => fate == :reassigned(dancer)) {
+    var tried = copy before, dropped = choice
+    for edit fate in tried {
+      if fate != :reassigned(dancer) { continue }
+      if dropped % 2 == 1 { fate = :unfilled }
+      dropped /= 2
+    }
+
+    if gets_through(tour.plan, tried, dancer) {
+      expect tour.plan.fates == tried
+      return
+    }
+  }
+
+  panic("a dancer can always get through their own passages")
 }
 
 fn expect_revision(edit tour: Tour, edit rng: random.Rng, dancer: DancerId) {
