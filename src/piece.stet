@@ -128,6 +128,16 @@ pub spec fn partners_exist(slots: [Slot]) -> Bool {
   }
 }
 
+pub spec fn plays(piece: Piece, dancer: DancerId, name: Str) -> Bool {
+  any role in piece.script.roles { role.dancer_id == dancer and role.name == name }
+}
+
+pub spec fn are_partners(piece: Piece, a: Int, b: Int) -> Bool {
+  if not (0 <= a < piece.slots.size and 0 <= b < piece.slots.size) { return false }
+  (one, other) = (piece.slots[a].passage, piece.slots[b].passage)
+  one.partners.has(other.name) or other.partners.has(one.name)
+}
+
 pub fn Passage.overlaps(self, other: Passage) -> Bool {
   claim result == share_time(self, other)
 
@@ -179,7 +189,10 @@ pub fn Piece.role_named(self, name: Str) -> read Role? {
 }
 
 pub fn Piece.role_of(self, dancer: DancerId) -> Name {
-  claim any role in @script.roles { role.dancer_id == dancer and role.name == result }
+  claim plays(self, dancer, result)
+  claim every slot in @slots {
+    if slot.dancer_id == dancer { slot.role == result }
+  }
 
   role = @script.roles.first_where(role => role.dancer_id == dancer)
     else panic("the dancer has a role in the piece")
@@ -188,6 +201,9 @@ pub fn Piece.role_of(self, dancer: DancerId) -> Name {
 
 // The positions of the slots that are danced with this one.
 pub fn Piece.partners_of(self, at: Size) -> List<Size> {
+  require at < @slots.size
+  claim result == range_list(0, @slots.size).filter(other => are_partners(self, at, other))
+
   passage = @slots[at].passage
   var found = List<Size>()
   for other, slot in @slots {
@@ -196,6 +212,51 @@ pub fn Piece.partners_of(self, at: Size) -> List<Size> {
   }
 
   found
+}
+
+// Two slots that are danced together.
+pub data Pair { first: Size, second: Size }
+
+// Each partnership once, in order of time.
+pub fn Piece.partnerships(self) -> List<Pair> {
+  claim every pair: Pair {
+    result.has(pair) == (pair.first < pair.second and are_partners(self, pair.first, pair.second))
+  }
+
+  claim are_ascending(result)
+
+  var found = List<Pair>()
+  for first in 0..@slots.size {
+    invariant every pair: Pair {
+      found.has(pair)
+        == (pair.first < min(first, pair.second) and are_partners(self, pair.first, pair.second))
+    }
+
+    invariant are_ascending(found)
+
+    later = @partners_of(first).filter(second => first < second)
+    prove every second in first + 1..@slots.size {
+      if are_partners(self, first, second) { later.has(second) }
+    }
+
+    pairs = later.map(second => Pair { first, second })
+    prove every pair: Pair {
+      if pair.first == first and later.has(pair.second) { pairs.has(pair) }
+    }
+
+    found.append(pairs)
+  }
+
+  found
+}
+
+pub spec fn are_ascending(pairs: [Pair]) -> Bool {
+  every j in 0..pairs.size {
+    every i in 0..j {
+      pairs[i].first < pairs[j].first
+        or (pairs[i].first == pairs[j].first and pairs[i].second < pairs[j].second)
+    }
+  }
 }
 
 fn check_roles(roles: [Role]) {

@@ -74,6 +74,8 @@ pub fn Plan.passages_of(self, dancer: DancerId) -> List<Size> {
     if rules.dances(self, dancer, at) { result.has(at) }
   }
 
+  claim result == range_list(0, @fates.size).filter(at => rules.dances(self, dancer, at))
+
   var found = List<Size>()
   for at in 0..@fates.size {
     if @dancer_of(at) == dancer { found.push(at) }

@@ -1,7 +1,7 @@
 // What the dancers are handed: a running sheet each, and the partnerships to rehearse.
 import json { Json }
 import ./name { Name, Skill }
-import ./piece { DancerId, Seconds, Side }
+import ./piece { DancerId, Pair, Seconds, Side, are_partners, plays }
 import ./plan { Fate, Plan }
 import ./rules
 
@@ -27,7 +27,22 @@ pub type Reason = new_pairing | partner_missing
 pub data Rehearsal { reason: Reason, between: List<Partner> }
 pub Rehearsal is Json
 
+// All that a dancer is sent about a touring copy.
+pub data Handout { sheet: Sheet, rehearsals: List<Rehearsal> }
+
+// Returns none for someone who isn't in the cast.
+pub fn handout(plan: Plan, dancer: DancerId) -> Handout? {
+  claim (result is not none) == plan.cast.has(dancer)
+  claim if result is some(own) { is_sheet_of(own.sheet, plan, dancer) }
+  claim if result is some(own) { lists_rehearsals(own.rehearsals, plan, dancer) }
+
+  if not plan.cast.has(dancer) { return none }
+  Handout { sheet: running_sheet(plan, dancer), rehearsals: rehearsals(plan, dancer) }
+}
+
 pub fn running_sheet(plan: Plan, dancer: DancerId) -> Sheet {
+  claim is_sheet_of(result, plan, dancer)
+
   // It has all that the dancer dances, and nothing else.
   claim every at in 0..plan.fates.size {
     if rules.dances(plan, dancer, at) {
@@ -39,18 +54,13 @@ pub fn running_sheet(plan: Plan, dancer: DancerId) -> Sheet {
     any at in 0..plan.fates.size { rules.dances(plan, dancer, at) and shows(cue, plan, at) }
   }
 
+  // It can be followed from the top: no cue starts before the one above it has ended.
+  claim if rules.is_sound(plan) {
+    every i in 1..result.cues.size { result.cues[i - 1].end <= result.cues[i].start }
+  }
+
   cues = plan.passages_of(dancer).map(at => cue_for(plan, at))
   Sheet { role: plan.piece.role_of(dancer), dancer_id: dancer, cues }
-}
-
-pub spec fn shows(cue: Cue, plan: Plan, at: Int) -> Bool {
-  if not (0 <= at < plan.fates.size) { return false }
-  made = plan.piece.slots[at].passage
-  cue.passage == made.name
-    and cue.start == made.start
-    and cue.end == made.end
-    and cue.entry == made.entry
-    and cue.exit == made.exit
 }
 
 fn cue_for(plan: Plan, at: Size) -> Cue {
@@ -70,22 +80,31 @@ fn cue_for(plan: Plan, at: Size) -> Cue {
 }
 
 fn partner(plan: Plan, at: Size) -> Partner {
+  claim names(result, plan, at)
+
   role = plan.dancer_of(at).map(dancer => plan.piece.role_of(dancer))
   Partner { passage: plan.passage(at).name, role }
 }
 
-// Each partnership that isn't as it was made, in order of time.
-pub fn rehearsals(plan: Plan) -> List<Rehearsal> {
-  var found = List<Rehearsal>()
-  for at in 0..plan.fates.size {
-    for other in plan.piece.partners_of(at) {
-      if at < other and reason_to_rehearse(plan.fates[at], plan.fates[other]) is some(reason) {
-        found.push(Rehearsal { reason, between: [partner(plan, at), partner(plan, other)] })
-      }
-    }
-  }
+// Each partnership that isn't as it was made, in order of time. It can be just one dancer's.
+pub fn rehearsals(plan: Plan, only: DancerId? = none) -> List<Rehearsal> {
+  claim lists_rehearsals(result, plan, only)
 
-  found
+  pairs = plan.piece.partnerships().filter(pair => is_rehearsed(plan, pair, only))
+  pairs.map(pair => rehearsal_for(plan, pair))
+}
+
+fn is_rehearsed(plan: Plan, pair: Pair, only: DancerId?) -> Bool {
+  reason_to_rehearse(plan.fates[pair.first], plan.fates[pair.second]) is not none
+    and (only is none or plan.dancer_of(pair.first) == only or plan.dancer_of(pair.second) == only)
+}
+
+fn rehearsal_for(plan: Plan, pair: Pair) -> Rehearsal {
+  claim rehearses(result, plan, pair)
+
+  reason = reason_to_rehearse(plan.fates[pair.first], plan.fates[pair.second])
+    else panic("the pair needs rehearsal")
+  Rehearsal { reason, between: [partner(plan, pair.first), partner(plan, pair.second)] }
 }
 
 table reason_to_rehearse(one: Fate, other: Fate) -> Reason? {
@@ -94,4 +113,76 @@ table reason_to_rehearse(one: Fate, other: Fate) -> Reason? {
   :cut or :unfilled | _                 => :partner_missing
   _                 | :cut or :unfilled => :partner_missing
   _                 | _                 => :new_pairing
+}
+
+// ## What the claims mean
+
+// It has a cue for each passage that the dancer dances, in the order of the piece.
+pub spec fn is_sheet_of(sheet: Sheet, plan: Plan, dancer: DancerId) -> Bool {
+  danced = range_list(0, plan.fates.size).filter(at => rules.dances(plan, dancer, at))
+  sheet.dancer_id == dancer
+    and plays(plan.piece, dancer, sheet.role)
+    and sheet.cues.size == danced.size
+    and every i in 0..danced.size { shows(sheet.cues[i], plan, danced[i]) }
+}
+
+pub spec fn shows(cue: Cue, plan: Plan, at: Int) -> Bool {
+  if not (0 <= at < plan.fates.size) { return false }
+  (made, role) = (plan.piece.slots[at].passage, plan.piece.slots[at].role)
+  partners = range_list(0, plan.fates.size).filter(other => are_partners(plan.piece, at, other))
+  cue.passage == made.name
+    and cue.start == made.start
+    and cue.end == made.end
+    and cue.entry == made.entry
+    and cue.exit == made.exit
+    and cue.skills == made.skills
+    and (if plan.fates[at] is :kept { cue.taken_from is none } else { cue.taken_from == role })
+    and cue.partners.size == partners.size
+    and every i in 0..partners.size { names(cue.partners[i], plan, partners[i]) }
+}
+
+// It names this passage, and the role of whoever dances it now.
+pub spec fn names(listed: Partner, plan: Plan, at: Int) -> Bool {
+  0 <= at < plan.fates.size
+    and listed.passage == plan.piece.slots[at].passage.name
+    and match plan.fates[at] {
+      :kept => listed.role == plan.piece.slots[at].role
+      :reassigned(dancer) => listed.role is some(role) and plays(plan.piece, dancer, role)
+      :cut | :unfilled => listed.role is none
+    }
+}
+
+pub spec fn is_danced(fate: Fate) -> Bool { fate is :kept | :reassigned(_) }
+
+// Someone is still in this partnership, and it isn't between the two that it was made for.
+pub spec fn needs_rehearsal(plan: Plan, pair: Pair, only: DancerId?) -> Bool {
+  if not (pair.first < pair.second and are_partners(plan.piece, pair.first, pair.second)) {
+    return false
+  }
+
+  (one, other) = (plan.fates[pair.first], plan.fates[pair.second])
+  not (one is :kept and other is :kept)
+    and if only is some(dancer) {
+      rules.dances(plan, dancer, pair.first) or rules.dances(plan, dancer, pair.second)
+    } else {
+      is_danced(one) or is_danced(other)
+    }
+}
+
+pub spec fn rehearses(listed: Rehearsal, plan: Plan, pair: Pair) -> Bool {
+  listed.between.size == 2
+    and names(listed.between[0], plan, pair.first)
+    and names(listed.between[1], plan, pair.second)
+    and (listed.reason is :new_pairing)
+      == (is_danced(plan.fates[pair.first]) and is_danced(plan.fates[pair.second]))
+}
+
+// It has each partnership that needs rehearsal, once, and no others.
+pub spec fn lists_rehearsals(listed: [Rehearsal], plan: Plan, only: DancerId?) -> Bool {
+  any pairs: List<Pair> {
+    piece.are_ascending(pairs)
+      and (every pair: Pair { pairs.has(pair) == needs_rehearsal(plan, pair, only) })
+      and listed.size == pairs.size
+      and every i in 0..pairs.size { rehearses(listed[i], plan, pairs[i]) }
+  }
 }

@@ -49,3 +49,19 @@ test "a partnership is rehearsed when a partner changes or is missing, unless bo
   tour.revise([:cut, gone, :kept, :kept])
   expect to_rehearse(tour).is_empty()
 }
+
+test "a dancer is handed only their own rehearsals, and nothing once they're removed" {
+  var tour = duet()
+  tour.offer(tour.remove(1))
+  expect handout(tour.plan, each(2, 3))?.rehearsals == rehearsals(tour.plan)
+  expect handout(tour.plan, 4) is some(own) and own.rehearsals.is_empty()
+  expect handout(tour.plan, each(1, 99)) is none
+}
+
+test "partners who name each other, or name one twice, are listed once" {
+  lift = passage("lift", 0, 10, partners: ["base", "base"])
+  var tour = full_tour([[lift], [passage("base", 0, 10, partners: ["lift"])]], [])
+  _ = tour.remove(1)
+  expect running_sheet(tour.plan, 2).cues[0].partners == [Partner { passage: "lift", role: none }]
+  expect to_rehearse(tour) == ["partner_missing: lift by nobody, base by role 2"]
+}

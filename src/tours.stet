@@ -57,13 +57,9 @@ data OwnSheet is Json { sheet: Flat<Sheet>, rehearsals: List<Rehearsal> }
 
 fn show_own_sheet(caller: SignedIn<Text>, edit tx: Tx, id: Int) -> OwnSheet {
   plan = error.found(saved_tours.load(edit tx, id)).tour.plan
-  dancer = access.account_id(caller)
-  if not plan.cast.has(dancer) { fail error.not_found("you aren't in this cast") }
-
-  sheet = sheets.running_sheet(plan, dancer)
-  rehearsals =
-    sheets.rehearsals(plan).filter(one => one.between.any(side => side.role == sheet.role))
-  OwnSheet { sheet: Flat(sheet), rehearsals }
+  own = sheets.handout(plan, access.account_id(caller))
+    else fail error.not_found("you aren't in this cast")
+  OwnSheet { sheet: Flat(own.sheet), rehearsals: own.rehearsals }
 }
 
 // A change returns the id of its copy, from which `view` makes the reply.
