@@ -41,6 +41,7 @@ pub type Piece { pub readonly script: Script, pub readonly slots: List<Slot> }
   claim has_only_passages(@slots, @script.roles)
   claim @slots.size == @script.roles.sum(role => role.passages.size)
   claim is_in_order(@slots)
+  claim @script.roles.size >= 1
   claim roles_differ(@script.roles)
   claim names_differ(@slots)
   claim partners_exist(@slots)
@@ -180,6 +181,7 @@ fn slots_of(roles: [Role]) -> List<Slot> {
 
 pub fn Piece.cast(self) -> List<DancerId> {
   claim every slot in @slots { result.has(slot.dancer_id) }
+  claim every dancer in result { result.count_of(dancer) == 1 }
 
   @script.roles.map(role => role.dancer_id)
 }

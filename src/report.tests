@@ -12,7 +12,7 @@ test "each passage of a removed role is in one list, and an unfilled one says wh
   _ = tour.remove(1)
   tour.revise([:reassigned(3), :cut, :unfilled, :kept])
 
-  report = Report.of(tour.plan)
+  report = Report.of(tour)
   expect report.removed_roles == ["role 1"]
   expect report.running_sheets.map(sheet => sheet.role) == ["role 2", "role 3", "role 4"]
   expect report.reassigned == [Reassigned { passage: "a", from_role: "role 1", to_role: "role 3" }]

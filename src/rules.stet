@@ -1,5 +1,5 @@
 // The rules of a touring copy, for claims. They call none of the code that they judge.
-import ./piece { DancerId, share_time }
+import ./piece { DancerId, Piece, share_time }
 import ./plan { Plan }
 
 pub spec fn dances(plan: Plan, dancer: DancerId, at: Int) -> Bool {
@@ -89,6 +89,14 @@ pub spec fn has_no_overlaps(plan: Plan) -> Bool {
 pub spec fn accounts_for_all(plan: Plan) -> Bool {
   every at in 0..plan.fates.size {
     (plan.fates[at] is :kept) == plan.cast.has(plan.piece.slots[at].dancer_id)
+  }
+}
+
+// The cast is one or more of the piece's dancers, and none is in it twice.
+pub spec fn is_cast_of(cast: [DancerId], piece: Piece) -> Bool {
+  opaque
+  cast.size >= 1 and every dancer in cast {
+    cast.count_of(dancer) == 1 and any role in piece.script.roles { role.dancer_id == dancer }
   }
 }
 

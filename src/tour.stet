@@ -6,6 +6,7 @@ import ./withdrawals
 
 pub type Tour { pub readonly plan: Plan }
   claim rules.is_sound(@plan)
+  claim rules.is_cast_of(@plan.cast, @plan.piece)
 
 // Why a change wasn't made. A Size is a passage's position.
 pub type Refusal = already_removed | last_role | role_not_removed(Size) | conflict(Conflict)
@@ -25,6 +26,7 @@ pub proof fn nobody_is_harmed(tour: Tour, dancer: DancerId, a: Size, b: Size) {
 // A copy for the full cast.
 pub fn Tour.new(take piece: Piece, take abilities: Map<DancerId, Abilities>) -> Tour {
   claim result.plan.piece == old piece and every fate in result.plan.fates { fate is :kept }
+  claim every role in result.plan.piece.script.roles { result.plan.cast.has(role.dancer_id) }
 
   cast = piece.cast()
   fates = List.filled(piece.slots.size, Fate.kept)
@@ -34,6 +36,11 @@ pub fn Tour.new(take piece: Piece, take abilities: Map<DancerId, Abilities>) -> 
 // Takes up a plan that was saved earlier, with the abilities that its dancers state now. Whatever
 // they can no longer dance is left unfilled.
 pub fn Tour.resume(saved: Plan) -> Tour {
+  require not saved.cast.is_empty() and every dancer in saved.cast {
+    saved.cast.count(other => other == dancer) == 1
+      and any role in saved.piece.script.roles { role.dancer_id == dancer }
+  }
+
   require every at in 0..saved.fates.size {
     (saved.fates[at] is :kept) == saved.cast.has(saved.piece.slots[at].dancer_id)
   }

@@ -46,7 +46,7 @@ data View is Json { id: Int, name: Name, piece_id: Int, report: Flat<Report> }
 
 fn view(_: Staff<Text>, edit tx: Tx, id: Int) -> View? {
   saved = try saved_tours.load(edit tx, id)
-  View { id, name: saved.name, piece_id: saved.piece_id, report: Flat(Report.of(saved.tour.plan)) }
+  View { id, name: saved.name, piece_id: saved.piece_id, report: Flat(Report.of(saved.tour)) }
 }
 
 fn show_tour(director: Staff<Text>, edit tx: Tx, id: Int) -> View {
