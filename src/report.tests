@@ -1,3 +1,6 @@
+import random
+import ./drawn
+import ./piece { Script }
 import ./samples { able, full_tour, passage }
 
 test "each passage of a removed role is in one list, and an unfilled one says who could take it" {
@@ -23,4 +26,103 @@ test "each passage of a removed role is in one list, and an unfilled one says wh
     Candidate { role: "role 3", can_take: false, obstacle: "lacks_skill", skill: "tilt" },
     Candidate { role: "role 4", can_take: true },
   ]
+}
+
+// ## Reading a report
+// These checks have only what a director has: the script, what the dancers state, and the report.
+
+fn written(script: Script, name: Str) -> Passage {
+  script.roles.flat_map(role => copy role.passages).first_where(one => one.name == name)
+    else panic("the report names a passage that isn't in the script")
+}
+
+fn Report.role_dancing(self, name: Str) -> Name? {
+  @running_sheets.first_where(sheet => sheet.cues.any(cue => cue.passage == name))?.role
+}
+
+fn are_partners(one: Passage, other: Passage) -> Bool {
+  one.partners.has(other.name) or other.partners.has(one.name)
+}
+
+fn expect_partnership(report: Report, one: Passage, other: Passage) {
+  (role, other_role) = (report.role_dancing(one.name), report.role_dancing(other.name))
+  cues = report.running_sheets.flat_map(sheet => copy sheet.cues)
+  if cues.first_where(cue => cue.passage == one.name) is some(cue) {
+    listed = cue.partners.filter(partner => partner.passage == other.name)
+    expect listed.map(partner => partner.role)
+      == if are_partners(one, other) { [other_role] } else { [] }
+  }
+
+  is_moved =
+    report.reassigned.any(moved => moved.passage == one.name or moved.passage == other.name)
+  rehearsals = report.rehearsals.filter(rehearsal => {
+    rehearsal.between.map(side => side.passage).sorted() == [one.name, other.name].sorted()
+  })
+
+  reasons = rehearsals.map(rehearsal => rehearsal.reason)
+  if not are_partners(one, other) or (role is none and other_role is none) {
+    expect reasons.is_empty()
+  } else if role is none or other_role is none {
+    expect reasons == [:partner_missing]
+  } else {
+    expect role != other_role and reasons == if is_moved { [:new_pairing] } else { [] }
+  }
+}
+
+// Whatever is said to stop a dancer is true of them.
+fn expect_true_reason(report: Report, plan: Plan, wanted: Passage, candidate: Candidate) {
+  sheet = report.running_sheets.first_where(sheet => sheet.role == candidate.role)
+    else panic("a candidate has a sheet")
+  stated = plan.abilities.get(sheet.dancer_id) else {
+    expect candidate == Candidate { role: sheet.role, can_take: false, obstacle: "nothing_stated" }
+    return
+  }
+
+  expect candidate.can_take == (candidate.obstacle is none)
+  obstacle = candidate.obstacle else return
+  if obstacle == "lacks_skill" {
+    expect candidate.skill is some(skill)
+      and wanted.skills.has(skill)
+      and not stated.skills.has(skill)
+    return
+  }
+
+  other = written(plan.piece.script, candidate.other_passage else panic("it names a passage"))
+  expect report.role_dancing(other.name) == candidate.role
+  match obstacle {
+    "busy" | "own_partner" => {
+      expect other.start < wanted.end and wanted.start < other.end
+      expect (obstacle == "own_partner") == are_partners(wanted, other)
+    }
+    "cannot_cross_from" =>
+      expect other.exit != wanted.entry and 0 <= wanted.start - other.end < stated.crossing_seconds
+    "cannot_cross_to" =>
+      expect wanted.exit != other.entry and 0 <= other.start - wanted.end < stated.crossing_seconds
+    else => panic("README.md lists no such obstacle")
+  }
+}
+
+test "a report's partners, rehearsals and reasons agree with its sheets and the script" (
+  seed: u64,
+) {
+  var rng = random.new(seed)
+  roles = drawn.roles(edit rng)
+  var tour = drawn.full_tour(edit rng, roles)
+  for _ in 0..3 {
+    tour.offer(tour.remove(tour.plan.cast[rng.below(tour.plan.cast.size)]))
+    tour.revise(drawn.proposal(edit rng, tour.plan.fates, tour.plan.cast[0])) catch :conflict(_) {}
+
+    report = Report.of(tour)
+    passages = roles.flat_map(role => copy role)
+    for one in passages {
+      for other in passages { expect_partnership(report, one, other) }
+    }
+
+    for unfilled in report.unfilled {
+      wanted = written(tour.plan.piece.script, unfilled.passage)
+      for candidate in unfilled.candidates {
+        expect_true_reason(report, tour.plan, wanted, candidate)
+      }
+    }
+  }
 }

@@ -1,5 +1,5 @@
 import random
-import ./name { Skill }
+import ./drawn
 import ./piece { Passage, Side }
 import ./samples { able, full_tour, passage }
 
@@ -152,7 +152,7 @@ test "two passages that only fit together are both kept" {
 // Whether a dancer gets through the show, with these fates.
 fn gets_through(plan: Plan, fates: [Fate], dancer: DancerId) -> Bool {
   var side: Side? = none, seconds_off = 0, was_new = false
-  for now in 0..60 {
+  for now in 0..drawn.last_second {
     var on_stage = 0
     for at, slot in plan.piece.slots {
       is_new = fates[at] == :reassigned(dancer)
@@ -160,10 +160,15 @@ fn gets_through(plan: Plan, fates: [Fate], dancer: DancerId) -> Bool {
       if not ((is_new or is_own) and slot.passage.start <= now < slot.passage.end) { continue }
 
       on_stage += 1
-      stated = plan.abilities[dancer]
-      if is_new and not slot.passage.skills.all(skill => stated.skills.has(skill)) { return false }
-      if now == slot.passage.start and (is_new or was_new) and side is some(was_at) {
-        if was_at != slot.passage.entry and seconds_off < stated.crossing_seconds { return false }
+      if is_new or was_new {
+        stated = plan.abilities.get(dancer) else return false
+        if is_new and slot.passage.skills.any(skill => not stated.skills.has(skill)) {
+          return false
+        }
+
+        if now == slot.passage.start and side is some(was_at) {
+          if was_at != slot.passage.entry and seconds_off < stated.crossing_seconds { return false }
+        }
       }
 
       side = slot.passage.exit
@@ -177,43 +182,16 @@ fn gets_through(plan: Plan, fates: [Fate], dancer: DancerId) -> Bool {
   true
 }
 
-fn random_skills(edit rng: random.Rng) -> List<Skill> {
-  var skills = List<Skill>()
-  if rng.below(2) == 0 { skills.push("tilt") }
-  if rng.below(2) == 0 { skills.push("spin") }
-  skills
-}
-
-fn random_abilities(edit rng: random.Rng) -> Abilities {
-  able(rng.below(12), random_skills(edit rng) + random_skills(edit rng))
-}
-
-fn random_role(edit rng: random.Rng, role: Int) -> List<Passage> {
-  var passages = List<Passage>(), free_at = 0
-  for i in 0..rng.below(6) {
-    start = free_at + rng.below(8)
-    free_at = start + 1 + rng.below(4)
-    (entry, exit) = (Side.all[rng.below(2)], Side.all[rng.below(2)])
-    passages.push(passage("{role}.{i}", start, free_at, entry, exit, random_skills(edit rng)))
-  }
-
-  passages
-}
-
 test "every plan can be danced, and nothing that could be is refused or left out" (seed: u64) {
-  var rng = random.new(seed), roles = List<List<Passage>>(), stated = List<Abilities>()
-  for role in 1..=4 {
-    roles.push(random_role(edit rng, role))
-    stated.push(random_abilities(edit rng))
-  }
-
-  var tour = full_tour(roles, stated)
+  var rng = random.new(seed)
+  roles = drawn.roles(edit rng)
+  var tour = drawn.full_tour(edit rng, roles)
   for _ in 0..12 {
     cast = copy tour.plan.cast
     dancer = cast[rng.below(cast.size)]
     match rng.below(4) {
       0 => if cast.size > 1 { expect_removal(edit tour, dancer) }
-      1 => expect_restatement(edit tour, dancer, random_abilities(edit rng))
+      1 => expect_restatement(edit tour, dancer, drawn.abilities(edit rng))
       else => expect_revision(edit tour, edit rng, dancer)
     }
 
@@ -258,12 +236,7 @@ fn expect_restatement(edit tour: Tour, dancer: DancerId, stated: Abilities) {
 }
 
 fn expect_revision(edit tour: Tour, edit rng: random.Rng, dancer: DancerId) {
-  var fates = copy tour.plan.fates
-  for edit fate in fates {
-    if fate is :kept or rng.below(3) > 0 { continue }
-    fate = [Fate.cut, Fate.unfilled, Fate.reassigned(dancer)][rng.below(3)]
-  }
-
+  fates = drawn.proposal(edit rng, tour.plan.fates, dancer)
   if tour.plan.cast.all(each_one => gets_through(tour.plan, fates, each_one)) {
     tour.revise(fates)
     expect tour.plan.fates == fates
