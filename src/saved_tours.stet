@@ -7,7 +7,7 @@ import server/http { SignedIn, Staff }
 import server/row
 import ./access { PieceRow, StatedAbilities }
 import ./name { Name }
-import ./piece { DancerId, Piece }
+import ./piece { DancerId, Piece, Script }
 import ./plan { Abilities, Fate, Plan }
 import ./tour { Tour }
 
@@ -30,7 +30,7 @@ pub fn add(director: Staff<Text>, edit tx: Tx, piece_id: Int, name: Name) -> Int
   plan = Tour(made, Map()).plan
   row.required(tx.execute_one<Int>("""
     insert into {access.editable_tours(director)} (name, piece_id, dancer_ids, changes)
-    values ({name}, {piece_id}, {plan.cast}::bigint[], {changes_in(plan)}) returning id
+    values ({name}, {piece_id}, {plan.cast}::bigint[], {json.AsText(changes_in(plan))}) returning id
     """))
 }
 
@@ -43,8 +43,7 @@ pub fn load(edit tx: Tx, id: Int) -> SavedTour? {
     (one.dancer_id, Abilities { skills: one.skills, crossing_seconds: one.crossing_seconds })
   })
 
-  fates = made.slots.map(slot => saved.changes.value.fates.get(slot.passage.name) else Fate.kept)
-  resumed = Tour.resume(Plan { piece: made, cast: saved.dancer_ids, abilities, fates })
+  resumed = restore(made, saved.dancer_ids, saved.changes.value, abilities)
   SavedTour { id, name: saved.name, piece_id: saved.piece_id, tour: resumed }
 }
 
@@ -59,7 +58,7 @@ pub fn update(
   change(edit changed)
   tx.must_change("""
     update {access.editable_tours(director)}
-    set dancer_ids = {changed.plan.cast}::bigint[], changes = {changes_in(changed.plan)}
+    set dancer_ids = {changed.plan.cast}::bigint[], changes = {json.AsText(changes_in(changed.plan))}
     where id = {id}
     """)
 }
@@ -69,11 +68,63 @@ fn load_piece(edit tx: Tx, id: Int) -> Piece? {
   Piece(saved.script.value) catch _ { panic("a piece is checked before it's saved") }
 }
 
-fn changes_in(plan: Plan) -> json.AsText<Changes> {
+fn changes_in(plan: Plan) -> Changes {
+  claim records(result, plan.piece, plan.fates)
+
   var fates = Map<Text, Fate>()
   for at, fate in plan.fates {
+    invariant every i in 0..plan.fates.size {
+      (fates.get(plan.piece.slots[i].passage.name) else Fate.kept)
+        == if i < at { plan.fates[i] } else { Fate.kept }
+    }
+
     if fate is not :kept { fates[plan.passage(at).name] = fate }
   }
 
-  json.AsText(Changes { fates })
+  Changes { fates }
+}
+
+spec fn records(changes: Changes, made: Piece, fates: [Fate]) -> Bool {
+  fates.size == made.slots.size and every at in 0..fates.size {
+    fates[at] == (changes.fates.get(made.slots[at].passage.name) else Fate.kept)
+  }
+}
+
+fn restore(
+  take made: Piece,
+  take cast: List<DancerId>,
+  changes: Changes,
+  take abilities: Map<DancerId, Abilities>,
+) -> Tour {
+  claim every was: Tour {
+    if identical(was.plan.piece, old made)
+        and was.plan.cast == old cast
+        and identical(was.plan.abilities, old abilities)
+        and records(changes, old made, was.plan.fates) {
+      identical(result, was)
+    }
+  }
+
+  fates = made.slots.map(slot => changes.fates.get(slot.passage.name) else Fate.kept)
+  Tour.resume(Plan { piece: made, cast, abilities, fates })
+}
+
+// A piece that's saved is loaded as it was.
+pub proof fn piece_reads_back(script: Script) {
+  claim if Piece(script) returns made {
+    json.try_decode<Script>(json.encode(made.script)) is some(saved)
+      and identical(Piece(saved), made)
+  }
+}
+
+// So is a copy, as long as its dancers state the same.
+pub proof fn tour_reads_back(tour: Tour) {
+  spec plan = tour.plan
+  claim if changes_in(plan) returns written {
+    json.try_decode<Changes>(json.encode(written)) is some(saved)
+      and records(saved, plan.piece, plan.fates)
+      and if restore(plan.piece, plan.cast, saved, plan.abilities) returns loaded {
+        identical(loaded, tour)
+      }
+  }
 }
