@@ -1,13 +1,19 @@
 // These tests run the real server beside an empty database, on a simulated network and clock.
 import json
 import keys { FakeKeys }
+import random
 import tasks
 import server/access_test { Customer }
 import server/db { Schema }
 import server/scenarios { Reply, TestClient, anonymous, as_user, kill, start }
 import server/test_db
-import ./piece { Role, Script }
+import ./drawn
+import ./piece { DancerId, Role, Script }
+import ./plan { Abilities, Fate, Plan }
+import ./report { Report }
 import ./samples { passage }
+import ./sheets
+import ./tour { Tour }
 
 with scenarios
 
@@ -339,6 +345,144 @@ test "two directors at once can't give one dancer passages that don't fit togeth
 
     expect statuses.sorted() == [200, 409]
     expect director().get("/tours/{tight}").int_at("reassigned.size") == 1
+  })
+}
+
+test "a skill that's withdrawn while a director gives out a passage is still respected" {
+  with_server(() => {
+    company = add_company()
+    id = company.tour_without_moon()
+    expect decide(id, [mark("moonrise", "unfilled")]).status() == 200
+
+    statuses = simulate(only: [], () => tasks.map_index(2, i => {
+      if i == 0 { company.bo.states(30) } else { decide(id, [give("moonrise", "Sea")]).status() }
+    }))
+
+    expect statuses is [204, 200 | 409]  // The decision is accepted if it comes first.
+    expect running_order(director().get("/tours/{id}")) == "Sea: swell | Wind: pull gust"
+  })
+}
+
+test "a lost passage comes back if its dancer changes their mind before a director's next change" {
+  with_server(() => {
+    company = add_company()
+    id = company.tour_without_moon()
+    expect company.bo.states(31, ["spin"]) == 204
+    expect running_order(director().get("/tours/{id}")) == "Sea: swell | Wind: pull gust"
+    expect company.bo.states(30, ["spin"]) == 204
+    expect running_order(director().get("/tours/{id}")) == order_without_moon
+
+    expect company.bo.states(31, ["spin"]) == 204
+    expect decide(id, [mark("eclipse", "cut")]).status() == 200
+    expect company.bo.states(30, ["spin"]) == 204
+    expect running_order(director().get("/tours/{id}")) == "Sea: swell | Wind: pull gust"
+  })
+}
+
+// ## The server, beside a copy that's never saved
+
+data Mirror {
+  id: Int,
+  dancers: List<TestClient>,
+  changed: Tour,  // As a director last left it.
+  stated: Map<DancerId, Abilities>,
+}
+
+fn Mirror.now(self) -> Tour {
+  Tour.resume(Plan { ..copy @changed.plan, abilities: @stated })
+}
+
+fn Mirror.restate(edit self, dancer: DancerId, abilities: Abilities) {
+  expect @dancers[dancer - 1].put("/me/abilities", json.encode(abilities)).status() == 204
+  @stated[dancer] = abilities
+}
+
+fn Mirror.remove(edit self, dancer: DancerId) {
+  reply = remove(@id, "role {dancer}")
+  var next = @now()
+  vacated = next.remove(dancer) catch _ {
+    expect reply.status() == 409
+    return
+  }
+
+  next.offer(vacated)
+  expect reply.body == @view_of(next)
+  @changed = next
+}
+
+fn Mirror.decide(edit self, fates: [Fate]) {
+  var next = @now(), decisions = List<Text>()
+  for at, fate in fates {
+    name = next.plan.passage(at).name
+    if fate == next.plan.fates[at] { continue }
+    decisions.push(match fate {
+      :reassigned(dancer) => give(name, "role {dancer}")
+      :cut => mark(name, "cut")
+      :unfilled | :kept => mark(name, "unfilled")
+    })
+  }
+
+  reply = decide(@id, decisions)
+  next.revise(fates) catch _ {
+    expect reply.status() == 409
+    return
+  }
+
+  expect reply.body == @view_of(next)
+  @changed = next
+}
+
+fn Mirror.view_of(self, shown: Tour) -> Text {
+  `{"id":` + "{@id}" + `,"name":"Spring","piece_id":1,` + json.encode(Report.of(shown))[1..]
+}
+
+fn Mirror.expect_same_replies(self) {
+  now = @now()
+  expect director().get("/tours/{@id}").body == @view_of(now)
+  for i, dancer in @dancers {
+    reply = dancer.get("/tours/{@id}/sheet")
+    if sheets.handout(now.plan, i + 1) is some(own) {
+      sheet = json.encode(own.sheet).trim_suffix("}")
+      expect reply.body == sheet + `,"rehearsals":` + json.encode(own.rehearsals) + "}"
+    } else {
+      expect reply.status() == 404
+    }
+  }
+}
+
+test "whatever is removed, decided or restated, the server's replies are the mirror's" (seed: u64) {
+  set_time_limit(120s)
+  with_server(() => {
+    var rng = random.new(seed)
+    roles = drawn.roles(edit rng)
+    start_with = drawn.full_tour(edit rng, roles)
+
+    // Dancers 1 to 4. The first is the admin, since a director may dance too.
+    dancers = [
+      director(),
+      add_account("Bo").client,
+      add_account("Cy").client,
+      add_account("Dee").client,
+    ]
+    id = add_tour(add_piece(samples.script(roles)))
+    var mirror = Mirror { id, dancers, changed: start_with, stated: Map() }
+    for dancer, abilities in start_with.plan.abilities { mirror.restate(dancer, abilities) }
+
+    mirror.remove(1 + rng.below(4))
+    for _ in 0..6 {
+      dancer = 1 + rng.below(4)
+      match rng.below(4) {
+        0 => mirror.remove(dancer)
+        1 => mirror.decide(drawn.proposal(edit rng, mirror.now().plan.fates, dancer))
+        else => mirror.restate(dancer, drawn.abilities(edit rng))
+      }
+
+      mirror.expect_same_replies()
+    }
+
+    kill()
+    start([])
+    mirror.expect_same_replies()
   })
 }
 
