@@ -12,6 +12,7 @@ import ./access { Rank }
 import ./accounts
 import ./database
 import ./pieces
+import ./privacy  // so that its claims are proved
 import ./refusals
 import ./tours
 

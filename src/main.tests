@@ -7,6 +7,7 @@ import server/access_test { Customer }
 import server/db { Schema }
 import server/scenarios { Reply, TestClient, anonymous, as_user, kill, start }
 import server/test_db
+import server/two_worlds
 import ./drawn
 import ./piece { DancerId, Role, Script }
 import ./plan { Abilities, Fate, Plan }
@@ -40,9 +41,13 @@ fn add_account(name: Str, rank: Str = "dancer") -> Dancer {
   Dancer { id, client: with_token(name, token) }
 }
 
-fn Dancer.states(self, crossing_seconds: Int, skills: List<Text> = []) -> Int {
+fn Dancer.put_abilities(self, crossing_seconds: Int, skills: List<Text>) -> Reply {
   body = json.object().put("skills", skills).put("crossing_seconds", crossing_seconds).finish()
-  @client.put("/me/abilities", body).status()
+  @client.put("/me/abilities", body)
+}
+
+fn Dancer.states(self, crossing_seconds: Int, skills: List<Text> = []) -> Int {
+  @put_abilities(crossing_seconds, skills).status()
 }
 
 // ## Accounts
@@ -501,6 +506,38 @@ test "a dancer gets their own sheet and rehearsals, and not the director's view"
 
     expect company.bo.states(30) == 204
     expect company.bo.client.get("/tours/{id}/sheet").int_at("cues.size") == 1
+  })
+}
+
+// Bo has taken over "moonrise", which has no partner, and Cy has "pull", whose partner is Bo.
+test "nobody else can tell what a dancer states, even if it costs them a solo" {
+  set_time_limit(5m)
+  two_worlds.run(with_server, worlds => {
+    company = add_company()
+    _ = company.tour_without_moon()
+    _ = worlds.secretly_either(
+      owner: company.bo.client,
+      outsiders: [company.cy.client, company.ann.client, anonymous()],
+      () => company.bo.put_abilities(30, ["spin", "tilt", "wheelie"]),
+      () => company.bo.put_abilities(90, []),
+    )
+  })
+}
+
+test "a dancer can tell that their partner has lost a passage, but not why" {
+  set_time_limit(5m)
+  two_worlds.run(with_server, worlds => {
+    company = add_company()
+    id = company.tour_without_moon()
+    _ = worlds.secretly_either(
+      owner: company.cy.client,
+      outsiders: [company.bo.client, company.ann.client, anonymous()],
+      () => company.cy.put_abilities(15, []),
+      () => company.cy.put_abilities(90, ["tilt"]),
+    )
+
+    own = company.bo.client.get("/tours/{id}/sheet")
+    expect own.json_at("cues.1.partners") == `[{"passage":"pull"}]`
   })
 }
 

@@ -179,10 +179,12 @@ pub spec fn rehearses(listed: Rehearsal, plan: Plan, pair: Pair) -> Bool {
 
 // It has each partnership that needs rehearsal, once, and no others.
 pub spec fn lists_rehearsals(listed: [Rehearsal], plan: Plan, only: DancerId?) -> Bool {
-  any pairs: List<Pair> {
-    piece.are_ascending(pairs)
-      and (every pair: Pair { pairs.has(pair) == needs_rehearsal(plan, pair, only) })
-      and listed.size == pairs.size
-      and every i in 0..pairs.size { rehearses(listed[i], plan, pairs[i]) }
-  }
+  any pairs: List<Pair> { lists_pairs(listed, plan, only, pairs) }
+}
+
+pub spec fn lists_pairs(listed: [Rehearsal], plan: Plan, only: DancerId?, pairs: [Pair]) -> Bool {
+  piece.are_ascending(pairs)
+    and (every pair: Pair { pairs.has(pair) == needs_rehearsal(plan, pair, only) })
+    and listed.size == pairs.size
+    and every i in 0..pairs.size { rehearses(listed[i], plan, pairs[i]) }
 }

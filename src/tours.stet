@@ -53,12 +53,15 @@ fn show_tour(director: Staff<Text>, edit tx: Tx, id: Int) -> View {
   error.found(view(director, edit tx, id))
 }
 
-data OwnSheet is Json { sheet: Flat<Sheet>, rehearsals: List<Rehearsal> }
+pub data OwnSheet is Json { sheet: Flat<Sheet>, rehearsals: List<Rehearsal> }
 
 fn show_own_sheet(caller: SignedIn<Text>, edit tx: Tx, id: Int) -> OwnSheet {
-  plan = error.found(saved_tours.load(edit tx, id)).tour.plan
-  own = sheets.handout(plan, access.account_id(caller))
-    else fail error.not_found("you aren't in this cast")
+  own_sheet(error.found(saved_tours.load(edit tx, id)).tour.plan, access.account_id(caller))
+}
+
+// The plan has everyone's abilities. Put any new logic here, where privacy.stet's proofs cover it.
+pub fn own_sheet(plan: Plan, dancer: DancerId) -> OwnSheet {
+  own = sheets.handout(plan, dancer) else fail error.not_found("you aren't in this cast")
   OwnSheet { sheet: Flat(own.sheet), rehearsals: own.rehearsals }
 }
 
