@@ -131,6 +131,27 @@ test "a director writes a piece down, and the company reads it" {
   })
 }
 
+// The access test can't make up a passage, so this stands in for it.
+test "nobody but a director adds a piece, whatever its sides, skills and partners" {
+  with_server(() => {
+    company = add_company()
+    lead = passage("a", 0, 10, :right, :right, ["tilt"], partners: ["b"])
+    var script = company.tides()
+    script.roles[0].passages = [lead]
+    script.roles[1].passages = [passage("b", 0, 10, :right, :left, ["spin"], partners: ["a"])]
+
+    body = json.encode(script)
+    expect company.ann.client.post("/pieces", body).status() == 403
+    expect anonymous().post("/pieces", body).status() == 401
+    expect with_token("forger", "a token that was never issued").post("/pieces", body).status()
+      == 401
+    expect test_db.rows("select id from piece").is_empty()
+
+    id = add_account("Dee", "director").client.post("/pieces", body).int_at("id")
+    expect director().get("/pieces/{id}").json_at("roles") == json.encode(script.roles)
+  })
+}
+
 test "a piece that can't be danced is refused, with the reason" {
   with_server(() => {
     tides = json.encode(add_company().tides())
@@ -208,10 +229,11 @@ test "removing a role gives new sheets, unfilled passages and rehearsals, which 
   })
 }
 
-test "a copy's changes touch neither its piece nor another copy" {
+test "a copy's changes touch neither its piece, another copy nor what dancers have stated" {
   with_server(() => {
     piece_id = add_piece(add_company().tides())
     original = director().get("/pieces/{piece_id}").body
+    stated = test_db.rows("select * from abilities order by dancer_id")
     (first, second) = (add_tour(piece_id), add_tour(piece_id, "Autumn"))
     expect remove(first, "Moon").status() == 200 and remove(first, "Sea").status() == 200
     expect director().delete("/tours/{first}").status() == 204
@@ -220,6 +242,7 @@ test "a copy's changes touch neither its piece nor another copy" {
     expect director().get("/tours").text_at("items.0.name") == "Autumn"
     expect running_order(director().get("/tours/{second}")) == full_order
     expect director().get("/pieces/{piece_id}").body == original
+    expect test_db.rows("select * from abilities order by dancer_id") == stated
   })
 }
 
@@ -543,7 +566,7 @@ test "a dancer can tell that their partner has lost a passage, but not why" {
 
 // Each dancer has a skill with their name in it, which no passage needs.
 fn set_up_dancer(name: Str) -> Customer {
-  (dancer, other) = (add_account(name), add_account("understudy"))
+  (dancer, other) = (add_account(name), add_account("{name} understudy"))
   expect dancer.states(10, ["{name.lower_ascii()} glide"]) == 204
   lead = passage("a", 0, 10, :right, :right, ["tilt"], partners: ["b"])
   var script = samples.script([[lead], [passage("b", 0, 10), passage("c", 20, 30)]])
@@ -551,12 +574,13 @@ fn set_up_dancer(name: Str) -> Customer {
   script.roles[1].dancer_id = other.id
 
   piece_id = add_piece(script)
-  (id, spare) = (add_tour(piece_id), add_tour(piece_id))
+  (id, full, spare) = (add_tour(piece_id), add_tour(piece_id), add_tour(piece_id))
   expect remove(id, "role 2").status() == 200 and decide(id, [mark("b", "cut")]).status() == 200
   expect dancer.client.get("/tours/{id}/sheet").status() == 200
+  expect other.client.get("/tours/{full}/sheet").status() == 200
   expect director().delete("/tours/{spare}").status() == 204
   Customer {
-    people: [dancer.client],
+    people: [dancer.client, other.client],
     staff: [director()],
     staff_only: [
       "/accounts/*",
@@ -566,14 +590,32 @@ fn set_up_dancer(name: Str) -> Customer {
       "/tours/:id/removals",
       "/tours/:id/decisions",
     ],
+    never_sees: [
+      ([other.client], "select unnest(skills) from abilities where dancer_id = {dancer.id}"),
+    ],
+    never_changes: [
+      ([other.client, director()], "select * from abilities where dancer_id = {dancer.id}"),
+      ([dancer.client, director()], "select * from piece where id = {piece_id}"),
+      ([dancer.client], "select * from tour"),
+    ],
   }
 }
 
 // This finds each route by itself, including any that's added later.
+//
+// It notes that no POST /pieces worked with sides, skills or partners. To vary those, it makes up a
+// passage with one number for both `start` and `end`, which Passage's `where` refuses. No set-up
+// that we tried changes that, so a scene under Pieces sends those fields as each kind of caller.
+// It also notes that a removal only works once, so scenes check what one leaves alone.
 test "no route shows or changes another dancer's data, or lets a dancer direct" {
   set_time_limit(5m)
-  access_test.run(with_server, set_up_dancer, [
-    :shared("GET /pieces/*"),  // The whole company reads its pieces, and the list of its tours.
-    :shared("GET /tours"),
-  ])
+  access_test.run(
+    with_server,
+    set_up_dancer,
+    [
+      :shared("GET /pieces/*"),  // The whole company reads its pieces, and the list of its tours.
+      :shared("GET /tours"),
+    ],
+    read_rows: test_db.rows,
+  )
 }
