@@ -9,12 +9,14 @@ import server/owned
 import server/verbs { Verbs }
 import ./name { Name }
 import ./access
-import ./piece { DancerId }
+import ./piece { DancerId, plays }
 import ./plan { Fate, Plan }
 import ./refusals
 import ./report { Report }
+import ./rules
 import ./saved_tours
 import ./sheets { Rehearsal, Sheet }
+import ./tour { Tour }
 
 // A change replies with the copy as it now is, even to a repeat, since an old running sheet could
 // have a passage that its dancer has since ruled out.
@@ -83,13 +85,39 @@ fn show_added(director: Staff<Text>, edit tx: Tx, id: Int) -> Created<View>? {
 data Removal is Json { role: Name }
 
 fn remove_role(director: Staff<Text>, edit tx: Tx, id: Int, removal: Removal) -> Changed {
-  saved_tours.update(director, edit tx, id, tour => {
-    dancer = dancer_in(tour.plan, removal.role)
-    vacated = tour.remove(dancer) catch refusal { fail refusals.of_change(tour.plan, refusal) }
-    tour.offer(vacated)
-  })
-
+  saved_tours.update(director, edit tx, id, tour => fold_in(edit tour, removal.role))
   changed(id)
+}
+
+// Removes a role, and offers what it danced to the rest.
+fn fold_in(edit tour: Tour, role: Name) {
+  spec before = old tour.plan
+  claim succeeds
+    == (before.cast.size > 1 and any dancer in before.cast { plays(before.piece, dancer, role) })
+  claim every dancer: DancerId {
+    if succeeds {
+      tour.plan.cast.has(dancer)
+        == (before.cast.has(dancer) and not plays(before.piece, dancer, role))
+    }
+  }
+
+  // Nothing is cut, nothing else moves, and what's left unfilled is what nobody could take.
+  claim every at in 0..before.fates.size {
+    if succeeds {
+      if any dancer in before.cast {
+        plays(before.piece, dancer, role) and rules.dances(before, dancer, at)
+      } {
+        tour.plan.fates[at] is :reassigned(_) | :unfilled
+          and rules.is_filled_if_possible(tour.plan, at)
+      } else {
+        tour.plan.fates[at] == before.fates[at]
+      }
+    }
+  }
+
+  removed = dancer_in(tour.plan, role)
+  vacated = tour.remove(removed) catch refusal { fail refusals.of_change(tour.plan, refusal) }
+  tour.offer(vacated)
 }
 
 data OfPassage { passage: Name }
@@ -109,8 +137,15 @@ fn decide(director: Staff<Text>, edit tx: Tx, id: Int, sent: Decisions) -> Chang
 }
 
 fn fates_after(plan: Plan, decisions: [Decision]) -> List<Fate> {
+  claim if succeeds { follows_decisions(result, plan, decisions) }
+
   var fates = copy plan.fates, decided = Set<Size>()
-  for decision in decisions {
+  for done, decision in decisions {
+    invariant follows_decisions(fates, plan, decisions[..done])
+    invariant every at in 0..plan.fates.size {
+      decided.has(at) == decisions[..done].any(earlier => is_about(earlier, plan, at))
+    }
+
     (passage, fate) = match decision {
       :reassigned(to) => (to.passage, Fate.reassigned(dancer_in(plan, to.role)))
       :cut(of) => (of.passage, Fate.cut)
@@ -133,7 +168,33 @@ fn fates_after(plan: Plan, decisions: [Decision]) -> List<Fate> {
   fates
 }
 
+spec fn is_about(decision: Decision, plan: Plan, at: Int) -> Bool {
+  0 <= at < plan.fates.size
+    and plan.piece.slots[at].passage.name == match decision {
+      :reassigned(to) => to.passage
+      :cut(of) | :unfilled(of) => of.passage
+    }
+}
+
+// Each passage that's named has the outcome that was asked for, and the rest are as they were.
+spec fn follows_decisions(fates: [Fate], plan: Plan, decisions: [Decision]) -> Bool {
+  fates.size == plan.fates.size and every at in 0..fates.size {
+    (fates[at] == plan.fates[at] or any decision in decisions { is_about(decision, plan, at) })
+      and every decision in decisions {
+        not is_about(decision, plan, at) or match decision {
+          :reassigned(to) => fates[at] is :reassigned(dancer) and plays(plan.piece, dancer, to.role)
+          :cut(_) => fates[at] is :cut
+          :unfilled(_) => fates[at] is :unfilled
+        }
+      }
+  }
+}
+
 fn dancer_in(plan: Plan, role: Name) -> DancerId {
+  claim every dancer: DancerId {
+    plays(plan.piece, dancer, role) == (succeeds and result == dancer)
+  }
+
   found = plan.piece.role_named(role)
     else fail refusals.bad_request("unknown_role", "The piece has no such role.", [("role", role)])
   found.dancer_id
