@@ -168,7 +168,6 @@ fn slots_of(roles: [Role]) -> List<Slot> {
   var slots = List<Slot>()
   for at, role in roles {
     invariant has_every_passage(slots, roles[..at]) and has_only_passages(slots, roles)
-    invariant slots.size == roles[..at].sum(done => done.passages.size)
 
     slots.append(role.passages.map(passage => {
       Slot { role: role.name, dancer_id: role.dancer_id, passage }

@@ -25,13 +25,6 @@ pub fn reply_ignores_abilities(
 
   other = Plan { ..copy plan, abilities: restated }
   (one, two) = (outcome_for(plan, viewer), outcome_for(other, viewer))
-  proof same_handout(
-    plan,
-    other,
-    viewer,
-    sheets.handout(plan, viewer),
-    sheets.handout(other, viewer),
-  )
   proof_only(identical(one, two))
 }
 

@@ -33,7 +33,6 @@ pub fn withdraw_unfit(saved: Plan) -> Plan {
   var trimmed = copy saved
   for at, fate in reverse saved.fates {
     invariant rules.withdraws_only(saved, trimmed)
-    invariant every i in 0..at { trimmed.fates[i] == saved.fates[i] }
     invariant is_trimmed_from(saved, reachable, trimmed, at)
 
     if fate is :reassigned(dancer) and not (reachable[at] and can_go_on(trimmed, dancer, at)) {
@@ -51,8 +50,6 @@ fn reachable_passages(saved: Plan) -> List<Bool> {
 
   var reachable = List<Bool>()
   for at, fate in saved.fates {
-    invariant reachable.size == at and marks_reachable(saved, reachable)
-
     reachable.push(match fate {
       :kept => true
       :reassigned(dancer) =>

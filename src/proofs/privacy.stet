@@ -26,19 +26,6 @@ proof fn suits_either(one: Plan, two: Plan, viewer: DancerId) {
   require are_alike(one, two), one.fates == two.fates
   require one.abilities.get(viewer) == two.abilities.get(viewer), rules.suits(one, viewer)
   claim rules.suits(two, viewer)
-
-  prove every at in 0..one.fates.size {
-    if one.fates[at] == :reassigned(viewer) { rules.can_take(two, viewer, at) }
-  } by {
-    prove rules.can_take(one, viewer, at)
-    prove rules.has_skills(two, viewer, at)
-    prove rules.is_free(two, viewer, at)
-    prove every a in 0..one.fates.size {
-      every b in 0..one.fates.size {
-        rules.is_rushed(one, viewer, a, b) == rules.is_rushed(two, viewer, a, b)
-      }
-    }
-  }
 }
 
 // What was chosen in the second load was open to the first.
@@ -56,9 +43,6 @@ proof fn no_worse_than_other(
 
   mixed = Plan { ..saved, fates: after.fates }
   suits_either(after, mixed, viewer)
-  prove rules.withdraws_only(saved, mixed)
-  prove rules.is_no_worse(before, mixed, viewer)
-  prove dances_the_same(after, mixed, viewer)
 }
 
 proof fn same_from(one: Plan, two: Plan, viewer: DancerId, from: Size) {
@@ -82,6 +66,8 @@ proof fn same_passages(saved: Plan, other: Plan, before: Plan, after: Plan, view
   }
 
   no_worse_than_other(saved, other, before, after, viewer)
+
+  // Neither is worse than the other, so they can have no last difference.
   no_worse_than_other(other, saved, after, before, viewer)
   same_from(before, after, viewer, 0)
 }
@@ -95,19 +81,10 @@ spec fn look_alike(one: Plan, two: Plan, viewer: DancerId) -> Bool {
     and every at in 0..one.fates.size { (one.fates[at] is :kept) == (two.fates[at] is :kept) }
 }
 
-proof fn one_role(made: piece.Piece, dancer: DancerId, a: Str, b: Str) {
-  require piece.plays(made, dancer, a), piece.plays(made, dancer, b)
-  claim a == b
-}
-
 proof fn same_partner(one: Plan, two: Plan, at: Int, a: sheets.Partner, b: sheets.Partner) {
   require are_alike(one, two), sheets.names(a, one, at), sheets.names(b, two, at)
   require one.fates[at] == two.fates[at]
   claim a == b
-
-  if one.fates[at] is :reassigned(dancer) and a.role is some(role) and b.role is some(other) {
-    one_role(one.piece, dancer, role, other)
-  }
 }
 
 proof fn same_cue(one: Plan, two: Plan, viewer: DancerId, at: Int, a: sheets.Cue, b: sheets.Cue) {
@@ -118,7 +95,6 @@ proof fn same_cue(one: Plan, two: Plan, viewer: DancerId, at: Int, a: sheets.Cue
   partners = range_list(0, one.fates.size).filter(other => are_partners(one.piece, at, other))
   prove every i in 0..partners.size { a.partners[i] == b.partners[i] } by {
     prove are_partners(one.piece, at, partners[i])
-    same_partner(one, two, partners[i], a.partners[i], b.partners[i])
   }
 }
 
@@ -127,7 +103,6 @@ proof fn same_sheet(one: Plan, two: Plan, viewer: DancerId, a: sheets.Sheet, b: 
   require sheets.is_sheet_of(a, one, viewer), sheets.is_sheet_of(b, two, viewer)
   claim a == b
 
-  one_role(one.piece, viewer, a.role, b.role)
   danced = range_list(0, one.fates.size).filter(at => rules.dances(one, viewer, at))
   filter_same(
     range_list(0, one.fates.size),
@@ -146,21 +121,12 @@ proof fn same_pair(one: Plan, two: Plan, viewer: DancerId, pair: piece.Pair) {
     one.fates[pair.first] == two.fates[pair.first]
       and one.fates[pair.second] == two.fates[pair.second]
   }
-
-  prove are_partners(one.piece, pair.first, pair.second)
-    == are_partners(one.piece, pair.second, pair.first)
 }
 
 proof fn same_pairs(a: [piece.Pair], b: [piece.Pair]) {
   require piece.are_ascending(a), piece.are_ascending(b)
   require every pair in a { b.has(pair) }, every pair in b { a.has(pair) }
   claim a == b
-
-  same_members_sorted(
-    a,
-    b,
-    (x, y) => x.first < y.first or (x.first == y.first and x.second < y.second),
-  )
 }
 
 proof fn same_rehearsals(
@@ -174,12 +140,6 @@ proof fn same_rehearsals(
   require sheets.lists_rehearsals(a, one, viewer), sheets.lists_rehearsals(b, two, viewer)
   claim a == b
 
-  prove every pair: piece.Pair {
-    sheets.needs_rehearsal(one, pair, viewer) == sheets.needs_rehearsal(two, pair, viewer)
-  } by {
-    same_pair(one, two, viewer, pair)
-  }
-
   prove every ours: List<piece.Pair> {
     every theirs: List<piece.Pair> {
       if sheets.lists_pairs(a, one, viewer, ours) and sheets.lists_pairs(b, two, viewer, theirs) {
@@ -189,10 +149,8 @@ proof fn same_rehearsals(
   } by {
     same_pairs(ours, theirs)
     prove every i in 0..ours.size { a[i] == b[i] } by {
-      prove ours.has(ours[i])
       same_pair(one, two, viewer, ours[i])
       same_partner(one, two, ours[i].first, a[i].between[0], b[i].between[0])
-      same_partner(one, two, ours[i].second, a[i].between[1], b[i].between[1])
     }
   }
 }

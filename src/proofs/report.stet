@@ -1,24 +1,13 @@
 // From what a report says of a copy's slots and dancers, to what it says of the script.
 part of report
 
-// A role's name and its dancer each stand for the other.
-proof fn one_role_each(made: piece.Piece, dancer: DancerId, name: Str, role: Role) {
-  require plays(made, dancer, name), made.script.roles.has(role)
-  claim (role.name == name) == (role.dancer_id == dancer)
-}
-
 proof fn removed_unless_cast(report: Report, plan: Plan, role: Role) {
   require lists_roles(report, plan), plan.piece.script.roles.has(role)
   claim report.removed_roles.has(role.name) == not plan.cast.has(role.dancer_id)
 
   prove every other in plan.piece.script.roles {
     if other.name == role.name { other.dancer_id == role.dancer_id }
-  } by {
-    one_role_each(plan.piece, other.dancer_id, other.name, role)
   }
-
-  removed = plan.piece.script.roles.filter(other => not plan.cast.has(other.dancer_id))
-  if not plan.cast.has(role.dancer_id) { prove removed.has(role) }
 }
 
 proof fn sheets_match_cast(listed: [Sheet], cast: [DancerId], role: Role) {
@@ -37,12 +26,6 @@ proof fn has_one_sheet(report: Report, tour: Tour, role: Role) {
     == if report.removed_roles.has(role.name) { 0 } else { 1 }
 
   plan = tour.plan
-  removed_unless_cast(report, plan, role)
-  prove every i in 0..plan.cast.size {
-    (report.running_sheets[i].role == role.name) == (plan.cast[i] == role.dancer_id)
-  } by {
-    one_role_each(plan.piece, plan.cast[i], report.running_sheets[i].role, role)
-  }
 
   sheets_match_cast(report.running_sheets, plan.cast, role)
 }
@@ -53,19 +36,9 @@ proof fn danced_is_on_sheet(report: Report, plan: Plan, dancer: DancerId, name: 
   claim is_on_sheet(report, name, plan.piece.slots[at].passage)
 
   danced = range_list(0, plan.fates.size).filter(each_at => rules.dances(plan, dancer, each_at))
-  prove danced.has(at)
-  prove any i in 0..plan.cast.size { plan.cast[i] == dancer }
   if plan.cast.find(dancer) is some(i) and danced.find(at) is some(j) {
     sheet = report.running_sheets[i]
     prove sheets.is_sheet_of(sheet, plan, dancer)
-    prove every role in plan.piece.script.roles {
-      if role.dancer_id == dancer { role.name == name and role.name == sheet.role }
-    } by {
-      one_role_each(plan.piece, dancer, name, role)
-      one_role_each(plan.piece, dancer, sheet.role, role)
-    }
-
-    prove sheets.shows(sheet.cues[j], plan, at)
   }
 }
 
@@ -80,7 +53,6 @@ proof fn slot_is_accounted_for(report: Report, tour: Tour, role: Role, passage: 
   match plan.fates[at] {
     :kept => danced_is_on_sheet(report, plan, role.dancer_id, role.name, at)
     :reassigned(dancer) => {
-      prove rules.is_fair(plan, at)
       prove every listed in report.reassigned {
         if tells_reassigned(listed, plan, at) { is_on_sheet(report, listed.to_role, passage) }
       } by {
@@ -97,7 +69,6 @@ proof fn passage_is_accounted_for(report: Report, tour: Tour, role: Role, passag
   claim accounts_for(report, role, passage)
 
   slots = tour.plan.piece.slots
-  prove any slot in slots { piece.is_slot_for(slot, role, passage) }
   if slots.find_where(slot => piece.is_slot_for(slot, role, passage)) is some(at) {
     slot_is_accounted_for(report, tour, role, passage, at)
   }

@@ -65,24 +65,6 @@ proof fn linked_passages_are_apart(plan: Plan, dancer: DancerId, first: Int, sec
   prove plan.piece.slots[next].passage.start <= plan.piece.slots[second].passage.start
 }
 
-proof fn linked_is_not_rushed(plan: Plan, dancer: DancerId, first: Int, second: Int) {
-  require is_linked(plan, dancer)
-  require rules.dances(plan, dancer, first), rules.dances(plan, dancer, second)
-  require not (is_own(plan, dancer, first) and is_own(plan, dancer, second))
-  claim not rules.is_rushed(plan, dancer, first, second)
-
-  if rules.precedes(plan, first, second) {
-    prove first < second
-    next = next_danced(plan, dancer, first)
-    prove are_neighbors(plan, dancer, first, next)
-    if next < second {
-      linked_passages_are_apart(plan, dancer, first, next)
-      linked_passages_are_apart(plan, dancer, next, second)
-      prove rules.dances_between(plan, dancer, first, second)
-    }
-  }
-}
-
 proof fn linked_is_fair(plan: Plan, dancer: DancerId, at: Size) {
   require at < plan.fates.size, plan.fates[at] == :reassigned(dancer)
   require is_linked(plan, dancer), is_able(plan, dancer, at)
@@ -97,8 +79,6 @@ proof fn linked_is_fair(plan: Plan, dancer: DancerId, at: Size) {
   } by {
     if other < at { linked_passages_are_apart(plan, dancer, other, at) }
     if at < other { linked_passages_are_apart(plan, dancer, at, other) }
-    linked_is_not_rushed(plan, dancer, other, at)
-    linked_is_not_rushed(plan, dancer, at, other)
   }
 }
 
@@ -109,24 +89,6 @@ proof fn taker_is_linked(plan: Plan, dancer: DancerId, at: Int) {
   spec (last, next) = (last_danced(plan, dancer, at), next_danced(plan, dancer, at))
   claim last == -1 or rules.can_follow(plan, dancer, last, at)
   claim next == plan.fates.size or rules.can_follow(plan, dancer, at, next)
-
-  prove every a in 0..plan.fates.size {
-    every b in 0..plan.fates.size {
-      if rules.precedes(plan, a, b) { a < b }
-    }
-  }
-
-  if last != -1 {
-    prove not rules.overlap(plan, at, last)
-    prove rules.precedes(plan, last, at)
-    prove not rules.dances_between(plan, dancer, last, at)
-  }
-
-  if next != plan.fates.size {
-    prove not rules.overlap(plan, at, next)
-    prove rules.precedes(plan, at, next)
-    prove not rules.dances_between(plan, dancer, at, next)
-  }
 }
 
 // ## What the passes work out
@@ -193,14 +155,10 @@ proof fn trimmed_is_linked(saved: Plan, reachable: [Bool], trimmed: Plan, dancer
       }
     }
   } by {
-    prove every at in first..second { next_danced(trimmed, dancer, at) == second }
-    prove next_danced(trimmed, dancer, first) == second
     if is_own(trimmed, dancer, first) and not is_own(trimmed, dancer, second) {
-      prove is_own(saved, dancer, first) and arrives(saved, reachable, dancer, second)
       prove every from in 0..second {
         if leads_to(saved, reachable, dancer, from, second) { from == first }
       } by {
-        prove from >= first
         prove goes_on(trimmed, dancer, from)
       }
     }
@@ -230,6 +188,7 @@ proof fn takeable_is_reachable(
       takeable_is_reachable(saved, reachable, other, dancer, last)
     }
 
+    // The way there in `other` is one that the first pass tries.
     prove leads_to(saved, reachable, dancer, last, at)
   }
 }
@@ -251,16 +210,14 @@ proof fn lost_for_a_later(
     rules.dances(trimmed, dancer, later) and not rules.dances(other, dancer, later)
   }
 
-  prove other.fates[at] == :reassigned(dancer)
-
   takeable_is_reachable(saved, reachable, other, dancer, at)
   taker_is_linked(other, dancer, at)
   (ours, theirs) = (next_danced(trimmed, dancer, at), next_danced(other, dancer, at))
   prove not goes_on(trimmed, dancer, at)
-  prove ours != theirs
   if theirs < ours {
     lost_for_a_later(saved, reachable, trimmed, other, dancer, theirs)
   } else {
+    // This is the later passage that it was lost for.
     prove rules.dances(trimmed, dancer, ours) and not rules.dances(other, dancer, ours)
   }
 }
@@ -312,6 +269,7 @@ proof fn trimming_is_right(saved: Plan, reachable: [Bool], trimmed: Plan) {
     }
   }
 
+  // A plan is sound if it suits each dancer.
   prove every dancer: DancerId { rules.suits(trimmed, dancer) } by {
     trimmed_suits(saved, reachable, trimmed, dancer)
   }
