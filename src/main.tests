@@ -2,6 +2,7 @@
 import json
 import keys { FakeKeys }
 import random
+import sim
 import tasks
 import server/access_test { Customer }
 import server/db { Schema }
@@ -404,6 +405,21 @@ test "a lost passage comes back if its dancer changes their mind before a direct
     expect decide(id, [mark("eclipse", "cut")]).status() == 200
     expect company.bo.states(30, ["spin"]) == 204
     expect running_order(director().get("/tours/{id}")) == "Sea: swell | Wind: pull gust"
+  })
+}
+
+test "a copy whose row has been damaged isn't shown" {
+  sim.allow_panics(1)
+  damage = each(0..3)
+  with_server(() => {
+    id = add_company().tour_without_moon()
+    with db.Pool = db.new_pool(), db.Db = test_db.of_scene() {
+      // A dancer twice, a stranger, and a removed dancer back beside their reassigned passages.
+      casts: List<List<Int>> = [[3, 4, 4], [3, 4, 99], [2, 3, 4]]
+      db.transaction(tx => tx.execute("update tour set dancer_ids = {casts[damage]}::bigint[]"))
+    }
+
+    expect director().get("/tours/{id}").status() == 500
   })
 }
 

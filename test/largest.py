@@ -91,7 +91,7 @@ def one_long_role(ids, tokens):
     checked(call("POST", f"{tour}/decisions", {"decisions": decisions}))
     assert len(call("GET", f"{tour}/sheet", token=tokens[1])["cues"]) == PASSAGES
 
-    # With no time to cross, passages drop out one after another, and are slow to place again.
+    # With no time to cross, many passages drop out, and are slow to place again.
     state(tokens, SKILLS, 86400)
     assert checked(call("GET", tour))["unfilled"]
     remove(tour, 1)
