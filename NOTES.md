@@ -10,6 +10,9 @@
 - **What if a dancer withdraws a skill, or needs longer to cross, after a reassignment?** Their word
   wins: the passage is listed as unfilled, and nobody is notified. It comes back if they change their
   mind before a director next changes that copy.
+- **May a sheet name a dancer's new partner?** It has to, for them to rehearse, though that shows
+  that the partner has the passage's skills. Rule 7 is taken to allow it, and README.md lists what
+  can be worked out.
 - **Is one service one company?** It's taken to be. Every director can change every touring copy.
 
 ## Rules that must always hold

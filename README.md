@@ -64,24 +64,73 @@ Times are whole seconds from the start of the piece, and sides are `left` and `r
 `partners` name the passages that are danced with it. Lists take `limit` and `after`, and a write
 may carry an `idempotency-key` header.
 
+## What a dancer can learn of the others
+No route shows a dancer what another has stated. But anyone can read a piece, and a sheet says who
+now dances each partner's passage, so a dancer can work out that:
+- A partner who has taken a passage over has listed its skills, and can cross in the time it allows.
+- If a partner's passage is no longer danced, they may have withdrawn a skill or need longer to
+  cross. The sheet doesn't say which, or whether a director took it back.
+- If a removal gives them a passage, those with less time on stage couldn't take it. If it leaves a
+  partner's passage unfilled, nobody could.
+
 ## What's proved, and what's tested
-Proved, for every touring copy that the server works with, whatever was removed, decided or restated:
+### Proved
+Of every piece:
+- The passages that copies work with are exactly those that the director wrote, each with its own
+  role and dancer. No two passages or roles share a name, and nobody has two roles.
+
+Of every touring copy, whatever was removed, decided or restated:
 - Nobody has two passages that overlap, is their own partner, or dances once their role is removed.
 - Whoever takes over a passage has listed all of its skills, and has their crossing time between it
   and the passages that they dance just before and after it.
-- Everyone who stays keeps their own passages. Each passage of a removed role is listed as
-  reassigned, cut or unfilled, and neither a removal nor a restated ability cuts one.
-- After a removal's offers, none of the passages that it left unfilled could be added, by itself, to
-  a remaining dancer's sheet.
-- Once its names have been found, a director's request is refused exactly when the copy would break
-  one of the rules above on overlaps, partners, cast, skills, crossing and own passages.
-- A running sheet has the passages that its dancer dances and no others, with their times and sides.
 - No change to a copy alters the piece inside it.
 
-Checked at run time: the database refuses to update or delete a piece.
+Of each change:
+- A removal succeeds exactly when the role that it names is in the cast with another. It cuts
+  nothing, and moves only what that role danced. None of the passages that it leaves unfilled could
+  be added, by itself, to a remaining dancer's sheet.
+- Decisions give each passage that they name the outcome that was asked for, and leave the rest
+  alone. Once their names have been accepted, they're refused exactly when they'd break a rule
+  above, or touch a remaining role's own passage. That good names are accepted is only tested.
+- Restated abilities only turn reassigned passages into unfilled ones, and none of a dancer whose
+  passages all still fit. Nothing that a dancer loses could be given back to them, alone or with
+  others that they lost. Where there's a choice, they keep the later passage.
 
-Only tested: gathering a piece's passages from its roles, finding roles and passages by name, saving
-and loading, how the routes call the proved code and write its JSON, who may use each route,
-directors who act at once, which dancer is chosen, the reasons that are given, and the lists of
-partners and rehearsals. Generated copies are also played through second by second, by a separate
-model.
+Of what's shown:
+- Each role has one running sheet, unless it's listed as removed. Each passage that the director
+  wrote is on its own role's sheet if that role stays. Otherwise it's listed as cut, as unfilled, or
+  as reassigned to the role whose sheet has it. Those three lists have nothing else.
+- A sheet has its dancer's passages once each, in order of time, with their times, sides, skills and
+  origin. Each cue has all of its partners and no others, with the role that now dances each.
+- The rehearsals are the partnerships that have changed and that someone still dances, once each,
+  with the right roles and reason. A dancer is given those that they're in.
+- A candidate `can_take` a passage exactly when they're free and have its skills and crossing time.
+- For a copy as it's saved, what other dancers state makes no difference to a dancer's reply from
+  `GET /tours/:id/sheet`, or to its refusal, unless a partner of theirs loses or regains that
+  passage. This says nothing of how long the reply takes, or of what a director's next change then
+  does.
+
+Of saving:
+- A piece, or a copy whose dancers state the same, is as it was after being written as JSON and read
+  back.
+
+The proofs start once the rows and the request have been read, and stop before a report or a sheet
+is put into its reply. They cover calls that return, so they don't rule out a panic or a request
+that runs out of time. They trust each route to call the proved code, with the real caller and the
+right copy.
+
+### Checked at run time
+- The database refuses to update or delete a piece.
+- Each time that a copy is loaded, its piece and its cast are checked again, and so is that the cast
+  agrees with which passages are kept. If one of those checks fails, the request gets 500.
+
+### Only tested
+- The routes, the SQL, what Postgres gives back, and the replies' JSON. Generated copies are run
+  through the server beside one that's never saved, and each reply has to match, also after a kill.
+- That a script which can be danced is accepted, which dancer is chosen, and the reasons that are
+  given for an obstacle or a refusal. Generated copies are also played through second by second, by
+  a separate model.
+- Who may use each route, that only a dancer changes what they've stated, and that no other route
+  gives it away. The access test can't make up a passage that ends after it starts, so it notes that
+  it hasn't varied `POST /pieces`, and a scene does that.
+- Directors and dancers who act at once, in about 15 orders for each race, and the largest pieces.
