@@ -150,8 +150,41 @@ fn Tour.fill(edit self, at: Size) -> Bool {
 
   if @plan.fates[at] is not :unfilled { return false }
   dancer = @plan.takers(at).min_by(taker => @plan.stage_seconds(taker)) else return false
+  spec before = @plan
   @plan.fates[at] = :reassigned(dancer)
+
+  // The prover finds this by itself only after a long search.
+  proof taking_keeps_sound(before, @plan, dancer, at)
   true
+}
+
+// A passage that's added can come between two others, but it can't make either more rushed.
+proof fn taking_keeps_sound(before: Plan, after: Plan, dancer: DancerId, at: Size) {
+  require rules.is_sound(before), rules.can_take(before, dancer, at), before.fates[at] is :unfilled
+  require identical(after, Plan { ..before, fates: after.fates })
+  require after.fates == before.fates.with_item_at(at, :reassigned(dancer))
+  claim rules.is_sound(after)
+
+  // Each of these three saves much of that search.
+  prove every other: DancerId {
+    every i in 0..after.fates.size {
+      rules.dances(after, other, i)
+        == (rules.dances(before, other, i) or (other == dancer and i == at))
+    }
+  }
+
+  prove every other: DancerId {
+    every a in 0..after.fates.size {
+      every b in 0..after.fates.size {
+        if rules.is_rushed(after, other, a, b) { rules.is_rushed(before, other, a, b) }
+      }
+    }
+  }
+
+  prove every i in 0..after.fates.size { rules.is_fair(after, i) } by {
+    prove rules.is_fair(before, i)
+    cases i == at
+  }
 }
 
 // The only changes are that some wanted passages went from unfilled to reassigned.
