@@ -166,9 +166,7 @@ fn slots_of(roles: [Role]) -> List<Slot> {
   claim is_in_order(result)
 
   var slots = List<Slot>()
-  for at, role in roles {
-    invariant has_every_passage(slots, roles[..at]) and has_only_passages(slots, roles)
-
+  for role in roles {
     slots.append(role.passages.map(passage => {
       Slot { role: role.name, dancer_id: role.dancer_id, passage }
     }))

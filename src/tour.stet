@@ -181,10 +181,7 @@ proof fn taking_keeps_sound(before: Plan, after: Plan, dancer: DancerId, at: Siz
     }
   }
 
-  prove every i in 0..after.fates.size { rules.is_fair(after, i) } by {
-    prove rules.is_fair(before, i)
-    cases i == at
-  }
+  prove every i in 0..after.fates.size { rules.is_fair(after, i) }
 }
 
 // The only changes are that some wanted passages went from unfilled to reassigned.

@@ -91,11 +91,6 @@ proof fn same_cue(one: Plan, two: Plan, viewer: DancerId, at: Int, a: sheets.Cue
   require look_alike(one, two, viewer), rules.dances(one, viewer, at)
   require sheets.shows(a, one, at), sheets.shows(b, two, at)
   claim a == b
-
-  partners = range_list(0, one.fates.size).filter(other => are_partners(one.piece, at, other))
-  prove every i in 0..partners.size { a.partners[i] == b.partners[i] } by {
-    prove are_partners(one.piece, at, partners[i])
-  }
 }
 
 proof fn same_sheet(one: Plan, two: Plan, viewer: DancerId, a: sheets.Sheet, b: sheets.Sheet) {

@@ -4,10 +4,6 @@ part of report
 proof fn removed_unless_cast(report: Report, plan: Plan, role: Role) {
   require lists_roles(report, plan), plan.piece.script.roles.has(role)
   claim report.removed_roles.has(role.name) == not plan.cast.has(role.dancer_id)
-
-  prove every other in plan.piece.script.roles {
-    if other.name == role.name { other.dancer_id == role.dancer_id }
-  }
 }
 
 proof fn sheets_match_cast(listed: [Sheet], cast: [DancerId], role: Role) {

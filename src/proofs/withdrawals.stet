@@ -159,6 +159,7 @@ proof fn trimmed_is_linked(saved: Plan, reachable: [Bool], trimmed: Plan, dancer
       prove every from in 0..second {
         if leads_to(saved, reachable, dancer, from, second) { from == first }
       } by {
+        // So the second pass would have kept it.
         prove goes_on(trimmed, dancer, from)
       }
     }
