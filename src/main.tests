@@ -74,6 +74,14 @@ test "only directors hand out tokens, and a new token ends the last one" {
   })
 }
 
+test "a director can't get a token for the admin, whose own wouldn't end" {
+  with_server(() => {
+    refusal = add_account("Dee", "director").client.post("/accounts/1/token", "")
+    expect refusal.status() == 409 and refusal.text_at("code") == "admin_token"
+    expect director().get("/me").text_at("name") == "admin"
+  })
+}
+
 test "a dancer states their own abilities, which only they and the directors see" {
   with_server(() => {
     (ann, bo) = (add_account("Ann"), add_account("Bo"))
