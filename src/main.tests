@@ -82,6 +82,31 @@ test "a director can't get a token for the admin, whose own wouldn't end" {
   })
 }
 
+test "whoever issues tokens for whom, only an account's latest one signs it in" (seed: u64) {
+  with_server(() => {
+    var rng = random.new(seed)
+    added = [add_account("Dee", "director"), add_account("Eve", "director"), add_account("Ann")]
+
+    // Each account's tokens, oldest first. The first three accounts are directors'.
+    var held: List<List<TestClient>> = [[director()]]
+    for account in added { held.push([account.client]) }
+
+    for turn in 0..4 {
+      (by, at) = (rng.below(3), rng.below(held.size))
+      reply = held[by][held[by].size - 1].post("/accounts/{at + 1}/token", "")
+      if added.any(account => account.id == at + 1) { expect reply.status() == 201 }
+      if reply.status() == 201 {
+        held[at].push(with_token("turn {turn}", reply.text_at("token")))
+      }
+
+      for i, clients in held {
+        for ended in clients[..clients.size - 1] { expect ended.get("/me").status() == 401 }
+        expect clients[clients.size - 1].get("/me").int_at("id") == i + 1
+      }
+    }
+  })
+}
+
 test "a dancer states their own abilities, which only they and the directors see" {
   with_server(() => {
     (ann, bo) = (add_account("Ann"), add_account("Bo"))
