@@ -24,6 +24,7 @@
    everyone who stays keeps their own passages.
 6. The original piece never changes.
 7. Only a dancer says what they can do, and other dancers don't see it.
+8. An account has at most one token that works.
 
 ## Other rules
 - A dancer has one role in a piece, and a copy starts with the piece's cast. To recast or correct a
@@ -44,7 +45,7 @@
   the rest. Where there's a choice, they keep the later passage, even if it costs two earlier ones.
 - A partnership needs rehearsal as a `new_pairing` if either passage was reassigned, or as
   `partner_missing` if just one of the two is cut or unfilled.
-- Accounts aren't deleted. A director shuts someone out by issuing a token and not handing it over.
-  Since directors issue the tokens, they're trusted not to sign in as a dancer.
+- Accounts aren't deleted. A director shuts out anyone but the admin by issuing a token and not
+  handing it over. Since directors issue the tokens, they're trusted not to sign in as a dancer.
 - A piece has at most 40 roles, 500 passages and 4 MiB of JSON. A passage has at most 20 skills and
   20 partners, a dancer 100 skills, and a name 100 characters. No time is over 24 hours.

@@ -8,7 +8,8 @@ nobody could take, and the partnerships that need rehearsal.
 ## Running it
 It needs Postgres 14 or later. `stet build` writes the program to tmp/main, which makes its tables
 when it starts. `HOST` and `PORT` default to 127.0.0.1 and 8080, and `HOSTS` lists any other names
-that it's called by. `ADMIN_TOKEN` signs in the first director.
+that it's called by. `ADMIN_TOKEN` signs in the first director, the admin. It's their only
+token, so change it to shut out whoever knows it.
 
     export ADMIN_TOKEN=$(openssl rand -hex 16)
     DATABASE_URL=postgres://user:password@localhost/dance tmp/main
@@ -44,7 +45,7 @@ as $CY /tours/1/sheet
 | Route | Who | What it does |
 |-|-|-|
 | `POST /accounts`, `GET /accounts` | Directors | Adds a `dancer` or a `director`, or lists them with their abilities |
-| `POST /accounts/:id/token` | Directors | Issues a token, and ends the last one |
+| `POST /accounts/:id/token` | Directors | Issues a token, and ends the last one. The admin's is refused with 409 |
 | `GET /me`, `PUT /me/abilities` | Anyone signed in | Shows or states their own skills and crossing time |
 | `POST /pieces` | Directors | Adds a piece, which can't be changed afterward |
 | `GET /pieces`, `GET /pieces/:id`, `GET /tours` | Anyone signed in | Reads pieces, and lists touring copies |
@@ -120,7 +121,7 @@ that runs out of time. They trust each route to call the proved code, with the r
 right copy.
 
 ### Checked at run time
-- The database refuses to update or delete a piece.
+- The database refuses to update or delete a piece, or to store a token for the admin.
 - Each time that a copy is loaded, its piece and its cast are checked again, and so is that the cast
   agrees with which passages are kept. If one of those checks fails, the request gets 500.
 
@@ -133,4 +134,5 @@ right copy.
 - Who may use each route, that only a dancer changes what they've stated, and that no other route
   gives it away. The access test can't make up a passage that ends after it starts, so it notes that
   it hasn't varied `POST /pieces`, and a scene does that.
+- That only an account's latest token works.
 - Directors and dancers who act at once, in about 15 orders for each race, and the largest pieces.

@@ -11,6 +11,7 @@ import ./access { Rank }
 import ./name { Name }
 import ./piece { Seconds }
 import ./plan { Abilities, Skills }
+import ./refusals
 
 pub fn add_routes(edit router: http.Router<Text>) {
   router.change("POST /accounts", add_account)
@@ -32,8 +33,12 @@ fn add_account(director: Staff<Text>, edit tx: Tx, new: NewAccount) -> Created<A
     """)))
 }
 
-// The account's last token stops working.
+// The account's last token stops working. The admin's is a setting, which no request can end.
 fn replace_token(director: Staff<Text>, edit tx: Tx, id: Int) -> http.Response {
+  if id == access.admin_id {
+    fail refusals.conflict("admin_token", "To replace the admin's token, change ADMIN_TOKEN.")
+  }
+
   token = auth.new_token()
   tx.must_change(
     "update {access.all_accounts(director)} set token_hash = {token.hash} where id = {id}"

@@ -3,6 +3,7 @@ import json
 import keys { FakeKeys }
 import random
 import sim
+import sql
 import tasks
 import server/access_test { Customer }
 import server/db { Schema }
@@ -79,6 +80,19 @@ test "a director can't get a token for the admin, whose own wouldn't end" {
     refusal = add_account("Dee", "director").client.post("/accounts/1/token", "")
     expect refusal.status() == 409 and refusal.text_at("code") == "admin_token"
     expect director().get("/me").text_at("name") == "admin"
+  })
+}
+
+test "an upgrade ends a token that was issued for the admin, and no other" {
+  steps = database.Migrations.steps
+  inserts: List<Sql> = [
+    "update account set token_hash = 'admin'",
+    "insert into account (name, rank, token_hash) values ('Ann', 'dancer', 'ann')",
+  ]
+
+  test_db.run(main, steps[..7], inserts: inserts, () => {
+    expect director().get("/me").text_at("name") == "admin"
+    expect test_db.rows("select name from account where token_hash is not null") == [["Ann"]]
   })
 }
 

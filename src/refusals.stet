@@ -47,7 +47,7 @@ fn pair(passage: Str, other: Str) -> List<(Text, Text)> {
   [("passage", passage), ("other_passage", other)]
 }
 
-fn conflict(code: Literal, sentence: Literal, details: [(Text, Text)] = []) -> Error {
+pub fn conflict(code: Literal, sentence: Literal, details: [(Text, Text)] = []) -> Error {
   error.with_sentence(error.conflict(code: "{code}"), sentence, details)
 }
 
