@@ -179,6 +179,17 @@ test "a director writes a piece down, and the company reads it" {
   })
 }
 
+test "a skill in German or Greek can be stated, asked for and matched" {
+  with_server(() => {
+    company = add_company()
+    expect company.cy.states(15, ["fußarbeit", "κύκλος"]) == 204
+
+    body = json.encode(company.tides()).replace(`["spin"]`, `["κύκλος","fußarbeit"]`)
+    view = remove(add_tour(director().post("/pieces", body).int_at("id")), "Moon")
+    expect running_order(view) == "Sea: swell | Wind: moonrise gust"
+  })
+}
+
 // The access test can't make up a passage, so this stands in for it.
 test "nobody but a director adds a piece, whatever its sides, skills and partners" {
   with_server(() => {
