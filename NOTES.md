@@ -32,7 +32,8 @@
 - Partners have to share at least a second on stage. It's enough for one to name the other.
 - A passage may start in the second that another ends. Coming back on the same side takes no time.
 - A dancer who hasn't stated their abilities is offered nothing, not even a passage with no skills.
-- Skills and names are matched by their exact spelling, and skills have to be in lower case.
+- Skills and names are matched by their exact spelling, so "fußarbeit" isn't "fussarbeit". Skills have
+  to be in lower case, with their accents composed (NFC).
 - Passages with the fewest takers are offered first, and each goes to the taker with the least time
   on stage, or on a tie to the earlier role. They're placed one at a time, so a director may find an
   arrangement that fills more.

@@ -126,6 +126,7 @@ test "a dancer states their own abilities, which only they and the directors see
     (ann, bo) = (add_account("Ann"), add_account("Bo"))
     expect ann.states(30, ["spin"]) == 204 and ann.states(20, ["tilt", `a "b", c`]) == 204
     expect ann.states(-1) == 400 and ann.states(20, ["Tilt"]) == 400
+    expect ann.put_abilities(20, ["plie\u{301}"]).text_at("error").contains("accents composed")
 
     expect ann.client.get("/me").json_at("skills") == `["tilt","a \"b\", c"]`
     expect director().get("/accounts").int_at("items.1.crossing_seconds") == 20

@@ -15,8 +15,11 @@ expect Name.of("Zoë's solo") is not none
 expect Name.of(each("", " Moon", "Moon ", "Mo\0on", "Mo\non")) is none
 expect Name.of("é".repeat(100)) is not none and Name.of("e".repeat(101)) is none
 
-// Skills are matched by their spelling, so each has only one.
-pub type Skill = Name where it == unicode.name_key(it), "must be in lower case"
+// Skills are matched by their spelling, so capitals and loose accents mustn't give one a second.
+// A name's key is always allowed, but it isn't enough, since it turns ß into ss and ς into σ.
+pub type Skill = Name
+  where it == unicode.name_key(it) or it == unicode.nfc(unicode.lower(it)),
+    "must be in lower case, with its accents composed (NFC)"
 
 expect Skill.of(each("wheelie", "counter-balance tilt", "plié")) is not none
 expect Skill.of(each("Wheelie", "plie\u{301}")) is none

@@ -23,7 +23,7 @@ test "no skill that's its own name key is refused" {
 test "two skills never differ only in a capital, or in how an accent is typed" {
   for_each_word((word, last) => {
     // Cherokee is mostly written in capitals, so the two tests above allow both of its cases.
-    if unicode.script(last).label == "Cherokee" or Skill.of(word) is none { return }
+    if unicode.script(last) is :cherokee or Skill.of(word) is none { return }
     for other in [unicode.lower(word), unicode.nfc(word), unicode.nfd(word)] {
       expect other == word or Skill.of(other) is none
     }
