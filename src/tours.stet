@@ -92,6 +92,7 @@ fn remove_role(director: Staff<Text>, edit tx: Tx, id: Int, removal: Removal) ->
 // Removes a role, and offers what it danced to the rest.
 fn fold_in(edit tour: Tour, role: Name) {
   spec before = old tour.plan
+  claim identical(tour.plan, Plan { ..before, cast: tour.plan.cast, fates: tour.plan.fates })
   claim succeeds
     == (before.cast.size > 1 and any dancer in before.cast { plays(before.piece, dancer, role) })
   claim every dancer: DancerId {
@@ -128,15 +129,36 @@ Decision is Json { tag = :member("outcome") }
 data Decisions is Json { decisions: List<Decision> }
 
 fn decide(director: Staff<Text>, edit tx: Tx, id: Int, sent: Decisions) -> Changed {
-  saved_tours.update(director, edit tx, id, tour => {
-    fates = fates_after(tour.plan, sent.decisions)
-    tour.revise(fates) catch refusal { fail refusals.of_change(tour.plan, refusal) }
-  })
-
+  saved_tours.update(director, edit tx, id, tour => carry_out(edit tour, sent.decisions))
   changed(id)
 }
 
+// Makes all of the decisions, or none.
+fn carry_out(edit tour: Tour, decisions: [Decision]) {
+  spec before = old tour.plan
+  claim identical(tour.plan, Plan { ..before, fates: tour.plan.fates })
+  claim if succeeds { follows_decisions(tour.plan.fates, before, decisions) }
+  claim if fails { tour.plan.fates == before.fates }
+
+  // They're only refused for a bad name, or for breaking a rule.
+  claim every wanted: List<Fate> {
+    if are_well_named(decisions, before) and follows_decisions(wanted, before, decisions) {
+      succeeds == rules.is_sound(Plan { ..before, fates: wanted })
+    }
+  }
+
+  fates = fates_after(tour.plan, decisions)
+
+  // Decisions can be followed in only one way.
+  prove every wanted: List<Fate> {
+    if follows_decisions(wanted, before, decisions) { identical(wanted, fates) }
+  }
+
+  tour.revise(fates) catch refusal { fail refusals.of_change(tour.plan, refusal) }
+}
+
 fn fates_after(plan: Plan, decisions: [Decision]) -> List<Fate> {
+  claim if are_well_named(decisions, plan) { succeeds }
   claim if succeeds { follows_decisions(result, plan, decisions) }
 
   var fates = copy plan.fates, decided = Set<Size>()
@@ -174,6 +196,22 @@ spec fn is_about(decision: Decision, plan: Plan, at: Int) -> Bool {
       :reassigned(to) => to.passage
       :cut(of) | :unfilled(of) => of.passage
     }
+}
+
+// They name only the piece's passages and roles, and no passage twice.
+spec fn are_well_named(decisions: [Decision], plan: Plan) -> Bool {
+  every i in 0..decisions.size {
+    (any at in 0..plan.fates.size { is_about(decisions[i], plan, at) })
+      and (every earlier in 0..i {
+        every at in 0..plan.fates.size {
+          not (is_about(decisions[earlier], plan, at) and is_about(decisions[i], plan, at))
+        }
+      })
+      and match decisions[i] {
+        :reassigned(to) => any role in plan.piece.script.roles { role.name == to.role }
+        :cut(_) | :unfilled(_) => true
+      }
+  }
 }
 
 // Each passage that's named has the outcome that was asked for, and the rest are as they were.
