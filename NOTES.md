@@ -9,7 +9,8 @@
   of them.
 - **What if a dancer withdraws a skill, or needs longer to cross, after a reassignment?** Their word
   wins: the passage is listed as unfilled, and nobody is notified. It comes back if they change their
-  mind before a director next changes that copy.
+  mind before a director next changes that copy, and can then displace an earlier passage. So a
+  printed sheet can go out of date unseen. It could instead stay unfilled until a director decides.
 - **May a sheet name a dancer's new partner?** It has to, for them to rehearse, though that shows
   that the partner has the passage's skills. Rule 7 is taken to allow it, and README.md lists what
   can be worked out.

@@ -86,16 +86,20 @@ Of every touring copy, whatever was removed, decided or restated:
   and the passages that they dance just before and after it.
 - No change to a copy alters the piece inside it.
 
-Of each change:
+Of a director's change, to the copy as it's then shown:
 - A removal succeeds exactly when the role that it names is in the cast with another. It cuts
   nothing, and moves only what that role danced. None of the passages that it leaves unfilled could
-  be added, by itself, to a remaining dancer's sheet.
+  be added, by itself, to a remaining dancer's sheet. Another arrangement may still fill more.
 - Decisions give each passage that they name the outcome that was asked for, and leave the rest
-  alone. Once their names have been accepted, they're refused exactly when they'd break a rule
-  above, or touch a remaining role's own passage. That good names are accepted is only tested.
-- Restated abilities only turn reassigned passages into unfilled ones, and none of a dancer whose
-  passages all still fit. Nothing that a dancer loses could be given back to them, alone or with
-  others that they lost. Where there's a choice, they keep the later passage.
+  alone. If they name only the piece's passages and roles, and no passage twice, they're refused
+  exactly when they'd break a rule above, or touch a remaining role's own passage.
+
+Of restated abilities, compared with the copy as a director last changed it:
+- They only turn reassigned passages into unfilled ones, and none of a dancer whose passages all
+  still fit. Nothing that a dancer loses could be given back to them, alone or with others that they
+  lost. Where there's a choice, they keep the later passage, however much that costs.
+- The comparison isn't with the sheet that was last shown. So a dancer who restates a second time
+  may regain a passage, and lose an earlier one to it.
 
 Of what's shown:
 - Each role has one running sheet, unless it's listed as removed. Each passage that the director

@@ -467,6 +467,20 @@ test "a lost passage comes back if its dancer changes their mind before a direct
   })
 }
 
+test "a passage that comes back can displace an earlier one that still fits" {
+  with_server(() => {
+    bo = add_account("Bo")
+    moon = [passage("a", 0, 10, :left, :right), passage("b", 15, 20, skills: ["tilt"])]
+    id = add_tour(add_piece(samples.script([moon, []])))
+    expect bo.states(5, ["tilt"]) == 204 and running_order(remove(id, "role 1")) == "role 2: a b"
+
+    expect bo.states(6) == 204
+    expect running_order(director().get("/tours/{id}")) == "role 2: a"
+    expect bo.states(6, ["tilt"]) == 204
+    expect running_order(director().get("/tours/{id}")) == "role 2: b"
+  })
+}
+
 test "a copy whose row has been damaged isn't shown" {
   sim.allow_panics(1)
   damage = each(0..3)
