@@ -1,20 +1,31 @@
 # Notes
 
 ## Open questions
+- **May a director sign in as a dancer?** They can, since they issue the tokens, and can then list a
+  skill for that dancer and give them a passage that needs it. The dancer only sees their own token
+  stop working. So rule 7 trusts directors. To end that, dancers would need a sign-in of their own.
 - **Does a dancer have to accept an offer?** The spec says that passages are "offered", but gives a
   passage only three ends: reassigned, cut or unfilled. So an offer takes effect at once, and the
   director can overrule it.
 - **Does crossing time bind the original choreography?** The spec asks it of reassignments. So a
   dancer's own passages are never refused or dropped for their skills or for a crossing between two
-  of them.
+  of them, and nothing warns the director if they no longer fit.
 - **What if a dancer withdraws a skill, or needs longer to cross, after a reassignment?** Their word
   wins: the passage is listed as unfilled, and nobody is notified. It comes back if they change their
   mind before a director next changes that copy, and can then displace an earlier passage. So a
   printed sheet can go out of date unseen. It could instead stay unfilled until a director decides.
+- **Should more time on stage count for more?** It doesn't. A removal can fill a 2-second walk-on
+  that rules out a 5-minute solo, and misses passages that only fit together. A slower crossing can
+  cost a dancer that solo to keep a later bow. A director can put each right, if they notice.
+- **Should a passage that its dancer has lost be offered to the others?** It isn't, even when that
+  dancer's role is then removed. It stays unfilled, with its candidates, until a director decides.
 - **May a sheet name a dancer's new partner?** It has to, for them to rehearse, though that shows
   that the partner has the passage's skills. Rule 7 is taken to allow it, and README.md lists what
   can be worked out.
 - **Is one service one company?** It's taken to be. Every director can change every touring copy.
+- **Should a name or a skill refuse characters that can't be seen?** Only ASCII's control characters
+  are refused, though the refusal speaks of all. So "tilt" pasted with a zero-width space is another
+  skill, and matches nothing. A stricter `Name` would make any saved piece that has one unreadable.
 
 ## Rules that must always hold
 1. Nobody is given two passages that overlap.
@@ -48,6 +59,6 @@
 - A partnership needs rehearsal as a `new_pairing` if either passage was reassigned, or as
   `partner_missing` if just one of the two is cut or unfilled.
 - Accounts aren't deleted. A director shuts out anyone but the admin by issuing a token and not
-  handing it over. Since directors issue the tokens, they're trusted not to sign in as a dancer.
+  handing it over. What that dancer stated stays, and they're still given passages.
 - A piece has at most 40 roles, 500 passages and 4 MiB of JSON. A passage has at most 20 skills and
   20 partners, a dancer 100 skills, and a name 100 characters. No time is over 24 hours.
