@@ -44,8 +44,8 @@
 - Partners have to share at least a second on stage. It's enough for one to name the other.
 - A passage may start in the second that another ends. Coming back on the same side takes no time.
 - A dancer who hasn't stated their abilities is offered nothing, not even a passage with no skills.
-- Skills and names are matched by their exact spelling, so "fußarbeit" isn't "fussarbeit". Skills have
-  to be in lower case, with their accents composed (NFC).
+- Skills and names are matched by their exact spelling, so "fußarbeit" isn't "fussarbeit". Skills
+  have to be in lower case, with their accents composed (NFC).
 - Passages with the fewest takers are offered first, and each goes to the taker with the least time
   on stage, or on a tie to the earlier role. They're placed one at a time, so a director may find an
   arrangement that fills more.
@@ -59,6 +59,6 @@
 - A partnership needs rehearsal as a `new_pairing` if either passage was reassigned, or as
   `partner_missing` if just one of the two is cut or unfilled.
 - Accounts aren't deleted. A director shuts out anyone but the admin by issuing a token and not
-  handing it over. What that dancer stated stays, and they're still given passages.
+  handing it over. A dancer who's shut out is still given passages, by what they last stated.
 - A piece has at most 40 roles, 500 passages and 4 MiB of JSON. A passage has at most 20 skills and
   20 partners, a dancer 100 skills, and a name 100 characters. No time is over 24 hours.

@@ -272,6 +272,7 @@ proof fn trimming_is_right(saved: Plan, reachable: [Bool], trimmed: Plan) {
 
   // A plan is sound if it suits each dancer.
   prove every dancer: DancerId { rules.suits(trimmed, dancer) } by {
+    // This says why it does, though the prover can do without it.
     trimmed_suits(saved, reachable, trimmed, dancer)
   }
 }
