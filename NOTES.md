@@ -1,15 +1,6 @@
 # Notes
 
 ## Open questions
-- **May a director sign in as a dancer?** They can, since they issue the tokens, and can then list a
-  skill for that dancer and give them a passage that needs it. The dancer only sees their own token
-  stop working. So rule 7 trusts directors. To end that, dancers would need a sign-in of their own.
-- **Does a dancer have to accept an offer?** The spec says that passages are "offered", but gives a
-  passage only three ends: reassigned, cut or unfilled. So an offer takes effect at once, and the
-  director can overrule it.
-- **Does crossing time bind the original choreography?** The spec asks it of reassignments. So a
-  dancer's own passages are never refused or dropped for their skills or for a crossing between two
-  of them, and nothing warns the director if they no longer fit.
 - **What if a dancer withdraws a skill, or needs longer to cross, after a reassignment?** Their word
   wins: the passage is listed as unfilled, and nobody is notified. It comes back if they change their
   mind before a director next changes that copy, and can then displace an earlier passage. So a
@@ -19,10 +10,6 @@
   cost a dancer that solo to keep a later bow. A director can put each right, if they notice.
 - **Should a passage that its dancer has lost be offered to the others?** It isn't, even when that
   dancer's role is then removed. It stays unfilled, with its candidates, until a director decides.
-- **May a sheet name a dancer's new partner?** It has to, for them to rehearse, though that shows
-  that the partner has the passage's skills. Rule 7 is taken to allow it, and README.md lists what
-  can be worked out.
-- **Is one service one company?** It's taken to be. Every director can change every touring copy.
 - **Should a name or a skill refuse characters that can't be seen?** Only ASCII's control characters
   are refused, though the refusal speaks of all. So "tilt" pasted with a zero-width space is another
   skill, and matches nothing. A stricter `Name` would make any saved piece that has one unreadable.
@@ -35,10 +22,17 @@
 5. Every passage of a removed role is reassigned, cut by a director or listed as unfilled, and
    everyone who stays keeps their own passages.
 6. The original piece never changes.
-7. Only a dancer says what they can do, and other dancers don't see it.
+7. Only a dancer says what they can do, and other dancers don't see it. Directors issue the tokens,
+   and are trusted not to sign in as a dancer.
 8. An account has at most one token that works.
 
 ## Other rules
+- One service is one company, so every director can change every touring copy.
+- An offer takes effect at once. Its dancer doesn't have to accept it, and a director can overrule it.
+- A remaining role's own passages are never dropped, whatever its dancer states. Their skills and the
+  crossings between two of them aren't checked, and nothing warns a director if they no longer fit.
+- A sheet may name a dancer's new partner, though that shows that the partner has the passage's
+  skills. Rule 7 allows it, and README.md lists what can be worked out.
 - A dancer has one role in a piece, and a copy starts with the piece's cast. To recast or correct a
   piece, add it again. To bring a removed role back, make a new copy.
 - Partners have to share at least a second on stage. It's enough for one to name the other.
@@ -47,8 +41,8 @@
 - Skills and names are matched by their exact spelling, so "fußarbeit" isn't "fussarbeit". Skills
   have to be in lower case, with their accents composed (NFC).
 - Passages with the fewest takers are offered first, and each goes to the taker with the least time
-  on stage, or on a tie to the earlier role. They're placed one at a time, so a director may find an
-  arrangement that fills more.
+  on stage, or on a tie to the earlier role. A removal needn't find the best arrangement. It places
+  them one at a time, so a director may find one that fills more.
 - A removal offers all that the role danced, including what it had taken over. It doesn't offer what
   was already cut or unfilled, and nor does a dancer's new skill.
 - The last role can't be removed, and a remaining role's own passages can't be cut or moved.

@@ -65,6 +65,11 @@ Times are whole seconds from the start of the piece, and sides are `left` and `r
 `partners` name the passages that are danced with it. Lists take `limit` and `after`, and a write
 may carry an `idempotency-key` header.
 
+## Directors are trusted
+Directors issue the tokens, and are trusted not to sign in as a dancer. Nothing stops one who does:
+they could state skills in that dancer's name, and then give them a passage that needs those. The
+dancer would only see their own token stop working.
+
 ## What a dancer can learn of the others
 No route shows a dancer what another has stated. But anyone can read a piece, and a sheet says who
 now dances each partner's passage, so a dancer can work out that:
