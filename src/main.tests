@@ -11,7 +11,7 @@ import server/scenarios { Reply, TestClient, anonymous, as_user, kill, start }
 import server/test_db
 import server/two_worlds
 import ./drawn
-import ./piece { DancerId, Role, Script }
+import ./piece { DancerId, Passage, Role, Script }
 import ./plan { Abilities, Fate, Plan }
 import ./report { Report }
 import ./samples { passage }
@@ -451,36 +451,6 @@ test "a skill that's withdrawn while a director gives out a passage is still res
   })
 }
 
-test "a lost passage comes back if its dancer changes their mind before a director's next change" {
-  with_server(() => {
-    company = add_company()
-    id = company.tour_without_moon()
-    expect company.bo.states(31, ["spin"]) == 204
-    expect running_order(director().get("/tours/{id}")) == "Sea: swell | Wind: pull gust"
-    expect company.bo.states(30, ["spin"]) == 204
-    expect running_order(director().get("/tours/{id}")) == order_without_moon
-
-    expect company.bo.states(31, ["spin"]) == 204
-    expect decide(id, [mark("eclipse", "cut")]).status() == 200
-    expect company.bo.states(30, ["spin"]) == 204
-    expect running_order(director().get("/tours/{id}")) == "Sea: swell | Wind: pull gust"
-  })
-}
-
-test "a passage that comes back can displace an earlier one that still fits" {
-  with_server(() => {
-    bo = add_account("Bo")
-    moon = [passage("a", 0, 10, :left, :right), passage("b", 15, 20, skills: ["tilt"])]
-    id = add_tour(add_piece(samples.script([moon, []])))
-    expect bo.states(5, ["tilt"]) == 204 and running_order(remove(id, "role 1")) == "role 2: a b"
-
-    expect bo.states(6) == 204
-    expect running_order(director().get("/tours/{id}")) == "role 2: a"
-    expect bo.states(6, ["tilt"]) == 204
-    expect running_order(director().get("/tours/{id}")) == "role 2: b"
-  })
-}
-
 test "a copy whose row has been damaged isn't shown" {
   sim.allow_panics(1)
   damage = each(0..3)
@@ -493,6 +463,134 @@ test "a copy whose row has been damaged isn't shown" {
     }
 
     expect director().get("/tours/{id}").status() == 500
+  })
+}
+
+// ## Lost passages
+
+// The admin dances the Moon, which has these passages. Cy dances the Wind.
+fn Dancer.add_duet(self, moon: List<Passage>) -> Int {
+  add_piece(Script {
+    title: "Duet",
+    roles: [
+      Role { name: "Moon", dancer_id: 1, passages: moon },
+      Role { name: "Wind", dancer_id: @id, passages: [passage("gust", 400, 420)] },
+    ],
+  })
+}
+
+fn glide_and_whirl() -> List<Passage> {
+  [passage("glide", 0, 30, :left, :right), passage("whirl", 40, 100, skills: ["spin"])]
+}
+
+fn add_tour_without_moon(piece_id: Int) -> Int {
+  id = add_tour(piece_id)
+  expect remove(id, "Moon").status() == 200
+  id
+}
+
+fn show(tour_id: Int) -> Reply { director().get("/tours/{tour_id}") }
+
+// Such as "Wind: glide gust | whirl lost by Wind". What's unfilled comes after the sheets.
+fn standing(view: Reply) -> Text {
+  var parts: List<Text> = [running_order(view)]
+  doc = json.parse(view.body)
+  for listed in doc.at("unfilled").items() {
+    name = listed.at("passage").text()
+    parts.push(
+      if listed.get("lost_by") is some(role) {
+        "{name} lost by {role.text()}"
+      } else {
+        "{name} unfilled"
+      }
+    )
+  }
+
+  parts.join(" | ")
+}
+
+fn Dancer.cues(self, tour_id: Int) -> List<Text> {
+  sheet = @client.get("/tours/{tour_id}/sheet")
+  List.filled_by(sheet.int_at("cues.size"), i => sheet.text_at("cues.{i}.passage"))
+}
+
+const without_whirl: Str = "Wind: glide gust | whirl lost by Wind"
+
+test "listing a skill again doesn't bring a passage back, or cost a dancer another" {
+  with_server(() => {
+    cy = add_account("Cy")
+    expect cy.states(10, ["spin"]) == 204
+    id = add_tour_without_moon(cy.add_duet(glide_and_whirl()))
+    expect standing(show(id)) == "Wind: glide whirl gust"
+
+    expect cy.states(20) == 204
+    lost = show(id)
+    expect cy.states(20, ["spin"]) == 204
+    expect cy.cues(id) == ["glide", "gust"]
+    expect standing(lost) == without_whirl and standing(show(id)) == without_whirl
+    expect show(id).text_at("unfilled.0.candidates.0.obstacle") == "cannot_cross_from"
+  })
+}
+
+test "a passage stays lost in every copy, even if nobody looked, until a director decides on it" {
+  with_server(() => {
+    cy = add_account("Cy")
+    expect cy.states(10, ["spin"]) == 204
+    piece_id = cy.add_duet(glide_and_whirl())
+    (first, second) = (add_tour_without_moon(piece_id), add_tour_without_moon(piece_id))
+    of_another_piece = add_tour_without_moon(cy.add_duet(glide_and_whirl().reversed()))
+    expect cy.states(10) == 204 and cy.states(10, ["spin"]) == 204
+    for _ in 0..2 {
+      for id in [first, second, of_another_piece] {
+        expect cy.cues(id) == ["glide", "gust"] and standing(show(id)) == without_whirl
+        expect show(id).json_at("unfilled.0.candidates") == `[{"role":"Wind","can_take":true}]`
+        expect not cy.client.get("/tours/{id}/sheet").contains("lost")
+      }
+
+      kill()
+      start([])
+    }
+
+    expect standing(decide(first, [give("whirl", "Wind")])) == "Wind: glide whirl gust"
+    expect cy.cues(first) == ["glide", "whirl", "gust"]
+    expect standing(show(second)) == without_whirl
+
+    expect decide(second, [mark("whirl", "unfilled")]).status() == 200
+    expect standing(show(second)) == "Wind: glide gust | whirl unfilled"
+  })
+}
+
+test "a lost passage isn't offered, and is marked through other decisions and its role's removal" {
+  with_server(() => {
+    company = add_company()
+    id = company.tour_without_moon()
+    expect company.cy.states(15, ["spin", "tilt"]) == 204 and company.bo.states(31, ["spin"]) == 204
+    expect company.bo.states(30, ["spin"]) == 204
+    lost = "Sea: swell | Wind: pull gust | moonrise lost by Sea"
+    expect standing(show(id)) == "{lost} | eclipse unfilled"
+
+    expect standing(decide(id, [mark("eclipse", "cut")])) == lost
+    expect decide(id, [mark("moonrise", "unfilled"), mark("swell", "cut")]).status() == 409
+    view = remove(id, "Sea")
+    expect standing(view) == "Wind: pull gust | moonrise lost by Sea | swell unfilled"
+    expect view.json_at("unfilled.0.candidates") == `[{"role":"Wind","can_take":true}]`
+    expect standing(decide(id, [mark("moonrise", "cut")])) == "Wind: pull gust | swell unfilled"
+  })
+}
+
+// Earlier builds saved what a dancer stated, and left their copies as they were.
+test "a passage that was lost before an upgrade stays lost too" {
+  with_server(() => {
+    cy = add_account("Cy")
+    expect cy.states(10, ["spin"]) == 204
+    id = add_tour_without_moon(cy.add_duet(glide_and_whirl()))
+    with db.Pool = db.new_pool(), db.Db = test_db.of_scene() {
+      db.transaction(tx => tx.execute("update abilities set skills = array[]::text[]"))
+    }
+
+    unsettled = show(id)
+    expect cy.states(10, ["spin"]) == 204 and cy.cues(id) == ["glide", "gust"]
+    expect standing(unsettled) == without_whirl and standing(show(id)) == without_whirl
   })
 }
 
