@@ -10,7 +10,7 @@ import ./tour { Tour }
 pub const last_second = 60
 
 // These mean something in JSON or in a Postgres array.
-const skills: List<Skill> = ["null", `a "b", {c}\`]
+pub const skills: List<Skill> = ["null", `a "b", {c}\`]
 
 fn some_skills(edit rng: Rng) -> List<Skill> {
   var chosen = List<Skill>()

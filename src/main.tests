@@ -448,6 +448,10 @@ test "a skill that's withdrawn while a director gives out a passage is still res
 
     expect statuses is [204, 200 | 409]  // The decision is accepted if it comes first.
     expect running_order(director().get("/tours/{id}")) == "Sea: swell | Wind: pull gust"
+
+    expect company.bo.states(30, ["spin"]) == 204
+    moonrise = if statuses[1] == 200 { "moonrise lost by Sea" } else { "moonrise unfilled" }
+    expect standing(show(id)) == "Sea: swell | Wind: pull gust | {moonrise} | eclipse unfilled"
   })
 }
 
@@ -594,6 +598,107 @@ test "a passage that was lost before an upgrade stays lost too" {
   })
 }
 
+// Dancers 1 to 4. The first is the admin, since a director may dance too.
+fn add_four_dancers() -> List<TestClient> {
+  [director(), add_account("Bo").client, add_account("Cy").client, add_account("Dee").client]
+}
+
+// The role whose sheet has each passage, and the role that each is `lost_by`.
+data Printed { danced: Map<Text, Text>, lost: Map<Text, Text> }
+
+fn Printed.of(view: Reply) -> Printed {
+  var printed = Printed { danced: Map(), lost: Map() }
+  doc = json.parse(view.body)
+  for sheet in doc.at("running_sheets").items() {
+    for cue in sheet.at("cues").items() {
+      printed.danced[cue.at("passage").text()] = sheet.at("role").text()
+    }
+  }
+
+  for listed in doc.at("unfilled").items() {
+    if listed.get("lost_by") is some(role) {
+      printed.lost[listed.at("passage").text()] = role.text()
+    }
+  }
+
+  printed
+}
+
+// Unlike the mirror below, this has only what a director is shown.
+test "restating adds to no sheet, changes nobody else's, and marks all that's lost" (seed: u64) {
+  set_time_limit(120s)
+  with_server(() => {
+    var rng = random.new(seed)
+    dancers = add_four_dancers()
+    anything = json.encode(samples.able(0, drawn.skills))
+    for dancer in dancers { expect dancer.put("/me/abilities", anything).status() == 204 }
+
+    id = add_tour(add_piece(samples.script(drawn.roles(edit rng))))
+    expect remove(id, "role 4").status() == 200
+    var expected = Printed.of(remove(id, "role 3"))
+    for _ in 0..6 {
+      at = rng.below(3)
+      stated = json.encode(drawn.abilities(edit rng))
+      expect dancers[at].put("/me/abilities", stated).status() == 204
+
+      now = Printed.of(show(id))
+      for name, role in copy expected.danced {
+        if role != "role {at + 1}" or now.danced.has(name) { continue }
+        _ = expected.danced.swap_remove(name)
+        expected.lost[name] = role
+      }
+
+      expect now == expected
+    }
+  })
+}
+
+test "if a dancer restates just as a director changes a copy, it's as if one came first" {
+  change = each("removal", "decision", "deletion")
+  with_server(() => {
+    cy = add_account("Cy")
+    expect cy.states(10, ["spin"]) == 204
+    piece_id = cy.add_duet(glide_and_whirl())
+    (id, other) = (add_tour(piece_id), add_tour_without_moon(piece_id))
+    if change != "removal" { expect remove(id, "Moon").status() == 200 }
+
+    replies = simulate(only: [], () => tasks.map_index(2, i => {
+      if i == 0 { return cy.put_abilities(10, []) }
+      match change {
+        "removal" => remove(id, "Moon")
+        "decision" => decide(id, [mark("glide", "cut")])
+        else => director().delete("/tours/{id}")
+      }
+    }))
+
+    expect replies[0].status() == 204 and cy.states(10, ["spin"]) == 204
+    expect standing(show(other)) == without_whirl
+    match change {
+      "removal" => {
+        // If the removal came first, Cy had the passage, and lost it.
+        now = standing(show(id))
+        expect now == without_whirl or now == "Wind: glide gust | whirl unfilled"
+        if replies[1].int_at("reassigned.size") == 2 { expect now == without_whirl }
+      }
+      "decision" => expect standing(show(id)) == "Wind: gust | whirl lost by Wind"
+      else => expect replies[1].status() == 204 and show(id).status() == 404
+    }
+  })
+}
+
+test "dancers who restate at once each lose their own passage" {
+  with_server(() => {
+    company = add_company()
+    id = company.tour_without_moon()
+    dancers = [company.bo, company.cy]
+    expect simulate(only: [], () => tasks.map_index(2, i => dancers[i].states(15))) == [204, 204]
+
+    for dancer in dancers { expect dancer.states(15, ["spin", "tilt"]) == 204 }
+    expect standing(show(id))
+      == "Sea: swell | Wind: gust | moonrise lost by Sea | pull lost by Wind | eclipse unfilled"
+  })
+}
+
 // ## The server, beside a copy that's never saved
 
 data Mirror {
@@ -672,13 +777,7 @@ test "whatever is removed, decided or restated, the server's replies are the mir
     roles = drawn.roles(edit rng)
     start_with = drawn.full_tour(edit rng, roles)
 
-    // Dancers 1 to 4. The first is the admin, since a director may dance too.
-    dancers = [
-      director(),
-      add_account("Bo").client,
-      add_account("Cy").client,
-      add_account("Dee").client,
-    ]
+    dancers = add_four_dancers()
     id = add_tour(add_piece(samples.script(roles)))
     var mirror = Mirror { id, dancers, changed: start_with, stated: Map() }
     for dancer, abilities in start_with.plan.abilities { mirror.restate(dancer, abilities) }
