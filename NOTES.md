@@ -1,15 +1,9 @@
 # Notes
 
 ## Open questions
-- **What if a dancer withdraws a skill, or needs longer to cross, after a reassignment?** Their word
-  wins: the passage is listed as unfilled, and nobody is notified. It comes back if they change their
-  mind before a director next changes that copy, and can then displace an earlier passage. So a
-  printed sheet can go out of date unseen. It could instead stay unfilled until a director decides.
 - **Should more time on stage count for more?** It doesn't. A removal can fill a 2-second walk-on
   that rules out a 5-minute solo, and misses passages that only fit together. A slower crossing can
   cost a dancer that solo to keep a later bow. A director can put each right, if they notice.
-- **Should a passage that its dancer has lost be offered to the others?** It isn't, even when that
-  dancer's role is then removed. It stays unfilled, with its candidates, until a director decides.
 - **Should a name or a skill refuse characters that can't be seen?** Only ASCII's control characters
   are refused, though the refusal speaks of all. So "tilt" pasted with a zero-width space is another
   skill, and matches nothing. A stricter `Name` would make any saved piece that has one unreadable.
@@ -25,6 +19,11 @@
 7. Only a dancer says what they can do, and other dancers don't see it. Directors issue the tokens,
    and are trusted not to sign in as a dancer.
 8. An account has at most one token that works.
+9. Only a director's removal or decision ever adds a passage to a sheet.
+10. A dancer whose passages all still fit what they now state loses none, and nobody loses one by
+    another dancer's restating.
+
+These also hold when a dancer restates just as a director changes one of their copies.
 
 ## Other rules
 - One service is one company, so every director can change every touring copy.
@@ -50,6 +49,8 @@
   it carried its dancer across to another that they took over, unless that one goes too.
 - A dancer who restates their abilities loses no passage, or set of passages, that still fits with
   the rest. Where there's a choice, they keep the later passage, even if it costs two earlier ones.
+- A copy whose dancer restated before losses were saved is settled by today's rules, from how a
+  director last left it. So its sheets can change once, at the upgrade.
 - A partnership needs rehearsal as a `new_pairing` if either passage was reassigned, or as
   `partner_missing` if just one of the two is cut or unfilled.
 - Accounts aren't deleted. A director shuts out anyone but the admin by issuing a token and not

@@ -46,7 +46,7 @@ as $CY /tours/1/sheet
 |-|-|-|
 | `POST /accounts`, `GET /accounts` | Directors | Adds a `dancer` or a `director`, or lists them with their abilities |
 | `POST /accounts/:id/token` | Directors | Issues a token, and ends the last one. The admin's is refused with 409 |
-| `GET /me`, `PUT /me/abilities` | Anyone signed in | Shows or states their own skills and crossing time |
+| `GET /me`, `PUT /me/abilities` | Anyone signed in | Shows or states their own skills and crossing time, which can cost them passages |
 | `POST /pieces` | Directors | Adds a piece, which can't be changed afterward |
 | `GET /pieces`, `GET /pieces/:id`, `GET /tours` | Anyone signed in | Reads pieces, and lists touring copies |
 | `POST /tours`, `GET /tours/:id`, `DELETE /tours/:id` | Directors | Makes, shows or deletes a touring copy |
@@ -60,6 +60,12 @@ A touring copy is shown as `removed_roles`, `running_sheets`, `reassigned`, `cut
 `can_take` it, or else its `obstacle`: `nothing_stated`, `lacks_skill`, `own_partner`, `busy`,
 `cannot_cross_from` or `cannot_cross_to`. A decision that would break a rule gets 409, with the same
 word as its `code`.
+
+When a dancer restates, each of their sheets is judged as it then stands. What they took over and
+no longer fits becomes unfilled, and isn't offered to the others. Its `lost_by`, which only directors
+see, names the role that lost it. It stays that way until an accepted decision names the passage,
+even as `unfilled`. Listing the skill again doesn't bring it back, and removing the role doesn't
+clear `lost_by`.
 
 Times are whole seconds from the start of the piece, and sides are `left` and `right`. A passage's
 `partners` name the passages that are danced with it. Lists take `limit` and `after`, and a write
@@ -99,12 +105,10 @@ Of a director's change, to the copy as it's then shown:
   alone. If they name only the piece's passages and roles, and no passage twice, they're refused
   exactly when they'd break a rule above, or touch a remaining role's own passage.
 
-Of restated abilities, compared with the copy as a director last changed it:
+Of restated abilities, compared with the copy as it stood:
 - They only turn reassigned passages into unfilled ones, and none of a dancer whose passages all
   still fit. Nothing that a dancer loses could be given back to them, alone or with others that they
   lost. Where there's a choice, they keep the later passage, however much that costs.
-- The comparison isn't with the sheet that was last shown. So a dancer who restates a second time
-  may regain a passage, and lose an earlier one to it.
 
 Of what's shown:
 - Each role has one running sheet, unless it's listed as removed. Each passage that the director
@@ -116,9 +120,8 @@ Of what's shown:
   with the right roles and reason. A dancer is given those that they're in.
 - A candidate `can_take` a passage exactly when they're free and have its skills and crossing time.
 - For a copy as it's saved, what other dancers state makes no difference to a dancer's reply from
-  `GET /tours/:id/sheet`, or to its refusal, unless a partner of theirs loses or regains that
-  passage. This says nothing of how long the reply takes, or of what a director's next change then
-  does.
+  `GET /tours/:id/sheet`, or to its refusal, unless a partner of theirs loses that passage. This
+  says nothing of how long the reply takes, or of what a director's next change then does.
 
 Of saving:
 - A piece, or a copy whose dancers state the same, is as it was after being written as JSON and read

@@ -7,5 +7,5 @@ limits src/main.stet
 
   // One file says which rows a statement can reach. Plain SQL can reach any.
   only src/access may use server/tables
-  only src/saved_tours may use src/access.abilities_of
+  only src/saved_tours may use src/access.abilities_of, src/access.tours_danced_by
   nobody may use db.unchecked

@@ -118,3 +118,8 @@ Tours is tables.Shared {
 pub fn tours() -> sql.Rows<Tours> { Tours.rows().read_only() }
 
 pub fn editable_tours(_director: Staff<Text>) -> sql.Writable<Tours, sql.Everyone> { Tours.rows() }
+
+// For saving what a dancer loses by restating. package.stet lets only saved_tours.stet use it.
+pub fn tours_danced_by(dancer: SignedIn<Text>) -> sql.Writable<Tours, sql.Everyone> {
+  Tours.rows().where("{account_id(dancer)} = any(dancer_ids)")
+}

@@ -12,12 +12,17 @@ import ./name { Name }
 import ./piece { Seconds }
 import ./plan { Abilities, Skills }
 import ./refusals
+import ./saved_tours
 
 pub fn add_routes(edit router: http.Router<Text>) {
   router.change("POST /accounts", add_account)
   router.read("GET /accounts", list_accounts)
   router.read("GET /me", show_own_account)
-  router.change("PUT /me/abilities", state_abilities)
+
+  // This goes through every copy that the dancer is in.
+  router.with(http.Options { cpu: 5s }, group => {
+    group.change("PUT /me/abilities", state_abilities)
+  })
 
   // A token is never stored, so a retry can't be sent the same one. It gets a new one.
   router.change("POST /accounts/:id/token", replace_token, key: :ignored)
@@ -71,6 +76,7 @@ fn show_own_account(caller: SignedIn<Text>) -> Account {
 }
 
 fn state_abilities(dancer: SignedIn<Text>, edit tx: Tx, stated: Abilities) {
+  saved_tours.save_losses(dancer, edit tx, stated)
   tx.execute("""
     insert into {access.own_abilities(dancer)} (skills, crossing_seconds)
     values ({stated.skills}::text[], {stated.crossing_seconds})

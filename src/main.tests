@@ -701,25 +701,16 @@ test "dancers who restate at once each lose their own passage" {
 
 // ## The server, beside a copy that's never saved
 
-data Mirror {
-  id: Int,
-  dancers: List<TestClient>,
-  changed: Tour,  // As a director last left it.
-  stated: Map<DancerId, Abilities>,
-}
-
-fn Mirror.now(self) -> Tour {
-  Tour.resume(Plan { ..copy @changed.plan, abilities: @stated })
-}
+data Mirror { id: Int, dancers: List<TestClient>, now: Tour }
 
 fn Mirror.restate(edit self, dancer: DancerId, abilities: Abilities) {
   expect @dancers[dancer - 1].put("/me/abilities", json.encode(abilities)).status() == 204
-  @stated[dancer] = abilities
+  @now.restate(dancer, abilities)
 }
 
 fn Mirror.remove(edit self, dancer: DancerId) {
   reply = remove(@id, "role {dancer}")
-  var next = @now()
+  var next = copy @now
   vacated = next.remove(dancer) catch _ {
     expect reply.status() == 409
     return
@@ -727,18 +718,18 @@ fn Mirror.remove(edit self, dancer: DancerId) {
 
   next.offer(vacated)
   expect reply.body == @view_of(next)
-  @changed = next
+  @now = next
 }
 
 fn Mirror.decide(edit self, fates: [Fate]) {
-  var next = @now(), decisions = List<Text>()
+  var next = copy @now, decisions = List<Text>()
   for at, fate in fates {
     name = next.plan.passage(at).name
     if fate == next.plan.fates[at] { continue }
     decisions.push(match fate {
       :reassigned(dancer) => give(name, "role {dancer}")
       :cut => mark(name, "cut")
-      :unfilled | :kept => mark(name, "unfilled")
+      :unfilled | :lost(_) | :kept => mark(name, "unfilled")
     })
   }
 
@@ -749,7 +740,7 @@ fn Mirror.decide(edit self, fates: [Fate]) {
   }
 
   expect reply.body == @view_of(next)
-  @changed = next
+  @now = next
 }
 
 fn Mirror.view_of(self, shown: Tour) -> Text {
@@ -757,11 +748,10 @@ fn Mirror.view_of(self, shown: Tour) -> Text {
 }
 
 fn Mirror.expect_same_replies(self) {
-  now = @now()
-  expect director().get("/tours/{@id}").body == @view_of(now)
+  expect director().get("/tours/{@id}").body == @view_of(@now)
   for i, dancer in @dancers {
     reply = dancer.get("/tours/{@id}/sheet")
-    if sheets.handout(now.plan, i + 1) is some(own) {
+    if sheets.handout(@now.plan, i + 1) is some(own) {
       sheet = json.encode(own.sheet).trim_suffix("}")
       expect reply.body == sheet + `,"rehearsals":` + json.encode(own.rehearsals) + "}"
     } else {
@@ -779,7 +769,7 @@ test "whatever is removed, decided or restated, the server's replies are the mir
 
     dancers = add_four_dancers()
     id = add_tour(add_piece(samples.script(roles)))
-    var mirror = Mirror { id, dancers, changed: start_with, stated: Map() }
+    var mirror = Mirror { id, dancers, now: start_with }
     for dancer, abilities in start_with.plan.abilities { mirror.restate(dancer, abilities) }
 
     mirror.remove(1 + rng.below(4))
@@ -787,7 +777,7 @@ test "whatever is removed, decided or restated, the server's replies are the mir
       dancer = 1 + rng.below(4)
       match rng.below(4) {
         0 => mirror.remove(dancer)
-        1 => mirror.decide(drawn.proposal(edit rng, mirror.now().plan.fates, dancer))
+        1 => mirror.decide(drawn.proposal(edit rng, mirror.now.plan.fates, dancer))
         else => mirror.restate(dancer, drawn.abilities(edit rng))
       }
 
@@ -882,7 +872,11 @@ fn set_up_dancer(name: Str) -> Customer {
     never_changes: [
       ([other.client, director()], "select * from abilities where dancer_id = {dancer.id}"),
       ([dancer.client, director()], "select * from piece where id = {piece_id}"),
-      ([dancer.client], "select * from tour"),
+      ([other.client], "select * from tour"),
+      ([dancer.client], "select id, name, piece_id, dancer_ids from tour"),
+
+      // All that a dancer can do to a copy is to lose what they took over.
+      ([dancer.client], "select id, replace(changes::text, 'lost', 'reassigned') from tour"),
     ],
   }
 }

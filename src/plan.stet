@@ -11,8 +11,9 @@ pub type Skills = List<Skill> where it.size <= 100, "can have at most 100 skills
 pub data Abilities { skills: Skills, crossing_seconds: Seconds }
 pub Abilities is Json
 
-// What becomes of a passage. It's kept for as long as its own role is in the cast.
-pub type Fate = kept | reassigned(DancerId) | cut | unfilled
+// What becomes of a passage. It's kept for as long as its own role is in the cast. One that's
+// lost is unfilled because this dancer, who had taken it over, restated what they can do.
+pub type Fate = kept | reassigned(DancerId) | cut | unfilled | lost(DancerId)
 
 // A passage is known by its position in the piece's slots, and its fate has the same position.
 pub data Plan {
@@ -63,7 +64,7 @@ pub fn Plan.dancer_of(self, at: Size) -> DancerId? {
   match @fates[at] {
     :kept => @piece.slots[at].dancer_id
     :reassigned(dancer) => dancer
-    :cut | :unfilled => none
+    :cut | :unfilled | :lost(_) => none
   }
 }
 

@@ -28,6 +28,7 @@ pub data Unfilled {
   from_role: Name,
   start: Seconds,
   end: Seconds,
+  lost_by: Name?,  // The role whose dancer had it until they restated what they can do.
   candidates: List<Candidate>,
 }
 
@@ -58,7 +59,7 @@ pub fn Report.of(tour: Tour) -> Report {
   // Nor is anything else listed.
   claim result.reassigned.size == tour.plan.fates.count(fate => fate is :reassigned(_))
   claim result.cut.size == tour.plan.fates.count(fate => fate is :cut)
-  claim result.unfilled.size == tour.plan.fates.count(fate => fate is :unfilled)
+  claim result.unfilled.size == tour.plan.fates.count(fate => fate is :unfilled | :lost(_))
 
   claim lists_roles(result, tour.plan)
   claim sheets.lists_rehearsals(result.rehearsals, tour.plan, none)
@@ -72,7 +73,7 @@ pub fn Report.of(tour: Tour) -> Report {
       :reassigned(dancer) =>
         reassigned.push(Reassigned { passage, from_role, to_role: plan.piece.role_of(dancer) })
       :cut => cut.push(Cut { passage, from_role })
-      :unfilled => unfilled.push(Unfilled.of(plan, at))
+      :unfilled | :lost(_) => unfilled.push(Unfilled.of(plan, at))
     }
   }
 
@@ -100,6 +101,7 @@ fn Unfilled.of(plan: Plan, at: Size) -> Unfilled {
     from_role: slot.role,
     start: slot.passage.start,
     end: slot.passage.end,
+    lost_by: if plan.fates[at] is :lost(dancer) { plan.piece.role_of(dancer) } else { none },
     candidates: plan.cast.map(
       dancer => Candidate.of(plan.piece.role_of(dancer), plan.obstacle(at, dancer))
     ),
@@ -157,7 +159,7 @@ pub spec fn lists_fates(report: Report, plan: Plan) -> Bool {
       :kept => true
       :reassigned(_) => any listed in report.reassigned { tells_reassigned(listed, plan, at) }
       :cut => any listed in report.cut { tells_cut(listed, plan, at) }
-      :unfilled => any listed in report.unfilled { tells_unfilled(listed, plan, at) }
+      :unfilled | :lost(_) => any listed in report.unfilled { tells_unfilled(listed, plan, at) }
     }
   }
 }
@@ -182,6 +184,10 @@ pub spec fn tells_unfilled(listed: Unfilled, plan: Plan, at: Int) -> Bool {
     and listed.from_role == plan.piece.slots[at].role
     and listed.start == plan.piece.slots[at].passage.start
     and listed.end == plan.piece.slots[at].passage.end
+    and match plan.fates[at] {
+      :lost(dancer) => listed.lost_by is some(role) and plays(plan.piece, dancer, role)
+      else => listed.lost_by is none
+    }
     and listed.candidates.size == plan.cast.size
     and every i in 0..plan.cast.size {
       plays(plan.piece, plan.cast[i], listed.candidates[i].role)

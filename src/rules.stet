@@ -6,7 +6,7 @@ pub spec fn dances(plan: Plan, dancer: DancerId, at: Int) -> Bool {
   0 <= at < plan.fates.size and match plan.fates[at] {
     :kept => plan.piece.slots[at].dancer_id == dancer
     :reassigned(to) => to == dancer
-    :cut | :unfilled => false
+    :cut | :unfilled | :lost(_) => false
   }
 }
 
@@ -103,7 +103,7 @@ pub spec fn is_cast_of(cast: [DancerId], piece: Piece) -> Bool {
 pub spec fn is_fair(plan: Plan, at: Int) -> Bool {
   0 <= at < plan.fates.size and match plan.fates[at] {
     :reassigned(dancer) => can_take(plan, dancer, at)
-    :kept | :cut | :unfilled => true
+    :kept | :cut | :unfilled | :lost(_) => true
   }
 }
 
@@ -124,14 +124,14 @@ pub spec fn suits(plan: Plan, dancer: DancerId) -> Bool {
   }
 }
 
-// The only changes are that some passages went from reassigned to unfilled.
+// The only changes are that some passages were lost, each by the dancer who had taken it over.
 pub spec fn withdraws_only(before: Plan, after: Plan) -> Bool {
   identical(after.piece, before.piece)
     and after.cast == before.cast
     and identical(after.abilities, before.abilities)
     and every at in 0..before.fates.size {
       after.fates[at] == before.fates[at]
-        or (before.fates[at] is :reassigned(_) and after.fates[at] is :unfilled)
+        or (before.fates[at] is :reassigned(dancer) and after.fates[at] == :lost(dancer))
     }
 }
 

@@ -34,15 +34,10 @@ pub fn add(director: Staff<Text>, edit tx: Tx, piece_id: Int, name: Name) -> Int
     """))
 }
 
-// Dancers restate their abilities without touching any copy, so each load judges it afresh.
 pub fn load(edit tx: Tx, id: Int) -> SavedTour? {
   saved = try tx.find<TourRow>(access.tours(), id)
-  made = load_piece(edit tx, saved.piece_id) else panic("a piece is never deleted")
-  stated = tx.all<StatedAbilities>("select * from {access.abilities_of(saved.dancer_ids)}")
-  abilities = Map.of(stated, one => {
-    (one.dancer_id, Abilities { skills: one.skills, crossing_seconds: one.crossing_seconds })
-  })
-
+  made = piece_of(edit tx, saved)
+  abilities = load_abilities(edit tx, saved.dancer_ids)
   resumed = restore(made, saved.dancer_ids, saved.changes.value, abilities)
   SavedTour { id, name: saved.name, piece_id: saved.piece_id, tour: resumed }
 }
@@ -61,6 +56,53 @@ pub fn update(
     set dancer_ids = {changed.plan.cast}::bigint[], changes = {json.AsText(changes_in(changed.plan))}
     where id = {id}
     """)
+}
+
+// Saves what a dancer loses in each of their copies. Call it before their abilities are replaced,
+// since it's the old ones that give each sheet as it stands.
+pub fn save_losses(caller: SignedIn<Text>, edit tx: Tx, stated: Abilities) {
+  (dancer, copies) = (access.account_id(caller), access.tours_danced_by(caller))
+
+  // What they lose doesn't depend on the others' abilities. Reading those would make this conflict
+  // with everyone else who is restating.
+  own = load_abilities(edit tx, [dancer])
+
+  // A piece is slow to load, so its copies share it.
+  var last: (Int, Piece)? = none
+  for id in tx.all<Int>("select id from {copies} order by piece_id, id") {
+    saved = row.required(tx.find<TourRow>(copies, id))
+    before = saved.changes.value
+    if not before.fates.any((_, fate) => fate == :reassigned(dancer)) { continue }
+    if last?.0 != saved.piece_id { last = (saved.piece_id, piece_of(edit tx, saved)) }
+    (_, made) = last else panic("the piece has been loaded")
+
+    var judged = restore(made, saved.dancer_ids, before, own)
+    judged.restate(dancer, stated)
+    after = with_losses(before, judged.plan, dancer)
+    if after != before {
+      tx.must_change("update {copies} set changes = {json.AsText(after)} where id = {id}")
+    }
+  }
+}
+
+// Takes this dancer's losses from the plan, and nothing else.
+fn with_losses(take changes: Changes, plan: Plan, dancer: DancerId) -> Changes {
+  for at, fate in plan.fates {
+    if fate == :lost(dancer) { changes.fates[plan.passage(at).name] = fate }
+  }
+
+  changes
+}
+
+fn load_abilities(edit tx: Tx, dancers: [DancerId]) -> Map<DancerId, Abilities> {
+  stated = tx.all<StatedAbilities>("select * from {access.abilities_of(dancers)}")
+  Map.of(stated, one => {
+    (one.dancer_id, Abilities { skills: one.skills, crossing_seconds: one.crossing_seconds })
+  })
+}
+
+fn piece_of(edit tx: Tx, saved: TourRow) -> Piece {
+  load_piece(edit tx, saved.piece_id) else panic("a piece is never deleted")
 }
 
 fn load_piece(edit tx: Tx, id: Int) -> Piece? {

@@ -108,11 +108,11 @@ fn rehearsal_for(plan: Plan, pair: Pair) -> Rehearsal {
 }
 
 table reason_to_rehearse(one: Fate, other: Fate) -> Reason? {
-  :kept             | :kept             => none
-  :cut or :unfilled | :cut or :unfilled => none
-  :cut or :unfilled | _                 => :partner_missing
-  _                 | :cut or :unfilled => :partner_missing
-  _                 | _                 => :new_pairing
+  :kept                   | :kept                   => none
+  :kept or :reassigned(_) | :kept or :reassigned(_) => :new_pairing
+  :kept or :reassigned(_) | _                       => :partner_missing
+  _                       | :kept or :reassigned(_) => :partner_missing
+  _                       | _                       => none
 }
 
 // ## What the claims mean
@@ -148,7 +148,7 @@ pub spec fn names(listed: Partner, plan: Plan, at: Int) -> Bool {
     and match plan.fates[at] {
       :kept => listed.role == plan.piece.slots[at].role
       :reassigned(dancer) => listed.role is some(role) and plays(plan.piece, dancer, role)
-      :cut | :unfilled => listed.role is none
+      :cut | :unfilled | :lost(_) => listed.role is none
     }
 }
 

@@ -41,7 +41,7 @@ test "a partnership is rehearsed when a partner changes or is missing, unless bo
   tour.offer(tour.remove(2))
   expect to_rehearse(tour) == ["new_pairing: lift by role 3, base by role 4"]
 
-  gone = each(Fate.cut, Fate.unfilled)
+  gone = each(Fate.cut, Fate.unfilled, Fate.lost(3))
   tour.revise([gone, :reassigned(4), :kept, :kept])
   expect to_rehearse(tour) == ["partner_missing: lift by nobody, base by role 4"]
   tour.revise([:reassigned(4), gone, :kept, :kept])

@@ -34,7 +34,7 @@ pub fn Tour.new(take piece: Piece, take abilities: Map<DancerId, Abilities>) -> 
 }
 
 // Takes up a plan that was saved earlier, with the abilities that its dancers state now. Whatever
-// they can no longer dance is left unfilled.
+// they can no longer dance is lost.
 pub fn Tour.resume(saved: Plan) -> Tour {
   require not saved.cast.is_empty() and every dancer in saved.cast {
     saved.cast.count(other => other == dancer) == 1
@@ -74,6 +74,13 @@ pub fn Tour.resume(saved: Plan) -> Tour {
   }
 
   Tour { plan: withdrawals.withdraw_unfit(saved) }
+}
+
+// Judges what a dancer now states against their sheet as it stands.
+pub fn Tour.restate(edit self, dancer: DancerId, take stated: Abilities) {
+  var restated = copy @plan
+  restated.abilities[dancer] = stated
+  self = Tour.resume(restated)
 }
 
 // Takes a dancer's role out, and leaves all that they danced unfilled, including what they'd taken

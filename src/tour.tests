@@ -101,9 +101,9 @@ test "a later removal leaves alone what the director cut or left unfilled" {
 // ## Abilities that change
 
 fn Tour.restated(self, dancer: DancerId, stated: Abilities) -> Tour {
-  var saved = copy @plan
-  saved.abilities[dancer] = stated
-  Tour.resume(saved)
+  var tour = copy self
+  tour.restate(dancer, stated)
+  tour
 }
 
 test "a withdrawn skill also drops the passage that it led across to" {
@@ -112,15 +112,15 @@ test "a withdrawn skill also drops the passage that it led across to" {
   var tour = full_tour([removed, [passage("own", 0, 10)]], [able(60), able(60, ["tilt"])])
   tour.offer(tour.remove(1))
   expect tour.restated(2, able(60, ["tilt", "spin"])).plan.fates == tour.plan.fates
-  expect tour.restated(2, able(60)).plan.fates == [:kept, :unfilled, :unfilled, :reassigned(2)]
+  expect tour.restated(2, able(60)).plan.fates == [:kept, :lost(2), :lost(2), :reassigned(2)]
 }
 
 test "a slower crossing drops no passage that still fits" {
   removed = [passage("a", 0, 10, :left, :right), passage("b", 15, 20, skills: ["tilt"])]
   var tour = full_tour([removed, []], [able(5), able(5, ["tilt"])])
   tour.offer(tour.remove(1))
-  expect tour.restated(2, able(6, ["tilt"])).plan.fates == [:unfilled, :reassigned(2)]
-  expect tour.restated(2, able(6)).plan.fates == [:reassigned(2), :unfilled]
+  expect tour.restated(2, able(6, ["tilt"])).plan.fates == [:lost(2), :reassigned(2)]
+  expect tour.restated(2, able(6)).plan.fates == [:reassigned(2), :lost(2)]
 }
 
 test "a passage isn't dropped for being too close to one that has to go anyway" {
@@ -128,7 +128,7 @@ test "a passage isn't dropped for being too close to one that has to go anyway" 
   var tour = full_tour([moon, [passage("z", 40, 50)]], [able(10), able(10)])
   tour.offer(tour.remove(1))
   expect tour.plan.fates == [:reassigned(2), :reassigned(2), :kept]
-  expect tour.restated(2, able(11)).plan.fates == [:reassigned(2), :unfilled, :kept]
+  expect tour.restated(2, able(11)).plan.fates == [:reassigned(2), :lost(2), :kept]
 }
 
 test "two passages that only fit together are both kept" {
@@ -143,7 +143,7 @@ test "two passages that only fit together are both kept" {
   _ = tour.remove(1)
   tour.revise([:kept, :reassigned(2), :reassigned(2), :reassigned(2), :kept])
   expect tour.restated(2, able(60)).plan.fates
-    == [:kept, :reassigned(2), :reassigned(2), :unfilled, :kept]
+    == [:kept, :reassigned(2), :reassigned(2), :lost(2), :kept]
 }
 
 // ## A run-through
@@ -217,12 +217,12 @@ fn expect_removal(edit tour: Tour, removed: DancerId) {
 // passages.
 fn expect_restatement(edit tour: Tour, dancer: DancerId, stated: Abilities) {
   before = copy tour.plan.fates
-  tour = tour.restated(dancer, stated)
+  tour.restate(dancer, stated)
   for choice in 0..1 << before.count(fate => fate == :reassigned(dancer)) {
     var tried = copy before, dropped = choice
     for edit fate in tried {
       if fate != :reassigned(dancer) { continue }
-      if dropped % 2 == 1 { fate = :unfilled }
+      if dropped % 2 == 1 { fate = :lost(dancer) }
       dropped /= 2
     }
 

@@ -9,7 +9,7 @@ import ./piece { DancerId }
 import ./plan { Fate, Plan }
 import ./rules
 
-// Leaves unfilled whatever its dancer can no longer dance.
+// Marks as lost whatever its dancer can no longer dance.
 pub fn withdraw_unfit(saved: Plan) -> Plan {
   proved require rules.accounts_for_all(saved)
   claim rules.withdraws_only(saved, result) and rules.is_sound(result)
@@ -36,7 +36,7 @@ pub fn withdraw_unfit(saved: Plan) -> Plan {
     invariant is_trimmed_from(saved, reachable, trimmed, at)
 
     if fate is :reassigned(dancer) and not (reachable[at] and can_go_on(trimmed, dancer, at)) {
-      trimmed.fates[at] = :unfilled
+      trimmed.fates[at] = :lost(dancer)
     }
   }
 
@@ -54,7 +54,7 @@ fn reachable_passages(saved: Plan) -> List<Bool> {
       :kept => true
       :reassigned(dancer) =>
         saved.personal_obstacle(at, dancer) is none and can_arrive(saved, dancer, at, reachable)
-      :cut | :unfilled => false
+      :cut | :unfilled | :lost(_) => false
     })
   }
 

@@ -119,6 +119,22 @@ def everyone_partnered(ids, tokens):
     assert [sheet["dancer_id"] for sheet in sheets] == ids[3:]
 
 
+def many_copies(ids, tokens):
+    state(tokens, SKILLS, 0)
+    first = add_tour(ids, [[passage(i, i, i + 1) for i in range(PASSAGES)]] + [[]] * (ROLES - 1))
+    new = {"piece_id": call("GET", first)["piece_id"], "name": name("copy")}
+    tours = [first] + ["/tours/%d" % call("POST", "/tours", new)["id"] for _ in range(4)]
+    for tour in tours:
+        remove(tour, 0)
+
+    # The whole cast drops a skill at once, and then lists it again.
+    for skills in [SKILLS[:-1], SKILLS]:
+        with ThreadPoolExecutor(ROLES) as pool:
+            list(pool.map(lambda token: state([token], skills, 0), tokens))
+    for tour in tours:
+        assert sum("lost_by" in listed for listed in call("GET", tour)["unfilled"]) == PASSAGES
+
+
 server = subprocess.Popen([os.environ["PROGRAM"]], env={**os.environ, "ADMIN_TOKEN": ADMIN_TOKEN})
 try:
     wait_for_server()
@@ -126,6 +142,7 @@ try:
     tokens = [call("POST", f"/accounts/{id}/token")["token"] for id in ids]
     one_long_role(ids, tokens)
     everyone_partnered(ids, tokens)
+    many_copies(ids, tokens)
 finally:
     server.terminate()
     server.wait()

@@ -55,7 +55,7 @@ proof fn slot_is_accounted_for(report: Report, tour: Tour, role: Role, passage: 
         danced_is_on_sheet(report, plan, dancer, listed.to_role, at)
       }
     }
-    :cut | :unfilled => {}
+    :cut | :unfilled | :lost(_) => {}
   }
 }
 

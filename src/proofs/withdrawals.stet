@@ -115,7 +115,7 @@ spec fn marks_reachable(saved: Plan, reachable: [Bool]) -> Bool {
     reachable[at] == match saved.fates[at] {
       :kept => true
       :reassigned(dancer) => is_able(saved, dancer, at) and arrives(saved, reachable, dancer, at)
-      :cut | :unfilled => false
+      :cut | :unfilled | :lost(_) => false
     }
   }
 }
