@@ -11,7 +11,7 @@ import server/scenarios { Reply, TestClient, anonymous, as_user, kill, start }
 import server/test_db
 import server/two_worlds
 import ./drawn
-import ./piece { DancerId, Passage, Role, Script }
+import ./piece { DancerId, Passage, Role, Script, Seconds }
 import ./plan { Abilities, Fate, Plan }
 import ./report { Report }
 import ./samples { passage }
@@ -696,6 +696,51 @@ test "dancers who restate at once each lose their own passage" {
     for dancer in dancers { expect dancer.states(15, ["spin", "tilt"]) == 204 }
     expect standing(show(id))
       == "Sea: swell | Wind: gust | moonrise lost by Sea | pull lost by Wind | eclipse unfilled"
+  })
+}
+
+// ## Time on stage
+
+// How a copy stands if Cy takes all of these with a crossing of 10, and then states 20.
+fn after_slowing(moon: List<Passage>) -> Text {
+  cy = add_account("Cy")
+  expect cy.states(10) == 204
+  id = add_tour_without_moon(cy.add_duet(moon))
+  expect show(id).int_at("reassigned.size") == moon.size and cy.states(20) == 204
+  standing(show(id))
+}
+
+test "a slower crossing costs a dancer the bow, and not the solo" {
+  with_server(() => {
+    expect after_slowing([passage("solo", 0, 300, :left, :right), passage("bow", 310, 312)])
+      == "Wind: solo gust | bow lost by Wind"
+  })
+}
+
+fn one_two_three(two_ends: Seconds) -> List<Passage> {
+  [
+    passage("one", 0, 40, :left, :right),
+    passage("two", 50, two_ends, :left, :right),
+    passage("three", 141, 181),
+  ]
+}
+
+test "a slower crossing keeps the most seconds, and on a tie the latest passage" {
+  with_server(() => {
+    expect after_slowing(one_two_three(130)) == "Wind: one three gust | two lost by Wind"
+    expect after_slowing(one_two_three(131))
+      == "Wind: two gust | one lost by Wind | three lost by Wind"
+  })
+}
+
+test "a removal fills the solo, and not the walk-on that would rule it out" {
+  with_server(() => {
+    cy = add_account("Cy")
+    expect cy.states(20) == 204
+    moon = [passage("walk-on", 0, 2, :left, :right), passage("solo", 10, 310)]
+    view = remove(add_tour(cy.add_duet(moon)), "Moon")
+    expect standing(view) == "Wind: solo gust | walk-on unfilled"
+    expect view.text_at("unfilled.0.candidates.0.obstacle") == "cannot_cross_to"
   })
 }
 
