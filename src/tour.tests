@@ -200,24 +200,64 @@ test "every plan can be danced, and nothing that could be is refused or left out
   }
 }
 
+// With so few dancers left, who each took all that they could, there's nearly always a choice.
+test "a crowded copy keeps the longer passages, through removals and slower crossings" (seed: u64) {
+  var rng = random.new(seed)
+  var tour = full_tour(drawn.roles(edit rng), List.filled(4, able(rng.below(4), drawn.skills)))
+  for dancer in 2 + rng.below(2)..=4 { expect_removal(edit tour, dancer) }
+  for crossing in 4..12 by 3 {
+    expect_restatement(edit tour, 1, able(crossing, drawn.skills))
+  }
+}
+
+fn time_on_stage(plan: Plan, fates: [Fate], dancer: DancerId) -> Int {
+  var seconds = 0
+  for at, slot in plan.piece.slots {
+    if fates[at] == :reassigned(dancer) or (fates[at] == :kept and slot.dancer_id == dancer) {
+      seconds += slot.passage.end - slot.passage.start
+    }
+  }
+
+  seconds
+}
+
+fn who_gets_through(plan: Plan, fates: [Fate], at: Size) -> List<DancerId> {
+  plan.cast.filter(dancer => {
+    var tried = copy fates
+    tried[at] = :reassigned(dancer)
+    gets_through(plan, tried, dancer)
+  })
+}
+
+// The fewest takers go first, then the longer, and then the earlier.
 fn expect_removal(edit tour: Tour, removed: DancerId) {
   vacated = tour.remove(removed)
-  tour.offer(vacated)
-  for at in vacated {
-    if tour.plan.fates[at] is not :unfilled { continue }
-    for dancer in tour.plan.cast {
-      var tried = copy tour.plan.fates
-      tried[at] = :reassigned(dancer)
-      expect not gets_through(tour.plan, tried, dancer)
+  plan = copy tour.plan
+  var queue = copy vacated, fates = copy plan.fates
+  queue.sort_by(at => plan.piece.slots[at].passage.start)
+  queue.sort_by(at => plan.piece.slots[at].passage.start - plan.piece.slots[at].passage.end)
+  queue.sort_by(at => who_gets_through(plan, plan.fates, at).size)
+  for _ in vacated {
+    for at in queue {
+      if fates[at] is not :unfilled { continue }
+      takers = who_gets_through(plan, fates, at)
+      fates[at] = :reassigned(takers.min_by(one => time_on_stage(plan, fates, one)) else continue)
     }
+  }
+
+  tour.offer(vacated)
+  expect tour.plan.fates == fates
+  for at in vacated {
+    expect fates[at] is not :unfilled or who_gets_through(plan, fates, at).is_empty()
   }
 }
 
 // Tries every choice of what the dancer could give up, starting with those that keep later
-// passages.
+// passages. Of those with the most seconds, the first is right.
 fn expect_restatement(edit tour: Tour, dancer: DancerId, stated: Abilities) {
   before = copy tour.plan.fates
   tour.restate(dancer, stated)
+  var best: List<Fate>? = none, most_seconds = -1
   for choice in 0..1 << before.count(fate => fate == :reassigned(dancer)) {
     var tried = copy before, dropped = choice
     for edit fate in tried {
@@ -226,13 +266,14 @@ fn expect_restatement(edit tour: Tour, dancer: DancerId, stated: Abilities) {
       dropped /= 2
     }
 
-    if gets_through(tour.plan, tried, dancer) {
-      expect tour.plan.fates == tried
-      return
+    seconds = time_on_stage(tour.plan, tried, dancer)
+    if seconds > most_seconds and gets_through(tour.plan, tried, dancer) {
+      best = tried
+      most_seconds = seconds
     }
   }
 
-  panic("a dancer can always get through their own passages")
+  expect best == tour.plan.fates
 }
 
 fn expect_revision(edit tour: Tour, edit rng: random.Rng, dancer: DancerId) {
