@@ -39,9 +39,10 @@ These also hold when a dancer restates just as a director changes one of their c
 - A dancer who hasn't stated their abilities is offered nothing, not even a passage with no skills.
 - Skills and names are matched by their exact spelling, so "fußarbeit" isn't "fussarbeit". Skills
   have to be in lower case, with their accents composed (NFC).
-- Passages with the fewest takers are offered first, and each goes to the taker with the least time
-  on stage, or on a tie to the earlier role. A removal needn't find the best arrangement. It places
-  them one at a time, so a director may find one that fills more.
+- Passages with the fewest takers are offered first. Among those with equally many, the longer goes
+  first, and then the earlier. Each goes to the taker with the least time on stage, or on a tie to
+  the earlier role. A removal needn't find the best arrangement. It places them one at a time, so a
+  director may find one that fills more.
 - A removal offers all that the role danced, including what it had taken over. It doesn't offer what
   was already cut or unfilled, and nor does a dancer's new skill.
 - The last role can't be removed, and a remaining role's own passages can't be cut or moved.

@@ -139,6 +139,8 @@ pub spec fn are_partners(piece: Piece, a: Int, b: Int) -> Bool {
   one.partners.has(other.name) or other.partners.has(one.name)
 }
 
+pub fn Passage.seconds(self) -> Int { @end - @start }
+
 pub fn Passage.overlaps(self, other: Passage) -> Bool {
   claim result == share_time(self, other)
 

@@ -86,7 +86,7 @@ pub fn Plan.passages_of(self, dancer: DancerId) -> List<Size> {
 }
 
 pub fn Plan.stage_seconds(self, dancer: DancerId) -> Int {
-  @passages_of(dancer).sum(at => @passage(at).end - @passage(at).start)
+  @passages_of(dancer).sum(at => @passage(at).seconds())
 }
 
 // Who could dance a passage, in the order of the cast.

@@ -126,11 +126,12 @@ pub fn Tour.offer(edit self, wanted: [Size]) {
   claim every at in wanted { rules.is_filled_if_possible(@plan, at) }
 
   // Those with the fewest takers go first, so that an easy passage doesn't use up a rare dancer.
-  var queue = wanted.map(at => (@plan.takers(at).size, at))
+  // Then the longer does, so that a walk-on doesn't rule out a solo.
+  var queue = wanted.map(at => (@plan.takers(at).size, -@plan.passage(at).seconds(), at))
   queue.sort()
 
   // A passage can carry its dancer to the side of one that they couldn't reach, so go round again.
-  while @fill_round(queue.map(((_, at)) => at)) {}
+  while @fill_round(queue.map(((_, _, at)) => at)) {}
 }
 
 // Returns whether it filled any.
