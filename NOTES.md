@@ -1,9 +1,6 @@
 # Notes
 
 ## Open questions
-- **Should more time on stage count for more?** It doesn't. A removal can fill a 2-second walk-on
-  that rules out a 5-minute solo, and misses passages that only fit together. A slower crossing can
-  cost a dancer that solo to keep a later bow. A director can put each right, if they notice.
 - **Should a name or a skill refuse characters that can't be seen?** Only ASCII's control characters
   are refused, though the refusal speaks of all. So "tilt" pasted with a zero-width space is another
   skill, and matches nothing. A stricter `Name` would make any saved piece that has one unreadable.
@@ -48,8 +45,9 @@ These also hold when a dancer restates just as a director changes one of their c
 - The last role can't be removed, and a remaining role's own passages can't be cut or moved.
 - The decisions in one request are made together or not at all. Taking a passage away is refused if
   it carried its dancer across to another that they took over, unless that one goes too.
-- A dancer who restates their abilities loses no passage, or set of passages, that still fits with
-  the rest. Where there's a choice, they keep the later passage, even if it costs two earlier ones.
+- A dancer who restates their abilities keeps the set of their passages that fits and has the most
+  seconds on stage. Between two such sets, they keep the one with the latest passage that the other
+  lacks.
 - A copy whose dancer restated before losses were saved is settled by today's rules, from how a
   director last left it. So its sheets can change once, at the upgrade.
 - A partnership needs rehearsal as a `new_pairing` if either passage was reassigned, or as

@@ -108,7 +108,8 @@ Of a director's change, to the copy as it's then shown:
 Of restated abilities, compared with the copy as it stood:
 - They only turn reassigned passages into unfilled ones, and none of a dancer whose passages all
   still fit. Nothing that a dancer loses could be given back to them, alone or with others that they
-  lost. Where there's a choice, they keep the later passage, however much that costs.
+  lost. They keep the set that fits and has the most seconds on stage, and on a tie the one with the
+  latest passage that the other lacks.
 
 Of what's shown:
 - Each role has one running sheet, unless it's listed as removed. Each passage that the director

@@ -135,14 +135,31 @@ pub spec fn withdraws_only(before: Plan, after: Plan) -> Bool {
     }
 }
 
-// The dancer has a passage in `other` that they lack in `chosen` only if, in exchange, `chosen`
-// gives them a later one that `other` doesn't.
-pub spec fn is_no_worse(chosen: Plan, other: Plan, dancer: DancerId) -> Bool {
-  every at in 0..other.fates.size {
+// The dancer's time on stage, in the passages before this position.
+pub spec fn seconds_before(plan: Plan, dancer: DancerId, to: Int) -> Int {
+  decreases max(to, 0)
+
+  if to <= 0 { return 0 }
+  earlier = seconds_before(plan, dancer, to - 1)
+  if not dances(plan, dancer, to - 1) { return earlier }
+  earlier + plan.piece.slots[to - 1].passage.end - plan.piece.slots[to - 1].passage.start
+}
+
+// Before this position, the dancer has a passage in `other` that they lack in `chosen` only if, in
+// exchange, `chosen` gives them a later one that `other` doesn't.
+pub spec fn keeps_later(chosen: Plan, other: Plan, dancer: DancerId, to: Int) -> Bool {
+  every at in 0..to {
     if dances(other, dancer, at) and not dances(chosen, dancer, at) {
-      any later in at + 1..other.fates.size {
+      any later in at + 1..to {
         dances(chosen, dancer, later) and not dances(other, dancer, later)
       }
     }
   }
+}
+
+// The dancer has more time on stage in `chosen`, or as much and the later passage.
+pub spec fn is_no_worse(chosen: Plan, other: Plan, dancer: DancerId) -> Bool {
+  end = other.fates.size
+  (ours, theirs) = (seconds_before(chosen, dancer, end), seconds_before(other, dancer, end))
+  ours > theirs or (ours == theirs and keeps_later(chosen, other, dancer, end))
 }

@@ -64,7 +64,7 @@ pub fn Tour.resume(saved: Plan) -> Tour {
     }
   }
 
-  // Nor could they take several back together. Where there's a choice, they keep the later ones.
+  // No other choice that fits has more seconds on stage. On a tie, they keep the later passage.
   claim every other: Plan {
     every dancer: DancerId {
       if rules.withdraws_only(saved, other) and rules.suits(other, dancer) {

@@ -116,7 +116,7 @@ test "a withdrawn skill also drops the passage that it led across to" {
 }
 
 test "a slower crossing drops no passage that still fits" {
-  removed = [passage("a", 0, 10, :left, :right), passage("b", 15, 20, skills: ["tilt"])]
+  removed = [passage("a", 0, 10, :left, :right), passage("b", 15, 30, skills: ["tilt"])]
   var tour = full_tour([removed, []], [able(5), able(5, ["tilt"])])
   tour.offer(tour.remove(1))
   expect tour.restated(2, able(6, ["tilt"])).plan.fates == [:lost(2), :reassigned(2)]

@@ -28,6 +28,11 @@ proof fn suits_either(one: Plan, two: Plan, viewer: DancerId) {
   claim rules.suits(two, viewer)
 }
 
+proof fn same_seconds(one: Plan, two: Plan, viewer: DancerId, to: Size) {
+  require are_alike(one, two), one.fates == two.fates
+  claim rules.seconds_before(one, viewer, to) == rules.seconds_before(two, viewer, to)
+}
+
 // What was chosen in the second load was open to the first.
 proof fn no_worse_than_other(
   saved: Plan,
@@ -43,6 +48,7 @@ proof fn no_worse_than_other(
 
   mixed = Plan { ..saved, fates: after.fates }
   suits_either(after, mixed, viewer)
+  same_seconds(after, mixed, viewer, after.fates.size)
 }
 
 proof fn same_from(one: Plan, two: Plan, viewer: DancerId, from: Size) {

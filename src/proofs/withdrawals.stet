@@ -91,61 +91,216 @@ proof fn taker_is_linked(plan: Plan, dancer: DancerId, at: Int) {
   claim next == plan.fates.size or rules.can_follow(plan, dancer, at, next)
 }
 
+// ## Time on stage
+
+proof fn idle_adds_nothing(plan: Plan, dancer: DancerId, from: Int, to: Int) {
+  require 0 <= from <= to, every at in from..to { not rules.dances(plan, dancer, at) }
+  decreases to - from
+  claim rules.seconds_before(plan, dancer, to) == rules.seconds_before(plan, dancer, from)
+
+  if from < to { idle_adds_nothing(plan, dancer, from, to - 1) }
+}
+
+proof fn losing_costs_time(saved: Plan, trimmed: Plan, dancer: DancerId, to: Size) {
+  require rules.withdraws_only(saved, trimmed), to <= saved.fates.size
+  decreases to
+
+  spec (had, has) =
+    (rules.seconds_before(saved, dancer, to), rules.seconds_before(trimmed, dancer, to))
+  claim has <= had
+  claim every at in 0..to {
+    if rules.dances(saved, dancer, at) and not rules.dances(trimmed, dancer, at) { has < had }
+  }
+
+  if to > 0 { losing_costs_time(saved, trimmed, dancer, to - 1) }
+}
+
 // ## What the passes work out
+// A way comes from -1 if it has no passage before.
 
 spec fn has_no_own(plan: Plan, dancer: DancerId, from: Int, to: Int) -> Bool {
   every at in from..to { not is_own(plan, dancer, at) }
 }
 
-spec fn leads_to(saved: Plan, reachable: [Bool], dancer: DancerId, from: Int, to: Int) -> Bool {
-  0 <= from < reachable.size
-    and reachable[from]
-    and rules.dances(saved, dancer, from)
-    and rules.can_follow(saved, dancer, from, to)
-    and has_no_own(saved, dancer, from + 1, to)
+spec fn leads_to(saved: Plan, ways: [Way?], dancer: DancerId, from: Int, to: Int) -> Bool {
+  if not (-1 <= from < to and has_no_own(saved, dancer, from + 1, to)) { return false }
+  from == -1
+    or (from < ways.size
+      and ways[from] is not none
+      and rules.dances(saved, dancer, from)
+      and (to == saved.fates.size
+        or (to < saved.fates.size and saved.fates[from] is :kept and saved.fates[to] is :kept)
+        or rules.can_follow(saved, dancer, from, to)))
 }
 
-spec fn arrives(saved: Plan, reachable: [Bool], dancer: DancerId, at: Int) -> Bool {
-  has_no_own(saved, dancer, 0, at)
-    or any from in 0..at { leads_to(saved, reachable, dancer, from, at) }
+// The time on stage by the end of a passage, on the best way to it.
+spec fn seconds_through(saved: Plan, ways: [Way?], at: Int) -> Int {
+  claim result >= 0
+
+  if not (0 <= at < ways.size and at < saved.fates.size) { return 0 }
+  way = ways[at] else return 0
+  way.seconds + saved.piece.slots[at].passage.end - saved.piece.slots[at].passage.start
 }
 
-spec fn marks_reachable(saved: Plan, reachable: [Bool]) -> Bool {
-  reachable.size <= saved.fates.size and every at in 0..reachable.size {
-    reachable[at] == match saved.fates[at] {
-      :kept => true
-      :reassigned(dancer) => is_able(saved, dancer, at) and arrives(saved, reachable, dancer, at)
-      :cut | :unfilled | :lost(_) => false
-    }
+spec fn is_preferred(saved: Plan, ways: [Way?], one: Int, other: Int) -> Bool {
+  (ours, theirs) = (seconds_through(saved, ways, one), seconds_through(saved, ways, other))
+  ours > theirs or (ours == theirs and one >= other)
+}
+
+spec fn leads_best(saved: Plan, ways: [Way?], dancer: DancerId, from: Int, to: Int) -> Bool {
+  leads_to(saved, ways, dancer, from, to) and every other in -1..to {
+    if leads_to(saved, ways, dancer, other, to) { is_preferred(saved, ways, from, other) }
   }
 }
 
-spec fn goes_on(plan: Plan, dancer: DancerId, at: Int) -> Bool {
-  next = next_danced(plan, dancer, at)
-  next == plan.fates.size or rules.can_follow(plan, dancer, at, next)
+spec fn comes_from(way: Way) -> Int {
+  if way.last is some(last) { last } else { -1 }
 }
 
-spec fn is_trimmed_from(saved: Plan, reachable: [Bool], trimmed: Plan, from: Size) -> Bool {
-  reachable.size == saved.fates.size and every at in from..saved.fates.size {
+// It's the best of the ways that come from `since` or later.
+spec fn is_best_since(
+  saved: Plan,
+  ways: [Way?],
+  dancer: DancerId,
+  since: Int,
+  to: Int,
+  found: Way?,
+) -> Bool {
+  way = found else return every from in since..to { not leads_to(saved, ways, dancer, from, to) }
+  comes_from(way) >= since
+    and leads_to(saved, ways, dancer, comes_from(way), to)
+    and way.seconds == seconds_through(saved, ways, comes_from(way))
+    and every from in since..to {
+      if leads_to(saved, ways, dancer, from, to) {
+        is_preferred(saved, ways, comes_from(way), from)
+      }
+    }
+}
+
+spec fn is_best_way(saved: Plan, ways: [Way?], dancer: DancerId, to: Int, found: Way?) -> Bool {
+  is_best_since(saved, ways, dancer, -1, to, found)
+}
+
+spec fn has_best_way(saved: Plan, ways: [Way?], at: Int) -> Bool {
+  0 <= at < ways.size and at < saved.fates.size and match saved.fates[at] {
+    :kept => is_best_way(saved, ways, saved.piece.slots[at].dancer_id, at, ways[at])
+    :reassigned(dancer) if is_able(saved, dancer, at) =>
+      is_best_way(saved, ways, dancer, at, ways[at])
+    else => ways[at] is none
+  }
+}
+
+spec fn has_best_ways(saved: Plan, ways: [Way?]) -> Bool {
+  every at in 0..ways.size { has_best_way(saved, ways, at) }
+}
+
+spec fn is_trimmed_from(saved: Plan, ways: [Way?], trimmed: Plan, from: Size) -> Bool {
+  every at in from..saved.fates.size {
     if saved.fates[at] is :reassigned(dancer) {
-      rules.dances(trimmed, dancer, at) == (reachable[at] and goes_on(trimmed, dancer, at))
+      rules.dances(trimmed, dancer, at)
+        == leads_best(saved, ways, dancer, at, next_danced(trimmed, dancer, at))
     }
   }
 }
 
-spec fn is_trimmed(saved: Plan, reachable: [Bool], trimmed: Plan) -> Bool {
+spec fn is_trimmed(saved: Plan, ways: [Way?], trimmed: Plan) -> Bool {
   rules.withdraws_only(saved, trimmed)
-    and marks_reachable(saved, reachable)
-    and is_trimmed_from(saved, reachable, trimmed, 0)
+    and ways.size == saved.fates.size
+    and has_best_ways(saved, ways)
+    and is_trimmed_from(saved, ways, trimmed, 0)
 }
 
-// ## What follows from that
+// It's one of the dancer's passages, or the end of the piece.
+spec fn is_stop(plan: Plan, dancer: DancerId, at: Int) -> Bool {
+  at == plan.fates.size or rules.dances(plan, dancer, at)
+}
 
-// If a passage of their own is followed by one that they took over, then it's the way there, since
-// any other way would have been kept between the two.
-proof fn trimmed_is_linked(saved: Plan, reachable: [Bool], trimmed: Plan, dancer: DancerId) {
-  require is_trimmed(saved, reachable, trimmed)
-  claim is_linked(trimmed, dancer)
+// ## What's kept follows the best ways
+
+// Their own passages alone are always a way.
+proof fn own_has_a_way(saved: Plan, ways: [Way?], dancer: DancerId, since: Size, to: Size) {
+  require ways.size == saved.fates.size, has_best_ways(saved, ways)
+  require to == saved.fates.size or is_own(saved, dancer, to)
+  require since <= to, has_no_own(saved, dancer, since, to)
+  decreases since
+  claim any from in -1..to { leads_to(saved, ways, dancer, from, to) }
+
+  if since == 0 {
+    prove leads_to(saved, ways, dancer, -1, to)
+  } else if is_own(saved, dancer, since - 1) {
+    own_has_a_way(saved, ways, dancer, since - 1, since - 1)
+    prove has_best_way(saved, ways, since - 1)
+    prove leads_to(saved, ways, dancer, since - 1, to)
+  } else {
+    own_has_a_way(saved, ways, dancer, since - 1, to)
+  }
+}
+
+// The best of the ways that come from before `limit`, or -2 if there's none.
+spec fn best_before(saved: Plan, ways: [Way?], dancer: DancerId, limit: Int, to: Int) -> Int {
+  decreases max(limit + 1, 0)
+  claim result == -2 or (result < limit and leads_to(saved, ways, dancer, result, to))
+  claim every from in -1..limit {
+    if leads_to(saved, ways, dancer, from, to) {
+      result != -2 and is_preferred(saved, ways, result, from)
+    }
+  }
+
+  if limit < 0 { return -2 }
+  (last, rest) = (limit - 1, best_before(saved, ways, dancer, limit - 1, to))
+  if not leads_to(saved, ways, dancer, last, to) { return rest }
+  if rest == -2 or is_preferred(saved, ways, last, rest) { last } else { rest }
+}
+
+// If the best way to a stop came from a later passage, the second pass would have kept that one.
+proof fn trimmed_leads_best(saved: Plan, ways: [Way?], trimmed: Plan, dancer: DancerId, to: Size) {
+  require is_trimmed(saved, ways, trimmed), is_stop(trimmed, dancer, to)
+  claim leads_best(saved, ways, dancer, last_danced(trimmed, dancer, to), to)
+
+  if to == saved.fates.size or is_own(saved, dancer, to) {
+    own_has_a_way(saved, ways, dancer, to, to)
+  } else {
+    prove ways[to] is not none
+    prove has_best_way(saved, ways, to)
+  }
+
+  (last, best) = (last_danced(trimmed, dancer, to), best_before(saved, ways, dancer, to, to))
+  prove leads_best(saved, ways, dancer, best, to)
+  if last < best {
+    prove next_danced(trimmed, dancer, best) == to
+    prove rules.dances(trimmed, dancer, best)
+  } else if best < last {
+    prove next_danced(trimmed, dancer, last) == to
+    prove leads_best(saved, ways, dancer, last, to)
+  }
+}
+
+proof fn trimmed_has_the_seconds(
+  saved: Plan,
+  ways: [Way?],
+  trimmed: Plan,
+  dancer: DancerId,
+  to: Size,
+) {
+  require is_trimmed(saved, ways, trimmed), is_stop(trimmed, dancer, to)
+  decreases to
+  claim rules.seconds_before(trimmed, dancer, to)
+    == seconds_through(saved, ways, last_danced(trimmed, dancer, to))
+
+  last = last_danced(trimmed, dancer, to)
+  idle_adds_nothing(trimmed, dancer, last + 1, to)
+  if last != -1 {
+    trimmed_has_the_seconds(saved, ways, trimmed, dancer, last)
+    trimmed_leads_best(saved, ways, trimmed, dancer, last)
+    trimmed_leads_best(saved, ways, trimmed, dancer, to)
+    prove has_best_way(saved, ways, last)
+    prove is_best_way(saved, ways, dancer, last, ways[last])
+  }
+}
+
+proof fn trimmed_suits(saved: Plan, ways: [Way?], trimmed: Plan, dancer: DancerId) {
+  require is_trimmed(saved, ways, trimmed)
+  claim rules.suits(trimmed, dancer)
 
   prove every first in 0..trimmed.fates.size {
     every second in 0..trimmed.fates.size {
@@ -155,88 +310,103 @@ proof fn trimmed_is_linked(saved: Plan, reachable: [Bool], trimmed: Plan, dancer
       }
     }
   } by {
-    if is_own(trimmed, dancer, first) and not is_own(trimmed, dancer, second) {
-      prove every from in 0..second {
-        if leads_to(saved, reachable, dancer, from, second) { from == first }
-      } by {
-        // So the second pass would have kept it.
-        prove goes_on(trimmed, dancer, from)
-      }
-    }
-  }
-}
-
-// The first pass misses no passage that fits into some choice of those before it.
-proof fn takeable_is_reachable(
-  saved: Plan,
-  reachable: [Bool],
-  other: Plan,
-  dancer: DancerId,
-  at: Size,
-) {
-  require reachable.size == saved.fates.size, marks_reachable(saved, reachable)
-  require rules.withdraws_only(saved, other), rules.suits(other, dancer)
-  require at < saved.fates.size, saved.fates[at] == :reassigned(dancer)
-  require rules.can_take(other, dancer, at)
-  decreases at
-  claim reachable[at]
-
-  taker_is_linked(other, dancer, at)
-  last = last_danced(other, dancer, at)
-  prove has_no_own(saved, dancer, last + 1, at)
-  if last != -1 {
-    if not is_own(other, dancer, last) {
-      takeable_is_reachable(saved, reachable, other, dancer, last)
-    }
-
-    // The way there in `other` is one that the first pass tries.
-    prove leads_to(saved, reachable, dancer, last, at)
-  }
-}
-
-// Take the last passage in which they differ. If only `other` had it, it would have been kept.
-proof fn lost_for_a_later(
-  saved: Plan,
-  reachable: [Bool],
-  trimmed: Plan,
-  other: Plan,
-  dancer: DancerId,
-  at: Size,
-) {
-  require is_trimmed(saved, reachable, trimmed)
-  require rules.withdraws_only(saved, other), rules.suits(other, dancer)
-  require rules.dances(other, dancer, at), not rules.dances(trimmed, dancer, at)
-  decreases saved.fates.size - at
-  claim any later in at + 1..other.fates.size {
-    rules.dances(trimmed, dancer, later) and not rules.dances(other, dancer, later)
+    trimmed_leads_best(saved, ways, trimmed, dancer, second)
+    prove last_danced(trimmed, dancer, second) == first
   }
 
-  takeable_is_reachable(saved, reachable, other, dancer, at)
-  taker_is_linked(other, dancer, at)
-  (ours, theirs) = (next_danced(trimmed, dancer, at), next_danced(other, dancer, at))
-  prove not goes_on(trimmed, dancer, at)
-  if theirs < ours {
-    lost_for_a_later(saved, reachable, trimmed, other, dancer, theirs)
-  } else {
-    // This is the later passage that it was lost for.
-    prove rules.dances(trimmed, dancer, ours) and not rules.dances(other, dancer, ours)
-  }
-}
-
-proof fn trimmed_suits(saved: Plan, reachable: [Bool], trimmed: Plan, dancer: DancerId) {
-  require is_trimmed(saved, reachable, trimmed)
-  claim rules.suits(trimmed, dancer)
-
-  trimmed_is_linked(saved, reachable, trimmed, dancer)
   prove every at in 0..trimmed.fates.size {
     if trimmed.fates[at] == :reassigned(dancer) { rules.can_take(trimmed, dancer, at) }
   } by {
+    prove ways[at] is not none
+    prove has_best_way(saved, ways, at)
     linked_is_fair(trimmed, dancer, at)
   }
 }
 
-proof fn trimming_is_right(saved: Plan, reachable: [Bool], trimmed: Plan) {
-  require rules.accounts_for_all(saved), is_trimmed(saved, reachable, trimmed)
+// ## No other choice is better
+
+// The first pass tries every way that fits, so none has more seconds than the one that it found.
+proof fn choice_is_tried(saved: Plan, ways: [Way?], other: Plan, dancer: DancerId, to: Size) {
+  require ways.size == saved.fates.size, has_best_ways(saved, ways)
+  require rules.withdraws_only(saved, other), rules.suits(other, dancer), is_stop(other, dancer, to)
+  decreases to
+
+  spec last = last_danced(other, dancer, to)
+  claim leads_to(saved, ways, dancer, last, to)
+  claim rules.seconds_before(other, dancer, to) <= seconds_through(saved, ways, last)
+
+  idle_adds_nothing(other, dancer, last + 1, to)
+  prove has_no_own(saved, dancer, last + 1, to)
+  if last != -1 {
+    choice_is_tried(saved, ways, other, dancer, last)
+    prove has_best_way(saved, ways, last)
+    if not is_own(other, dancer, last) {
+      prove rules.can_take(other, dancer, last)
+      taker_is_linked(other, dancer, last)
+      prove next_danced(other, dancer, last) == to
+      prove is_able(saved, dancer, last)
+    } else if to < saved.fates.size and not is_own(other, dancer, to) {
+      taker_is_linked(other, dancer, to)
+    }
+
+    prove is_best_way(saved, ways, dancer, last, ways[last])
+  }
+}
+
+// Go back from a stop that they share. On a tie, the passage before it is the same, or ours is
+// later.
+proof fn trimmed_is_no_worse(
+  saved: Plan,
+  ways: [Way?],
+  trimmed: Plan,
+  other: Plan,
+  dancer: DancerId,
+  to: Size,
+) {
+  require is_trimmed(saved, ways, trimmed), is_stop(trimmed, dancer, to)
+  require rules.withdraws_only(saved, other), rules.suits(other, dancer), is_stop(other, dancer, to)
+  decreases to
+
+  spec (kept, rival) =
+    (rules.seconds_before(trimmed, dancer, to), rules.seconds_before(other, dancer, to))
+  claim kept >= rival
+  claim if kept == rival { rules.keeps_later(trimmed, other, dancer, to) }
+
+  trimmed_leads_best(saved, ways, trimmed, dancer, to)
+  trimmed_has_the_seconds(saved, ways, trimmed, dancer, to)
+  choice_is_tried(saved, ways, other, dancer, to)
+  (ours, theirs) = (last_danced(trimmed, dancer, to), last_danced(other, dancer, to))
+  prove is_preferred(saved, ways, ours, theirs)
+  if ours == theirs and ours != -1 {
+    idle_adds_nothing(trimmed, dancer, ours + 1, to)
+    idle_adds_nothing(other, dancer, ours + 1, to)
+    trimmed_is_no_worse(saved, ways, trimmed, other, dancer, ours)
+  } else if theirs < ours {
+    prove rules.dances(trimmed, dancer, ours) and not rules.dances(other, dancer, ours)
+  }
+}
+
+// A passage that fitted between two that are kept would be a better way to the second.
+proof fn takeable_is_kept(saved: Plan, ways: [Way?], trimmed: Plan, dancer: DancerId, at: Size) {
+  require is_trimmed(saved, ways, trimmed)
+  require rules.dances(saved, dancer, at), rules.can_take(trimmed, dancer, at)
+  claim rules.dances(trimmed, dancer, at)
+
+  if not rules.dances(trimmed, dancer, at) {
+    (last, next) = (last_danced(trimmed, dancer, at), next_danced(trimmed, dancer, at))
+    taker_is_linked(trimmed, dancer, at)
+    trimmed_leads_best(saved, ways, trimmed, dancer, next)
+    prove last_danced(trimmed, dancer, next) == last
+    prove leads_to(saved, ways, dancer, last, at)
+    prove has_best_way(saved, ways, at)
+    prove is_best_way(saved, ways, dancer, at, ways[at])
+    prove leads_to(saved, ways, dancer, at, next)
+    prove seconds_through(saved, ways, at) > seconds_through(saved, ways, last)
+  }
+}
+
+proof fn trimming_is_right(saved: Plan, ways: [Way?], trimmed: Plan) {
+  require rules.accounts_for_all(saved), is_trimmed(saved, ways, trimmed)
   claim rules.is_sound(trimmed)
   claim every dancer: DancerId {
     every at in 0..saved.fates.size {
@@ -245,11 +415,7 @@ proof fn trimming_is_right(saved: Plan, reachable: [Bool], trimmed: Plan) {
       }
     }
   } by {
-    if not is_own(saved, dancer, at) {
-      trimmed_suits(saved, reachable, trimmed, dancer)
-      takeable_is_reachable(saved, reachable, trimmed, dancer, at)
-      taker_is_linked(trimmed, dancer, at)
-    }
+    takeable_is_kept(saved, ways, trimmed, dancer, at)
   }
 
   claim every other: Plan {
@@ -259,20 +425,22 @@ proof fn trimming_is_right(saved: Plan, reachable: [Bool], trimmed: Plan) {
       }
     }
   } by {
-    prove every at in 0..other.fates.size {
-      if rules.dances(other, dancer, at) and not rules.dances(trimmed, dancer, at) {
-        any later in at + 1..other.fates.size {
-          rules.dances(trimmed, dancer, later) and not rules.dances(other, dancer, later)
-        }
+    trimmed_is_no_worse(saved, ways, trimmed, other, dancer, saved.fates.size)
+  }
+
+  claim every dancer: DancerId {
+    every at in 0..saved.fates.size {
+      if rules.dances(saved, dancer, at) and rules.suits(saved, dancer) {
+        rules.dances(trimmed, dancer, at)
       }
-    } by {
-      lost_for_a_later(saved, reachable, trimmed, other, dancer, at)
     }
+  } by {
+    trimmed_is_no_worse(saved, ways, trimmed, saved, dancer, saved.fates.size)
+    losing_costs_time(saved, trimmed, dancer, saved.fates.size)
   }
 
   // A plan is sound if it suits each dancer.
   prove every dancer: DancerId { rules.suits(trimmed, dancer) } by {
-    // This says why it does, though the prover can do without it.
-    trimmed_suits(saved, reachable, trimmed, dancer)
+    trimmed_suits(saved, ways, trimmed, dancer)
   }
 }
