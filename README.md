@@ -105,11 +105,13 @@ Of a director's change, to the copy as it's then shown:
   alone. If they name only the piece's passages and roles, and no passage twice, they're refused
   exactly when they'd break a rule above, or touch a remaining role's own passage.
 
-Of restated abilities, compared with the copy as it stood:
-- They only turn reassigned passages into unfilled ones, and none of a dancer whose passages all
-  still fit. Nothing that a dancer loses could be given back to them, alone or with others that they
-  lost. They keep the set that fits and has the most seconds on stage, and on a tie the one with the
-  latest passage that the other lacks.
+Of a dancer's restating, compared with the copy as it stood:
+- It adds to no sheet. It only turns passages that this dancer took over into ones that they've lost,
+  and none if they all still fit.
+- They keep the set that fits and has the most seconds on stage, and on a tie the one with the latest
+  passage that the other lacks. Nothing that they lose could be given back to them as things stand.
+- What's written back to a copy differs only in that dancer's losses. That it has all of them, in
+  each of their copies, is only tested.
 
 Of what's shown:
 - Each role has one running sheet, unless it's listed as removed. Each passage that the director
@@ -119,6 +121,7 @@ Of what's shown:
   origin. Each cue has all of its partners and no others, with the role that now dances each.
 - The rehearsals are the partnerships that have changed and that someone still dances, once each,
   with the right roles and reason. A dancer is given those that they're in.
+- An unfilled passage has `lost_by` exactly when it's lost, and that names the role that lost it.
 - A candidate `can_take` a passage exactly when they're free and have its skills and crossing time.
 - For a copy as it's saved, what other dancers state makes no difference to a dancer's reply from
   `GET /tours/:id/sheet`, or to its refusal, unless a partner of theirs loses that passage. This

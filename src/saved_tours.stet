@@ -76,22 +76,35 @@ pub fn save_losses(caller: SignedIn<Text>, edit tx: Tx, stated: Abilities) {
     if last?.0 != saved.piece_id { last = (saved.piece_id, piece_of(edit tx, saved)) }
     (_, made) = last else panic("the piece has been loaded")
 
-    var judged = restore(made, saved.dancer_ids, before, own)
-    judged.restate(dancer, stated)
-    after = with_losses(before, judged.plan, dancer)
+    after = after_restating(made, saved.dancer_ids, before, own, dancer, stated)
     if after != before {
       tx.must_change("update {copies} set changes = {json.AsText(after)} where id = {id}")
     }
   }
 }
 
-// Takes this dancer's losses from the plan, and nothing else.
-fn with_losses(take changes: Changes, plan: Plan, dancer: DancerId) -> Changes {
-  for at, fate in plan.fates {
-    if fate == :lost(dancer) { changes.fates[plan.passage(at).name] = fate }
+// `own` needn't have anyone else's abilities, since only this dancer's losses are recorded.
+fn after_restating(
+  made: Piece,
+  cast: [DancerId],
+  before: Changes,
+  own: Map<DancerId, Abilities>,
+  dancer: DancerId,
+  stated: Abilities,
+) -> Changes {
+  claim every name: Text {
+    result.fates.get(name) == before.fates.get(name)
+      or (before.fates.get(name) == Fate.reassigned(dancer)
+        and result.fates.get(name) == Fate.lost(dancer))
   }
 
-  changes
+  var judged = restore(made, cast, before, own), after = copy before
+  judged.restate(dancer, stated)
+  for at, fate in judged.plan.fates {
+    if fate == :lost(dancer) { after.fates[judged.plan.passage(at).name] = fate }
+  }
+
+  after
 }
 
 fn load_abilities(edit tx: Tx, dancers: [DancerId]) -> Map<DancerId, Abilities> {

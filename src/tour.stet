@@ -77,10 +77,34 @@ pub fn Tour.resume(saved: Plan) -> Tour {
 }
 
 // Judges what a dancer now states against their sheet as it stands.
-pub fn Tour.restate(edit self, dancer: DancerId, take stated: Abilities) {
+pub fn Tour.restate(edit self, dancer: DancerId, stated: Abilities) {
+  spec before = old @plan
+  claim @plan.abilities.get(dancer) == stated
+  claim every other: DancerId {
+    other == dancer or @plan.abilities.get(other) == before.abilities.get(other)
+  }
+
+  claim is_restated(Plan { ..before, abilities: @plan.abilities }, @plan, dancer)
+
   var restated = copy @plan
   restated.abilities[dancer] = stated
+  prove every other: DancerId { other == dancer or rules.suits(restated, other) }
   self = Tour.resume(restated)
+}
+
+// No sheet gains a passage, and nobody else's loses one. Nor does this dancer's, if it all still
+// fits. Otherwise they keep the best of the choices that do.
+pub spec fn is_restated(before: Plan, after: Plan, dancer: DancerId) -> Bool {
+  rules.withdraws_only(before, after)
+    and (every at in 0..before.fates.size {
+      after.fates[at] == before.fates[at]
+        or (before.fates[at] == :reassigned(dancer) and not rules.suits(before, dancer))
+    })
+    and every other: Plan {
+      if rules.withdraws_only(before, other) and rules.suits(other, dancer) {
+        rules.is_no_worse(after, other, dancer)
+      }
+    }
 }
 
 // Takes a dancer's role out, and leaves all that they danced unfilled, including what they'd taken
