@@ -744,6 +744,106 @@ test "a removal fills the solo, and not the walk-on that would rule it out" {
   })
 }
 
+// ## Hidden characters
+
+fn expect_hidden(refusal: Reply, field: Str, code: Str) {
+  expect refusal.status() == 400 and refusal.text_at("field") == field
+  expect refusal.text_at("error").contains(code)
+}
+
+test "a skill with a hidden character is refused, with its code, and nothing is saved" {
+  with_server(() => {
+    company = add_company()
+    id = company.tour_without_moon()
+    (stated, view) = (company.cy.client.get("/me").body, show(id).body)
+    tides = json.encode(company.tides())
+
+    // These are written as in JSON.
+    refused = [
+      (`["tilt\u200b"]`, "U+200B"),
+      (`["side\u00a0tilt"]`, "U+00A0"),
+      (`["ti\u00adlt"]`, "U+00AD"),
+      (`["ti\u0085lt"]`, "U+0085"),
+      (`["tilt\u00a0"]`, "U+00A0"),
+      (`["tilt\udb40\udc01"]`, "U+E0001"),
+    ]
+
+    for (skills, code) in refused {
+      abilities = `{"crossing_seconds":90,"skills":` + skills + "}"
+      expect_hidden(company.cy.client.put("/me/abilities", abilities), "skills[0]", code)
+      in_piece = director().post("/pieces", tides.replace(`["tilt"]`, skills))
+      expect_hidden(in_piece, "roles[0].passages[1].skills[0]", code)
+    }
+
+    expect company.cy.client.get("/me").body == stated and show(id).body == view
+    expect director().get("/pieces").int_at("items.size") == 1
+
+    for skill in ["side tilt", "fußarbeit", "κύκλος", "چرخ\u{200c}زدن"] {
+      expect company.cy.states(15, [skill]) == 204
+      expect director().post("/pieces", tides.replace("tilt", skill)).status() == 201
+    }
+  })
+}
+
+test "a new name with a control character is refused, with its code" {
+  with_server(() => {
+    tides = add_company().tides()
+    piece_id = add_piece(tides)
+    name = "Mo\u{85}on"
+    account = json.object().put("name", name).put("rank", "dancer").finish()
+    expect_hidden(director().post("/accounts", account), "name", "U+0085")
+    tour = json.object().put("piece_id", piece_id).put("name", name).finish()
+    expect_hidden(director().post("/tours", tour), "name", "U+0085")
+
+    places = [
+      ("Tides", "title"),
+      ("Sea", "roles[1].name"),
+      ("eclipse", "roles[0].passages[2].name"),
+    ]
+    for (was, field) in places {
+      refusal = director().post("/pieces", json.encode(tides).replace(was, name))
+      expect_hidden(refusal, field, "U+0085")
+    }
+
+    counts =
+      ["/accounts", "/pieces", "/tours"].map(list => director().get(list).int_at("items.size"))
+    expect counts == [4, 1, 0]
+  })
+}
+
+test "what was saved with hidden characters can still be read, copied, removed and decided" {
+  (role, solo, skill) = ("Mo\u{85}on", "so\u{85}lo", "tilt\u{200b}")
+  with_server(() => {
+    cy = add_account("Cy")
+    var script = samples.script([[passage(solo, 0, 10, skills: [skill])], []])
+    script.title = role
+    script.roles[0].name = role
+    with db.Pool = db.new_pool(), db.Db = test_db.of_scene() {
+      db.transaction(tx => {
+        tx.execute("insert into piece (title, script) values ({role}, {json.AsText(script)})")
+        tx.execute("insert into abilities values ({cy.id}, array[{skill}::text], 10)")
+        tx.execute("update account set name = {role} where id = {cy.id}")
+      })
+
+      _ = add_tour(1)
+      db.transaction(tx => tx.execute("update tour set name = {role}"))
+    }
+
+    expect director().get("/pieces/1").json_at("roles") == json.encode(script.roles)
+    expect director().get("/pieces").text_at("items.0.title") == role
+    expect director().get("/tours").text_at("items.0.name") == role
+    expect director().get("/accounts").text_at("items.1.name") == role
+    expect cy.client.get("/me").text_at("skills.0") == skill
+
+    expect decide(1, [give(solo, role)]).text_at("code") == "role_not_removed"
+    expect standing(remove(1, role)) == "role 2: {solo}"
+    expect standing(decide(1, [mark(solo, "unfilled")])) == "role 2:  | {solo} unfilled"
+    expect standing(decide(1, [give(solo, "role 2")])) == "role 2: {solo}"
+    expect cy.states(10, ["tilt"]) == 204
+    expect standing(show(1)) == "role 2:  | {solo} lost by role 2"
+  })
+}
+
 // ## The server, beside a copy that's never saved
 
 data Mirror { id: Int, dancers: List<TestClient>, now: Tour }
