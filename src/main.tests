@@ -5,6 +5,7 @@ import random
 import sim
 import sql
 import tasks
+import unicode
 import server/access_test { Customer }
 import server/db { Schema }
 import server/scenarios { Reply, TestClient, anonymous, as_user, kill, start }
@@ -808,6 +809,56 @@ test "a new name with a control character is refused, with its code" {
     counts =
       ["/accounts", "/pieces", "/tours"].map(list => director().get(list).int_at("items.size"))
     expect counts == [4, 1, 0]
+  })
+}
+
+// Whether a character is refused in a new name, and in a new skill.
+fn is_refused(c: Char, is_skill: Bool) -> Bool {
+  match unicode.category(c).label {
+    "Cc" => true
+    "Zs" | "Zl" | "Zp" | "Cf" => is_skill and not [0x20, 0x200c, 0x200d].has(Int(c))
+    else => false
+  }
+}
+
+test "wherever a name or a skill is added, just the hidden characters are refused" {
+  set_time_limit(120s)
+  var unseen = List<Char>()
+  for code in 0..=0x10_ffff {
+    c = Char.of(u32(code)) else continue
+    if ["Cc", "Cf", "Zs", "Zl", "Zp"].has(unicode.category(c).label) { unseen.push(c) }
+  }
+
+  with_server(() => {
+    script = samples.script([[passage("solo", 0, 10, skills: ["spin", "tilt"])]])
+    piece = json.encode(script)
+    _ = add_piece(script)
+    abilities = json.encode(samples.able(5, ["spin", "tilt"]))
+    places = [
+      ("/accounts", `{"name":"Ann","rank":"dancer"}`, "Ann", "name"),
+      ("/tours", `{"piece_id":1,"name":"Spring"}`, "Spring", "name"),
+      ("/pieces", piece[..], "Tides", "title"),
+      ("/pieces", piece[..], "role 1", "roles[0].name"),
+      ("/pieces", piece[..], "solo", "roles[0].passages[0].name"),
+      ("/pieces", piece[..], "tilt", "roles[0].passages[0].skills[1]"),
+      ("/me/abilities", abilities[..], "tilt", "skills[1]"),
+    ]
+
+    for c in unseen {
+      for i, (path, body, word, field) in places {
+        // One that's refused goes at the start, in the middle or at the end.
+        is_hidden = is_refused(c, is_skill: word == "tilt")
+        at = if is_hidden { [0, 2, word.size][(Int(c) + i) % 3] } else { 2 }
+        sent = body.replace(json.quote(word), json.quote("{word[..at]}{c}{word[at..]}"))
+        is_put = path == "/me/abilities"
+        reply = if is_put { director().put(path, sent) } else { director().post(path, sent) }
+        if is_hidden {
+          expect_hidden(reply, field, "U+{Int(c).hex(4).upper_ascii()}")
+        } else {
+          expect reply.status() == if is_put { 204 } else { 201 }
+        }
+      }
+    }
   })
 }
 
