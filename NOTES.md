@@ -1,9 +1,10 @@
 # Notes
 
 ## Open questions
-- **Should a name or a skill refuse characters that can't be seen?** Only ASCII's control characters
-  are refused, though the refusal speaks of all. So "tilt" pasted with a zero-width space is another
-  skill, and matches nothing. A stricter `Name` would make any saved piece that has one unreadable.
+- **Is a skill new if its dancer listed it before?** It's taken to be. So a dancer whose saved list
+  has a hidden character has to take it out when they next restate, even just to change their
+  crossing time. If a saved piece needs that very spelling, they lose those passages, and the piece
+  has to be added again without it.
 
 ## Rules that must always hold
 1. Nobody is given two passages that overlap.

@@ -71,6 +71,12 @@ Times are whole seconds from the start of the piece, and sides are `left` and `r
 `partners` name the passages that are danced with it. Lists take `limit` and `after`, and a write
 may carry an `idempotency-key` header.
 
+A new name or skill can't have a control character (Unicode's category Cc). Nor can a new skill have
+any space but U+0020, or a formatting character (Cf) other than the joiners U+200C and U+200D. The
+refusal is a 400 whose `code` is `hidden_character`, with the `field`, and the `character` written
+like U+200B. What was saved with such characters can still be used. Spellings that only look alike
+are still different skills, such as "spin" with a Cyrillic letter for its p, or with a joiner in it.
+
 ## Directors are trusted
 Directors issue the tokens, and are trusted not to sign in as a dancer. Nothing stops one who does:
 they could state skills in that dancer's name, and then give them a passage that needs those. The

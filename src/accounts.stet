@@ -3,12 +3,13 @@ import json { Json }
 import sql { Row }
 import server/auth
 import server/db { Page, Tx }
-import server/http { Created, SignedIn, Staff }
+import server/http { Created, Later, SignedIn, Staff }
 import server/owned
 import server/row
 import server/verbs { Verbs }
 import ./access { Rank }
 import ./name { Name }
+import ./new_names
 import ./piece { Seconds }
 import ./plan { Abilities, Skills }
 import ./refusals
@@ -31,7 +32,13 @@ pub fn add_routes(edit router: http.Router<Text>) {
 data NewAccount is Json { name: Name, rank: Rank }
 data Added is Json, Row { id: Int }
 
-fn add_account(director: Staff<Text>, edit tx: Tx, new: NewAccount) -> Created<Added> {
+fn add_account(
+  director: Staff<Text>,
+  edit tx: Tx,
+  sent: Later<json.Doc>,
+  body: Later<NewAccount>,
+) -> Created<Added> {
+  new = new_names.read(sent, body)
   Created(row.required(tx.execute_one<Added>("""
     insert into {access.all_accounts(director)} (name, rank) values ({new.name}, {new.rank})
     returning id
@@ -75,7 +82,13 @@ fn show_own_account(caller: SignedIn<Text>) -> Account {
     """))
 }
 
-fn state_abilities(dancer: SignedIn<Text>, edit tx: Tx, stated: Abilities) {
+fn state_abilities(
+  dancer: SignedIn<Text>,
+  edit tx: Tx,
+  sent: Later<json.Doc>,
+  body: Later<Abilities>,
+) {
+  stated = new_names.read(sent, body)
   saved_tours.save_losses(dancer, edit tx, stated)
   tx.execute("""
     insert into {access.own_abilities(dancer)} (skills, crossing_seconds)

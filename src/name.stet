@@ -1,6 +1,7 @@
 import unicode
 
-// What people call a dancer, a piece, a role, a passage, a skill or a tour.
+// What people call a dancer, a piece, a role, a passage, a skill or a tour. Saved ones are read as
+// this type too, so the stricter rule for new ones is in new_names.stet.
 pub type Name = Text
   where is_name(it),
     "must be 1 to 100 characters, with no control characters and no space at either end"

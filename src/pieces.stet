@@ -3,12 +3,13 @@ import error
 import json { Json }
 import sql { Row }
 import server/db { Page, Tx }
-import server/http { Created, SignedIn, Staff }
+import server/http { Created, Later, SignedIn, Staff }
 import server/owned
 import server/row
 import server/verbs { Verbs }
 import ./access { PieceRow }
 import ./name { Name }
+import ./new_names
 import ./piece { Piece, Role, Script }
 import ./refusals
 
@@ -23,7 +24,13 @@ pub fn add_routes(edit router: http.Router<Text>) {
 
 data Added is Json { id: Int }
 
-fn add_piece(director: Staff<Text>, edit tx: Tx, script: Script) -> Created<Added> {
+fn add_piece(
+  director: Staff<Text>,
+  edit tx: Tx,
+  sent: Later<json.Doc>,
+  body: Later<Script>,
+) -> Created<Added> {
+  script = new_names.read(sent, body)
   made = Piece(script) catch flaw { fail refusals.of_flaw(flaw) }
   known =
     tx.all<Int>("select id from {access.all_accounts(director)} where id = any({made.cast()})")

@@ -6,16 +6,27 @@ import ./piece { Flaw }
 import ./plan { Conflict, Plan }
 import ./tour { Refusal }
 
-// The library's `error` and `code`, and a field for each thing that the refusal is about.
+// The library's `error` and `code`, and a field for each thing that the refusal is about. A
+// sentence can also have one of those in it, by naming it in braces.
 pub fn respond(request: http.Request, e: Error) -> http.Response {
   (sentence, details) = e.sentence() else return http.json_errors(request, e)
-  var body = json.object().put("error", sentence).put("code", e.client_code())
+  var message: Text = sentence
+  for (field, value) in details { message = message.replace("\{{field}}", value) }
+
+  var body = json.object().put("error", message).put("code", e.client_code())
   for (field, value) in details { body = body.put(field, value) }
   http.json(e.status, body.finish())
 }
 
 pub fn bad_request(code: Literal, sentence: Literal, details: [(Text, Text)] = []) -> Error {
   error.with_sentence(error.bad_request(code: "{code}"), sentence, details)
+}
+
+pub fn hidden_character(field: Str, found: Char) -> Error {
+  bad_request("hidden_character", `{field}: can't have the hidden character {character}`, [
+    ("field", field),
+    ("character", "U+{Int(found).hex(4).upper_ascii()}"),
+  ])
 }
 
 pub fn of_flaw(flaw: Flaw) -> Error {

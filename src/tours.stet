@@ -4,10 +4,11 @@ import format { Flat }
 import json { Json }
 import sql { Row }
 import server/db { Page, Tx }
-import server/http { Created, SignedIn, Staff }
+import server/http { Created, Later, SignedIn, Staff }
 import server/owned
 import server/verbs { Verbs }
 import ./name { Name }
+import ./new_names
 import ./access
 import ./piece { DancerId, plays }
 import ./plan { Fate, Plan }
@@ -74,7 +75,13 @@ fn changed(id: Int) -> Changed { http.Noted { note: (), reply: id } }
 
 data NewTour is Json { piece_id: Int, name: Name }
 
-fn add_tour(director: Staff<Text>, edit tx: Tx, new: NewTour) -> Changed {
+fn add_tour(
+  director: Staff<Text>,
+  edit tx: Tx,
+  sent: Later<json.Doc>,
+  body: Later<NewTour>,
+) -> Changed {
+  new = new_names.read(sent, body)
   changed(saved_tours.add(director, edit tx, new.piece_id, new.name))
 }
 
