@@ -862,6 +862,15 @@ test "wherever a name or a skill is added, just the hidden characters are refuse
   })
 }
 
+test "a body that can't be searched for hidden characters is refused, with the field at fault" {
+  with_server(() => {
+    for names in [`"name":"Ann","name":"A\u0085nn"`, `"name":"\ud800"`] {
+      refusal = director().post("/accounts", `{"rank":"dancer",` + names + "}")
+      expect refusal.status() == 400 and refusal.text_at("field") == "name"
+    }
+  })
+}
+
 test "what was saved with hidden characters can still be read, copied, removed and decided" {
   (role, solo, skill) = ("Mo\u{85}on", "so\u{85}lo", "tilt\u{200b}")
   with_server(() => {

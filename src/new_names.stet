@@ -8,7 +8,12 @@ import ./refusals
 // Reads a body that adds names or skills. It looks at the JSON first, so that the refusal gives the
 // character's code even if its type would refuse the text too, as for a space at the end.
 pub fn read<T: http.Input>(sent: Later<json.Doc>, body: Later<T>) -> T {
-  refuse_hidden(sent.read().root(), is_skill: false)
+  doc = sent.read() catch unreadable {
+    _ = body.read()  // Its refusal of bad JSON is better, since that names the field.
+    fail unreadable
+  }
+
+  refuse_hidden(doc.root(), is_skill: false)
   body.read()
 }
 
