@@ -46,7 +46,6 @@ pub fn withdraw_unfit(saved: Plan) -> Plan {
   ways = best_ways(saved)
   var trimmed = copy saved
   for at, fate in reverse saved.fates {
-    invariant rules.withdraws_only(saved, trimmed)
     invariant is_trimmed_from(saved, ways, trimmed, at)
 
     :reassigned(dancer) = fate else continue

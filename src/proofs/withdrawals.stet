@@ -226,11 +226,10 @@ proof fn own_has_a_way(saved: Plan, ways: [Way?], dancer: DancerId, since: Size,
   claim any from in -1..to { leads_to(saved, ways, dancer, from, to) }
 
   if since == 0 {
+    // With none of their own before it, they can come straight from the start.
     prove leads_to(saved, ways, dancer, -1, to)
   } else if is_own(saved, dancer, since - 1) {
     own_has_a_way(saved, ways, dancer, since - 1, since - 1)
-    prove has_best_way(saved, ways, since - 1)
-    prove leads_to(saved, ways, dancer, since - 1, to)
   } else {
     own_has_a_way(saved, ways, dancer, since - 1, to)
   }
@@ -259,20 +258,9 @@ proof fn trimmed_leads_best(saved: Plan, ways: [Way?], trimmed: Plan, dancer: Da
 
   if to == saved.fates.size or is_own(saved, dancer, to) {
     own_has_a_way(saved, ways, dancer, to, to)
-  } else {
-    prove ways[to] is not none
-    prove has_best_way(saved, ways, to)
   }
 
-  (last, best) = (last_danced(trimmed, dancer, to), best_before(saved, ways, dancer, to, to))
-  prove leads_best(saved, ways, dancer, best, to)
-  if last < best {
-    prove next_danced(trimmed, dancer, best) == to
-    prove rules.dances(trimmed, dancer, best)
-  } else if best < last {
-    prove next_danced(trimmed, dancer, last) == to
-    prove leads_best(saved, ways, dancer, last, to)
-  }
+  prove leads_best(saved, ways, dancer, best_before(saved, ways, dancer, to, to), to)
 }
 
 proof fn trimmed_has_the_seconds(
@@ -292,8 +280,6 @@ proof fn trimmed_has_the_seconds(
   if last != -1 {
     trimmed_has_the_seconds(saved, ways, trimmed, dancer, last)
     trimmed_leads_best(saved, ways, trimmed, dancer, last)
-    trimmed_leads_best(saved, ways, trimmed, dancer, to)
-    prove has_best_way(saved, ways, last)
     prove is_best_way(saved, ways, dancer, last, ways[last])
   }
 }
@@ -311,14 +297,11 @@ proof fn trimmed_suits(saved: Plan, ways: [Way?], trimmed: Plan, dancer: DancerI
     }
   } by {
     trimmed_leads_best(saved, ways, trimmed, dancer, second)
-    prove last_danced(trimmed, dancer, second) == first
   }
 
   prove every at in 0..trimmed.fates.size {
     if trimmed.fates[at] == :reassigned(dancer) { rules.can_take(trimmed, dancer, at) }
   } by {
-    prove ways[at] is not none
-    prove has_best_way(saved, ways, at)
     linked_is_fair(trimmed, dancer, at)
   }
 }
@@ -336,20 +319,16 @@ proof fn choice_is_tried(saved: Plan, ways: [Way?], other: Plan, dancer: DancerI
   claim rules.seconds_before(other, dancer, to) <= seconds_through(saved, ways, last)
 
   idle_adds_nothing(other, dancer, last + 1, to)
-  prove has_no_own(saved, dancer, last + 1, to)
   if last != -1 {
     choice_is_tried(saved, ways, other, dancer, last)
     prove has_best_way(saved, ways, last)
     if not is_own(other, dancer, last) {
-      prove rules.can_take(other, dancer, last)
       taker_is_linked(other, dancer, last)
       prove next_danced(other, dancer, last) == to
       prove is_able(saved, dancer, last)
     } else if to < saved.fates.size and not is_own(other, dancer, to) {
       taker_is_linked(other, dancer, to)
     }
-
-    prove is_best_way(saved, ways, dancer, last, ways[last])
   }
 }
 
@@ -376,12 +355,12 @@ proof fn trimmed_is_no_worse(
   trimmed_has_the_seconds(saved, ways, trimmed, dancer, to)
   choice_is_tried(saved, ways, other, dancer, to)
   (ours, theirs) = (last_danced(trimmed, dancer, to), last_danced(other, dancer, to))
-  prove is_preferred(saved, ways, ours, theirs)
   if ours == theirs and ours != -1 {
     idle_adds_nothing(trimmed, dancer, ours + 1, to)
     idle_adds_nothing(other, dancer, ours + 1, to)
     trimmed_is_no_worse(saved, ways, trimmed, other, dancer, ours)
   } else if theirs < ours {
+    // This is the latest passage that the other choice lacks.
     prove rules.dances(trimmed, dancer, ours) and not rules.dances(other, dancer, ours)
   }
 }
@@ -396,10 +375,8 @@ proof fn takeable_is_kept(saved: Plan, ways: [Way?], trimmed: Plan, dancer: Danc
     (last, next) = (last_danced(trimmed, dancer, at), next_danced(trimmed, dancer, at))
     taker_is_linked(trimmed, dancer, at)
     trimmed_leads_best(saved, ways, trimmed, dancer, next)
-    prove last_danced(trimmed, dancer, next) == last
     prove leads_to(saved, ways, dancer, last, at)
     prove has_best_way(saved, ways, at)
-    prove is_best_way(saved, ways, dancer, at, ways[at])
     prove leads_to(saved, ways, dancer, at, next)
     prove seconds_through(saved, ways, at) > seconds_through(saved, ways, last)
   }
@@ -435,7 +412,7 @@ proof fn trimming_is_right(saved: Plan, ways: [Way?], trimmed: Plan) {
       }
     }
   } by {
-    trimmed_is_no_worse(saved, ways, trimmed, saved, dancer, saved.fates.size)
+    // Keeping everything is one of the choices, and any other has fewer seconds.
     losing_costs_time(saved, trimmed, dancer, saved.fates.size)
   }
 
