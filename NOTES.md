@@ -25,7 +25,7 @@ These also hold when a dancer restates just as a director changes one of their c
 
 ## Other rules
 - One service is one company, so every director can change every touring copy.
-- An offer takes effect at once. Its dancer doesn't have to accept it, and a director can overrule it.
+- An offer takes effect at once. Its dancer needn't accept it, and a director can overrule it.
 - A remaining role's own passages are never dropped, whatever its dancer states. Their skills and the
   crossings between two of them aren't checked, and nothing warns a director if they no longer fit.
 - A sheet may name a dancer's new partner, though that shows that the partner has the passage's

@@ -65,7 +65,8 @@ When a dancer restates, each of their sheets is judged as it then stands. What t
 no longer fits becomes unfilled, and isn't offered to the others. Its `lost_by`, which only directors
 see, names the role that lost it. It stays that way until an accepted decision names the passage,
 even as `unfilled`. Listing the skill again doesn't bring it back, and removing the role doesn't
-clear `lost_by`.
+clear `lost_by`. Restating goes through every copy in which the dancer has taken something over, so
+it takes longer the more of those there are.
 
 Times are whole seconds from the start of the piece, and sides are `left` and `right`. A passage's
 `partners` name the passages that are danced with it. Lists take `limit` and `after`, and a write
@@ -102,6 +103,7 @@ Of every touring copy, whatever was removed, decided or restated:
 - Whoever takes over a passage has listed all of its skills, and has their crossing time between it
   and the passages that they dance just before and after it.
 - No change to a copy alters the piece inside it.
+- A lost passage stays lost, by the same role, until an accepted decision names it.
 
 Of a director's change, to the copy as it's then shown:
 - A removal succeeds exactly when the role that it names is in the cast with another. It cuts
@@ -116,8 +118,8 @@ Of a dancer's restating, compared with the copy as it stood:
   and none if they all still fit.
 - They keep the set that fits and has the most seconds on stage, and on a tie the one with the latest
   passage that the other lacks. Nothing that they lose could be given back to them as things stand.
-- What's written back to a copy differs only in that dancer's losses. That it has all of them, in
-  each of their copies, is only tested.
+- What's written back to a copy differs only in passages that this dancer had and has now lost. That
+  those are exactly the ones above, in each of their copies, is only tested.
 
 Of what's shown:
 - Each role has one running sheet, unless it's listed as removed. Each passage that the director
@@ -150,9 +152,11 @@ right copy.
 ### Only tested
 - The routes, the SQL, what Postgres gives back, and the replies' JSON. Generated copies are run
   through the server beside one that's never saved, and each reply has to match, also after a kill.
-- That a script which can be danced is accepted, which dancer is chosen, and the reasons that are
-  given for an obstacle or a refusal. Generated copies are also played through second by second, by
-  a separate model.
+- That a script which can be danced is accepted, the order of a removal's offers, which dancer is
+  chosen, and the reasons that are given for an obstacle or a refusal. Generated copies are also
+  played through second by second, by a separate model.
+- That hidden characters are refused. Every control, formatting and space character is tried in each
+  kind of new name and skill.
 - Who may use each route, that only a dancer changes what they've stated, and that no other route
   gives it away. The access test can't make up a passage that ends after it starts, so it notes that
   it hasn't varied `POST /pieces`, and a scene does that.

@@ -29,7 +29,7 @@ pub fn reply_ignores_abilities(
 }
 
 // Loads a saved copy twice: as it is, and with anything else that the other dancers might state.
-// The viewer gets the same reply, unless one of their partners has lost or regained that passage.
+// The viewer gets the same reply, unless a partner of theirs loses that passage in just one load.
 pub fn restating_shows_only_in_partners(
   saved: Plan,
   viewer: DancerId,

@@ -34,7 +34,8 @@ pub fn Tour.new(take piece: Piece, take abilities: Map<DancerId, Abilities>) -> 
 }
 
 // Takes up a plan that was saved earlier, with the abilities that its dancers state now. Whatever
-// they can no longer dance is lost.
+// they can no longer dance is lost. Restating saves its losses, so a load only finds some in a copy
+// that an earlier build left.
 pub fn Tour.resume(saved: Plan) -> Tour {
   require not saved.cast.is_empty() and every dancer in saved.cast {
     saved.cast.count(other => other == dancer) == 1
