@@ -18,6 +18,7 @@ pub fn read<T: http.Input>(sent: Later<json.Doc>, body: Later<T>) -> T {
 }
 
 // Every text is judged as a name, unless it's in a list of `skills`.
+// allow(may-not-terminate): it walks a parsed document, whose values are at most 100 levels deep.
 fn refuse_hidden(node: json.Node, is_skill: Bool) {
   match node.value() {
     :text(text) => for c in text.chars {
