@@ -1,10 +1,9 @@
 # Notes
 
 ## Open questions
-- **Is a skill new if its dancer listed it before?** It's taken to be. So a dancer whose saved list
-  has a hidden character has to take it out when they next restate, even just to change their
-  crossing time. If a saved piece needs that very spelling, they lose those passages, and the piece
-  has to be added again without it.
+- **May a dancer leave out `skills` or `crossing_seconds`?** "A field that's left out stays as last
+  stated" is taken to mean the two limits. The other two are still required, so a request that has
+  only a limit gets 400.
 
 ## Rules that must always hold
 1. Nobody is given two passages that overlap.
@@ -20,35 +19,50 @@
 9. Only a director's removal or decision ever adds a passage to a sheet.
 10. A dancer whose passages all still fit what they now state loses none, and nobody loses one by
     another dancer's restating.
+11. Whoever has taken a passage over has their rest before and after it, and is within their most
+    time on stage. A director can't overrule either.
+12. Only a dancer sets or withdraws their limits, and other dancers don't see them.
 
 These also hold when a dancer restates just as a director changes one of their copies.
 
 ## Other rules
 - One service is one company, so every director can change every touring copy.
 - An offer takes effect at once. Its dancer needn't accept it, and a director can overrule it.
-- A remaining role's own passages are never dropped, whatever its dancer states. Their skills and the
-  crossings between two of them aren't checked, and nothing warns a director if they no longer fit.
+- A remaining role's own passages are never dropped, whatever its dancer states. If they don't fit, the
+  director gets warnings, which block nothing. A dancer whose own passages exceed their most time on
+  stage takes nothing over.
+- A limit that a request leaves out stays as last stated, and `null` withdraws it.
+- Crossing isn't rest, so where a dancer changes sides the gap has to cover both. Only the
+  neighboring passages on their sheet count.
+- The most time on stage is for each copy, and counts the dancer's own passages. Exactly that much
+  is allowed.
+- `needs_rest` is given only if no other obstacle but `over_limit` applies, and `over_limit` only if
+  none does. That goes for a whole request of decisions too. A refusal for either names a passage
+  that the request gave out, if one has that obstacle.
 - A sheet may name a dancer's new partner, though that shows that the partner has the passage's
   skills. Rule 7 allows it, and README.md lists what can be worked out.
 - A dancer has one role in a piece, and a copy starts with the piece's cast. To recast or correct a
   piece, add it again. To bring a removed role back, make a new copy.
 - Partners have to share at least a second on stage. It's enough for one to name the other.
-- A passage may start in the second that another ends. Coming back on the same side takes no time.
+- Unless its dancer needs rest, a passage may start in the second that another ends. Coming back on
+  the same side takes no time.
 - A dancer who hasn't stated their abilities is offered nothing, not even a passage with no skills.
 - Skills and names are matched by their exact spelling, so "fußarbeit" isn't "fussarbeit". Skills
   have to be in lower case, with their accents composed (NFC).
+- A skill that's listed again counts as new. So a dancer whose saved list has a hidden character has
+  to take it out when they next restate, and loses any passage that needs that very spelling.
 - Passages with the fewest takers are offered first. Among those with equally many, the longer goes
   first, and then the earlier. Each goes to the taker with the least time on stage, or on a tie to
   the earlier role. A removal needn't find the best arrangement. It places them one at a time, so a
-  director may find one that fills more.
+  director may find one that fills more. A dancer whose limits rule a passage out isn't a taker.
 - A removal offers all that the role danced, including what it had taken over. It doesn't offer what
   was already cut or unfilled, and nor does a dancer's new skill.
 - The last role can't be removed, and a remaining role's own passages can't be cut or moved.
 - The decisions in one request are made together or not at all. Taking a passage away is refused if
   it carried its dancer across to another that they took over, unless that one goes too.
-- A dancer who restates their abilities keeps the set of their passages that fits and has the most
-  seconds on stage. Between two such sets, they keep the one with the latest passage that the other
-  lacks.
+- A dancer who restates their abilities keeps the set of their passages that fits all that they now
+  state, limits included, and has the most seconds on stage. Between two such sets, they keep the one
+  with the latest passage that the other lacks. Easing a limit brings nothing back.
 - A copy whose dancer restated before losses were saved is settled by today's rules, from how a
   director last left it. So its sheets can change once, at the upgrade.
 - A partnership needs rehearsal as a `new_pairing` if either passage was reassigned, or as
