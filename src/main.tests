@@ -1004,6 +1004,7 @@ test "a dancer gets their own sheet and rehearsals, and not the director's view"
     own = company.bo.client.get("/tours/{id}/sheet")
     expect own.json_at("cues") == director().get("/tours/{id}").json_at("running_sheets.0.cues")
     expect own.text_at("role") == "Sea" and own.int_at("rehearsals.size") == 1
+    expect own.int_at("stage_seconds") == 100 and own.int_at("added_seconds") == 40
     expect company.cy.client.get("/tours/{id}/sheet").int_at("rehearsals.size") == 2
     expect company.ann.client.get("/tours/{id}/sheet").status() == 404
     expect company.bo.client.get("/tours/{id}").status() == 403

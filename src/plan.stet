@@ -86,7 +86,16 @@ pub fn Plan.passages_of(self, dancer: DancerId) -> List<Size> {
 }
 
 pub fn Plan.stage_seconds(self, dancer: DancerId) -> Int {
-  @passages_of(dancer).sum(at => @passage(at).seconds())
+  claim result == rules.stage_seconds(self, dancer)
+
+  var seconds = 0
+  for at in 0..@fates.size {
+    invariant seconds == rules.seconds_before(self, dancer, at)
+
+    if @dancer_of(at) == dancer { seconds += @passage(at).seconds() }
+  }
+
+  seconds
 }
 
 // Who could dance a passage, in the order of the cast.

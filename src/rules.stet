@@ -145,6 +145,10 @@ pub spec fn seconds_before(plan: Plan, dancer: DancerId, to: Int) -> Int {
   earlier + plan.piece.slots[to - 1].passage.end - plan.piece.slots[to - 1].passage.start
 }
 
+pub spec fn stage_seconds(plan: Plan, dancer: DancerId) -> Int {
+  seconds_before(plan, dancer, plan.fates.size)
+}
+
 // Before this position, the dancer has a passage in `other` that they lack in `chosen` only if, in
 // exchange, `chosen` gives them a later one that `other` doesn't.
 pub spec fn keeps_later(chosen: Plan, other: Plan, dancer: DancerId, to: Int) -> Bool {

@@ -19,7 +19,14 @@ pub data Cue {
   taken_from: Name?,  // The removed role that it was made for.
 }
 
-pub data Sheet { role: Name, dancer_id: DancerId, cues: List<Cue> }
+pub data Sheet {
+  role: Name,
+  dancer_id: DancerId,
+  stage_seconds: Int,
+  added_seconds: Int,  // The part of that which was taken over.
+  cues: List<Cue>,
+}
+
 pub Sheet is Json
 
 pub type Reason = new_pairing | partner_missing
@@ -60,7 +67,13 @@ pub fn running_sheet(plan: Plan, dancer: DancerId) -> Sheet {
   }
 
   cues = plan.passages_of(dancer).map(at => cue_for(plan, at))
-  Sheet { role: plan.piece.role_of(dancer), dancer_id: dancer, cues }
+  Sheet {
+    role: plan.piece.role_of(dancer),
+    dancer_id: dancer,
+    stage_seconds: cues.sum(cue => cue.end - cue.start),
+    added_seconds: cues.sum(cue => if cue.taken_from is none { 0 } else { cue.end - cue.start }),
+    cues,
+  }
 }
 
 fn cue_for(plan: Plan, at: Size) -> Cue {
@@ -122,8 +135,16 @@ pub spec fn is_sheet_of(sheet: Sheet, plan: Plan, dancer: DancerId) -> Bool {
   danced = range_list(0, plan.fates.size).filter(at => rules.dances(plan, dancer, at))
   sheet.dancer_id == dancer
     and plays(plan.piece, dancer, sheet.role)
+    and adds_up(sheet)
     and sheet.cues.size == danced.size
     and every i in 0..danced.size { shows(sheet.cues[i], plan, danced[i]) }
+}
+
+// Its totals are those of its cues.
+pub spec fn adds_up(sheet: Sheet) -> Bool {
+  sheet.stage_seconds == sheet.cues.sum(cue => cue.end - cue.start)
+    and sheet.added_seconds
+      == sheet.cues.filter(cue => cue.taken_from is not none).sum(cue => cue.end - cue.start)
 }
 
 pub spec fn shows(cue: Cue, plan: Plan, at: Int) -> Bool {

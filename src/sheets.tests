@@ -31,6 +31,14 @@ test "a sheet has what was taken over in its place, and names the new partners" 
     == [Partner { passage: "lift", role: "role 3" }]
 }
 
+test "a sheet has its time on stage, and how much of that was taken over" {
+  var tour = duet()
+  tour.offer(tour.remove(1))
+  (added_to, as_made) = (running_sheet(tour.plan, 3), running_sheet(tour.plan, 4))
+  expect added_to.stage_seconds == 20 and added_to.added_seconds == 10
+  expect as_made.stage_seconds == 20 and as_made.added_seconds == 0
+}
+
 test "a partnership is rehearsed when a partner changes or is missing, unless both are gone" {
   var tour = duet()
   expect to_rehearse(tour).is_empty()
