@@ -78,7 +78,13 @@ pub fn all_abilities(director: Staff<Text>) -> sql.Rows<AbilityRows> {
   AbilityRows.whole().for_staff(director).read_only()
 }
 
-pub data StatedAbilities is Row { dancer_id: DancerId, skills: Skills, crossing_seconds: Seconds }
+pub data StatedAbilities is Row {
+  dancer_id: DancerId,
+  skills: Skills,
+  crossing_seconds: Seconds,
+  rest_seconds: Seconds?,
+  max_stage_seconds: Seconds?,
+}
 
 // For judging a touring copy, whoever is calling. package.stet lets only saved_tours.stet use it.
 pub fn abilities_of(cast: [DancerId]) -> sql.Rows<StatedAbilities> {

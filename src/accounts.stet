@@ -7,7 +7,7 @@ import server/http { Created, Later, SignedIn, Staff }
 import server/owned
 import server/row
 import server/verbs { Verbs }
-import ./access { Rank }
+import ./access { Rank, StatedAbilities }
 import ./name { Name }
 import ./new_names
 import ./piece { Seconds }
@@ -58,18 +58,20 @@ fn replace_token(director: Staff<Text>, edit tx: Tx, id: Int) -> http.Response {
   http.json_with_token(201, "token", token)
 }
 
-// The last two are left out until the dancer has stated them.
+// Each of the last four is left out unless the dancer has stated it.
 data Account is Json, Row {
   id: Int,
   name: Name,
   rank: Rank,
   skills: Skills?,
   crossing_seconds: Seconds?,
+  rest_seconds: Seconds?,
+  max_stage_seconds: Seconds?,
 }
 
 fn list_accounts(director: Staff<Text>, paging: owned.Wanted<100>) -> Page<Account> {
   rows: sql.Rows<Account> = """
-    select id, name, rank, skills, crossing_seconds
+    select id, name, rank, skills, crossing_seconds, rest_seconds, max_stage_seconds
     from {access.all_accounts(director)} left join {access.all_abilities(director)} on dancer_id = id
     """
   db.page<Account>(rows, "id", paging.page())
@@ -77,23 +79,46 @@ fn list_accounts(director: Staff<Text>, paging: owned.Wanted<100>) -> Page<Accou
 
 fn show_own_account(caller: SignedIn<Text>) -> Account {
   row.required(db.one<Account>("""
-    select id, name, rank, skills, crossing_seconds
+    select id, name, rank, skills, crossing_seconds, rest_seconds, max_stage_seconds
     from {access.own_account(caller)} left join {access.own_abilities(caller)} on dancer_id = id
     """))
+}
+
+// A limit that's left out stays as it was last stated, and null withdraws it.
+data NewAbilities is Json {
+  skills: Skills,
+  crossing_seconds: Seconds,
+  rest_seconds: Seconds??,
+  max_stage_seconds: Seconds??,
 }
 
 fn state_abilities(
   dancer: SignedIn<Text>,
   edit tx: Tx,
   sent: Later<json.Doc>,
-  body: Later<Abilities>,
+  body: Later<NewAbilities>,
 ) {
-  stated = new_names.read(sent, body)
+  new = new_names.read(sent, body)
+  last = tx.one<StatedAbilities>("select * from {access.own_abilities(dancer)}")
+  stated = Abilities {
+    skills: new.skills,
+    crossing_seconds: new.crossing_seconds,
+    rest_seconds: if new.rest_seconds is some(given) { given } else { last?.rest_seconds },
+    max_stage_seconds: if new.max_stage_seconds is some(given) {
+      given
+    } else {
+      last?.max_stage_seconds
+    },
+  }
+
   saved_tours.save_losses(dancer, edit tx, stated)
   tx.execute("""
-    insert into {access.own_abilities(dancer)} (skills, crossing_seconds)
-    values ({stated.skills}::text[], {stated.crossing_seconds})
+    insert into {access.own_abilities(dancer)}
+      (skills, crossing_seconds, rest_seconds, max_stage_seconds)
+    values ({stated.skills}::text[], {stated.crossing_seconds}, {stated.rest_seconds},
+      {stated.max_stage_seconds})
     on conflict (dancer_id)
-    do update set skills = excluded.skills, crossing_seconds = excluded.crossing_seconds
+    do update set skills = excluded.skills, crossing_seconds = excluded.crossing_seconds,
+      rest_seconds = excluded.rest_seconds, max_stage_seconds = excluded.max_stage_seconds
     """)
 }

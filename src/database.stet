@@ -57,5 +57,13 @@ pub Migrations is db.Schema {
           add constraint admin_has_no_stored_token check (id <> 1 or token_hash is null)
         """,
     ),
+    db.step(
+      "add_limits",
+      """
+        alter table abilities
+          add column rest_seconds integer check (rest_seconds between 0 and 86400),
+          add column max_stage_seconds integer check (max_stage_seconds between 0 and 86400)
+        """,
+    ),
   ]
 }

@@ -15,7 +15,7 @@ import ./drawn
 import ./piece { DancerId, Passage, Role, Script, Seconds }
 import ./plan { Abilities, Fate, Plan }
 import ./report { Report }
-import ./samples { passage }
+import ./samples { able, passage }
 import ./sheets
 import ./tour { Tour }
 
@@ -51,6 +51,21 @@ fn Dancer.put_abilities(self, crossing_seconds: Int, skills: List<Text>) -> Repl
 
 fn Dancer.states(self, crossing_seconds: Int, skills: List<Text> = []) -> Int {
   @put_abilities(crossing_seconds, skills).status()
+}
+
+// A limit that's none is sent as null.
+fn body_stating(stated: Abilities) -> Text {
+  json.object()
+    .put("skills", stated.skills)
+    .put("crossing_seconds", stated.crossing_seconds)
+    .put("rest_seconds", stated.rest_seconds)
+    .put("max_stage_seconds", stated.max_stage_seconds)
+    .finish()
+}
+
+// States no skills, a crossing of 10, and these members of a JSON object.
+fn Dancer.put_limits(self, members: Str) -> Reply {
+  @client.put("/me/abilities", `{"skills":[],"crossing_seconds":10,` + members + "}")
 }
 
 // ## Accounts
@@ -133,6 +148,77 @@ test "a dancer states their own abilities, which only they and the directors see
     expect director().get("/accounts").int_at("items.1.crossing_seconds") == 20
     expect bo.client.get("/me").body == `{"id":3,"name":"Bo","rank":"dancer"}`
     expect bo.client.get("/accounts").status() == 403
+  })
+}
+
+// The members after their crossing time, which have to be the same in the directors' list.
+fn Dancer.shown_limits(self) -> Text {
+  own = @client.get("/me").body
+  expect director().get("/accounts").json_at("items.{@id - 1}") == own
+  (_, rest) = own.cut_text(`"crossing_seconds":10`)
+  (rest else panic("they've stated a crossing of 10")).trim_prefix(",").trim_suffix("}")
+}
+
+const both_limits: Str = `"rest_seconds":20,"max_stage_seconds":170`
+
+test "a limit stays until its dancer changes or withdraws it" {
+  with_server(() => {
+    cy = add_account("Cy")
+    expect cy.states(10) == 204 and cy.shown_limits() == ""
+    expect cy.put_limits(both_limits).status() == 204 and cy.states(10, ["spin"]) == 204
+    expect cy.shown_limits() == both_limits
+
+    kill()
+    start([])
+    expect cy.shown_limits() == both_limits
+
+    steps = [
+      (`"rest_seconds":null`, `"max_stage_seconds":170`),
+      (`"rest_seconds":86400`, `"rest_seconds":86400,"max_stage_seconds":170`),
+      (`"max_stage_seconds":0`, `"rest_seconds":86400,"max_stage_seconds":0`),
+      (`"rest_seconds":0,"max_stage_seconds":null`, `"rest_seconds":0`),
+    ]
+
+    for (sent, shown) in steps {
+      expect cy.put_limits(sent).status() == 204 and cy.shown_limits() == shown
+    }
+  })
+}
+
+test "a limit that isn't whole seconds within a day is refused, and nothing is saved" {
+  with_server(() => {
+    cy = add_account("Cy")
+    expect cy.put_limits(both_limits).status() == 204 and cy.states(10, ["spin"]) == 204
+    before = cy.client.get("/me").body
+    for field in ["rest_seconds", "max_stage_seconds"] {
+      for value in ["-1", "1.5", "86401", `"20"`, "true", "[]"] {
+        refusal = cy.put_limits("{json.quote(field)}:{value}")
+        expect refusal.status() == 400 and refusal.text_at("field") == field
+      }
+    }
+
+    expect cy.client.put("/me/abilities", `{"rest_seconds":5}`).status() == 400
+    expect cy.client.get("/me").body == before
+  })
+}
+
+test "two requests at once that each state one limit leave both" {
+  has_stated = each(false, true)
+  with_server(() => {
+    cy = add_account("Cy")
+    if has_stated { expect cy.states(10) == 204 }
+    sent = both_limits.split(',').list()
+    expect simulate(only: [], () => tasks.map_index(2, i => cy.put_limits(sent[i]).status()))
+      == [204, 204]
+    expect cy.shown_limits() == both_limits
+  })
+}
+
+test "what was stated before an upgrade has no limits" {
+  inserts: List<Sql> = ["insert into abilities values (1, array['spin'], 10)"]
+  test_db.run(main, database.Migrations.steps[..8], inserts: inserts, () => {
+    expect director().get("/me").body
+      == `{"id":1,"name":"admin","rank":"director","skills":["spin"],"crossing_seconds":10}`
   })
 }
 
@@ -631,7 +717,7 @@ test "restating adds to no sheet, changes nobody else's, and marks all that's lo
   with_server(() => {
     var rng = random.new(seed)
     dancers = add_four_dancers()
-    anything = json.encode(samples.able(0, drawn.skills))
+    anything = body_stating(able(0, drawn.skills))
     for dancer in dancers { expect dancer.put("/me/abilities", anything).status() == 204 }
 
     id = add_tour(add_piece(samples.script(drawn.roles(edit rng))))
@@ -639,7 +725,7 @@ test "restating adds to no sheet, changes nobody else's, and marks all that's lo
     var expected = Printed.of(remove(id, "role 3"))
     for _ in 0..6 {
       at = rng.below(3)
-      stated = json.encode(drawn.abilities(edit rng))
+      stated = body_stating(drawn.abilities(edit rng))
       expect dancers[at].put("/me/abilities", stated).status() == 204
 
       now = Printed.of(show(id))
@@ -833,7 +919,7 @@ test "wherever a name or a skill is added, just the hidden characters are refuse
     script = samples.script([[passage("solo", 0, 10, skills: ["spin", "tilt"])]])
     piece = json.encode(script)
     _ = add_piece(script)
-    abilities = json.encode(samples.able(5, ["spin", "tilt"]))
+    abilities = body_stating(able(5, ["spin", "tilt"]))
     places = [
       ("/accounts", `{"name":"Ann","rank":"dancer"}`, "Ann", "name"),
       ("/tours", `{"piece_id":1,"name":"Spring"}`, "Spring", "name"),
@@ -909,7 +995,7 @@ test "what was saved with hidden characters can still be read, copied, removed a
 data Mirror { id: Int, dancers: List<TestClient>, now: Tour }
 
 fn Mirror.restate(edit self, dancer: DancerId, abilities: Abilities) {
-  expect @dancers[dancer - 1].put("/me/abilities", json.encode(abilities)).status() == 204
+  expect @dancers[dancer - 1].put("/me/abilities", body_stating(abilities)).status() == 204
   @now.restate(dancer, abilities)
 }
 
@@ -1049,6 +1135,7 @@ test "a dancer can tell that their partner has lost a passage, but not why" {
 // Each dancer has a skill with their name in it, which no passage needs.
 fn set_up_dancer(name: Str) -> Customer {
   (dancer, other) = (add_account(name), add_account("{name} understudy"))
+  expect dancer.put_limits(`"rest_seconds":5,"max_stage_seconds":170`).status() == 204
   expect dancer.states(10, ["{name.lower_ascii()} glide"]) == 204
   lead = passage("a", 0, 10, :right, :right, ["tilt"], partners: ["b"])
   var script = samples.script([[lead], [passage("b", 0, 10), passage("c", 20, 30)]])

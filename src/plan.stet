@@ -1,6 +1,5 @@
 // Who dances what in a touring copy, and what stops a dancer from taking a passage over.
 // A Plan may break the rules, as a proposal can. A Tour is a Plan that keeps them.
-import json { Json }
 import ./name { Name, Skill }
 import ./piece { DancerId, Passage, Piece, Seconds }
 import ./rules
@@ -8,8 +7,12 @@ import ./rules
 pub type Skills = List<Skill> where it.size <= 100, "can have at most 100 skills"
 
 // What a dancer says of themselves. Crossing is getting from one side to the other, off stage.
-pub data Abilities { skills: Skills, crossing_seconds: Seconds }
-pub Abilities is Json
+pub data Abilities {
+  skills: Skills,
+  crossing_seconds: Seconds,
+  rest_seconds: Seconds?,       // Before and after a passage that they take over.
+  max_stage_seconds: Seconds?,  // In any one copy, with their own passages.
+}
 
 // What becomes of a passage. It's kept for as long as its own role is in the cast. One that's
 // lost is unfilled because this dancer, who had taken it over, restated what they can do.

@@ -26,8 +26,13 @@ pub fn script(roles: [List<Passage>]) -> Script {
   }
 }
 
-pub fn able(crossing_seconds: Seconds, skills: List<Skill> = []) -> Abilities {
-  Abilities { skills, crossing_seconds }
+pub fn able(
+  crossing_seconds: Seconds,
+  skills: List<Skill> = [],
+  rest: Seconds? = none,
+  limit: Seconds? = none,
+) -> Abilities {
+  Abilities { skills, crossing_seconds, rest_seconds: rest, max_stage_seconds: limit }
 }
 
 // A touring copy for the full cast, who have stated these abilities, in the same order.

@@ -110,7 +110,14 @@ fn after_restating(
 fn load_abilities(edit tx: Tx, dancers: [DancerId]) -> Map<DancerId, Abilities> {
   stated = tx.all<StatedAbilities>("select * from {access.abilities_of(dancers)}")
   Map.of(stated, one => {
-    (one.dancer_id, Abilities { skills: one.skills, crossing_seconds: one.crossing_seconds })
+    abilities = Abilities {
+      skills: one.skills,
+      crossing_seconds: one.crossing_seconds,
+      rest_seconds: one.rest_seconds,
+      max_stage_seconds: one.max_stage_seconds,
+    }
+
+    (one.dancer_id, abilities)
   })
 }
 
