@@ -1,7 +1,7 @@
 // Random pieces and dancers, small and crowded enough that passages often get in each other's way.
 import random { Rng }
 import ./name { Name, Skill }
-import ./piece { DancerId, Passage, Side }
+import ./piece { DancerId, Passage, Seconds, Side }
 import ./plan { Abilities, Fate }
 import ./samples { able, passage }
 import ./tour { Tour }
@@ -22,7 +22,11 @@ fn some_skills(edit rng: Rng) -> List<Skill> {
 }
 
 pub fn abilities(edit rng: Rng) -> Abilities {
-  able(rng.below(12), some_skills(edit rng) + some_skills(edit rng))
+  able(rng.below(12), some_skills(edit rng) + some_skills(edit rng), rest: maybe_below(edit rng, 5))
+}
+
+pub fn maybe_below(edit rng: Rng, end: Seconds) -> Seconds? {
+  if rng.below(2) == 0 { none } else { rng.below(end) }
 }
 
 // Within a role, these differ only in case or in how an accent is written, or need escapes.

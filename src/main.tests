@@ -560,12 +560,16 @@ test "a copy whose row has been damaged isn't shown" {
 // ## Lost passages
 
 // The admin dances the Moon, which has these passages. Cy dances the Wind.
-fn Dancer.add_duet(self, moon: List<Passage>) -> Int {
+fn Dancer.add_duet(
+  self,
+  moon: List<Passage>,
+  wind: List<Passage> = [passage("gust", 400, 420)],
+) -> Int {
   add_piece(Script {
     title: "Duet",
     roles: [
       Role { name: "Moon", dancer_id: 1, passages: moon },
-      Role { name: "Wind", dancer_id: @id, passages: [passage("gust", 400, 420)] },
+      Role { name: "Wind", dancer_id: @id, passages: wind },
     ],
   })
 }
@@ -828,6 +832,74 @@ test "a removal fills the solo, and not the walk-on that would rule it out" {
     view = remove(add_tour(cy.add_duet(moon)), "Moon")
     expect standing(view) == "Wind: solo gust | walk-on unfilled"
     expect view.text_at("unfilled.0.candidates.0.obstacle") == "cannot_cross_to"
+  })
+}
+
+// ## Limits
+
+const gust: Passage = passage("gust", 100, 160)
+
+// Cy states these limits, and then a director makes a copy and removes the Moon.
+fn Dancer.tour_with(self, limits: Str, moon: List<Passage>) -> Int {
+  expect @put_limits(limits).status() == 204
+  add_tour_without_moon(@add_duet(moon, [gust]))
+}
+
+// What stops the Wind from taking each unfilled passage, as JSON.
+fn obstacles(view: Reply) -> List<Text> {
+  List.filled_by(view.int_at("unfilled.size"), i => {
+    view.json_at("unfilled.{i}.candidates.0").trim_prefix(`{"role":"Wind",`).trim_suffix("}")
+  })
+}
+
+const too_near_gust: Str = `"can_take":false,"obstacle":"needs_rest","other_passage":"gust"`
+
+test "a dancer takes a passage only with their rest on each side, whatever a director decides" {
+  with_server(() => {
+    cy = add_account("Cy")
+    moon = [passage("lull", 40, 80), passage("drift", 180, 220)]
+    view = show(cy.tour_with(`"rest_seconds":20`, moon))
+    expect standing(view) == "Wind: lull gust drift"
+    expect view.int_at("running_sheets.0.stage_seconds") == 140
+    expect view.int_at("running_sheets.0.added_seconds") == 80
+
+    id = cy.tour_with(`"rest_seconds":21`, moon)
+    expect standing(show(id)) == "Wind: gust | lull unfilled | drift unfilled"
+    expect obstacles(show(id)) == [too_near_gust, too_near_gust]
+
+    refusal = decide(id, [give("drift", "Wind")])
+    expect refusal.status() == 409 and refusal.text_at("code") == "needs_rest"
+    expect refusal.text_at("passage") == "drift" and refusal.text_at("other_passage") == "gust"
+  })
+}
+
+test "crossing isn't rest" {
+  with_server(() => {
+    cy = add_account("Cy")
+    piece_id = cy.add_duet([passage("drift", 190, 220, :right, :right)], [gust])
+    expect cy.put_limits(`"rest_seconds":20`).status() == 204
+    expect standing(show(add_tour_without_moon(piece_id))) == "Wind: gust drift"
+
+    expect cy.states(11) == 204
+    expect obstacles(show(add_tour_without_moon(piece_id))) == [too_near_gust]
+
+    expect cy.states(31) == 204
+    expect obstacles(show(add_tour_without_moon(piece_id)))
+      == [`"can_take":false,"obstacle":"cannot_cross_from","other_passage":"gust"`]
+  })
+}
+
+fn long_and_short() -> List<Passage> { [passage("long", 200, 300), passage("short", 310, 350)] }
+
+test "a dancer who states a rest keeps the longer of two passages that are too close" {
+  with_server(() => {
+    cy = add_account("Cy")
+    id = cy.tour_with(`"rest_seconds":null`, long_and_short())
+    expect standing(show(id)) == "Wind: gust long short"
+    for limits in [`"rest_seconds":20`, `"rest_seconds":null`] {
+      expect cy.put_limits(limits).status() == 204
+      expect standing(show(id)) == "Wind: gust long | short lost by Wind"
+    }
   })
 }
 

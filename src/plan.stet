@@ -14,6 +14,19 @@ pub data Abilities {
   max_stage_seconds: Seconds?,  // In any one copy, with their own passages.
 }
 
+pub fn Abilities.can_cross(self, first: Passage, second: Passage) -> Bool {
+  @spare_seconds(first, second) >= 0
+}
+
+pub fn Abilities.can_rest(self, first: Passage, second: Passage) -> Bool {
+  @spare_seconds(first, second) >= (@rest_seconds else 0)
+}
+
+// What's left of the gap between two passages once they've crossed, since crossing isn't rest.
+fn Abilities.spare_seconds(self, first: Passage, second: Passage) -> Int {
+  second.start - first.end - if first.exit == second.entry { 0 } else { @crossing_seconds }
+}
+
 // What becomes of a passage. It's kept for as long as its own role is in the cast. One that's
 // lost is unfilled because this dancer, who had taken it over, restated what they can do.
 pub type Fate = kept | reassigned(DancerId) | cut | unfilled | lost(DancerId)
@@ -35,6 +48,7 @@ pub type Obstacle =
   | busy(Name)
   | cannot_cross_from(Name)
   | cannot_cross_to(Name)
+  | needs_rest(Name)
 
 pub fn Obstacle.code(self) -> Literal {
   match self {
@@ -45,6 +59,7 @@ pub fn Obstacle.code(self) -> Literal {
     :busy(_) => "busy"
     :cannot_cross_from(_) => "cannot_cross_from"
     :cannot_cross_to(_) => "cannot_cross_to"
+    :needs_rest(_) => "needs_rest"
   }
 }
 
@@ -55,8 +70,8 @@ pub fn Obstacle.skill(self) -> Skill? {
 pub fn Obstacle.other_passage(self) -> Name? {
   match self {
     :not_in_cast | :nothing_stated | :lacks_skill(_) => none
-    :own_partner(other) | :busy(other) | :cannot_cross_from(other) | :cannot_cross_to(other) =>
-      other
+    :own_partner(other) | :busy(other) | :needs_rest(other) => other
+    :cannot_cross_from(other) | :cannot_cross_to(other) => other
   }
 }
 
@@ -123,7 +138,7 @@ pub fn Plan.obstacle(self, at: Size, dancer: DancerId) -> Obstacle? {
   claim if result is none { rules.is_free(self, dancer, at) }
   claim if result is none and rules.has_no_overlaps(self) { rules.can_take(self, dancer, at) }
 
-  @personal_obstacle(at, dancer) else @clash(at, dancer) else @crossing_obstacle(at, dancer)
+  @personal_obstacle(at, dancer) else @clash(at, dancer) else @gap_obstacle(at, dancer)
 }
 
 // An obstacle that doesn't depend on what else the dancer is doing.
@@ -153,20 +168,27 @@ fn Plan.clash(self, at: Size, dancer: DancerId) -> Obstacle? {
 }
 
 // Only the passages just before and just after matter, since one may carry its dancer across.
-fn Plan.crossing_obstacle(self, at: Size, dancer: DancerId) -> Obstacle? {
+fn Plan.gap_obstacle(self, at: Size, dancer: DancerId) -> Obstacle? {
   require at < @fates.size and @abilities.has(dancer)
   claim if rules.has_time(self, dancer, at) { result is none }
   claim if result is none and rules.has_no_overlaps(self) { rules.has_time(self, dancer, at) }
 
-  crossing = @abilities[dancer].crossing_seconds
-  if @last_before(at, dancer) is some(last)
-      and not can_cross(@passage(last), @passage(at), crossing) {
-    return :cannot_cross_from(@passage(last).name)
+  (stated, wanted) = (@abilities[dancer], @passage(at))
+  (last, next) = (@last_before(at, dancer), @first_after(at, dancer))
+  if last is some(other) and not stated.can_cross(@passage(other), wanted) {
+    return :cannot_cross_from(@passage(other).name)
   }
 
-  if @first_after(at, dancer) is some(next)
-      and not can_cross(@passage(at), @passage(next), crossing) {
-    return :cannot_cross_to(@passage(next).name)
+  if next is some(other) and not stated.can_cross(wanted, @passage(other)) {
+    return :cannot_cross_to(@passage(other).name)
+  }
+
+  if last is some(other) and not stated.can_rest(@passage(other), wanted) {
+    return :needs_rest(@passage(other).name)
+  }
+
+  if next is some(other) and not stated.can_rest(wanted, @passage(other)) {
+    return :needs_rest(@passage(other).name)
   }
 
   none
@@ -221,12 +243,7 @@ pub fn Plan.can_follow(self, dancer: DancerId, first: Size, second: Size) -> Boo
   require first < @fates.size and second < @fates.size and @abilities.has(dancer)
   claim result == rules.can_follow(self, dancer, first, second)
 
-  @passage(first).end <= @passage(second).start
-    and can_cross(@passage(first), @passage(second), @abilities[dancer].crossing_seconds)
-}
-
-fn can_cross(first: Passage, second: Passage, crossing: Seconds) -> Bool {
-  first.exit == second.entry or second.start - first.end >= crossing
+  @abilities[dancer].can_rest(@passage(first), @passage(second))
 }
 
 // A reassignment that can't be danced.

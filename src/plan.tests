@@ -44,3 +44,18 @@ test "a passage that ends on the other side saves a crossing" {
   own = [passage("a", 0, 10), passage("across", 10, 12, :left, :right)]
   expect obstacle_to(passage("wanted", 12, 20, :right), own, able(60)) is none
 }
+
+test "a dancer needs their rest before and after, to the second, and on top of any crossing" {
+  (side, rest) = each((piece.Side.left, 20), (piece.Side.right, 15))
+  (wanted, stated) = (passage("wanted", 30, 40, side, side), able(5, rest: rest))
+  expect obstacle_to(wanted, [passage("a", 0, 10), passage("b", 60, 70)], stated) is none
+  expect obstacle_to(wanted, [passage("a", 0, 11)], stated) == :needs_rest("a")
+  expect obstacle_to(wanted, [passage("b", 59, 70)], stated) == :needs_rest("b")
+  expect obstacle_to(wanted, [passage("a", 0, 11), passage("b", 59, 70)], stated)
+    == :needs_rest("a")
+}
+
+test "a crossing that can't be made is given before a rest that can't be had" {
+  own = [passage("a", 0, 29), passage("b", 41, 50, :right)]
+  expect obstacle_to(passage("wanted", 30, 40), own, able(5, rest: 5)) == :cannot_cross_to("b")
+}

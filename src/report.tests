@@ -98,6 +98,11 @@ fn expect_true_reason(report: Report, plan: Plan, wanted: Passage, candidate: Ca
       expect other.exit != wanted.entry and 0 <= wanted.start - other.end < stated.crossing_seconds
     "cannot_cross_to" =>
       expect wanted.exit != other.entry and 0 <= other.start - wanted.end < stated.crossing_seconds
+    "needs_rest" => {
+      (first, second) = if other.start < wanted.start { (other, wanted) } else { (wanted, other) }
+      crossed = first.end + if first.exit == second.entry { 0 } else { stated.crossing_seconds }
+      expect stated.rest_seconds is some(rest) and crossed <= second.start < crossed + rest
+    }
     else => panic("README.md lists no such obstacle")
   }
 }

@@ -38,12 +38,13 @@ pub spec fn precedes(plan: Plan, first: Int, second: Int) -> Bool {
     and plan.piece.slots[first].passage.end <= plan.piece.slots[second].passage.start
 }
 
-// The second passage enters on the other side from the first one's exit, too soon for this dancer.
+// The second passage starts before this dancer has had their rest, and crossed if they have to.
 pub spec fn is_too_tight(plan: Plan, dancer: DancerId, first: Int, second: Int) -> Bool {
   if not precedes(plan, first, second) { return false }
   stated = plan.abilities.get(dancer) else return true
   (a, b) = (plan.piece.slots[first].passage, plan.piece.slots[second].passage)
-  a.exit != b.entry and a.end + stated.crossing_seconds > b.start
+  rested = a.end + (stated.rest_seconds else 0)
+  rested > b.start or (a.exit != b.entry and rested + stated.crossing_seconds > b.start)
 }
 
 pub spec fn can_follow(plan: Plan, dancer: DancerId, first: Int, second: Int) -> Bool {

@@ -167,7 +167,9 @@ fn gets_through(plan: Plan, fates: [Fate], dancer: DancerId) -> Bool {
         }
 
         if now == slot.passage.start and side is some(was_at) {
-          if was_at != slot.passage.entry and seconds_off < stated.crossing_seconds { return false }
+          var resting = seconds_off
+          if was_at != slot.passage.entry { resting -= stated.crossing_seconds }
+          if resting < (stated.rest_seconds else 0) { return false }
         }
       }
 
