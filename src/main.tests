@@ -889,6 +889,41 @@ test "crossing isn't rest" {
   })
 }
 
+fn solo_glide_and_bow() -> List<Passage> {
+  [passage("solo", 200, 300), passage("glide", 400, 460), passage("bow", 500, 510)]
+}
+
+fn over_by(seconds: Int) -> Text {
+  `"can_take":false,"obstacle":"over_limit","seconds_over":` + "{seconds}"
+}
+
+test "a removal gives a dancer no more than their most time on stage" {
+  with_server(() => {
+    cy = add_account("Cy")
+    exactly = show(cy.tour_with(`"max_stage_seconds":170`, solo_glide_and_bow()))
+    expect standing(exactly) == "Wind: gust solo bow | glide unfilled"
+    expect obstacles(exactly) == [over_by(60)]
+
+    less = show(cy.tour_with(`"max_stage_seconds":169`, solo_glide_and_bow()))
+    expect standing(less) == "Wind: gust solo | glide unfilled | bow unfilled"
+    expect obstacles(less) == [over_by(51), over_by(1)]
+  })
+}
+
+test "a director can't take a dancer over their limit, but can make room in the same request" {
+  with_server(() => {
+    id = add_account("Cy").tour_with(`"max_stage_seconds":170`, solo_glide_and_bow())
+    before = show(id).body
+    refusal = decide(id, [give("glide", "Wind")])
+    expect refusal.status() == 409 and refusal.text_at("code") == "over_limit"
+    expect refusal.json_at("seconds_over") == "60" and show(id).body == before
+
+    view = decide(id, [give("glide", "Wind"), mark("solo", "cut")])
+    expect standing(view) == "Wind: gust glide bow"
+    expect view.int_at("running_sheets.0.stage_seconds") == 130
+  })
+}
+
 fn long_and_short() -> List<Passage> { [passage("long", 200, 300), passage("short", 310, 350)] }
 
 test "a dancer who states a rest keeps the longer of two passages that are too close" {

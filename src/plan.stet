@@ -49,6 +49,7 @@ pub type Obstacle =
   | cannot_cross_from(Name)
   | cannot_cross_to(Name)
   | needs_rest(Name)
+  | over_limit(Int)  // By this many seconds.
 
 pub fn Obstacle.code(self) -> Literal {
   match self {
@@ -60,6 +61,7 @@ pub fn Obstacle.code(self) -> Literal {
     :cannot_cross_from(_) => "cannot_cross_from"
     :cannot_cross_to(_) => "cannot_cross_to"
     :needs_rest(_) => "needs_rest"
+    :over_limit(_) => "over_limit"
   }
 }
 
@@ -69,10 +71,14 @@ pub fn Obstacle.skill(self) -> Skill? {
 
 pub fn Obstacle.other_passage(self) -> Name? {
   match self {
-    :not_in_cast | :nothing_stated | :lacks_skill(_) => none
+    :not_in_cast | :nothing_stated | :lacks_skill(_) | :over_limit(_) => none
     :own_partner(other) | :busy(other) | :needs_rest(other) => other
     :cannot_cross_from(other) | :cannot_cross_to(other) => other
   }
+}
+
+pub fn Obstacle.seconds_over(self) -> Int? {
+  if self is :over_limit(seconds) { seconds } else { none }
 }
 
 pub fn Plan.passage(self, at: Size) -> read Passage { @piece.slots[at].passage }
@@ -138,7 +144,10 @@ pub fn Plan.obstacle(self, at: Size, dancer: DancerId) -> Obstacle? {
   claim if result is none { rules.is_free(self, dancer, at) }
   claim if result is none and rules.has_no_overlaps(self) { rules.can_take(self, dancer, at) }
 
-  @personal_obstacle(at, dancer) else @clash(at, dancer) else @gap_obstacle(at, dancer)
+  @personal_obstacle(at, dancer)
+    else @clash(at, dancer)
+    else @gap_obstacle(at, dancer)
+    else @limit_obstacle(at, dancer)
 }
 
 // An obstacle that doesn't depend on what else the dancer is doing.
@@ -192,6 +201,16 @@ fn Plan.gap_obstacle(self, at: Size, dancer: DancerId) -> Obstacle? {
   }
 
   none
+}
+
+fn Plan.limit_obstacle(self, at: Size, dancer: DancerId) -> Obstacle? {
+  require at < @fates.size and @abilities.has(dancer)
+  claim (result is none) == rules.has_room(self, dancer, at)
+
+  limit = try @abilities[dancer].max_stage_seconds
+  added = if @dancer_of(at) == dancer { 0 } else { @passage(at).seconds() }
+  over = @stage_seconds(dancer) + added - limit
+  if over > 0 { :over_limit(over) } else { none }
 }
 
 fn Plan.last_before(self, at: Size, dancer: DancerId) -> Size? {

@@ -59,3 +59,11 @@ test "a crossing that can't be made is given before a rest that can't be had" {
   own = [passage("a", 0, 29), passage("b", 41, 50, :right)]
   expect obstacle_to(passage("wanted", 30, 40), own, able(5, rest: 5)) == :cannot_cross_to("b")
 }
+
+test "a dancer's most time on stage counts their own passages, and is the last obstacle given" {
+  (wanted, own) = (passage("wanted", 30, 40), [passage("own", 0, 25)])
+  expect obstacle_to(wanted, own, able(5, limit: 35)) is none
+  expect obstacle_to(wanted, own, able(5, limit: 34)) == :over_limit(1)
+  expect obstacle_to(wanted, own, able(5, limit: 0)) == :over_limit(35)
+  expect obstacle_to(wanted, own, able(5, rest: 6, limit: 0)) == :needs_rest("own")
+}

@@ -14,7 +14,12 @@ pub fn respond(request: http.Request, e: Error) -> http.Response {
   for (field, value) in details { message = message.replace("\{{field}}", value) }
 
   var body = json.object().put("error", message).put("code", e.client_code())
-  for (field, value) in details { body = body.put(field, value) }
+  for (field, value) in details {
+    // An error holds only text, but this is a number wherever else it's shown.
+    seconds = if field == "seconds_over" { value.to_int() } else { none }
+    body = if seconds is some(number) { body.put(field, number) } else { body.put(field, value) }
+  }
+
   http.json(e.status, body.finish())
 }
 
@@ -83,5 +88,6 @@ fn of_conflict(plan: Plan, found: Conflict) -> Error {
 
   if found.obstacle.skill() is some(skill) { details.push(("skill", skill)) }
   if found.obstacle.other_passage() is some(other) { details.push(("other_passage", other)) }
+  if found.obstacle.seconds_over() is some(over) { details.push(("seconds_over", "{over}")) }
   conflict(found.obstacle.code(), "This role's dancer couldn't dance this passage.", details)
 }

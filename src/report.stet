@@ -39,6 +39,7 @@ pub data Candidate {
   obstacle: Text? = none,
   skill: Skill? = none,
   other_passage: Name? = none,
+  seconds_over: Int? = none,
 }
 
 pub fn Report.of(tour: Tour) -> Report {
@@ -116,6 +117,7 @@ fn Candidate.of(role: Name, found: Obstacle?) -> Candidate {
     obstacle: obstacle.code(),
     skill: obstacle.skill(),
     other_passage: obstacle.other_passage(),
+    seconds_over: obstacle.seconds_over(),
   }
 }
 

@@ -70,11 +70,23 @@ pub spec fn has_time(plan: Plan, dancer: DancerId, at: Int) -> Bool {
   }
 }
 
+pub spec fn is_within_limit(plan: Plan, dancer: DancerId, seconds: Int) -> Bool {
+  stated = plan.abilities.get(dancer) else return true
+  seconds <= (stated.max_stage_seconds else seconds)
+}
+
+// With this passage on it, their sheet is within their most time on stage.
+pub spec fn has_room(plan: Plan, dancer: DancerId, at: Int) -> Bool {
+  added = if dances(plan, dancer, at) { 0 } else { length(plan, at) }
+  is_within_limit(plan, dancer, stage_seconds(plan, dancer) + added)
+}
+
 pub spec fn can_take(plan: Plan, dancer: DancerId, at: Int) -> Bool {
   plan.cast.has(dancer)
     and has_skills(plan, dancer, at)
     and is_free(plan, dancer, at)
     and has_time(plan, dancer, at)
+    and has_room(plan, dancer, at)
 }
 
 // Nobody is given two passages that overlap.
@@ -136,6 +148,11 @@ pub spec fn withdraws_only(before: Plan, after: Plan) -> Bool {
     }
 }
 
+pub spec fn length(plan: Plan, at: Int) -> Int {
+  if not (0 <= at < plan.fates.size) { return 0 }
+  plan.piece.slots[at].passage.end - plan.piece.slots[at].passage.start
+}
+
 // The dancer's time on stage, in the passages before this position.
 pub spec fn seconds_before(plan: Plan, dancer: DancerId, to: Int) -> Int {
   decreases max(to, 0)
@@ -143,7 +160,7 @@ pub spec fn seconds_before(plan: Plan, dancer: DancerId, to: Int) -> Int {
   if to <= 0 { return 0 }
   earlier = seconds_before(plan, dancer, to - 1)
   if not dances(plan, dancer, to - 1) { return earlier }
-  earlier + plan.piece.slots[to - 1].passage.end - plan.piece.slots[to - 1].passage.start
+  earlier + length(plan, to - 1)
 }
 
 pub spec fn stage_seconds(plan: Plan, dancer: DancerId) -> Int {
