@@ -916,7 +916,8 @@ test "a director can't take a dancer over their limit, but can make room in the 
     before = show(id).body
     refusal = decide(id, [give("glide", "Wind")])
     expect refusal.status() == 409 and refusal.text_at("code") == "over_limit"
-    expect refusal.json_at("seconds_over") == "60" and show(id).body == before
+    expect refusal.text_at("passage") == "glide" and refusal.json_at("seconds_over") == "60"
+    expect show(id).body == before
 
     view = decide(id, [give("glide", "Wind"), mark("solo", "cut")])
     expect standing(view) == "Wind: gust glide bow"

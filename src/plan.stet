@@ -268,17 +268,26 @@ pub fn Plan.can_follow(self, dancer: DancerId, first: Size, second: Size) -> Boo
 // A reassignment that can't be danced.
 pub data Conflict { at: Size, dancer: DancerId, obstacle: Obstacle }
 
-pub fn Plan.first_conflict(self) -> Conflict? {
+// The conflict to report of a proposal, whose fates were `before`. The earliest comes first, except
+// that a dancer's limits come after every other obstacle.
+pub fn Plan.first_conflict(self, before: [Fate]) -> Conflict? {
+  require before.size == @fates.size
   claim (result is none) == every at in 0..@fates.size { rules.is_fair(self, at) }
   claim if result is some(found) {
     found.at < @fates.size and @fates[found.at] == :reassigned(found.dancer)
   }
 
+  var of_limits = List<Conflict>()
   for at, fate in @fates {
     if fate is :reassigned(dancer) and @obstacle(at, dancer) is some(obstacle) {
-      return Conflict { at, dancer, obstacle }
+      found = Conflict { at, dancer, obstacle }
+      if obstacle is not :needs_rest(_) | :over_limit(_) { return found }
+      of_limits.push(found)
     }
   }
 
-  none
+  // One passage too many puts all of a sheet over its limit, so name one that has just been given.
+  of_limits.min_by(
+    found => (found.obstacle is :over_limit(_), @fates[found.at] == before[found.at])
+  )
 }

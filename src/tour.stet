@@ -237,6 +237,6 @@ pub fn Tour.revise(edit self, fates: [Fate]) {
   }
 
   proposal = Plan { ..copy @plan, fates }
-  if proposal.first_conflict() is some(conflict) { fail Refusal.conflict(conflict) }
+  if proposal.first_conflict(@plan.fates) is some(conflict) { fail Refusal.conflict(conflict) }
   @plan = proposal
 }

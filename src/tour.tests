@@ -1,6 +1,7 @@
 import random
 import ./drawn
 import ./piece { Passage, Side }
+import ./plan { Obstacle }
 import ./samples { able, full_tour, passage }
 
 // Dancer 1 has two solos, and the others have nothing to dance.
@@ -56,6 +57,28 @@ test "a passage that carries its dancer across can't be cut alone" {
   })
 
   tour.revise([:kept, :cut, :unfilled])
+}
+
+// Dancer 2 has taken over "a" and "c", which use up their limit, and is given one more.
+fn conflict_over(added: Passage) -> Conflict? {
+  removed = [passage("a", 0, 10), passage("c", 40, 50), added]
+  var tour = full_tour([removed, []], [able(5), able(5, rest: 3, limit: 20)])
+  _ = tour.remove(1)
+  tour.revise([:reassigned(2), :cut, :reassigned(2)])
+  tour.revise(List.filled(3, Fate.reassigned(2))) catch :conflict(found) { return found }
+  none
+}
+
+test "a refusal gives a limit only if nothing else is wrong, and names the passage that was added" {
+  (added, obstacle) = each(
+    (passage("b", 20, 30), Obstacle.over_limit(10)),
+    (passage("b", 20, 39), Obstacle.needs_rest("c")),
+    (passage("b", 11, 39), Obstacle.needs_rest("a")),
+    (passage("b", 11, 39, :left, :right), Obstacle.cannot_cross_to("c")),
+    (passage("b", 11, 30, skills: ["spin"]), Obstacle.lacks_skill("spin")),
+  )
+
+  expect conflict_over(added) == Conflict { at: 1, dancer: 2, obstacle }
 }
 
 // ## Offers
