@@ -22,7 +22,8 @@ fn some_skills(edit rng: Rng) -> List<Skill> {
 }
 
 pub fn abilities(edit rng: Rng) -> Abilities {
-  able(rng.below(12), some_skills(edit rng) + some_skills(edit rng), rest: maybe_below(edit rng, 5))
+  (rest, limit) = (maybe_below(edit rng, 5), maybe_below(edit rng, 24))
+  able(rng.below(12), some_skills(edit rng) + some_skills(edit rng), rest, limit)
 }
 
 pub fn maybe_below(edit rng: Rng, end: Seconds) -> Seconds? {

@@ -939,6 +939,66 @@ test "a dancer who states a rest keeps the longer of two passages that are too c
   })
 }
 
+test "a dancer who states a rest and a limit together keeps the most that fits both" {
+  with_server(() => {
+    cy = add_account("Cy")
+    id = cy.tour_with(`"rest_seconds":null`, long_and_short())
+    expect cy.put_limits(`"rest_seconds":20,"max_stage_seconds":150`).status() == 204
+    expect standing(show(id)) == "Wind: gust short | long lost by Wind"
+  })
+}
+
+test "a dancer who states a limit keeps the most seconds within it, and always their own passages" {
+  with_server(() => {
+    cy = add_account("Cy")
+    moon = [passage("one", 200, 300), passage("two", 400, 460), passage("three", 500, 550)]
+    outcomes = [
+      (170, "Wind: gust two three | one lost by Wind"),
+      (169, "Wind: gust one | two lost by Wind | three lost by Wind"),
+      (59, "Wind: gust | one lost by Wind | two lost by Wind | three lost by Wind"),
+    ]
+
+    for (limit, outcome) in outcomes {
+      id = cy.tour_with(`"max_stage_seconds":null`, moon)
+      expect standing(show(id)) == "Wind: gust one two three"
+      expect cy.put_limits(`"max_stage_seconds":` + "{limit}").status() == 204
+      expect standing(show(id)) == outcome
+
+      expect cy.put_limits(`"max_stage_seconds":null`).status() == 204
+      expect standing(show(id)) == outcome
+      expect obstacles(show(id)).all(obstacle => obstacle == `"can_take":true`)
+    }
+  })
+}
+
+test "limits that a later request leaves out still bind" {
+  with_server(() => {
+    cy = add_account("Cy")
+    expect cy.put_limits(both_limits).status() == 204 and cy.states(10, ["spin"]) == 204
+    moon = [passage("lull", 70, 90)] + solo_glide_and_bow()
+    view = show(add_tour_without_moon(cy.add_duet(moon, [gust])))
+    expect obstacles(view) == [too_near_gust, over_by(60)]
+  })
+}
+
+test "a limit that's stated just as a director gives out a passage is still kept" {
+  with_server(() => {
+    cy = add_account("Cy")
+    id = cy.tour_with(`"max_stage_seconds":null`, solo_glide_and_bow())
+    expect decide(id, [mark("glide", "unfilled")]).status() == 200
+
+    statuses = simulate(only: [], () => tasks.map_index(2, i => {
+      reply = if i == 0 { cy.put_limits(both_limits) } else { decide(id, [give("glide", "Wind")]) }
+      reply.status()
+    }))
+
+    expect statuses is [204, 200 | 409]  // The decision is accepted if it comes first.
+    expect cy.put_limits(`"max_stage_seconds":null`).status() == 204
+    glide = if statuses[1] == 200 { "glide lost by Wind" } else { "glide unfilled" }
+    expect standing(show(id)) == "Wind: gust solo bow | {glide}"
+  })
+}
+
 // ## Hidden characters
 
 fn expect_hidden(refusal: Reply, field: Str, code: Str) {

@@ -87,6 +87,14 @@ fn expect_true_reason(report: Report, plan: Plan, wanted: Passage, candidate: Ca
     return
   }
 
+  if obstacle == "over_limit" {
+    expect stated.max_stage_seconds is some(limit)
+      and candidate.seconds_over is some(over)
+      and over > 0
+      and limit + over == sheet.stage_seconds + wanted.end - wanted.start
+    return
+  }
+
   other = written(plan.piece.script, candidate.other_passage else panic("it names a passage"))
   expect report.role_dancing(other.name) == candidate.role
   match obstacle {

@@ -169,12 +169,34 @@ test "two passages that only fit together are both kept" {
     == [:kept, :reassigned(2), :reassigned(2), :lost(2), :kept]
 }
 
+test "a limit is shared by passages on either side of a dancer's own, and a tie keeps the latest" {
+  removed = [
+    passage("a", 0, 70),
+    passage("b", 70, 200),
+    passage("c", 300, 430),
+    passage("d", 430, 530),
+  ]
+  var tour = full_tour([removed, [passage("own", 200, 210)]], [able(0), able(0)])
+  tour.offer(tour.remove(1))
+  (limit, kept) = each(
+    (440, "a b own c d"),
+    (439, "b own c d"),
+    (339, "a own c d"),
+    (309, "b own c"),
+    (269, "own c d"),
+    (79, "own"),
+    (9, "own"),
+  )
+  plan = tour.restated(2, able(0, limit: limit)).plan
+  expect plan.passages_of(2).map(at => plan.passage(at).name).join(" ") == kept
+}
+
 // ## A run-through
 // This model plays a plan one second at a time, and shares nothing with the code or the claims.
 
 // Whether a dancer gets through the show, with these fates.
 fn gets_through(plan: Plan, fates: [Fate], dancer: DancerId) -> Bool {
-  var side: Side? = none, seconds_off = 0, was_new = false
+  var side: Side? = none, seconds_off = 0, seconds_on = 0, was_new = false
   for now in 0..drawn.last_second {
     var on_stage = 0
     for at, slot in plan.piece.slots {
@@ -202,9 +224,11 @@ fn gets_through(plan: Plan, fates: [Fate], dancer: DancerId) -> Bool {
 
     if on_stage > 1 { return false }
     seconds_off = if on_stage == 0 { seconds_off + 1 } else { 0 }
+    seconds_on += on_stage
   }
 
-  true
+  limit = plan.abilities.get(dancer)?.max_stage_seconds else return true
+  seconds_on <= limit or not fates.has(:reassigned(dancer))
 }
 
 test "every plan can be danced, and nothing that could be is refused or left out" (seed: u64) {
@@ -232,6 +256,17 @@ test "a crowded copy keeps the longer passages, through removals and slower cros
   for dancer in 2 + rng.below(2)..=4 { expect_removal(edit tour, dancer) }
   for crossing in 4..12 by 3 {
     expect_restatement(edit tour, 1, able(crossing, drawn.skills))
+  }
+}
+
+test "a crowded copy keeps the most that fits, as a dancer's limits tighten" (seed: u64) {
+  var rng = random.new(seed)
+  var tour = full_tour(drawn.roles(edit rng), List.filled(4, able(0, drawn.skills)))
+  for dancer in 2..=4 { expect_removal(edit tour, dancer) }
+  for crossing in 0..3 {
+    limit = max(time_on_stage(tour.plan, tour.plan.fates, 1) - rng.below(6), 0)
+    rest = drawn.maybe_below(edit rng, 3)
+    expect_restatement(edit tour, 1, able(crossing * rng.below(4), drawn.skills, rest, limit))
   }
 }
 

@@ -1,19 +1,15 @@
 // Which passages are withdrawn from a dancer who has restated what they can do.
 //
-// One passage can carry its dancer across to another, so they can't be judged one at a time. A pass
-// from the start finds the way to each passage that has the most time on stage, and a pass from the
-// end keeps each passage that's on the best way to the next one that's kept.
+// One passage can carry its dancer across to another, and under a limit a shorter start can leave
+// room for a longer end, so they can't be judged one at a time. A pass from the start finds every
+// total time on stage with which a dancer could reach each passage. Their goal is the greatest that
+// reaches the end within their limit, and a pass from the end keeps each passage that leads to it.
 part proofs/withdrawals
 
 import ./piece { DancerId }
 import ./plan { Fate, Plan }
 import ./rules
-
-// A way for a dancer to get to a passage, or to the end of the piece.
-data Way {
-  last: Size?,    // The passage that they dance just before, if there's one.
-  seconds: Size,  // Their time on stage up to there.
-}
+import ./totals { Totals }
 
 // Leaves each dancer the passages that fit and have the most seconds, and marks the rest as lost.
 pub fn withdraw_unfit(saved: Plan) -> Plan {
@@ -43,59 +39,91 @@ pub fn withdraw_unfit(saved: Plan) -> Plan {
     }
   }
 
-  ways = best_ways(saved)
-  var trimmed = copy saved
-  for at, fate in reverse saved.fates {
-    invariant is_trimmed_from(saved, ways, trimmed, at)
+  reached = totals_at_each(saved)
+  goals = Map.of(saved.cast, dancer => (dancer, goal_for(saved, reached, dancer)))
 
-    :reassigned(dancer) = fate else continue
-    if best_way(saved, ways, dancer, next_passage(trimmed, dancer, at))?.last != at {
-      trimmed.fates[at] = :lost(dancer)
-    }
+  // For each passage, the time on stage that its dancer needs before it, to end on their goal.
+  var needed = List.filled(saved.fates.size, 0), trimmed = copy saved
+  for at, fate in reverse saved.fates {
+    invariant is_trimmed_from(saved, Search { reached, goals, needed }, trimmed, at)
+
+    dancer = saved.dancer_of(at) else continue
+    next = next_passage(trimmed, dancer, at)
+    through = if next < needed.size { needed[next] } else { goals.get(dancer) else 0 }
+    needed[at] = through - saved.passage(at).seconds()
+
+    is_on_the_way =
+      reached[at] is some(before) and before.has(needed[at]) and can_go(saved, dancer, at, next)
+    if fate is not :kept and not is_on_the_way { trimmed.fates[at] = :lost(dancer) }
   }
 
-  proof trimming_is_right(saved, ways, trimmed)
+  proof trimming_is_right(saved, Search { reached, goals, needed }, trimmed)
   trimmed
 }
 
-// For each passage, its dancer's best way to it. There's none if they couldn't dance it.
-fn best_ways(saved: Plan) -> List<Way?> {
-  claim result.size == saved.fates.size and has_best_ways(saved, result)
+// For each passage, the totals with which its dancer could reach it. It's none if they couldn't
+// dance it.
+fn totals_at_each(saved: Plan) -> List<Totals?> {
+  claim result.size == saved.fates.size and has_all_totals(saved, result)
 
-  var ways = List<Way?>()
+  var reached = List<Totals?>()
   for at, fate in saved.fates {
-    ways.push(match fate {
-      :kept => best_way(saved, ways, saved.piece.slots[at].dancer_id, at)
+    reached.push(match fate {
+      :kept => totals_at(saved, reached, saved.piece.slots[at].dancer_id, at)
       :reassigned(dancer) if saved.personal_obstacle(at, dancer) is none =>
-        best_way(saved, ways, dancer, at)
+        totals_at(saved, reached, dancer, at)
       else => none
     })
   }
 
-  ways
+  reached
 }
 
-// They may skip any passage that they took over, but none of their own. On a tie, the way through
-// the later passage is best.
-fn best_way(saved: Plan, ways: [Way?], dancer: DancerId, to: Size) -> Way? {
-  require to <= ways.size <= saved.fates.size
-  claim is_best_way(saved, ways, dancer, to, result)
+// They may skip any passage that they took over, but none of their own.
+fn totals_at(saved: Plan, reached: [Totals?], dancer: DancerId, to: Size) -> Totals {
+  require to <= reached.size <= saved.fates.size
+  proved require has_all_totals(saved, reached)
+  claim are_totals_at(saved, reached, dancer, to, result)
 
-  var best: Way? = none
+  // Whatever leads to an earlier passage that enters on the same side also leads to this one.
+  // Taking that one's totals whole means that each passage is added in once for each side, and not
+  // once for every later passage.
+  var found = Totals(), similar: Size? = none
   for last in reverse 0..to {
     invariant has_no_own(saved, dancer, last, to)
-    invariant is_best_since(saved, ways, dancer, last, to, best)
-
-    if saved.dancer_of(last) != dancer { continue }
-    if ways[last] is some(before) and can_go(saved, dancer, last, to) {
-      seconds = before.seconds + saved.passage(last).seconds()
-      if best.map(way => way.seconds < seconds) else true { best = Way { last, seconds } }
+    invariant are_totals_since(saved, reached, dancer, last, to, found)
+    invariant if similar is some(at) {
+      at >= last and is_similar(saved, reached, dancer, at, to) and includes_all(found, reached, at)
     }
 
-    if saved.fates[last] is :kept { return best }
+    if saved.dancer_of(last) != dancer { continue }
+    before = reached[last] else continue
+    is_counted = similar is some(at) and can_go(saved, dancer, last, at)
+    if not is_counted and can_go(saved, dancer, last, to) {
+      found.add_all(before, saved.passage(last).seconds())
+    }
+
+    if saved.fates[last] is :kept { return found }
+    if similar is none
+        and to < saved.fates.size
+        and saved.passage(last).entry == saved.passage(to).entry {
+      found.add_all(before, 0)
+      similar = last
+    }
   }
 
-  best else Way { last: none, seconds: 0 }
+  found.add_all(Totals.just_zero(), 0)
+  found
+}
+
+// The most time on stage that fits. It's 0 if their own passages alone are over their limit, and
+// then no passage leads to it.
+fn goal_for(saved: Plan, reached: [Totals?], dancer: DancerId) -> Size {
+  proved require reached.size == saved.fates.size and has_all_totals(saved, reached)
+  claim is_goal(saved, reached, dancer, result)
+
+  limit = saved.abilities.get(dancer)?.max_stage_seconds
+  totals_at(saved, reached, dancer, saved.fates.size).greatest_within(limit) else 0
 }
 
 // Any passage can be their last, and they're never too slow for two of their own.

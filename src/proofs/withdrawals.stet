@@ -67,7 +67,7 @@ proof fn linked_passages_are_apart(plan: Plan, dancer: DancerId, first: Int, sec
 
 proof fn linked_is_fair(plan: Plan, dancer: DancerId, at: Size) {
   require at < plan.fates.size, plan.fates[at] == :reassigned(dancer)
-  require is_linked(plan, dancer), is_able(plan, dancer, at)
+  require is_linked(plan, dancer), is_able(plan, dancer, at), rules.has_room(plan, dancer, at)
   claim rules.can_take(plan, dancer, at)
 
   prove every other in 0..plan.fates.size {
@@ -101,323 +101,163 @@ proof fn idle_adds_nothing(plan: Plan, dancer: DancerId, from: Int, to: Int) {
   if from < to { idle_adds_nothing(plan, dancer, from, to - 1) }
 }
 
-proof fn losing_costs_time(saved: Plan, trimmed: Plan, dancer: DancerId, to: Size) {
-  require rules.withdraws_only(saved, trimmed), to <= saved.fates.size
-  decreases to
+proof fn last_adds_its_length(plan: Plan, dancer: DancerId, to: Size) {
+  spec last = last_danced(plan, dancer, to)
+  claim rules.seconds_before(plan, dancer, to)
+    == rules.seconds_before(plan, dancer, last) + rules.length(plan, last)
 
-  spec (had, has) =
-    (rules.seconds_before(saved, dancer, to), rules.seconds_before(trimmed, dancer, to))
-  claim has <= had
-  claim every at in 0..to {
-    if rules.dances(saved, dancer, at) and not rules.dances(trimmed, dancer, at) { has < had }
-  }
-
-  if to > 0 { losing_costs_time(saved, trimmed, dancer, to - 1) }
+  idle_adds_nothing(plan, dancer, last + 1, to)
 }
 
-// ## What the passes work out
+// ## What the first pass works out
 // A way comes from -1 if it has no passage before.
 
 spec fn has_no_own(plan: Plan, dancer: DancerId, from: Int, to: Int) -> Bool {
   every at in from..to { not is_own(plan, dancer, at) }
 }
 
-spec fn leads_to(saved: Plan, ways: [Way?], dancer: DancerId, from: Int, to: Int) -> Bool {
+spec fn leads_to(saved: Plan, dancer: DancerId, from: Int, to: Int) -> Bool {
   if not (-1 <= from < to and has_no_own(saved, dancer, from + 1, to)) { return false }
   from == -1
-    or (from < ways.size
-      and ways[from] is not none
-      and rules.dances(saved, dancer, from)
+    or (rules.dances(saved, dancer, from)
       and (to == saved.fates.size
         or (to < saved.fates.size and saved.fates[from] is :kept and saved.fates[to] is :kept)
         or rules.can_follow(saved, dancer, from, to)))
 }
 
-// The time on stage by the end of a passage, on the best way to it.
-spec fn seconds_through(saved: Plan, ways: [Way?], at: Int) -> Int {
-  claim result >= 0
-
-  if not (0 <= at < ways.size and at < saved.fates.size) { return 0 }
-  way = ways[at] else return 0
-  way.seconds + saved.piece.slots[at].passage.end - saved.piece.slots[at].passage.start
+spec fn starts_with(reached: [Totals?], at: Int, total: Int) -> Bool {
+  0 <= at < reached.size and reached[at] is some(before) and totals.holds(before, total)
 }
 
-spec fn is_preferred(saved: Plan, ways: [Way?], one: Int, other: Int) -> Bool {
-  (ours, theirs) = (seconds_through(saved, ways, one), seconds_through(saved, ways, other))
-  ours > theirs or (ours == theirs and one >= other)
-}
-
-spec fn leads_best(saved: Plan, ways: [Way?], dancer: DancerId, from: Int, to: Int) -> Bool {
-  leads_to(saved, ways, dancer, from, to) and every other in -1..to {
-    if leads_to(saved, ways, dancer, other, to) { is_preferred(saved, ways, from, other) }
-  }
-}
-
-spec fn comes_from(way: Way) -> Int {
-  if way.last is some(last) { last } else { -1 }
-}
-
-// It's the best of the ways that come from `since` or later.
-spec fn is_best_since(
+// They can come straight from one passage to another, with this much time on stage behind them.
+spec fn brings(
   saved: Plan,
-  ways: [Way?],
+  reached: [Totals?],
+  dancer: DancerId,
+  from: Int,
+  to: Int,
+  total: Int,
+) -> Bool {
+  leads_to(saved, dancer, from, to)
+    and if from == -1 {
+      total == 0
+    } else {
+      starts_with(reached, from, total - rules.length(saved, from))
+    }
+}
+
+spec fn arrives(saved: Plan, reached: [Totals?], dancer: DancerId, to: Int, total: Int) -> Bool {
+  any from in -1..to { brings(saved, reached, dancer, from, to, total) }
+}
+
+// They can arrive with each of these totals, and none that comes from `since` or later is missing.
+spec fn are_totals_since(
+  saved: Plan,
+  reached: [Totals?],
   dancer: DancerId,
   since: Int,
   to: Int,
-  found: Way?,
+  found: Totals,
 ) -> Bool {
-  way = found else return every from in since..to { not leads_to(saved, ways, dancer, from, to) }
-  comes_from(way) >= since
-    and leads_to(saved, ways, dancer, comes_from(way), to)
-    and way.seconds == seconds_through(saved, ways, comes_from(way))
-    and every from in since..to {
-      if leads_to(saved, ways, dancer, from, to) {
-        is_preferred(saved, ways, comes_from(way), from)
+  (every total: Int {
+    if totals.holds(found, total) { arrives(saved, reached, dancer, to, total) }
+  })
+    and every total: Int {
+      every from in since..to {
+        if brings(saved, reached, dancer, from, to, total) { totals.holds(found, total) }
       }
     }
 }
 
-spec fn is_best_way(saved: Plan, ways: [Way?], dancer: DancerId, to: Int, found: Way?) -> Bool {
-  is_best_since(saved, ways, dancer, -1, to, found)
+spec fn are_totals_at(
+  saved: Plan,
+  reached: [Totals?],
+  dancer: DancerId,
+  to: Int,
+  found: Totals,
+) -> Bool {
+  every total: Int {
+    totals.holds(found, total) == arrives(saved, reached, dancer, to, total)
+  }
 }
 
-spec fn has_best_way(saved: Plan, ways: [Way?], at: Int) -> Bool {
-  0 <= at < ways.size and at < saved.fates.size and match saved.fates[at] {
-    :kept => is_best_way(saved, ways, saved.piece.slots[at].dancer_id, at, ways[at])
+spec fn has_totals(saved: Plan, reached: [Totals?], at: Int) -> Bool {
+  0 <= at < reached.size and at < saved.fates.size and match saved.fates[at] {
+    :kept => reached[at] is some(found)
+      and are_totals_at(saved, reached, saved.piece.slots[at].dancer_id, at, found)
     :reassigned(dancer) if is_able(saved, dancer, at) =>
-      is_best_way(saved, ways, dancer, at, ways[at])
-    else => ways[at] is none
+      reached[at] is some(found) and are_totals_at(saved, reached, dancer, at, found)
+    else => reached[at] is none
   }
 }
 
-spec fn has_best_ways(saved: Plan, ways: [Way?]) -> Bool {
-  every at in 0..ways.size { has_best_way(saved, ways, at) }
+spec fn has_all_totals(saved: Plan, reached: [Totals?]) -> Bool {
+  every at in 0..reached.size { has_totals(saved, reached, at) }
 }
 
-spec fn is_trimmed_from(saved: Plan, ways: [Way?], trimmed: Plan, from: Size) -> Bool {
-  every at in from..saved.fates.size {
-    if saved.fates[at] is :reassigned(dancer) {
-      rules.dances(trimmed, dancer, at)
-        == leads_best(saved, ways, dancer, at, next_danced(trimmed, dancer, at))
+spec fn is_similar(saved: Plan, reached: [Totals?], dancer: DancerId, at: Int, to: Int) -> Bool {
+  0 <= at < to < saved.fates.size
+    and at < reached.size
+    and saved.fates[at] == :reassigned(dancer)
+    and reached[at] is not none
+    and saved.piece.slots[at].passage.entry == saved.piece.slots[to].passage.entry
+}
+
+spec fn includes_all(found: Totals, reached: [Totals?], at: Int) -> Bool {
+  every total: Int {
+    if starts_with(reached, at, total) { totals.holds(found, total) }
+  }
+}
+
+spec fn is_goal(saved: Plan, reached: [Totals?], dancer: DancerId, goal: Int) -> Bool {
+  end = saved.fates.size
+  (goal == 0
+      or (arrives(saved, reached, dancer, end, goal)
+        and rules.is_within_limit(saved, dancer, goal)))
+    and every total: Int {
+      if arrives(saved, reached, dancer, end, total)
+          and rules.is_within_limit(saved, dancer, total) {
+        total <= goal
+      }
+    }
+}
+
+// ## What the second pass works out
+
+spec data Search { reached: List<Totals?>, goals: Map<DancerId, Size>, needed: List<Int> }
+
+// The end of the piece is where they need their goal.
+spec fn needs(search: Search, dancer: DancerId, at: Int) -> Int {
+  if 0 <= at < search.needed.size { search.needed[at] } else { search.goals.get(dancer) else 0 }
+}
+
+spec fn is_judged(saved: Plan, search: Search, trimmed: Plan, dancer: DancerId, at: Int) -> Bool {
+  next = next_danced(trimmed, dancer, at)
+  through = needs(search, dancer, next)
+  needs(search, dancer, at) == through - rules.length(saved, at)
+    and rules.dances(trimmed, dancer, at)
+      == (is_own(saved, dancer, at) or brings(saved, search.reached, dancer, at, next, through))
+}
+
+spec fn is_trimmed_from(saved: Plan, search: Search, trimmed: Plan, from: Size) -> Bool {
+  search.needed.size == saved.fates.size and every dancer: DancerId {
+    every at in from..saved.fates.size {
+      if rules.dances(saved, dancer, at) { is_judged(saved, search, trimmed, dancer, at) }
     }
   }
 }
 
-spec fn is_trimmed(saved: Plan, ways: [Way?], trimmed: Plan) -> Bool {
+spec fn is_trimmed(saved: Plan, search: Search, trimmed: Plan) -> Bool {
   rules.withdraws_only(saved, trimmed)
-    and ways.size == saved.fates.size
-    and has_best_ways(saved, ways)
-    and is_trimmed_from(saved, ways, trimmed, 0)
+    and search.reached.size == saved.fates.size
+    and has_all_totals(saved, search.reached)
+    and (every dancer in saved.cast {
+      is_goal(saved, search.reached, dancer, needs(search, dancer, saved.fates.size))
+    })
+    and is_trimmed_from(saved, search, trimmed, 0)
 }
 
-// It's one of the dancer's passages, or the end of the piece.
-spec fn is_stop(plan: Plan, dancer: DancerId, at: Int) -> Bool {
-  at == plan.fates.size or rules.dances(plan, dancer, at)
-}
-
-// ## What's kept follows the best ways
-
-// Their own passages alone are always a way.
-proof fn own_has_a_way(saved: Plan, ways: [Way?], dancer: DancerId, since: Size, to: Size) {
-  require ways.size == saved.fates.size, has_best_ways(saved, ways)
-  require to == saved.fates.size or is_own(saved, dancer, to)
-  require since <= to, has_no_own(saved, dancer, since, to)
-  decreases since
-  claim any from in -1..to { leads_to(saved, ways, dancer, from, to) }
-
-  if since == 0 {
-    // With none of their own before it, they can come straight from the start.
-    prove leads_to(saved, ways, dancer, -1, to)
-  } else if is_own(saved, dancer, since - 1) {
-    own_has_a_way(saved, ways, dancer, since - 1, since - 1)
-  } else {
-    own_has_a_way(saved, ways, dancer, since - 1, to)
-  }
-}
-
-// The best of the ways that come from before `limit`, or -2 if there's none.
-spec fn best_before(saved: Plan, ways: [Way?], dancer: DancerId, limit: Int, to: Int) -> Int {
-  decreases max(limit + 1, 0)
-  claim result == -2 or (result < limit and leads_to(saved, ways, dancer, result, to))
-  claim every from in -1..limit {
-    if leads_to(saved, ways, dancer, from, to) {
-      result != -2 and is_preferred(saved, ways, result, from)
-    }
-  }
-
-  if limit < 0 { return -2 }
-  (last, rest) = (limit - 1, best_before(saved, ways, dancer, limit - 1, to))
-  if not leads_to(saved, ways, dancer, last, to) { return rest }
-  if rest == -2 or is_preferred(saved, ways, last, rest) { last } else { rest }
-}
-
-// If the best way to a stop came from a later passage, the second pass would have kept that one.
-proof fn trimmed_leads_best(saved: Plan, ways: [Way?], trimmed: Plan, dancer: DancerId, to: Size) {
-  require is_trimmed(saved, ways, trimmed), is_stop(trimmed, dancer, to)
-  claim leads_best(saved, ways, dancer, last_danced(trimmed, dancer, to), to)
-
-  if to == saved.fates.size or is_own(saved, dancer, to) {
-    own_has_a_way(saved, ways, dancer, to, to)
-  }
-
-  prove leads_best(saved, ways, dancer, best_before(saved, ways, dancer, to, to), to)
-}
-
-proof fn trimmed_has_the_seconds(
-  saved: Plan,
-  ways: [Way?],
-  trimmed: Plan,
-  dancer: DancerId,
-  to: Size,
-) {
-  require is_trimmed(saved, ways, trimmed), is_stop(trimmed, dancer, to)
-  decreases to
-  claim rules.seconds_before(trimmed, dancer, to)
-    == seconds_through(saved, ways, last_danced(trimmed, dancer, to))
-
-  last = last_danced(trimmed, dancer, to)
-  idle_adds_nothing(trimmed, dancer, last + 1, to)
-  if last != -1 {
-    trimmed_has_the_seconds(saved, ways, trimmed, dancer, last)
-    trimmed_leads_best(saved, ways, trimmed, dancer, last)
-    prove is_best_way(saved, ways, dancer, last, ways[last])
-  }
-}
-
-proof fn trimmed_suits(saved: Plan, ways: [Way?], trimmed: Plan, dancer: DancerId) {
-  require is_trimmed(saved, ways, trimmed)
-  claim rules.suits(trimmed, dancer)
-
-  prove every first in 0..trimmed.fates.size {
-    every second in 0..trimmed.fates.size {
-      if are_neighbors(trimmed, dancer, first, second) {
-        (is_own(trimmed, dancer, first) and is_own(trimmed, dancer, second))
-          or rules.can_follow(trimmed, dancer, first, second)
-      }
-    }
-  } by {
-    trimmed_leads_best(saved, ways, trimmed, dancer, second)
-  }
-
-  prove every at in 0..trimmed.fates.size {
-    if trimmed.fates[at] == :reassigned(dancer) { rules.can_take(trimmed, dancer, at) }
-  } by {
-    linked_is_fair(trimmed, dancer, at)
-  }
-}
-
-// ## No other choice is better
-
-// The first pass tries every way that fits, so none has more seconds than the one that it found.
-proof fn choice_is_tried(saved: Plan, ways: [Way?], other: Plan, dancer: DancerId, to: Size) {
-  require ways.size == saved.fates.size, has_best_ways(saved, ways)
-  require rules.withdraws_only(saved, other), rules.suits(other, dancer), is_stop(other, dancer, to)
-  decreases to
-
-  spec last = last_danced(other, dancer, to)
-  claim leads_to(saved, ways, dancer, last, to)
-  claim rules.seconds_before(other, dancer, to) <= seconds_through(saved, ways, last)
-
-  idle_adds_nothing(other, dancer, last + 1, to)
-  if last != -1 {
-    choice_is_tried(saved, ways, other, dancer, last)
-    prove has_best_way(saved, ways, last)
-    if not is_own(other, dancer, last) {
-      taker_is_linked(other, dancer, last)
-      prove next_danced(other, dancer, last) == to
-      prove is_able(saved, dancer, last)
-    } else if to < saved.fates.size and not is_own(other, dancer, to) {
-      taker_is_linked(other, dancer, to)
-    }
-  }
-}
-
-// Go back from a stop that they share. On a tie, the passage before it is the same, or ours is
-// later.
-proof fn trimmed_is_no_worse(
-  saved: Plan,
-  ways: [Way?],
-  trimmed: Plan,
-  other: Plan,
-  dancer: DancerId,
-  to: Size,
-) {
-  require is_trimmed(saved, ways, trimmed), is_stop(trimmed, dancer, to)
-  require rules.withdraws_only(saved, other), rules.suits(other, dancer), is_stop(other, dancer, to)
-  decreases to
-
-  spec (kept, rival) =
-    (rules.seconds_before(trimmed, dancer, to), rules.seconds_before(other, dancer, to))
-  claim kept >= rival
-  claim if kept == rival { rules.keeps_later(trimmed, other, dancer, to) }
-
-  trimmed_leads_best(saved, ways, trimmed, dancer, to)
-  trimmed_has_the_seconds(saved, ways, trimmed, dancer, to)
-  choice_is_tried(saved, ways, other, dancer, to)
-  (ours, theirs) = (last_danced(trimmed, dancer, to), last_danced(other, dancer, to))
-  if ours == theirs and ours != -1 {
-    idle_adds_nothing(trimmed, dancer, ours + 1, to)
-    idle_adds_nothing(other, dancer, ours + 1, to)
-    trimmed_is_no_worse(saved, ways, trimmed, other, dancer, ours)
-  } else if theirs < ours {
-    // This is the latest passage that the other choice lacks.
-    prove rules.dances(trimmed, dancer, ours) and not rules.dances(other, dancer, ours)
-  }
-}
-
-// A passage that fitted between two that are kept would be a better way to the second.
-proof fn takeable_is_kept(saved: Plan, ways: [Way?], trimmed: Plan, dancer: DancerId, at: Size) {
-  require is_trimmed(saved, ways, trimmed)
-  require rules.dances(saved, dancer, at), rules.can_take(trimmed, dancer, at)
-  claim rules.dances(trimmed, dancer, at)
-
-  if not rules.dances(trimmed, dancer, at) {
-    (last, next) = (last_danced(trimmed, dancer, at), next_danced(trimmed, dancer, at))
-    taker_is_linked(trimmed, dancer, at)
-    trimmed_leads_best(saved, ways, trimmed, dancer, next)
-    prove leads_to(saved, ways, dancer, last, at)
-    prove has_best_way(saved, ways, at)
-    prove leads_to(saved, ways, dancer, at, next)
-    prove seconds_through(saved, ways, at) > seconds_through(saved, ways, last)
-  }
-}
-
-proof fn trimming_is_right(saved: Plan, ways: [Way?], trimmed: Plan) {
-  require rules.accounts_for_all(saved), is_trimmed(saved, ways, trimmed)
+proof fn trimming_is_right(saved: Plan, search: Search, trimmed: Plan) {
+  require rules.accounts_for_all(saved), is_trimmed(saved, search, trimmed)
   claim rules.is_sound(trimmed)
-  claim every dancer: DancerId {
-    every at in 0..saved.fates.size {
-      if rules.dances(saved, dancer, at) and rules.can_take(trimmed, dancer, at) {
-        rules.dances(trimmed, dancer, at)
-      }
-    }
-  } by {
-    takeable_is_kept(saved, ways, trimmed, dancer, at)
-  }
-
-  claim every other: Plan {
-    every dancer: DancerId {
-      if rules.withdraws_only(saved, other) and rules.suits(other, dancer) {
-        rules.is_no_worse(trimmed, other, dancer)
-      }
-    }
-  } by {
-    trimmed_is_no_worse(saved, ways, trimmed, other, dancer, saved.fates.size)
-  }
-
-  claim every dancer: DancerId {
-    every at in 0..saved.fates.size {
-      if rules.dances(saved, dancer, at) and rules.suits(saved, dancer) {
-        rules.dances(trimmed, dancer, at)
-      }
-    }
-  } by {
-    // Keeping everything is one of the choices, and any other has fewer seconds.
-    losing_costs_time(saved, trimmed, dancer, saved.fates.size)
-  }
-
-  // A plan is sound if it suits each dancer.
-  prove every dancer: DancerId { rules.suits(trimmed, dancer) } by {
-    trimmed_suits(saved, ways, trimmed, dancer)
-  }
 }
