@@ -963,9 +963,11 @@ test "a dancer who states a limit keeps the most seconds within it, and always t
       expect standing(show(id)) == "Wind: gust one two three"
       expect cy.put_limits(`"max_stage_seconds":` + "{limit}").status() == 204
       expect standing(show(id)) == outcome
+      over = `[{"role":"Wind","obstacle":"over_limit","seconds_over":1}]`
+      expect show(id).json_at("warnings") == if limit == 59 { over } else { "[]" }
 
       expect cy.put_limits(`"max_stage_seconds":null`).status() == 204
-      expect standing(show(id)) == outcome
+      expect standing(show(id)) == outcome and show(id).json_at("warnings") == "[]"
       expect obstacles(show(id)).all(obstacle => obstacle == `"can_take":true`)
     }
   })
@@ -996,6 +998,32 @@ test "a limit that's stated just as a director gives out a passage is still kept
     expect cy.put_limits(`"max_stage_seconds":null`).status() == 204
     glide = if statuses[1] == 200 { "glide lost by Wind" } else { "glide unfilled" }
     expect standing(show(id)) == "Wind: gust solo bow | {glide}"
+  })
+}
+
+// ## Warnings
+
+test "a director is warned of a dancer's own passages that don't fit, and the dancer keeps them" {
+  with_server(() => {
+    cy = add_account("Cy")
+    expect cy.put_limits(`"rest_seconds":5,"max_stage_seconds":80`).status() == 204
+    squall = passage("squall", 170, 200, :right, :right, ["spin"])
+    id = add_tour(cy.add_duet([], [gust, squall]))
+    warnings = [
+      `{"role":"Moon","obstacle":"nothing_stated"}`,
+      `{"role":"Wind","obstacle":"lacks_skill","passage":"squall","skill":"spin"}`,
+      `{"role":"Wind","obstacle":"needs_rest","passage":"squall","other_passage":"gust"}`,
+      `{"role":"Wind","obstacle":"over_limit","seconds_over":10}`,
+    ]
+
+    expect show(id).json_at("warnings") == "[{warnings.join(",")}]"
+    expect cy.states(11) == 204
+    slower = warnings.map(warning => warning.replace("needs_rest", "cannot_cross_from"))
+    expect show(id).json_at("warnings") == "[{slower.join(",")}]"
+    expect remove(id, "Moon").json_at("warnings") == "[{slower[1..].join(",")}]"
+
+    expect cy.cues(id) == ["gust", "squall"]
+    expect not cy.client.get("/tours/{id}/sheet").contains("warnings")
   })
 }
 

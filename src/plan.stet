@@ -14,11 +14,11 @@ pub data Abilities {
   max_stage_seconds: Seconds?,  // In any one copy, with their own passages.
 }
 
-pub fn Abilities.can_cross(self, first: Passage, second: Passage) -> Bool {
+fn Abilities.can_cross(self, first: Passage, second: Passage) -> Bool {
   @spare_seconds(first, second) >= 0
 }
 
-pub fn Abilities.can_rest(self, first: Passage, second: Passage) -> Bool {
+fn Abilities.can_rest(self, first: Passage, second: Passage) -> Bool {
   @spare_seconds(first, second) >= (@rest_seconds else 0)
 }
 
@@ -200,6 +200,21 @@ fn Plan.gap_obstacle(self, at: Size, dancer: DancerId) -> Obstacle? {
     return :needs_rest(@passage(other).name)
   }
 
+  none
+}
+
+// What stops a dancer from getting to a passage from the one before it on their sheet.
+pub fn Plan.obstacle_before(self, at: Size, dancer: DancerId) -> Obstacle? {
+  require at < @fates.size and @abilities.has(dancer)
+  claim if rules.has_no_overlaps(self) {
+    (result is none) == every other in 0..@fates.size {
+      if rules.dances(self, dancer, other) { not rules.is_rushed(self, dancer, other, at) }
+    }
+  }
+
+  (stated, last) = (@abilities[dancer], @passage(try @last_before(at, dancer)))
+  if not stated.can_cross(last, @passage(at)) { return :cannot_cross_from(last.name) }
+  if not stated.can_rest(last, @passage(at)) { return :needs_rest(last.name) }
   none
 }
 

@@ -8,6 +8,7 @@ import ./plan { Fate, Obstacle, Plan }
 import ./rules
 import ./sheets { Rehearsal, Sheet }
 import ./tour { Tour }
+import ./warnings { Warning }
 
 pub data Report {
   removed_roles: List<Name>,
@@ -16,6 +17,7 @@ pub data Report {
   cut: List<Cut>,
   unfilled: List<Unfilled>,
   rehearsals: List<Rehearsal>,
+  warnings: List<Warning>,
 }
 
 pub Report is Json
@@ -64,6 +66,7 @@ pub fn Report.of(tour: Tour) -> Report {
 
   claim lists_roles(result, tour.plan)
   claim sheets.lists_rehearsals(result.rehearsals, tour.plan, none)
+  claim warnings.warns_of_misfits(result.warnings, tour.plan)
 
   plan = tour.plan
   var reassigned = List<Reassigned>(), cut = List<Cut>(), unfilled = List<Unfilled>()
@@ -86,6 +89,7 @@ pub fn Report.of(tour: Tour) -> Report {
     cut,
     unfilled,
     rehearsals: sheets.rehearsals(plan),
+    warnings: warnings.of_cast(tour),
   }
 
   proof agrees_with_script(report, tour)

@@ -115,7 +115,43 @@ fn expect_true_reason(report: Report, plan: Plan, wanted: Passage, candidate: Ca
   }
 }
 
-test "a report's partners, rehearsals and reasons agree with its sheets and the script" (
+// The warnings that a sheet calls for, from the top.
+fn warnings_for(sheet: Sheet, abilities: plan.Abilities?) -> List<Warning> {
+  role = sheet.role
+  stated = abilities else return [Warning { role, obstacle: "nothing_stated" }]
+  var expected = List<Warning>(), own_seconds = 0
+  for i, cue in sheet.cues {
+    if cue.taken_from is not none { continue }
+    own_seconds += cue.end - cue.start
+    if cue.skills.first_where(skill => not stated.skills.has(skill)) is some(skill) {
+      expected.push(Warning { role, obstacle: "lacks_skill", passage: cue.passage, skill })
+    }
+
+    last = sheet.cues.get(i - 1) else continue
+    crossed = last.end + if last.exit == cue.entry { 0 } else { stated.crossing_seconds }
+    if last.taken_from is none and cue.start < crossed + (stated.rest_seconds else 0) {
+      obstacle = if cue.start < crossed { "cannot_cross_from" } else { "needs_rest" }
+      expected.push(Warning { role, obstacle, passage: cue.passage, other_passage: last.passage })
+    }
+  }
+
+  if stated.max_stage_seconds is some(limit) and own_seconds > limit {
+    expected.push(Warning { role, obstacle: "over_limit", seconds_over: own_seconds - limit })
+  }
+
+  expected
+}
+
+test "a passage that carries a dancer between two of their own ends the warning about those" {
+  own = [passage("first", 0, 10), passage("last", 20, 30, :right)]
+  var tour =
+    full_tour([[passage("across", 12, 18, :left, :right)], own], [able(0), able(60, rest: 2)])
+  expect Report.of(tour).warnings.map(warning => warning.obstacle) == ["cannot_cross_from"]
+  tour.offer(tour.remove(1))
+  expect Report.of(tour).warnings.is_empty()
+}
+
+test "a report's partners, rehearsals, reasons and warnings agree with its sheets and the script" (
   seed: u64,
 ) {
   var rng = random.new(seed)
@@ -130,6 +166,10 @@ test "a report's partners, rehearsals and reasons agree with its sheets and the 
     for one in passages {
       for other in passages { expect_partnership(report, one, other) }
     }
+
+    expect report.warnings == report.running_sheets.flat_map(sheet => {
+      warnings_for(sheet, tour.plan.abilities.get(sheet.dancer_id))
+    })
 
     for unfilled in report.unfilled {
       wanted = written(tour.plan.piece.script, unfilled.passage)

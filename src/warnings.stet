@@ -1,0 +1,78 @@
+// What a director is told when a remaining role's own passages don't fit its dancer.
+import ./name { Name, Skill }
+import ./piece { DancerId }
+import ./plan { Obstacle, Plan }
+import ./rules
+import ./tour { Tour }
+
+pub data Warning {
+  role: Name,
+  obstacle: Text,
+  passage: Name? = none,
+  skill: Skill? = none,
+  other_passage: Name? = none,
+  seconds_over: Int? = none,
+}
+
+pub fn of_cast(tour: Tour) -> List<Warning> {
+  claim warns_of_misfits(result, tour.plan)
+
+  tour.plan.cast.flat_map(dancer => of_dancer(tour.plan, dancer))
+}
+
+fn of_dancer(plan: Plan, dancer: DancerId) -> List<Warning> {
+  proved require rules.is_sound(plan) and plan.cast.has(dancer)
+  claim result.is_empty() == fits(plan, dancer)
+  claim every warning in result { piece.plays(plan.piece, dancer, warning.role) }
+
+  role = plan.piece.role_of(dancer)
+  stated = plan.abilities.get(dancer) else return [Warning.of(role, :nothing_stated)]
+  var found = List<Warning>()
+  for at in plan.passages_of(dancer) {
+    if plan.fates[at] is not :kept { continue }
+    name = plan.passage(at).name
+    if plan.personal_obstacle(at, dancer) is some(obstacle) {
+      found.push(Warning.of(role, obstacle, name))
+    }
+
+    // What they took over always fits, so a passage that's too close is their own as well.
+    if plan.obstacle_before(at, dancer) is some(obstacle) {
+      found.push(Warning.of(role, obstacle, name))
+    }
+  }
+
+  // Nobody who is over their limit has taken anything over, so these seconds are all their own.
+  if stated.max_stage_seconds is some(limit) and plan.stage_seconds(dancer) > limit {
+    found.push(Warning.of(role, :over_limit(plan.stage_seconds(dancer) - limit)))
+  }
+
+  found
+}
+
+fn Warning.of(role: Name, obstacle: Obstacle, passage: Name? = none) -> Warning {
+  Warning {
+    role,
+    obstacle: obstacle.code(),
+    passage,
+    skill: obstacle.skill(),
+    other_passage: obstacle.other_passage(),
+    seconds_over: obstacle.seconds_over(),
+  }
+}
+
+// ## What the claims mean
+
+// A role has a warning exactly when it remains, and doesn't fit its dancer.
+pub spec fn warns_of_misfits(listed: [Warning], plan: Plan) -> Bool {
+  every role in plan.piece.script.roles {
+    listed.any(warning => warning.role == role.name)
+      == (plan.cast.has(role.dancer_id) and not fits(plan, role.dancer_id))
+  }
+}
+
+// The dancer has stated their abilities, and could be given each of their passages, even their own.
+pub spec fn fits(plan: Plan, dancer: DancerId) -> Bool {
+  plan.abilities.has(dancer) and every at in 0..plan.fates.size {
+    if rules.dances(plan, dancer, at) { rules.can_take(plan, dancer, at) }
+  }
+}
