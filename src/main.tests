@@ -1311,6 +1311,25 @@ test "nobody else can tell what a dancer states, even if it costs them a solo" {
   })
 }
 
+// Either limit would cost Bo "moonrise", and the director is warned that "swell" is too long for
+// them.
+test "nobody else can tell what limits a dancer states" {
+  set_time_limit(5m)
+  two_worlds.run(with_server, worlds => {
+    company = add_company()
+    _ = company.tour_without_moon()
+    _ = worlds.secretly_either(
+      owner: company.bo.client,
+      outsiders: [company.cy.client, company.ann.client, anonymous()],
+      () => company.bo.client.put("/me/abilities", body_stating(able(30, ["spin"]))),
+      () => company.bo.client.put(
+        "/me/abilities",
+        body_stating(able(30, ["spin"], rest: 45, limit: 59)),
+      ),
+    )
+  })
+}
+
 test "a dancer can tell that their partner has lost a passage, but not why" {
   set_time_limit(5m)
   two_worlds.run(with_server, worlds => {

@@ -2,6 +2,7 @@
 """Runs the largest pieces that the limits allow through the built server."""
 import json
 import os
+import random
 import subprocess
 import time
 import urllib.request
@@ -51,9 +52,13 @@ def passage(label, start, end, partners=()):
     }
 
 
-def state(tokens, skills, crossing_seconds):
+def state(tokens, skills, crossing_seconds, rest=None, limit=None):
+    stated = {
+        "skills": skills, "crossing_seconds": crossing_seconds,
+        "rest_seconds": rest, "max_stage_seconds": limit,
+    }
     for token in tokens:
-        call("PUT", "/me/abilities", {"skills": skills, "crossing_seconds": crossing_seconds}, token)
+        call("PUT", "/me/abilities", stated, token)
 
 
 def add_tour(ids, passages_by_role):
@@ -135,6 +140,60 @@ def many_copies(ids, tokens):
         assert sum("lost_by" in listed for listed in call("GET", tour)["unfilled"]) == PASSAGES
 
 
+def best_choice(cues, crossing, rest, limit):
+    """The cues to keep, of a sheet that was all taken over. It tries every pair, with no shortcuts."""
+    def can_follow(first, second):
+        return second["start"] - first["end"] >= rest + (first["exit"] != second["entry"]) * crossing
+
+    # Bit n of a cue's number is set if some choice that ends with that cue has n seconds.
+    totals = []
+    for cue in cues:
+        before = 1
+        for earlier, bits in zip(cues, totals):
+            if can_follow(earlier, cue):
+                before |= bits
+        totals.append(before << cue["end"] - cue["start"])
+
+    left = max((bits % (2 << limit)).bit_length() for bits in totals) - 1
+    kept = []
+    for cue, bits in reversed(list(zip(cues, totals))):
+        if left > 0 and bits >> left & 1 and (not kept or can_follow(cue, kept[0])):
+            kept.insert(0, cue)
+            left -= cue["end"] - cue["start"]
+    return kept
+
+
+def a_day_on_stage(ids, tokens):
+    """One dancer takes over 500 passages that fill 24 hours, in five copies, and then states limits."""
+    state(tokens, SKILLS, 0, limit=0)
+    state(tokens[1:2], SKILLS, 0)
+    times = [0] + sorted(random.Random(1).sample(range(1, 86400), PASSAGES - 1)) + [86400]
+    passages = [passage(i, times[i], times[i + 1]) for i in range(PASSAGES)]
+    first = add_tour(ids, [passages] + [[]] * (ROLES - 1))
+    new = {"piece_id": call("GET", first)["piece_id"], "name": name("copy")}
+    tours = [first] + ["/tours/%d" % call("POST", "/tours", new)["id"] for _ in range(4)]
+    for tour in tours:
+        sheet = remove(tour, 0)["running_sheets"][0]
+        assert sheet["stage_seconds"] == sheet["added_seconds"] == 86400
+
+    for crossing, rest, limit in [(0, 0, 86000), (30, 0, 60001), (30, 20, 30001), (30, 20, 0)]:
+        cues = best_choice(sheet["cues"], crossing, rest, limit)
+        assert len(cues) < len(sheet["cues"])
+        state(tokens[1:2], SKILLS, crossing, rest, limit)
+        for tour in tours:
+            sheet = call("GET", f"{tour}/sheet", token=tokens[1])
+            assert sheet["cues"] == cues and sheet["stage_seconds"] <= limit
+
+    unfilled = checked(call("GET", first))["unfilled"]
+    assert {one["obstacle"] for listed in unfilled for one in listed["candidates"]} == {"over_limit"}
+
+
+def nothing_fits_its_dancer(ids, tokens):
+    state(tokens, SKILLS[:-1], 86400, rest=86400, limit=0)
+    tour = add_tour(ids, [[passage(i, i, i + 1) for i in range(PASSAGES)]] + [[]] * (ROLES - 1))
+    assert len(checked(call("GET", tour))["warnings"]) == 2 * PASSAGES
+
+
 server = subprocess.Popen([os.environ["PROGRAM"]], env={**os.environ, "ADMIN_TOKEN": ADMIN_TOKEN})
 try:
     wait_for_server()
@@ -143,6 +202,8 @@ try:
     one_long_role(ids, tokens)
     everyone_partnered(ids, tokens)
     many_copies(ids, tokens)
+    a_day_on_stage(ids, tokens)
+    nothing_fits_its_dancer(ids, tokens)
 finally:
     server.terminate()
     server.wait()
