@@ -294,12 +294,27 @@ pub fn Plan.first_conflict(self, before: [Fate]) -> Conflict? {
 
   var of_limits = List<Conflict>()
   for at, fate in @fates {
+    invariant every found in of_limits {
+      found.at < at
+        and @fates[found.at] == :reassigned(found.dancer)
+        and not rules.is_fair(self, found.at)
+    }
+
+    invariant every i in 0..at {
+      if of_limits.is_empty() and @fates[i] is :reassigned(dancer) {
+        rules.is_free(self, dancer, i)
+          and (rules.is_fair(self, i) or not rules.has_no_overlaps(self))
+      }
+    }
+
     if fate is :reassigned(dancer) and @obstacle(at, dancer) is some(obstacle) {
       found = Conflict { at, dancer, obstacle }
       if obstacle is not :needs_rest(_) | :over_limit(_) { return found }
       of_limits.push(found)
     }
   }
+
+  prove if of_limits.is_empty() { rules.has_no_overlaps(self) }
 
   // One passage too many puts all of a sheet over its limit, so name one that has just been given.
   of_limits.min_by(

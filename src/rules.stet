@@ -1,4 +1,6 @@
 // The rules of a touring copy, for claims. They call none of the code that they judge.
+part proofs/rules
+
 import ./piece { DancerId, Piece, share_time }
 import ./plan { Plan }
 
@@ -156,6 +158,7 @@ pub spec fn length(plan: Plan, at: Int) -> Int {
 // The dancer's time on stage, in the passages before this position.
 pub spec fn seconds_before(plan: Plan, dancer: DancerId, to: Int) -> Int {
   decreases max(to, 0)
+  claim 0 <= result <= 86_400 * max(to, 0)
 
   if to <= 0 { return 0 }
   earlier = seconds_before(plan, dancer, to - 1)

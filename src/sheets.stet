@@ -50,6 +50,8 @@ pub fn handout(plan: Plan, dancer: DancerId) -> Handout? {
 pub fn running_sheet(plan: Plan, dancer: DancerId) -> Sheet {
   claim is_sheet_of(result, plan, dancer)
 
+  claim result.stage_seconds == rules.stage_seconds(plan, dancer)
+
   // It has all that the dancer dances, and nothing else.
   claim every at in 0..plan.fates.size {
     if rules.dances(plan, dancer, at) {
@@ -67,6 +69,17 @@ pub fn running_sheet(plan: Plan, dancer: DancerId) -> Sheet {
   }
 
   cues = plan.passages_of(dancer).map(at => cue_for(plan, at))
+  spec danced = range_list(0, plan.fates.size).filter(at => rules.dances(plan, dancer, at))
+  prove every i in 1..danced.size {
+    if rules.is_sound(plan) { rules.precedes(plan, danced[i - 1], danced[i]) }
+  } by {
+    prove danced[i - 1] < danced[i]
+    prove rules.is_fair(plan, danced[i - 1]) and rules.is_fair(plan, danced[i])
+    prove not rules.overlap(plan, danced[i - 1], danced[i])
+  }
+
+  proof rules.seconds_are_a_sum(plan, dancer, plan.fates.size)
+  proof cues_have_the_lengths(plan, cues, danced)
   Sheet {
     role: plan.piece.role_of(dancer),
     dancer_id: dancer,
@@ -126,6 +139,16 @@ table reason_to_rehearse(one: Fate, other: Fate) -> Reason? {
   :kept or :reassigned(_) | _                       => :partner_missing
   _                       | :kept or :reassigned(_) => :partner_missing
   _                       | _                       => none
+}
+
+proof fn cues_have_the_lengths(plan: Plan, cues: [Cue], danced: [Int]) {
+  require cues.size == danced.size, every i in 0..cues.size { shows(cues[i], plan, danced[i]) }
+  decreases cues.size
+  claim cues.sum(cue => cue.end - cue.start) == danced.sum(at => rules.length(plan, at))
+
+  if cues.size > 0 {
+    cues_have_the_lengths(plan, cues[..cues.size - 1], danced[..cues.size - 1])
+  }
 }
 
 // ## What the claims mean

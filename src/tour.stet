@@ -2,6 +2,7 @@
 import ./piece { DancerId, Piece }
 import ./plan { Abilities, Conflict, Fate, Plan }
 import ./rules
+import ./sheets
 import ./withdrawals
 
 pub type Tour { pub readonly plan: Plan }
@@ -21,6 +22,28 @@ pub proof fn nobody_is_harmed(tour: Tour, dancer: DancerId, a: Size, b: Size) {
   claim a == b or first.end <= second.start or second.end <= first.start
   claim not first.partners.has(second.name)
   claim tour.plan.cast.has(dancer)
+}
+
+// Nor does it tire a dancer. All else that they dance is at least their rest away from a passage
+// that they took over, and the lengths of their passages add up to no more than their limit.
+pub proof fn nobody_is_worn_out(tour: Tour, dancer: DancerId, taken: Size, other: Size) {
+  require taken < tour.plan.fates.size, tour.plan.fates[taken] == :reassigned(dancer)
+  require rules.dances(tour.plan, dancer, other)
+
+  spec (plan, slots) = (tour.plan, tour.plan.piece.slots)
+  spec (a, b) = (slots[taken].passage, slots[other].passage)
+  claim if other != taken and plan.abilities.get(dancer)?.rest_seconds is some(rest) {
+    a.end + rest <= b.start or b.end + rest <= a.start
+  }
+
+  claim if plan.abilities.get(dancer)?.max_stage_seconds is some(limit) {
+    if sheets.running_sheet(plan, dancer) returns sheet { sheet.stage_seconds <= limit }
+  }
+
+  prove rules.can_take(plan, dancer, taken)
+  if plan.abilities.get(dancer)?.rest_seconds is some(rest) {
+    rules.rest_is_from_all(plan, dancer, taken, other, rest)
+  }
 }
 
 // A copy for the full cast.
@@ -89,7 +112,12 @@ pub fn Tour.restate(edit self, dancer: DancerId, stated: Abilities) {
 
   var restated = copy @plan
   restated.abilities[dancer] = stated
-  prove every other: DancerId { other == dancer or rules.suits(restated, other) }
+  prove every other: DancerId {
+    if other != dancer { rules.suits(restated, other) }
+  } by {
+    rules.takes_the_same(@plan, restated, other)
+  }
+
   self = Tour.resume(restated)
 }
 
@@ -133,12 +161,19 @@ pub fn Tour.remove(edit self, dancer: DancerId) -> List<Size> {
   if not @plan.cast.has(dancer) { fail Refusal.already_removed }
   if @plan.cast.size == 1 { fail Refusal.last_role }
 
+  spec before = @plan
   vacated = @plan.passages_of(dancer)
   @plan.fates = List.filled_by(@plan.fates.size, at => {
     if @plan.dancer_of(at) == dancer { Fate.unfilled } else { @plan.fates[at] }
   })
 
   @plan.cast.retain(other => other != dancer)
+  prove every other: DancerId {
+    if other != dancer { rules.suits(@plan, other) }
+  } by {
+    rules.takes_the_same(before, @plan, other)
+  }
+
   vacated
 }
 
@@ -187,34 +222,8 @@ fn Tour.fill(edit self, at: Size) -> Bool {
   @plan.fates[at] = :reassigned(dancer)
 
   // The prover finds this by itself only after a long search.
-  proof taking_keeps_sound(before, @plan, dancer, at)
+  proof rules.taking_keeps_sound(before, @plan, dancer, at)
   true
-}
-
-// A passage that's added can come between two others, but it can't make either more rushed.
-proof fn taking_keeps_sound(before: Plan, after: Plan, dancer: DancerId, at: Size) {
-  require rules.is_sound(before), rules.can_take(before, dancer, at), before.fates[at] is :unfilled
-  require identical(after, Plan { ..before, fates: after.fates })
-  require after.fates == before.fates.with_item_at(at, :reassigned(dancer))
-  claim rules.is_sound(after)
-
-  // Each of these three saves much of that search.
-  prove every other: DancerId {
-    every i in 0..after.fates.size {
-      rules.dances(after, other, i)
-        == (rules.dances(before, other, i) or (other == dancer and i == at))
-    }
-  }
-
-  prove every other: DancerId {
-    every a in 0..after.fates.size {
-      every b in 0..after.fates.size {
-        if rules.is_rushed(after, other, a, b) { rules.is_rushed(before, other, a, b) }
-      }
-    }
-  }
-
-  prove every i in 0..after.fates.size { rules.is_fair(after, i) }
 }
 
 // The only changes are that some wanted passages went from unfilled to reassigned.

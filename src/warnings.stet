@@ -17,7 +17,17 @@ pub data Warning {
 pub fn of_cast(tour: Tour) -> List<Warning> {
   claim warns_of_misfits(result, tour.plan)
 
-  tour.plan.cast.flat_map(dancer => of_dancer(tour.plan, dancer))
+  var found = List<Warning>()
+  for done, dancer in tour.plan.cast {
+    invariant every role in tour.plan.piece.script.roles {
+      found.any(warning => warning.role == role.name)
+        == (tour.plan.cast[..done].has(role.dancer_id) and not fits(tour.plan, role.dancer_id))
+    }
+
+    found.append(of_dancer(tour.plan, dancer))
+  }
+
+  found
 }
 
 fn of_dancer(plan: Plan, dancer: DancerId) -> List<Warning> {
@@ -28,9 +38,11 @@ fn of_dancer(plan: Plan, dancer: DancerId) -> List<Warning> {
   role = plan.piece.role_of(dancer)
   stated = plan.abilities.get(dancer) else return [Warning.of(role, :nothing_stated)]
   var found = List<Warning>()
-  for at in plan.passages_of(dancer) {
-    if plan.fates[at] is not :kept { continue }
-    name = plan.passage(at).name
+  for at, slot in plan.piece.slots {
+    invariant found.is_empty() == every i in 0..at { is_unwarned(plan, dancer, i) }
+
+    if slot.dancer_id != dancer { continue }
+    name = slot.passage.name
     if plan.personal_obstacle(at, dancer) is some(obstacle) {
       found.push(Warning.of(role, obstacle, name))
     }
@@ -74,5 +86,13 @@ pub spec fn warns_of_misfits(listed: [Warning], plan: Plan) -> Bool {
 pub spec fn fits(plan: Plan, dancer: DancerId) -> Bool {
   plan.abilities.has(dancer) and every at in 0..plan.fates.size {
     if rules.dances(plan, dancer, at) { rules.can_take(plan, dancer, at) }
+  }
+}
+
+// If it's their own, they have its skills and can get to it in time.
+spec fn is_unwarned(plan: Plan, dancer: DancerId, at: Int) -> Bool {
+  if not (rules.dances(plan, dancer, at) and plan.fates[at] is :kept) { return true }
+  rules.has_skills(plan, dancer, at) and every other in 0..plan.fates.size {
+    if rules.dances(plan, dancer, other) { not rules.is_rushed(plan, dancer, other, at) }
   }
 }

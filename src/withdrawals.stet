@@ -40,7 +40,14 @@ pub fn withdraw_unfit(saved: Plan) -> Plan {
   }
 
   reached = totals_at_each(saved)
-  goals = Map.of(saved.cast, dancer => (dancer, goal_for(saved, reached, dancer)))
+  var goals = Map<DancerId, Size>()
+  for done, dancer in saved.cast {
+    invariant every i in 0..done {
+      is_goal(saved, reached, saved.cast[i], goals.get(saved.cast[i]) else 0)
+    }
+
+    goals[dancer] = goal_for(saved, reached, dancer)
+  }
 
   // For each passage, the time on stage that its dancer needs before it, to end on their goal.
   var needed = List.filled(saved.fates.size, 0), trimmed = copy saved

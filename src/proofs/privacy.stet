@@ -16,23 +16,6 @@ spec fn is_resumed(saved: Plan, resumed: Plan, viewer: DancerId) -> Bool {
   }
 }
 
-spec fn dances_the_same(one: Plan, two: Plan, viewer: DancerId) -> Bool {
-  every at in 0..one.fates.size {
-    rules.dances(one, viewer, at) == rules.dances(two, viewer, at)
-  }
-}
-
-proof fn suits_either(one: Plan, two: Plan, viewer: DancerId) {
-  require are_alike(one, two), one.fates == two.fates
-  require one.abilities.get(viewer) == two.abilities.get(viewer), rules.suits(one, viewer)
-  claim rules.suits(two, viewer)
-}
-
-proof fn same_seconds(one: Plan, two: Plan, viewer: DancerId, to: Size) {
-  require are_alike(one, two), one.fates == two.fates
-  claim rules.seconds_before(one, viewer, to) == rules.seconds_before(two, viewer, to)
-}
-
 // What was chosen in the second load was open to the first.
 proof fn no_worse_than_other(
   saved: Plan,
@@ -47,8 +30,8 @@ proof fn no_worse_than_other(
   claim rules.is_no_worse(before, after, viewer)
 
   mixed = Plan { ..saved, fates: after.fates }
-  suits_either(after, mixed, viewer)
-  same_seconds(after, mixed, viewer, after.fates.size)
+  rules.takes_the_same(after, mixed, viewer)
+  rules.same_seconds(after, mixed, viewer, after.fates.size)
 }
 
 proof fn same_from(one: Plan, two: Plan, viewer: DancerId, from: Size) {
@@ -66,7 +49,7 @@ proof fn same_passages(saved: Plan, other: Plan, before: Plan, after: Plan, view
   require are_alike(saved, other), saved.fates == other.fates
   require saved.abilities.get(viewer) == other.abilities.get(viewer)
   require is_resumed(saved, before, viewer), is_resumed(other, after, viewer)
-  claim are_alike(before, after) and dances_the_same(before, after, viewer)
+  claim are_alike(before, after) and rules.dances_the_same(before, after, viewer)
   claim every at in 0..before.fates.size {
     (before.fates[at] is :kept) == (after.fates[at] is :kept)
   }
@@ -83,7 +66,7 @@ proof fn same_passages(saved: Plan, other: Plan, before: Plan, after: Plan, view
 spec fn look_alike(one: Plan, two: Plan, viewer: DancerId) -> Bool {
   are_alike(one, two)
     and has_same_partners(one, two, viewer)
-    and dances_the_same(one, two, viewer)
+    and rules.dances_the_same(one, two, viewer)
     and every at in 0..one.fates.size { (one.fates[at] is :kept) == (two.fates[at] is :kept) }
 }
 

@@ -257,7 +257,276 @@ spec fn is_trimmed(saved: Plan, search: Search, trimmed: Plan) -> Bool {
     and is_trimmed_from(saved, search, trimmed, 0)
 }
 
+// It's one of the dancer's passages, or the end of the piece.
+spec fn is_stop(plan: Plan, dancer: DancerId, at: Int) -> Bool {
+  at == plan.fates.size or rules.dances(plan, dancer, at)
+}
+
+// They can get there with just the time on stage that they need.
+spec fn is_on_course(saved: Plan, search: Search, dancer: DancerId, at: Int) -> Bool {
+  arrives(saved, search.reached, dancer, at, needs(search, dancer, at))
+}
+
+// ## What's kept leads to the goal
+
+proof fn without_goal_all_is_lost(
+  saved: Plan,
+  search: Search,
+  trimmed: Plan,
+  dancer: DancerId,
+  at: Size,
+) {
+  require is_trimmed(saved, search, trimmed), needs(search, dancer, saved.fates.size) == 0
+  require rules.dances(trimmed, dancer, at)
+  decreases saved.fates.size - at
+  claim needs(search, dancer, at) < 0 and is_own(saved, dancer, at)
+
+  next = next_danced(trimmed, dancer, at)
+  prove is_judged(saved, search, trimmed, dancer, at)
+  if next < saved.fates.size {
+    without_goal_all_is_lost(saved, search, trimmed, dancer, next)
+  }
+}
+
+// If a later passage brought them to a stop with what they need, the second pass would have kept
+// it.
+proof fn latest_is_kept(saved: Plan, search: Search, trimmed: Plan, dancer: DancerId, to: Size) {
+  require is_trimmed(saved, search, trimmed), is_stop(trimmed, dancer, to)
+  require is_on_course(saved, search, dancer, to)
+
+  spec (last, total) = (last_danced(trimmed, dancer, to), needs(search, dancer, to))
+  claim every from in last + 1..to { not brings(saved, search.reached, dancer, from, to, total) }
+  claim brings(saved, search.reached, dancer, last, to, total)
+  claim last == -1 or needs(search, dancer, last) == total - rules.length(saved, last)
+  claim last == -1 or is_on_course(saved, search, dancer, last)
+
+  prove every from in last + 1..to {
+    not brings(saved, search.reached, dancer, from, to, total)
+  } by {
+    prove next_danced(trimmed, dancer, from) == to
+    prove if rules.dances(saved, dancer, from) { is_judged(saved, search, trimmed, dancer, from) }
+  }
+
+  if last != -1 {
+    prove next_danced(trimmed, dancer, last) == to
+    prove is_judged(saved, search, trimmed, dancer, last)
+    prove has_totals(saved, search.reached, last)
+  }
+}
+
+proof fn stays_on_course(saved: Plan, search: Search, trimmed: Plan, dancer: DancerId, at: Size) {
+  require is_trimmed(saved, search, trimmed), is_stop(trimmed, dancer, at)
+  require is_on_course(saved, search, dancer, saved.fates.size)
+  decreases saved.fates.size - at
+  claim is_on_course(saved, search, dancer, at)
+
+  if at < saved.fates.size {
+    next = next_danced(trimmed, dancer, at)
+    stays_on_course(saved, search, trimmed, dancer, next)
+    latest_is_kept(saved, search, trimmed, dancer, next)
+    prove last_danced(trimmed, dancer, next) == at
+  }
+}
+
+proof fn trimmed_has_the_seconds(
+  saved: Plan,
+  search: Search,
+  trimmed: Plan,
+  dancer: DancerId,
+  to: Size,
+) {
+  require is_trimmed(saved, search, trimmed), is_stop(trimmed, dancer, to)
+  require is_on_course(saved, search, dancer, to)
+  decreases to
+  claim rules.seconds_before(trimmed, dancer, to) == needs(search, dancer, to)
+
+  last = last_danced(trimmed, dancer, to)
+  last_adds_its_length(trimmed, dancer, to)
+  latest_is_kept(saved, search, trimmed, dancer, to)
+  if last != -1 {
+    trimmed_has_the_seconds(saved, search, trimmed, dancer, last)
+  }
+}
+
+proof fn trimmed_is_linked(saved: Plan, search: Search, trimmed: Plan, dancer: DancerId) {
+  require is_trimmed(saved, search, trimmed), is_on_course(saved, search, dancer, saved.fates.size)
+  claim is_linked(trimmed, dancer)
+
+  prove every first in 0..trimmed.fates.size {
+    every second in 0..trimmed.fates.size {
+      if are_neighbors(trimmed, dancer, first, second) {
+        (is_own(trimmed, dancer, first) and is_own(trimmed, dancer, second))
+          or rules.can_follow(trimmed, dancer, first, second)
+      }
+    }
+  } by {
+    stays_on_course(saved, search, trimmed, dancer, second)
+    latest_is_kept(saved, search, trimmed, dancer, second)
+    prove last_danced(trimmed, dancer, second) == first
+  }
+}
+
+proof fn kept_is_fair(saved: Plan, search: Search, trimmed: Plan, dancer: DancerId, at: Size) {
+  require is_trimmed(saved, search, trimmed)
+  require at < trimmed.fates.size, trimmed.fates[at] == :reassigned(dancer)
+  claim rules.can_take(trimmed, dancer, at)
+
+  end = saved.fates.size
+  prove is_judged(saved, search, trimmed, dancer, at)
+  prove has_totals(saved, search.reached, at)
+  prove is_able(saved, dancer, at)
+  if needs(search, dancer, end) == 0 {
+    without_goal_all_is_lost(saved, search, trimmed, dancer, at)
+  } else {
+    prove is_goal(saved, search.reached, dancer, needs(search, dancer, end))
+    trimmed_has_the_seconds(saved, search, trimmed, dancer, end)
+    trimmed_is_linked(saved, search, trimmed, dancer)
+    linked_is_fair(trimmed, dancer, at)
+  }
+}
+
+// ## No other choice is better
+
+// The first pass tries every way that fits, so it has the total of each.
+proof fn choice_is_tried(saved: Plan, reached: [Totals?], other: Plan, dancer: DancerId, to: Size) {
+  require reached.size == saved.fates.size, has_all_totals(saved, reached)
+  require rules.withdraws_only(saved, other), rules.suits(other, dancer), is_stop(other, dancer, to)
+  decreases to
+
+  spec last = last_danced(other, dancer, to)
+  claim brings(saved, reached, dancer, last, to, rules.seconds_before(other, dancer, to))
+
+  last_adds_its_length(other, dancer, to)
+  if last != -1 {
+    choice_is_tried(saved, reached, other, dancer, last)
+    prove arrives(saved, reached, dancer, last, rules.seconds_before(other, dancer, last))
+    prove has_totals(saved, reached, last)
+    if not is_own(other, dancer, last) {
+      taker_is_linked(other, dancer, last)
+      prove next_danced(other, dancer, last) == to
+      prove is_able(saved, dancer, last)
+    } else if to < saved.fates.size and not is_own(other, dancer, to) {
+      taker_is_linked(other, dancer, to)
+    }
+
+    prove leads_to(saved, dancer, last, to)
+    prove starts_with(reached, last, rules.seconds_before(other, dancer, last))
+  }
+}
+
+// Go back from a stop that both reach with the same seconds. The passage before it is the same, or
+// ours is later.
+proof fn tie_keeps_later(
+  saved: Plan,
+  search: Search,
+  trimmed: Plan,
+  other: Plan,
+  dancer: DancerId,
+  to: Size,
+) {
+  require is_trimmed(saved, search, trimmed), is_stop(trimmed, dancer, to)
+  require rules.withdraws_only(saved, other), rules.suits(other, dancer), is_stop(other, dancer, to)
+  require rules.seconds_before(other, dancer, to) == needs(search, dancer, to)
+  decreases to
+  claim rules.keeps_later(trimmed, other, dancer, to)
+
+  choice_is_tried(saved, search.reached, other, dancer, to)
+  latest_is_kept(saved, search, trimmed, dancer, to)
+  (ours, theirs) = (last_danced(trimmed, dancer, to), last_danced(other, dancer, to))
+  prove theirs <= ours
+  if ours == theirs and ours != -1 {
+    last_adds_its_length(other, dancer, to)
+    tie_keeps_later(saved, search, trimmed, other, dancer, ours)
+  } else if theirs < ours {
+    // This is the latest passage that the other choice lacks.
+    prove rules.dances(trimmed, dancer, ours) and not rules.dances(other, dancer, ours)
+  }
+}
+
+proof fn trimmed_is_no_worse(
+  saved: Plan,
+  search: Search,
+  trimmed: Plan,
+  other: Plan,
+  dancer: DancerId,
+) {
+  require is_trimmed(saved, search, trimmed)
+  require rules.withdraws_only(saved, other), rules.suits(other, dancer)
+  claim rules.is_no_worse(trimmed, other, dancer)
+
+  end = saved.fates.size
+  if other.fates.find(:reassigned(dancer)) is some(taken) {
+    // A choice that takes anything over is within the limit, so the goal is at least as great.
+    total = rules.stage_seconds(other, dancer)
+    prove rules.can_take(other, dancer, taken)
+    prove is_goal(saved, search.reached, dancer, needs(search, dancer, end))
+    choice_is_tried(saved, search.reached, other, dancer, end)
+    prove arrives(saved, search.reached, dancer, end, total)
+    prove total <= needs(search, dancer, end)
+    prove is_on_course(saved, search, dancer, end)
+    trimmed_has_the_seconds(saved, search, trimmed, dancer, end)
+    if total == needs(search, dancer, end) {
+      tie_keeps_later(saved, search, trimmed, other, dancer, end)
+    }
+  } else {
+    rules.losing_costs_time(trimmed, other, dancer, end)
+  }
+}
+
+// If a lost passage could still be taken, keeping it too would be a better choice.
+proof fn takeable_is_kept(saved: Plan, search: Search, trimmed: Plan, dancer: DancerId, at: Size) {
+  require is_trimmed(saved, search, trimmed), rules.suits(trimmed, dancer)
+  require rules.dances(saved, dancer, at), rules.can_take(trimmed, dancer, at)
+  claim rules.dances(trimmed, dancer, at)
+
+  if not rules.dances(trimmed, dancer, at) {
+    better = Plan { ..trimmed, fates: trimmed.fates.with_item_at(at, :reassigned(dancer)) }
+    rules.taking_still_suits(trimmed, better, dancer, at)
+    rules.losing_costs_time(better, trimmed, dancer, saved.fates.size)
+    trimmed_is_no_worse(saved, search, trimmed, better, dancer)
+  }
+}
+
 proof fn trimming_is_right(saved: Plan, search: Search, trimmed: Plan) {
   require rules.accounts_for_all(saved), is_trimmed(saved, search, trimmed)
   claim rules.is_sound(trimmed)
+  claim every dancer: DancerId {
+    every at in 0..saved.fates.size {
+      if rules.dances(saved, dancer, at) and rules.can_take(trimmed, dancer, at) {
+        rules.dances(trimmed, dancer, at)
+      }
+    }
+  } by {
+    takeable_is_kept(saved, search, trimmed, dancer, at)
+  }
+
+  claim every other: Plan {
+    every dancer: DancerId {
+      if rules.withdraws_only(saved, other) and rules.suits(other, dancer) {
+        rules.is_no_worse(trimmed, other, dancer)
+      }
+    }
+  } by {
+    trimmed_is_no_worse(saved, search, trimmed, other, dancer)
+  }
+
+  claim every dancer: DancerId {
+    every at in 0..saved.fates.size {
+      if rules.dances(saved, dancer, at) and rules.suits(saved, dancer) {
+        rules.dances(trimmed, dancer, at)
+      }
+    }
+  } by {
+    // Keeping everything is one of the choices, and any other has fewer seconds.
+    trimmed_is_no_worse(saved, search, trimmed, saved, dancer)
+    rules.losing_costs_time(saved, trimmed, dancer, saved.fates.size)
+  }
+
+  prove every dancer: DancerId {
+    every at in 0..trimmed.fates.size {
+      if trimmed.fates[at] == :reassigned(dancer) { rules.can_take(trimmed, dancer, at) }
+    }
+  } by {
+    kept_is_fair(saved, search, trimmed, dancer, at)
+  }
 }
