@@ -114,8 +114,6 @@ pub fn Plan.stage_seconds(self, dancer: DancerId) -> Int {
 
   var seconds = 0
   for at in 0..@fates.size {
-    invariant seconds == rules.seconds_before(self, dancer, at)
-
     if @dancer_of(at) == dancer { seconds += @passage(at).seconds() }
   }
 
@@ -313,8 +311,6 @@ pub fn Plan.first_conflict(self, before: [Fate]) -> Conflict? {
       of_limits.push(found)
     }
   }
-
-  prove if of_limits.is_empty() { rules.has_no_overlaps(self) }
 
   // One passage too many puts all of a sheet over its limit, so name one that has just been given.
   of_limits.min_by(

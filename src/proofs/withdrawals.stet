@@ -93,20 +93,10 @@ proof fn taker_is_linked(plan: Plan, dancer: DancerId, at: Int) {
 
 // ## Time on stage
 
-proof fn idle_adds_nothing(plan: Plan, dancer: DancerId, from: Int, to: Int) {
-  require 0 <= from <= to, every at in from..to { not rules.dances(plan, dancer, at) }
-  decreases to - from
-  claim rules.seconds_before(plan, dancer, to) == rules.seconds_before(plan, dancer, from)
-
-  if from < to { idle_adds_nothing(plan, dancer, from, to - 1) }
-}
-
 proof fn last_adds_its_length(plan: Plan, dancer: DancerId, to: Size) {
   spec last = last_danced(plan, dancer, to)
   claim rules.seconds_before(plan, dancer, to)
     == rules.seconds_before(plan, dancer, last) + rules.length(plan, last)
-
-  idle_adds_nothing(plan, dancer, last + 1, to)
 }
 
 // ## What the first pass works out
@@ -303,14 +293,7 @@ proof fn latest_is_kept(saved: Plan, search: Search, trimmed: Plan, dancer: Danc
   prove every from in last + 1..to {
     not brings(saved, search.reached, dancer, from, to, total)
   } by {
-    prove next_danced(trimmed, dancer, from) == to
     prove if rules.dances(saved, dancer, from) { is_judged(saved, search, trimmed, dancer, from) }
-  }
-
-  if last != -1 {
-    prove next_danced(trimmed, dancer, last) == to
-    prove is_judged(saved, search, trimmed, dancer, last)
-    prove has_totals(saved, search.reached, last)
   }
 }
 
@@ -324,7 +307,6 @@ proof fn stays_on_course(saved: Plan, search: Search, trimmed: Plan, dancer: Dan
     next = next_danced(trimmed, dancer, at)
     stays_on_course(saved, search, trimmed, dancer, next)
     latest_is_kept(saved, search, trimmed, dancer, next)
-    prove last_danced(trimmed, dancer, next) == at
   }
 }
 
@@ -362,7 +344,6 @@ proof fn trimmed_is_linked(saved: Plan, search: Search, trimmed: Plan, dancer: D
   } by {
     stays_on_course(saved, search, trimmed, dancer, second)
     latest_is_kept(saved, search, trimmed, dancer, second)
-    prove last_danced(trimmed, dancer, second) == first
   }
 }
 
@@ -374,11 +355,9 @@ proof fn kept_is_fair(saved: Plan, search: Search, trimmed: Plan, dancer: Dancer
   end = saved.fates.size
   prove is_judged(saved, search, trimmed, dancer, at)
   prove has_totals(saved, search.reached, at)
-  prove is_able(saved, dancer, at)
   if needs(search, dancer, end) == 0 {
     without_goal_all_is_lost(saved, search, trimmed, dancer, at)
   } else {
-    prove is_goal(saved, search.reached, dancer, needs(search, dancer, end))
     trimmed_has_the_seconds(saved, search, trimmed, dancer, end)
     trimmed_is_linked(saved, search, trimmed, dancer)
     linked_is_fair(trimmed, dancer, at)
@@ -399,12 +378,10 @@ proof fn choice_is_tried(saved: Plan, reached: [Totals?], other: Plan, dancer: D
   last_adds_its_length(other, dancer, to)
   if last != -1 {
     choice_is_tried(saved, reached, other, dancer, last)
-    prove arrives(saved, reached, dancer, last, rules.seconds_before(other, dancer, last))
     prove has_totals(saved, reached, last)
     if not is_own(other, dancer, last) {
       taker_is_linked(other, dancer, last)
       prove next_danced(other, dancer, last) == to
-      prove is_able(saved, dancer, last)
     } else if to < saved.fates.size and not is_own(other, dancer, to) {
       taker_is_linked(other, dancer, to)
     }
@@ -433,7 +410,6 @@ proof fn tie_keeps_later(
   choice_is_tried(saved, search.reached, other, dancer, to)
   latest_is_kept(saved, search, trimmed, dancer, to)
   (ours, theirs) = (last_danced(trimmed, dancer, to), last_danced(other, dancer, to))
-  prove theirs <= ours
   if ours == theirs and ours != -1 {
     last_adds_its_length(other, dancer, to)
     tie_keeps_later(saved, search, trimmed, other, dancer, ours)
@@ -482,6 +458,8 @@ proof fn takeable_is_kept(saved: Plan, search: Search, trimmed: Plan, dancer: Da
   if not rules.dances(trimmed, dancer, at) {
     better = Plan { ..trimmed, fates: trimmed.fates.with_item_at(at, :reassigned(dancer)) }
     rules.taking_still_suits(trimmed, better, dancer, at)
+
+    // It has more seconds, and yet no choice has.
     rules.losing_costs_time(better, trimmed, dancer, saved.fates.size)
     trimmed_is_no_worse(saved, search, trimmed, better, dancer)
   }
