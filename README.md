@@ -1,9 +1,9 @@
 # A Dance for Fewer Dancers
 
 A dance company's HTTP service, on Postgres. It copies a piece for a smaller cast, and folds a
-removed role's passages into the roles that remain. Dancers state their own skills and crossing
-time. A director removes a role from a touring copy, and gets new running sheets, the passages that
-nobody could take, and the partnerships that need rehearsal.
+removed role's passages into the roles that remain. Dancers state their own skills, crossing time,
+rest and most time on stage. A director removes a role from a touring copy, and gets new running
+sheets, the passages that nobody could take, and the partnerships that need rehearsal.
 
 ## Running it
 It needs Postgres 14 or later. `stet build` writes the program to tmp/main, which makes its tables
@@ -46,7 +46,7 @@ as $CY /tours/1/sheet
 |-|-|-|
 | `POST /accounts`, `GET /accounts` | Directors | Adds a `dancer` or a `director`, or lists them with their abilities |
 | `POST /accounts/:id/token` | Directors | Issues a token, and ends the last one. The admin's is refused with 409 |
-| `GET /me`, `PUT /me/abilities` | Anyone signed in | Shows or states their own skills and crossing time, which can cost them passages |
+| `GET /me`, `PUT /me/abilities` | Anyone signed in | Shows or states their own skills, crossing time and limits, which can cost them passages |
 | `POST /pieces` | Directors | Adds a piece, which can't be changed afterward |
 | `GET /pieces`, `GET /pieces/:id`, `GET /tours` | Anyone signed in | Reads pieces, and lists touring copies |
 | `POST /tours`, `GET /tours/:id`, `DELETE /tours/:id` | Directors | Makes, shows or deletes a touring copy |
@@ -55,11 +55,12 @@ as $CY /tours/1/sheet
 | `GET /tours/:id/sheet` | Its cast | The caller's own running sheet and rehearsals |
 | `GET /healthz` | Anyone | Says that the server is up |
 
-A touring copy is shown as `removed_roles`, `running_sheets`, `reassigned`, `cut`, `unfilled` and
-`rehearsals`. Each unfilled passage has `candidates`, which say whether each remaining role
-`can_take` it, or else its `obstacle`: `nothing_stated`, `lacks_skill`, `own_partner`, `busy`,
-`cannot_cross_from` or `cannot_cross_to`. A decision that would break a rule gets 409, with the same
-word as its `code`.
+A touring copy is shown as `removed_roles`, `running_sheets`, `reassigned`, `cut`, `unfilled`,
+`rehearsals` and `warnings`. Each unfilled passage has `candidates`, which say whether each remaining
+role `can_take` it, or else its `obstacle`: `nothing_stated`, `lacks_skill`, `own_partner`, `busy`,
+`cannot_cross_from`, `cannot_cross_to`, `needs_rest` or `over_limit`. A decision that would break a
+rule gets 409, with the same word as its `code`. Every running sheet has `stage_seconds`, its total,
+and `added_seconds`, the part that was taken over.
 
 When a dancer restates, each of their sheets is judged as it then stands. What they took over and
 no longer fits becomes unfilled, and isn't offered to the others. Its `lost_by`, which only directors
@@ -78,6 +79,31 @@ refusal is a 400 whose `code` is `hidden_character`, with the `field`, and the `
 like U+200B. What was saved with such characters can still be used. Spellings that only look alike
 are still different skills, such as "spin" with a Cyrillic letter for its p, or with a joiner in it.
 
+## Rest, and the most time on stage
+Beside `skills` and `crossing_seconds`, which it always needs, `PUT /me/abilities` takes two limits.
+Each is whole seconds from 0 to 86,400. One that's left out stays as last stated, and `null`
+withdraws it. `GET /me` and `GET /accounts` show each only while it's stated.
+- `rest_seconds` is the rest that a dancer needs before and after a passage that they take over.
+  Crossing isn't rest, so where they change sides the gap has to cover both. The obstacle is
+  `needs_rest`, with the neighbor as `other_passage`, or the earlier one if both are too close.
+- `max_stage_seconds` is the most that they'll dance in any one copy, with their own passages. If
+  those alone are more, they keep them and take nothing over. The obstacle is `over_limit`, and
+  `seconds_over` says by how much the sheet would exceed the limit with this passage.
+
+These two come after every other obstacle, in that order. A director can't overrule them, but can make
+room by taking another passage away in the same request. A dancer who tightens a limit keeps the
+passages that fit and have the most seconds, and easing it brings nothing back.
+
+## Warnings
+A remaining role's own passages are never dropped. If they don't fit its dancer, the copy's `warnings`
+say so. Those are always current, block nothing, and are only shown to directors. Each has a `role`
+and an `obstacle`, and they come by role, in the piece's order:
+- A dancer who has stated nothing gets just `nothing_stated`.
+- Otherwise each own `passage`, in order of time, gets `lacks_skill` with the first `skill` that's
+  missing. Then, if the one before it on the sheet is also their own and too close, it gets
+  `cannot_cross_from` or else `needs_rest`, with that `other_passage`.
+- Last comes `over_limit`, with `seconds_over`, if their own passages exceed their limit.
+
 ## Directors are trusted
 Directors issue the tokens, and are trusted not to sign in as a dancer. Nothing stops one who does:
 they could state skills in that dancer's name, and then give them a passage that needs those. The
@@ -87,10 +113,17 @@ dancer would only see their own token stop working.
 No route shows a dancer what another has stated. But anyone can read a piece, and a sheet says who
 now dances each partner's passage, so a dancer can work out that:
 - A partner who has taken a passage over has listed its skills, and can cross in the time it allows.
-- If a partner's passage is no longer danced, they may have withdrawn a skill or need longer to
-  cross. The sheet doesn't say which, or whether a director took it back.
+  They need no more rest than the gaps around it, and any limit that they have on their time on stage
+  is at least its length and that of their own passages together.
+- If a partner's passage is no longer danced, they may have withdrawn a skill, need longer to cross
+  or to rest, or have lowered their time on stage. The sheet doesn't say which, or whether a director
+  took it back. But the piece may rule some of those out. If the passage needs no skill and no
+  crossing, it was a limit or a director, and if it's also far from all others, it wasn't rest.
 - If a removal gives them a passage, those with less time on stage couldn't take it. If it leaves a
-  partner's passage unfilled, nobody could.
+  partner's passage unfilled, nobody could. Where skills, overlaps and crossings don't explain that,
+  the other has stated a limit, or has stated nothing at all.
+- Put together over several passages or copies, what a partner kept and what they lost or couldn't
+  take can narrow down their rest or their most time on stage, even to the second.
 
 ## What's proved, and what's tested
 ### Proved
@@ -100,8 +133,10 @@ Of every piece:
 
 Of every touring copy, whatever was removed, decided or restated:
 - Nobody has two passages that overlap, is their own partner, or dances once their role is removed.
-- Whoever takes over a passage has listed all of its skills, and has their crossing time between it
-  and the passages that they dance just before and after it.
+- Whoever takes over a passage has listed all of its skills. Between it and the passages that they
+  dance just before and after it, they have their rest, and their crossing time on top if they change
+  sides. Nothing else that they dance is nearer to it than their rest.
+- Whoever has taken anything over has a sheet whose total is within their most time on stage.
 - No change to a copy alters the piece inside it.
 - A lost passage stays lost, by the same role, until an accepted decision names it.
 
@@ -116,8 +151,9 @@ Of a director's change, to the copy as it's then shown:
 Of a dancer's restating, compared with the copy as it stood:
 - It adds to no sheet. It only turns passages that this dancer took over into ones that they've lost,
   and none if they all still fit.
-- They keep the set that fits and has the most seconds on stage, and on a tie the one with the latest
-  passage that the other lacks. Nothing that they lose could be given back to them as things stand.
+- They keep the set that fits all that they state, limits included, and has the most seconds on
+  stage, and on a tie the one with the latest passage that the other lacks. Nothing that they lose
+  could be given back to them as things stand.
 - What's written back to a copy differs only in passages that this dancer had and has now lost. That
   those are exactly the ones above, in each of their copies, is only tested.
 
@@ -127,10 +163,15 @@ Of what's shown:
   as reassigned to the role whose sheet has it. Those three lists have nothing else.
 - A sheet has its dancer's passages once each, in order of time, with their times, sides, skills and
   origin. Each cue has all of its partners and no others, with the role that now dances each.
+  Its `stage_seconds` is the total of its cues, and `added_seconds` of those that were taken over.
 - The rehearsals are the partnerships that have changed and that someone still dances, once each,
   with the right roles and reason. A dancer is given those that they're in.
 - An unfilled passage has `lost_by` exactly when it's lost, and that names the role that lost it.
-- A candidate `can_take` a passage exactly when they're free and have its skills and crossing time.
+- A candidate `can_take` a passage exactly when they're free, have its skills, have their crossing
+  time and rest, and would be within their most time on stage.
+- A role has a warning exactly when it remains, and its dancer has stated nothing, or lacks the
+  skills, crossing time, rest or time on stage for their sheet. What the warnings say, and their
+  order, are only tested.
 - For a copy as it's saved, what other dancers state makes no difference to a dancer's reply from
   `GET /tours/:id/sheet`, or to its refusal, unless a partner of theirs loses that passage. This
   says nothing of how long the reply takes, or of what a director's next change then does.
@@ -155,6 +196,8 @@ right copy.
 - That a script which can be danced is accepted, the order of a removal's offers, which dancer is
   chosen, and the reasons that are given for an obstacle or a refusal. Generated copies are also
   played through second by second, by a separate model.
+- That a limit which is left out stays as it was, that `null` withdraws it, and that a bad value is
+  refused.
 - That hidden characters are refused. Every control, formatting and space character is tried in each
   kind of new name and skill.
 - Who may use each route, that only a dancer changes what they've stated, and that no other route
