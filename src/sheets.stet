@@ -49,7 +49,6 @@ pub fn handout(plan: Plan, dancer: DancerId) -> Handout? {
 
 pub fn running_sheet(plan: Plan, dancer: DancerId) -> Sheet {
   claim is_sheet_of(result, plan, dancer)
-
   claim result.stage_seconds == rules.stage_seconds(plan, dancer)
 
   // It has all that the dancer dances, and nothing else.
@@ -69,6 +68,8 @@ pub fn running_sheet(plan: Plan, dancer: DancerId) -> Sheet {
   }
 
   cues = plan.passages_of(dancer).map(at => cue_for(plan, at))
+
+  // Slots are in order of their starts, so two that don't overlap follow one another.
   spec danced = range_list(0, plan.fates.size).filter(at => rules.dances(plan, dancer, at))
   prove every i in 1..danced.size {
     if rules.is_sound(plan) { rules.precedes(plan, danced[i - 1], danced[i]) }
@@ -78,6 +79,7 @@ pub fn running_sheet(plan: Plan, dancer: DancerId) -> Sheet {
     prove not rules.overlap(plan, danced[i - 1], danced[i])
   }
 
+  // The cues add up to the time on stage that the rules speak of.
   proof rules.seconds_are_a_sum(plan, dancer, plan.fates.size)
   proof cues_have_the_lengths(plan, cues, danced)
   Sheet {
