@@ -1,9 +1,10 @@
 # Notes
 
 ## Open questions
-- **May a dancer leave out `skills` or `crossing_seconds`?** "A field that's left out stays as last
-  stated" is taken to mean the two limits. The other two are still required, so a request that has
-  only a limit gets 400.
+- **What if a passage that goes back to its role had carried its dancer across to another that they
+  took over?** Keeping that one would break rule 4, and the ticket has no refusal for it. So the role
+  comes back, and the dancer keeps the best set that still fits, chosen as when they restate. The rest
+  become unfilled, and aren't offered. They have no `lost_by`, which still means that a dancer restated.
 
 ## Rules that must always hold
 1. Nobody is given two passages that overlap.
@@ -16,12 +17,14 @@
 7. Only a dancer says what they can do, and other dancers don't see it. Directors issue the tokens,
    and are trusted not to sign in as a dancer.
 8. An account has at most one token that works.
-9. Only a director's removal or decision ever adds a passage to a sheet.
+9. Only a director's removal, decision or return of a role ever adds a passage to a sheet.
 10. A dancer whose passages all still fit what they now state loses none, and nobody loses one by
     another dancer's restating.
 11. Whoever has taken a passage over has their rest before and after it, and is within their most
     time on stage. A director can't overrule either.
 12. Only a dancer sets or withdraws their limits, and other dancers don't see them.
+13. A role that has just come back has exactly its own passages, and nobody else has any of them.
+14. Only a director brings a role back, and no other copy changes.
 
 These also hold when a dancer restates just as a director changes one of their copies.
 
@@ -31,7 +34,8 @@ These also hold when a dancer restates just as a director changes one of their c
 - A remaining role's own passages are never dropped, whatever its dancer states. If they don't fit, the
   director gets warnings, which block nothing. A dancer whose own passages exceed their most time on
   stage takes nothing over.
-- A limit that a request leaves out stays as last stated, and `null` withdraws it.
+- `skills` and `crossing_seconds` are always required. A limit that a request leaves out stays as last
+  stated, and `null` withdraws it.
 - Crossing isn't rest, so where a dancer changes sides the gap has to cover both. Only the
   neighboring passages on their sheet count.
 - The most time on stage is for each copy, and counts the dancer's own passages. Exactly that much
@@ -42,7 +46,7 @@ These also hold when a dancer restates just as a director changes one of their c
 - A sheet may name a dancer's new partner, though that shows that the partner has the passage's
   skills. Rule 7 allows it, and README.md lists what can be worked out.
 - A dancer has one role in a piece, and a copy starts with the piece's cast. To recast or correct a
-  piece, add it again. To bring a removed role back, make a new copy.
+  piece, add it again.
 - Partners have to share at least a second on stage. It's enough for one to name the other.
 - Unless its dancer needs rest, a passage may start in the second that another ends. Coming back on
   the same side takes no time.
@@ -57,6 +61,10 @@ These also hold when a dancer restates just as a director changes one of their c
   director may find one that fills more. A dancer whose limits rule a passage out isn't a taker.
 - A removal offers all that the role danced, including what it had taken over. It doesn't offer what
   was already cut or unfilled, and nor does a dancer's new skill.
+- A role that comes back has its place in the piece's order again, and all of its own passages,
+  whatever became of them and whatever its dancer has stated. It doesn't get back what it had taken
+  over, and nothing is offered. A `lost_by` ends on its own passages, and stays on any other, even one
+  that names this role.
 - The last role can't be removed, and a remaining role's own passages can't be cut or moved.
 - The decisions in one request are made together or not at all. Taking a passage away is refused if
   it carried its dancer across to another that they took over, unless that one goes too.
