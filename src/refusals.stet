@@ -70,6 +70,7 @@ pub fn conflict(code: Literal, sentence: Literal, details: [(Text, Text)] = []) 
 pub fn of_change(plan: Plan, refusal: Refusal) -> Error {
   match refusal {
     :already_removed => conflict("already_removed", "That role has already been removed.")
+    :already_in_cast => conflict("already_in_cast", "That role is already in the cast.")
     :last_role => conflict("last_role", "A touring copy has to keep one role.")
     :role_not_removed(at) => conflict(
       "role_not_removed",

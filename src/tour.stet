@@ -10,7 +10,12 @@ pub type Tour { pub readonly plan: Plan }
   claim rules.is_cast_of(@plan.cast, @plan.piece)
 
 // Why a change wasn't made. A Size is a passage's position.
-pub type Refusal = already_removed | last_role | role_not_removed(Size) | conflict(Conflict)
+pub type Refusal =
+  | already_removed
+  | already_in_cast
+  | last_role
+  | role_not_removed(Size)
+  | conflict(Conflict)
 
 // The harms that no touring copy does.
 pub proof fn nobody_is_harmed(tour: Tour, dancer: DancerId, a: Size, b: Size) {
@@ -175,6 +180,34 @@ pub fn Tour.remove(edit self, dancer: DancerId) -> List<Size> {
   }
 
   vacated
+}
+
+// Puts a dancer's role back in its place in the cast, with all of its own passages.
+pub fn Tour.bring_back(edit self, dancer: DancerId) {
+  require any role in @plan.piece.script.roles { role.dancer_id == dancer }
+
+  if @plan.cast.has(dancer) { fail Refusal.already_in_cast }
+  @plan = without_stranded(with_role_back(@plan, dancer))
+}
+
+fn with_role_back(plan: Plan, dancer: DancerId) -> Plan {
+  cast = plan.piece.cast().filter(other => other == dancer or plan.cast.has(other))
+  fates = List.filled_by(plan.fates.size, at => {
+    if plan.piece.slots[at].dancer_id == dancer { Fate.kept } else { plan.fates[at] }
+  })
+
+  Plan { ..copy plan, cast, fates }
+}
+
+// A passage that has gone back to its role may have carried its dancer across to another. They keep
+// the most that still fits. The rest is unfilled and not lost, since nobody has restated.
+fn without_stranded(plan: Plan) -> Plan {
+  fitting = withdrawals.withdraw_unfit(plan).fates
+  fates = List.filled_by(plan.fates.size, at => {
+    if fitting[at] == plan.fates[at] { plan.fates[at] } else { Fate.unfilled }
+  })
+
+  Plan { ..copy plan, fates }
 }
 
 // Offers unfilled passages to the cast, until nobody can take any that's left. This doesn't search

@@ -191,6 +191,57 @@ test "a limit is shared by passages on either side of a dancer's own, and a tie 
   expect plan.passages_of(2).map(at => plan.passage(at).name).join(" ") == kept
 }
 
+// ## Roles that come back
+
+test "a role comes back once, to its place in the cast and in a tie" {
+  var tour = full_tour([[], [], [passage("solo", 0, 10)]], List.filled(3, able(5)))
+  _ = tour.remove(1)
+  tour.bring_back(1)
+  expect tour.bring_back(1) fails :already_in_cast
+  expect tour.plan.cast == [1, 2, 3]
+
+  tour.offer(tour.remove(3))
+  expect tour.plan.fates == [:reassigned(1)]
+}
+
+test "a passage that a role lost is still lost once the role is back" {
+  var tour = full_tour([[passage("solo", 0, 10)], [], []], List.filled(3, able(5)))
+  tour.offer(tour.remove(1))
+  tour.restate(2, able(5, limit: 0))
+  _ = tour.remove(2)
+  tour.bring_back(2)
+  expect tour.plan.fates == [:lost(2)]
+}
+
+// Dancer 3 needs a minute to cross, and has taken over all of roles 1 and 2. Then role 1 comes
+// back.
+fn after_carrier_goes_back(second: List<Passage>, own: List<Passage>) -> List<Fate> {
+  roles = [[passage("across", 10, 12, :left, :right)], second, own]
+  var tour = full_tour(roles, List.filled(3, able(60)))
+  for dancer in 1..=2 { _ = tour.remove(dancer) }
+  tour.revise(tour.plan.fates.map(fate => if fate is :kept { fate } else { Fate.reassigned(3) }))
+  tour.bring_back(1)
+  tour.plan.fates
+}
+
+test "a passage that goes back also takes the one that it led across to, and no other" {
+  second = [passage("solo", 12, 20, :right), passage("later", 200, 210)]
+  expect after_carrier_goes_back(second, [passage("own", 0, 10)])
+    == [:kept, :kept, :unfilled, :reassigned(3)]
+}
+
+test "of two passages that one which goes back had joined, the longer stays, or else the later" {
+  expect after_carrier_goes_back([passage("a", 0, 10), passage("b", 12, 21, :right)], [])
+    == [:reassigned(3), :kept, :unfilled]
+  expect after_carrier_goes_back([passage("a", 0, 10), passage("b", 12, 22, :right)], [])
+    == [:unfilled, :kept, :reassigned(3)]
+}
+
+test "a dancer keeps two of their own passages, though the one that joined them goes back" {
+  expect after_carrier_goes_back([], [passage("a", 0, 10), passage("b", 12, 20, :right)])
+    == [:kept, :kept, :kept]
+}
+
 // ## A run-through
 // This model plays a plan one second at a time, and shares nothing with the code or the claims.
 
@@ -235,12 +286,13 @@ test "every plan can be danced, and nothing that could be is refused or left out
   var rng = random.new(seed)
   roles = drawn.roles(edit rng)
   var tour = drawn.full_tour(edit rng, roles)
-  for _ in 0..12 {
+  for _ in 0..15 {
     cast = copy tour.plan.cast
     dancer = cast[rng.below(cast.size)]
-    match rng.below(4) {
+    match rng.below(5) {
       0 => if cast.size > 1 { expect_removal(edit tour, dancer) }
       1 => expect_restatement(edit tour, dancer, drawn.abilities(edit rng))
+      2 => expect_return(edit tour, 1 + rng.below(4))
       else => expect_revision(edit tour, edit rng, dancer)
     }
 
@@ -267,6 +319,20 @@ test "a crowded copy keeps the most that fits, as a dancer's limits tighten" (se
     limit = max(time_on_stage(tour.plan, tour.plan.fates, 1) - rng.below(6), 0)
     rest = drawn.maybe_below(edit rng, 3)
     expect_restatement(edit tour, 1, able(crossing * rng.below(4), drawn.skills, rest, limit))
+  }
+}
+
+// Crossing is slow here, so a passage often carries its dancer across to another.
+test "a crowded copy keeps the most that fits, as its roles come back in any order" (seed: u64) {
+  var rng = random.new(seed)
+  for _ in 0..10 {
+    stated = able(4 + rng.below(20), drawn.skills, drawn.maybe_below(edit rng, 2))
+    var tour = full_tour(drawn.roles(edit rng), List.filled(4, stated)), away = [1, 2, 3, 4]
+    rng.shuffle(edit away)
+    for dancer in away[1..] { tour.offer(tour.remove(dancer)) }
+    rng.shuffle(edit away)
+    for dancer in away { expect_return(edit tour, dancer) }
+    expect tour.plan.cast == [1, 2, 3, 4] and tour.plan.fates.all(fate => fate is :kept)
   }
 }
 
@@ -314,26 +380,49 @@ fn expect_removal(edit tour: Tour, removed: DancerId) {
 
 // Tries every choice of what the dancer could give up, starting with those that keep later
 // passages. Of those with the most seconds, the first is right.
-fn expect_restatement(edit tour: Tour, dancer: DancerId, stated: Abilities) {
-  before = copy tour.plan.fates
-  tour.restate(dancer, stated)
+fn best_choice(plan: Plan, before: [Fate], dancer: DancerId, given_up: Fate) -> List<Fate> {
   var best: List<Fate>? = none, most_seconds = -1
   for choice in 0..1 << before.count(fate => fate == :reassigned(dancer)) {
     var tried = copy before, dropped = choice
     for edit fate in tried {
       if fate != :reassigned(dancer) { continue }
-      if dropped % 2 == 1 { fate = :lost(dancer) }
+      if dropped % 2 == 1 { fate = given_up }
       dropped /= 2
     }
 
-    seconds = time_on_stage(tour.plan, tried, dancer)
-    if seconds > most_seconds and gets_through(tour.plan, tried, dancer) {
+    seconds = time_on_stage(plan, tried, dancer)
+    if seconds > most_seconds and gets_through(plan, tried, dancer) {
       best = tried
       most_seconds = seconds
     }
   }
 
-  expect best == tour.plan.fates
+  best else panic("a dancer can always get through their own passages")
+}
+
+fn expect_restatement(edit tour: Tour, dancer: DancerId, stated: Abilities) {
+  before = copy tour.plan.fates
+  tour.restate(dancer, stated)
+  expect tour.plan.fates == best_choice(tour.plan, before, dancer, :lost(dancer))
+}
+
+// The role has all of its own passages, and the others keep the most that they can of the rest.
+fn expect_return(edit tour: Tour, returning: DancerId) {
+  plan = copy tour.plan
+  if plan.cast.has(returning) {
+    expect tour.bring_back(returning) fails :already_in_cast
+    expect tour.plan == plan
+    return
+  }
+
+  var fates = copy plan.fates
+  for at, slot in plan.piece.slots {
+    if slot.dancer_id == returning { fates[at] = :kept }
+  }
+
+  for dancer in plan.cast { fates = best_choice(plan, fates, dancer, :unfilled) }
+  tour.bring_back(returning)
+  expect tour.plan.fates == fates and tour.plan.cast == (plan.cast + [returning]).sorted()
 }
 
 fn expect_revision(edit tour: Tour, edit rng: random.Rng, dancer: DancerId) {
