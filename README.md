@@ -51,6 +51,7 @@ as $CY /tours/1/sheet
 | `GET /pieces`, `GET /pieces/:id`, `GET /tours` | Anyone signed in | Reads pieces, and lists touring copies |
 | `POST /tours`, `GET /tours/:id`, `DELETE /tours/:id` | Directors | Makes, shows or deletes a touring copy |
 | `POST /tours/:id/removals` | Directors | Removes a role, and offers its passages to the rest |
+| `POST /tours/:id/returns` | Directors | Brings a removed role back, with all of its own passages |
 | `POST /tours/:id/decisions` | Directors | Sets each passage's `outcome`: `cut`, `unfilled`, or `reassigned` with a `role` |
 | `GET /tours/:id/sheet` | Its cast | The caller's own running sheet and rehearsals |
 | `GET /healthz` | Anyone | Says that the server is up |

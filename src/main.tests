@@ -383,6 +383,7 @@ test "a copy's changes touch neither its piece, another copy nor what dancers ha
     stated = test_db.rows("select * from abilities order by dancer_id")
     (first, second) = (add_tour(piece_id), add_tour(piece_id, "Autumn"))
     expect remove(first, "Moon").status() == 200 and remove(first, "Sea").status() == 200
+    expect bring_back(first, "Moon").status() == 200
     expect director().delete("/tours/{first}").status() == 204
 
     expect director().get("/tours/{first}").status() == 404
@@ -1027,6 +1028,178 @@ test "a director is warned of a dancer's own passages that don't fit, and the da
   })
 }
 
+// ## Roles that come back
+
+fn bring_back(tour_id: Int, role: Str, by: TestClient = director()) -> Reply {
+  by.post("/tours/{tour_id}/returns", json.object().put("role", role).finish())
+}
+
+// The company, and a new copy of a piece in which nobody has to cross.
+fn add_ebb_tour() -> (Company, Int) {
+  (ann, bo, cy) = (add_account("Ann"), add_account("Bo"), add_account("Cy"))
+  expect ann.states(10, ["wheelie", "tilt"]) == 204
+  expect bo.states(10) == 204 and cy.states(10, ["tilt"]) == 204
+  moon = [
+    passage("pull", 0, 40, partners: ["swell"]),
+    passage("eclipse", 100, 130, skills: ["wheelie"]),
+    passage("wane", 400, 420, skills: ["tilt"]),
+  ]
+
+  sea = [passage("swell", 0, 50), passage("ebb", 200, 260)]
+  roles = [
+    Role { name: "Moon", dancer_id: ann.id, passages: moon },
+    Role { name: "Sea", dancer_id: bo.id, passages: sea },
+    Role { name: "Wind", dancer_id: cy.id, passages: [passage("gust", 300, 360)] },
+  ]
+
+  (Company { ann, bo, cy }, add_tour(add_piece(Script { title: "Ebb", roles })))
+}
+
+const whole_moon: Str = "Moon: pull eclipse wane"
+const everyone_back: Str = "Moon: pull eclipse wane | Sea: swell ebb | Wind: gust"
+const moon_away: Str = "Sea: swell ebb | Wind: pull gust wane | eclipse unfilled"
+
+test "a role that comes back leaves the copy as it was made, and can be removed again" {
+  with_server(() => {
+    (company, id) = add_ebb_tour()
+    (made, removed) = (show(id), remove(id, "Moon"))
+    expect standing(removed) == moon_away
+
+    view = bring_back(id, "Moon")
+    expect view.status() == 200 and view.body == made.body
+    expect standing(view) == everyone_back and view.json_at("rehearsals") == "[]"
+    for _ in 0..2 {
+      own = company.ann.client.get("/tours/{id}/sheet")
+      expect own.int_at("stage_seconds") == 90 and own.int_at("added_seconds") == 0
+      expect show(id).body == made.body
+      kill()
+      start([])
+    }
+
+    expect remove(id, "Moon").body == removed.body
+  })
+}
+
+test "a role gets its passages back, whether they were reassigned, cut or lost" {
+  with_server(() => {
+    (company, id) = add_ebb_tour()
+    expect remove(id, "Moon").status() == 200
+      and decide(id, [mark("eclipse", "cut")]).status() == 200
+    expect company.cy.states(10) == 204
+    expect standing(show(id)) == "Sea: swell ebb | Wind: pull gust | wane lost by Wind"
+
+    view = bring_back(id, "Moon")
+    expect standing(view) == everyone_back
+    for list in ["removed_roles", "reassigned", "cut", "unfilled"] {
+      expect view.json_at(list) == "[]"
+    }
+  })
+}
+
+test "a role's return offers nothing, and leaves another role's passages for a director to decide" {
+  with_server(() => {
+    (_, id) = add_ebb_tour()
+    expect remove(id, "Moon").status() == 200
+    expect standing(remove(id, "Sea"))
+      == "Wind: pull ebb gust wane | swell unfilled | eclipse unfilled"
+
+    view = bring_back(id, "Moon")
+    expect standing(view) == "{whole_moon} | Wind: ebb gust | swell unfilled"
+    expect view.int_at("running_sheets.1.stage_seconds") == 120
+    expect view.int_at("running_sheets.1.added_seconds") == 60
+    candidates = [
+      `{"role":"Moon","can_take":false,"obstacle":"own_partner","other_passage":"pull"}`,
+      `{"role":"Wind","can_take":true}`,
+    ]
+
+    expect view.json_at("unfilled.0.candidates") == "[{candidates.join(",")}]"
+    expect view.int_at("rehearsals.size") == 1
+    expect view.text_at("rehearsals.0.reason") == "partner_missing"
+    expect standing(decide(id, [give("swell", "Wind")])) == "{whole_moon} | Wind: swell ebb gust"
+  })
+}
+
+test "a role doesn't get back what it had taken over, unless a director gives it" {
+  with_server(() => {
+    (_, id) = add_ebb_tour()
+    expect standing(remove(id, "Sea")) == "Moon: pull eclipse ebb wane | Wind: swell gust"
+    expect running_order(remove(id, "Moon")) == "Wind: swell ebb gust wane"
+
+    view = bring_back(id, "Moon")
+    expect standing(view) == "{whole_moon} | Wind: swell ebb gust"
+    expect view.int_at("rehearsals.size") == 1
+      and view.text_at("rehearsals.0.reason") == "new_pairing"
+    expect view.json_at("rehearsals.0.between")
+      == `[{"passage":"pull","role":"Moon"},{"passage":"swell","role":"Wind"}]`
+
+    expect standing(decide(id, [give("ebb", "Moon")]))
+      == "Moon: pull eclipse ebb wane | Wind: swell gust"
+  })
+}
+
+test "a role gets its passages back whatever its dancer has stated, with warnings" {
+  with_server(() => {
+    (company, id) = add_ebb_tour()
+    expect remove(id, "Moon").status() == 200
+    stated = body_stating(able(10, ["tilt"], limit: 80))
+    expect company.ann.client.put("/me/abilities", stated).status() == 204
+
+    view = bring_back(id, "Moon")
+    warnings = [
+      `{"role":"Moon","obstacle":"lacks_skill","passage":"eclipse","skill":"wheelie"}`,
+      `{"role":"Moon","obstacle":"over_limit","seconds_over":10}`,
+    ]
+
+    expect standing(view) == everyone_back and view.json_at("warnings") == "[{warnings.join(",")}]"
+  })
+}
+
+test "a return needs a director and a role that's been removed, and changes no other copy" {
+  with_server(() => {
+    (company, id) = add_ebb_tour()
+    second = add_tour_without_moon(show(id).int_at("piece_id"))
+    (before, other) = (remove(id, "Moon").body, show(second).body)
+
+    (in_cast, unknown) = (bring_back(id, "Sea"), bring_back(id, "Sun"))
+    expect in_cast.status() == 409 and in_cast.text_at("code") == "already_in_cast"
+    expect unknown.status() == 400 and unknown.text_at("code") == "unknown_role"
+    expect bring_back(id, "Moon", company.ann.client).status() == 403
+    expect bring_back(id, "Moon", anonymous()).status() == 401
+    expect bring_back(99, "Moon").status() == 404
+    expect show(id).body == before
+
+    expect standing(bring_back(id, "Moon")) == everyone_back
+    again = bring_back(id, "Moon")
+    expect again.status() == 409 and again.text_at("code") == "already_in_cast"
+    expect show(second).body == other and standing(show(second)) == moon_away
+  })
+}
+
+test "a return leaves unfilled a passage that its dancer could no longer cross to" {
+  with_server(() => {
+    (bo, cy) = (add_account("Bo"), add_account("Cy"))
+    expect cy.states(60) == 204
+    across = passage("across", 10, 12, :left, :right)
+    roles: List<List<Passage>> = [
+      [across],
+      [passage("solo", 12, 20, :right)],
+      [passage("own", 0, 10)],
+    ]
+    id = add_tour(add_piece(samples.script(roles)))
+    expect remove(id, "role 1").status() == 200
+    expect standing(remove(id, "role 2")) == "role 3: own across solo"
+
+    view = bring_back(id, "role 1")
+    stranded = "role 1: across | role 3: own | solo unfilled"
+    expect standing(view) == stranded and cy.cues(id) == ["own"]
+    expect view.text_at("unfilled.0.candidates.1.obstacle") == "cannot_cross_from"
+
+    // It was saved that way, so a quicker crossing doesn't bring it back.
+    expect cy.states(0) == 204 and standing(show(id)) == stranded
+    expect bo.client.get("/tours/{id}/sheet").status() == 404
+  })
+}
+
 // ## Hidden characters
 
 fn expect_hidden(refusal: Reply, field: Str, code: Str) {
@@ -1183,6 +1356,7 @@ test "what was saved with hidden characters can still be read, copied, removed a
     expect standing(decide(1, [give(solo, "role 2")])) == "role 2: {solo}"
     expect cy.states(10, ["tilt"]) == 204
     expect standing(show(1)) == "role 2:  | {solo} lost by role 2"
+    expect standing(bring_back(1, role)) == "{role}: {solo} | role 2: "
   })
 }
 
@@ -1362,6 +1536,7 @@ fn set_up_dancer(name: Str) -> Customer {
   expect remove(id, "role 2").status() == 200 and decide(id, [mark("b", "cut")]).status() == 200
   expect dancer.client.get("/tours/{id}/sheet").status() == 200
   expect other.client.get("/tours/{full}/sheet").status() == 200
+  expect remove(spare, "role 1").status() == 200 and bring_back(spare, "role 1").status() == 200
   expect director().delete("/tours/{spare}").status() == 204
   Customer {
     people: [dancer.client, other.client],
@@ -1372,6 +1547,7 @@ fn set_up_dancer(name: Str) -> Customer {
       "POST /tours",
       "GET DELETE /tours/:id",
       "/tours/:id/removals",
+      "/tours/:id/returns",
       "/tours/:id/decisions",
     ],
     never_sees: [
@@ -1394,7 +1570,7 @@ fn set_up_dancer(name: Str) -> Customer {
 // It notes that no POST /pieces worked with sides, skills or partners. To vary those, it makes up a
 // passage with one number for both `start` and `end`, which Passage's `where` refuses. No set-up
 // that we tried changes that, so a scene under Pieces sends those fields as each kind of caller.
-// It also notes that a removal only works once, so scenes check what one leaves alone.
+// It also notes that a removal or a return only works once, so scenes check what one leaves alone.
 test "no route shows or changes another dancer's data, or lets a dancer direct" {
   set_time_limit(5m)
   access_test.run(

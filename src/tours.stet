@@ -29,6 +29,7 @@ pub fn add_routes(edit router: http.Router<Text>) {
     group.query("GET /tours/:id", show_tour)
     group.query("GET /tours/:id/sheet", show_own_sheet)
     group.change_then("POST /tours/:id/removals", remove_role, view)
+    group.change_then("POST /tours/:id/returns", return_role, view)
     group.change_then("POST /tours/:id/decisions", decide, view)
   })
 }
@@ -126,6 +127,18 @@ fn fold_in(edit tour: Tour, role: Name) {
   removed = dancer_in(tour.plan, role)
   vacated = tour.remove(removed) catch refusal { fail refusals.of_change(tour.plan, refusal) }
   tour.offer(vacated)
+}
+
+data Return is Json { role: Name }
+
+fn return_role(director: Staff<Text>, edit tx: Tx, id: Int, sent: Return) -> Changed {
+  saved_tours.update(director, edit tx, id, tour => bring_back(edit tour, sent.role))
+  changed(id)
+}
+
+fn bring_back(edit tour: Tour, role: Name) {
+  returning = dancer_in(tour.plan, role)
+  tour.bring_back(returning) catch refusal { fail refusals.of_change(tour.plan, refusal) }
 }
 
 data OfPassage { passage: Name }
