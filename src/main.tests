@@ -1200,6 +1200,87 @@ test "a return leaves unfilled a passage that its dancer could no longer cross t
   })
 }
 
+// Earlier builds saved what a dancer stated, and left their copies as they were.
+test "a role comes back to a copy from before losses were saved, and those of other roles stay" {
+  with_server(() => {
+    (_, id) = add_ebb_tour()
+    expect remove(id, "Moon").status() == 200 and remove(id, "Sea").status() == 200
+    with db.Pool = db.new_pool(), db.Db = test_db.of_scene() {
+      db.transaction(tx => tx.execute("update abilities set max_stage_seconds = 60"))
+    }
+
+    expect standing(bring_back(id, "Moon"))
+      == "{whole_moon} | Wind: gust | swell unfilled | ebb lost by Wind"
+  })
+}
+
+test "a retried return succeeds, and a late repeat doesn't undo a removal" {
+  with_server(() => {
+    (_, id) = add_ebb_tour()
+    expect remove(id, "Moon").status() == 200
+    retrying = director().with_header("idempotency-key", "k")
+    _ = simulate(only: [:lost_reply], () => bring_back(id, "Moon", retrying))
+    expect standing(bring_back(id, "Moon", retrying)) == everyone_back
+
+    expect remove(id, "Moon").status() == 200
+    expect standing(bring_back(id, "Moon", retrying)) == moon_away
+  })
+}
+
+test "when two directors bring roles back at once, each role comes back once" {
+  (second, statuses, outcome) = each(
+    ("Sea", [200, 200], everyone_back),
+    ("Moon", [200, 409], "Moon: pull eclipse wane | Wind: ebb gust | swell unfilled"),
+  )
+
+  with_server(() => {
+    (_, id) = add_ebb_tour()
+    expect remove(id, "Moon").status() == 200 and remove(id, "Sea").status() == 200
+    (directors, roles) = ([director(), add_account("Dee", "director").client], ["Moon", second])
+    replies = simulate(only: [], () => {
+      tasks.map_index(2, i => bring_back(id, roles[i], directors[i]).status())
+    })
+
+    expect replies.sorted() == statuses and standing(show(id)) == outcome
+  })
+}
+
+test "a role has all of its passages, though one is given out just as it comes back" {
+  with_server(() => {
+    (_, id) = add_ebb_tour()
+    expect remove(id, "Moon").status() == 200 and decide(id, [mark("wane", "cut")]).status() == 200
+    replies = simulate(only: [], () => tasks.map_index(2, i => {
+      if i == 0 { bring_back(id, "Moon") } else { decide(id, [give("wane", "Wind")]) }
+    }))
+
+    // The decision is accepted if it comes first.
+    expect replies[1].status() == 200 or replies[1].text_at("code") == "role_not_removed"
+    expect replies[0].status() == 200 and standing(show(id)) == everyone_back
+  })
+}
+
+test "if dancers restate just as a role comes back, it has its passages, and their losses stay" {
+  with_server(() => {
+    (company, id) = add_ebb_tour()
+    expect remove(id, "Moon").status() == 200 and remove(id, "Sea").status() == 200
+    dancers = [company.ann, company.cy]
+    statuses = simulate(only: [], () => tasks.map_index(3, i => {
+      reply = if i == 2 {
+        bring_back(id, "Moon")
+      } else {
+        dancers[i].put_limits(`"max_stage_seconds":60`)
+      }
+
+      reply.status()
+    }))
+
+    expect statuses == [204, 204, 200]
+    expect company.cy.put_limits(`"max_stage_seconds":null`).status() == 204
+    expect standing(show(id)) == "{whole_moon} | Wind: gust | swell unfilled | ebb lost by Wind"
+    expect show(id).int_at("warnings.size") == 3
+  })
+}
+
 // ## Hidden characters
 
 fn expect_hidden(refusal: Reply, field: Str, code: Str) {
@@ -1382,6 +1463,16 @@ fn Mirror.remove(edit self, dancer: DancerId) {
   @now = next
 }
 
+fn Mirror.bring_back(edit self, dancer: DancerId) {
+  reply = bring_back(@id, "role {dancer}")
+  @now.bring_back(dancer) catch _ {
+    expect reply.status() == 409
+    return
+  }
+
+  expect reply.body == @view_of(@now)
+}
+
 fn Mirror.decide(edit self, fates: [Fate]) {
   var next = copy @now, decisions = List<Text>()
   for at, fate in fates {
@@ -1434,11 +1525,12 @@ test "whatever is removed, decided or restated, the server's replies are the mir
     for dancer, abilities in start_with.plan.abilities { mirror.restate(dancer, abilities) }
 
     mirror.remove(1 + rng.below(4))
-    for _ in 0..6 {
+    for _ in 0..8 {
       dancer = 1 + rng.below(4)
-      match rng.below(4) {
+      match rng.below(5) {
         0 => mirror.remove(dancer)
         1 => mirror.decide(drawn.proposal(edit rng, mirror.now.plan.fates, dancer))
+        2 => mirror.bring_back(dancer)
         else => mirror.restate(dancer, drawn.abilities(edit rng))
       }
 
@@ -1447,6 +1539,8 @@ test "whatever is removed, decided or restated, the server's replies are the mir
 
     kill()
     start([])
+    mirror.expect_same_replies()
+    for dancer in 1..=4 { mirror.bring_back(dancer) }
     mirror.expect_same_replies()
   })
 }

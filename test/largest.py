@@ -87,6 +87,10 @@ def remove(tour, role):
     return checked(call("POST", f"{tour}/removals", {"role": name(role)}))
 
 
+def bring_back(tour, role):
+    return checked(call("POST", f"{tour}/returns", {"role": name(role)}))
+
+
 def one_long_role(ids, tokens):
     state(tokens, SKILLS, 0)
     tour = add_tour(ids, [[passage(i, i, i + 1) for i in range(PASSAGES)]] + [[]] * (ROLES - 1))
@@ -103,6 +107,8 @@ def one_long_role(ids, tokens):
 
     state(tokens, SKILLS[:-1], 0)
     assert len(checked(call("GET", tour))["unfilled"]) == PASSAGES
+    assert len(bring_back(tour, 1)["unfilled"]) == PASSAGES
+    assert len(bring_back(tour, 0)["running_sheets"][0]["cues"]) == PASSAGES
 
 
 def everyone_partnered(ids, tokens):
@@ -122,6 +128,7 @@ def everyone_partnered(ids, tokens):
     with ThreadPoolExecutor(ROLES) as pool:
         sheets = list(pool.map(lambda token: call("GET", f"{tour}/sheet", token=token), tokens[3:]))
     assert [sheet["dancer_id"] for sheet in sheets] == ids[3:]
+    assert [bool(bring_back(tour, role)["rehearsals"]) for role in [1, 2, 0]] == [True, True, False]
 
 
 def many_copies(ids, tokens):
@@ -188,6 +195,30 @@ def a_day_on_stage(ids, tokens):
     assert {one["obstacle"] for listed in unfilled for one in listed["candidates"]} == {"over_limit"}
 
 
+def a_carrier_goes_back(ids, tokens):
+    """One dancer has taken over 24 hours, and every third passage of it goes back to its role."""
+    state(tokens, SKILLS, 0, limit=0)
+    state(tokens[2:3], SKILLS, 86400, limit=86400)
+    rng = random.Random(2)
+    times = [0] + sorted(rng.sample(range(1, 86400), PASSAGES - 1)) + [86400]
+    sides = [rng.choice(["left", "right"]) for _ in times]
+    passages_by_role = [[] for _ in range(ROLES)]
+    for i in range(PASSAGES):
+        joined = {**passage(i, times[i], times[i + 1]), "entry": sides[i], "exit": sides[i + 1]}
+        passages_by_role[min(i % 3, 1)].append(joined)
+
+    tour = add_tour(ids, passages_by_role)
+    for role in range(2):
+        remove(tour, role)
+    decisions = [{"passage": name(i), "outcome": "reassigned", "role": name(2)} for i in range(PASSAGES)]
+    cues = call("POST", f"{tour}/decisions", {"decisions": decisions})["running_sheets"][0]["cues"]
+
+    view = bring_back(tour, 0)
+    left = [cue for cue in cues if cue["taken_from"] == name(1)]
+    assert view["running_sheets"][1]["cues"] == best_choice(left, 86400, 0, 86400)
+    assert view["unfilled"] and not any("lost_by" in listed for listed in view["unfilled"])
+
+
 def nothing_fits_its_dancer(ids, tokens):
     state(tokens, SKILLS[:-1], 86400, rest=86400, limit=0)
     tour = add_tour(ids, [[passage(i, i, i + 1) for i in range(PASSAGES)]] + [[]] * (ROLES - 1))
@@ -203,6 +234,7 @@ try:
     everyone_partnered(ids, tokens)
     many_copies(ids, tokens)
     a_day_on_stage(ids, tokens)
+    a_carrier_goes_back(ids, tokens)
     nothing_fits_its_dancer(ids, tokens)
 finally:
     server.terminate()
