@@ -185,12 +185,54 @@ pub fn Tour.remove(edit self, dancer: DancerId) -> List<Size> {
 // Puts a dancer's role back in its place in the cast, with all of its own passages.
 pub fn Tour.bring_back(edit self, dancer: DancerId) {
   require any role in @plan.piece.script.roles { role.dancer_id == dancer }
+  spec before = old @plan
+  claim succeeds == not before.cast.has(dancer)
+  claim if fails { identical(self, old self) }
+  claim if succeeds { has_come_back(before, @plan, dancer) }
+  claim if succeeds { harms_nobody(before, @plan, dancer) }
 
   if @plan.cast.has(dancer) { fail Refusal.already_in_cast }
-  @plan = without_stranded(with_role_back(@plan, dancer))
+  whole = with_role_back(@plan, dancer)
+  prove every other: DancerId {
+    if other != dancer and rules.dances_the_same(@plan, whole, other) { rules.suits(whole, other) }
+  } by {
+    rules.takes_the_same(@plan, whole, other)
+  }
+
+  @plan = without_stranded(whole)
+}
+
+// The role is put back, and then each of the others keeps the most that fits.
+pub spec fn has_come_back(before: Plan, after: Plan, dancer: DancerId) -> Bool {
+  any whole: Plan {
+    is_put_back(before, whole, dancer) and keeps_what_fits(whole, after)
+  }
+}
+
+// The role has exactly its own passages, and nobody else has one of them or gains any other. A
+// dancer who had none of them loses nothing.
+pub spec fn harms_nobody(before: Plan, after: Plan, dancer: DancerId) -> Bool {
+  every anyone: DancerId {
+    every at in 0..before.fates.size {
+      is_own = before.piece.slots[at].dancer_id == dancer
+      (had, has) = (rules.dances(before, anyone, at), rules.dances(after, anyone, at))
+      if anyone == dancer {
+        has == is_own
+      } else if has {
+        had and not is_own
+      } else {
+        not had or any given_back in 0..before.fates.size {
+          before.piece.slots[given_back].dancer_id == dancer
+            and rules.dances(before, anyone, given_back)
+        }
+      }
+    }
+  }
 }
 
 fn with_role_back(plan: Plan, dancer: DancerId) -> Plan {
+  claim is_put_back(plan, result, dancer)
+
   cast = plan.piece.cast().filter(other => other == dancer or plan.cast.has(other))
   fates = List.filled_by(plan.fates.size, at => {
     if plan.piece.slots[at].dancer_id == dancer { Fate.kept } else { plan.fates[at] }
@@ -199,15 +241,63 @@ fn with_role_back(plan: Plan, dancer: DancerId) -> Plan {
   Plan { ..copy plan, cast, fates }
 }
 
+// The only changes are that the role is in the cast, which is in the piece's order, and that it has
+// its own passages.
+pub spec fn is_put_back(before: Plan, after: Plan, dancer: DancerId) -> Bool {
+  in_order = before.piece.script.roles.map(role => role.dancer_id)
+  identical(after.piece, before.piece)
+    and identical(after.abilities, before.abilities)
+    and after.cast == in_order.filter(other => other == dancer or before.cast.has(other))
+    and every at in 0..before.fates.size {
+      after.fates[at]
+        == if before.piece.slots[at].dancer_id == dancer { Fate.kept } else { before.fates[at] }
+    }
+}
+
 // A passage that has gone back to its role may have carried its dancer across to another. They keep
 // the most that still fits. The rest is unfilled and not lost, since nobody has restated.
 fn without_stranded(plan: Plan) -> Plan {
-  fitting = withdrawals.withdraw_unfit(plan).fates
+  proved require rules.accounts_for_all(plan)
+  claim rules.is_sound(result) and keeps_what_fits(plan, result)
+
+  fitting = withdrawals.withdraw_unfit(plan)
   fates = List.filled_by(plan.fates.size, at => {
-    if fitting[at] == plan.fates[at] { plan.fates[at] } else { Fate.unfilled }
+    if fitting.fates[at] == plan.fates[at] { plan.fates[at] } else { Fate.unfilled }
   })
 
-  Plan { ..copy plan, fates }
+  settled = Plan { ..copy plan, fates }
+
+  // Whether a passage is lost or unfilled, nobody dances it.
+  prove every dancer: DancerId {
+    rules.suits(settled, dancer)
+      and rules.stage_seconds(settled, dancer) == rules.stage_seconds(fitting, dancer)
+  } by {
+    rules.takes_the_same(fitting, settled, dancer)
+    rules.same_seconds(fitting, settled, dancer, plan.fates.size)
+  }
+
+  settled
+}
+
+// The only changes are that some passages became unfilled, each from a sheet that no longer fit.
+// Its dancer keeps the best of the choices that do.
+pub spec fn keeps_what_fits(before: Plan, after: Plan) -> Bool {
+  identical(after.piece, before.piece)
+    and after.cast == before.cast
+    and identical(after.abilities, before.abilities)
+    and (every at in 0..before.fates.size {
+      after.fates[at] == before.fates[at]
+        or (after.fates[at] is :unfilled
+          and before.fates[at] is :reassigned(dancer)
+          and not rules.suits(before, dancer))
+    })
+    and every other: Plan {
+      every dancer: DancerId {
+        if rules.withdraws_only(before, other) and rules.suits(other, dancer) {
+          rules.is_no_worse(after, other, dancer)
+        }
+      }
+    }
 }
 
 // Offers unfilled passages to the cast, until nobody can take any that's left. This doesn't search

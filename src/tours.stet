@@ -17,7 +17,7 @@ import ./report { Report }
 import ./rules
 import ./saved_tours
 import ./sheets { Rehearsal, Sheet }
-import ./tour { Tour }
+import ./tour { Tour, harms_nobody, has_come_back }
 
 // A change replies with the copy as it now is, even to a repeat, since an old running sheet could
 // have a passage that its dancer has since ruled out.
@@ -137,6 +137,18 @@ fn return_role(director: Staff<Text>, edit tx: Tx, id: Int, sent: Return) -> Cha
 }
 
 fn bring_back(edit tour: Tour, role: Name) {
+  spec before = old tour.plan
+  claim succeeds == any made in before.piece.script.roles {
+    made.name == role and not before.cast.has(made.dancer_id)
+  }
+
+  claim if fails { identical(tour, old tour) }
+  claim every dancer: DancerId {
+    if succeeds and plays(before.piece, dancer, role) {
+      has_come_back(before, tour.plan, dancer) and harms_nobody(before, tour.plan, dancer)
+    }
+  }
+
   returning = dancer_in(tour.plan, role)
   tour.bring_back(returning) catch refusal { fail refusals.of_change(tour.plan, refusal) }
 }
