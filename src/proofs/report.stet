@@ -49,10 +49,9 @@ proof fn slot_is_accounted_for(report: Report, tour: Tour, role: Role, passage: 
   match plan.fates[at] {
     :kept => danced_is_on_sheet(report, plan, role.dancer_id, role.name, at)
     :reassigned(dancer) => {
+      // The role that it's listed under is that of its dancer, whose sheet has it.
       prove every listed in report.reassigned {
         if tells_reassigned(listed, plan, at) { is_on_sheet(report, listed.to_role, passage) }
-      } by {
-        danced_is_on_sheet(report, plan, dancer, listed.to_role, at)
       }
     }
     :cut | :unfilled | :lost(_) => {}

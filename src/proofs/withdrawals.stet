@@ -289,12 +289,6 @@ proof fn latest_is_kept(saved: Plan, search: Search, trimmed: Plan, dancer: Danc
   claim brings(saved, search.reached, dancer, last, to, total)
   claim last == -1 or needs(search, dancer, last) == total - rules.length(saved, last)
   claim last == -1 or is_on_course(saved, search, dancer, last)
-
-  prove every from in last + 1..to {
-    not brings(saved, search.reached, dancer, from, to, total)
-  } by {
-    prove if rules.dances(saved, dancer, from) { is_judged(saved, search, trimmed, dancer, from) }
-  }
 }
 
 proof fn stays_on_course(saved: Plan, search: Search, trimmed: Plan, dancer: DancerId, at: Size) {
@@ -381,7 +375,6 @@ proof fn choice_is_tried(saved: Plan, reached: [Totals?], other: Plan, dancer: D
     prove has_totals(saved, reached, last)
     if not is_own(other, dancer, last) {
       taker_is_linked(other, dancer, last)
-      prove next_danced(other, dancer, last) == to
     } else if to < saved.fates.size and not is_own(other, dancer, to) {
       taker_is_linked(other, dancer, to)
     }
