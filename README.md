@@ -3,7 +3,8 @@
 A dance company's HTTP service, on Postgres. It copies a piece for a smaller cast, and folds a
 removed role's passages into the roles that remain. Dancers state their own skills, crossing time,
 rest and most time on stage. A director removes a role from a touring copy, and gets new running
-sheets, the passages that nobody could take, and the partnerships that need rehearsal.
+sheets, the passages that nobody could take, and the partnerships that need rehearsal. When its
+dancer rejoins the tour, the role can be brought back.
 
 ## Running it
 It needs Postgres 14 or later. `stet build` writes the program to tmp/main, which makes its tables
@@ -39,6 +40,9 @@ as $ADMIN_TOKEN /tours --json '{"piece_id": 1, "name": "Spring"}'
 as $ADMIN_TOKEN /tours/1/removals --json '{"role": "Moon"}'
 as $ADMIN_TOKEN /tours/1/decisions --json '{"decisions": [{"passage": "eclipse", "outcome": "cut"}]}'
 as $CY /tours/1/sheet
+
+# Ann rejoins the tour, and has "pull" and "eclipse" again.
+as $ADMIN_TOKEN /tours/1/returns --json '{"role": "Moon"}'
 ```
 
 ## Routes
@@ -66,9 +70,10 @@ and `added_seconds`, the part that was taken over.
 When a dancer restates, each of their sheets is judged as it then stands. What they took over and
 no longer fits becomes unfilled, and isn't offered to the others. Its `lost_by`, which only directors
 see, names the role that lost it. It stays that way until an accepted decision names the passage,
-even as `unfilled`. Listing the skill again doesn't bring it back, and removing the role doesn't
-clear `lost_by`. Restating goes through every copy in which the dancer has taken something over, so
-it takes longer the more of those there are.
+even as `unfilled`, or the role that it was made for comes back. Listing the skill again doesn't
+bring it back, and removing the role that lost it doesn't clear `lost_by`. Restating goes through
+every copy in which the dancer has taken something over, so it takes longer the more of those there
+are.
 
 Times are whole seconds from the start of the piece, and sides are `left` and `right`. A passage's
 `partners` name the passages that are danced with it. Lists take `limit` and `after`, and a write
@@ -79,6 +84,18 @@ any space but U+0020, or a formatting character (Cf) other than the joiners U+20
 refusal is a 400 whose `code` is `hidden_character`, with the `field`, and the `character` written
 like U+200B. What was saved with such characters can still be used. Spellings that only look alike
 are still different skills, such as "spin" with a Cyrillic letter for its p, or with a joiner in it.
+
+## Bringing a role back
+`POST /tours/:id/returns` takes a `role`, and replies with the copy. The role has its place in the
+piece's order again, and all of its own passages, whether they were reassigned, cut or unfilled. If
+they don't fit its dancer, the copy has warnings. It doesn't get back what it had taken over, and
+nothing is offered. A role that's in the cast gets 409 `already_in_cast`, and one that the piece lacks
+gets 400 `unknown_role`.
+
+The other removed roles' passages stay as they are, with one exception. A passage that goes back may
+have carried its dancer across the stage, so that they now haven't the time to get to or from another
+that they took over. They then keep the passages that fit and have the most seconds. The rest become
+unfilled, with no `lost_by`, so look at `unfilled` in the reply.
 
 ## Rest, and the most time on stage
 Beside `skills` and `crossing_seconds`, which it always needs, `PUT /me/abilities` takes two limits.
@@ -123,6 +140,8 @@ now dances each partner's passage, so a dancer can work out that:
 - If a removal gives them a passage, those with less time on stage couldn't take it. If it leaves a
   partner's passage unfilled, nobody could. Where skills, overlaps and crossings don't explain that,
   the other has stated a limit, or has stated nothing at all.
+- If a partner's passage stops being danced just as a role comes back, the gap that this left is
+  likely too short for them to cross and rest in.
 - Put together over several passages or copies, what a partner kept and what they lost or couldn't
   take can narrow down their rest or their most time on stage, even to the second.
 
@@ -132,19 +151,26 @@ Of every piece:
 - The passages that copies work with are exactly those that the director wrote, each with its own
   role and dancer. No two passages or roles share a name, and nobody has two roles.
 
-Of every touring copy, whatever was removed, decided or restated:
+Of every touring copy, whatever was removed, brought back, decided or restated:
 - Nobody has two passages that overlap, is their own partner, or dances once their role is removed.
 - Whoever takes over a passage has listed all of its skills. Between it and the passages that they
   dance just before and after it, they have their rest, and their crossing time on top if they change
   sides. Nothing else that they dance is nearer to it than their rest.
 - Whoever has taken anything over has a sheet whose total is within their most time on stage.
 - No change to a copy alters the piece inside it.
-- A lost passage stays lost, by the same role, until an accepted decision names it.
+- A lost passage stays lost, by the same role, until an accepted decision names it or the role that
+  it was made for comes back.
 
 Of a director's change, to the copy as it's then shown:
 - A removal succeeds exactly when the role that it names is in the cast with another. It cuts
   nothing, and moves only what that role danced. None of the passages that it leaves unfilled could
   be added, by itself, to a remaining dancer's sheet. Another arrangement may still fill more.
+- A return succeeds exactly when the role that it names is the piece's and has been removed, and
+  otherwise changes nothing. The cast is then in the piece's order. The role has exactly its own
+  passages, and nobody else has one of them or gains any other.
+- After a return, every other passage is as it was, unless its dancer had one of the role's passages
+  and their sheet doesn't fit without those. That dancer keeps the set that fits and has the most
+  seconds, or on a tie the latest passage, and the rest become unfilled.
 - Decisions give each passage that they name the outcome that was asked for, and leave the rest
   alone. If they name only the piece's passages and roles, and no passage twice, they're refused
   exactly when they'd break a rule above, or touch a remaining role's own passage.
@@ -204,5 +230,6 @@ right copy.
 - Who may use each route, that only a dancer changes what they've stated, and that no other route
   gives it away. The access test can't make up a passage that ends after it starts, so it notes that
   it hasn't varied `POST /pieces`, and a scene does that.
+- That a return changes no other copy.
 - That only an account's latest token works.
 - Directors and dancers who act at once, in about 15 orders for each race, and the largest pieces.
