@@ -147,6 +147,11 @@ now dances each partner's passage, so a dancer can work out that:
 
 ## What's proved, and what's tested
 ### Proved
+The proofs start once the rows and the request have been read, and stop before a report or a sheet
+is put into its reply. They trust each route to call the proved code, with the real caller and the
+right copy. They don't rule out a panic or running out of time, so a change that "succeeds" below can
+still get 500. REVIEWS.md has a removal that does.
+
 Of every piece:
 - The passages that copies work with are exactly those that the director wrote, each with its own
   role and dancer. No two passages or roles share a name, and nobody has two roles.
@@ -161,23 +166,26 @@ Of every touring copy, whatever was removed, brought back, decided or restated:
 - A lost passage stays lost, by the same role, until an accepted decision names it or the role that
   it was made for comes back.
 
-Of a director's change, to the copy as it's then shown:
+Of a director's change, at the moment that it's made (its reply reads the copy again, so it may
+also show a later change):
 - A removal succeeds exactly when the role that it names is in the cast with another. It cuts
-  nothing, and moves only what that role danced. None of the passages that it leaves unfilled could
-  be added, by itself, to a remaining dancer's sheet. Another arrangement may still fill more.
-- A return succeeds exactly when the role that it names is the piece's and has been removed, and
-  otherwise changes nothing. The cast is then in the piece's order. The role has exactly its own
-  passages, and nobody else has one of them or gains any other.
-- After a return, every other passage is as it was, unless its dancer had one of the role's passages
-  and their sheet doesn't fit without those. That dancer keeps the set that fits and has the most
-  seconds, or on a tie the latest passage, and the rest become unfilled.
+  nothing, and moves only the passages that the role danced. It leaves one of those unfilled only if
+  no remaining dancer could add it to their sheet. Another arrangement may still fill more, and a
+  passage that was already unfilled stays so, even if someone could take it.
+- A return succeeds exactly when the role that it names is the piece's and has been removed. A
+  refused one changes nothing.
+- After a return, the cast is in the piece's order. The role has exactly its own passages, and nobody
+  else has one of them or gains any other.
+- A return leaves every other passage as it was, unless a dancer's sheet no longer fits without the
+  passages that they gave back. That dancer keeps the best set that fits, chosen as when they restate,
+  and the rest become unfilled.
 - Decisions give each passage that they name the outcome that was asked for, and leave the rest
   alone. If they name only the piece's passages and roles, and no passage twice, they're refused
   exactly when they'd break a rule above, or touch a remaining role's own passage.
 
 Of a dancer's restating, compared with the copy as it stood:
-- It adds to no sheet. It only turns passages that this dancer took over into ones that they've lost,
-  and none if they all still fit.
+- It adds to no sheet, and nobody else loses a passage. This dancer can only lose passages that they
+  took over, and loses none if those all still fit.
 - They keep the set that fits all that they state, limits included, and has the most seconds on
   stage, and on a tie the one with the latest passage that the other lacks. Nothing that they lose
   could be given back to them as things stand.
@@ -199,18 +207,14 @@ Of what's shown:
 - A role has a warning exactly when it remains, and its dancer has stated nothing, or lacks the
   skills, crossing time, rest or time on stage for their sheet. What the warnings say, and their
   order, are only tested.
-- For a copy as it's saved, what other dancers state makes no difference to a dancer's reply from
-  `GET /tours/:id/sheet`, or to its refusal, unless a partner of theirs loses that passage. This
-  says nothing of how long the reply takes, or of what a director's next change then does.
+- Once it's settled who dances what, a dancer's reply from `GET /tours/:id/sheet`, or its refusal,
+  doesn't depend on what anyone has stated. If others state something new, it changes only if one of
+  them loses a passage that's danced with this dancer. Who dances what can still give things away, as
+  "What a dancer can learn of the others" says. How long the reply takes isn't covered.
 
 Of saving:
-- A piece, or a copy whose dancers state the same, is as it was after being written as JSON and read
-  back.
-
-The proofs start once the rows and the request have been read, and stop before a report or a sheet
-is put into its reply. They cover calls that return, so they don't rule out a panic or a request
-that runs out of time. They trust each route to call the proved code, with the real caller and the
-right copy.
+- A piece is unchanged by being written as JSON and read back. So is what became of each passage in a
+  copy, as long as no dancer has restated in between.
 
 ### Checked at run time
 - The database refuses to update or delete a piece, or to store a token for the admin.
