@@ -52,3 +52,47 @@ README.md or NOTES.md gives each of these, so they aren't counted as bugs. Each 
 The owner has already settled two more, which behave as described. A director who signed in as a
 dancer could withdraw their limit and list a skill for them. A removal gave a dancer with a limit of
 100 one passage of 60 seconds, where two of 50 would have fitted.
+
+## 2027-01-09, at 027b0f4
+
+### What was tried
+This looked where the review above didn't, against the built server on Postgres. The code is the same,
+so that review's bug and questions are still open. Only the ended token below went wrong.
+- A token that's ended while its request is still arriving, or while its connection is kept open.
+- The database's connection cut 181 times, before and after each message of a restating, removal,
+  return, decision, new copy and new token, with and without an idempotency key. Nothing was half
+  saved, and every request that saved and then failed said that it may have been done.
+- A copy's row locked for 40 seconds, 200 deletions that raced a restating and a return, and a key
+  that's repeated after a deletion, or used on another copy or by another dancer.
+- 40 removals at once on one copy, over two servers, and then 40 returns. Removals while 20 dancers
+  restated without a pause.
+- Pieces of up to 4 MB with skills in ten spellings, such as Greek, Korean and stacked accents. Paging
+  through 2,001 accounts. A copy with 8,664 rehearsals, whose reply is 30 MB, read by 40 callers at once.
+- Restating in 5,000 copies of 40 passages (0.6 s), and in 3,000 copies of 500 (11 s). Removals from
+  60 random pieces of 500 passages, of which the slowest took 0.1 s.
+- Misspelled, repeated and escaped JSON fields, and odd values of `ADMIN_TOKEN`.
+- Timing a sheet. It takes about 1 ms longer if another dancer lists 100 long skills. Whether they had
+  limits made no more difference than there was between two runs.
+
+Not tried: restoring a backup, or a database that isn't UTF-8. The development database's user may not
+create another.
+
+### Bugs
+**1. A director who has been shut out can issue themselves a new token, and so can't be kept out.**
+An ended token still counts for about 3 seconds, for a request that it had begun. Staying in takes a
+script that's already running, as a thief or a director who expects to be dismissed could have.
+- Input: add a director, here with the id 2, and issue their token, OLD.
+  1. On a raw connection, send `POST /accounts/2/token` with OLD, `content-type: application/json`,
+     `content-length: 2`, and only the `{` of its body.
+  2. As the admin, call `POST /accounts/2/token`, and keep its token, NEW. `GET /me` with OLD now gets 401.
+  3. Within 2.5 seconds of step 1, send the `}`.
+- Right: the held request is refused, and NEW stays the account's token. README.md says that issuing a
+  token "ends the last one", and NOTES.md that a director shuts out anyone but the admin that way.
+- Seen: 201 with a third token, which works as a director's, and NEW gets 401. A script that began such
+  a request every 0.2 seconds, and finished one when its token stopped working, was back in after each
+  of 20 shut-outs at random moments. It could then read `GET /accounts`, with everyone's abilities.
+- Other requests that were held for 0.8 seconds also succeeded after their token had been ended:
+  `POST /accounts` for a new director, `DELETE /tours/:id`, a removal, `POST /pieces`, `POST /tours`,
+  `PUT /me/abilities` and `GET /accounts`.
+- For scale: held for 3.5 seconds or more, the request gets 503 and "nothing was done". With a token
+  that hasn't been ended, it still succeeds after 35.
