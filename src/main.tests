@@ -8,7 +8,7 @@ import tasks
 import unicode
 import server/access_test { Customer }
 import server/db { Schema }
-import server/scenarios { Reply, TestClient, anonymous, as_user, kill, start }
+import server/scenarios { Reply, TestClient, anonymous, as_user, close, kill, start, wait, write }
 import server/test_db
 import server/two_worlds
 import ./drawn
@@ -1278,6 +1278,75 @@ test "if dancers restate just as a role comes back, it has its passages, and the
     expect company.cy.put_limits(`"max_stage_seconds":null`).status() == 204
     expect standing(show(id)) == "{whole_moon} | Wind: gust | swell unfilled | ebb lost by Wind"
     expect show(id).int_at("warnings.size") == 3
+  })
+}
+
+// ## Tokens that end
+
+data Call { method: Text, path: Text, body: Text = "\{}" }
+
+// Sends all of a request but the last byte of its body.
+fn hold(client: TestClient, call: Call) {
+  headers = client.headers.map(((name, value)) => "{name}: {value}\r\n").join("")
+  head = "{call.method} {call.path} HTTP/1.1\r\nhost: 127.0.0.1\r\n{headers}"
+    + "content-type: application/json\r\ncontent-length: {call.body.size}\r\n\r\n"
+  expect write("held", head + call.body.trim_suffix("}"), 200ms)[0].end is :gave_up
+}
+
+fn finish_held() -> Reply {
+  replies = write("held", "}", 5s)
+  close("held")
+  copy replies[0]
+}
+
+// Has the admin end an account's token, and returns a client with the new one.
+fn Dancer.reissue(self) -> TestClient {
+  with_token("reissued", director().post("/accounts/{@id}/token", "").text_at("token"))
+}
+
+test "a director who is shut out can't finish a request for a new token" {
+  with_server(() => {
+    dee = add_account("Dee", "director")
+    hold(dee.client, Call { method: "POST", path: "/accounts/{dee.id}/token" })
+    reissued = dee.reissue()
+    expect finish_held().status() == 401
+    expect reissued.get("/me").status() == 200 and dee.client.get("/me").status() == 401
+  })
+}
+
+test "a slow request succeeds if its token still works" {
+  with_server(() => {
+    body = `{"name":"Eve","rank":"director"}`
+    hold(add_account("Dee", "director").client, Call { method: "POST", path: "/accounts", body })
+    wait(5s)
+    expect finish_held().status() == 201
+  })
+}
+
+test "a director replaces their own token" {
+  with_server(() => {
+    dee = add_account("Dee", "director")
+    reply = dee.client.post("/accounts/{dee.id}/token", "")
+    expect reply.status() == 201 and dee.client.get("/me").status() == 401
+    expect with_token("new", reply.text_at("token")).get("/me").status() == 200
+  })
+}
+
+test "if a director and the admin replace that director's token at once, the admin's works" {
+  with_server(() => {
+    dee = add_account("Dee", "director")
+    askers = [director(), dee.client]
+    replies = simulate(
+      only: [],
+      () => tasks.map_index(2, i => askers[i].post("/accounts/{dee.id}/token", "")),
+    )
+    expect with_token("admin's", replies[0].text_at("token")).get("/me").status() == 200
+    expect dee.client.get("/me").status() == 401
+
+    // Their own request is accepted if it comes first.
+    if replies[1].status() != 401 {
+      expect with_token("own", replies[1].text_at("token")).get("/me").status() == 401
+    }
   })
 }
 
