@@ -9,3 +9,8 @@ limits src/main.stet
   only src/access may use server/tables
   only src/saved_tours may use src/access.abilities_of, src/access.tours_danced_by
   nobody may use db.unchecked
+
+  // The library looks a token up as its request begins to arrive, and it may have ended since. So
+  // no route takes the library's callers.
+  nobody may use http.SignedIn.admit, http.IfSignedIn.admit, http.Staff.admit, http.MaybeStaff.admit
+  nobody may use verbs.HasRole.admit

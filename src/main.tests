@@ -1350,6 +1350,116 @@ test "if a director and the admin replace that director's token at once, the adm
   })
 }
 
+// Dee directs, and dances the Wind in copies 1 and 2. The Moon has been removed from the first.
+fn add_dancing_director() -> Dancer {
+  dee = add_account("Dee", "director")
+  expect dee.states(10, ["spin"]) == 204
+  piece_id = dee.add_duet(glide_and_whirl())
+  expect add_tour_without_moon(piece_id) == 1 and add_tour(piece_id) == 2
+  expect add_account("Ann").id == 3
+  dee
+}
+
+// A call of each route that needs a token. Dee may make any of them, and each write changes a row.
+fn every_call() -> List<Call> {
+  reads = ["/accounts", "/me", "/pieces", "/pieces/1", "/tours", "/tours/1", "/tours/1/sheet"]
+  reads.map(path => Call { method: "GET", path }) + every_write()
+}
+
+fn every_write() -> List<Call> {
+  posts: List<(Text, Text)> = [
+    ("/accounts", `{"name":"Eve","rank":"director"}`),
+    ("/accounts/3/token", "\{}"),
+    ("/pieces", json.encode(samples.script([[passage("solo", 0, 10)]]))),
+    ("/tours", `{"piece_id":1,"name":"Autumn"}`),
+    ("/tours/2/removals", `{"role":"Moon"}`),
+    ("/tours/1/returns", `{"role":"Moon"}`),
+    ("/tours/1/decisions", `{"decisions":[{"passage":"glide","outcome":"cut"}]}`),
+  ]
+
+  posts.map(((path, body)) => Call { method: "POST", path, body }) + [
+    Call { method: "DELETE", path: "/tours/1" },
+    Call { method: "PUT", path: "/me/abilities", body: body_stating(able(10)) },
+  ]
+}
+
+fn all_rows() -> List<List<Text?>> {
+  test_db.rows("""
+    select account::text from account union all select abilities::text from abilities
+    union all select piece::text from piece union all select tour::text from tour order by 1
+    """)
+}
+
+test "no route does or shows anything for a token that ended while its request was arriving" {
+  set_time_limit(120s)
+  with_server(() => {
+    var dee = add_dancing_director()
+    for call in every_call() {
+      hold(dee.client, call)
+      ended = copy dee.client
+      dee.client = dee.reissue()
+      before = all_rows()
+
+      (refusal, usual) = (finish_held(), ended.get("/me"))
+      expect refusal.status() == 401 and refusal.body == usual.body
+      expect refusal.header("www-authenticate") == usual.header("www-authenticate")
+      expect all_rows() == before
+    }
+  })
+}
+
+test "every route carries out a slow request whose token still works" {
+  call = each(every_call())
+  with_server(() => {
+    dee = add_dancing_director()
+    (retrying, before) = (dee.client.with_header("idempotency-key", "k"), all_rows())
+    hold(retrying, call)
+    expect 200 <= finish_held().status() <= 204
+    expect (all_rows() == before) == (call.method == "GET")
+
+    // Not even the reply that was kept for a repeat is shown once the token has ended.
+    hold(retrying, call)
+    _ = dee.reissue()
+    expect finish_held().status() == 401
+  })
+}
+
+test "a write that's under way as its token ends is saved before the admin is answered" {
+  set_time_limit(120s)
+  call = each(every_write())
+  with_server(() => {
+    dee = add_dancing_director()
+    (_, reply, at_end) = tasks.all(
+      () => lock_tables_for_a_second(),
+      () => {
+        wait(100ms)
+        dee.client.call(call.method, call.path, call.body)
+      },
+      () => {
+        wait(200ms)
+        _ = dee.reissue()
+        all_rows()
+      },
+    )
+
+    expect all_rows() == at_end
+
+    // It came first. But a copy is read again for its reply, and by then the token may have ended.
+    shows_copy = call.method == "POST" and call.path.starts_with("/tours")
+    expect 200 <= reply.status() <= 204 or (shows_copy and reply.text_at("code") == "already_done")
+  })
+}
+
+// This stalls a write once its caller has been let in. It doesn't stall a change to Dee's account.
+fn lock_tables_for_a_second() {
+  with db.Pool = db.new_pool(), db.Db = test_db.of_scene() {
+    db.transaction_no_retry(tx => {
+      _ = tx.execute_and_count("lock table abilities, piece, tour in exclusive mode")
+      wait(1s)
+    })
+  }
+}
+
 // ## Hidden characters
 
 fn expect_hidden(refusal: Reply, field: Str, code: Str) {
