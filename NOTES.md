@@ -25,6 +25,7 @@
 12. Only a dancer sets or withdraws their limits, and other dancers don't see them.
 13. A role that has just come back has exactly its own passages, and nobody else has any of them.
 14. Only a director brings a role back, and no other copy changes.
+15. Nothing is done or shown for a token after it has been ended, so whoever is shut out stays out.
 
 These also hold when a dancer restates just as a director changes one of their copies.
 
@@ -77,5 +78,9 @@ These also hold when a dancer restates just as a director changes one of their c
   `partner_missing` if just one of the two is cut or unfilled.
 - Accounts aren't deleted. A director shuts out anyone but the admin by issuing a token and not
   handing it over. A dancer who's shut out is still given passages, by what they last stated.
+- Issuing a token waits for the changes that the last one is in the middle of making, and those stand.
+  One whose reply is a copy may then get 409 `already_done` in place of that reply.
+- A repeat of a finished write, under its `idempotency-key`, gets 409 `already_done` and not 401 if its
+  token ends while its body is arriving, and that body is chunked or over 64 KiB. It does and shows nothing.
 - A piece has at most 40 roles, 500 passages and 4 MiB of JSON. A passage has at most 20 skills and
   20 partners, a dancer 100 skills, and a name 100 characters. No time is over 24 hours.

@@ -60,6 +60,9 @@ as $ADMIN_TOKEN /tours/1/returns --json '{"role": "Moon"}'
 | `GET /tours/:id/sheet` | Its cast | The caller's own running sheet and rehearsals |
 | `GET /healthz` | Anyone | Says that the server is up |
 
+Once a token has been ended, a request with it gets 401 and changes nothing, even one that had begun
+to arrive. What was done before then stands.
+
 A touring copy is shown as `removed_roles`, `running_sheets`, `reassigned`, `cut`, `unfilled`,
 `rehearsals` and `warnings`. Each unfilled passage has `candidates`, which say whether each remaining
 role `can_take` it, or else its `obstacle`: `nothing_stated`, `lacks_skill`, `own_partner`, `busy`,
@@ -235,5 +238,7 @@ Of saving:
   gives it away. The access test can't make up a passage that ends after it starts, so it notes that
   it hasn't varied `POST /pieces`, and a scene does that.
 - That a return changes no other copy.
-- That only an account's latest token works.
+- That only an account's latest token works. Each route is tried with a token that ends while the
+  request is arriving, and each write with one that ends while it's under way. package.stet keeps a new
+  route from taking one of the library's callers, which would skip that check.
 - Directors and dancers who act at once, in about 15 orders for each race, and the largest pieces.

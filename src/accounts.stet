@@ -3,11 +3,11 @@ import json { Json }
 import sql { Row }
 import server/auth
 import server/db { Page, Tx }
-import server/http { Created, Later, SignedIn, Staff }
+import server/http { Created, Later }
 import server/owned
 import server/row
 import server/verbs { Verbs }
-import ./access { Rank, StatedAbilities }
+import ./access { Director, Member, Rank, StatedAbilities }
 import ./name { Name }
 import ./new_names
 import ./piece { Seconds }
@@ -15,10 +15,10 @@ import ./plan { Abilities, Skills }
 import ./refusals
 import ./saved_tours
 
-pub fn add_routes(edit router: http.Router<Text>) {
+pub fn add_routes(edit router: access.Router) {
   router.change("POST /accounts", add_account)
-  router.read("GET /accounts", list_accounts)
-  router.read("GET /me", show_own_account)
+  router.query("GET /accounts", list_accounts)
+  router.query("GET /me", show_own_account)
 
   // This goes through every copy that the dancer is in.
   router.with(http.Options { cpu: 5s }, group => {
@@ -33,7 +33,7 @@ data NewAccount is Json { name: Name, rank: Rank }
 data Added is Json, Row { id: Int }
 
 fn add_account(
-  director: Staff<Text>,
+  director: Director,
   edit tx: Tx,
   sent: Later<json.Doc>,
   body: Later<NewAccount>,
@@ -46,15 +46,13 @@ fn add_account(
 }
 
 // The account's last token stops working. The admin's is a setting, which no request can end.
-fn replace_token(director: Staff<Text>, edit tx: Tx, id: Int) -> http.Response {
+fn replace_token(director: Director, edit tx: Tx, id: Int) -> http.Response {
   if id == access.admin_id {
     fail refusals.conflict("admin_token", "To replace the admin's token, change ADMIN_TOKEN.")
   }
 
   token = auth.new_token()
-  tx.must_change(
-    "update {access.all_accounts(director)} set token_hash = {token.hash} where id = {id}"
-  )
+  access.replace_token(director, edit tx, id, token.hash)
   http.json_with_token(201, "token", token)
 }
 
@@ -69,16 +67,16 @@ data Account is Json, Row {
   max_stage_seconds: Seconds?,
 }
 
-fn list_accounts(director: Staff<Text>, paging: owned.Wanted<100>) -> Page<Account> {
+fn list_accounts(director: Director, edit tx: Tx, paging: owned.Wanted<100>) -> Page<Account> {
   rows: sql.Rows<Account> = """
     select id, name, rank, skills, crossing_seconds, rest_seconds, max_stage_seconds
     from {access.all_accounts(director)} left join {access.all_abilities(director)} on dancer_id = id
     """
-  db.page<Account>(rows, "id", paging.page())
+  tx.page<Account>(rows, "id", paging.page())
 }
 
-fn show_own_account(caller: SignedIn<Text>) -> Account {
-  row.required(db.one<Account>("""
+fn show_own_account(caller: Member, edit tx: Tx) -> Account {
+  row.required(tx.one<Account>("""
     select id, name, rank, skills, crossing_seconds, rest_seconds, max_stage_seconds
     from {access.own_account(caller)} left join {access.own_abilities(caller)} on dancer_id = id
     """))
@@ -92,12 +90,7 @@ data NewAbilities is Json {
   max_stage_seconds: Seconds??,
 }
 
-fn state_abilities(
-  dancer: SignedIn<Text>,
-  edit tx: Tx,
-  sent: Later<json.Doc>,
-  body: Later<NewAbilities>,
-) {
+fn state_abilities(dancer: Member, edit tx: Tx, sent: Later<json.Doc>, body: Later<NewAbilities>) {
   new = new_names.read(sent, body)
   last = tx.one<StatedAbilities>("select * from {access.own_abilities(dancer)}")
   stated = Abilities {

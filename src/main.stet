@@ -16,7 +16,7 @@ import ./privacy  // so that its claims are proved
 import ./refusals
 import ./tours
 
-fn add_routes(edit router: http.Router<Text>) {
+fn add_routes(edit router: access.Router) {
   accounts.add_routes(edit router)
   pieces.add_routes(edit router)
   tours.add_routes(edit router)

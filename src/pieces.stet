@@ -3,29 +3,29 @@ import error
 import json { Json }
 import sql { Row }
 import server/db { Page, Tx }
-import server/http { Created, Later, SignedIn, Staff }
+import server/http { Created, Later }
 import server/owned
 import server/row
 import server/verbs { Verbs }
-import ./access { PieceRow }
+import ./access { Director, Member, PieceRow }
 import ./name { Name }
 import ./new_names
 import ./piece { Piece, Role, Script }
 import ./refusals
 
-pub fn add_routes(edit router: http.Router<Text>) {
+pub fn add_routes(edit router: access.Router) {
   router.with(http.Options { max_body: 4 << 20, cpu: 2s }, group => {
     group.change("POST /pieces", add_piece)
   })
 
-  router.read("GET /pieces", list_pieces)
-  router.read("GET /pieces/:id", show_piece)
+  router.query("GET /pieces", list_pieces)
+  router.query("GET /pieces/:id", show_piece)
 }
 
 data Added is Json { id: Int }
 
 fn add_piece(
-  director: Staff<Text>,
+  director: Director,
   edit tx: Tx,
   sent: Later<json.Doc>,
   body: Later<Script>,
@@ -45,14 +45,14 @@ fn add_piece(
 
 data Listed is Json, Row { id: Int, title: Name }
 
-fn list_pieces(_: SignedIn<Text>, paging: owned.Wanted<100>) -> Page<Listed> {
+fn list_pieces(_: Member, edit tx: Tx, paging: owned.Wanted<100>) -> Page<Listed> {
   rows: sql.Rows<Listed> = "select id, title from {access.pieces()}"
-  db.page<Listed>(rows, "id", paging.page())
+  tx.page<Listed>(rows, "id", paging.page())
 }
 
 data Shown is Json { id: Int, title: Name, roles: List<Role> }
 
-fn show_piece(_: SignedIn<Text>, id: Int) -> Shown {
-  script = error.found(db.find<PieceRow>(access.pieces(), id)).script.value
+fn show_piece(_: Member, edit tx: Tx, id: Int) -> Shown {
+  script = error.found(tx.find<PieceRow>(access.pieces(), id)).script.value
   Shown { id, title: script.title, roles: script.roles }
 }

@@ -3,9 +3,8 @@ import error
 import json { Json }
 import sql { Row }
 import server/db { Tx }
-import server/http { SignedIn, Staff }
 import server/row
-import ./access { PieceRow, StatedAbilities }
+import ./access { Director, Member, PieceRow, StatedAbilities }
 import ./name { Name }
 import ./piece { DancerId, Piece, Script }
 import ./plan { Abilities, Fate, Plan }
@@ -25,7 +24,7 @@ data TourRow is Row {
 }
 
 // Adds a copy for the full cast, and returns its id.
-pub fn add(director: Staff<Text>, edit tx: Tx, piece_id: Int, name: Name) -> Int {
+pub fn add(director: Director, edit tx: Tx, piece_id: Int, name: Name) -> Int {
   made = load_piece(edit tx, piece_id) else fail error.not_found("there's no such piece")
   plan = Tour(made, Map()).plan
   row.required(tx.execute_one<Int>("""
@@ -44,7 +43,7 @@ pub fn load(edit tx: Tx, id: Int) -> SavedTour? {
 
 // Loads a copy, changes it and saves it. Fails with 404 if there's none.
 pub fn update(
-  director: Staff<Text>,
+  director: Director,
   edit tx: Tx,
   id: Int,
   change: pure fn(edit Tour) fails error.Error,
@@ -60,8 +59,8 @@ pub fn update(
 
 // Saves what a dancer loses in each of their copies. Call it before their abilities are replaced,
 // since it's the old ones that give each sheet as it stands.
-pub fn save_losses(caller: SignedIn<Text>, edit tx: Tx, stated: Abilities) {
-  (dancer, copies) = (access.account_id(caller), access.tours_danced_by(caller))
+pub fn save_losses(caller: Member, edit tx: Tx, stated: Abilities) {
+  (dancer, copies) = (caller.account_id(), access.tours_danced_by(caller))
 
   // What they lose doesn't depend on the others' abilities. Reading those would make this conflict
   // with everyone else who is restating.

@@ -4,12 +4,12 @@ import format { Flat }
 import json { Json }
 import sql { Row }
 import server/db { Page, Tx }
-import server/http { Created, Later, SignedIn, Staff }
+import server/http { Created, Later }
 import server/owned
 import server/verbs { Verbs }
 import ./name { Name }
 import ./new_names
-import ./access
+import ./access { Director, Member }
 import ./piece { DancerId, plays }
 import ./plan { Fate, Plan }
 import ./refusals
@@ -21,8 +21,8 @@ import ./tour { Tour, harms_nobody, has_come_back }
 
 // A change replies with the copy as it now is, even to a repeat, since an old running sheet could
 // have a passage that its dancer has since ruled out.
-pub fn add_routes(edit router: http.Router<Text>) {
-  router.read("GET /tours", list_tours)
+pub fn add_routes(edit router: access.Router) {
+  router.query("GET /tours", list_tours)
   router.change("DELETE /tours/:id", delete_tour)
   router.with(http.Options { max_body: 1 << 20, cpu: 5s }, group => {
     group.change_then("POST /tours", add_tour, show_added)
@@ -36,31 +36,31 @@ pub fn add_routes(edit router: http.Router<Text>) {
 
 data Listed is Json, Row { id: Int, name: Name, piece_id: Int }
 
-fn list_tours(_: SignedIn<Text>, paging: owned.Wanted<100>) -> Page<Listed> {
+fn list_tours(_: Member, edit tx: Tx, paging: owned.Wanted<100>) -> Page<Listed> {
   rows: sql.Rows<Listed> = "select id, name, piece_id from {access.tours()}"
-  db.page<Listed>(rows, "id", paging.page())
+  tx.page<Listed>(rows, "id", paging.page())
 }
 
-fn delete_tour(director: Staff<Text>, edit tx: Tx, id: Int) {
+fn delete_tour(director: Director, edit tx: Tx, id: Int) {
   tx.must_change("delete from {access.editable_tours(director)} where id = {id}")
 }
 
 // It says why each dancer can't take a passage, so it's only for directors.
 data View is Json { id: Int, name: Name, piece_id: Int, report: Flat<Report> }
 
-fn view(_: Staff<Text>, edit tx: Tx, id: Int) -> View? {
+fn view(_: Director, edit tx: Tx, id: Int) -> View? {
   saved = try saved_tours.load(edit tx, id)
   View { id, name: saved.name, piece_id: saved.piece_id, report: Flat(Report.of(saved.tour)) }
 }
 
-fn show_tour(director: Staff<Text>, edit tx: Tx, id: Int) -> View {
+fn show_tour(director: Director, edit tx: Tx, id: Int) -> View {
   error.found(view(director, edit tx, id))
 }
 
 pub data OwnSheet is Json { sheet: Flat<Sheet>, rehearsals: List<Rehearsal> }
 
-fn show_own_sheet(caller: SignedIn<Text>, edit tx: Tx, id: Int) -> OwnSheet {
-  own_sheet(error.found(saved_tours.load(edit tx, id)).tour.plan, access.account_id(caller))
+fn show_own_sheet(caller: Member, edit tx: Tx, id: Int) -> OwnSheet {
+  own_sheet(error.found(saved_tours.load(edit tx, id)).tour.plan, caller.account_id())
 }
 
 // The plan has everyone's abilities. Put any new logic here, where privacy.stet's proofs cover it.
@@ -77,7 +77,7 @@ fn changed(id: Int) -> Changed { http.Noted { note: (), reply: id } }
 data NewTour is Json { piece_id: Int, name: Name }
 
 fn add_tour(
-  director: Staff<Text>,
+  director: Director,
   edit tx: Tx,
   sent: Later<json.Doc>,
   body: Later<NewTour>,
@@ -86,13 +86,13 @@ fn add_tour(
   changed(saved_tours.add(director, edit tx, new.piece_id, new.name))
 }
 
-fn show_added(director: Staff<Text>, edit tx: Tx, id: Int) -> Created<View>? {
+fn show_added(director: Director, edit tx: Tx, id: Int) -> Created<View>? {
   Created(try view(director, edit tx, id))
 }
 
 data Removal is Json { role: Name }
 
-fn remove_role(director: Staff<Text>, edit tx: Tx, id: Int, removal: Removal) -> Changed {
+fn remove_role(director: Director, edit tx: Tx, id: Int, removal: Removal) -> Changed {
   saved_tours.update(director, edit tx, id, tour => fold_in(edit tour, removal.role))
   changed(id)
 }
@@ -131,7 +131,7 @@ fn fold_in(edit tour: Tour, role: Name) {
 
 data Return is Json { role: Name }
 
-fn return_role(director: Staff<Text>, edit tx: Tx, id: Int, sent: Return) -> Changed {
+fn return_role(director: Director, edit tx: Tx, id: Int, sent: Return) -> Changed {
   saved_tours.update(director, edit tx, id, tour => bring_back(edit tour, sent.role))
   changed(id)
 }
@@ -160,7 +160,7 @@ Decision is Json { tag = :member("outcome") }
 
 data Decisions is Json { decisions: List<Decision> }
 
-fn decide(director: Staff<Text>, edit tx: Tx, id: Int, sent: Decisions) -> Changed {
+fn decide(director: Director, edit tx: Tx, id: Int, sent: Decisions) -> Changed {
   saved_tours.update(director, edit tx, id, tour => carry_out(edit tour, sent.decisions))
   changed(id)
 }
