@@ -791,6 +791,66 @@ test "dancers who restate at once each lose their own passage" {
   })
 }
 
+// ## What a dancer is told that they've lost
+
+// The reply to a restating that cost these passages, each with the id of its copy.
+fn told_of(lost: [(Int, Text)]) -> Text {
+  listed = lost.first_items(100).map(((id, name)) => {
+    json.object().put("tour_id", id).put("passage", name).finish()
+  })
+
+  `{"lost_count":` + "{lost.size}" + `,"lost":[` + listed.join(",") + "]}"
+}
+
+test "a dancer is told what a restating costs them, and told the same if they repeat it" {
+  with_server(() => {
+    cy = add_account("Cy")
+    first = cy.put_abilities(10, ["tilt", "spin"])
+    expect first.status() == 200 and first.body == `{"lost_count":0,"lost":[]}`
+
+    moon = [
+      passage("pull", 0, 40, skills: ["tilt"]),
+      passage("wane", 100, 120, skills: ["spin"]),
+      passage("bow", 200, 210),
+    ]
+
+    piece_id = cy.add_duet(moon, [passage("gust", 300, 360)])
+    expect add_tour_without_moon(piece_id) == 1 and add_tour_without_moon(piece_id) == 2
+    expect cy.put_abilities(10, ["tlit", "spin"]).body
+      == `{"lost_count":2,"lost":[{"tour_id":1,"passage":"pull"},{"tour_id":2,"passage":"pull"}]}`
+
+    limited = body_stating(able(10, ["tilt", "spin"], limit: 70))
+    (retrying, told) =
+      (cy.client.with_header("idempotency-key", "k"), told_of([(1, "wane"), (2, "wane")]))
+    for _ in 0..2 { expect retrying.put("/me/abilities", limited).body == told }
+    expect cy.client.put("/me/abilities", limited).body == told_of([])
+    expect cy.cues(1) == ["bow", "gust"]
+
+    expect director().delete("/tours/1").status() == 204
+    expect retrying.put("/me/abilities", limited).body == told
+  })
+}
+
+test "a dancer is told how many passages they lost, and the first 100 by copy and by time" {
+  with_server(() => {
+    cy = add_account("Cy")
+    _ = cy.put_abilities(10, ["tilt"])
+    moon = List.filled_by(150, i => passage("p{i}", 10 * i, 10 * i + 5, skills: ["tilt"]))
+    piece_id = cy.add_duet(moon, [])
+    id = add_tour_without_moon(piece_id)
+    all_lost: List<(Int, Text)> = moon.map(one => (id, copy one.name))
+    expect cy.put_abilities(10, []).body == told_of(all_lost)
+    expect Printed.of(show(id)).lost.values() == List.filled(150, "Wind")
+
+    // A later piece has the earlier copy.
+    _ = cy.put_abilities(10, ["tilt"])
+    short = add_tour_without_moon(cy.add_duet(moon[..2].reversed(), []))
+    long = add_tour_without_moon(piece_id)
+    expect cy.put_abilities(10, []).body
+      == told_of([(short, "p0"), (short, "p1")] + moon.map(one => (long, copy one.name)))
+  })
+}
+
 // ## Time on stage
 
 // How a copy stands if Cy takes all of these with a crossing of 10, and then states 20.
