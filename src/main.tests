@@ -851,6 +851,43 @@ test "a dancer is told how many passages they lost, and the first 100 by copy an
   })
 }
 
+// What's on a dancer's sheets in the first copies, by the copy's id and then in order of time.
+fn Dancer.all_cues(self, copies: Int) -> List<(Int, Text)> {
+  List.filled_by(copies, i => i + 1).flat_map(id => @cues(id).map(name => (id, copy name)))
+}
+
+test "a restating's reply has exactly what went from that dancer's own sheets" (seed: u64) {
+  set_time_limit(120s)
+  with_server(() => {
+    var rng = random.new(seed)
+    dancers = add_four_dancers()
+    for dancer in dancers {
+      _ = dancer.put("/me/abilities", body_stating(able(0, drawn.skills)))
+    }
+
+    pieces = [0, 1].map(_ => add_piece(samples.script(drawn.roles(edit rng))))
+    for _ in 0..3 {
+      id = add_tour(pieces[rng.below(2)])
+      for role in ["role 4", "role 3"] { expect remove(id, role).status() == 200 }
+    }
+
+    // Earlier builds saved what a dancer stated, and left their copies as they were.
+    slower = rng.below(2) * rng.below(8)
+    with db.Pool = db.new_pool(), db.Db = test_db.of_scene() {
+      db.transaction(tx => tx.execute("update abilities set crossing_seconds = {slower}"))
+    }
+
+    for _ in 0..4 {
+      at = rng.below(2)
+      dancer = Dancer { id: at + 1, client: dancers[at] }
+      before = dancer.all_cues(3)
+      reply = dancer.client.put("/me/abilities", body_stating(drawn.abilities(edit rng)))
+      after = dancer.all_cues(3)
+      expect reply.body == told_of(before.filter(cue => not after.has(cue)))
+    }
+  })
+}
+
 // ## Time on stage
 
 // How a copy stands if Cy takes all of these with a crossing of 10, and then states 20.
