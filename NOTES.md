@@ -26,6 +26,7 @@
 13. A role that has just come back has exactly its own passages, and nobody else has any of them.
 14. Only a director brings a role back, and no other copy changes.
 15. Nothing is done or shown for a token after it has been ended, so whoever is shut out stays out.
+16. A restating's reply counts exactly the passages that it took from that dancer.
 
 These also hold when a dancer restates just as a director changes one of their copies.
 

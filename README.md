@@ -50,7 +50,7 @@ as $ADMIN_TOKEN /tours/1/returns --json '{"role": "Moon"}'
 |-|-|-|
 | `POST /accounts`, `GET /accounts` | Directors | Adds a `dancer` or a `director`, or lists them with their abilities |
 | `POST /accounts/:id/token` | Directors | Issues a token, and ends the last one. The admin's is refused with 409 |
-| `GET /me`, `PUT /me/abilities` | Anyone signed in | Shows or states their own skills, crossing time and limits, which can cost them passages |
+| `GET /me`, `PUT /me/abilities` | Anyone signed in | Shows or states their own skills, crossing time and limits, and says which passages that cost them |
 | `POST /pieces` | Directors | Adds a piece, which can't be changed afterward |
 | `GET /pieces`, `GET /pieces/:id`, `GET /tours` | Anyone signed in | Reads pieces, and lists touring copies |
 | `POST /tours`, `GET /tours/:id`, `DELETE /tours/:id` | Directors | Makes, shows or deletes a touring copy |
@@ -77,6 +77,11 @@ even as `unfilled`, or the role that it was made for comes back. Listing the ski
 bring it back, and removing the role that lost it doesn't clear `lost_by`. Restating goes through
 every copy in which the dancer has taken something over, so it takes longer the more of those there
 are.
+
+`PUT /me/abilities` replies 200 with `lost_count`, which is how many passages that request took off the
+caller's sheets in all copies. `lost` has the first 100 of them, by the copy's id and then in order of
+time, as in `{"tour_id": 1, "passage": "pull"}`. What was lost earlier isn't counted. A repeat under the
+same `idempotency-key` gets the same reply.
 
 Times are whole seconds from the start of the piece, and sides are `left` and `right`. A passage's
 `partners` name the passages that are danced with it. Lists take `limit` and `after`, and a write
@@ -192,6 +197,8 @@ Of a dancer's restating, compared with the copy as it stood:
 - They keep the set that fits all that they state, limits included, and has the most seconds on
   stage, and on a tie the one with the latest passage that the other lacks. Nothing that they lose
   could be given back to them as things stand.
+- In each copy, the passages that it finds for the reply are exactly those that left this dancer's sheet,
+  in order of time. Naming them, adding them up over the copies and listing the first 100 are only tested.
 - What's written back to a copy differs only in passages that this dancer had and has now lost. That
   those are exactly the ones above, in each of their copies, is only tested.
 

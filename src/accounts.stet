@@ -13,7 +13,7 @@ import ./new_names
 import ./piece { Seconds }
 import ./plan { Abilities, Skills }
 import ./refusals
-import ./saved_tours
+import ./saved_tours { Losses }
 
 pub fn add_routes(edit router: access.Router) {
   router.change("POST /accounts", add_account)
@@ -90,7 +90,12 @@ data NewAbilities is Json {
   max_stage_seconds: Seconds??,
 }
 
-fn state_abilities(dancer: Member, edit tx: Tx, sent: Later<json.Doc>, body: Later<NewAbilities>) {
+fn state_abilities(
+  dancer: Member,
+  edit tx: Tx,
+  sent: Later<json.Doc>,
+  body: Later<NewAbilities>,
+) -> Losses {
   new = new_names.read(sent, body)
   last = tx.one<StatedAbilities>("select * from {access.own_abilities(dancer)}")
   stated = Abilities {
@@ -104,7 +109,7 @@ fn state_abilities(dancer: Member, edit tx: Tx, sent: Later<json.Doc>, body: Lat
     },
   }
 
-  saved_tours.save_losses(dancer, edit tx, stated)
+  losses = saved_tours.save_losses(dancer, edit tx, stated)
   tx.execute("""
     insert into {access.own_abilities(dancer)}
       (skills, crossing_seconds, rest_seconds, max_stage_seconds)
@@ -114,4 +119,6 @@ fn state_abilities(dancer: Member, edit tx: Tx, sent: Later<json.Doc>, body: Lat
     do update set skills = excluded.skills, crossing_seconds = excluded.crossing_seconds,
       rest_seconds = excluded.rest_seconds, max_stage_seconds = excluded.max_stage_seconds
     """)
+
+  losses
 }

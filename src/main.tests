@@ -140,7 +140,7 @@ test "whoever issues tokens for whom, only an account's latest one signs it in" 
 test "a dancer states their own abilities, which only they and the directors see" {
   with_server(() => {
     (ann, bo) = (add_account("Ann"), add_account("Bo"))
-    expect ann.states(30, ["spin"]) == 204 and ann.states(20, ["tilt", `a "b", c`]) == 204
+    expect ann.states(30, ["spin"]) == 200 and ann.states(20, ["tilt", `a "b", c`]) == 200
     expect ann.states(-1) == 400 and ann.states(20, ["Tilt"]) == 400
     expect ann.put_abilities(20, ["plie\u{301}"]).text_at("error").contains("accents composed")
 
@@ -164,8 +164,8 @@ const both_limits: Str = `"rest_seconds":20,"max_stage_seconds":170`
 test "a limit stays until its dancer changes or withdraws it" {
   with_server(() => {
     cy = add_account("Cy")
-    expect cy.states(10) == 204 and cy.shown_limits() == ""
-    expect cy.put_limits(both_limits).status() == 204 and cy.states(10, ["spin"]) == 204
+    expect cy.states(10) == 200 and cy.shown_limits() == ""
+    expect cy.put_limits(both_limits).status() == 200 and cy.states(10, ["spin"]) == 200
     expect cy.shown_limits() == both_limits
 
     kill()
@@ -180,7 +180,7 @@ test "a limit stays until its dancer changes or withdraws it" {
     ]
 
     for (sent, shown) in steps {
-      expect cy.put_limits(sent).status() == 204 and cy.shown_limits() == shown
+      expect cy.put_limits(sent).status() == 200 and cy.shown_limits() == shown
     }
   })
 }
@@ -188,7 +188,7 @@ test "a limit stays until its dancer changes or withdraws it" {
 test "a limit that isn't whole seconds within a day is refused, and nothing is saved" {
   with_server(() => {
     cy = add_account("Cy")
-    expect cy.put_limits(both_limits).status() == 204 and cy.states(10, ["spin"]) == 204
+    expect cy.put_limits(both_limits).status() == 200 and cy.states(10, ["spin"]) == 200
     before = cy.client.get("/me").body
     for field in ["rest_seconds", "max_stage_seconds"] {
       for value in ["-1", "1.5", "86401", `"20"`, "true", "[]"] {
@@ -206,10 +206,10 @@ test "two requests at once that each state one limit leave both" {
   has_stated = each(false, true)
   with_server(() => {
     cy = add_account("Cy")
-    if has_stated { expect cy.states(10) == 204 }
+    if has_stated { expect cy.states(10) == 200 }
     sent = both_limits.split(',').list()
     expect simulate(only: [], () => tasks.map_index(2, i => cy.put_limits(sent[i]).status()))
-      == [204, 204]
+      == [200, 200]
     expect cy.shown_limits() == both_limits
   })
 }
@@ -229,9 +229,9 @@ data Company { ann: Dancer, bo: Dancer, cy: Dancer }
 
 fn add_company() -> Company {
   company = Company { ann: add_account("Ann"), bo: add_account("Bo"), cy: add_account("Cy") }
-  expect company.ann.states(20, ["spin", "tilt", "wheelie"]) == 204
-  expect company.bo.states(30, ["spin", "tilt"]) == 204
-  expect company.cy.states(15, ["tilt"]) == 204
+  expect company.ann.states(20, ["spin", "tilt", "wheelie"]) == 200
+  expect company.bo.states(30, ["spin", "tilt"]) == 200
+  expect company.cy.states(15, ["tilt"]) == 200
   company
 }
 
@@ -270,7 +270,7 @@ test "a director writes a piece down, and the company reads it" {
 test "a skill in German or Greek can be stated, asked for and matched" {
   with_server(() => {
     company = add_company()
-    expect company.cy.states(15, ["fußarbeit", "κύκλος"]) == 204
+    expect company.cy.states(15, ["fußarbeit", "κύκλος"]) == 200
 
     body = json.encode(company.tides()).replace(`["spin"]`, `["κύκλος","fußarbeit"]`)
     view = remove(add_tour(director().post("/pieces", body).int_at("id")), "Moon")
@@ -455,7 +455,7 @@ test "a director cuts a passage, takes one back and gives one to someone else" {
   with_server(() => {
     company = add_company()
     id = company.tour_without_moon()
-    expect company.cy.states(15, ["spin", "tilt"]) == 204
+    expect company.cy.states(15, ["spin", "tilt"]) == 200
 
     view = decide(id, [mark("eclipse", "cut"), mark("pull", "unfilled"), give("moonrise", "Wind")])
     expect running_order(view) == "Sea: swell | Wind: moonrise gust"
@@ -492,7 +492,7 @@ test "a dancer who needs longer to cross loses the passage, and can't be given i
   with_server(() => {
     company = add_company()
     id = company.tour_without_moon()
-    expect company.bo.states(31, ["spin"]) == 204
+    expect company.bo.states(31, ["spin"]) == 200
 
     view = director().get("/tours/{id}")
     expect running_order(view) == "Sea: swell | Wind: pull gust"
@@ -507,7 +507,7 @@ test "a dancer who needs longer to cross loses the passage, and can't be given i
 test "two directors at once can't give one dancer passages that don't fit together" {
   with_server(() => {
     company = add_company()
-    expect company.cy.states(41, ["spin", "tilt"]) == 204
+    expect company.cy.states(41, ["spin", "tilt"]) == 200
     var script = company.tides()
     script.roles[0].passages[1].entry = :left
     tight = add_tour(add_piece(script))
@@ -534,10 +534,10 @@ test "a skill that's withdrawn while a director gives out a passage is still res
       if i == 0 { company.bo.states(30) } else { decide(id, [give("moonrise", "Sea")]).status() }
     }))
 
-    expect statuses is [204, 200 | 409]  // The decision is accepted if it comes first.
+    expect statuses is [200, 200 | 409]  // The decision is accepted if it comes first.
     expect running_order(director().get("/tours/{id}")) == "Sea: swell | Wind: pull gust"
 
-    expect company.bo.states(30, ["spin"]) == 204
+    expect company.bo.states(30, ["spin"]) == 200
     moonrise = if statuses[1] == 200 { "moonrise lost by Sea" } else { "moonrise unfilled" }
     expect standing(show(id)) == "Sea: swell | Wind: pull gust | {moonrise} | eclipse unfilled"
   })
@@ -615,13 +615,13 @@ const without_whirl: Str = "Wind: glide gust | whirl lost by Wind"
 test "listing a skill again doesn't bring a passage back, or cost a dancer another" {
   with_server(() => {
     cy = add_account("Cy")
-    expect cy.states(10, ["spin"]) == 204
+    expect cy.states(10, ["spin"]) == 200
     id = add_tour_without_moon(cy.add_duet(glide_and_whirl()))
     expect standing(show(id)) == "Wind: glide whirl gust"
 
-    expect cy.states(20) == 204
+    expect cy.states(20) == 200
     lost = show(id)
-    expect cy.states(20, ["spin"]) == 204
+    expect cy.states(20, ["spin"]) == 200
     expect cy.cues(id) == ["glide", "gust"]
     expect standing(lost) == without_whirl and standing(show(id)) == without_whirl
     expect show(id).text_at("unfilled.0.candidates.0.obstacle") == "cannot_cross_from"
@@ -631,11 +631,11 @@ test "listing a skill again doesn't bring a passage back, or cost a dancer anoth
 test "a passage stays lost in every copy, even if nobody looked, until a director decides on it" {
   with_server(() => {
     cy = add_account("Cy")
-    expect cy.states(10, ["spin"]) == 204
+    expect cy.states(10, ["spin"]) == 200
     piece_id = cy.add_duet(glide_and_whirl())
     (first, second) = (add_tour_without_moon(piece_id), add_tour_without_moon(piece_id))
     of_another_piece = add_tour_without_moon(cy.add_duet(glide_and_whirl().reversed()))
-    expect cy.states(10) == 204 and cy.states(10, ["spin"]) == 204
+    expect cy.states(10) == 200 and cy.states(10, ["spin"]) == 200
     for _ in 0..2 {
       for id in [first, second, of_another_piece] {
         expect cy.cues(id) == ["glide", "gust"] and standing(show(id)) == without_whirl
@@ -660,8 +660,8 @@ test "a lost passage isn't offered, and is marked through other decisions and it
   with_server(() => {
     company = add_company()
     id = company.tour_without_moon()
-    expect company.cy.states(15, ["spin", "tilt"]) == 204 and company.bo.states(31, ["spin"]) == 204
-    expect company.bo.states(30, ["spin"]) == 204
+    expect company.cy.states(15, ["spin", "tilt"]) == 200 and company.bo.states(31, ["spin"]) == 200
+    expect company.bo.states(30, ["spin"]) == 200
     lost = "Sea: swell | Wind: pull gust | moonrise lost by Sea"
     expect standing(show(id)) == "{lost} | eclipse unfilled"
 
@@ -678,14 +678,14 @@ test "a lost passage isn't offered, and is marked through other decisions and it
 test "a passage that was lost before an upgrade stays lost too" {
   with_server(() => {
     cy = add_account("Cy")
-    expect cy.states(10, ["spin"]) == 204
+    expect cy.states(10, ["spin"]) == 200
     id = add_tour_without_moon(cy.add_duet(glide_and_whirl()))
     with db.Pool = db.new_pool(), db.Db = test_db.of_scene() {
       db.transaction(tx => tx.execute("update abilities set skills = array[]::text[]"))
     }
 
     unsettled = show(id)
-    expect cy.states(10, ["spin"]) == 204 and cy.cues(id) == ["glide", "gust"]
+    expect cy.states(10, ["spin"]) == 200 and cy.cues(id) == ["glide", "gust"]
     expect standing(unsettled) == without_whirl and standing(show(id)) == without_whirl
   })
 }
@@ -723,7 +723,7 @@ test "restating adds to no sheet, changes nobody else's, and marks all that's lo
     var rng = random.new(seed)
     dancers = add_four_dancers()
     anything = body_stating(able(0, drawn.skills))
-    for dancer in dancers { expect dancer.put("/me/abilities", anything).status() == 204 }
+    for dancer in dancers { expect dancer.put("/me/abilities", anything).status() == 200 }
 
     id = add_tour(add_piece(samples.script(drawn.roles(edit rng))))
     expect remove(id, "role 4").status() == 200
@@ -731,7 +731,7 @@ test "restating adds to no sheet, changes nobody else's, and marks all that's lo
     for _ in 0..6 {
       at = rng.below(3)
       stated = body_stating(drawn.abilities(edit rng))
-      expect dancers[at].put("/me/abilities", stated).status() == 204
+      expect dancers[at].put("/me/abilities", stated).status() == 200
 
       now = Printed.of(show(id))
       for name, role in copy expected.danced {
@@ -749,7 +749,7 @@ test "if a dancer restates just as a director changes a copy, it's as if one cam
   change = each("removal", "decision", "deletion")
   with_server(() => {
     cy = add_account("Cy")
-    expect cy.states(10, ["spin"]) == 204
+    expect cy.states(10, ["spin"]) == 200
     piece_id = cy.add_duet(glide_and_whirl())
     (id, other) = (add_tour(piece_id), add_tour_without_moon(piece_id))
     if change != "removal" { expect remove(id, "Moon").status() == 200 }
@@ -763,7 +763,7 @@ test "if a dancer restates just as a director changes a copy, it's as if one cam
       }
     }))
 
-    expect replies[0].status() == 204 and cy.states(10, ["spin"]) == 204
+    expect replies[0].status() == 200 and cy.states(10, ["spin"]) == 200
     expect standing(show(other)) == without_whirl
     match change {
       "removal" => {
@@ -783,9 +783,9 @@ test "dancers who restate at once each lose their own passage" {
     company = add_company()
     id = company.tour_without_moon()
     dancers = [company.bo, company.cy]
-    expect simulate(only: [], () => tasks.map_index(2, i => dancers[i].states(15))) == [204, 204]
+    expect simulate(only: [], () => tasks.map_index(2, i => dancers[i].states(15))) == [200, 200]
 
-    for dancer in dancers { expect dancer.states(15, ["spin", "tilt"]) == 204 }
+    for dancer in dancers { expect dancer.states(15, ["spin", "tilt"]) == 200 }
     expect standing(show(id))
       == "Sea: swell | Wind: gust | moonrise lost by Sea | pull lost by Wind | eclipse unfilled"
   })
@@ -893,9 +893,9 @@ test "a restating's reply has exactly what went from that dancer's own sheets" (
 // How a copy stands if Cy takes all of these with a crossing of 10, and then states 20.
 fn after_slowing(moon: List<Passage>) -> Text {
   cy = add_account("Cy")
-  expect cy.states(10) == 204
+  expect cy.states(10) == 200
   id = add_tour_without_moon(cy.add_duet(moon))
-  expect show(id).int_at("reassigned.size") == moon.size and cy.states(20) == 204
+  expect show(id).int_at("reassigned.size") == moon.size and cy.states(20) == 200
   standing(show(id))
 }
 
@@ -925,7 +925,7 @@ test "a slower crossing keeps the most seconds, and on a tie the latest passage"
 test "a removal fills the solo, and not the walk-on that would rule it out" {
   with_server(() => {
     cy = add_account("Cy")
-    expect cy.states(20) == 204
+    expect cy.states(20) == 200
     moon = [passage("walk-on", 0, 2, :left, :right), passage("solo", 10, 310)]
     view = remove(add_tour(cy.add_duet(moon)), "Moon")
     expect standing(view) == "Wind: solo gust | walk-on unfilled"
@@ -939,7 +939,7 @@ const gust: Passage = passage("gust", 100, 160)
 
 // Cy states these limits, and then a director makes a copy and removes the Moon.
 fn Dancer.tour_with(self, limits: Str, moon: List<Passage>) -> Int {
-  expect @put_limits(limits).status() == 204
+  expect @put_limits(limits).status() == 200
   add_tour_without_moon(@add_duet(moon, [gust]))
 }
 
@@ -975,13 +975,13 @@ test "crossing isn't rest" {
   with_server(() => {
     cy = add_account("Cy")
     piece_id = cy.add_duet([passage("drift", 190, 220, :right, :right)], [gust])
-    expect cy.put_limits(`"rest_seconds":20`).status() == 204
+    expect cy.put_limits(`"rest_seconds":20`).status() == 200
     expect standing(show(add_tour_without_moon(piece_id))) == "Wind: gust drift"
 
-    expect cy.states(11) == 204
+    expect cy.states(11) == 200
     expect obstacles(show(add_tour_without_moon(piece_id))) == [too_near_gust]
 
-    expect cy.states(31) == 204
+    expect cy.states(31) == 200
     expect obstacles(show(add_tour_without_moon(piece_id)))
       == [`"can_take":false,"obstacle":"cannot_cross_from","other_passage":"gust"`]
   })
@@ -1031,7 +1031,7 @@ test "a dancer who states a rest keeps the longer of two passages that are too c
     id = cy.tour_with(`"rest_seconds":null`, long_and_short())
     expect standing(show(id)) == "Wind: gust long short"
     for limits in [`"rest_seconds":20`, `"rest_seconds":null`] {
-      expect cy.put_limits(limits).status() == 204
+      expect cy.put_limits(limits).status() == 200
       expect standing(show(id)) == "Wind: gust long | short lost by Wind"
     }
   })
@@ -1041,7 +1041,7 @@ test "a dancer who states a rest and a limit together keeps the most that fits b
   with_server(() => {
     cy = add_account("Cy")
     id = cy.tour_with(`"rest_seconds":null`, long_and_short())
-    expect cy.put_limits(`"rest_seconds":20,"max_stage_seconds":150`).status() == 204
+    expect cy.put_limits(`"rest_seconds":20,"max_stage_seconds":150`).status() == 200
     expect standing(show(id)) == "Wind: gust short | long lost by Wind"
   })
 }
@@ -1059,12 +1059,12 @@ test "a dancer who states a limit keeps the most seconds within it, and always t
     for (limit, outcome) in outcomes {
       id = cy.tour_with(`"max_stage_seconds":null`, moon)
       expect standing(show(id)) == "Wind: gust one two three"
-      expect cy.put_limits(`"max_stage_seconds":` + "{limit}").status() == 204
+      expect cy.put_limits(`"max_stage_seconds":` + "{limit}").status() == 200
       expect standing(show(id)) == outcome
       over = `[{"role":"Wind","obstacle":"over_limit","seconds_over":1}]`
       expect show(id).json_at("warnings") == if limit == 59 { over } else { "[]" }
 
-      expect cy.put_limits(`"max_stage_seconds":null`).status() == 204
+      expect cy.put_limits(`"max_stage_seconds":null`).status() == 200
       expect standing(show(id)) == outcome and show(id).json_at("warnings") == "[]"
       expect obstacles(show(id)).all(obstacle => obstacle == `"can_take":true`)
     }
@@ -1074,7 +1074,7 @@ test "a dancer who states a limit keeps the most seconds within it, and always t
 test "limits that a later request leaves out still bind" {
   with_server(() => {
     cy = add_account("Cy")
-    expect cy.put_limits(both_limits).status() == 204 and cy.states(10, ["spin"]) == 204
+    expect cy.put_limits(both_limits).status() == 200 and cy.states(10, ["spin"]) == 200
     moon = [passage("lull", 70, 90)] + solo_glide_and_bow()
     view = show(add_tour_without_moon(cy.add_duet(moon, [gust])))
     expect obstacles(view) == [too_near_gust, over_by(60)]
@@ -1092,8 +1092,8 @@ test "a limit that's stated just as a director gives out a passage is still kept
       reply.status()
     }))
 
-    expect statuses is [204, 200 | 409]  // The decision is accepted if it comes first.
-    expect cy.put_limits(`"max_stage_seconds":null`).status() == 204
+    expect statuses is [200, 200 | 409]  // The decision is accepted if it comes first.
+    expect cy.put_limits(`"max_stage_seconds":null`).status() == 200
     glide = if statuses[1] == 200 { "glide lost by Wind" } else { "glide unfilled" }
     expect standing(show(id)) == "Wind: gust solo bow | {glide}"
   })
@@ -1104,7 +1104,7 @@ test "a limit that's stated just as a director gives out a passage is still kept
 test "a director is warned of a dancer's own passages that don't fit, and the dancer keeps them" {
   with_server(() => {
     cy = add_account("Cy")
-    expect cy.put_limits(`"rest_seconds":5,"max_stage_seconds":80`).status() == 204
+    expect cy.put_limits(`"rest_seconds":5,"max_stage_seconds":80`).status() == 200
     squall = passage("squall", 170, 200, :right, :right, ["spin"])
     id = add_tour(cy.add_duet([], [gust, squall]))
     warnings = [
@@ -1115,7 +1115,7 @@ test "a director is warned of a dancer's own passages that don't fit, and the da
     ]
 
     expect show(id).json_at("warnings") == "[{warnings.join(",")}]"
-    expect cy.states(11) == 204
+    expect cy.states(11) == 200
     slower = warnings.map(warning => warning.replace("needs_rest", "cannot_cross_from"))
     expect show(id).json_at("warnings") == "[{slower.join(",")}]"
     expect remove(id, "Moon").json_at("warnings") == "[{slower[1..].join(",")}]"
@@ -1134,8 +1134,8 @@ fn bring_back(tour_id: Int, role: Str, by: TestClient = director()) -> Reply {
 // The company, and a new copy of a piece in which nobody has to cross.
 fn add_ebb_tour() -> (Company, Int) {
   (ann, bo, cy) = (add_account("Ann"), add_account("Bo"), add_account("Cy"))
-  expect ann.states(10, ["wheelie", "tilt"]) == 204
-  expect bo.states(10) == 204 and cy.states(10, ["tilt"]) == 204
+  expect ann.states(10, ["wheelie", "tilt"]) == 200
+  expect bo.states(10) == 200 and cy.states(10, ["tilt"]) == 200
   moon = [
     passage("pull", 0, 40, partners: ["swell"]),
     passage("eclipse", 100, 130, skills: ["wheelie"]),
@@ -1182,7 +1182,7 @@ test "a role gets its passages back, whether they were reassigned, cut or lost" 
     (company, id) = add_ebb_tour()
     expect remove(id, "Moon").status() == 200
       and decide(id, [mark("eclipse", "cut")]).status() == 200
-    expect company.cy.states(10) == 204
+    expect company.cy.states(10) == 200
     expect standing(show(id)) == "Sea: swell ebb | Wind: pull gust | wane lost by Wind"
 
     view = bring_back(id, "Moon")
@@ -1239,7 +1239,7 @@ test "a role gets its passages back whatever its dancer has stated, with warning
     (company, id) = add_ebb_tour()
     expect remove(id, "Moon").status() == 200
     stated = body_stating(able(10, ["tilt"], limit: 80))
-    expect company.ann.client.put("/me/abilities", stated).status() == 204
+    expect company.ann.client.put("/me/abilities", stated).status() == 200
 
     view = bring_back(id, "Moon")
     warnings = [
@@ -1275,7 +1275,7 @@ test "a return needs a director and a role that's been removed, and changes no o
 test "a return leaves unfilled a passage that its dancer could no longer cross to" {
   with_server(() => {
     (bo, cy) = (add_account("Bo"), add_account("Cy"))
-    expect cy.states(60) == 204
+    expect cy.states(60) == 200
     across = passage("across", 10, 12, :left, :right)
     roles: List<List<Passage>> = [
       [across],
@@ -1292,7 +1292,7 @@ test "a return leaves unfilled a passage that its dancer could no longer cross t
     expect view.text_at("unfilled.0.candidates.1.obstacle") == "cannot_cross_from"
 
     // It was saved that way, so a quicker crossing doesn't bring it back.
-    expect cy.states(0) == 204 and standing(show(id)) == stranded
+    expect cy.states(0) == 200 and standing(show(id)) == stranded
     expect bo.client.get("/tours/{id}/sheet").status() == 404
   })
 }
@@ -1371,8 +1371,8 @@ test "if dancers restate just as a role comes back, it has its passages, and the
       reply.status()
     }))
 
-    expect statuses == [204, 204, 200]
-    expect company.cy.put_limits(`"max_stage_seconds":null`).status() == 204
+    expect statuses == [200, 200, 200]
+    expect company.cy.put_limits(`"max_stage_seconds":null`).status() == 200
     expect standing(show(id)) == "{whole_moon} | Wind: gust | swell unfilled | ebb lost by Wind"
     expect show(id).int_at("warnings.size") == 3
   })
@@ -1450,7 +1450,7 @@ test "if a director and the admin replace that director's token at once, the adm
 // Dee directs, and dances the Wind in copies 1 and 2. The Moon has been removed from the first.
 fn add_dancing_director() -> Dancer {
   dee = add_account("Dee", "director")
-  expect dee.states(10, ["spin"]) == 204
+  expect dee.states(10, ["spin"]) == 200
   piece_id = dee.add_duet(glide_and_whirl())
   expect add_tour_without_moon(piece_id) == 1 and add_tour(piece_id) == 2
   expect add_account("Ann").id == 3
@@ -1592,7 +1592,7 @@ test "a skill with a hidden character is refused, with its code, and nothing is 
     expect director().get("/pieces").int_at("items.size") == 1
 
     for skill in ["side tilt", "fußarbeit", "κύκλος", "چرخ\u{200c}زدن"] {
-      expect company.cy.states(15, [skill]) == 204
+      expect company.cy.states(15, [skill]) == 200
       expect director().post("/pieces", tides.replace("tilt", skill)).status() == 201
     }
   })
@@ -1667,7 +1667,7 @@ test "wherever a name or a skill is added, just the hidden characters are refuse
         if is_hidden {
           expect_hidden(reply, field, "U+{Int(c).hex(4).upper_ascii()}")
         } else {
-          expect reply.status() == if is_put { 204 } else { 201 }
+          expect reply.status() == if is_put { 200 } else { 201 }
         }
       }
     }
@@ -1711,7 +1711,7 @@ test "what was saved with hidden characters can still be read, copied, removed a
     expect standing(remove(1, role)) == "role 2: {solo}"
     expect standing(decide(1, [mark(solo, "unfilled")])) == "role 2:  | {solo} unfilled"
     expect standing(decide(1, [give(solo, "role 2")])) == "role 2: {solo}"
-    expect cy.states(10, ["tilt"]) == 204
+    expect cy.states(10, ["tilt"]) == 200
     expect standing(show(1)) == "role 2:  | {solo} lost by role 2"
     expect standing(bring_back(1, role)) == "{role}: {solo} | role 2: "
   })
@@ -1722,8 +1722,8 @@ test "what was saved with hidden characters can still be read, copied, removed a
 data Mirror { id: Int, dancers: List<TestClient>, now: Tour }
 
 fn Mirror.restate(edit self, dancer: DancerId, abilities: Abilities) {
-  expect @dancers[dancer - 1].put("/me/abilities", body_stating(abilities)).status() == 204
-  @now.restate(dancer, abilities)
+  expect @dancers[dancer - 1].put("/me/abilities", body_stating(abilities)).status() == 200
+  _ = @now.restate(dancer, abilities)
 }
 
 fn Mirror.remove(edit self, dancer: DancerId) {
@@ -1835,7 +1835,7 @@ test "a dancer gets their own sheet and rehearsals, and not the director's view"
     expect company.ann.client.get("/tours/{id}/sheet").status() == 404
     expect company.bo.client.get("/tours/{id}").status() == 403
 
-    expect company.bo.states(30) == 204
+    expect company.bo.states(30) == 200
     expect company.bo.client.get("/tours/{id}/sheet").int_at("cues.size") == 1
   })
 }
@@ -1894,8 +1894,8 @@ test "a dancer can tell that their partner has lost a passage, but not why" {
 // Each dancer has a skill with their name in it, which no passage needs.
 fn set_up_dancer(name: Str) -> Customer {
   (dancer, other) = (add_account(name), add_account("{name} understudy"))
-  expect dancer.put_limits(`"rest_seconds":5,"max_stage_seconds":170`).status() == 204
-  expect dancer.states(10, ["{name.lower_ascii()} glide"]) == 204
+  expect dancer.put_limits(`"rest_seconds":5,"max_stage_seconds":170`).status() == 200
+  expect dancer.states(10, ["{name.lower_ascii()} glide"]) == 200
   lead = passage("a", 0, 10, :right, :right, ["tilt"], partners: ["b"])
   var script = samples.script([[lead], [passage("b", 0, 10), passage("c", 20, 30)]])
   script.roles[0].dancer_id = dancer.id

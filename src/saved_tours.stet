@@ -4,6 +4,7 @@ import json { Json }
 import sql { Row }
 import server/db { Tx }
 import server/row
+import server/row_ids
 import ./access { Director, Member, PieceRow, StatedAbilities }
 import ./name { Name }
 import ./piece { DancerId, Piece, Script }
@@ -57,9 +58,27 @@ pub fn update(
     """)
 }
 
+// What a restating took off its dancer's sheets. `lost` has only the first, by copy and then by
+// time.
+pub data Losses is Json { lost_count: Int = 0, lost: List<Loss> = [] }
+pub data Loss is Json { tour_id: Int, passage: Name }
+
+// The name is from a piece, which is never deleted, so a repeat may always be shown it.
+pub Loss is row_ids.Searchable { skip passage }
+
+const max_listed_losses = 100
+
+// Copies may be added in any order.
+fn Losses.add(edit self, tour_id: Int, passages: [Name]) {
+  @lost_count += passages.size
+  @lost.append(passages.map(passage => Loss { tour_id, passage }))
+  @lost.sort_by(loss => loss.tour_id)
+  @lost.truncate(max_listed_losses)
+}
+
 // Saves what a dancer loses in each of their copies. Call it before their abilities are replaced,
 // since it's the old ones that give each sheet as it stands.
-pub fn save_losses(caller: Member, edit tx: Tx, stated: Abilities) {
+pub fn save_losses(caller: Member, edit tx: Tx, stated: Abilities) -> Losses {
   (dancer, copies) = (caller.account_id(), access.tours_danced_by(caller))
 
   // What they lose doesn't depend on the others' abilities. Reading those would make this conflict
@@ -67,7 +86,7 @@ pub fn save_losses(caller: Member, edit tx: Tx, stated: Abilities) {
   own = load_abilities(edit tx, [dancer])
 
   // A piece is slow to load, so its copies share it.
-  var last: (Int, Piece)? = none
+  var last: (Int, Piece)? = none, losses = Losses {}
   for id in tx.all<Int>("select id from {copies} order by piece_id, id") {
     saved = row.required(tx.find<TourRow>(copies, id))
     before = saved.changes.value
@@ -75,13 +94,19 @@ pub fn save_losses(caller: Member, edit tx: Tx, stated: Abilities) {
     if last?.0 != saved.piece_id { last = (saved.piece_id, piece_of(edit tx, saved)) }
     (_, made) = last else panic("the piece has been loaded")
 
-    after = after_restating(made, saved.dancer_ids, before, own, dancer, stated)
+    (after, taken) = after_restating(made, saved.dancer_ids, before, own, dancer, stated)
+    losses.add(id, taken)
     if after != before {
       tx.must_change("update {copies} set changes = {json.AsText(after)} where id = {id}")
     }
   }
+
+  losses
 }
 
+// Returns the changes to save, and the passages that this takes off the sheet. Those can be fewer
+// than the new losses in the changes, if an earlier build left some unsaved.
+//
 // `own` needn't have anyone else's abilities, since only this dancer's losses are recorded.
 fn after_restating(
   made: Piece,
@@ -90,20 +115,20 @@ fn after_restating(
   own: Map<DancerId, Abilities>,
   dancer: DancerId,
   stated: Abilities,
-) -> Changes {
+) -> (Changes, List<Name>) {
   claim every name: Text {
-    result.fates.get(name) == before.fates.get(name)
+    result.0.fates.get(name) == before.fates.get(name)
       or (before.fates.get(name) == Fate.reassigned(dancer)
-        and result.fates.get(name) == Fate.lost(dancer))
+        and result.0.fates.get(name) == Fate.lost(dancer))
   }
 
   var judged = restore(made, cast, before, own), after = copy before
-  judged.restate(dancer, stated)
+  taken = judged.restate(dancer, stated)
   for at, fate in judged.plan.fates {
     if fate == :lost(dancer) { after.fates[judged.plan.passage(at).name] = fate }
   }
 
-  after
+  (after, taken.map(at => judged.plan.passage(at).name))
 }
 
 fn load_abilities(edit tx: Tx, dancers: [DancerId]) -> Map<DancerId, Abilities> {

@@ -105,8 +105,9 @@ pub fn Tour.resume(saved: Plan) -> Tour {
   Tour { plan: withdrawals.withdraw_unfit(saved) }
 }
 
-// Judges what a dancer now states against their sheet as it stands.
-pub fn Tour.restate(edit self, dancer: DancerId, stated: Abilities) {
+// Judges what a dancer now states against their sheet as it stands. Returns the passages that this
+// takes off it, in order of time.
+pub fn Tour.restate(edit self, dancer: DancerId, stated: Abilities) -> List<Size> {
   spec before = old @plan
   claim @plan.abilities.get(dancer) == stated
   claim every other: DancerId {
@@ -114,7 +115,12 @@ pub fn Tour.restate(edit self, dancer: DancerId, stated: Abilities) {
   }
 
   claim is_restated(Plan { ..before, abilities: @plan.abilities }, @plan, dancer)
+  claim result
+    == range_list(0, before.fates.size)
+      .filter(at => rules.dances(before, dancer, at))
+      .filter(at => not rules.dances(@plan, dancer, at))
 
+  had = @plan.passages_of(dancer)
   var restated = copy @plan
   restated.abilities[dancer] = stated
   prove every other: DancerId {
@@ -124,6 +130,7 @@ pub fn Tour.restate(edit self, dancer: DancerId, stated: Abilities) {
   }
 
   self = Tour.resume(restated)
+  had.filter(at => @plan.dancer_of(at) != dancer)
 }
 
 // No sheet gains a passage, and nobody else's loses one. Nor does this dancer's, if it all still

@@ -125,7 +125,7 @@ test "a later removal leaves alone what the director cut or left unfilled" {
 
 fn Tour.restated(self, dancer: DancerId, stated: Abilities) -> Tour {
   var tour = copy self
-  tour.restate(dancer, stated)
+  _ = tour.restate(dancer, stated)
   tour
 }
 
@@ -207,7 +207,7 @@ test "a role comes back once, to its place in the cast and in a tie" {
 test "a passage that a role lost is still lost once the role is back" {
   var tour = full_tour([[passage("solo", 0, 10)], [], []], List.filled(3, able(5)))
   tour.offer(tour.remove(1))
-  tour.restate(2, able(5, limit: 0))
+  _ = tour.restate(2, able(5, limit: 0))
   _ = tour.remove(2)
   tour.bring_back(2)
   expect tour.plan.fates == [:lost(2)]
@@ -402,8 +402,10 @@ fn best_choice(plan: Plan, before: [Fate], dancer: DancerId, given_up: Fate) -> 
 
 fn expect_restatement(edit tour: Tour, dancer: DancerId, stated: Abilities) {
   before = copy tour.plan.fates
-  tour.restate(dancer, stated)
+  taken = tour.restate(dancer, stated)
   expect tour.plan.fates == best_choice(tour.plan, before, dancer, :lost(dancer))
+  expect taken
+    == List.filled_by(before.size, at => at).filter(at => tour.plan.fates[at] != before[at])
 }
 
 // The role has all of its own passages, and the others keep the most that they can of the rest.

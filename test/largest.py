@@ -57,8 +57,7 @@ def state(tokens, skills, crossing_seconds, rest=None, limit=None):
         "skills": skills, "crossing_seconds": crossing_seconds,
         "rest_seconds": rest, "max_stage_seconds": limit,
     }
-    for token in tokens:
-        call("PUT", "/me/abilities", stated, token)
+    return [call("PUT", "/me/abilities", stated, token) for token in tokens]
 
 
 def add_tour(ids, passages_by_role):
@@ -140,9 +139,10 @@ def many_copies(ids, tokens):
         remove(tour, 0)
 
     # The whole cast drops a skill at once, and then lists it again.
-    for skills in [SKILLS[:-1], SKILLS]:
+    for skills, lost in [(SKILLS[:-1], len(tours) * PASSAGES), (SKILLS, 0)]:
         with ThreadPoolExecutor(ROLES) as pool:
-            list(pool.map(lambda token: state([token], skills, 0), tokens))
+            replies = list(pool.map(lambda token: state([token], skills, 0)[0], tokens))
+        assert sum(reply["lost_count"] for reply in replies) == lost
     for tour in tours:
         assert sum("lost_by" in listed for listed in call("GET", tour)["unfilled"]) == PASSAGES
 
@@ -186,7 +186,10 @@ def a_day_on_stage(ids, tokens):
     for crossing, rest, limit in [(0, 0, 86000), (30, 0, 60001), (30, 20, 30001), (30, 20, 0)]:
         cues = best_choice(sheet["cues"], crossing, rest, limit)
         assert len(cues) < len(sheet["cues"])
-        state(tokens[1:2], SKILLS, crossing, rest, limit)
+        gone = [cue["passage"] for cue in sheet["cues"] if cue not in cues]
+        lost = [{"tour_id": int(tour.split("/")[-1]), "passage": one} for tour in tours for one in gone]
+        told = state(tokens[1:2], SKILLS, crossing, rest, limit)
+        assert told == [{"lost_count": len(lost), "lost": lost[:100]}]
         for tour in tours:
             sheet = call("GET", f"{tour}/sheet", token=tokens[1])
             assert sheet["cues"] == cues and sheet["stage_seconds"] <= limit
