@@ -1297,6 +1297,41 @@ test "a return leaves unfilled a passage that its dancer could no longer cross t
   })
 }
 
+test "a passage that a return takes off a sheet is lost, until a decision or its own role's return" {
+  ending = each("decision", "return")
+  with_server(() => {
+    (bo, cy) = (add_account("Bo"), add_account("Cy"))
+    expect cy.states(30) == 200
+    roles = [
+      Role { name: "Moon", dancer_id: 1, passages: [passage("carry", 10, 20, :left, :right)] },
+      Role { name: "Sea", dancer_id: bo.id, passages: [passage("solo", 25, 325, :right, :right)] },
+      Role { name: "Wind", dancer_id: cy.id, passages: [passage("gust", 0, 10)] },
+    ]
+
+    id = add_tour_without_moon(add_piece(Script { title: "Carry", roles }))
+    expect standing(remove(id, "Sea")) == "Wind: gust carry solo"
+
+    view = bring_back(id, "Moon")
+    expect standing(view) == "Moon: carry | Wind: gust | solo lost by Wind"
+    expect view.text_at("unfilled.0.candidates.1.obstacle") == "cannot_cross_from"
+    expect not cy.client.get("/tours/{id}/sheet").contains("lost")
+    expect cy.put_abilities(30, []).body == told_of([])
+
+    kill()
+    start([])
+    expect show(id).body == view.body
+
+    again = remove(id, "Moon")
+    expect standing(again) == "Wind: gust carry | solo lost by Wind"
+    expect obstacles(again) == [`"can_take":true`]
+    if ending == "decision" {
+      expect standing(decide(id, [give("solo", "Wind")])) == "Wind: gust carry solo"
+    } else {
+      expect standing(bring_back(id, "Sea")) == "Sea: solo | Wind: gust carry"
+    }
+  })
+}
+
 // Earlier builds saved what a dancer stated, and left their copies as they were.
 test "a role comes back to a copy from before losses were saved, and those of other roles stay" {
   with_server(() => {
