@@ -114,6 +114,7 @@ pub fn Tour.restate(edit self, dancer: DancerId, stated: Abilities) -> List<Size
     other == dancer or @plan.abilities.get(other) == before.abilities.get(other)
   }
 
+  claim marks_losses(before, @plan)
   claim is_restated(Plan { ..before, abilities: @plan.abilities }, @plan, dancer)
   claim result
     == range_list(0, before.fates.size)
@@ -146,6 +147,17 @@ pub spec fn is_restated(before: Plan, after: Plan, dancer: DancerId) -> Bool {
         rules.is_no_worse(after, other, dancer)
       }
     }
+}
+
+// A passage that has left a dancer's sheet is marked as lost by them, unless its own role has it.
+pub spec fn marks_losses(before: Plan, after: Plan) -> Bool {
+  after.fates.size == before.fates.size and every dancer: DancerId {
+    every at in 0..before.fates.size {
+      if rules.dances(before, dancer, at) and not rules.dances(after, dancer, at) {
+        after.fates[at] == :lost(dancer) or after.fates[at] is :kept
+      }
+    }
+  }
 }
 
 // Takes a dancer's role out, and leaves all that they danced unfilled, including what they'd taken
@@ -197,6 +209,7 @@ pub fn Tour.bring_back(edit self, dancer: DancerId) {
   claim if fails { identical(self, old self) }
   claim if succeeds { has_come_back(before, @plan, dancer) }
   claim if succeeds { harms_nobody(before, @plan, dancer) }
+  claim marks_losses(before, @plan)
 
   if @plan.cast.has(dancer) { fail Refusal.already_in_cast }
   whole = with_role_back(@plan, dancer)

@@ -17,7 +17,7 @@ import ./report { Report }
 import ./rules
 import ./saved_tours
 import ./sheets { Rehearsal, Sheet }
-import ./tour { Tour, harms_nobody, has_come_back }
+import ./tour { Tour, harms_nobody, has_come_back, marks_losses }
 
 // A change replies with the copy as it now is, even to a repeat, since an old running sheet could
 // have a passage that its dancer has since ruled out.
@@ -143,6 +143,7 @@ fn bring_back(edit tour: Tour, role: Name) {
   }
 
   claim if fails { identical(tour, old tour) }
+  claim marks_losses(before, tour.plan)
   claim every dancer: DancerId {
     if succeeds and plays(before.piece, dancer, role) {
       has_come_back(before, tour.plan, dancer) and harms_nobody(before, tour.plan, dancer)
