@@ -1,10 +1,7 @@
 # Notes
 
 ## Open questions
-- **What if a passage that goes back to its role had carried its dancer across to another that they
-  took over?** Keeping that one would break rule 4, and the ticket has no refusal for it. So the role
-  comes back, and the dancer keeps the best set that still fits, chosen as when they restate. The rest
-  become unfilled, and aren't offered. They have no `lost_by`, which still means that a dancer restated.
+None.
 
 ## Rules that must always hold
 1. Nobody is given two passages that overlap.
@@ -27,6 +24,8 @@
 14. Only a director brings a role back, and no other copy changes.
 15. Nothing is done or shown for a token after it has been ended, so whoever is shut out stays out.
 16. A restating's reply counts exactly the passages that it took from that dancer.
+17. A passage that a restating or a return takes off a sheet has `lost_by`, unless it went back to its
+    own role.
 
 These also hold when a dancer restates just as a director changes one of their copies.
 

@@ -103,7 +103,8 @@ gets 400 `unknown_role`.
 The other removed roles' passages stay as they are, with one exception. A passage that goes back may
 have carried its dancer across the stage, so that they now haven't the time to get to or from another
 that they took over. They then keep the passages that fit and have the most seconds. The rest become
-unfilled, with no `lost_by`, so look at `unfilled` in the reply.
+unfilled, with a `lost_by` that names their role, and that lasts and ends as it does after a restating.
+Any that an earlier build left unfilled in this way have none.
 
 ## Rest, and the most time on stage
 Beside `skills` and `crossing_seconds`, which it always needs, `PUT /me/abilities` takes two limits.
@@ -171,6 +172,8 @@ Of every touring copy, whatever was removed, brought back, decided or restated:
   sides. Nothing else that they dance is nearer to it than their rest.
 - Whoever has taken anything over has a sheet whose total is within their most time on stage.
 - No change to a copy alters the piece inside it.
+- A passage that a restating or a return takes off a sheet is lost by that sheet's role, unless it went
+  back to its own.
 - A lost passage stays lost, by the same role, until an accepted decision names it or the role that
   it was made for comes back.
 
@@ -186,7 +189,7 @@ also show a later change):
   else has one of them or gains any other.
 - A return leaves every other passage as it was, unless a dancer's sheet no longer fits without the
   passages that they gave back. That dancer keeps the best set that fits, chosen as when they restate,
-  and the rest become unfilled.
+  and the rest are lost.
 - Decisions give each passage that they name the outcome that was asked for, and leave the rest
   alone. If they name only the piece's passages and roles, and no passage twice, they're refused
   exactly when they'd break a rule above, or touch a remaining role's own passage.

@@ -1287,7 +1287,7 @@ test "a return leaves unfilled a passage that its dancer could no longer cross t
     expect standing(remove(id, "role 2")) == "role 3: own across solo"
 
     view = bring_back(id, "role 1")
-    stranded = "role 1: across | role 3: own | solo unfilled"
+    stranded = "role 1: across | role 3: own | solo lost by role 3"
     expect standing(view) == stranded and cy.cues(id) == ["own"]
     expect view.text_at("unfilled.0.candidates.1.obstacle") == "cannot_cross_from"
 

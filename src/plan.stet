@@ -28,7 +28,8 @@ fn Abilities.spare_seconds(self, first: Passage, second: Passage) -> Int {
 }
 
 // What becomes of a passage. It's kept for as long as its own role is in the cast. One that's
-// lost is unfilled because this dancer, who had taken it over, restated what they can do.
+// lost is unfilled because it stopped fitting this dancer, who had taken it over, when they
+// restated or a role came back.
 pub type Fate = kept | reassigned(DancerId) | cut | unfilled | lost(DancerId)
 
 // A passage is known by its position in the piece's slots, and its fate has the same position.

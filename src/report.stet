@@ -30,7 +30,7 @@ pub data Unfilled {
   from_role: Name,
   start: Seconds,
   end: Seconds,
-  lost_by: Name?,  // The role whose dancer had it until they restated what they can do.
+  lost_by: Name?,  // The role whose dancer had it until they restated, or a role came back.
   candidates: List<Candidate>,
 }
 

@@ -219,7 +219,8 @@ pub fn Tour.bring_back(edit self, dancer: DancerId) {
     rules.takes_the_same(@plan, whole, other)
   }
 
-  @plan = without_stranded(whole)
+  // A passage that has gone back may have carried its dancer across to another.
+  @plan = withdrawals.withdraw_unfit(whole)
 }
 
 // The role is put back, and then each of the others keeps the most that fits.
@@ -274,32 +275,7 @@ pub spec fn is_put_back(before: Plan, after: Plan, dancer: DancerId) -> Bool {
     }
 }
 
-// A passage that has gone back to its role may have carried its dancer across to another. They keep
-// the most that still fits. The rest is unfilled and not lost, since nobody has restated.
-fn without_stranded(plan: Plan) -> Plan {
-  proved require rules.accounts_for_all(plan)
-  claim rules.is_sound(result) and keeps_what_fits(plan, result)
-
-  fitting = withdrawals.withdraw_unfit(plan)
-  fates = List.filled_by(plan.fates.size, at => {
-    if fitting.fates[at] == plan.fates[at] { plan.fates[at] } else { Fate.unfilled }
-  })
-
-  settled = Plan { ..copy plan, fates }
-
-  // Whether a passage is lost or unfilled, nobody dances it.
-  prove every dancer: DancerId {
-    rules.suits(settled, dancer)
-      and rules.stage_seconds(settled, dancer) == rules.stage_seconds(fitting, dancer)
-  } by {
-    rules.takes_the_same(fitting, settled, dancer)
-    rules.same_seconds(fitting, settled, dancer, plan.fates.size)
-  }
-
-  settled
-}
-
-// The only changes are that some passages became unfilled, each from a sheet that no longer fit.
+// The only changes are that some passages were lost, each from a sheet that no longer fit.
 // Its dancer keeps the best of the choices that do.
 pub spec fn keeps_what_fits(before: Plan, after: Plan) -> Bool {
   identical(after.piece, before.piece)
@@ -307,8 +283,8 @@ pub spec fn keeps_what_fits(before: Plan, after: Plan) -> Bool {
     and identical(after.abilities, before.abilities)
     and (every at in 0..before.fates.size {
       after.fates[at] == before.fates[at]
-        or (after.fates[at] is :unfilled
-          and before.fates[at] is :reassigned(dancer)
+        or (before.fates[at] is :reassigned(dancer)
+          and after.fates[at] == :lost(dancer)
           and not rules.suits(before, dancer))
     })
     and every other: Plan {

@@ -227,14 +227,14 @@ fn after_carrier_goes_back(second: List<Passage>, own: List<Passage>) -> List<Fa
 test "a passage that goes back also takes the one that it led across to, and no other" {
   second = [passage("solo", 12, 20, :right), passage("later", 200, 210)]
   expect after_carrier_goes_back(second, [passage("own", 0, 10)])
-    == [:kept, :kept, :unfilled, :reassigned(3)]
+    == [:kept, :kept, :lost(3), :reassigned(3)]
 }
 
 test "of two passages that one which goes back had joined, the longer stays, or else the later" {
   expect after_carrier_goes_back([passage("a", 0, 10), passage("b", 12, 21, :right)], [])
-    == [:reassigned(3), :kept, :unfilled]
+    == [:reassigned(3), :kept, :lost(3)]
   expect after_carrier_goes_back([passage("a", 0, 10), passage("b", 12, 22, :right)], [])
-    == [:unfilled, :kept, :reassigned(3)]
+    == [:lost(3), :kept, :reassigned(3)]
 }
 
 test "a dancer keeps two of their own passages, though the one that joined them goes back" {
@@ -380,13 +380,13 @@ fn expect_removal(edit tour: Tour, removed: DancerId) {
 
 // Tries every choice of what the dancer could give up, starting with those that keep later
 // passages. Of those with the most seconds, the first is right.
-fn best_choice(plan: Plan, before: [Fate], dancer: DancerId, given_up: Fate) -> List<Fate> {
+fn best_choice(plan: Plan, before: [Fate], dancer: DancerId) -> List<Fate> {
   var best: List<Fate>? = none, most_seconds = -1
   for choice in 0..1 << before.count(fate => fate == :reassigned(dancer)) {
     var tried = copy before, dropped = choice
     for edit fate in tried {
       if fate != :reassigned(dancer) { continue }
-      if dropped % 2 == 1 { fate = given_up }
+      if dropped % 2 == 1 { fate = :lost(dancer) }
       dropped /= 2
     }
 
@@ -403,7 +403,7 @@ fn best_choice(plan: Plan, before: [Fate], dancer: DancerId, given_up: Fate) -> 
 fn expect_restatement(edit tour: Tour, dancer: DancerId, stated: Abilities) {
   before = copy tour.plan.fates
   taken = tour.restate(dancer, stated)
-  expect tour.plan.fates == best_choice(tour.plan, before, dancer, :lost(dancer))
+  expect tour.plan.fates == best_choice(tour.plan, before, dancer)
   expect taken
     == List.filled_by(before.size, at => at).filter(at => tour.plan.fates[at] != before[at])
 }
@@ -422,7 +422,7 @@ fn expect_return(edit tour: Tour, returning: DancerId) {
     if slot.dancer_id == returning { fates[at] = :kept }
   }
 
-  for dancer in plan.cast { fates = best_choice(plan, fates, dancer, :unfilled) }
+  for dancer in plan.cast { fates = best_choice(plan, fates, dancer) }
   tour.bring_back(returning)
   expect tour.plan.fates == fates and tour.plan.cast == (plan.cast + [returning]).sorted()
 }

@@ -1,4 +1,4 @@
-// Which passages are withdrawn from a dancer who has restated what they can do.
+// Which passages are withdrawn from a dancer who has restated, or has given some back to a role.
 //
 // One passage can carry its dancer across to another, and under a limit a shorter start can leave
 // room for a longer end, so they can't be judged one at a time. A pass from the start finds every

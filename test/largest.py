@@ -219,7 +219,7 @@ def a_carrier_goes_back(ids, tokens):
     view = bring_back(tour, 0)
     left = [cue for cue in cues if cue["taken_from"] == name(1)]
     assert view["running_sheets"][1]["cues"] == best_choice(left, 86400, 0, 86400)
-    assert view["unfilled"] and not any("lost_by" in listed for listed in view["unfilled"])
+    assert {listed["lost_by"] for listed in view["unfilled"]} == {name(2)}
 
 
 def nothing_fits_its_dancer(ids, tokens):
