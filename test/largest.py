@@ -222,6 +222,25 @@ def a_carrier_goes_back(ids, tokens):
     assert {listed["lost_by"] for listed in view["unfilled"]} == {name(2)}
 
 
+def back_and_forth(ids, tokens):
+    """The only taker can't cross backstage, so each passage has to carry them to the next."""
+    sides = ["left", "right"]
+    passages = [
+        {**passage(i, 10 * i, 10 * i + 6 - i % 2), "entry": sides[i % 2], "exit": sides[1 - i % 2], "skills": []}
+        for i in range(PASSAGES)
+    ]
+    for crossing in [86400, 5000]:
+        state(tokens, [], 10, limit=0)
+        state(tokens[1:2], [], crossing)
+        tour = add_tour(ids, [passages] + [[]] * (ROLES - 1))
+        began = time.monotonic()
+        view = remove(tour, 0)
+        assert time.monotonic() - began < 2
+        sheet = view["running_sheets"][0]
+        assert not view["unfilled"] and len(sheet["cues"]) == PASSAGES and sheet["stage_seconds"] == 2750
+        call("DELETE", tour)
+
+
 def nothing_fits_its_dancer(ids, tokens):
     state(tokens, SKILLS[:-1], 86400, rest=86400, limit=0)
     tour = add_tour(ids, [[passage(i, i, i + 1) for i in range(PASSAGES)]] + [[]] * (ROLES - 1))
@@ -238,6 +257,7 @@ try:
     many_copies(ids, tokens)
     a_day_on_stage(ids, tokens)
     a_carrier_goes_back(ids, tokens)
+    back_and_forth(ids, tokens)
     nothing_fits_its_dancer(ids, tokens)
 finally:
     server.terminate()
