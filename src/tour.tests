@@ -336,6 +336,33 @@ test "a crowded copy keeps the most that fits, as its roles come back in any ord
   }
 }
 
+// Nobody has time to cross backstage, so a passage often can't be taken until a later round.
+test "a removal that takes many rounds gives each passage to whom the rules do" (seed: u64) {
+  var rng = random.new(seed)
+  var chain = List<Passage>(), side = 0
+  for i in 0..15 {
+    exit = if rng.below(6) == 0 { side } else { 1 - side }
+    skills = drawn.skills[..rng.below(3)]
+    chain.push(
+      passage("{i}", 4 * i, 4 * i + 1 + rng.below(3), Side.all[side], Side.all[exit], skills)
+    )
+    side = exit
+  }
+
+  stated = List.filled_by(4, _ => {
+    skills = drawn.skills[..rng.below(3)]
+    able(
+      30 + rng.below(40),
+      skills,
+      drawn.maybe_below(edit rng, 2),
+      drawn.maybe_below(edit rng, 40),
+    )
+  })
+
+  var tour = full_tour([chain, [], [], []], stated)
+  for dancer in 1..=3 { expect_removal(edit tour, dancer) }
+}
+
 fn time_on_stage(plan: Plan, fates: [Fate], dancer: DancerId) -> Int {
   var seconds = 0
   for at, slot in plan.piece.slots {

@@ -15,7 +15,7 @@ ROLES, PASSAGES = 40, 500
 def call(method, path, body=None, token=ADMIN_TOKEN):
     request = urllib.request.Request(
         os.environ["URL"] + path,
-        data=None if body is None else json.dumps(body).encode(),
+        data=None if body is None else json.dumps(body, ensure_ascii=False).encode(),
         headers={"authorization": f"Bearer {token}", "content-type": "application/json"},
         method=method,
     )
@@ -241,6 +241,33 @@ def back_and_forth(ids, tokens):
         call("DELETE", tour)
 
 
+def drawn_chains(ids, tokens):
+    """Pieces that take many rounds of offers, with the skills that are slowest to compare."""
+    rng, sides = random.Random(3), ["left", "right"]
+    skills = [str(i).rjust(100, "🌙") for i in range(100)]
+    for takers, needed in [(1, 18), (1, 0), (2, 18), (5, 18), (ROLES - 1, 18)]:
+        # The others are ruled out by their limit, by their rest and limit, or by the very last skill.
+        for token in tokens:
+            state([token], *rng.choice([(skills, 10, None, 0), (skills, 0, 86400, 0), (skills[:-1], 0, None, 0)]))
+        state(rng.sample(tokens[1:], takers), skills, rng.choice([5000, 86400]), limit=86400)
+
+        # Passages whose lengths differ are offered out of their order, so a round adds only a few.
+        period = 2 if takers == 1 else rng.choice([2, 4])
+        passages = [
+            {
+                **passage(i, 10 * i, 10 * i + 9 - i % period),
+                "entry": sides[i % 2], "exit": sides[1 - i % 2], "skills": skills[100 - needed:],
+            }
+            for i in range(PASSAGES)
+        ]
+        rng.shuffle(passages)
+        tour = add_tour(ids, [passages] + [[]] * (ROLES - 1))
+        view = remove(tour, 0)
+        assert not any(one["can_take"] for listed in view["unfilled"] for one in listed["candidates"])
+        assert sum(bool(sheet["cues"]) for sheet in view["running_sheets"]) == takers
+        call("DELETE", tour)
+
+
 def nothing_fits_its_dancer(ids, tokens):
     state(tokens, SKILLS[:-1], 86400, rest=86400, limit=0)
     tour = add_tour(ids, [[passage(i, i, i + 1) for i in range(PASSAGES)]] + [[]] * (ROLES - 1))
@@ -258,6 +285,7 @@ try:
     a_day_on_stage(ids, tokens)
     a_carrier_goes_back(ids, tokens)
     back_and_forth(ids, tokens)
+    drawn_chains(ids, tokens)
     nothing_fits_its_dancer(ids, tokens)
 finally:
     server.terminate()
