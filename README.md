@@ -159,7 +159,7 @@ now dances each partner's passage, so a dancer can work out that:
 The proofs start once the rows and the request have been read, and stop before a report or a sheet
 is put into its reply. They trust each route to call the proved code, with the real caller and the
 right copy. They don't rule out a panic or running out of time, so a change that "succeeds" below can
-still get 500. REVIEWS.md has a removal that does.
+still get 500.
 
 Of every piece:
 - The passages that copies work with are exactly those that the director wrote, each with its own
@@ -251,4 +251,6 @@ Of saving:
 - That only an account's latest token works. Each route is tried with a token that ends while the
   request is arriving, and each write with one that ends while it's under way. package.stet keeps a new
   route from taking one of the library's callers, which would skip that check.
+- That a removal finishes in time. Pieces of the largest size are drawn so that the offers go round
+  hundreds of times, with the longest skills.
 - Directors and dancers who act at once, in about 15 orders for each race, and the largest pieces.

@@ -99,7 +99,7 @@ fn state_abilities(
   new = new_names.read(sent, body)
   last = tx.one<StatedAbilities>("select * from {access.own_abilities(dancer)}")
   stated = Abilities {
-    skills: new.skills,
+    skills: Set.of(new.skills),
     crossing_seconds: new.crossing_seconds,
     rest_seconds: if new.rest_seconds is some(given) { given } else { last?.rest_seconds },
     max_stage_seconds: if new.max_stage_seconds is some(given) {
@@ -113,7 +113,7 @@ fn state_abilities(
   tx.execute("""
     insert into {access.own_abilities(dancer)}
       (skills, crossing_seconds, rest_seconds, max_stage_seconds)
-    values ({stated.skills}::text[], {stated.crossing_seconds}, {stated.rest_seconds},
+    values ({new.skills}::text[], {stated.crossing_seconds}, {stated.rest_seconds},
       {stated.max_stage_seconds})
     on conflict (dancer_id)
     do update set skills = excluded.skills, crossing_seconds = excluded.crossing_seconds,

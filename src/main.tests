@@ -56,7 +56,7 @@ fn Dancer.states(self, crossing_seconds: Int, skills: List<Text> = []) -> Int {
 // A limit that's none is sent as null.
 fn body_stating(stated: Abilities) -> Text {
   json.object()
-    .put("skills", stated.skills)
+    .put("skills", stated.skills.keys())
     .put("crossing_seconds", stated.crossing_seconds)
     .put("rest_seconds", stated.rest_seconds)
     .put("max_stage_seconds", stated.max_stage_seconds)

@@ -8,7 +8,7 @@ pub type Skills = List<Skill> where it.size <= 100, "can have at most 100 skills
 
 // What a dancer says of themselves. Crossing is getting from one side to the other, off stage.
 pub data Abilities {
-  skills: Skills,
+  skills: Set<Skill>,  // A removal can look up millions, so these aren't a list.
   crossing_seconds: Seconds,
   rest_seconds: Seconds?,       // Before and after a passage that they take over.
   max_stage_seconds: Seconds?,  // In any one copy, with their own passages.
@@ -121,15 +121,17 @@ pub fn Plan.stage_seconds(self, dancer: DancerId) -> Int {
   seconds
 }
 
-// Who could dance a passage, in the order of the cast.
-pub fn Plan.takers(self, at: Size) -> List<DancerId> {
+// Which of these dancers could dance a passage, in the same order.
+pub fn Plan.takers(self, at: Size, asked: [DancerId]) -> List<DancerId> {
   require at < @fates.size
   claim if rules.has_no_overlaps(self) {
-    every dancer: DancerId { result.has(dancer) == rules.can_take(self, dancer, at) }
+    every dancer: DancerId {
+      result.has(dancer) == (asked.has(dancer) and rules.can_take(self, dancer, at))
+    }
   }
 
   var found = List<DancerId>()
-  for dancer in @cast {
+  for dancer in asked {
     if @obstacle(at, dancer) is none { found.push(dancer) }
   }
 

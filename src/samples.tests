@@ -32,7 +32,12 @@ pub fn able(
   rest: Seconds? = none,
   limit: Seconds? = none,
 ) -> Abilities {
-  Abilities { skills, crossing_seconds, rest_seconds: rest, max_stage_seconds: limit }
+  Abilities {
+    skills: Set.of(skills),
+    crossing_seconds,
+    rest_seconds: rest,
+    max_stage_seconds: limit,
+  }
 }
 
 // A touring copy for the full cast, who have stated these abilities, in the same order.

@@ -135,7 +135,7 @@ fn load_abilities(edit tx: Tx, dancers: [DancerId]) -> Map<DancerId, Abilities> 
   stated = tx.all<StatedAbilities>("select * from {access.abilities_of(dancers)}")
   Map.of(stated, one => {
     abilities = Abilities {
-      skills: one.skills,
+      skills: Set.of(one.skills),
       crossing_seconds: one.crossing_seconds,
       rest_seconds: one.rest_seconds,
       max_stage_seconds: one.max_stage_seconds,

@@ -306,43 +306,89 @@ pub fn Tour.offer(edit self, wanted: [Size]) {
 
   // Those with the fewest takers go first, so that an easy passage doesn't use up a rare dancer.
   // Then the longer does, so that a walk-on doesn't rule out a solo.
-  var queue = wanted.map(at => (@plan.takers(at).size, -@plan.passage(at).seconds(), at))
+  var queue =
+    wanted.map(at => (@plan.takers(at, @plan.cast).size, -@plan.passage(at).seconds(), at))
   queue.sort()
 
   // A passage can carry its dancer to the side of one that they couldn't reach, so go round again.
-  while @fill_round(queue.map(((_, _, at)) => at)) {}
+  // That can take hundreds of rounds, so each asks only those who were given a passage in the last.
+  // Nothing has changed for the others.
+  in_order = queue.map(((_, _, at)) => at)
+  var asked = copy @plan.cast
+  while not asked.is_empty() {
+    invariant has_all_takers(asked, @plan, in_order)
+
+    asked = @fill_round(in_order, asked)
+  }
 }
 
-// Returns whether it filled any.
-fn Tour.fill_round(edit self, wanted: [Size]) -> Bool {
+// Nobody else could take any of the wanted passages that are still unfilled.
+spec fn has_all_takers(dancers: [DancerId], plan: Plan, wanted: [Size]) -> Bool {
+  every at in wanted {
+    every dancer: DancerId {
+      if rules.can_take(plan, dancer, at) and plan.fates[at] is :unfilled { dancers.has(dancer) }
+    }
+  }
+}
+
+// Returns those who were given a passage, in the order that they're asked.
+fn Tour.fill_round(edit self, wanted: [Size], asked: [DancerId]) -> List<DancerId> {
   require every at in wanted { at < @plan.fates.size }
+  proved require has_all_takers(asked, @plan, wanted)
   claim identical(@plan, Plan { ..old @plan, fates: @plan.fates })
   claim fills_only(wanted, (old @plan).fates, @plan.fates)
-  claim result or every at in wanted { rules.is_filled_if_possible(@plan, at) }
+  claim has_all_takers(result, @plan, wanted)
 
-  var has_filled = false
-  for at in wanted {
-    if @fill(at) { has_filled = true }
+  var given = Set<DancerId>()
+  for done, at in wanted {
+    invariant has_all_takers(asked, @plan, wanted)
+    invariant every i in 0..done {
+      every dancer: DancerId {
+        if rules.can_take(@plan, dancer, wanted[i]) and @plan.fates[wanted[i]] is :unfilled {
+          given.has(dancer)
+        }
+      }
+    }
+
+    if @fill(at, asked) is some(dancer) { _ = given.add(dancer) }
   }
 
-  has_filled
+  asked.filter(dancer => given.has(dancer))
 }
 
-// Gives an unfilled passage to whichever of its takers has the least time on stage.
-fn Tour.fill(edit self, at: Size) -> Bool {
+// Gives an unfilled passage to whichever of its takers has the least time on stage, and returns
+// them.
+fn Tour.fill(edit self, at: Size, asked: [DancerId]) -> DancerId? {
   require at < @plan.fates.size
-  claim identical(@plan, Plan { ..old @plan, fates: @plan.fates })
-  claim fills_only([at], (old @plan).fates, @plan.fates)
-  claim result or (identical(self, old self) and rules.is_filled_if_possible(@plan, at))
+  spec before = old @plan
+  claim identical(@plan, Plan { ..before, fates: @plan.fates })
+  claim fills_only([at], before.fates, @plan.fates)
+  claim if result is some(dancer) { asked.has(dancer) }
+  claim @plan.fates[at] is not :unfilled
+    or every dancer in asked { not rules.can_take(@plan, dancer, at) }
 
-  if @plan.fates[at] is not :unfilled { return false }
-  dancer = @plan.takers(at).min_by(taker => @plan.stage_seconds(taker)) else return false
-  spec before = @plan
+  // It makes no difference to what anyone else can take.
+  claim every other: DancerId {
+    every i in 0..before.fates.size {
+      result == other or rules.can_take(@plan, other, i) == rules.can_take(before, other, i)
+    }
+  }
+
+  if @plan.fates[at] is not :unfilled { return none }
+  dancer = try @plan.takers(at, asked).min_by(taker => @plan.stage_seconds(taker))
   @plan.fates[at] = :reassigned(dancer)
 
   // The prover finds this by itself only after a long search.
   proof rules.taking_keeps_sound(before, @plan, dancer, at)
-  true
+  prove every other: DancerId {
+    every i in 0..before.fates.size {
+      dancer == other or rules.can_take(@plan, other, i) == rules.can_take(before, other, i)
+    }
+  } by {
+    if dancer != other { rules.takes_the_same(before, @plan, other) }
+  }
+
+  dancer
 }
 
 // The only changes are that some wanted passages went from unfilled to reassigned.
