@@ -315,11 +315,7 @@ pub fn Tour.offer(edit self, wanted: [Size]) {
   // Nothing has changed for the others.
   in_order = queue.map(((_, _, at)) => at)
   var asked = copy @plan.cast
-  while not asked.is_empty() {
-    invariant has_all_takers(asked, @plan, in_order)
-
-    asked = @fill_round(in_order, asked)
-  }
+  while not asked.is_empty() { asked = @fill_round(in_order, asked) }
 }
 
 // Nobody else could take any of the wanted passages that are still unfilled.

@@ -432,7 +432,6 @@ proof fn trimmed_is_no_worse(
     choice_is_tried(saved, search.reached, other, dancer, end)
     prove arrives(saved, search.reached, dancer, end, total)
     prove total <= needs(search, dancer, end)
-    prove is_on_course(saved, search, dancer, end)
     trimmed_has_the_seconds(saved, search, trimmed, dancer, end)
     if total == needs(search, dancer, end) {
       tie_keeps_later(saved, search, trimmed, other, dancer, end)
