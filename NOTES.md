@@ -1,7 +1,10 @@
 # Notes
 
 ## Open questions
-None.
+- **May one kind of request get 409 and not 401 once its token has ended?** It's a repeat of a write that
+  was already saved, under the same `idempotency-key`, whose body is chunked or over 64 KiB, and whose
+  token ends while that body is arriving. The server library answers 409 `already_done`. Nothing is
+  changed, and the first reply isn't shown, so rule 15 holds.
 
 ## Rules that must always hold
 1. Nobody is given two passages that overlap.
@@ -80,7 +83,5 @@ These also hold when a dancer restates just as a director changes one of their c
   handing it over. A dancer who's shut out is still given passages, by what they last stated.
 - Issuing a token waits for the changes that the last one is in the middle of making, and those stand.
   One whose reply is a copy may then get 409 `already_done` in place of that reply.
-- A repeat of a finished write, under its `idempotency-key`, gets 409 `already_done` and not 401 if its
-  token ends while its body is arriving, and that body is chunked or over 64 KiB. It does and shows nothing.
 - A piece has at most 40 roles, 500 passages and 4 MiB of JSON. A passage has at most 20 skills and
   20 partners, a dancer 100 skills, and a name 100 characters. No time is over 24 hours.
