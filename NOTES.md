@@ -1,34 +1,22 @@
 # Notes
 
-## Open questions
-- **May one kind of request get 409 and not 401 once its token has ended?** It's a repeat of a write that
-  was already saved, under the same `idempotency-key`, whose body is chunked or over 64 KiB, and whose
-  token ends while that body is arriving. The server library answers 409 `already_done`. Nothing is
-  changed, and the first reply isn't shown, so rule 15 holds.
-
 ## Rules that must always hold
-1. Nobody is given two passages that overlap.
-2. Nobody is made their own partner.
-3. Nobody takes over a passage that needs a skill they haven't listed.
-4. Whoever takes over a passage has the time they asked for to cross the stage, before and after it.
-5. Every passage of a removed role is reassigned, cut by a director or listed as unfilled, and
-   everyone who stays keeps their own passages.
-6. The original piece never changes.
-7. Only a dancer says what they can do, and other dancers don't see it. Directors issue the tokens,
-   and are trusted not to sign in as a dancer.
-8. An account has at most one token that works.
-9. Only a director's removal, decision or return of a role ever adds a passage to a sheet.
-10. A dancer whose passages all still fit what they now state loses none, and nobody loses one by
-    another dancer's restating.
-11. Whoever has taken a passage over has their rest before and after it, and is within their most
-    time on stage. A director can't overrule either.
-12. Only a dancer sets or withdraws their limits, and other dancers don't see them.
-13. A role that has just come back has exactly its own passages, and nobody else has any of them.
-14. Only a director brings a role back, and no other copy changes.
-15. Nothing is done or shown for a token after it has been ended, so whoever is shut out stays out.
-16. A restating's reply counts exactly the passages that it took from that dancer.
-17. A passage that a restating or a return takes off a sheet has `lost_by`, unless it went back to its
-    own role.
+1. Nobody is given two passages that overlap, or is made their own partner.
+2. Whoever has taken a passage over has listed its skills, has their crossing time and their rest
+   before and after it, and is within their most time on stage. A director can't overrule any of that.
+3. Every passage of a removed role is reassigned, cut by a director or listed as unfilled. A role
+   that's in the cast has all of its own passages, and one that has just come back has no others.
+4. The original piece never changes.
+5. Only a director's removal, decision or return adds a passage to a sheet or brings a role back, and
+   it changes no other copy.
+6. A dancer whose passages all still fit what they now state loses none, and nobody loses one by
+   another dancer's restating.
+7. No passage is lost in silence. One that a restating or a return takes off a sheet has `lost_by`,
+   unless it went back to its own role, and a restating's reply counts exactly what it cost that dancer.
+8. Only a dancer states or withdraws their skills, crossing time and limits, and other dancers don't
+   see them. Directors issue the tokens, and are trusted not to sign in as a dancer.
+9. An account has at most one token that works. Nothing is done or shown for one that has ended, so
+   whoever is shut out stays out.
 
 These also hold when a dancer restates just as a director changes one of their copies.
 
@@ -48,7 +36,7 @@ These also hold when a dancer restates just as a director changes one of their c
   none does. That goes for a whole request of decisions too. A refusal for either names a passage
   that the request gave out, if one has that obstacle.
 - A sheet may name a dancer's new partner, though that shows that the partner has the passage's
-  skills. Rule 7 allows it, and README.md lists what can be worked out.
+  skills. Rule 8 allows it, and README.md lists what can be worked out.
 - A dancer has one role in a piece, and a copy starts with the piece's cast. To recast or correct a
   piece, add it again.
 - Partners have to share at least a second on stage. It's enough for one to name the other.

@@ -61,7 +61,8 @@ as $ADMIN_TOKEN /tours/1/returns --json '{"role": "Moon"}'
 | `GET /healthz` | Anyone | Says that the server is up |
 
 Once a token has been ended, a request with it gets 401 and changes nothing, even one that had begun
-to arrive. What was done before then stands. NOTES.md has one kind of repeat that gets 409 instead.
+to arrive. What was done before then stands. A repeat of a saved write may get 409 `already_done` instead,
+and it too changes and shows nothing.
 
 A touring copy is shown as `removed_roles`, `running_sheets`, `reassigned`, `cut`, `unfilled`,
 `rehearsals` and `warnings`. Each unfilled passage has `candidates`, which say whether each remaining
