@@ -44,28 +44,31 @@ fn add_account(name: Str, rank: Str = "dancer") -> Dancer {
   Dancer { id, client: with_token(name, token) }
 }
 
-fn Dancer.put_abilities(self, crossing_seconds: Int, skills: List<Text>) -> Reply {
-  body = json.object().put("skills", skills).put("crossing_seconds", crossing_seconds).finish()
-  @client.put("/me/abilities", body)
+// A limit that's none is left out of the request, and one that's `withdrawn` is sent as null.
+fn Dancer.states(
+  self,
+  crossing_seconds: Int,
+  skills: List<Text> = [],
+  rest: Int?? = none,
+  limit: Int?? = none,
+) -> Reply {
+  var body = json.object().put("skills", skills).put("crossing_seconds", crossing_seconds)
+  if rest is some(seconds) { body = body.put("rest_seconds", seconds) }
+  if limit is some(seconds) { body = body.put("max_stage_seconds", seconds) }
+  @client.put("/me/abilities", body.finish())
 }
 
-fn Dancer.states(self, crossing_seconds: Int, skills: List<Text> = []) -> Int {
-  @put_abilities(crossing_seconds, skills).status()
-}
+const withdrawn: Int?? = some(none)
 
-// A limit that's none is sent as null.
-fn body_stating(stated: Abilities) -> Text {
-  json.object()
-    .put("skills", stated.skills.keys())
-    .put("crossing_seconds", stated.crossing_seconds)
-    .put("rest_seconds", stated.rest_seconds)
-    .put("max_stage_seconds", stated.max_stage_seconds)
-    .finish()
-}
-
-// States no skills, a crossing of 10, and these members of a JSON object.
-fn Dancer.put_limits(self, members: Str) -> Reply {
-  @client.put("/me/abilities", `{"skills":[],"crossing_seconds":10,` + members + "}")
+// The same, from a whole record, so it withdraws any limit that the record lacks.
+fn Dancer.states_exactly(self, stated: Abilities) -> Reply {
+  skills: List<Text> = stated.skills.map(skill => copy skill)
+  @states(
+    stated.crossing_seconds,
+    skills,
+    some(stated.rest_seconds),
+    some(stated.max_stage_seconds),
+  )
 }
 
 // ## Accounts
@@ -140,9 +143,10 @@ test "whoever issues tokens for whom, only an account's latest one signs it in" 
 test "a dancer states their own abilities, which only they and the directors see" {
   with_server(() => {
     (ann, bo) = (add_account("Ann"), add_account("Bo"))
-    expect ann.states(30, ["spin"]) == 200 and ann.states(20, ["tilt", `a "b", c`]) == 200
-    expect ann.states(-1) == 400 and ann.states(20, ["Tilt"]) == 400
-    expect ann.put_abilities(20, ["plie\u{301}"]).text_at("error").contains("accents composed")
+    expect ann.states(30, ["spin"]).status() == 200
+      and ann.states(20, ["tilt", `a "b", c`]).status() == 200
+    expect ann.states(-1).status() == 400 and ann.states(20, ["Tilt"]).status() == 400
+    expect ann.states(20, ["plie\u{301}"]).text_at("error").contains("accents composed")
 
     expect ann.client.get("/me").json_at("skills") == `["tilt","a \"b\", c"]`
     expect director().get("/accounts").int_at("items.1.crossing_seconds") == 20
@@ -164,35 +168,36 @@ const both_limits: Str = `"rest_seconds":20,"max_stage_seconds":170`
 test "a limit stays until its dancer changes or withdraws it" {
   with_server(() => {
     cy = add_account("Cy")
-    expect cy.states(10) == 200 and cy.shown_limits() == ""
-    expect cy.put_limits(both_limits).status() == 200 and cy.states(10, ["spin"]) == 200
+    expect cy.states(10).status() == 200 and cy.shown_limits() == ""
+    expect cy.states(10, rest: 20, limit: 170).status() == 200
+      and cy.states(10, ["spin"]).status() == 200
     expect cy.shown_limits() == both_limits
 
     kill()
     start([])
     expect cy.shown_limits() == both_limits
 
-    steps = [
-      (`"rest_seconds":null`, `"max_stage_seconds":170`),
-      (`"rest_seconds":86400`, `"rest_seconds":86400,"max_stage_seconds":170`),
-      (`"max_stage_seconds":0`, `"rest_seconds":86400,"max_stage_seconds":0`),
-      (`"rest_seconds":0,"max_stage_seconds":null`, `"rest_seconds":0`),
-    ]
-
-    for (sent, shown) in steps {
-      expect cy.put_limits(sent).status() == 200 and cy.shown_limits() == shown
-    }
+    expect cy.states(10, rest: withdrawn).status() == 200
+    expect cy.shown_limits() == `"max_stage_seconds":170`
+    expect cy.states(10, rest: 86400).status() == 200
+    expect cy.shown_limits() == `"rest_seconds":86400,"max_stage_seconds":170`
+    expect cy.states(10, limit: 0).status() == 200
+    expect cy.shown_limits() == `"rest_seconds":86400,"max_stage_seconds":0`
+    expect cy.states(10, rest: 0, limit: withdrawn).status() == 200
+    expect cy.shown_limits() == `"rest_seconds":0`
   })
 }
 
 test "a limit that isn't whole seconds within a day is refused, and nothing is saved" {
   with_server(() => {
     cy = add_account("Cy")
-    expect cy.put_limits(both_limits).status() == 200 and cy.states(10, ["spin"]) == 200
+    expect cy.states(10, rest: 20, limit: 170).status() == 200
+      and cy.states(10, ["spin"]).status() == 200
     before = cy.client.get("/me").body
     for field in ["rest_seconds", "max_stage_seconds"] {
       for value in ["-1", "1.5", "86401", `"20"`, "true", "[]"] {
-        refusal = cy.put_limits("{json.quote(field)}:{value}")
+        body = `{"skills":[],"crossing_seconds":10,` + "{json.quote(field)}:{value}" + "}"
+        refusal = cy.client.put("/me/abilities", body)
         expect refusal.status() == 400 and refusal.text_at("field") == field
       }
     }
@@ -206,10 +211,13 @@ test "two requests at once that each state one limit leave both" {
   has_stated = each(false, true)
   with_server(() => {
     cy = add_account("Cy")
-    if has_stated { expect cy.states(10) == 200 }
-    sent = both_limits.split(',').list()
-    expect simulate(only: [], () => tasks.map_index(2, i => cy.put_limits(sent[i]).status()))
-      == [200, 200]
+    if has_stated { expect cy.states(10).status() == 200 }
+    statuses = simulate(only: [], () => tasks.map_index(2, i => {
+      reply = if i == 0 { cy.states(10, rest: 20) } else { cy.states(10, limit: 170) }
+      reply.status()
+    }))
+
+    expect statuses == [200, 200]
     expect cy.shown_limits() == both_limits
   })
 }
@@ -229,9 +237,9 @@ data Company { ann: Dancer, bo: Dancer, cy: Dancer }
 
 fn add_company() -> Company {
   company = Company { ann: add_account("Ann"), bo: add_account("Bo"), cy: add_account("Cy") }
-  expect company.ann.states(20, ["spin", "tilt", "wheelie"]) == 200
-  expect company.bo.states(30, ["spin", "tilt"]) == 200
-  expect company.cy.states(15, ["tilt"]) == 200
+  expect company.ann.states(20, ["spin", "tilt", "wheelie"]).status() == 200
+  expect company.bo.states(30, ["spin", "tilt"]).status() == 200
+  expect company.cy.states(15, ["tilt"]).status() == 200
   company
 }
 
@@ -270,7 +278,7 @@ test "a director writes a piece down, and the company reads it" {
 test "a skill in German or Greek can be stated, asked for and matched" {
   with_server(() => {
     company = add_company()
-    expect company.cy.states(15, ["fußarbeit", "κύκλος"]) == 200
+    expect company.cy.states(15, ["fußarbeit", "κύκλος"]).status() == 200
 
     body = json.encode(company.tides()).replace(`["spin"]`, `["κύκλος","fußarbeit"]`)
     view = remove(add_tour(director().post("/pieces", body).int_at("id")), "Moon")
@@ -455,7 +463,7 @@ test "a director cuts a passage, takes one back and gives one to someone else" {
   with_server(() => {
     company = add_company()
     id = company.tour_without_moon()
-    expect company.cy.states(15, ["spin", "tilt"]) == 200
+    expect company.cy.states(15, ["spin", "tilt"]).status() == 200
 
     view = decide(id, [mark("eclipse", "cut"), mark("pull", "unfilled"), give("moonrise", "Wind")])
     expect running_order(view) == "Sea: swell | Wind: moonrise gust"
@@ -492,7 +500,7 @@ test "a dancer who needs longer to cross loses the passage, and can't be given i
   with_server(() => {
     company = add_company()
     id = company.tour_without_moon()
-    expect company.bo.states(31, ["spin"]) == 200
+    expect company.bo.states(31, ["spin"]).status() == 200
 
     view = director().get("/tours/{id}")
     expect running_order(view) == "Sea: swell | Wind: pull gust"
@@ -507,7 +515,7 @@ test "a dancer who needs longer to cross loses the passage, and can't be given i
 test "two directors at once can't give one dancer passages that don't fit together" {
   with_server(() => {
     company = add_company()
-    expect company.cy.states(41, ["spin", "tilt"]) == 200
+    expect company.cy.states(41, ["spin", "tilt"]).status() == 200
     var script = company.tides()
     script.roles[0].passages[1].entry = :left
     tight = add_tour(add_piece(script))
@@ -531,13 +539,17 @@ test "a skill that's withdrawn while a director gives out a passage is still res
     expect decide(id, [mark("moonrise", "unfilled")]).status() == 200
 
     statuses = simulate(only: [], () => tasks.map_index(2, i => {
-      if i == 0 { company.bo.states(30) } else { decide(id, [give("moonrise", "Sea")]).status() }
+      if i == 0 {
+        company.bo.states(30).status()
+      } else {
+        decide(id, [give("moonrise", "Sea")]).status()
+      }
     }))
 
     expect statuses is [200, 200 | 409]  // The decision is accepted if it comes first.
     expect running_order(director().get("/tours/{id}")) == "Sea: swell | Wind: pull gust"
 
-    expect company.bo.states(30, ["spin"]) == 200
+    expect company.bo.states(30, ["spin"]).status() == 200
     moonrise = if statuses[1] == 200 { "moonrise lost by Sea" } else { "moonrise unfilled" }
     expect standing(show(id)) == "Sea: swell | Wind: pull gust | {moonrise} | eclipse unfilled"
   })
@@ -615,13 +627,13 @@ const without_whirl: Str = "Wind: glide gust | whirl lost by Wind"
 test "listing a skill again doesn't bring a passage back, or cost a dancer another" {
   with_server(() => {
     cy = add_account("Cy")
-    expect cy.states(10, ["spin"]) == 200
+    expect cy.states(10, ["spin"]).status() == 200
     id = add_tour_without_moon(cy.add_duet(glide_and_whirl()))
     expect standing(show(id)) == "Wind: glide whirl gust"
 
-    expect cy.states(20) == 200
+    expect cy.states(20).status() == 200
     lost = show(id)
-    expect cy.states(20, ["spin"]) == 200
+    expect cy.states(20, ["spin"]).status() == 200
     expect cy.cues(id) == ["glide", "gust"]
     expect standing(lost) == without_whirl and standing(show(id)) == without_whirl
     expect show(id).text_at("unfilled.0.candidates.0.obstacle") == "cannot_cross_from"
@@ -631,11 +643,11 @@ test "listing a skill again doesn't bring a passage back, or cost a dancer anoth
 test "a passage stays lost in every copy, even if nobody looked, until a director decides on it" {
   with_server(() => {
     cy = add_account("Cy")
-    expect cy.states(10, ["spin"]) == 200
+    expect cy.states(10, ["spin"]).status() == 200
     piece_id = cy.add_duet(glide_and_whirl())
     (first, second) = (add_tour_without_moon(piece_id), add_tour_without_moon(piece_id))
     of_another_piece = add_tour_without_moon(cy.add_duet(glide_and_whirl().reversed()))
-    expect cy.states(10) == 200 and cy.states(10, ["spin"]) == 200
+    expect cy.states(10).status() == 200 and cy.states(10, ["spin"]).status() == 200
     for _ in 0..2 {
       for id in [first, second, of_another_piece] {
         expect cy.cues(id) == ["glide", "gust"] and standing(show(id)) == without_whirl
@@ -660,8 +672,9 @@ test "a lost passage isn't offered, and is marked through other decisions and it
   with_server(() => {
     company = add_company()
     id = company.tour_without_moon()
-    expect company.cy.states(15, ["spin", "tilt"]) == 200 and company.bo.states(31, ["spin"]) == 200
-    expect company.bo.states(30, ["spin"]) == 200
+    expect company.cy.states(15, ["spin", "tilt"]).status() == 200
+      and company.bo.states(31, ["spin"]).status() == 200
+    expect company.bo.states(30, ["spin"]).status() == 200
     lost = "Sea: swell | Wind: pull gust | moonrise lost by Sea"
     expect standing(show(id)) == "{lost} | eclipse unfilled"
 
@@ -678,21 +691,21 @@ test "a lost passage isn't offered, and is marked through other decisions and it
 test "a passage that was lost before an upgrade stays lost too" {
   with_server(() => {
     cy = add_account("Cy")
-    expect cy.states(10, ["spin"]) == 200
+    expect cy.states(10, ["spin"]).status() == 200
     id = add_tour_without_moon(cy.add_duet(glide_and_whirl()))
     with db.Pool = db.new_pool(), db.Db = test_db.of_scene() {
       db.transaction(tx => tx.execute("update abilities set skills = array[]::text[]"))
     }
 
     unsettled = show(id)
-    expect cy.states(10, ["spin"]) == 200 and cy.cues(id) == ["glide", "gust"]
+    expect cy.states(10, ["spin"]).status() == 200 and cy.cues(id) == ["glide", "gust"]
     expect standing(unsettled) == without_whirl and standing(show(id)) == without_whirl
   })
 }
 
 // Dancers 1 to 4. The first is the admin, since a director may dance too.
-fn add_four_dancers() -> List<TestClient> {
-  [director(), add_account("Bo").client, add_account("Cy").client, add_account("Dee").client]
+fn add_four_dancers() -> List<Dancer> {
+  [Dancer { id: 1, client: director() }, add_account("Bo"), add_account("Cy"), add_account("Dee")]
 }
 
 // The role whose sheet has each passage, and the role that each is `lost_by`.
@@ -722,16 +735,16 @@ test "restating adds to no sheet, changes nobody else's, and marks all that's lo
   with_server(() => {
     var rng = random.new(seed)
     dancers = add_four_dancers()
-    anything = body_stating(able(0, drawn.skills))
-    for dancer in dancers { expect dancer.put("/me/abilities", anything).status() == 200 }
+    for dancer in dancers {
+      expect dancer.states_exactly(able(0, drawn.skills)).status() == 200
+    }
 
     id = add_tour(add_piece(samples.script(drawn.roles(edit rng))))
     expect remove(id, "role 4").status() == 200
     var expected = Printed.of(remove(id, "role 3"))
     for _ in 0..6 {
       at = rng.below(3)
-      stated = body_stating(drawn.abilities(edit rng))
-      expect dancers[at].put("/me/abilities", stated).status() == 200
+      expect dancers[at].states_exactly(drawn.abilities(edit rng)).status() == 200
 
       now = Printed.of(show(id))
       for name, role in copy expected.danced {
@@ -749,13 +762,13 @@ test "if a dancer restates just as a director changes a copy, it's as if one cam
   change = each("removal", "decision", "deletion")
   with_server(() => {
     cy = add_account("Cy")
-    expect cy.states(10, ["spin"]) == 200
+    expect cy.states(10, ["spin"]).status() == 200
     piece_id = cy.add_duet(glide_and_whirl())
     (id, other) = (add_tour(piece_id), add_tour_without_moon(piece_id))
     if change != "removal" { expect remove(id, "Moon").status() == 200 }
 
     replies = simulate(only: [], () => tasks.map_index(2, i => {
-      if i == 0 { return cy.put_abilities(10, []) }
+      if i == 0 { return cy.states(10) }
       match change {
         "removal" => remove(id, "Moon")
         "decision" => decide(id, [mark("glide", "cut")])
@@ -763,7 +776,7 @@ test "if a dancer restates just as a director changes a copy, it's as if one cam
       }
     }))
 
-    expect replies[0].status() == 200 and cy.states(10, ["spin"]) == 200
+    expect replies[0].status() == 200 and cy.states(10, ["spin"]).status() == 200
     expect standing(show(other)) == without_whirl
     match change {
       "removal" => {
@@ -783,9 +796,10 @@ test "dancers who restate at once each lose their own passage" {
     company = add_company()
     id = company.tour_without_moon()
     dancers = [company.bo, company.cy]
-    expect simulate(only: [], () => tasks.map_index(2, i => dancers[i].states(15))) == [200, 200]
+    expect simulate(only: [], () => tasks.map_index(2, i => dancers[i].states(15).status()))
+      == [200, 200]
 
-    for dancer in dancers { expect dancer.states(15, ["spin", "tilt"]) == 200 }
+    for dancer in dancers { expect dancer.states(15, ["spin", "tilt"]).status() == 200 }
     expect standing(show(id))
       == "Sea: swell | Wind: gust | moonrise lost by Sea | pull lost by Wind | eclipse unfilled"
   })
@@ -805,7 +819,7 @@ fn told_of(lost: [(Int, Text)]) -> Text {
 test "a dancer is told what a restating costs them, and told the same if they repeat it" {
   with_server(() => {
     cy = add_account("Cy")
-    first = cy.put_abilities(10, ["tilt", "spin"])
+    first = cy.states(10, ["tilt", "spin"])
     expect first.status() == 200 and first.body == `{"lost_count":0,"lost":[]}`
 
     moon = [
@@ -816,37 +830,37 @@ test "a dancer is told what a restating costs them, and told the same if they re
 
     piece_id = cy.add_duet(moon, [passage("gust", 300, 360)])
     expect add_tour_without_moon(piece_id) == 1 and add_tour_without_moon(piece_id) == 2
-    expect cy.put_abilities(10, ["tlit", "spin"]).body
+    expect cy.states(10, ["tlit", "spin"]).body
       == `{"lost_count":2,"lost":[{"tour_id":1,"passage":"pull"},{"tour_id":2,"passage":"pull"}]}`
 
-    limited = body_stating(able(10, ["tilt", "spin"], limit: 70))
-    (retrying, told) =
-      (cy.client.with_header("idempotency-key", "k"), told_of([(1, "wane"), (2, "wane")]))
-    for _ in 0..2 { expect retrying.put("/me/abilities", limited).body == told }
-    expect cy.client.put("/me/abilities", limited).body == told_of([])
+    limited = able(10, ["tilt", "spin"], limit: 70)
+    retrying = Dancer { id: cy.id, client: cy.client.with_header("idempotency-key", "k") }
+    told = told_of([(1, "wane"), (2, "wane")])
+    for _ in 0..2 { expect retrying.states_exactly(limited).body == told }
+    expect cy.states_exactly(limited).body == told_of([])
     expect cy.cues(1) == ["bow", "gust"]
 
     expect director().delete("/tours/1").status() == 204
-    expect retrying.put("/me/abilities", limited).body == told
+    expect retrying.states_exactly(limited).body == told
   })
 }
 
 test "a dancer is told how many passages they lost, and the first 100 by copy and by time" {
   with_server(() => {
     cy = add_account("Cy")
-    _ = cy.put_abilities(10, ["tilt"])
+    _ = cy.states(10, ["tilt"])
     moon = List.filled_by(150, i => passage("p{i}", 10 * i, 10 * i + 5, skills: ["tilt"]))
     piece_id = cy.add_duet(moon, [])
     id = add_tour_without_moon(piece_id)
     all_lost: List<(Int, Text)> = moon.map(one => (id, copy one.name))
-    expect cy.put_abilities(10, []).body == told_of(all_lost)
+    expect cy.states(10).body == told_of(all_lost)
     expect Printed.of(show(id)).lost.values() == List.filled(150, "Wind")
 
     // A later piece has the earlier copy.
-    _ = cy.put_abilities(10, ["tilt"])
+    _ = cy.states(10, ["tilt"])
     short = add_tour_without_moon(cy.add_duet(moon[..2].reversed(), []))
     long = add_tour_without_moon(piece_id)
-    expect cy.put_abilities(10, []).body
+    expect cy.states(10).body
       == told_of([(short, "p0"), (short, "p1")] + moon.map(one => (long, copy one.name)))
   })
 }
@@ -861,9 +875,7 @@ test "a restating's reply has exactly what went from that dancer's own sheets" (
   with_server(() => {
     var rng = random.new(seed)
     dancers = add_four_dancers()
-    for dancer in dancers {
-      _ = dancer.put("/me/abilities", body_stating(able(0, drawn.skills)))
-    }
+    for dancer in dancers { _ = dancer.states_exactly(able(0, drawn.skills)) }
 
     pieces = [0, 1].map(_ => add_piece(samples.script(drawn.roles(edit rng))))
     for _ in 0..3 {
@@ -878,10 +890,9 @@ test "a restating's reply has exactly what went from that dancer's own sheets" (
     }
 
     for _ in 0..4 {
-      at = rng.below(2)
-      dancer = Dancer { id: at + 1, client: dancers[at] }
+      dancer = dancers[rng.below(2)]
       before = dancer.all_cues(3)
-      reply = dancer.client.put("/me/abilities", body_stating(drawn.abilities(edit rng)))
+      reply = dancer.states_exactly(drawn.abilities(edit rng))
       after = dancer.all_cues(3)
       expect reply.body == told_of(before.filter(cue => not after.has(cue)))
     }
@@ -893,9 +904,9 @@ test "a restating's reply has exactly what went from that dancer's own sheets" (
 // How a copy stands if Cy takes all of these with a crossing of 10, and then states 20.
 fn after_slowing(moon: List<Passage>) -> Text {
   cy = add_account("Cy")
-  expect cy.states(10) == 200
+  expect cy.states(10).status() == 200
   id = add_tour_without_moon(cy.add_duet(moon))
-  expect show(id).int_at("reassigned.size") == moon.size and cy.states(20) == 200
+  expect show(id).int_at("reassigned.size") == moon.size and cy.states(20).status() == 200
   standing(show(id))
 }
 
@@ -925,7 +936,7 @@ test "a slower crossing keeps the most seconds, and on a tie the latest passage"
 test "a removal fills the solo, and not the walk-on that would rule it out" {
   with_server(() => {
     cy = add_account("Cy")
-    expect cy.states(20) == 200
+    expect cy.states(20).status() == 200
     moon = [passage("walk-on", 0, 2, :left, :right), passage("solo", 10, 310)]
     view = remove(add_tour(cy.add_duet(moon)), "Moon")
     expect standing(view) == "Wind: solo gust | walk-on unfilled"
@@ -938,8 +949,8 @@ test "a removal fills the solo, and not the walk-on that would rule it out" {
 const gust: Passage = passage("gust", 100, 160)
 
 // Cy states these limits, and then a director makes a copy and removes the Moon.
-fn Dancer.tour_with(self, limits: Str, moon: List<Passage>) -> Int {
-  expect @put_limits(limits).status() == 200
+fn Dancer.tour_with(self, moon: List<Passage>, rest: Int?? = none, limit: Int?? = none) -> Int {
+  expect @states(10, [], rest, limit).status() == 200
   add_tour_without_moon(@add_duet(moon, [gust]))
 }
 
@@ -956,12 +967,12 @@ test "a dancer takes a passage only with their rest on each side, whatever a dir
   with_server(() => {
     cy = add_account("Cy")
     moon = [passage("lull", 40, 80), passage("drift", 180, 220)]
-    view = show(cy.tour_with(`"rest_seconds":20`, moon))
+    view = show(cy.tour_with(moon, rest: 20))
     expect standing(view) == "Wind: lull gust drift"
     expect view.int_at("running_sheets.0.stage_seconds") == 140
     expect view.int_at("running_sheets.0.added_seconds") == 80
 
-    id = cy.tour_with(`"rest_seconds":21`, moon)
+    id = cy.tour_with(moon, rest: 21)
     expect standing(show(id)) == "Wind: gust | lull unfilled | drift unfilled"
     expect obstacles(show(id)) == [too_near_gust, too_near_gust]
 
@@ -975,13 +986,13 @@ test "crossing isn't rest" {
   with_server(() => {
     cy = add_account("Cy")
     piece_id = cy.add_duet([passage("drift", 190, 220, :right, :right)], [gust])
-    expect cy.put_limits(`"rest_seconds":20`).status() == 200
+    expect cy.states(10, rest: 20).status() == 200
     expect standing(show(add_tour_without_moon(piece_id))) == "Wind: gust drift"
 
-    expect cy.states(11) == 200
+    expect cy.states(11).status() == 200
     expect obstacles(show(add_tour_without_moon(piece_id))) == [too_near_gust]
 
-    expect cy.states(31) == 200
+    expect cy.states(31).status() == 200
     expect obstacles(show(add_tour_without_moon(piece_id)))
       == [`"can_take":false,"obstacle":"cannot_cross_from","other_passage":"gust"`]
   })
@@ -998,11 +1009,11 @@ fn over_by(seconds: Int) -> Text {
 test "a removal gives a dancer no more than their most time on stage" {
   with_server(() => {
     cy = add_account("Cy")
-    exactly = show(cy.tour_with(`"max_stage_seconds":170`, solo_glide_and_bow()))
+    exactly = show(cy.tour_with(solo_glide_and_bow(), limit: 170))
     expect standing(exactly) == "Wind: gust solo bow | glide unfilled"
     expect obstacles(exactly) == [over_by(60)]
 
-    less = show(cy.tour_with(`"max_stage_seconds":169`, solo_glide_and_bow()))
+    less = show(cy.tour_with(solo_glide_and_bow(), limit: 169))
     expect standing(less) == "Wind: gust solo | glide unfilled | bow unfilled"
     expect obstacles(less) == [over_by(51), over_by(1)]
   })
@@ -1010,7 +1021,7 @@ test "a removal gives a dancer no more than their most time on stage" {
 
 test "a director can't take a dancer over their limit, but can make room in the same request" {
   with_server(() => {
-    id = add_account("Cy").tour_with(`"max_stage_seconds":170`, solo_glide_and_bow())
+    id = add_account("Cy").tour_with(solo_glide_and_bow(), limit: 170)
     before = show(id).body
     refusal = decide(id, [give("glide", "Wind")])
     expect refusal.status() == 409 and refusal.text_at("code") == "over_limit"
@@ -1028,10 +1039,10 @@ fn long_and_short() -> List<Passage> { [passage("long", 200, 300), passage("shor
 test "a dancer who states a rest keeps the longer of two passages that are too close" {
   with_server(() => {
     cy = add_account("Cy")
-    id = cy.tour_with(`"rest_seconds":null`, long_and_short())
+    id = cy.tour_with(long_and_short(), rest: withdrawn)
     expect standing(show(id)) == "Wind: gust long short"
-    for limits in [`"rest_seconds":20`, `"rest_seconds":null`] {
-      expect cy.put_limits(limits).status() == 200
+    for rest in [some(20), none] {
+      expect cy.states(10, rest: some(rest)).status() == 200
       expect standing(show(id)) == "Wind: gust long | short lost by Wind"
     }
   })
@@ -1040,8 +1051,8 @@ test "a dancer who states a rest keeps the longer of two passages that are too c
 test "a dancer who states a rest and a limit together keeps the most that fits both" {
   with_server(() => {
     cy = add_account("Cy")
-    id = cy.tour_with(`"rest_seconds":null`, long_and_short())
-    expect cy.put_limits(`"rest_seconds":20,"max_stage_seconds":150`).status() == 200
+    id = cy.tour_with(long_and_short(), rest: withdrawn)
+    expect cy.states(10, rest: 20, limit: 150).status() == 200
     expect standing(show(id)) == "Wind: gust short | long lost by Wind"
   })
 }
@@ -1057,14 +1068,14 @@ test "a dancer who states a limit keeps the most seconds within it, and always t
     ]
 
     for (limit, outcome) in outcomes {
-      id = cy.tour_with(`"max_stage_seconds":null`, moon)
+      id = cy.tour_with(moon, limit: withdrawn)
       expect standing(show(id)) == "Wind: gust one two three"
-      expect cy.put_limits(`"max_stage_seconds":` + "{limit}").status() == 200
+      expect cy.states(10, limit: limit).status() == 200
       expect standing(show(id)) == outcome
       over = `[{"role":"Wind","obstacle":"over_limit","seconds_over":1}]`
       expect show(id).json_at("warnings") == if limit == 59 { over } else { "[]" }
 
-      expect cy.put_limits(`"max_stage_seconds":null`).status() == 200
+      expect cy.states(10, limit: withdrawn).status() == 200
       expect standing(show(id)) == outcome and show(id).json_at("warnings") == "[]"
       expect obstacles(show(id)).all(obstacle => obstacle == `"can_take":true`)
     }
@@ -1074,7 +1085,8 @@ test "a dancer who states a limit keeps the most seconds within it, and always t
 test "limits that a later request leaves out still bind" {
   with_server(() => {
     cy = add_account("Cy")
-    expect cy.put_limits(both_limits).status() == 200 and cy.states(10, ["spin"]) == 200
+    expect cy.states(10, rest: 20, limit: 170).status() == 200
+      and cy.states(10, ["spin"]).status() == 200
     moon = [passage("lull", 70, 90)] + solo_glide_and_bow()
     view = show(add_tour_without_moon(cy.add_duet(moon, [gust])))
     expect obstacles(view) == [too_near_gust, over_by(60)]
@@ -1084,16 +1096,21 @@ test "limits that a later request leaves out still bind" {
 test "a limit that's stated just as a director gives out a passage is still kept" {
   with_server(() => {
     cy = add_account("Cy")
-    id = cy.tour_with(`"max_stage_seconds":null`, solo_glide_and_bow())
+    id = cy.tour_with(solo_glide_and_bow(), limit: withdrawn)
     expect decide(id, [mark("glide", "unfilled")]).status() == 200
 
     statuses = simulate(only: [], () => tasks.map_index(2, i => {
-      reply = if i == 0 { cy.put_limits(both_limits) } else { decide(id, [give("glide", "Wind")]) }
+      reply = if i == 0 {
+        cy.states(10, rest: 20, limit: 170)
+      } else {
+        decide(id, [give("glide", "Wind")])
+      }
+
       reply.status()
     }))
 
     expect statuses is [200, 200 | 409]  // The decision is accepted if it comes first.
-    expect cy.put_limits(`"max_stage_seconds":null`).status() == 200
+    expect cy.states(10, limit: withdrawn).status() == 200
     glide = if statuses[1] == 200 { "glide lost by Wind" } else { "glide unfilled" }
     expect standing(show(id)) == "Wind: gust solo bow | {glide}"
   })
@@ -1104,7 +1121,7 @@ test "a limit that's stated just as a director gives out a passage is still kept
 test "a director is warned of a dancer's own passages that don't fit, and the dancer keeps them" {
   with_server(() => {
     cy = add_account("Cy")
-    expect cy.put_limits(`"rest_seconds":5,"max_stage_seconds":80`).status() == 200
+    expect cy.states(10, rest: 5, limit: 80).status() == 200
     squall = passage("squall", 170, 200, :right, :right, ["spin"])
     id = add_tour(cy.add_duet([], [gust, squall]))
     warnings = [
@@ -1115,7 +1132,7 @@ test "a director is warned of a dancer's own passages that don't fit, and the da
     ]
 
     expect show(id).json_at("warnings") == "[{warnings.join(",")}]"
-    expect cy.states(11) == 200
+    expect cy.states(11).status() == 200
     slower = warnings.map(warning => warning.replace("needs_rest", "cannot_cross_from"))
     expect show(id).json_at("warnings") == "[{slower.join(",")}]"
     expect remove(id, "Moon").json_at("warnings") == "[{slower[1..].join(",")}]"
@@ -1134,8 +1151,8 @@ fn bring_back(tour_id: Int, role: Str, by: TestClient = director()) -> Reply {
 // The company, and a new copy of a piece in which nobody has to cross.
 fn add_ebb_tour() -> (Company, Int) {
   (ann, bo, cy) = (add_account("Ann"), add_account("Bo"), add_account("Cy"))
-  expect ann.states(10, ["wheelie", "tilt"]) == 200
-  expect bo.states(10) == 200 and cy.states(10, ["tilt"]) == 200
+  expect ann.states(10, ["wheelie", "tilt"]).status() == 200
+  expect bo.states(10).status() == 200 and cy.states(10, ["tilt"]).status() == 200
   moon = [
     passage("pull", 0, 40, partners: ["swell"]),
     passage("eclipse", 100, 130, skills: ["wheelie"]),
@@ -1182,7 +1199,7 @@ test "a role gets its passages back, whether they were reassigned, cut or lost" 
     (company, id) = add_ebb_tour()
     expect remove(id, "Moon").status() == 200
       and decide(id, [mark("eclipse", "cut")]).status() == 200
-    expect company.cy.states(10) == 200
+    expect company.cy.states(10).status() == 200
     expect standing(show(id)) == "Sea: swell ebb | Wind: pull gust | wane lost by Wind"
 
     view = bring_back(id, "Moon")
@@ -1238,8 +1255,7 @@ test "a role gets its passages back whatever its dancer has stated, with warning
   with_server(() => {
     (company, id) = add_ebb_tour()
     expect remove(id, "Moon").status() == 200
-    stated = body_stating(able(10, ["tilt"], limit: 80))
-    expect company.ann.client.put("/me/abilities", stated).status() == 200
+    expect company.ann.states(10, ["tilt"], rest: withdrawn, limit: 80).status() == 200
 
     view = bring_back(id, "Moon")
     warnings = [
@@ -1275,7 +1291,7 @@ test "a return needs a director and a role that's been removed, and changes no o
 test "a return leaves unfilled a passage that its dancer could no longer cross to" {
   with_server(() => {
     (bo, cy) = (add_account("Bo"), add_account("Cy"))
-    expect cy.states(60) == 200
+    expect cy.states(60).status() == 200
     across = passage("across", 10, 12, :left, :right)
     roles: List<List<Passage>> = [
       [across],
@@ -1292,7 +1308,7 @@ test "a return leaves unfilled a passage that its dancer could no longer cross t
     expect view.text_at("unfilled.0.candidates.1.obstacle") == "cannot_cross_from"
 
     // It was saved that way, so a quicker crossing doesn't bring it back.
-    expect cy.states(0) == 200 and standing(show(id)) == stranded
+    expect cy.states(0).status() == 200 and standing(show(id)) == stranded
     expect bo.client.get("/tours/{id}/sheet").status() == 404
   })
 }
@@ -1301,7 +1317,7 @@ test "a passage that a return takes off a sheet is lost, until a decision or its
   ending = each("decision", "return")
   with_server(() => {
     (bo, cy) = (add_account("Bo"), add_account("Cy"))
-    expect cy.states(30) == 200
+    expect cy.states(30).status() == 200
     roles = [
       Role { name: "Moon", dancer_id: 1, passages: [passage("carry", 10, 20, :left, :right)] },
       Role { name: "Sea", dancer_id: bo.id, passages: [passage("solo", 25, 325, :right, :right)] },
@@ -1315,7 +1331,7 @@ test "a passage that a return takes off a sheet is lost, until a decision or its
     expect standing(view) == "Moon: carry | Wind: gust | solo lost by Wind"
     expect view.text_at("unfilled.0.candidates.1.obstacle") == "cannot_cross_from"
     expect not cy.client.get("/tours/{id}/sheet").contains("lost")
-    expect cy.put_abilities(30, []).body == told_of([])
+    expect cy.states(30).body == told_of([])
 
     kill()
     start([])
@@ -1397,17 +1413,13 @@ test "if dancers restate just as a role comes back, it has its passages, and the
     expect remove(id, "Moon").status() == 200 and remove(id, "Sea").status() == 200
     dancers = [company.ann, company.cy]
     statuses = simulate(only: [], () => tasks.map_index(3, i => {
-      reply = if i == 2 {
-        bring_back(id, "Moon")
-      } else {
-        dancers[i].put_limits(`"max_stage_seconds":60`)
-      }
+      reply = if i == 2 { bring_back(id, "Moon") } else { dancers[i].states(10, limit: 60) }
 
       reply.status()
     }))
 
     expect statuses == [200, 200, 200]
-    expect company.cy.put_limits(`"max_stage_seconds":null`).status() == 200
+    expect company.cy.states(10, limit: withdrawn).status() == 200
     expect standing(show(id)) == "{whole_moon} | Wind: gust | swell unfilled | ebb lost by Wind"
     expect show(id).int_at("warnings.size") == 3
   })
@@ -1485,7 +1497,7 @@ test "if a director and the admin replace that director's token at once, the adm
 // Dee directs, and dances the Wind in copies 1 and 2. The Moon has been removed from the first.
 fn add_dancing_director() -> Dancer {
   dee = add_account("Dee", "director")
-  expect dee.states(10, ["spin"]) == 200
+  expect dee.states(10, ["spin"]).status() == 200
   piece_id = dee.add_duet(glide_and_whirl())
   expect add_tour_without_moon(piece_id) == 1 and add_tour(piece_id) == 2
   expect add_account("Ann").id == 3
@@ -1511,7 +1523,7 @@ fn every_write() -> List<Call> {
 
   posts.map(((path, body)) => Call { method: "POST", path, body }) + [
     Call { method: "DELETE", path: "/tours/1" },
-    Call { method: "PUT", path: "/me/abilities", body: body_stating(able(10)) },
+    Call { method: "PUT", path: "/me/abilities", body: `{"skills":[],"crossing_seconds":10}` },
   ]
 }
 
@@ -1627,7 +1639,7 @@ test "a skill with a hidden character is refused, with its code, and nothing is 
     expect director().get("/pieces").int_at("items.size") == 1
 
     for skill in ["side tilt", "fußarbeit", "κύκλος", "چرخ\u{200c}زدن"] {
-      expect company.cy.states(15, [skill]) == 200
+      expect company.cy.states(15, [skill]).status() == 200
       expect director().post("/pieces", tides.replace("tilt", skill)).status() == 201
     }
   })
@@ -1680,7 +1692,7 @@ test "wherever a name or a skill is added, just the hidden characters are refuse
     script = samples.script([[passage("solo", 0, 10, skills: ["spin", "tilt"])]])
     piece = json.encode(script)
     _ = add_piece(script)
-    abilities = body_stating(able(5, ["spin", "tilt"]))
+    abilities = `{"skills":["spin","tilt"],"crossing_seconds":5}`
     places = [
       ("/accounts", `{"name":"Ann","rank":"dancer"}`, "Ann", "name"),
       ("/tours", `{"piece_id":1,"name":"Spring"}`, "Spring", "name"),
@@ -1688,7 +1700,7 @@ test "wherever a name or a skill is added, just the hidden characters are refuse
       ("/pieces", piece[..], "role 1", "roles[0].name"),
       ("/pieces", piece[..], "solo", "roles[0].passages[0].name"),
       ("/pieces", piece[..], "tilt", "roles[0].passages[0].skills[1]"),
-      ("/me/abilities", abilities[..], "tilt", "skills[1]"),
+      ("/me/abilities", abilities, "tilt", "skills[1]"),
     ]
 
     for c in unseen {
@@ -1746,7 +1758,7 @@ test "what was saved with hidden characters can still be read, copied, removed a
     expect standing(remove(1, role)) == "role 2: {solo}"
     expect standing(decide(1, [mark(solo, "unfilled")])) == "role 2:  | {solo} unfilled"
     expect standing(decide(1, [give(solo, "role 2")])) == "role 2: {solo}"
-    expect cy.states(10, ["tilt"]) == 200
+    expect cy.states(10, ["tilt"]).status() == 200
     expect standing(show(1)) == "role 2:  | {solo} lost by role 2"
     expect standing(bring_back(1, role)) == "{role}: {solo} | role 2: "
   })
@@ -1754,10 +1766,10 @@ test "what was saved with hidden characters can still be read, copied, removed a
 
 // ## The server, beside a copy that's never saved
 
-data Mirror { id: Int, dancers: List<TestClient>, now: Tour }
+data Mirror { id: Int, dancers: List<Dancer>, now: Tour }
 
 fn Mirror.restate(edit self, dancer: DancerId, abilities: Abilities) {
-  expect @dancers[dancer - 1].put("/me/abilities", body_stating(abilities)).status() == 200
+  expect @dancers[dancer - 1].states_exactly(abilities).status() == 200
   _ = @now.restate(dancer, abilities)
 }
 
@@ -1813,7 +1825,7 @@ fn Mirror.view_of(self, shown: Tour) -> Text {
 fn Mirror.expect_same_replies(self) {
   expect director().get("/tours/{@id}").body == @view_of(@now)
   for i, dancer in @dancers {
-    reply = dancer.get("/tours/{@id}/sheet")
+    reply = dancer.client.get("/tours/{@id}/sheet")
     if sheets.handout(@now.plan, i + 1) is some(own) {
       sheet = json.encode(own.sheet).trim_suffix("}")
       expect reply.body == sheet + `,"rehearsals":` + json.encode(own.rehearsals) + "}"
@@ -1870,7 +1882,7 @@ test "a dancer gets their own sheet and rehearsals, and not the director's view"
     expect company.ann.client.get("/tours/{id}/sheet").status() == 404
     expect company.bo.client.get("/tours/{id}").status() == 403
 
-    expect company.bo.states(30) == 200
+    expect company.bo.states(30).status() == 200
     expect company.bo.client.get("/tours/{id}/sheet").int_at("cues.size") == 1
   })
 }
@@ -1884,8 +1896,8 @@ test "nobody else can tell what a dancer states, even if it costs them a solo" {
     _ = worlds.secretly_either(
       owner: company.bo.client,
       outsiders: [company.cy.client, company.ann.client, anonymous()],
-      () => company.bo.put_abilities(30, ["spin", "tilt", "wheelie"]),
-      () => company.bo.put_abilities(90, []),
+      () => company.bo.states(30, ["spin", "tilt", "wheelie"]),
+      () => company.bo.states(90),
     )
   })
 }
@@ -1900,11 +1912,8 @@ test "nobody else can tell what limits a dancer states" {
     _ = worlds.secretly_either(
       owner: company.bo.client,
       outsiders: [company.cy.client, company.ann.client, anonymous()],
-      () => company.bo.client.put("/me/abilities", body_stating(able(30, ["spin"]))),
-      () => company.bo.client.put(
-        "/me/abilities",
-        body_stating(able(30, ["spin"], rest: 45, limit: 59)),
-      ),
+      () => company.bo.states(30, ["spin"], rest: withdrawn, limit: withdrawn),
+      () => company.bo.states(30, ["spin"], rest: 45, limit: 59),
     )
   })
 }
@@ -1917,8 +1926,8 @@ test "a dancer can tell that their partner has lost a passage, but not why" {
     _ = worlds.secretly_either(
       owner: company.cy.client,
       outsiders: [company.bo.client, company.ann.client, anonymous()],
-      () => company.cy.put_abilities(15, []),
-      () => company.cy.put_abilities(90, ["tilt"]),
+      () => company.cy.states(15),
+      () => company.cy.states(90, ["tilt"]),
     )
 
     own = company.bo.client.get("/tours/{id}/sheet")
@@ -1929,8 +1938,8 @@ test "a dancer can tell that their partner has lost a passage, but not why" {
 // Each dancer has a skill with their name in it, which no passage needs.
 fn set_up_dancer(name: Str) -> Customer {
   (dancer, other) = (add_account(name), add_account("{name} understudy"))
-  expect dancer.put_limits(`"rest_seconds":5,"max_stage_seconds":170`).status() == 200
-  expect dancer.states(10, ["{name.lower_ascii()} glide"]) == 200
+  expect dancer.states(10, rest: 5, limit: 170).status() == 200
+  expect dancer.states(10, ["{name.lower_ascii()} glide"]).status() == 200
   lead = passage("a", 0, 10, :right, :right, ["tilt"], partners: ["b"])
   var script = samples.script([[lead], [passage("b", 0, 10), passage("c", 20, 30)]])
   script.roles[0].dancer_id = dancer.id
