@@ -1,5 +1,5 @@
 // These tests run the real server beside an empty database, on a simulated network and clock.
-import json
+import json { Json }
 import keys { FakeKeys }
 import random
 import sim
@@ -28,6 +28,22 @@ with Keys, KeyChecks =
   FakeKeys.with_keys([("DATABASE_URL", "".bytes), ("ADMIN_TOKEN", admin_token.bytes)])
 
 fn with_server(scene: fn()) { test_db.run(main, database.Migrations.steps, scene) }
+
+// Sends a statement straight to the database. Its transaction commits after `held`.
+fn run_sql(statement: sql.Statement, held: Duration = 0s) {
+  with db.Pool = db.new_pool(), db.Db = test_db.of_scene() {
+    db.transaction_no_retry(tx => {
+      _ = tx.execute_and_count(statement)
+      wait(held)
+    })
+  }
+}
+
+// Earlier builds saved what a dancer stated, and left their copies as they were. This does the same
+// for every dancer, so a copy may then hold a passage that no longer fits and isn't marked as lost.
+fn restate_as_earlier_builds_did(assignment: sql.Fragment<Abilities>) {
+  run_sql("update abilities set {assignment}")
+}
 
 fn with_token(name: Str, token: Str) -> TestClient {
   as_user(name).with_header("authorization", "Bearer {token}")
@@ -325,12 +341,11 @@ test "a piece that can't be danced is refused, with the reason" {
 test "the database refuses to change or delete a piece" {
   with_server(() => {
     id = add_piece(add_company().tides())
-    with db.Pool = db.new_pool(), db.Db = test_db.of_scene() {
-      // This shows that the others fail for the rules, and not for want of a connection.
-      db.transaction(tx => tx.execute("update piece set title = 'Ebb' where false"))
-      expect db.transaction(tx => tx.execute("update piece set title = 'Ebb'")) fails _
-      expect db.transaction(tx => tx.execute("delete from piece")) fails _
-    }
+
+    // This shows that the others fail for the rules, and not for want of a connection.
+    run_sql("update piece set title = 'Ebb' where false")
+    expect run_sql("update piece set title = 'Ebb'") fails _
+    expect run_sql("delete from piece") fails _
 
     expect director().get("/pieces/{id}").text_at("title") == "Tides"
   })
@@ -348,18 +363,43 @@ fn remove(tour_id: Int, role: Str, by: TestClient = director()) -> Reply {
   by.post("/tours/{tour_id}/removals", json.object().put("role", role).finish())
 }
 
+// The parts of a copy's reply that say who dances what.
+data Printed { running_sheets: List<PrintedSheet>, unfilled: List<PrintedUnfilled> }
+data PrintedSheet { role: Text, cues: List<PrintedCue> }
+data PrintedCue { passage: Text }
+data PrintedUnfilled { passage: Text, lost_by: Text? }
+Printed is Json
+PrintedUnfilled is Json { null_is_none = false }
+
+fn Printed.of(view: Reply) -> Printed { json.decode<Printed>(view.body) }
+
+// The role whose sheet has each passage.
+fn Printed.danced(self) -> Map<Text, Text> {
+  Map.of_pairs(
+    @running_sheets.flat_map(sheet => sheet.cues.map(cue => (copy cue.passage, copy sheet.role)))
+  )
+}
+
+// The role that each passage is `lost_by`.
+fn Printed.lost(self) -> Map<Text, Text> {
+  Map.of_pairs(@unfilled.filter_map(listed => (copy listed.passage, copy try listed.lost_by)))
+}
+
 // Such as "Sea: moonrise swell | Wind: pull gust".
 fn running_order(view: Reply) -> Text {
-  List
-    .filled_by(view.int_at("running_sheets.size"), i => {
-      sheet = "running_sheets.{i}"
-      cues = List.filled_by(
-        view.int_at("{sheet}.cues.size"),
-        j => view.text_at("{sheet}.cues.{j}.passage"),
-      )
-      "{view.text_at("{sheet}.role")}: {cues.join(" ")}"
-    })
+  Printed.of(view).running_sheets
+    .map(sheet => "{sheet.role}: {sheet.cues.map(cue => copy cue.passage).join(" ")}")
     .join(" | ")
+}
+
+// Such as "Wind: glide gust | whirl lost by Wind". What's unfilled comes after the sheets.
+fn standing(view: Reply) -> Text {
+  unfilled = Printed.of(view).unfilled.map(listed => {
+    role = listed.lost_by else return "{listed.passage} unfilled"
+    "{listed.passage} lost by {role}"
+  })
+
+  ([running_order(view)] + unfilled).join(" | ")
 }
 
 const full_order: Str = "Moon: moonrise pull eclipse | Sea: swell | Wind: gust"
@@ -560,11 +600,10 @@ test "a copy whose row has been damaged isn't shown" {
   damage = each(0..3)
   with_server(() => {
     id = add_company().tour_without_moon()
-    with db.Pool = db.new_pool(), db.Db = test_db.of_scene() {
-      // A dancer twice, a stranger, and a removed dancer back beside their reassigned passages.
-      casts: List<List<Int>> = [[3, 4, 4], [3, 4, 99], [2, 3, 4]]
-      db.transaction(tx => tx.execute("update tour set dancer_ids = {casts[damage]}::bigint[]"))
-    }
+
+    // A dancer twice, a stranger, and a removed dancer back beside their reassigned passages.
+    casts: List<List<Int>> = [[3, 4, 4], [3, 4, 99], [2, 3, 4]]
+    run_sql("update tour set dancer_ids = {casts[damage]}::bigint[]")
 
     expect director().get("/tours/{id}").status() == 500
   })
@@ -598,24 +637,6 @@ fn add_tour_without_moon(piece_id: Int) -> Int {
 }
 
 fn show(tour_id: Int) -> Reply { director().get("/tours/{tour_id}") }
-
-// Such as "Wind: glide gust | whirl lost by Wind". What's unfilled comes after the sheets.
-fn standing(view: Reply) -> Text {
-  var parts: List<Text> = [running_order(view)]
-  doc = json.parse(view.body)
-  for listed in doc.at("unfilled").items() {
-    name = listed.at("passage").text()
-    parts.push(
-      if listed.get("lost_by") is some(role) {
-        "{name} lost by {role.text()}"
-      } else {
-        "{name} unfilled"
-      }
-    )
-  }
-
-  parts.join(" | ")
-}
 
 fn Dancer.cues(self, tour_id: Int) -> List<Text> {
   sheet = @client.get("/tours/{tour_id}/sheet")
@@ -687,15 +708,12 @@ test "a lost passage isn't offered, and is marked through other decisions and it
   })
 }
 
-// Earlier builds saved what a dancer stated, and left their copies as they were.
 test "a passage that was lost before an upgrade stays lost too" {
   with_server(() => {
     cy = add_account("Cy")
     expect cy.states(10, ["spin"]).status() == 200
     id = add_tour_without_moon(cy.add_duet(glide_and_whirl()))
-    with db.Pool = db.new_pool(), db.Db = test_db.of_scene() {
-      db.transaction(tx => tx.execute("update abilities set skills = array[]::text[]"))
-    }
+    restate_as_earlier_builds_did("skills = array[]::text[]")
 
     unsettled = show(id)
     expect cy.states(10, ["spin"]).status() == 200 and cy.cues(id) == ["glide", "gust"]
@@ -706,27 +724,6 @@ test "a passage that was lost before an upgrade stays lost too" {
 // Dancers 1 to 4. The first is the admin, since a director may dance too.
 fn add_four_dancers() -> List<Dancer> {
   [Dancer { id: 1, client: director() }, add_account("Bo"), add_account("Cy"), add_account("Dee")]
-}
-
-// The role whose sheet has each passage, and the role that each is `lost_by`.
-data Printed { danced: Map<Text, Text>, lost: Map<Text, Text> }
-
-fn Printed.of(view: Reply) -> Printed {
-  var printed = Printed { danced: Map(), lost: Map() }
-  doc = json.parse(view.body)
-  for sheet in doc.at("running_sheets").items() {
-    for cue in sheet.at("cues").items() {
-      printed.danced[cue.at("passage").text()] = sheet.at("role").text()
-    }
-  }
-
-  for listed in doc.at("unfilled").items() {
-    if listed.get("lost_by") is some(role) {
-      printed.lost[listed.at("passage").text()] = role.text()
-    }
-  }
-
-  printed
 }
 
 // Unlike the mirror below, this has only what a director is shown.
@@ -741,19 +738,20 @@ test "restating adds to no sheet, changes nobody else's, and marks all that's lo
 
     id = add_tour(add_piece(samples.script(drawn.roles(edit rng))))
     expect remove(id, "role 4").status() == 200
-    var expected = Printed.of(remove(id, "role 3"))
+    first = Printed.of(remove(id, "role 3"))
+    var danced = first.danced(), lost = first.lost()
     for _ in 0..6 {
       at = rng.below(3)
       expect dancers[at].states_exactly(drawn.abilities(edit rng)).status() == 200
 
       now = Printed.of(show(id))
-      for name, role in copy expected.danced {
-        if role != "role {at + 1}" or now.danced.has(name) { continue }
-        _ = expected.danced.swap_remove(name)
-        expected.lost[name] = role
+      for name, role in copy danced {
+        if role != "role {at + 1}" or now.danced().has(name) { continue }
+        _ = danced.swap_remove(name)
+        lost[name] = role
       }
 
-      expect now == expected
+      expect now.danced() == danced and now.lost() == lost
     }
   })
 }
@@ -854,7 +852,7 @@ test "a dancer is told how many passages they lost, and the first 100 by copy an
     id = add_tour_without_moon(piece_id)
     all_lost: List<(Int, Text)> = moon.map(one => (id, copy one.name))
     expect cy.states(10).body == told_of(all_lost)
-    expect Printed.of(show(id)).lost.values() == List.filled(150, "Wind")
+    expect Printed.of(show(id)).lost().values() == List.filled(150, "Wind")
 
     // A later piece has the earlier copy.
     _ = cy.states(10, ["tilt"])
@@ -883,11 +881,8 @@ test "a restating's reply has exactly what went from that dancer's own sheets" (
       for role in ["role 4", "role 3"] { expect remove(id, role).status() == 200 }
     }
 
-    // Earlier builds saved what a dancer stated, and left their copies as they were.
     slower = rng.below(2) * rng.below(8)
-    with db.Pool = db.new_pool(), db.Db = test_db.of_scene() {
-      db.transaction(tx => tx.execute("update abilities set crossing_seconds = {slower}"))
-    }
+    restate_as_earlier_builds_did("crossing_seconds = {slower}")
 
     for _ in 0..4 {
       dancer = dancers[rng.below(2)]
@@ -1348,14 +1343,11 @@ test "a passage that a return takes off a sheet is lost, until a decision or its
   })
 }
 
-// Earlier builds saved what a dancer stated, and left their copies as they were.
 test "a role comes back to a copy from before losses were saved, and those of other roles stay" {
   with_server(() => {
     (_, id) = add_ebb_tour()
     expect remove(id, "Moon").status() == 200 and remove(id, "Sea").status() == 200
-    with db.Pool = db.new_pool(), db.Db = test_db.of_scene() {
-      db.transaction(tx => tx.execute("update abilities set max_stage_seconds = 60"))
-    }
+    restate_as_earlier_builds_did("max_stage_seconds = 60")
 
     expect standing(bring_back(id, "Moon"))
       == "{whole_moon} | Wind: gust | swell unfilled | ebb lost by Wind"
@@ -1574,7 +1566,8 @@ test "a write that's under way as its token ends is saved before the admin is an
   with_server(() => {
     dee = add_dancing_director()
     (_, reply, at_end) = tasks.all(
-      () => lock_tables_for_a_second(),
+      // This stalls a write once its caller has been let in, but not a change to Dee's account.
+      () => run_sql("lock table abilities, piece, tour in exclusive mode", held: 1s),
       () => {
         wait(100ms)
         dee.client.call(call.method, call.path, call.body)
@@ -1592,16 +1585,6 @@ test "a write that's under way as its token ends is saved before the admin is an
     shows_copy = call.method == "POST" and call.path.starts_with("/tours")
     expect 200 <= reply.status() <= 204 or (shows_copy and reply.text_at("code") == "already_done")
   })
-}
-
-// This stalls a write once its caller has been let in. It doesn't stall a change to Dee's account.
-fn lock_tables_for_a_second() {
-  with db.Pool = db.new_pool(), db.Db = test_db.of_scene() {
-    db.transaction_no_retry(tx => {
-      _ = tx.execute_and_count("lock table abilities, piece, tour in exclusive mode")
-      wait(1s)
-    })
-  }
 }
 
 // ## Hidden characters
@@ -1737,16 +1720,11 @@ test "what was saved with hidden characters can still be read, copied, removed a
     var script = samples.script([[passage(solo, 0, 10, skills: [skill])], []])
     script.title = role
     script.roles[0].name = role
-    with db.Pool = db.new_pool(), db.Db = test_db.of_scene() {
-      db.transaction(tx => {
-        tx.execute("insert into piece (title, script) values ({role}, {json.AsText(script)})")
-        tx.execute("insert into abilities values ({cy.id}, array[{skill}::text], 10)")
-        tx.execute("update account set name = {role} where id = {cy.id}")
-      })
-
-      _ = add_tour(1)
-      db.transaction(tx => tx.execute("update tour set name = {role}"))
-    }
+    run_sql("insert into piece (title, script) values ({role}, {json.AsText(script)})")
+    run_sql("insert into abilities values ({cy.id}, array[{skill}::text], 10)")
+    run_sql("update account set name = {role} where id = {cy.id}")
+    _ = add_tour(1)
+    run_sql("update tour set name = {role}")
 
     expect director().get("/pieces/1").json_at("roles") == json.encode(script.roles)
     expect director().get("/pieces").text_at("items.0.title") == role
