@@ -1,91 +1,29 @@
 // These tests run the real server beside an empty database, on a simulated network and clock.
-import json { Json }
-import keys { FakeKeys }
+import json
 import random
 import sim
 import sql
 import tasks
 import unicode
 import server/access_test { Customer }
-import server/db { Schema }
-import server/scenarios { Reply, TestClient, anonymous, as_user, close, kill, start, wait, write }
+import server/scenarios { Reply, TestClient, anonymous, close, kill, start, wait, write }
 import server/test_db
 import server/two_worlds
 import ./drawn
 import ./piece { DancerId, Passage, Role, Script, Seconds }
-import ./plan { Abilities, Fate, Plan }
+import ./plan { Abilities, Fate }
 import ./report { Report }
 import ./samples { able, passage }
 import ./sheets
 import ./tour { Tour }
+import ./scenes/helpers {
+  Company, Dancer, Printed, add_account, add_company, add_four_dancers, add_piece, add_tour,
+  add_tour_without_moon, bring_back, decide, director, give, glide_and_whirl, gust, mark, obstacles,
+  order_without_moon, remove, restate_as_earlier_builds_did, run_sql, running_order, show, standing,
+  told_of, with_server, with_token, with_upgraded_server, withdrawn,
+}
 
 with scenarios
-
-const admin_token: Str = "the admin's token for tests"
-
-// The test database accepts any client, so its password is empty.
-with Keys, KeyChecks =
-  FakeKeys.with_keys([("DATABASE_URL", "".bytes), ("ADMIN_TOKEN", admin_token.bytes)])
-
-fn with_server(scene: fn()) { test_db.run(main, database.Migrations.steps, scene) }
-
-// Sends a statement straight to the database. Its transaction commits after `held`.
-fn run_sql(statement: sql.Statement, held: Duration = 0s) {
-  with db.Pool = db.new_pool(), db.Db = test_db.of_scene() {
-    db.transaction_no_retry(tx => {
-      _ = tx.execute_and_count(statement)
-      wait(held)
-    })
-  }
-}
-
-// Earlier builds saved what a dancer stated, and left their copies as they were. This does the same
-// for every dancer, so a copy may then hold a passage that no longer fits and isn't marked as lost.
-fn restate_as_earlier_builds_did(assignment: sql.Fragment<Abilities>) {
-  run_sql("update abilities set {assignment}")
-}
-
-fn with_token(name: Str, token: Str) -> TestClient {
-  as_user(name).with_header("authorization", "Bearer {token}")
-}
-
-fn director() -> TestClient { with_token("director", admin_token) }
-
-data Dancer { id: Int, client: TestClient }
-
-fn add_account(name: Str, rank: Str = "dancer") -> Dancer {
-  body = json.object().put("name", name).put("rank", rank).finish()
-  id = director().post("/accounts", body).int_at("id")
-  token = director().post("/accounts/{id}/token", "").text_at("token")
-  Dancer { id, client: with_token(name, token) }
-}
-
-// A limit that's none is left out of the request, and one that's `withdrawn` is sent as null.
-fn Dancer.states(
-  self,
-  crossing_seconds: Int,
-  skills: List<Text> = [],
-  rest: Int?? = none,
-  limit: Int?? = none,
-) -> Reply {
-  var body = json.object().put("skills", skills).put("crossing_seconds", crossing_seconds)
-  if rest is some(seconds) { body = body.put("rest_seconds", seconds) }
-  if limit is some(seconds) { body = body.put("max_stage_seconds", seconds) }
-  @client.put("/me/abilities", body.finish())
-}
-
-const withdrawn: Int?? = some(none)
-
-// The same, from a whole record, so it withdraws any limit that the record lacks.
-fn Dancer.states_exactly(self, stated: Abilities) -> Reply {
-  skills: List<Text> = stated.skills.map(skill => copy skill)
-  @states(
-    stated.crossing_seconds,
-    skills,
-    some(stated.rest_seconds),
-    some(stated.max_stage_seconds),
-  )
-}
 
 // ## Accounts
 
@@ -119,13 +57,12 @@ test "a director can't get a token for the admin, whose own wouldn't end" {
 }
 
 test "an upgrade ends a token that was issued for the admin, and no other" {
-  steps = database.Migrations.steps
   inserts: List<Sql> = [
     "update account set token_hash = 'admin'",
     "insert into account (name, rank, token_hash) values ('Ann', 'dancer', 'ann')",
   ]
 
-  test_db.run(main, steps[..7], inserts: inserts, () => {
+  with_upgraded_server(7, inserts, () => {
     expect director().get("/me").text_at("name") == "admin"
     expect test_db.rows("select name from account where token_hash is not null") == [["Ann"]]
   })
@@ -240,43 +177,13 @@ test "two requests at once that each state one limit leave both" {
 
 test "what was stated before an upgrade has no limits" {
   inserts: List<Sql> = ["insert into abilities values (1, array['spin'], 10)"]
-  test_db.run(main, database.Migrations.steps[..8], inserts: inserts, () => {
+  with_upgraded_server(8, inserts, () => {
     expect director().get("/me").body
       == `{"id":1,"name":"admin","rank":"director","skills":["spin"],"crossing_seconds":10}`
   })
 }
 
 // ## Pieces
-
-// Ann dances the Moon, Bo the Sea and Cy the Wind.
-data Company { ann: Dancer, bo: Dancer, cy: Dancer }
-
-fn add_company() -> Company {
-  company = Company { ann: add_account("Ann"), bo: add_account("Bo"), cy: add_account("Cy") }
-  expect company.ann.states(20, ["spin", "tilt", "wheelie"]).status() == 200
-  expect company.bo.states(30, ["spin", "tilt"]).status() == 200
-  expect company.cy.states(15, ["tilt"]).status() == 200
-  company
-}
-
-fn Company.tides(self) -> Script {
-  moon = [
-    passage("moonrise", 0, 40, :left, :right, ["spin"]),
-    passage("pull", 80, 120, :right, :right, ["tilt"], partners: ["swell"]),
-    passage("eclipse", 200, 240, :left, :left, ["wheelie"], partners: ["gust"]),
-  ]
-
-  Script {
-    title: "Tides",
-    roles: [
-      Role { name: "Moon", dancer_id: @ann.id, passages: moon },
-      Role { name: "Sea", dancer_id: @bo.id, passages: [passage("swell", 70, 130)] },
-      Role { name: "Wind", dancer_id: @cy.id, passages: [passage("gust", 190, 240)] },
-    ],
-  }
-}
-
-fn add_piece(script: Script) -> Int { director().post("/pieces", json.encode(script)).int_at("id") }
 
 test "a director writes a piece down, and the company reads it" {
   with_server(() => {
@@ -353,57 +260,7 @@ test "the database refuses to change or delete a piece" {
 
 // ## Touring copies
 
-fn add_tour(piece_id: Int, name: Str = "Spring") -> Int {
-  director()
-    .post("/tours", json.object().put("piece_id", piece_id).put("name", name).finish())
-    .int_at("id")
-}
-
-fn remove(tour_id: Int, role: Str, by: TestClient = director()) -> Reply {
-  by.post("/tours/{tour_id}/removals", json.object().put("role", role).finish())
-}
-
-// The parts of a copy's reply that say who dances what.
-data Printed { running_sheets: List<PrintedSheet>, unfilled: List<PrintedUnfilled> }
-data PrintedSheet { role: Text, cues: List<PrintedCue> }
-data PrintedCue { passage: Text }
-data PrintedUnfilled { passage: Text, lost_by: Text? }
-Printed is Json
-PrintedUnfilled is Json { null_is_none = false }
-
-fn Printed.of(view: Reply) -> Printed { json.decode<Printed>(view.body) }
-
-// The role whose sheet has each passage.
-fn Printed.danced(self) -> Map<Text, Text> {
-  Map.of_pairs(
-    @running_sheets.flat_map(sheet => sheet.cues.map(cue => (copy cue.passage, copy sheet.role)))
-  )
-}
-
-// The role that each passage is `lost_by`.
-fn Printed.lost(self) -> Map<Text, Text> {
-  Map.of_pairs(@unfilled.filter_map(listed => (copy listed.passage, copy try listed.lost_by)))
-}
-
-// Such as "Sea: moonrise swell | Wind: pull gust".
-fn running_order(view: Reply) -> Text {
-  Printed.of(view).running_sheets
-    .map(sheet => "{sheet.role}: {sheet.cues.map(cue => copy cue.passage).join(" ")}")
-    .join(" | ")
-}
-
-// Such as "Wind: glide gust | whirl lost by Wind". What's unfilled comes after the sheets.
-fn standing(view: Reply) -> Text {
-  unfilled = Printed.of(view).unfilled.map(listed => {
-    role = listed.lost_by else return "{listed.passage} unfilled"
-    "{listed.passage} lost by {role}"
-  })
-
-  ([running_order(view)] + unfilled).join(" | ")
-}
-
 const full_order: Str = "Moon: moonrise pull eclipse | Sea: swell | Wind: gust"
-const order_without_moon: Str = "Sea: moonrise swell | Wind: pull gust"
 
 test "removing a role gives new sheets, unfilled passages and rehearsals, which outlast a kill" {
   with_server(() => {
@@ -480,24 +337,6 @@ test "a retried removal succeeds, even if a reply is lost" {
 }
 
 // ## Decisions
-
-fn decide(tour_id: Int, decisions: [Text]) -> Reply {
-  director().post("/tours/{tour_id}/decisions", `{"decisions":[` + decisions.join(",") + "]}")
-}
-
-fn mark(passage_name: Str, outcome: Str) -> Text {
-  json.object().put("passage", passage_name).put("outcome", outcome).finish()
-}
-
-fn give(passage_name: Str, role: Str) -> Text {
-  json.object().put("passage", passage_name).put("outcome", "reassigned").put("role", role).finish()
-}
-
-fn Company.tour_without_moon(self) -> Int {
-  id = add_tour(add_piece(@tides()))
-  expect running_order(remove(id, "Moon")) == order_without_moon
-  id
-}
 
 test "a director cuts a passage, takes one back and gives one to someone else" {
   with_server(() => {
@@ -611,38 +450,6 @@ test "a copy whose row has been damaged isn't shown" {
 
 // ## Lost passages
 
-// The admin dances the Moon, which has these passages. Cy dances the Wind.
-fn Dancer.add_duet(
-  self,
-  moon: List<Passage>,
-  wind: List<Passage> = [passage("gust", 400, 420)],
-) -> Int {
-  add_piece(Script {
-    title: "Duet",
-    roles: [
-      Role { name: "Moon", dancer_id: 1, passages: moon },
-      Role { name: "Wind", dancer_id: @id, passages: wind },
-    ],
-  })
-}
-
-fn glide_and_whirl() -> List<Passage> {
-  [passage("glide", 0, 30, :left, :right), passage("whirl", 40, 100, skills: ["spin"])]
-}
-
-fn add_tour_without_moon(piece_id: Int) -> Int {
-  id = add_tour(piece_id)
-  expect remove(id, "Moon").status() == 200
-  id
-}
-
-fn show(tour_id: Int) -> Reply { director().get("/tours/{tour_id}") }
-
-fn Dancer.cues(self, tour_id: Int) -> List<Text> {
-  sheet = @client.get("/tours/{tour_id}/sheet")
-  List.filled_by(sheet.int_at("cues.size"), i => sheet.text_at("cues.{i}.passage"))
-}
-
 const without_whirl: Str = "Wind: glide gust | whirl lost by Wind"
 
 test "listing a skill again doesn't bring a passage back, or cost a dancer another" {
@@ -719,11 +526,6 @@ test "a passage that was lost before an upgrade stays lost too" {
     expect cy.states(10, ["spin"]).status() == 200 and cy.cues(id) == ["glide", "gust"]
     expect standing(unsettled) == without_whirl and standing(show(id)) == without_whirl
   })
-}
-
-// Dancers 1 to 4. The first is the admin, since a director may dance too.
-fn add_four_dancers() -> List<Dancer> {
-  [Dancer { id: 1, client: director() }, add_account("Bo"), add_account("Cy"), add_account("Dee")]
 }
 
 // Unlike the mirror below, this has only what a director is shown.
@@ -804,15 +606,6 @@ test "dancers who restate at once each lose their own passage" {
 }
 
 // ## What a dancer is told that they've lost
-
-// The reply to a restating that cost these passages, each with the id of its copy.
-fn told_of(lost: [(Int, Text)]) -> Text {
-  listed = lost.first_items(100).map(((id, name)) => {
-    json.object().put("tour_id", id).put("passage", name).finish()
-  })
-
-  `{"lost_count":` + "{lost.size}" + `,"lost":[` + listed.join(",") + "]}"
-}
 
 test "a dancer is told what a restating costs them, and told the same if they repeat it" {
   with_server(() => {
@@ -940,21 +733,6 @@ test "a removal fills the solo, and not the walk-on that would rule it out" {
 }
 
 // ## Limits
-
-const gust: Passage = passage("gust", 100, 160)
-
-// Cy states these limits, and then a director makes a copy and removes the Moon.
-fn Dancer.tour_with(self, moon: List<Passage>, rest: Int?? = none, limit: Int?? = none) -> Int {
-  expect @states(10, [], rest, limit).status() == 200
-  add_tour_without_moon(@add_duet(moon, [gust]))
-}
-
-// What stops the Wind from taking each unfilled passage, as JSON.
-fn obstacles(view: Reply) -> List<Text> {
-  List.filled_by(view.int_at("unfilled.size"), i => {
-    view.json_at("unfilled.{i}.candidates.0").trim_prefix(`{"role":"Wind",`).trim_suffix("}")
-  })
-}
 
 const too_near_gust: Str = `"can_take":false,"obstacle":"needs_rest","other_passage":"gust"`
 
@@ -1138,10 +916,6 @@ test "a director is warned of a dancer's own passages that don't fit, and the da
 }
 
 // ## Roles that come back
-
-fn bring_back(tour_id: Int, role: Str, by: TestClient = director()) -> Reply {
-  by.post("/tours/{tour_id}/returns", json.object().put("role", role).finish())
-}
 
 // The company, and a new copy of a piece in which nobody has to cross.
 fn add_ebb_tour() -> (Company, Int) {
