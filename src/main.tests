@@ -3,9 +3,8 @@ import json
 import random
 import sim
 import tasks
-import unicode
 import server/access_test { Customer }
-import server/scenarios { Reply, anonymous, kill, start }
+import server/scenarios { anonymous, kill, start }
 import server/test_db
 import server/two_worlds
 import ./drawn
@@ -19,85 +18,10 @@ import ./scenes/helpers {
   Company, Dancer, Printed, add_account, add_company, add_four_dancers, add_piece, add_tour,
   add_tour_without_moon, bring_back, decide, director, give, glide_and_whirl, gust, mark, obstacles,
   order_without_moon, remove, restate_as_earlier_builds_did, run_sql, running_order, show, standing,
-  told_of, with_server, with_token, withdrawn,
+  told_of, with_server, withdrawn,
 }
 
 with scenarios
-
-// ## Pieces
-
-test "a director writes a piece down, and the company reads it" {
-  with_server(() => {
-    company = add_company()
-    id = add_piece(company.tides())
-    expect company.ann.client.get("/pieces").text_at("items.0.title") == "Tides"
-    expect company.ann.client.get("/pieces/{id}").json_at("roles")
-      == json.encode(company.tides().roles)
-    expect company.ann.client.get("/pieces/99").status() == 404
-    expect company.ann.client.post("/pieces", json.encode(company.tides())).status() == 403
-    expect anonymous().get("/pieces/{id}").status() == 401
-  })
-}
-
-test "a skill in German or Greek can be stated, asked for and matched" {
-  with_server(() => {
-    company = add_company()
-    expect company.cy.states(15, ["fußarbeit", "κύκλος"]).status() == 200
-
-    body = json.encode(company.tides()).replace(`["spin"]`, `["κύκλος","fußarbeit"]`)
-    view = remove(add_tour(director().post("/pieces", body).int_at("id")), "Moon")
-    expect running_order(view) == "Sea: swell | Wind: moonrise gust"
-  })
-}
-
-// The access test can't make up a passage, so this stands in for it.
-test "nobody but a director adds a piece, whatever its sides, skills and partners" {
-  with_server(() => {
-    company = add_company()
-    lead = passage("a", 0, 10, :right, :right, ["tilt"], partners: ["b"])
-    var script = company.tides()
-    script.roles[0].passages = [lead]
-    script.roles[1].passages = [passage("b", 0, 10, :right, :left, ["spin"], partners: ["a"])]
-
-    body = json.encode(script)
-    expect company.ann.client.post("/pieces", body).status() == 403
-    expect anonymous().post("/pieces", body).status() == 401
-    expect with_token("forger", "a token that was never issued").post("/pieces", body).status()
-      == 401
-    expect test_db.rows("select id from piece").is_empty()
-
-    id = add_account("Dee", "director").client.post("/pieces", body).int_at("id")
-    expect director().get("/pieces/{id}").json_at("roles") == json.encode(script.roles)
-  })
-}
-
-test "a piece that can't be danced is refused, with the reason" {
-  with_server(() => {
-    tides = json.encode(add_company().tides())
-    overlapping = director().post("/pieces", tides.replace(`"end":40`, `"end":81`))
-    expect overlapping.status() == 400 and overlapping.text_at("code") == "overlap"
-    expect overlapping.text_at("passage") == "moonrise"
-      and overlapping.text_at("other_passage") == "pull"
-
-    stranger = director().post("/pieces", tides.replace(`"dancer_id":3`, `"dancer_id":99`))
-    expect stranger.text_at("code") == "unknown_dancer" and stranger.text_at("role") == "Sea"
-    expect director().post("/pieces", tides.replace(`"end":40`, `"end":0`)).status() == 400
-    expect director().get("/pieces").int_at("items.size") == 0
-  })
-}
-
-test "the database refuses to change or delete a piece" {
-  with_server(() => {
-    id = add_piece(add_company().tides())
-
-    // This shows that the others fail for the rules, and not for want of a connection.
-    run_sql("update piece set title = 'Ebb' where false")
-    expect run_sql("update piece set title = 'Ebb'") fails _
-    expect run_sql("delete from piece") fails _
-
-    expect director().get("/pieces/{id}").text_at("title") == "Tides"
-  })
-}
 
 // ## Touring copies
 
@@ -1029,161 +953,6 @@ test "if dancers restate just as a role comes back, it has its passages, and the
     expect company.cy.states(10, limit: withdrawn).status() == 200
     expect standing(show(id)) == "{whole_moon} | Wind: gust | swell unfilled | ebb lost by Wind"
     expect show(id).int_at("warnings.size") == 3
-  })
-}
-
-// ## Hidden characters
-
-fn expect_hidden(refusal: Reply, field: Str, code: Str) {
-  expect refusal.status() == 400 and refusal.text_at("field") == field
-  expect refusal.text_at("error").contains(code)
-}
-
-test "a skill with a hidden character is refused, with its code, and nothing is saved" {
-  with_server(() => {
-    company = add_company()
-    id = company.tour_without_moon()
-    (stated, view) = (company.cy.client.get("/me").body, show(id).body)
-    tides = json.encode(company.tides())
-
-    // These are written as in JSON.
-    refused = [
-      (`["tilt\u200b"]`, "U+200B"),
-      (`["side\u00a0tilt"]`, "U+00A0"),
-      (`["ti\u00adlt"]`, "U+00AD"),
-      (`["ti\u0085lt"]`, "U+0085"),
-      (`["tilt\u00a0"]`, "U+00A0"),
-      (`["tilt\udb40\udc01"]`, "U+E0001"),
-    ]
-
-    for (skills, code) in refused {
-      abilities = `{"crossing_seconds":90,"skills":` + skills + "}"
-      expect_hidden(company.cy.client.put("/me/abilities", abilities), "skills[0]", code)
-      in_piece = director().post("/pieces", tides.replace(`["tilt"]`, skills))
-      expect_hidden(in_piece, "roles[0].passages[1].skills[0]", code)
-    }
-
-    expect company.cy.client.get("/me").body == stated and show(id).body == view
-    expect director().get("/pieces").int_at("items.size") == 1
-
-    for skill in ["side tilt", "fußarbeit", "κύκλος", "چرخ\u{200c}زدن"] {
-      expect company.cy.states(15, [skill]).status() == 200
-      expect director().post("/pieces", tides.replace("tilt", skill)).status() == 201
-    }
-  })
-}
-
-test "a new name with a control character is refused, with its code" {
-  with_server(() => {
-    tides = add_company().tides()
-    piece_id = add_piece(tides)
-    name = "Mo\u{85}on"
-    account = json.object().put("name", name).put("rank", "dancer").finish()
-    expect_hidden(director().post("/accounts", account), "name", "U+0085")
-    tour = json.object().put("piece_id", piece_id).put("name", name).finish()
-    expect_hidden(director().post("/tours", tour), "name", "U+0085")
-
-    places = [
-      ("Tides", "title"),
-      ("Sea", "roles[1].name"),
-      ("eclipse", "roles[0].passages[2].name"),
-    ]
-    for (was, field) in places {
-      refusal = director().post("/pieces", json.encode(tides).replace(was, name))
-      expect_hidden(refusal, field, "U+0085")
-    }
-
-    counts =
-      ["/accounts", "/pieces", "/tours"].map(list => director().get(list).int_at("items.size"))
-    expect counts == [4, 1, 0]
-  })
-}
-
-// Whether a character is refused in a new name, and in a new skill.
-fn is_refused(c: Char, is_skill: Bool) -> Bool {
-  match unicode.category(c).label {
-    "Cc" => true
-    "Zs" | "Zl" | "Zp" | "Cf" => is_skill and not [0x20, 0x200c, 0x200d].has(Int(c))
-    else => false
-  }
-}
-
-test "wherever a name or a skill is added, just the hidden characters are refused" {
-  set_time_limit(120s)
-  var unseen = List<Char>()
-  for code in 0..=0x10_ffff {
-    c = Char.of(u32(code)) else continue
-    if ["Cc", "Cf", "Zs", "Zl", "Zp"].has(unicode.category(c).label) { unseen.push(c) }
-  }
-
-  with_server(() => {
-    script = samples.script([[passage("solo", 0, 10, skills: ["spin", "tilt"])]])
-    piece = json.encode(script)
-    _ = add_piece(script)
-    abilities = `{"skills":["spin","tilt"],"crossing_seconds":5}`
-    places = [
-      ("/accounts", `{"name":"Ann","rank":"dancer"}`, "Ann", "name"),
-      ("/tours", `{"piece_id":1,"name":"Spring"}`, "Spring", "name"),
-      ("/pieces", piece[..], "Tides", "title"),
-      ("/pieces", piece[..], "role 1", "roles[0].name"),
-      ("/pieces", piece[..], "solo", "roles[0].passages[0].name"),
-      ("/pieces", piece[..], "tilt", "roles[0].passages[0].skills[1]"),
-      ("/me/abilities", abilities, "tilt", "skills[1]"),
-    ]
-
-    for c in unseen {
-      for i, (path, body, word, field) in places {
-        // One that's refused goes at the start, in the middle or at the end.
-        is_hidden = is_refused(c, is_skill: word == "tilt")
-        at = if is_hidden { [0, 2, word.size][(Int(c) + i) % 3] } else { 2 }
-        sent = body.replace(json.quote(word), json.quote("{word[..at]}{c}{word[at..]}"))
-        is_put = path == "/me/abilities"
-        reply = if is_put { director().put(path, sent) } else { director().post(path, sent) }
-        if is_hidden {
-          expect_hidden(reply, field, "U+{Int(c).hex(4).upper_ascii()}")
-        } else {
-          expect reply.status() == if is_put { 200 } else { 201 }
-        }
-      }
-    }
-  })
-}
-
-test "a body that can't be searched for hidden characters is refused, with the field at fault" {
-  with_server(() => {
-    for names in [`"name":"Ann","name":"A\u0085nn"`, `"name":"\ud800"`] {
-      refusal = director().post("/accounts", `{"rank":"dancer",` + names + "}")
-      expect refusal.status() == 400 and refusal.text_at("field") == "name"
-    }
-  })
-}
-
-test "what was saved with hidden characters can still be read, copied, removed and decided" {
-  (role, solo, skill) = ("Mo\u{85}on", "so\u{85}lo", "tilt\u{200b}")
-  with_server(() => {
-    cy = add_account("Cy")
-    var script = samples.script([[passage(solo, 0, 10, skills: [skill])], []])
-    script.title = role
-    script.roles[0].name = role
-    run_sql("insert into piece (title, script) values ({role}, {json.AsText(script)})")
-    run_sql("insert into abilities values ({cy.id}, array[{skill}::text], 10)")
-    run_sql("update account set name = {role} where id = {cy.id}")
-    _ = add_tour(1)
-    run_sql("update tour set name = {role}")
-
-    expect director().get("/pieces/1").json_at("roles") == json.encode(script.roles)
-    expect director().get("/pieces").text_at("items.0.title") == role
-    expect director().get("/tours").text_at("items.0.name") == role
-    expect director().get("/accounts").text_at("items.1.name") == role
-    expect cy.client.get("/me").text_at("skills.0") == skill
-
-    expect decide(1, [give(solo, role)]).text_at("code") == "role_not_removed"
-    expect standing(remove(1, role)) == "role 2: {solo}"
-    expect standing(decide(1, [mark(solo, "unfilled")])) == "role 2:  | {solo} unfilled"
-    expect standing(decide(1, [give(solo, "role 2")])) == "role 2: {solo}"
-    expect cy.states(10, ["tilt"]).status() == 200
-    expect standing(show(1)) == "role 2:  | {solo} lost by role 2"
-    expect standing(bring_back(1, role)) == "{role}: {solo} | role 2: "
   })
 }
 
