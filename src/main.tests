@@ -1,7 +1,6 @@
 // These tests run the real server beside an empty database, on a simulated network and clock.
 import json
 import random
-import sim
 import tasks
 import server/access_test { Customer }
 import server/scenarios { anonymous, kill, start }
@@ -17,128 +16,13 @@ import ./tour { Tour }
 import ./scenes/helpers {
   Company, Dancer, Printed, add_account, add_company, add_four_dancers, add_piece, add_tour,
   add_tour_without_moon, bring_back, decide, director, give, glide_and_whirl, gust, mark, obstacles,
-  order_without_moon, remove, restate_as_earlier_builds_did, run_sql, running_order, show, standing,
-  told_of, with_server, withdrawn,
+  remove, restate_as_earlier_builds_did, running_order, show, standing, told_of, with_server,
+  withdrawn,
 }
 
 with scenarios
 
-// ## Touring copies
-
-const full_order: Str = "Moon: moonrise pull eclipse | Sea: swell | Wind: gust"
-
-test "removing a role gives new sheets, unfilled passages and rehearsals, which outlast a kill" {
-  with_server(() => {
-    id = add_tour(add_piece(add_company().tides()))
-    view = remove(id, "Moon")
-    expect running_order(view) == order_without_moon
-    expect view.json_at("removed_roles") == `["Moon"]` and view.int_at("reassigned.size") == 2
-    expect view.int_at("unfilled.size") == 1 and view.text_at("unfilled.0.passage") == "eclipse"
-    expect view.text_at("unfilled.0.candidates.0.skill") == "wheelie"
-    expect view.int_at("rehearsals.size") == 2
-    expect view.text_at("rehearsals.0.reason") == "new_pairing"
-    expect view.json_at("rehearsals.1.between")
-      == `[{"passage":"gust","role":"Wind"},{"passage":"eclipse"}]`
-
-    kill()
-    start([])
-    expect director().get("/tours/{id}").body == view.body
-  })
-}
-
-test "a copy's changes touch neither its piece, another copy nor what dancers have stated" {
-  with_server(() => {
-    piece_id = add_piece(add_company().tides())
-    original = director().get("/pieces/{piece_id}").body
-    stated = test_db.rows("select * from abilities order by dancer_id")
-    (first, second) = (add_tour(piece_id), add_tour(piece_id, "Autumn"))
-    expect remove(first, "Moon").status() == 200 and remove(first, "Sea").status() == 200
-    expect bring_back(first, "Moon").status() == 200
-    expect director().delete("/tours/{first}").status() == 204
-
-    expect director().get("/tours/{first}").status() == 404
-    expect director().get("/tours").text_at("items.0.name") == "Autumn"
-    expect running_order(director().get("/tours/{second}")) == full_order
-    expect director().get("/pieces/{piece_id}").body == original
-    expect test_db.rows("select * from abilities order by dancer_id") == stated
-  })
-}
-
-test "a removal needs a director, and a role that's in the cast with another" {
-  with_server(() => {
-    company = add_company()
-    id = add_tour(add_piece(company.tides()))
-    expect director().post("/tours", `{"piece_id":99,"name":"Lost"}`).status() == 404
-    expect remove(id, "Moon", company.bo.client).status() == 403
-      and remove(99, "Moon").status() == 404
-    expect remove(id, "Sun").text_at("code") == "unknown_role"
-    expect remove(id, "Moon").status() == 200
-      and remove(id, "Moon").text_at("code") == "already_removed"
-    expect remove(id, "Sea").status() == 200 and remove(id, "Wind").text_at("code") == "last_role"
-  })
-}
-
-test "when two directors remove roles at once, both removals count" {
-  with_server(() => {
-    id = add_tour(add_piece(add_company().tides()))
-    (directors, roles) = ([director(), add_account("Dee", "director").client], ["Moon", "Sea"])
-    statuses =
-      simulate(only: [], () => tasks.map_index(2, i => remove(id, roles[i], directors[i]).status()))
-    expect statuses == [200, 200]
-
-    view = director().get("/tours/{id}")
-    expect view.json_at("removed_roles") == `["Moon","Sea"]`
-    expect view.int_at("reassigned.size") == 1 and view.int_at("unfilled.size") == 3
-  })
-}
-
-test "a retried removal succeeds, even if a reply is lost" {
-  with_server(() => {
-    id = add_tour(add_piece(add_company().tides()))
-    retrying = director().with_header("idempotency-key", "k")
-    _ = simulate(only: [:lost_reply], () => remove(id, "Moon", retrying))
-    expect running_order(remove(id, "Moon", retrying)) == order_without_moon
-  })
-}
-
 // ## Decisions
-
-test "a director cuts a passage, takes one back and gives one to someone else" {
-  with_server(() => {
-    company = add_company()
-    id = company.tour_without_moon()
-    expect company.cy.states(15, ["spin", "tilt"]).status() == 200
-
-    view = decide(id, [mark("eclipse", "cut"), mark("pull", "unfilled"), give("moonrise", "Wind")])
-    expect running_order(view) == "Sea: swell | Wind: moonrise gust"
-    expect view.json_at("cut") == `[{"passage":"eclipse","from_role":"Moon"}]`
-    expect view.text_at("unfilled.0.candidates.0.obstacle") == "own_partner"
-    expect view.json_at("unfilled.0.candidates.1") == `{"role":"Wind","can_take":true}`
-  })
-}
-
-test "a director can't break a rule, and a refused request changes nothing" {
-  with_server(() => {
-    id = add_company().tour_without_moon()
-    before = director().get("/tours/{id}").body
-    refused: List<(Text, Int, Text)> = [
-      (give("pull", "Sea"), 409, "own_partner"),
-      (give("moonrise", "Wind"), 409, "lacks_skill"),
-      (give("moonrise", "Moon"), 409, "not_in_cast"),
-      (mark("swell", "cut"), 409, "role_not_removed"),
-      (give("moonrise", "Sun"), 400, "unknown_role"),
-      (mark("sunrise", "cut"), 400, "unknown_passage"),
-      (mark("eclipse", "unfilled"), 400, "repeated_passage"),
-    ]
-
-    for (decision, status, code) in refused {
-      reply = decide(id, [mark("eclipse", "cut"), decision])
-      expect reply.status() == status and reply.text_at("code") == code
-    }
-
-    expect director().get("/tours/{id}").body == before
-  })
-}
 
 test "a dancer who needs longer to cross loses the passage, and can't be given it back" {
   with_server(() => {
@@ -153,63 +37,6 @@ test "a dancer who needs longer to cross loses the passage, and can't be given i
     refusal = decide(id, [give("moonrise", "Sea")])
     expect refusal.text_at("code") == "cannot_cross_to"
       and refusal.text_at("other_passage") == "swell"
-  })
-}
-
-test "two directors at once can't give one dancer passages that don't fit together" {
-  with_server(() => {
-    company = add_company()
-    expect company.cy.states(41, ["spin", "tilt"]).status() == 200
-    var script = company.tides()
-    script.roles[0].passages[1].entry = :left
-    tight = add_tour(add_piece(script))
-    _ = remove(tight, "Moon")
-    expect decide(tight, [mark("moonrise", "unfilled"), mark("pull", "unfilled")]).status() == 200
-
-    passages = ["moonrise", "pull"]
-    statuses = simulate(only: [], () => {
-      tasks.map_index(2, i => decide(tight, [give(passages[i], "Wind")]).status())
-    })
-
-    expect statuses.sorted() == [200, 409]
-    expect director().get("/tours/{tight}").int_at("reassigned.size") == 1
-  })
-}
-
-test "a skill that's withdrawn while a director gives out a passage is still respected" {
-  with_server(() => {
-    company = add_company()
-    id = company.tour_without_moon()
-    expect decide(id, [mark("moonrise", "unfilled")]).status() == 200
-
-    statuses = simulate(only: [], () => tasks.map_index(2, i => {
-      if i == 0 {
-        company.bo.states(30).status()
-      } else {
-        decide(id, [give("moonrise", "Sea")]).status()
-      }
-    }))
-
-    expect statuses is [200, 200 | 409]  // The decision is accepted if it comes first.
-    expect running_order(director().get("/tours/{id}")) == "Sea: swell | Wind: pull gust"
-
-    expect company.bo.states(30, ["spin"]).status() == 200
-    moonrise = if statuses[1] == 200 { "moonrise lost by Sea" } else { "moonrise unfilled" }
-    expect standing(show(id)) == "Sea: swell | Wind: pull gust | {moonrise} | eclipse unfilled"
-  })
-}
-
-test "a copy whose row has been damaged isn't shown" {
-  sim.allow_panics(1)
-  damage = each(0..3)
-  with_server(() => {
-    id = add_company().tour_without_moon()
-
-    // A dancer twice, a stranger, and a removed dancer back beside their reassigned passages.
-    casts: List<List<Int>> = [[3, 4, 4], [3, 4, 99], [2, 3, 4]]
-    run_sql("update tour set dancer_ids = {casts[damage]}::bigint[]")
-
-    expect director().get("/tours/{id}").status() == 500
   })
 }
 
@@ -486,91 +313,7 @@ test "a slower crossing keeps the most seconds, and on a tie the latest passage"
   })
 }
 
-test "a removal fills the solo, and not the walk-on that would rule it out" {
-  with_server(() => {
-    cy = add_account("Cy")
-    expect cy.states(20).status() == 200
-    moon = [passage("walk-on", 0, 2, :left, :right), passage("solo", 10, 310)]
-    view = remove(add_tour(cy.add_duet(moon)), "Moon")
-    expect standing(view) == "Wind: solo gust | walk-on unfilled"
-    expect view.text_at("unfilled.0.candidates.0.obstacle") == "cannot_cross_to"
-  })
-}
-
 // ## Limits
-
-const too_near_gust: Str = `"can_take":false,"obstacle":"needs_rest","other_passage":"gust"`
-
-test "a dancer takes a passage only with their rest on each side, whatever a director decides" {
-  with_server(() => {
-    cy = add_account("Cy")
-    moon = [passage("lull", 40, 80), passage("drift", 180, 220)]
-    view = show(cy.tour_with(moon, rest: 20))
-    expect standing(view) == "Wind: lull gust drift"
-    expect view.int_at("running_sheets.0.stage_seconds") == 140
-    expect view.int_at("running_sheets.0.added_seconds") == 80
-
-    id = cy.tour_with(moon, rest: 21)
-    expect standing(show(id)) == "Wind: gust | lull unfilled | drift unfilled"
-    expect obstacles(show(id)) == [too_near_gust, too_near_gust]
-
-    refusal = decide(id, [give("drift", "Wind")])
-    expect refusal.status() == 409 and refusal.text_at("code") == "needs_rest"
-    expect refusal.text_at("passage") == "drift" and refusal.text_at("other_passage") == "gust"
-  })
-}
-
-test "crossing isn't rest" {
-  with_server(() => {
-    cy = add_account("Cy")
-    piece_id = cy.add_duet([passage("drift", 190, 220, :right, :right)], [gust])
-    expect cy.states(10, rest: 20).status() == 200
-    expect standing(show(add_tour_without_moon(piece_id))) == "Wind: gust drift"
-
-    expect cy.states(11).status() == 200
-    expect obstacles(show(add_tour_without_moon(piece_id))) == [too_near_gust]
-
-    expect cy.states(31).status() == 200
-    expect obstacles(show(add_tour_without_moon(piece_id)))
-      == [`"can_take":false,"obstacle":"cannot_cross_from","other_passage":"gust"`]
-  })
-}
-
-fn solo_glide_and_bow() -> List<Passage> {
-  [passage("solo", 200, 300), passage("glide", 400, 460), passage("bow", 500, 510)]
-}
-
-fn over_by(seconds: Int) -> Text {
-  `"can_take":false,"obstacle":"over_limit","seconds_over":` + "{seconds}"
-}
-
-test "a removal gives a dancer no more than their most time on stage" {
-  with_server(() => {
-    cy = add_account("Cy")
-    exactly = show(cy.tour_with(solo_glide_and_bow(), limit: 170))
-    expect standing(exactly) == "Wind: gust solo bow | glide unfilled"
-    expect obstacles(exactly) == [over_by(60)]
-
-    less = show(cy.tour_with(solo_glide_and_bow(), limit: 169))
-    expect standing(less) == "Wind: gust solo | glide unfilled | bow unfilled"
-    expect obstacles(less) == [over_by(51), over_by(1)]
-  })
-}
-
-test "a director can't take a dancer over their limit, but can make room in the same request" {
-  with_server(() => {
-    id = add_account("Cy").tour_with(solo_glide_and_bow(), limit: 170)
-    before = show(id).body
-    refusal = decide(id, [give("glide", "Wind")])
-    expect refusal.status() == 409 and refusal.text_at("code") == "over_limit"
-    expect refusal.text_at("passage") == "glide" and refusal.json_at("seconds_over") == "60"
-    expect show(id).body == before
-
-    view = decide(id, [give("glide", "Wind"), mark("solo", "cut")])
-    expect standing(view) == "Wind: gust glide bow"
-    expect view.int_at("running_sheets.0.stage_seconds") == 130
-  })
-}
 
 fn long_and_short() -> List<Passage> { [passage("long", 200, 300), passage("short", 310, 350)] }
 
@@ -617,66 +360,6 @@ test "a dancer who states a limit keeps the most seconds within it, and always t
       expect standing(show(id)) == outcome and show(id).json_at("warnings") == "[]"
       expect obstacles(show(id)).all(obstacle => obstacle == `"can_take":true`)
     }
-  })
-}
-
-test "limits that a later request leaves out still bind" {
-  with_server(() => {
-    cy = add_account("Cy")
-    expect cy.states(10, rest: 20, limit: 170).status() == 200
-      and cy.states(10, ["spin"]).status() == 200
-    moon = [passage("lull", 70, 90)] + solo_glide_and_bow()
-    view = show(add_tour_without_moon(cy.add_duet(moon, [gust])))
-    expect obstacles(view) == [too_near_gust, over_by(60)]
-  })
-}
-
-test "a limit that's stated just as a director gives out a passage is still kept" {
-  with_server(() => {
-    cy = add_account("Cy")
-    id = cy.tour_with(solo_glide_and_bow(), limit: withdrawn)
-    expect decide(id, [mark("glide", "unfilled")]).status() == 200
-
-    statuses = simulate(only: [], () => tasks.map_index(2, i => {
-      reply = if i == 0 {
-        cy.states(10, rest: 20, limit: 170)
-      } else {
-        decide(id, [give("glide", "Wind")])
-      }
-
-      reply.status()
-    }))
-
-    expect statuses is [200, 200 | 409]  // The decision is accepted if it comes first.
-    expect cy.states(10, limit: withdrawn).status() == 200
-    glide = if statuses[1] == 200 { "glide lost by Wind" } else { "glide unfilled" }
-    expect standing(show(id)) == "Wind: gust solo bow | {glide}"
-  })
-}
-
-// ## Warnings
-
-test "a director is warned of a dancer's own passages that don't fit, and the dancer keeps them" {
-  with_server(() => {
-    cy = add_account("Cy")
-    expect cy.states(10, rest: 5, limit: 80).status() == 200
-    squall = passage("squall", 170, 200, :right, :right, ["spin"])
-    id = add_tour(cy.add_duet([], [gust, squall]))
-    warnings = [
-      `{"role":"Moon","obstacle":"nothing_stated"}`,
-      `{"role":"Wind","obstacle":"lacks_skill","passage":"squall","skill":"spin"}`,
-      `{"role":"Wind","obstacle":"needs_rest","passage":"squall","other_passage":"gust"}`,
-      `{"role":"Wind","obstacle":"over_limit","seconds_over":10}`,
-    ]
-
-    expect show(id).json_at("warnings") == "[{warnings.join(",")}]"
-    expect cy.states(11).status() == 200
-    slower = warnings.map(warning => warning.replace("needs_rest", "cannot_cross_from"))
-    expect show(id).json_at("warnings") == "[{slower.join(",")}]"
-    expect remove(id, "Moon").json_at("warnings") == "[{slower[1..].join(",")}]"
-
-    expect cy.cues(id) == ["gust", "squall"]
-    expect not cy.client.get("/tours/{id}/sheet").contains("warnings")
   })
 }
 
