@@ -191,7 +191,7 @@ test "a passage that was lost before an upgrade stays lost too" {
   })
 }
 
-// Unlike the mirror below, this has only what a director is shown.
+// Unlike mirror.tests, this has only what a director is shown.
 test "restating adds to no sheet, changes nobody else's, and marks all that's lost" (seed: u64) {
   set_time_limit(120s)
   with_server(() => {

@@ -1,129 +1,15 @@
-// These tests run the real server beside an empty database, on a simulated network and clock.
-import json
-import random
+// What dancers can see and change.
 import server/access_test { Customer }
-import server/scenarios { anonymous, kill, start }
+import server/scenarios { anonymous }
 import server/test_db
 import server/two_worlds
-import ./drawn
-import ./piece { DancerId }
-import ./plan { Abilities, Fate }
-import ./report { Report }
-import ./samples { passage }
-import ./sheets
-import ./tour { Tour }
-import ./scenes/helpers {
-  Dancer, add_account, add_company, add_four_dancers, add_piece, add_tour, bring_back, decide,
-  director, give, mark, remove, with_server, withdrawn,
+import ../samples { passage }
+import ./helpers {
+  add_account, add_company, add_piece, add_tour, bring_back, decide, director, mark, remove,
+  with_server, withdrawn,
 }
 
 with scenarios
-
-// ## The server, beside a copy that's never saved
-
-data Mirror { id: Int, dancers: List<Dancer>, now: Tour }
-
-fn Mirror.restate(edit self, dancer: DancerId, abilities: Abilities) {
-  expect @dancers[dancer - 1].states_exactly(abilities).status() == 200
-  _ = @now.restate(dancer, abilities)
-}
-
-fn Mirror.remove(edit self, dancer: DancerId) {
-  reply = remove(@id, "role {dancer}")
-  var next = copy @now
-  vacated = next.remove(dancer) catch _ {
-    expect reply.status() == 409
-    return
-  }
-
-  next.offer(vacated)
-  expect reply.body == @view_of(next)
-  @now = next
-}
-
-fn Mirror.bring_back(edit self, dancer: DancerId) {
-  reply = bring_back(@id, "role {dancer}")
-  @now.bring_back(dancer) catch _ {
-    expect reply.status() == 409
-    return
-  }
-
-  expect reply.body == @view_of(@now)
-}
-
-fn Mirror.decide(edit self, fates: [Fate]) {
-  var next = copy @now, decisions = List<Text>()
-  for at, fate in fates {
-    name = next.plan.passage(at).name
-    if fate == next.plan.fates[at] { continue }
-    decisions.push(match fate {
-      :reassigned(dancer) => give(name, "role {dancer}")
-      :cut => mark(name, "cut")
-      :unfilled | :lost(_) | :kept => mark(name, "unfilled")
-    })
-  }
-
-  reply = decide(@id, decisions)
-  next.revise(fates) catch _ {
-    expect reply.status() == 409
-    return
-  }
-
-  expect reply.body == @view_of(next)
-  @now = next
-}
-
-fn Mirror.view_of(self, shown: Tour) -> Text {
-  `{"id":` + "{@id}" + `,"name":"Spring","piece_id":1,` + json.encode(Report.of(shown))[1..]
-}
-
-fn Mirror.expect_same_replies(self) {
-  expect director().get("/tours/{@id}").body == @view_of(@now)
-  for i, dancer in @dancers {
-    reply = dancer.client.get("/tours/{@id}/sheet")
-    if sheets.handout(@now.plan, i + 1) is some(own) {
-      sheet = json.encode(own.sheet).trim_suffix("}")
-      expect reply.body == sheet + `,"rehearsals":` + json.encode(own.rehearsals) + "}"
-    } else {
-      expect reply.status() == 404
-    }
-  }
-}
-
-test "whatever is removed, decided or restated, the server's replies are the mirror's" (seed: u64) {
-  set_time_limit(120s)
-  with_server(() => {
-    var rng = random.new(seed)
-    roles = drawn.roles(edit rng)
-    start_with = drawn.full_tour(edit rng, roles)
-
-    dancers = add_four_dancers()
-    id = add_tour(add_piece(samples.script(roles)))
-    var mirror = Mirror { id, dancers, now: start_with }
-    for dancer, abilities in start_with.plan.abilities { mirror.restate(dancer, abilities) }
-
-    mirror.remove(1 + rng.below(4))
-    for _ in 0..8 {
-      dancer = 1 + rng.below(4)
-      match rng.below(5) {
-        0 => mirror.remove(dancer)
-        1 => mirror.decide(drawn.proposal(edit rng, mirror.now.plan.fates, dancer))
-        2 => mirror.bring_back(dancer)
-        else => mirror.restate(dancer, drawn.abilities(edit rng))
-      }
-
-      mirror.expect_same_replies()
-    }
-
-    kill()
-    start([])
-    mirror.expect_same_replies()
-    for dancer in 1..=4 { mirror.bring_back(dancer) }
-    mirror.expect_same_replies()
-  })
-}
-
-// ## What dancers see
 
 test "a dancer gets their own sheet and rehearsals, and not the director's view" {
   with_server(() => {
@@ -238,7 +124,7 @@ fn set_up_dancer(name: Str) -> Customer {
 //
 // It notes that no POST /pieces worked with sides, skills or partners. To vary those, it makes up a
 // passage with one number for both `start` and `end`, which Passage's `where` refuses. No set-up
-// that we tried changes that, so a scene under Pieces sends those fields as each kind of caller.
+// that we tried changes that, so a scene in pieces.tests sends those fields as each kind of caller.
 // It also notes that a removal or a return only works once, so scenes check what one leaves alone.
 test "no route shows or changes another dancer's data, or lets a dancer direct" {
   set_time_limit(5m)
