@@ -1,39 +1,12 @@
 #!/usr/bin/env python3
 """Runs the largest pieces that the limits allow through the built server."""
-import json
-import os
 import random
-import subprocess
 import time
-import urllib.request
 from concurrent.futures import ThreadPoolExecutor
 
-ADMIN_TOKEN = "the-admin-token-for-this-script"
+from server import call, running_server
+
 ROLES, PASSAGES = 40, 500
-
-
-def call(method, path, body=None, token=ADMIN_TOKEN):
-    request = urllib.request.Request(
-        os.environ["URL"] + path,
-        data=None if body is None else json.dumps(body, ensure_ascii=False).encode(),
-        headers={"authorization": f"Bearer {token}", "content-type": "application/json"},
-        method=method,
-    )
-    began = time.monotonic()
-    with urllib.request.urlopen(request, timeout=60) as reply:
-        text = reply.read()
-    if (took := time.monotonic() - began) > 0.1:
-        print(f"{method} {path}: {took:.2f} s, {len(text)} bytes")
-    return json.loads(text) if text else None
-
-
-def wait_for_server():
-    for _ in range(300):
-        try:
-            return call("GET", "/me")
-        except OSError:
-            time.sleep(0.1)
-    raise SystemExit("the server didn't start")
 
 
 def name(text):
@@ -274,9 +247,7 @@ def nothing_fits_its_dancer(ids, tokens):
     assert len(checked(call("GET", tour))["warnings"]) == 2 * PASSAGES
 
 
-server = subprocess.Popen([os.environ["PROGRAM"]], env={**os.environ, "ADMIN_TOKEN": ADMIN_TOKEN})
-try:
-    wait_for_server()
+with running_server():
     ids = [call("POST", "/accounts", {"name": name(i), "rank": "dancer"})["id"] for i in range(ROLES)]
     tokens = [call("POST", f"/accounts/{id}/token")["token"] for id in ids]
     one_long_role(ids, tokens)
@@ -287,6 +258,3 @@ try:
     back_and_forth(ids, tokens)
     drawn_chains(ids, tokens)
     nothing_fits_its_dancer(ids, tokens)
-finally:
-    server.terminate()
-    server.wait()
