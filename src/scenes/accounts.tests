@@ -3,7 +3,9 @@ import json
 import sql
 import tasks
 import server/scenarios { anonymous, kill, start }
-import ./helpers { Dancer, add_account, director, with_server, with_upgraded_server, withdrawn }
+import ./helpers {
+  Dancer, add_account, add_accounts, director, with_server, with_upgraded_server, withdrawn,
+}
 
 with scenarios
 
@@ -13,6 +15,21 @@ test "a director adds accounts, and a stranger can't" {
     expect director().post("/accounts", ann).int_at("id") == 2
     expect director().post("/accounts", `{"name":"","rank":"dancer"}`).status() == 400
     expect anonymous().post("/accounts", ann).status() == 401
+  })
+}
+
+test "accounts are listed a page at a time" {
+  with_server(() => {
+    _ = add_accounts()
+    first = director().get("/accounts?limit=3")
+    expect first.int_at("items.size") == 3
+    expect List.filled_by(3, i => first.int_at("items.{i}.id")) == [1, 2, 3]
+
+    last = director().get("/accounts?limit=3&after={first.text_at("next")}")
+    expect last.body == `{"items":[{"id":4,"name":"Cy","rank":"dancer"}]}`
+    for limit in [0, 101] {
+      expect director().get("/accounts?limit={limit}").status() == 400
+    }
   })
 }
 
@@ -40,6 +57,19 @@ test "a dancer states their own abilities, which only they and the directors see
     expect director().get("/accounts").int_at("items.1.crossing_seconds") == 20
     expect bo.client.get("/me").body == `{"id":3,"name":"Bo","rank":"dancer"}`
     expect bo.client.get("/accounts").status() == 403
+  })
+}
+
+test "a dancer's skills are shown as they listed them, and there can be 100" {
+  with_server(() => {
+    cy = add_accounts().cy
+    expect cy.states(10, ["tilt", "spin", "tilt"]).status() == 200
+    expect cy.client.get("/me").json_at("skills") == `["tilt","spin","tilt"]`
+    expect director().get("/accounts").json_at("items.3.skills") == `["tilt","spin","tilt"]`
+
+    expect cy.states(10, List.filled_by(100, i => "skill {i}")).status() == 200
+    refusal = cy.states(10, List.filled_by(101, i => "skill {i}"))
+    expect refusal.status() == 400 and refusal.text_at("field") == "skills"
   })
 }
 

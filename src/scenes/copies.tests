@@ -1,11 +1,12 @@
 // Making, showing and deleting a touring copy.
+import json
 import sim
 import server/scenarios
 import server/test_db
 import ../samples { passage }
 import ./helpers {
-  add_account, add_company, add_piece, add_tour, bring_back, director, gust, remove, run_sql,
-  running_order, show, with_server,
+  add_account, add_company, add_piece, add_tour, add_unfillable_piece, bring_back, director, gust,
+  remove, run_sql, running_order, show, with_server,
 }
 
 with scenarios
@@ -27,6 +28,25 @@ test "a copy's changes touch neither its piece, another copy nor what dancers ha
     expect running_order(director().get("/tours/{second}")) == full_order
     expect director().get("/pieces/{piece_id}").body == original
     expect test_db.rows("select * from abilities order by dancer_id") == stated
+  })
+}
+
+test "a repeat of the request for a copy shows it as it now is, until it's deleted" {
+  with_server(() => {
+    body = json.object().put("piece_id", add_unfillable_piece()).put("name", "Spring").finish()
+    retrying = director().with_header("idempotency-key", "k")
+    id = retrying.post("/tours", body).int_at("id")
+    removed = remove(id, "Moon")
+    expect removed.json_at("removed_roles") == `["Moon"]`
+
+    repeat = retrying.post("/tours", body)
+    expect repeat.status() == 201 and repeat.body == removed.body
+    expect director().get("/tours").int_at("items.size") == 1
+
+    expect director().delete("/tours/{id}").status() == 204
+    late = retrying.post("/tours", body)
+    expect late.status() == 409 and late.text_at("code") == "already_done"
+    expect director().get("/tours").int_at("items.size") == 0
   })
 }
 

@@ -2,8 +2,8 @@
 import tasks
 import server/scenarios
 import ./helpers {
-  add_company, add_piece, add_tour, decide, director, give, gust, mark, remove, running_order, show,
-  standing, with_server,
+  add_company, add_piece, add_tour, add_tour_without_moon, add_unfillable_piece, decide, director,
+  give, gust, mark, remove, running_order, show, standing, with_server,
 }
 
 with scenarios
@@ -42,6 +42,27 @@ test "a director can't break a rule, and a refused request changes nothing" {
     }
 
     expect director().get("/tours/{id}").body == before
+  })
+}
+
+test "a refused decision names its passage and role, and an empty list changes nothing" {
+  with_server(() => {
+    id = add_tour_without_moon(add_unfillable_piece())
+    before = show(id).body
+    refused = [
+      (give("pull", "Wind"), `"code":"lacks_skill","passage":"pull","role":"Wind","skill":"tilt"`),
+      (give("pull", "Sea"), `"code":"nothing_stated","passage":"pull","role":"Sea"`),
+      (give("pull", "Moon"), `"code":"not_in_cast","passage":"pull","role":"Moon"`),
+      (mark("gust", "cut"), `"code":"role_not_removed","passage":"gust"`),
+    ]
+
+    for (decision, last_members) in refused {
+      refusal = decide(id, [decision])
+      expect refusal.status() == 409 and refusal.body.ends_with("," + last_members + "}")
+    }
+
+    unchanged = decide(id, [])
+    expect unchanged.status() == 200 and unchanged.body == before
   })
 }
 

@@ -193,13 +193,18 @@ pub fn told_of(lost: [(Int, Text)]) -> Text {
   `{"lost_count":` + "{lost.size}" + `,"lost":[` + listed.join(",") + "]}"
 }
 
-// ## A piece for three dancers
+// ## Pieces for three dancers
 
 // Ann dances the Moon, Bo the Sea and Cy the Wind.
 pub data Company { ann: Dancer, bo: Dancer, cy: Dancer }
 
+// Their ids are 2, 3 and 4, and they have stated nothing.
+pub fn add_accounts() -> Company {
+  Company { ann: add_account("Ann"), bo: add_account("Bo"), cy: add_account("Cy") }
+}
+
 pub fn add_company() -> Company {
-  company = Company { ann: add_account("Ann"), bo: add_account("Bo"), cy: add_account("Cy") }
+  company = add_accounts()
   expect company.ann.states(20, ["spin", "tilt", "wheelie"]).status() == 200
   expect company.bo.states(30, ["spin", "tilt"]).status() == 200
   expect company.cy.states(15, ["tilt"]).status() == 200
@@ -229,6 +234,20 @@ pub fn Company.tour_without_moon(self) -> Int {
   id = add_tour(add_piece(@tides()))
   expect running_order(remove(id, "Moon")) == order_without_moon
   id
+}
+
+// Nobody can take the Moon's "pull", since Bo has stated nothing and Cy lacks its skill.
+pub fn add_unfillable_piece() -> Int {
+  company = add_accounts()
+  expect company.cy.states(10).status() == 200
+  pull = passage("pull", 0, 40, skills: ["tilt"])
+  roles = [
+    Role { name: "Moon", dancer_id: company.ann.id, passages: [pull] },
+    Role { name: "Sea", dancer_id: company.bo.id, passages: [] },
+    Role { name: "Wind", dancer_id: company.cy.id, passages: [passage("gust", 300, 360)] },
+  ]
+
+  add_piece(Script { title: "Pull", roles })
 }
 
 // ## Pieces for one dancer and the admin

@@ -4,8 +4,8 @@ import unicode
 import server/scenarios { Reply }
 import ../samples { passage }
 import ./helpers {
-  add_account, add_company, add_piece, add_tour, bring_back, decide, director, give, mark, remove,
-  run_sql, show, standing, with_server,
+  add_account, add_accounts, add_company, add_piece, add_tour, bring_back, decide, director, give,
+  mark, remove, run_sql, show, standing, with_server,
 }
 
 with scenarios
@@ -55,6 +55,16 @@ test "a skill with a hidden character is refused, with its code, and nothing is 
       expect company.cy.states(15, [skill]).status() == 200
       expect director().post("/pieces", tides.replace("tilt", skill)).status() == 201
     }
+  })
+}
+
+test "the refusal of a hidden character says where it is, and which" {
+  with_server(() => {
+    refusal = add_accounts().cy.states(10, ["tilt", "spin\u{200b}"])
+    expect refusal.status() == 400
+    expect refusal.body
+      == `{"error":"skills[1]: can't have the hidden character U+200B","code":"hidden_character",`
+        + `"field":"skills[1]","character":"U+200B"}`
   })
 }
 

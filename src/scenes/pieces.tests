@@ -2,10 +2,12 @@
 import json
 import server/scenarios { anonymous }
 import server/test_db
+import ../name { Name }
+import ../piece { Passage, Role, Script }
 import ../samples { passage }
 import ./helpers {
-  add_account, add_company, add_piece, add_tour, director, gust, remove, run_sql, running_order,
-  with_server, with_token,
+  add_account, add_accounts, add_company, add_piece, add_tour, director, gust, remove, run_sql,
+  running_order, with_server, with_token,
 }
 
 with scenarios
@@ -67,6 +69,68 @@ test "a piece that can't be danced is refused, with the reason" {
     expect stranger.text_at("code") == "unknown_dancer" and stranger.text_at("role") == "Sea"
     expect director().post("/pieces", tides.replace(`"end":40`, `"end":0`)).status() == 400
     expect director().get("/pieces").int_at("items.size") == 0
+  })
+}
+
+fn moon_and_sea(moon: List<Passage>, sea: List<Passage> = []) -> List<Role> {
+  [
+    Role { name: "Moon", dancer_id: 2, passages: moon },
+    Role { name: "Sea", dancer_id: 3, passages: sea },
+  ]
+}
+
+fn empty_role(name: Name, dancer_id: Int) -> Role { Role { name, dancer_id, passages: [] } }
+
+// The members are those from `code` on.
+fn expect_flaw(roles: List<Role>, members: Str) {
+  refusal = director().post("/pieces", json.encode(Script { title: "Tides", roles }))
+  expect refusal.status() == 400 and refusal.body.ends_with("," + members + "}")
+}
+
+test "each flaw in a piece has its code, and names what's at fault" {
+  with_server(() => {
+    _ = add_accounts()
+    expect_flaw([], `"code":"no_roles"`)
+    expect_flaw(List.filled_by(41, i => empty_role("role {i}", i + 1)), `"code":"too_many_roles"`)
+    crowded = List.filled_by(501, i => passage("p{i}", i, i + 1))
+    expect_flaw(moon_and_sea(crowded), `"code":"too_many_passages"`)
+
+    moon = empty_role("Moon", 2)
+    expect_flaw([moon, empty_role("Moon", 3)], `"code":"repeated_role","role":"Moon"`)
+    expect_flaw([moon, empty_role("Sea", 2)], `"code":"dancer_in_two_roles","role":"Sea"`)
+
+    pull = passage("pull", 0, 40)
+    expect_flaw(moon_and_sea([pull], [pull]), `"code":"repeated_passage","passage":"pull"`)
+    with_itself = passage("pull", 0, 40, partners: ["pull"])
+    expect_flaw(moon_and_sea([with_itself]), `"code":"own_partner","passage":"pull"`)
+
+    with_swell = passage("pull", 0, 40, partners: ["swell"])
+    both = `"passage":"pull","other_passage":"swell"`
+    expect_flaw(moon_and_sea([with_swell]), `"code":"unknown_partner",` + both)
+    apart = moon_and_sea([with_swell], [passage("swell", 40, 50)])
+    expect_flaw(apart, `"code":"partners_never_meet",` + both)
+  })
+}
+
+test "a passage can have 20 skills and 20 partners, and last a day, but no more" {
+  with_server(() => {
+    _ = add_accounts()
+    pull = passage("pull", 0, 86400, partners: List.filled(20, "swell"))
+    var roles = moon_and_sea([pull], [passage("swell", 0, 50)])
+    roles[0].passages[0].skills = List.filled_by(20, i => "skill {i}")
+    largest = json.encode(Script { title: "Tides", roles })
+    expect director().post("/pieces", largest).status() == 201
+
+    one_more = [
+      ("skills", largest.replace(`"skill 0"`, `"skill 0","skill 20"`)),
+      ("partners", largest.replace(`["swell",`, `["swell","swell",`)),
+      ("end", largest.replace("86400", "86401")),
+    ]
+
+    for (field, body) in one_more {
+      refusal = director().post("/pieces", body)
+      expect refusal.status() == 400 and refusal.text_at("field") == "roles[0].passages[0].{field}"
+    }
   })
 }
 
