@@ -6,7 +6,7 @@ test "a piece has every role's passages, in order of time" {
     == ["a role 1 1", "b role 2 2", "c role 1 1"]
 }
 
-// Offers and withdrawals go by this order, so it has to be the same each time a piece is loaded.
+// Offers and losses go by this order, so it has to be the same each time a piece is loaded.
 test "passages that start together are in the order of their roles" {
   made = Piece(script([[passage("z", 0, 30)], [], [passage("m", 0, 10)], [passage("a", 0, 20)]]))
   expect made.slots.map(slot => "{slot.passage.name} {slot.dancer_id}") == ["z 1", "m 3", "a 4"]

@@ -140,7 +140,7 @@ pub spec fn suits(plan: Plan, dancer: DancerId) -> Bool {
 }
 
 // The only changes are that some passages were lost, each by the dancer who had taken it over.
-pub spec fn withdraws_only(before: Plan, after: Plan) -> Bool {
+pub spec fn loses_only(before: Plan, after: Plan) -> Bool {
   identical(after.piece, before.piece)
     and after.cast == before.cast
     and identical(after.abilities, before.abilities)

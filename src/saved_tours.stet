@@ -94,8 +94,8 @@ pub fn save_losses(caller: Member, edit tx: Tx, stated: Abilities) -> Losses {
     if last?.0 != saved.piece_id { last = (saved.piece_id, piece_of(edit tx, saved)) }
     (_, made) = last else panic("the piece has been loaded")
 
-    (after, taken) = after_restating(made, saved.dancer_ids, before, own, dancer, stated)
-    losses.add(id, taken)
+    (after, lost) = after_restating(made, saved.dancer_ids, before, own, dancer, stated)
+    losses.add(id, lost)
     if after != before {
       tx.must_change("update {copies} set changes = {json.AsText(after)} where id = {id}")
     }
@@ -104,7 +104,7 @@ pub fn save_losses(caller: Member, edit tx: Tx, stated: Abilities) -> Losses {
   losses
 }
 
-// Returns the changes to save, and the passages that this takes off the sheet. Those can be fewer
+// Returns the changes to save, and the passages that the dancer loses by this. Those can be fewer
 // than the new losses in the changes, if an earlier build left some unsaved.
 //
 // `own` needn't have anyone else's abilities, since only this dancer's losses are recorded.
@@ -123,12 +123,12 @@ fn after_restating(
   }
 
   var judged = restore(made, cast, before, own), after = copy before
-  taken = judged.restate(dancer, stated)
+  lost = judged.restate(dancer, stated)
   for at, fate in judged.plan.fates {
     if fate == :lost(dancer) { after.fates[judged.plan.passage(at).name] = fate }
   }
 
-  (after, taken.map(at => judged.plan.passage(at).name))
+  (after, lost.map(at => judged.plan.passage(at).name))
 }
 
 fn load_abilities(edit tx: Tx, dancers: [DancerId]) -> Map<DancerId, Abilities> {

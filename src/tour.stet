@@ -3,7 +3,7 @@ import ./piece { DancerId, Piece }
 import ./plan { Abilities, Conflict, Fate, Plan }
 import ./rules
 import ./sheets
-import ./withdrawals
+import ./fitting
 
 pub type Tour { pub readonly plan: Plan }
   claim rules.is_sound(@plan)
@@ -74,7 +74,7 @@ pub fn Tour.resume(saved: Plan) -> Tour {
     (saved.fates[at] is :kept) == saved.cast.has(saved.piece.slots[at].dancer_id)
   }
 
-  claim rules.withdraws_only(saved, result.plan)
+  claim rules.loses_only(saved, result.plan)
   claim if rules.is_sound(saved) { result.plan.fates == saved.fates }
 
   // A dancer whose passages all still fit loses none, whatever happens to the others.
@@ -96,17 +96,17 @@ pub fn Tour.resume(saved: Plan) -> Tour {
   // No other choice that fits has more seconds on stage. On a tie, they keep the later passage.
   claim every other: Plan {
     every dancer: DancerId {
-      if rules.withdraws_only(saved, other) and rules.suits(other, dancer) {
+      if rules.loses_only(saved, other) and rules.suits(other, dancer) {
         rules.is_no_worse(result.plan, other, dancer)
       }
     }
   }
 
-  Tour { plan: withdrawals.withdraw_unfit(saved) }
+  Tour { plan: fitting.lose_unfit(saved) }
 }
 
-// Judges what a dancer now states against their sheet as it stands. Returns the passages that this
-// takes off it, in order of time.
+// Judges what a dancer now states against their sheet as it stands. Returns the passages that they
+// lose, in order of time.
 pub fn Tour.restate(edit self, dancer: DancerId, stated: Abilities) -> List<Size> {
   spec before = old @plan
   claim @plan.abilities.get(dancer) == stated
@@ -137,13 +137,13 @@ pub fn Tour.restate(edit self, dancer: DancerId, stated: Abilities) -> List<Size
 // No sheet gains a passage, and nobody else's loses one. Nor does this dancer's, if it all still
 // fits. Otherwise they keep the best of the choices that do.
 pub spec fn is_restated(before: Plan, after: Plan, dancer: DancerId) -> Bool {
-  rules.withdraws_only(before, after)
+  rules.loses_only(before, after)
     and (every at in 0..before.fates.size {
       after.fates[at] == before.fates[at]
         or (before.fates[at] == :reassigned(dancer) and not rules.suits(before, dancer))
     })
     and every other: Plan {
-      if rules.withdraws_only(before, other) and rules.suits(other, dancer) {
+      if rules.loses_only(before, other) and rules.suits(other, dancer) {
         rules.is_no_worse(after, other, dancer)
       }
     }
@@ -220,7 +220,7 @@ pub fn Tour.bring_back(edit self, dancer: DancerId) {
   }
 
   // A passage that has gone back may have carried its dancer across to another.
-  @plan = withdrawals.withdraw_unfit(whole)
+  @plan = fitting.lose_unfit(whole)
 }
 
 // The role is put back, and then each of the others keeps the most that fits.
@@ -289,7 +289,7 @@ pub spec fn keeps_what_fits(before: Plan, after: Plan) -> Bool {
     })
     and every other: Plan {
       every dancer: DancerId {
-        if rules.withdraws_only(before, other) and rules.suits(other, dancer) {
+        if rules.loses_only(before, other) and rules.suits(other, dancer) {
           rules.is_no_worse(after, other, dancer)
         }
       }

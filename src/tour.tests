@@ -429,9 +429,9 @@ fn best_choice(plan: Plan, before: [Fate], dancer: DancerId) -> List<Fate> {
 
 fn expect_restatement(edit tour: Tour, dancer: DancerId, stated: Abilities) {
   before = copy tour.plan.fates
-  taken = tour.restate(dancer, stated)
+  lost = tour.restate(dancer, stated)
   expect tour.plan.fates == best_choice(tour.plan, before, dancer)
-  expect taken
+  expect lost
     == List.filled_by(before.size, at => at).filter(at => tour.plan.fates[at] != before[at])
 }
 

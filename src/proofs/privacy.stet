@@ -9,8 +9,8 @@ spec fn are_alike(one: Plan, two: Plan) -> Bool {
 }
 
 spec fn is_resumed(saved: Plan, resumed: Plan, viewer: DancerId) -> Bool {
-  rules.withdraws_only(saved, resumed) and rules.suits(resumed, viewer) and every other: Plan {
-    if rules.withdraws_only(saved, other) and rules.suits(other, viewer) {
+  rules.loses_only(saved, resumed) and rules.suits(resumed, viewer) and every other: Plan {
+    if rules.loses_only(saved, other) and rules.suits(other, viewer) {
       rules.is_no_worse(resumed, other, viewer)
     }
   }

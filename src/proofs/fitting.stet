@@ -1,5 +1,5 @@
-// Why the two passes leave a plan that keeps the rules, and withdraw no more than they have to.
-part of withdrawals
+// Why the two passes leave a plan that keeps the rules, in which nobody loses more than they must.
+part of fitting
 
 // ## Neighbors
 // The rules speak of every two passages. Since slots are in order of time, it's the same to ask
@@ -221,30 +221,30 @@ spec fn needs(search: Search, dancer: DancerId, at: Int) -> Int {
   if 0 <= at < search.needed.size { search.needed[at] } else { search.goals.get(dancer) else 0 }
 }
 
-spec fn is_judged(saved: Plan, search: Search, trimmed: Plan, dancer: DancerId, at: Int) -> Bool {
-  next = next_danced(trimmed, dancer, at)
+spec fn is_judged(saved: Plan, search: Search, chosen: Plan, dancer: DancerId, at: Int) -> Bool {
+  next = next_danced(chosen, dancer, at)
   through = needs(search, dancer, next)
   needs(search, dancer, at) == through - rules.length(saved, at)
-    and rules.dances(trimmed, dancer, at)
+    and rules.dances(chosen, dancer, at)
       == (is_own(saved, dancer, at) or brings(saved, search.reached, dancer, at, next, through))
 }
 
-spec fn is_trimmed_from(saved: Plan, search: Search, trimmed: Plan, from: Size) -> Bool {
+spec fn is_chosen_from(saved: Plan, search: Search, chosen: Plan, from: Size) -> Bool {
   search.needed.size == saved.fates.size and every dancer: DancerId {
     every at in from..saved.fates.size {
-      if rules.dances(saved, dancer, at) { is_judged(saved, search, trimmed, dancer, at) }
+      if rules.dances(saved, dancer, at) { is_judged(saved, search, chosen, dancer, at) }
     }
   }
 }
 
-spec fn is_trimmed(saved: Plan, search: Search, trimmed: Plan) -> Bool {
-  rules.withdraws_only(saved, trimmed)
+spec fn is_chosen(saved: Plan, search: Search, chosen: Plan) -> Bool {
+  rules.loses_only(saved, chosen)
     and search.reached.size == saved.fates.size
     and has_all_totals(saved, search.reached)
     and (every dancer in saved.cast {
       is_goal(saved, search.reached, dancer, needs(search, dancer, saved.fates.size))
     })
-    and is_trimmed_from(saved, search, trimmed, 0)
+    and is_chosen_from(saved, search, chosen, 0)
 }
 
 // It's one of the dancer's passages, or the end of the piece.
@@ -262,99 +262,97 @@ spec fn is_on_course(saved: Plan, search: Search, dancer: DancerId, at: Int) -> 
 proof fn without_goal_all_is_lost(
   saved: Plan,
   search: Search,
-  trimmed: Plan,
+  chosen: Plan,
   dancer: DancerId,
   at: Size,
 ) {
-  require is_trimmed(saved, search, trimmed), needs(search, dancer, saved.fates.size) == 0
-  require rules.dances(trimmed, dancer, at)
+  require is_chosen(saved, search, chosen), needs(search, dancer, saved.fates.size) == 0
+  require rules.dances(chosen, dancer, at)
   decreases saved.fates.size - at
   claim needs(search, dancer, at) < 0 and is_own(saved, dancer, at)
 
-  next = next_danced(trimmed, dancer, at)
-  prove is_judged(saved, search, trimmed, dancer, at)
+  next = next_danced(chosen, dancer, at)
+  prove is_judged(saved, search, chosen, dancer, at)
   if next < saved.fates.size {
-    without_goal_all_is_lost(saved, search, trimmed, dancer, next)
+    without_goal_all_is_lost(saved, search, chosen, dancer, next)
   }
 }
 
 // If a later passage brought them to a stop with what they need, the second pass would have kept
 // it.
-proof fn latest_is_kept(saved: Plan, search: Search, trimmed: Plan, dancer: DancerId, to: Size) {
-  require is_trimmed(saved, search, trimmed), is_stop(trimmed, dancer, to)
+proof fn latest_is_kept(saved: Plan, search: Search, chosen: Plan, dancer: DancerId, to: Size) {
+  require is_chosen(saved, search, chosen), is_stop(chosen, dancer, to)
   require is_on_course(saved, search, dancer, to)
 
-  spec (last, total) = (last_danced(trimmed, dancer, to), needs(search, dancer, to))
+  spec (last, total) = (last_danced(chosen, dancer, to), needs(search, dancer, to))
   claim every from in last + 1..to { not brings(saved, search.reached, dancer, from, to, total) }
   claim brings(saved, search.reached, dancer, last, to, total)
   claim last == -1 or needs(search, dancer, last) == total - rules.length(saved, last)
   claim last == -1 or is_on_course(saved, search, dancer, last)
 }
 
-proof fn stays_on_course(saved: Plan, search: Search, trimmed: Plan, dancer: DancerId, at: Size) {
-  require is_trimmed(saved, search, trimmed), is_stop(trimmed, dancer, at)
+proof fn stays_on_course(saved: Plan, search: Search, chosen: Plan, dancer: DancerId, at: Size) {
+  require is_chosen(saved, search, chosen), is_stop(chosen, dancer, at)
   require is_on_course(saved, search, dancer, saved.fates.size)
   decreases saved.fates.size - at
   claim is_on_course(saved, search, dancer, at)
 
   if at < saved.fates.size {
-    next = next_danced(trimmed, dancer, at)
-    stays_on_course(saved, search, trimmed, dancer, next)
-    latest_is_kept(saved, search, trimmed, dancer, next)
+    next = next_danced(chosen, dancer, at)
+    stays_on_course(saved, search, chosen, dancer, next)
+    latest_is_kept(saved, search, chosen, dancer, next)
   }
 }
 
-proof fn trimmed_has_the_seconds(
+proof fn chosen_has_the_seconds(
   saved: Plan,
   search: Search,
-  trimmed: Plan,
+  chosen: Plan,
   dancer: DancerId,
   to: Size,
 ) {
-  require is_trimmed(saved, search, trimmed), is_stop(trimmed, dancer, to)
+  require is_chosen(saved, search, chosen), is_stop(chosen, dancer, to)
   require is_on_course(saved, search, dancer, to)
   decreases to
-  claim rules.seconds_before(trimmed, dancer, to) == needs(search, dancer, to)
+  claim rules.seconds_before(chosen, dancer, to) == needs(search, dancer, to)
 
-  last = last_danced(trimmed, dancer, to)
-  last_adds_its_length(trimmed, dancer, to)
-  latest_is_kept(saved, search, trimmed, dancer, to)
-  if last != -1 {
-    trimmed_has_the_seconds(saved, search, trimmed, dancer, last)
-  }
+  last = last_danced(chosen, dancer, to)
+  last_adds_its_length(chosen, dancer, to)
+  latest_is_kept(saved, search, chosen, dancer, to)
+  if last != -1 { chosen_has_the_seconds(saved, search, chosen, dancer, last) }
 }
 
-proof fn trimmed_is_linked(saved: Plan, search: Search, trimmed: Plan, dancer: DancerId) {
-  require is_trimmed(saved, search, trimmed), is_on_course(saved, search, dancer, saved.fates.size)
-  claim is_linked(trimmed, dancer)
+proof fn chosen_is_linked(saved: Plan, search: Search, chosen: Plan, dancer: DancerId) {
+  require is_chosen(saved, search, chosen), is_on_course(saved, search, dancer, saved.fates.size)
+  claim is_linked(chosen, dancer)
 
-  prove every first in 0..trimmed.fates.size {
-    every second in 0..trimmed.fates.size {
-      if are_neighbors(trimmed, dancer, first, second) {
-        (is_own(trimmed, dancer, first) and is_own(trimmed, dancer, second))
-          or rules.can_follow(trimmed, dancer, first, second)
+  prove every first in 0..chosen.fates.size {
+    every second in 0..chosen.fates.size {
+      if are_neighbors(chosen, dancer, first, second) {
+        (is_own(chosen, dancer, first) and is_own(chosen, dancer, second))
+          or rules.can_follow(chosen, dancer, first, second)
       }
     }
   } by {
-    stays_on_course(saved, search, trimmed, dancer, second)
-    latest_is_kept(saved, search, trimmed, dancer, second)
+    stays_on_course(saved, search, chosen, dancer, second)
+    latest_is_kept(saved, search, chosen, dancer, second)
   }
 }
 
-proof fn kept_is_fair(saved: Plan, search: Search, trimmed: Plan, dancer: DancerId, at: Size) {
-  require is_trimmed(saved, search, trimmed)
-  require at < trimmed.fates.size, trimmed.fates[at] == :reassigned(dancer)
-  claim rules.can_take(trimmed, dancer, at)
+proof fn kept_is_fair(saved: Plan, search: Search, chosen: Plan, dancer: DancerId, at: Size) {
+  require is_chosen(saved, search, chosen)
+  require at < chosen.fates.size, chosen.fates[at] == :reassigned(dancer)
+  claim rules.can_take(chosen, dancer, at)
 
   end = saved.fates.size
-  prove is_judged(saved, search, trimmed, dancer, at)
+  prove is_judged(saved, search, chosen, dancer, at)
   prove has_totals(saved, search.reached, at)
   if needs(search, dancer, end) == 0 {
-    without_goal_all_is_lost(saved, search, trimmed, dancer, at)
+    without_goal_all_is_lost(saved, search, chosen, dancer, at)
   } else {
-    trimmed_has_the_seconds(saved, search, trimmed, dancer, end)
-    trimmed_is_linked(saved, search, trimmed, dancer)
-    linked_is_fair(trimmed, dancer, at)
+    chosen_has_the_seconds(saved, search, chosen, dancer, end)
+    chosen_is_linked(saved, search, chosen, dancer)
+    linked_is_fair(chosen, dancer, at)
   }
 }
 
@@ -363,7 +361,7 @@ proof fn kept_is_fair(saved: Plan, search: Search, trimmed: Plan, dancer: Dancer
 // The first pass tries every way that fits, so it has the total of each.
 proof fn choice_is_tried(saved: Plan, reached: [Totals?], other: Plan, dancer: DancerId, to: Size) {
   require reached.size == saved.fates.size, has_all_totals(saved, reached)
-  require rules.withdraws_only(saved, other), rules.suits(other, dancer), is_stop(other, dancer, to)
+  require rules.loses_only(saved, other), rules.suits(other, dancer), is_stop(other, dancer, to)
   decreases to
 
   spec last = last_danced(other, dancer, to)
@@ -389,39 +387,39 @@ proof fn choice_is_tried(saved: Plan, reached: [Totals?], other: Plan, dancer: D
 proof fn tie_keeps_later(
   saved: Plan,
   search: Search,
-  trimmed: Plan,
+  chosen: Plan,
   other: Plan,
   dancer: DancerId,
   to: Size,
 ) {
-  require is_trimmed(saved, search, trimmed), is_stop(trimmed, dancer, to)
-  require rules.withdraws_only(saved, other), rules.suits(other, dancer), is_stop(other, dancer, to)
+  require is_chosen(saved, search, chosen), is_stop(chosen, dancer, to)
+  require rules.loses_only(saved, other), rules.suits(other, dancer), is_stop(other, dancer, to)
   require rules.seconds_before(other, dancer, to) == needs(search, dancer, to)
   decreases to
-  claim rules.keeps_later(trimmed, other, dancer, to)
+  claim rules.keeps_later(chosen, other, dancer, to)
 
   choice_is_tried(saved, search.reached, other, dancer, to)
-  latest_is_kept(saved, search, trimmed, dancer, to)
-  (ours, theirs) = (last_danced(trimmed, dancer, to), last_danced(other, dancer, to))
+  latest_is_kept(saved, search, chosen, dancer, to)
+  (ours, theirs) = (last_danced(chosen, dancer, to), last_danced(other, dancer, to))
   if ours == theirs and ours != -1 {
     last_adds_its_length(other, dancer, to)
-    tie_keeps_later(saved, search, trimmed, other, dancer, ours)
+    tie_keeps_later(saved, search, chosen, other, dancer, ours)
   } else if theirs < ours {
     // This is the latest passage that the other choice lacks.
-    prove rules.dances(trimmed, dancer, ours) and not rules.dances(other, dancer, ours)
+    prove rules.dances(chosen, dancer, ours) and not rules.dances(other, dancer, ours)
   }
 }
 
-proof fn trimmed_is_no_worse(
+proof fn chosen_is_no_worse(
   saved: Plan,
   search: Search,
-  trimmed: Plan,
+  chosen: Plan,
   other: Plan,
   dancer: DancerId,
 ) {
-  require is_trimmed(saved, search, trimmed)
-  require rules.withdraws_only(saved, other), rules.suits(other, dancer)
-  claim rules.is_no_worse(trimmed, other, dancer)
+  require is_chosen(saved, search, chosen)
+  require rules.loses_only(saved, other), rules.suits(other, dancer)
+  claim rules.is_no_worse(chosen, other, dancer)
 
   end = saved.fates.size
   if other.fates.find(:reassigned(dancer)) is some(taken) {
@@ -432,71 +430,71 @@ proof fn trimmed_is_no_worse(
     choice_is_tried(saved, search.reached, other, dancer, end)
     prove arrives(saved, search.reached, dancer, end, total)
     prove total <= needs(search, dancer, end)
-    trimmed_has_the_seconds(saved, search, trimmed, dancer, end)
+    chosen_has_the_seconds(saved, search, chosen, dancer, end)
     if total == needs(search, dancer, end) {
-      tie_keeps_later(saved, search, trimmed, other, dancer, end)
+      tie_keeps_later(saved, search, chosen, other, dancer, end)
     }
   } else {
-    rules.losing_costs_time(trimmed, other, dancer, end)
+    rules.losing_costs_time(chosen, other, dancer, end)
   }
 }
 
 // If a lost passage could still be taken, keeping it too would be a better choice.
-proof fn takeable_is_kept(saved: Plan, search: Search, trimmed: Plan, dancer: DancerId, at: Size) {
-  require is_trimmed(saved, search, trimmed), rules.suits(trimmed, dancer)
-  require rules.dances(saved, dancer, at), rules.can_take(trimmed, dancer, at)
-  claim rules.dances(trimmed, dancer, at)
+proof fn takeable_is_kept(saved: Plan, search: Search, chosen: Plan, dancer: DancerId, at: Size) {
+  require is_chosen(saved, search, chosen), rules.suits(chosen, dancer)
+  require rules.dances(saved, dancer, at), rules.can_take(chosen, dancer, at)
+  claim rules.dances(chosen, dancer, at)
 
-  if not rules.dances(trimmed, dancer, at) {
-    better = Plan { ..trimmed, fates: trimmed.fates.with_item_at(at, :reassigned(dancer)) }
-    rules.taking_still_suits(trimmed, better, dancer, at)
+  if not rules.dances(chosen, dancer, at) {
+    better = Plan { ..chosen, fates: chosen.fates.with_item_at(at, :reassigned(dancer)) }
+    rules.taking_still_suits(chosen, better, dancer, at)
 
     // It has more seconds, and yet no choice has.
-    rules.losing_costs_time(better, trimmed, dancer, saved.fates.size)
-    trimmed_is_no_worse(saved, search, trimmed, better, dancer)
+    rules.losing_costs_time(better, chosen, dancer, saved.fates.size)
+    chosen_is_no_worse(saved, search, chosen, better, dancer)
   }
 }
 
-proof fn trimming_is_right(saved: Plan, search: Search, trimmed: Plan) {
-  require rules.accounts_for_all(saved), is_trimmed(saved, search, trimmed)
-  claim rules.is_sound(trimmed)
+proof fn choosing_is_right(saved: Plan, search: Search, chosen: Plan) {
+  require rules.accounts_for_all(saved), is_chosen(saved, search, chosen)
+  claim rules.is_sound(chosen)
   claim every dancer: DancerId {
     every at in 0..saved.fates.size {
-      if rules.dances(saved, dancer, at) and rules.can_take(trimmed, dancer, at) {
-        rules.dances(trimmed, dancer, at)
+      if rules.dances(saved, dancer, at) and rules.can_take(chosen, dancer, at) {
+        rules.dances(chosen, dancer, at)
       }
     }
   } by {
-    takeable_is_kept(saved, search, trimmed, dancer, at)
+    takeable_is_kept(saved, search, chosen, dancer, at)
   }
 
   claim every other: Plan {
     every dancer: DancerId {
-      if rules.withdraws_only(saved, other) and rules.suits(other, dancer) {
-        rules.is_no_worse(trimmed, other, dancer)
+      if rules.loses_only(saved, other) and rules.suits(other, dancer) {
+        rules.is_no_worse(chosen, other, dancer)
       }
     }
   } by {
-    trimmed_is_no_worse(saved, search, trimmed, other, dancer)
+    chosen_is_no_worse(saved, search, chosen, other, dancer)
   }
 
   claim every dancer: DancerId {
     every at in 0..saved.fates.size {
       if rules.dances(saved, dancer, at) and rules.suits(saved, dancer) {
-        rules.dances(trimmed, dancer, at)
+        rules.dances(chosen, dancer, at)
       }
     }
   } by {
     // Keeping everything is one of the choices, and any other has fewer seconds.
-    trimmed_is_no_worse(saved, search, trimmed, saved, dancer)
-    rules.losing_costs_time(saved, trimmed, dancer, saved.fates.size)
+    chosen_is_no_worse(saved, search, chosen, saved, dancer)
+    rules.losing_costs_time(saved, chosen, dancer, saved.fates.size)
   }
 
   prove every dancer: DancerId {
-    every at in 0..trimmed.fates.size {
-      if trimmed.fates[at] == :reassigned(dancer) { rules.can_take(trimmed, dancer, at) }
+    every at in 0..chosen.fates.size {
+      if chosen.fates[at] == :reassigned(dancer) { rules.can_take(chosen, dancer, at) }
     }
   } by {
-    kept_is_fair(saved, search, trimmed, dancer, at)
+    kept_is_fair(saved, search, chosen, dancer, at)
   }
 }

@@ -1,10 +1,10 @@
-// Which passages are withdrawn from a dancer who has restated, or has given some back to a role.
+// Which passages a dancer loses when they have restated, or have given some back to a role.
 //
 // One passage can carry its dancer across to another, and under a limit a shorter start can leave
 // room for a longer end, so they can't be judged one at a time. A pass from the start finds every
 // total time on stage with which a dancer could reach each passage. Their goal is the greatest that
 // reaches the end within their limit, and a pass from the end keeps each passage that leads to it.
-part proofs/withdrawals
+part proofs/fitting
 
 import ./piece { DancerId }
 import ./plan { Fate, Plan }
@@ -12,9 +12,9 @@ import ./rules
 import ./totals { Totals }
 
 // Leaves each dancer the passages that fit and have the most seconds, and marks the rest as lost.
-pub fn withdraw_unfit(saved: Plan) -> Plan {
+pub fn lose_unfit(saved: Plan) -> Plan {
   proved require rules.accounts_for_all(saved)
-  claim rules.withdraws_only(saved, result) and rules.is_sound(result)
+  claim rules.loses_only(saved, result) and rules.is_sound(result)
   claim every dancer: DancerId {
     every at in 0..saved.fates.size {
       if rules.dances(saved, dancer, at) and rules.can_take(result, dancer, at) {
@@ -25,7 +25,7 @@ pub fn withdraw_unfit(saved: Plan) -> Plan {
 
   claim every other: Plan {
     every dancer: DancerId {
-      if rules.withdraws_only(saved, other) and rules.suits(other, dancer) {
+      if rules.loses_only(saved, other) and rules.suits(other, dancer) {
         rules.is_no_worse(result, other, dancer)
       }
     }
@@ -50,22 +50,22 @@ pub fn withdraw_unfit(saved: Plan) -> Plan {
   }
 
   // For each passage, the time on stage that its dancer needs before it, to end on their goal.
-  var needed = List.filled(saved.fates.size, 0), trimmed = copy saved
+  var needed = List.filled(saved.fates.size, 0), chosen = copy saved
   for at, fate in reverse saved.fates {
-    invariant is_trimmed_from(saved, Search { reached, goals, needed }, trimmed, at)
+    invariant is_chosen_from(saved, Search { reached, goals, needed }, chosen, at)
 
     dancer = saved.dancer_of(at) else continue
-    next = next_passage(trimmed, dancer, at)
+    next = next_passage(chosen, dancer, at)
     through = if next < needed.size { needed[next] } else { goals.get(dancer) else 0 }
     needed[at] = through - saved.passage(at).seconds()
 
     is_on_the_way =
       reached[at] is some(before) and before.has(needed[at]) and can_go(saved, dancer, at, next)
-    if fate is not :kept and not is_on_the_way { trimmed.fates[at] = :lost(dancer) }
+    if fate is not :kept and not is_on_the_way { chosen.fates[at] = :lost(dancer) }
   }
 
-  proof trimming_is_right(saved, Search { reached, goals, needed }, trimmed)
-  trimmed
+  proof choosing_is_right(saved, Search { reached, goals, needed }, chosen)
+  chosen
 }
 
 // For each passage, the totals with which its dancer could reach it. It's none if they couldn't
