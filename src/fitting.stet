@@ -14,30 +14,7 @@ import ./totals { Totals }
 // Leaves each dancer the passages that fit and have the most seconds, and marks the rest as lost.
 pub fn lose_unfit(saved: Plan) -> Plan {
   proved require rules.accounts_for_all(saved)
-  claim rules.loses_only(saved, result) and rules.is_sound(result)
-  claim every dancer: DancerId {
-    every at in 0..saved.fates.size {
-      if rules.dances(saved, dancer, at) and rules.can_take(result, dancer, at) {
-        rules.dances(result, dancer, at)
-      }
-    }
-  }
-
-  claim every other: Plan {
-    every dancer: DancerId {
-      if rules.loses_only(saved, other) and rules.suits(other, dancer) {
-        rules.is_no_worse(result, other, dancer)
-      }
-    }
-  }
-
-  claim every dancer: DancerId {
-    every at in 0..saved.fates.size {
-      if rules.dances(saved, dancer, at) and rules.suits(saved, dancer) {
-        rules.dances(result, dancer, at)
-      }
-    }
-  }
+  claim rules.keeps_what_fits(saved, result) and rules.is_sound(result)
 
   reached = totals_at_each(saved)
   var goals = Map<DancerId, Size>()

@@ -188,3 +188,24 @@ pub spec fn is_no_worse(chosen: Plan, other: Plan, dancer: DancerId) -> Bool {
   (ours, theirs) = (seconds_before(chosen, dancer, end), seconds_before(other, dancer, end))
   ours > theirs or (ours == theirs and keeps_later(chosen, other, dancer, end))
 }
+
+// No other choice of the dancer's passages that fits is better than the one that they keep.
+pub spec fn keeps_best(before: Plan, after: Plan, dancer: DancerId) -> Bool {
+  every other: Plan {
+    if loses_only(before, other) and suits(other, dancer) { is_no_worse(after, other, dancer) }
+  }
+}
+
+// What a restating, a return and a load all do to the sheets. Each dancer keeps the best set that
+// fits. So they lose nothing if it all fits, and never a passage that they could still take.
+pub spec fn keeps_what_fits(before: Plan, after: Plan) -> Bool {
+  loses_only(before, after)
+    and (every dancer: DancerId { keeps_best(before, after, dancer) })
+    and every dancer: DancerId {
+      every at in 0..before.fates.size {
+        if dances(before, dancer, at) and (suits(before, dancer) or can_take(after, dancer, at)) {
+          dances(after, dancer, at)
+        }
+      }
+    }
+}

@@ -74,33 +74,8 @@ pub fn Tour.resume(saved: Plan) -> Tour {
     (saved.fates[at] is :kept) == saved.cast.has(saved.piece.slots[at].dancer_id)
   }
 
-  claim rules.loses_only(saved, result.plan)
+  claim rules.keeps_what_fits(saved, result.plan)
   claim if rules.is_sound(saved) { result.plan.fates == saved.fates }
-
-  // A dancer whose passages all still fit loses none, whatever happens to the others.
-  claim every at in 0..saved.fates.size {
-    if saved.fates[at] is :reassigned(dancer) and rules.suits(saved, dancer) {
-      result.plan.fates[at] == saved.fates[at]
-    }
-  }
-
-  // Nobody loses a passage that they could still take.
-  claim every dancer: DancerId {
-    every at in 0..saved.fates.size {
-      if rules.dances(saved, dancer, at) and rules.can_take(result.plan, dancer, at) {
-        rules.dances(result.plan, dancer, at)
-      }
-    }
-  }
-
-  // No other choice that fits has more seconds on stage. On a tie, they keep the later passage.
-  claim every other: Plan {
-    every dancer: DancerId {
-      if rules.loses_only(saved, other) and rules.suits(other, dancer) {
-        rules.is_no_worse(result.plan, other, dancer)
-      }
-    }
-  }
 
   Tour { plan: fitting.lose_unfit(saved) }
 }
@@ -114,8 +89,13 @@ pub fn Tour.restate(edit self, dancer: DancerId, stated: Abilities) -> List<Size
     other == dancer or @plan.abilities.get(other) == before.abilities.get(other)
   }
 
-  claim marks_losses(before, @plan)
-  claim is_restated(Plan { ..before, abilities: @plan.abilities }, @plan, dancer)
+  claim rules.keeps_what_fits(Plan { ..before, abilities: @plan.abilities }, @plan)
+
+  // Nobody else's sheet changes.
+  claim every at in 0..before.fates.size {
+    @plan.fates[at] == before.fates[at] or before.fates[at] == :reassigned(dancer)
+  }
+
   claim result
     == range_list(0, before.fates.size)
       .filter(at => rules.dances(before, dancer, at))
@@ -130,23 +110,8 @@ pub fn Tour.restate(edit self, dancer: DancerId, stated: Abilities) -> List<Size
     rules.takes_the_same(@plan, restated, other)
   }
 
-  self = Tour.resume(restated)
+  @plan = fitting.lose_unfit(restated)
   had.filter(at => @plan.dancer_of(at) != dancer)
-}
-
-// No sheet gains a passage, and nobody else's loses one. Nor does this dancer's, if it all still
-// fits. Otherwise they keep the best of the choices that do.
-pub spec fn is_restated(before: Plan, after: Plan, dancer: DancerId) -> Bool {
-  rules.loses_only(before, after)
-    and (every at in 0..before.fates.size {
-      after.fates[at] == before.fates[at]
-        or (before.fates[at] == :reassigned(dancer) and not rules.suits(before, dancer))
-    })
-    and every other: Plan {
-      if rules.loses_only(before, other) and rules.suits(other, dancer) {
-        rules.is_no_worse(after, other, dancer)
-      }
-    }
 }
 
 // A passage that has left a dancer's sheet is marked as lost by them, unless its own role has it.
@@ -226,7 +191,7 @@ pub fn Tour.bring_back(edit self, dancer: DancerId) {
 // The role is put back, and then each of the others keeps the most that fits.
 pub spec fn has_come_back(before: Plan, after: Plan, dancer: DancerId) -> Bool {
   any whole: Plan {
-    is_put_back(before, whole, dancer) and keeps_what_fits(whole, after)
+    is_put_back(before, whole, dancer) and rules.keeps_what_fits(whole, after)
   }
 }
 
@@ -272,27 +237,6 @@ pub spec fn is_put_back(before: Plan, after: Plan, dancer: DancerId) -> Bool {
     and every at in 0..before.fates.size {
       after.fates[at]
         == if before.piece.slots[at].dancer_id == dancer { Fate.kept } else { before.fates[at] }
-    }
-}
-
-// The only changes are that some passages were lost, each from a sheet that no longer fit.
-// Its dancer keeps the best of the choices that do.
-pub spec fn keeps_what_fits(before: Plan, after: Plan) -> Bool {
-  identical(after.piece, before.piece)
-    and after.cast == before.cast
-    and identical(after.abilities, before.abilities)
-    and (every at in 0..before.fates.size {
-      after.fates[at] == before.fates[at]
-        or (before.fates[at] is :reassigned(dancer)
-          and after.fates[at] == :lost(dancer)
-          and not rules.suits(before, dancer))
-    })
-    and every other: Plan {
-      every dancer: DancerId {
-        if rules.loses_only(before, other) and rules.suits(other, dancer) {
-          rules.is_no_worse(after, other, dancer)
-        }
-      }
     }
 }
 

@@ -439,6 +439,19 @@ proof fn chosen_is_no_worse(
   }
 }
 
+proof fn chosen_is_best(saved: Plan, search: Search, chosen: Plan, dancer: DancerId) {
+  require is_chosen(saved, search, chosen)
+  claim rules.keeps_best(saved, chosen, dancer)
+
+  prove every other: Plan {
+    if rules.loses_only(saved, other) and rules.suits(other, dancer) {
+      rules.is_no_worse(chosen, other, dancer)
+    }
+  } by {
+    chosen_is_no_worse(saved, search, chosen, other, dancer)
+  }
+}
+
 // If a lost passage could still be taken, keeping it too would be a better choice.
 proof fn takeable_is_kept(saved: Plan, search: Search, chosen: Plan, dancer: DancerId, at: Size) {
   require is_chosen(saved, search, chosen), rules.suits(chosen, dancer)
@@ -468,14 +481,8 @@ proof fn choosing_is_right(saved: Plan, search: Search, chosen: Plan) {
     takeable_is_kept(saved, search, chosen, dancer, at)
   }
 
-  claim every other: Plan {
-    every dancer: DancerId {
-      if rules.loses_only(saved, other) and rules.suits(other, dancer) {
-        rules.is_no_worse(chosen, other, dancer)
-      }
-    }
-  } by {
-    chosen_is_no_worse(saved, search, chosen, other, dancer)
+  claim every dancer: DancerId { rules.keeps_best(saved, chosen, dancer) } by {
+    chosen_is_best(saved, search, chosen, dancer)
   }
 
   claim every dancer: DancerId {

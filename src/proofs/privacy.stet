@@ -9,11 +9,7 @@ spec fn are_alike(one: Plan, two: Plan) -> Bool {
 }
 
 spec fn is_resumed(saved: Plan, resumed: Plan, viewer: DancerId) -> Bool {
-  rules.loses_only(saved, resumed) and rules.suits(resumed, viewer) and every other: Plan {
-    if rules.loses_only(saved, other) and rules.suits(other, viewer) {
-      rules.is_no_worse(resumed, other, viewer)
-    }
-  }
+  rules.keeps_what_fits(saved, resumed) and rules.suits(resumed, viewer)
 }
 
 // What was chosen in the second load was open to the first.
