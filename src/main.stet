@@ -14,12 +14,12 @@ import ./database
 import ./pieces
 import ./privacy  // so that its claims are proved
 import ./refusals
-import ./tours
+import ./tour_routes
 
 fn add_routes(edit router: access.Router) {
   accounts.add_routes(edit router)
   pieces.add_routes(edit router)
-  tours.add_routes(edit router)
+  tour_routes.add_routes(edit router)
   router.health("/healthz", () => true)
 }
 

@@ -5,14 +5,13 @@ import error
 import ./piece { DancerId, are_partners }
 import ./plan { Abilities, Plan }
 import ./rules
-import ./sheets
+import ./sheets { OwnSheet }
 import ./tour { Tour }
-import ./tours { OwnSheet }
 
 type Outcome = replied(OwnSheet) | refused(error.Error)
 
 fn outcome_for(plan: Plan, viewer: DancerId) -> Outcome {
-  :replied(tours.own_sheet(plan, viewer) catch refusal { return :refused(refusal) })
+  :replied(sheets.own_sheet(plan, viewer) catch refusal { return :refused(refusal) })
 }
 
 // Once it's settled who dances what, the reply doesn't depend on anyone's abilities.

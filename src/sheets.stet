@@ -1,4 +1,6 @@
 // What the dancers are handed: a running sheet each, and the partnerships to rehearse.
+import error
+import format { Flat }
 import json { Json }
 import ./name { Name, Skill }
 import ./piece { DancerId, Pair, Seconds, Side, are_partners, plays }
@@ -36,6 +38,15 @@ pub Rehearsal is Json
 
 // All that a dancer is sent about a touring copy.
 pub data Handout { sheet: Sheet, rehearsals: List<Rehearsal> }
+
+// The same, as the route replies with it.
+pub data OwnSheet is Json { sheet: Flat<Sheet>, rehearsals: List<Rehearsal> }
+
+// The plan has everyone's abilities. Put any new logic here, where privacy.stet's proofs cover it.
+pub fn own_sheet(plan: Plan, dancer: DancerId) -> OwnSheet {
+  own = handout(plan, dancer) else fail error.not_found("you aren't in this cast")
+  OwnSheet { sheet: Flat(own.sheet), rehearsals: own.rehearsals }
+}
 
 // Returns none for someone who isn't in the cast.
 pub fn handout(plan: Plan, dancer: DancerId) -> Handout? {

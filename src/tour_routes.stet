@@ -16,7 +16,7 @@ import ./refusals
 import ./report { Report }
 import ./rules
 import ./saved_tours
-import ./sheets { Rehearsal, Sheet }
+import ./sheets { OwnSheet }
 import ./tour { Tour, harms_nobody, has_come_back, marks_losses }
 
 // A change replies with the copy as it now is, even to a repeat, since an old running sheet could
@@ -57,16 +57,8 @@ fn show_tour(director: Director, edit tx: Tx, id: Int) -> View {
   error.found(view(director, edit tx, id))
 }
 
-pub data OwnSheet is Json { sheet: Flat<Sheet>, rehearsals: List<Rehearsal> }
-
 fn show_own_sheet(caller: Member, edit tx: Tx, id: Int) -> OwnSheet {
-  own_sheet(error.found(saved_tours.load(edit tx, id)).tour.plan, caller.account_id())
-}
-
-// The plan has everyone's abilities. Put any new logic here, where privacy.stet's proofs cover it.
-pub fn own_sheet(plan: Plan, dancer: DancerId) -> OwnSheet {
-  own = sheets.handout(plan, dancer) else fail error.not_found("you aren't in this cast")
-  OwnSheet { sheet: Flat(own.sheet), rehearsals: own.rehearsals }
+  sheets.own_sheet(error.found(saved_tours.load(edit tx, id)).tour.plan, caller.account_id())
 }
 
 // A change returns the id of its copy, from which `view` makes the reply.
