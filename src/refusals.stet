@@ -69,6 +69,12 @@ pub fn conflict(code: Literal, sentence: Literal, details: [(Text, Text)] = []) 
 
 pub fn of_change(plan: Plan, refusal: Refusal) -> Error {
   match refusal {
+    :unknown_role(role) =>
+      bad_request("unknown_role", "The piece has no such role.", [("role", role)])
+    :unknown_passage(passage) =>
+      bad_request("unknown_passage", "The piece has no such passage.", [("passage", passage)])
+    :repeated_passage(passage) =>
+      bad_request("repeated_passage", "This passage is decided twice.", [("passage", passage)])
     :already_removed => conflict("already_removed", "That role has already been removed.")
     :already_in_cast => conflict("already_in_cast", "That role is already in the cast.")
     :last_role => conflict("last_role", "A touring copy has to keep one role.")

@@ -9,7 +9,8 @@ import ./access { Director, Member, PieceRow, StatedAbilities }
 import ./name { Name }
 import ./piece { DancerId, Piece, Script }
 import ./plan { Abilities, Fate, Plan }
-import ./tour { Tour }
+import ./refusals
+import ./tour { Refusal, Tour }
 
 pub data SavedTour { id: Int, name: Name, piece_id: Int, tour: Tour }
 
@@ -42,15 +43,11 @@ pub fn load(edit tx: Tx, id: Int) -> SavedTour? {
   SavedTour { id, name: saved.name, piece_id: saved.piece_id, tour: resumed }
 }
 
-// Loads a copy, changes it and saves it. Fails with 404 if there's none.
-pub fn update(
-  director: Director,
-  edit tx: Tx,
-  id: Int,
-  change: pure fn(edit Tour) fails error.Error,
-) {
+// Loads a copy, changes it and saves it. Fails with 404 if there's none, and with the reply to a
+// refusal if the change is refused.
+pub fn update(director: Director, edit tx: Tx, id: Int, change: pure fn(edit Tour) fails Refusal) {
   var changed = error.found(load(edit tx, id)).tour
-  change(edit changed)
+  change(edit changed) catch refusal { fail refusals.of_change(changed.plan, refusal) }
   tx.must_change("""
     update {access.editable_tours(director)}
     set dancer_ids = {changed.plan.cast}::bigint[], changes = {json.AsText(changes_in(changed.plan))}

@@ -1,4 +1,5 @@
 // A touring copy of a piece. Every Tour keeps the rules, however it was made or changed.
+import ./name { Name }
 import ./piece { DancerId, Piece }
 import ./plan { Abilities, Conflict, Fate, Plan }
 import ./rules
@@ -11,6 +12,9 @@ pub type Tour { pub readonly plan: Plan }
 
 // Why a change wasn't made. A Size is a passage's position.
 pub type Refusal =
+  | unknown_role(Name)
+  | unknown_passage(Name)
+  | repeated_passage(Name)
   | already_removed
   | already_in_cast
   | last_role

@@ -12,12 +12,11 @@ import ./new_names
 import ./access { Director, Member }
 import ./piece { DancerId, plays }
 import ./plan { Fate, Plan }
-import ./refusals
 import ./report { Report }
 import ./rules
 import ./saved_tours
 import ./sheets { OwnSheet }
-import ./tour { Tour, harms_nobody, has_come_back, marks_losses }
+import ./tour { Refusal, Tour, harms_nobody, has_come_back, marks_losses }
 
 // A change replies with the copy as it now is, even to a repeat, since an old running sheet could
 // have a passage that its dancer has since ruled out.
@@ -117,7 +116,7 @@ fn fold_in(edit tour: Tour, role: Name) {
   }
 
   removed = dancer_in(tour.plan, role)
-  vacated = tour.remove(removed) catch refusal { fail refusals.of_change(tour.plan, refusal) }
+  vacated = tour.remove(removed)
   tour.offer(vacated)
 }
 
@@ -143,7 +142,7 @@ fn bring_back(edit tour: Tour, role: Name) {
   }
 
   returning = dancer_in(tour.plan, role)
-  tour.bring_back(returning) catch refusal { fail refusals.of_change(tour.plan, refusal) }
+  tour.bring_back(returning)
 }
 
 data OfPassage { passage: Name }
@@ -179,7 +178,7 @@ fn carry_out(edit tour: Tour, decisions: [Decision]) {
     if follows_decisions(wanted, before, decisions) { identical(wanted, fates) }
   }
 
-  tour.revise(fates) catch refusal { fail refusals.of_change(tour.plan, refusal) }
+  tour.revise(fates)
 }
 
 fn fates_after(plan: Plan, decisions: [Decision]) -> List<Fate> {
@@ -200,14 +199,8 @@ fn fates_after(plan: Plan, decisions: [Decision]) -> List<Fate> {
     }
 
     at = plan.piece.slots.find_where(slot => slot.passage.name == passage)
-      else fail refusals.bad_request("unknown_passage", "The piece has no such passage.", [
-        ("passage", passage),
-      ])
-    if not decided.add(at) {
-      fail refusals.bad_request("repeated_passage", "This passage is decided twice.", [
-        ("passage", passage),
-      ])
-    }
+      else fail Refusal.unknown_passage(passage)
+    if not decided.add(at) { fail Refusal.repeated_passage(passage) }
 
     fates[at] = fate
   }
@@ -258,7 +251,6 @@ fn dancer_in(plan: Plan, role: Name) -> DancerId {
     plays(plan.piece, dancer, role) == (succeeds and result == dancer)
   }
 
-  found = plan.piece.role_named(role)
-    else fail refusals.bad_request("unknown_role", "The piece has no such role.", [("role", role)])
+  found = plan.piece.role_named(role) else fail Refusal.unknown_role(role)
   found.dancer_id
 }
