@@ -16,7 +16,7 @@ import ./report { Report }
 import ./rules
 import ./saved_tours
 import ./sheets { OwnSheet }
-import ./tour { Refusal, Tour, harms_nobody, has_come_back, marks_losses }
+import ./tour { Refusal, Tour, dancer_in, harms_nobody, has_come_back, marks_losses }
 
 // A change replies with the copy as it now is, even to a repeat, since an old running sheet could
 // have a passage that its dancer has since ruled out.
@@ -84,40 +84,8 @@ fn show_added(director: Director, edit tx: Tx, id: Int) -> Created<View>? {
 data Removal is Json { role: Name }
 
 fn remove_role(director: Director, edit tx: Tx, id: Int, removal: Removal) -> Changed {
-  saved_tours.update(director, edit tx, id, tour => fold_in(edit tour, removal.role))
+  saved_tours.update(director, edit tx, id, tour => tour.fold_in(removal.role))
   changed(id)
-}
-
-// Removes a role, and offers what it danced to the rest.
-fn fold_in(edit tour: Tour, role: Name) {
-  spec before = old tour.plan
-  claim identical(tour.plan, Plan { ..before, cast: tour.plan.cast, fates: tour.plan.fates })
-  claim succeeds
-    == (before.cast.size > 1 and any dancer in before.cast { plays(before.piece, dancer, role) })
-  claim every dancer: DancerId {
-    if succeeds {
-      tour.plan.cast.has(dancer)
-        == (before.cast.has(dancer) and not plays(before.piece, dancer, role))
-    }
-  }
-
-  // Nothing is cut, nothing else moves, and what's left unfilled is what nobody could take.
-  claim every at in 0..before.fates.size {
-    if succeeds {
-      if any dancer in before.cast {
-        plays(before.piece, dancer, role) and rules.dances(before, dancer, at)
-      } {
-        tour.plan.fates[at] is :reassigned(_) | :unfilled
-          and rules.is_filled_if_possible(tour.plan, at)
-      } else {
-        tour.plan.fates[at] == before.fates[at]
-      }
-    }
-  }
-
-  removed = dancer_in(tour.plan, role)
-  vacated = tour.remove(removed)
-  tour.offer(vacated)
 }
 
 data Return is Json { role: Name }
@@ -244,13 +212,4 @@ spec fn follows_decisions(fates: [Fate], plan: Plan, decisions: [Decision]) -> B
         }
       }
   }
-}
-
-fn dancer_in(plan: Plan, role: Name) -> DancerId {
-  claim every dancer: DancerId {
-    plays(plan.piece, dancer, role) == (succeeds and result == dancer)
-  }
-
-  found = plan.piece.role_named(role) else fail Refusal.unknown_role(role)
-  found.dancer_id
 }
