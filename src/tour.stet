@@ -1,6 +1,7 @@
 // A touring copy of a piece. Every Tour keeps the rules, however it was made or changed.
-part tour/removals
+part tour/decisions, tour/removals
 
+import json { Json }
 import ./name { Name }
 import ./piece { DancerId, Piece, plays }
 import ./plan { Abilities, Conflict, Fate, Plan }
@@ -203,22 +204,6 @@ pub spec fn is_put_back(before: Plan, after: Plan, dancer: DancerId) -> Bool {
       after.fates[at]
         == if before.piece.slots[at].dancer_id == dancer { Fate.kept } else { before.fates[at] }
     }
-}
-
-// Gives the passages the fates that a director has chosen. They're judged together, so two dancers
-// can swap. Even a cut can be refused, if that passage carried its dancer across to another.
-pub fn Tour.revise(edit self, fates: [Fate]) {
-  require fates.size == @plan.fates.size
-  claim succeeds == rules.is_sound(Plan { ..old @plan, fates })
-  claim identical(@plan, if succeeds { Plan { ..old @plan, fates } } else { old @plan })
-
-  for at, fate in fates {
-    if (fate is :kept) != (@plan.fates[at] is :kept) { fail Refusal.role_not_removed(at) }
-  }
-
-  proposal = Plan { ..copy @plan, fates }
-  if proposal.first_conflict(@plan.fates) is some(conflict) { fail Refusal.conflict(conflict) }
-  @plan = proposal
 }
 
 pub fn dancer_in(plan: Plan, role: Name) -> DancerId {

@@ -11,12 +11,10 @@ import ./name { Name }
 import ./new_names
 import ./access { Director, Member }
 import ./piece { DancerId, plays }
-import ./plan { Fate, Plan }
 import ./report { Report }
-import ./rules
 import ./saved_tours
 import ./sheets { OwnSheet }
-import ./tour { Refusal, Tour, dancer_in, harms_nobody, has_come_back, marks_losses }
+import ./tour { Decision, Tour, dancer_in, harms_nobody, has_come_back, marks_losses }
 
 // A change replies with the copy as it now is, even to a repeat, since an old running sheet could
 // have a passage that its dancer has since ruled out.
@@ -113,103 +111,9 @@ fn bring_back(edit tour: Tour, role: Name) {
   tour.bring_back(returning)
 }
 
-data OfPassage { passage: Name }
-data ToRole { passage: Name, role: Name }
-type Decision = reassigned(ToRole) | cut(OfPassage) | unfilled(OfPassage)
-Decision is Json { tag = :member("outcome") }
-
 data Decisions is Json { decisions: List<Decision> }
 
 fn decide(director: Director, edit tx: Tx, id: Int, sent: Decisions) -> Changed {
-  saved_tours.update(director, edit tx, id, tour => carry_out(edit tour, sent.decisions))
+  saved_tours.update(director, edit tx, id, tour => tour.carry_out(sent.decisions))
   changed(id)
-}
-
-// Makes all of the decisions, or none.
-fn carry_out(edit tour: Tour, decisions: [Decision]) {
-  spec before = old tour.plan
-  claim identical(tour.plan, Plan { ..before, fates: tour.plan.fates })
-  claim if succeeds { follows_decisions(tour.plan.fates, before, decisions) }
-  claim if fails { tour.plan.fates == before.fates }
-
-  // They're only refused for a bad name, or for breaking a rule.
-  claim every wanted: List<Fate> {
-    if are_well_named(decisions, before) and follows_decisions(wanted, before, decisions) {
-      succeeds == rules.is_sound(Plan { ..before, fates: wanted })
-    }
-  }
-
-  fates = fates_after(tour.plan, decisions)
-
-  // Decisions can be followed in only one way.
-  prove every wanted: List<Fate> {
-    if follows_decisions(wanted, before, decisions) { identical(wanted, fates) }
-  }
-
-  tour.revise(fates)
-}
-
-fn fates_after(plan: Plan, decisions: [Decision]) -> List<Fate> {
-  claim if are_well_named(decisions, plan) { succeeds }
-  claim if succeeds { follows_decisions(result, plan, decisions) }
-
-  var fates = copy plan.fates, decided = Set<Size>()
-  for done, decision in decisions {
-    invariant follows_decisions(fates, plan, decisions[..done])
-    invariant every at in 0..plan.fates.size {
-      decided.has(at) == decisions[..done].any(earlier => is_about(earlier, plan, at))
-    }
-
-    (passage, fate) = match decision {
-      :reassigned(to) => (to.passage, Fate.reassigned(dancer_in(plan, to.role)))
-      :cut(of) => (of.passage, Fate.cut)
-      :unfilled(of) => (of.passage, Fate.unfilled)
-    }
-
-    at = plan.piece.slots.find_where(slot => slot.passage.name == passage)
-      else fail Refusal.unknown_passage(passage)
-    if not decided.add(at) { fail Refusal.repeated_passage(passage) }
-
-    fates[at] = fate
-  }
-
-  fates
-}
-
-spec fn is_about(decision: Decision, plan: Plan, at: Int) -> Bool {
-  0 <= at < plan.fates.size
-    and plan.piece.slots[at].passage.name == match decision {
-      :reassigned(to) => to.passage
-      :cut(of) | :unfilled(of) => of.passage
-    }
-}
-
-// They name only the piece's passages and roles, and no passage twice.
-spec fn are_well_named(decisions: [Decision], plan: Plan) -> Bool {
-  every i in 0..decisions.size {
-    (any at in 0..plan.fates.size { is_about(decisions[i], plan, at) })
-      and (every earlier in 0..i {
-        every at in 0..plan.fates.size {
-          not (is_about(decisions[earlier], plan, at) and is_about(decisions[i], plan, at))
-        }
-      })
-      and match decisions[i] {
-        :reassigned(to) => any role in plan.piece.script.roles { role.name == to.role }
-        :cut(_) | :unfilled(_) => true
-      }
-  }
-}
-
-// Each passage that's named has the outcome that was asked for, and the rest are as they were.
-spec fn follows_decisions(fates: [Fate], plan: Plan, decisions: [Decision]) -> Bool {
-  fates.size == plan.fates.size and every at in 0..fates.size {
-    (fates[at] == plan.fates[at] or any decision in decisions { is_about(decision, plan, at) })
-      and every decision in decisions {
-        not is_about(decision, plan, at) or match decision {
-          :reassigned(to) => fates[at] is :reassigned(dancer) and plays(plan.piece, dancer, to.role)
-          :cut(_) => fates[at] is :cut
-          :unfilled(_) => fates[at] is :unfilled
-        }
-      }
-  }
 }
