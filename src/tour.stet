@@ -1,5 +1,6 @@
-// A touring copy of a piece. Every Tour keeps the rules, however it was made or changed.
-part tour/decisions, tour/removals
+// A touring copy of a piece. Every Tour keeps the rules, however it was made or changed. Each
+// kind of change that a director makes has a part, and a dancer's restating is below.
+part tour/decisions, tour/removals, tour/returns
 
 import json { Json }
 import ./name { Name }
@@ -121,92 +122,7 @@ pub fn Tour.restate(edit self, dancer: DancerId, stated: Abilities) -> List<Size
   had.filter(at => @plan.dancer_of(at) != dancer)
 }
 
-// A passage that has left a dancer's sheet is marked as lost by them, unless its own role has it.
-pub spec fn marks_losses(before: Plan, after: Plan) -> Bool {
-  after.fates.size == before.fates.size and every dancer: DancerId {
-    every at in 0..before.fates.size {
-      if rules.dances(before, dancer, at) and not rules.dances(after, dancer, at) {
-        after.fates[at] == :lost(dancer) or after.fates[at] is :kept
-      }
-    }
-  }
-}
-
-// Puts a dancer's role back in its place in the cast, with all of its own passages.
-pub fn Tour.bring_back(edit self, dancer: DancerId) {
-  require any role in @plan.piece.script.roles { role.dancer_id == dancer }
-  spec before = old @plan
-  claim succeeds == not before.cast.has(dancer)
-  claim if fails { identical(self, old self) }
-  claim if succeeds { has_come_back(before, @plan, dancer) }
-  claim if succeeds { harms_nobody(before, @plan, dancer) }
-  claim marks_losses(before, @plan)
-
-  if @plan.cast.has(dancer) { fail Refusal.already_in_cast }
-  whole = with_role_back(@plan, dancer)
-  prove every other: DancerId {
-    if other != dancer and rules.dances_the_same(@plan, whole, other) { rules.suits(whole, other) }
-  } by {
-    rules.takes_the_same(@plan, whole, other)
-  }
-
-  // A passage that has gone back may have carried its dancer across to another.
-  @plan = fitting.lose_unfit(whole)
-}
-
-// The role is put back, and then each of the others keeps the most that fits.
-pub spec fn has_come_back(before: Plan, after: Plan, dancer: DancerId) -> Bool {
-  any whole: Plan {
-    is_put_back(before, whole, dancer) and rules.keeps_what_fits(whole, after)
-  }
-}
-
-// The role has exactly its own passages, and nobody else has one of them or gains any other. A
-// dancer who had none of them loses nothing.
-pub spec fn harms_nobody(before: Plan, after: Plan, dancer: DancerId) -> Bool {
-  every anyone: DancerId {
-    every at in 0..before.fates.size {
-      is_own = before.piece.slots[at].dancer_id == dancer
-      (had, has) = (rules.dances(before, anyone, at), rules.dances(after, anyone, at))
-      if anyone == dancer {
-        has == is_own
-      } else if has {
-        had and not is_own
-      } else {
-        not had or any given_back in 0..before.fates.size {
-          before.piece.slots[given_back].dancer_id == dancer
-            and rules.dances(before, anyone, given_back)
-        }
-      }
-    }
-  }
-}
-
-fn with_role_back(plan: Plan, dancer: DancerId) -> Plan {
-  claim is_put_back(plan, result, dancer)
-
-  cast = plan.piece.cast().filter(other => other == dancer or plan.cast.has(other))
-  fates = List.filled_by(plan.fates.size, at => {
-    if plan.piece.slots[at].dancer_id == dancer { Fate.kept } else { plan.fates[at] }
-  })
-
-  Plan { ..copy plan, cast, fates }
-}
-
-// The only changes are that the role is in the cast, which is in the piece's order, and that it has
-// its own passages.
-pub spec fn is_put_back(before: Plan, after: Plan, dancer: DancerId) -> Bool {
-  in_order = before.piece.script.roles.map(role => role.dancer_id)
-  identical(after.piece, before.piece)
-    and identical(after.abilities, before.abilities)
-    and after.cast == in_order.filter(other => other == dancer or before.cast.has(other))
-    and every at in 0..before.fates.size {
-      after.fates[at]
-        == if before.piece.slots[at].dancer_id == dancer { Fate.kept } else { before.fates[at] }
-    }
-}
-
-pub fn dancer_in(plan: Plan, role: Name) -> DancerId {
+fn dancer_in(plan: Plan, role: Name) -> DancerId {
   claim every dancer: DancerId {
     plays(plan.piece, dancer, role) == (succeeds and result == dancer)
   }

@@ -196,8 +196,8 @@ test "a limit is shared by passages on either side of a dancer's own, and a tie 
 test "a role comes back once, to its place in the cast and in a tie" {
   var tour = full_tour([[], [], [passage("solo", 0, 10)]], List.filled(3, able(5)))
   _ = tour.remove(1)
-  tour.bring_back(1)
-  expect tour.bring_back(1) fails :already_in_cast
+  tour.bring_back("role 1")
+  expect tour.bring_back("role 1") fails :already_in_cast
   expect tour.plan.cast == [1, 2, 3]
 
   tour.offer(tour.remove(3))
@@ -209,7 +209,7 @@ test "a passage that a role lost is still lost once the role is back" {
   tour.offer(tour.remove(1))
   _ = tour.restate(2, able(5, limit: 0))
   _ = tour.remove(2)
-  tour.bring_back(2)
+  tour.bring_back("role 2")
   expect tour.plan.fates == [:lost(2)]
 }
 
@@ -220,7 +220,7 @@ fn after_carrier_goes_back(second: List<Passage>, own: List<Passage>) -> List<Fa
   var tour = full_tour(roles, List.filled(3, able(60)))
   for dancer in 1..=2 { _ = tour.remove(dancer) }
   tour.revise(tour.plan.fates.map(fate => if fate is :kept { fate } else { Fate.reassigned(3) }))
-  tour.bring_back(1)
+  tour.bring_back("role 1")
   tour.plan.fates
 }
 
@@ -439,7 +439,7 @@ fn expect_restatement(edit tour: Tour, dancer: DancerId, stated: Abilities) {
 fn expect_return(edit tour: Tour, returning: DancerId) {
   plan = copy tour.plan
   if plan.cast.has(returning) {
-    expect tour.bring_back(returning) fails :already_in_cast
+    expect tour.bring_back("role {returning}") fails :already_in_cast
     expect tour.plan == plan
     return
   }
@@ -450,7 +450,7 @@ fn expect_return(edit tour: Tour, returning: DancerId) {
   }
 
   for dancer in plan.cast { fates = best_choice(plan, fates, dancer) }
-  tour.bring_back(returning)
+  tour.bring_back("role {returning}")
   expect tour.plan.fates == fates and tour.plan.cast == (plan.cast + [returning]).sorted()
 }
 

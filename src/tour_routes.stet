@@ -10,11 +10,10 @@ import server/verbs { Verbs }
 import ./name { Name }
 import ./new_names
 import ./access { Director, Member }
-import ./piece { DancerId, plays }
 import ./report { Report }
 import ./saved_tours
 import ./sheets { OwnSheet }
-import ./tour { Decision, Tour, dancer_in, harms_nobody, has_come_back, marks_losses }
+import ./tour { Decision }
 
 // A change replies with the copy as it now is, even to a repeat, since an old running sheet could
 // have a passage that its dancer has since ruled out.
@@ -89,26 +88,8 @@ fn remove_role(director: Director, edit tx: Tx, id: Int, removal: Removal) -> Ch
 data Return is Json { role: Name }
 
 fn return_role(director: Director, edit tx: Tx, id: Int, sent: Return) -> Changed {
-  saved_tours.update(director, edit tx, id, tour => bring_back(edit tour, sent.role))
+  saved_tours.update(director, edit tx, id, tour => tour.bring_back(sent.role))
   changed(id)
-}
-
-fn bring_back(edit tour: Tour, role: Name) {
-  spec before = old tour.plan
-  claim succeeds == any made in before.piece.script.roles {
-    made.name == role and not before.cast.has(made.dancer_id)
-  }
-
-  claim if fails { identical(tour, old tour) }
-  claim marks_losses(before, tour.plan)
-  claim every dancer: DancerId {
-    if succeeds and plays(before.piece, dancer, role) {
-      has_come_back(before, tour.plan, dancer) and harms_nobody(before, tour.plan, dancer)
-    }
-  }
-
-  returning = dancer_in(tour.plan, role)
-  tour.bring_back(returning)
 }
 
 data Decisions is Json { decisions: List<Decision> }

@@ -38,7 +38,7 @@ fn Mirror.remove(edit self, dancer: DancerId) {
 
 fn Mirror.bring_back(edit self, dancer: DancerId) {
   reply = bring_back(@id, "role {dancer}")
-  @now.bring_back(dancer) catch _ {
+  @now.bring_back("role {dancer}") catch _ {
     expect reply.status() == 409
     return
   }
