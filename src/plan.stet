@@ -1,5 +1,6 @@
 // Who dances what in a touring copy, and what stops a dancer from taking a passage over.
 // A Plan may break the rules, as a proposal can. A Tour is a Plan that keeps them.
+import json { Json }
 import ./name { Name, Skill }
 import ./piece { DancerId, Passage, Piece, Seconds }
 import ./rules
@@ -66,20 +67,18 @@ pub fn Obstacle.code(self) -> Literal {
   }
 }
 
-pub fn Obstacle.skill(self) -> Skill? {
-  if self is :lacks_skill(skill) { skill } else { none }
-}
+// What's shown beside an obstacle's code, in a candidate, a warning or a refusal.
+pub data Details { skill: Skill? = none, other_passage: Name? = none, seconds_over: Int? = none }
+pub Details is Json
 
-pub fn Obstacle.other_passage(self) -> Name? {
+pub fn Obstacle.details(self) -> Details {
   match self {
-    :not_in_cast | :nothing_stated | :lacks_skill(_) | :over_limit(_) => none
-    :own_partner(other) | :busy(other) | :needs_rest(other) => other
-    :cannot_cross_from(other) | :cannot_cross_to(other) => other
+    :not_in_cast | :nothing_stated => Details {}
+    :lacks_skill(skill) => Details { skill }
+    :own_partner(other) | :busy(other) | :needs_rest(other) => Details { other_passage: other }
+    :cannot_cross_from(other) | :cannot_cross_to(other) => Details { other_passage: other }
+    :over_limit(seconds_over) => Details { seconds_over }
   }
-}
-
-pub fn Obstacle.seconds_over(self) -> Int? {
-  if self is :over_limit(seconds) { seconds } else { none }
 }
 
 pub fn Plan.passage(self, at: Size) -> read Passage { @piece.slots[at].passage }

@@ -1,6 +1,6 @@
 // How a refusal is worded for the client. Names that people wrote go in the reply, and not the log.
 import error { Error }
-import json
+import json { Json, RawJson }
 import server/http
 import ./piece { Flaw }
 import ./plan { Conflict, Plan }
@@ -9,22 +9,28 @@ import ./tour { Refusal }
 // The library's `error` and `code`, and a field for each thing that the refusal is about. A
 // sentence can also have one of those in it, by naming it in braces.
 pub fn respond(request: http.Request, e: Error) -> http.Response {
-  (sentence, details) = e.sentence() else return http.json_errors(request, e)
+  (sentence, values) = e.sentence() else return http.json_errors(request, e)
   var message: Text = sentence
-  for (field, value) in details { message = message.replace("\{{field}}", value) }
+  for (field, value) in values { message = message.replace("\{{field}}", value) }
 
   var body = json.object().put("error", message).put("code", e.client_code())
-  for (field, value) in details {
-    // An error holds only text, but this is a number wherever else it's shown.
-    seconds = if field == "seconds_over" { value.to_int() } else { none }
-    body = if seconds is some(number) { body.put(field, number) } else { body.put(field, value) }
-  }
-
+  for (field, value) in values { body = body.put(field, value) }
+  for field, value in attached_fields(e) { body = body.put(field, value) }
   http.json(e.status, body.finish())
 }
 
-pub fn bad_request(code: Literal, sentence: Literal, details: [(Text, Text)] = []) -> Error {
-  error.with_sentence(error.bad_request(code: "{code}"), sentence, details)
+// A sentence's values are only text, so fields of other types travel as an attached JSON object.
+fn with_fields<T: Json>(take e: Error, fields: T) -> Error {
+  error.with_attachment(e, "fields", json.encode(fields).into_bytes())
+}
+
+fn attached_fields(e: Error) -> Map<Text, RawJson> {
+  (_, fields) = e.attachments().first_where(((name, _)) => name == "fields") else return Map()
+  json.decode<Map<Text, RawJson>>(fields) catch _ { panic("`with_fields` is given a record") }
+}
+
+pub fn bad_request(code: Literal, sentence: Literal, values: [(Text, Text)] = []) -> Error {
+  error.with_sentence(error.bad_request(code: "{code}"), sentence, values)
 }
 
 pub fn hidden_character(field: Str, found: Char) -> Error {
@@ -63,8 +69,8 @@ fn pair(passage: Str, other: Str) -> List<(Text, Text)> {
   [("passage", passage), ("other_passage", other)]
 }
 
-pub fn conflict(code: Literal, sentence: Literal, details: [(Text, Text)] = []) -> Error {
-  error.with_sentence(error.conflict(code: "{code}"), sentence, details)
+pub fn conflict(code: Literal, sentence: Literal, values: [(Text, Text)] = []) -> Error {
+  error.with_sentence(error.conflict(code: "{code}"), sentence, values)
 }
 
 pub fn of_change(plan: Plan, refusal: Refusal) -> Error {
@@ -88,13 +94,10 @@ pub fn of_change(plan: Plan, refusal: Refusal) -> Error {
 }
 
 fn of_conflict(plan: Plan, found: Conflict) -> Error {
-  var details: List<(Text, Text)> = [
+  refusal = conflict(found.obstacle.code(), "This role's dancer couldn't dance this passage.", [
     ("passage", plan.passage(found.at).name),
     ("role", plan.piece.role_of(found.dancer)),
-  ]
+  ])
 
-  if found.obstacle.skill() is some(skill) { details.push(("skill", skill)) }
-  if found.obstacle.other_passage() is some(other) { details.push(("other_passage", other)) }
-  if found.obstacle.seconds_over() is some(over) { details.push(("seconds_over", "{over}")) }
-  conflict(found.obstacle.code(), "This role's dancer couldn't dance this passage.", details)
+  with_fields(refusal, found.obstacle.details())
 }

@@ -1,10 +1,11 @@
 // What a director is shown of a touring copy.
 part proofs/report
 
+import format { Flat }
 import json { Json }
-import ./name { Name, Skill }
+import ./name { Name }
 import ./piece { DancerId, Passage, Role, Seconds, plays }
-import ./plan { Fate, Obstacle, Plan }
+import ./plan { Details, Fate, Obstacle, Plan }
 import ./rules
 import ./sheets { Rehearsal, Sheet }
 import ./tour { Tour }
@@ -39,9 +40,7 @@ pub data Candidate {
   role: Name,
   can_take: Bool,
   obstacle: Text? = none,
-  skill: Skill? = none,
-  other_passage: Name? = none,
-  seconds_over: Int? = none,
+  details: Flat<Details> = Flat(Details {}),
 }
 
 pub fn Report.of(tour: Tour) -> Report {
@@ -115,14 +114,7 @@ fn Unfilled.of(plan: Plan, at: Size) -> Unfilled {
 
 fn Candidate.of(role: Name, found: Obstacle?) -> Candidate {
   obstacle = found else return Candidate { role, can_take: true }
-  Candidate {
-    role,
-    can_take: false,
-    obstacle: obstacle.code(),
-    skill: obstacle.skill(),
-    other_passage: obstacle.other_passage(),
-    seconds_over: obstacle.seconds_over(),
-  }
+  Candidate { role, can_take: false, obstacle: obstacle.code(), details: Flat(obstacle.details()) }
 }
 
 // ## What the claims mean

@@ -1,6 +1,8 @@
+import format { Flat }
 import random
 import ./drawn
 import ./piece { Script }
+import ./plan { Details }
 import ./samples { able, full_tour, passage }
 
 test "each passage of a removed role is in one list, and an unfilled one says who could take it" {
@@ -21,9 +23,10 @@ test "each passage of a removed role is in one list, and an unfilled one says wh
   expect report.reassigned == [Reassigned { passage: "a", from_role: "role 1", to_role: "role 3" }]
   expect report.cut == [Cut { passage: "b", from_role: "role 1" }]
   expect report.unfilled.map(listed => listed.passage) == ["c"]
+  (own, tilt) = (Details { other_passage: "own" }, Details { skill: "tilt" })
   expect report.unfilled[0].candidates == [
-    Candidate { role: "role 2", can_take: false, obstacle: "busy", other_passage: "own" },
-    Candidate { role: "role 3", can_take: false, obstacle: "lacks_skill", skill: "tilt" },
+    Candidate { role: "role 2", can_take: false, obstacle: "busy", details: Flat(own) },
+    Candidate { role: "role 3", can_take: false, obstacle: "lacks_skill", details: Flat(tilt) },
     Candidate { role: "role 4", can_take: true },
   ]
 }
@@ -80,8 +83,9 @@ fn expect_true_reason(report: Report, plan: Plan, wanted: Passage, candidate: Ca
 
   expect candidate.can_take == (candidate.obstacle is none)
   obstacle = candidate.obstacle else return
+  details = candidate.details.value
   if obstacle == "lacks_skill" {
-    expect candidate.skill is some(skill)
+    expect details.skill is some(skill)
       and wanted.skills.has(skill)
       and not stated.skills.has(skill)
     return
@@ -89,13 +93,13 @@ fn expect_true_reason(report: Report, plan: Plan, wanted: Passage, candidate: Ca
 
   if obstacle == "over_limit" {
     expect stated.max_stage_seconds is some(limit)
-      and candidate.seconds_over is some(over)
+      and details.seconds_over is some(over)
       and over > 0
       and limit + over == sheet.stage_seconds + wanted.end - wanted.start
     return
   }
 
-  other = written(plan.piece.script, candidate.other_passage else panic("it names a passage"))
+  other = written(plan.piece.script, details.other_passage else panic("it names a passage"))
   expect report.role_dancing(other.name) == candidate.role
   match obstacle {
     "busy" | "own_partner" => {
@@ -124,19 +128,22 @@ fn warnings_for(sheet: Sheet, abilities: plan.Abilities?) -> List<Warning> {
     if cue.taken_from is not none { continue }
     own_seconds += cue.end - cue.start
     if cue.skills.first_where(skill => not stated.skills.has(skill)) is some(skill) {
-      expected.push(Warning { role, obstacle: "lacks_skill", passage: cue.passage, skill })
+      details = Flat(Details { skill })
+      expected.push(Warning { role, obstacle: "lacks_skill", passage: cue.passage, details })
     }
 
     last = sheet.cues.get(i - 1) else continue
     crossed = last.end + if last.exit == cue.entry { 0 } else { stated.crossing_seconds }
     if last.taken_from is none and cue.start < crossed + (stated.rest_seconds else 0) {
       obstacle = if cue.start < crossed { "cannot_cross_from" } else { "needs_rest" }
-      expected.push(Warning { role, obstacle, passage: cue.passage, other_passage: last.passage })
+      details = Flat(Details { other_passage: last.passage })
+      expected.push(Warning { role, obstacle, passage: cue.passage, details })
     }
   }
 
   if stated.max_stage_seconds is some(limit) and own_seconds > limit {
-    expected.push(Warning { role, obstacle: "over_limit", seconds_over: own_seconds - limit })
+    details = Flat(Details { seconds_over: own_seconds - limit })
+    expected.push(Warning { role, obstacle: "over_limit", details })
   }
 
   expected

@@ -1,7 +1,8 @@
 // What a director is told when a remaining role's own passages don't fit its dancer.
-import ./name { Name, Skill }
+import format { Flat }
+import ./name { Name }
 import ./piece { DancerId }
-import ./plan { Obstacle, Plan }
+import ./plan { Details, Obstacle, Plan }
 import ./rules
 import ./tour { Tour }
 
@@ -9,9 +10,7 @@ pub data Warning {
   role: Name,
   obstacle: Text,
   passage: Name? = none,
-  skill: Skill? = none,
-  other_passage: Name? = none,
-  seconds_over: Int? = none,
+  details: Flat<Details> = Flat(Details {}),
 }
 
 pub fn of_cast(tour: Tour) -> List<Warning> {
@@ -62,14 +61,7 @@ fn of_dancer(plan: Plan, dancer: DancerId) -> List<Warning> {
 }
 
 fn Warning.of(role: Name, obstacle: Obstacle, passage: Name? = none) -> Warning {
-  Warning {
-    role,
-    obstacle: obstacle.code(),
-    passage,
-    skill: obstacle.skill(),
-    other_passage: obstacle.other_passage(),
-    seconds_over: obstacle.seconds_over(),
-  }
+  Warning { role, obstacle: obstacle.code(), passage, details: Flat(obstacle.details()) }
 }
 
 // ## What the claims mean
