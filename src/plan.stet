@@ -182,8 +182,25 @@ fn Plan.gap_obstacle(self, at: Size, dancer: DancerId) -> Obstacle? {
   claim if rules.has_time(self, dancer, at) { result is none }
   claim if result is none and rules.has_no_overlaps(self) { rules.has_time(self, dancer, at) }
 
+  @obstacle_between(at, dancer, @last_before(at, dancer), @first_after(at, dancer))
+}
+
+// What stops a dancer from getting to a passage from the one before it on their sheet.
+pub fn Plan.obstacle_before(self, at: Size, dancer: DancerId) -> Obstacle? {
+  require at < @fates.size and @abilities.has(dancer)
+  claim if rules.has_no_overlaps(self) {
+    (result is none) == every other in 0..@fates.size {
+      if rules.dances(self, dancer, other) { not rules.is_rushed(self, dancer, other, at) }
+    }
+  }
+
+  @obstacle_between(at, dancer, @last_before(at, dancer), next: none)
+}
+
+// What stops a dancer from dancing a passage straight after `last` and straight before `next`. A
+// crossing that they can't make is given before a rest that they can't have.
+fn Plan.obstacle_between(self, at: Size, dancer: DancerId, last: Size?, next: Size?) -> Obstacle? {
   (stated, wanted) = (@abilities[dancer], @passage(at))
-  (last, next) = (@last_before(at, dancer), @first_after(at, dancer))
   if last is some(other) and not stated.can_cross(@passage(other), wanted) {
     return :cannot_cross_from(@passage(other).name)
   }
@@ -200,21 +217,6 @@ fn Plan.gap_obstacle(self, at: Size, dancer: DancerId) -> Obstacle? {
     return :needs_rest(@passage(other).name)
   }
 
-  none
-}
-
-// What stops a dancer from getting to a passage from the one before it on their sheet.
-pub fn Plan.obstacle_before(self, at: Size, dancer: DancerId) -> Obstacle? {
-  require at < @fates.size and @abilities.has(dancer)
-  claim if rules.has_no_overlaps(self) {
-    (result is none) == every other in 0..@fates.size {
-      if rules.dances(self, dancer, other) { not rules.is_rushed(self, dancer, other, at) }
-    }
-  }
-
-  (stated, last) = (@abilities[dancer], @passage(try @last_before(at, dancer)))
-  if not stated.can_cross(last, @passage(at)) { return :cannot_cross_from(last.name) }
-  if not stated.can_rest(last, @passage(at)) { return :needs_rest(last.name) }
   none
 }
 
