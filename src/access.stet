@@ -11,8 +11,8 @@ import server/http { SignedIn, Staff }
 import server/tables
 import server/verbs
 import ./name { Name }
-import ./piece { DancerId, Piece, Script, Seconds }
-import ./plan { Skills }
+import ./piece { DancerId, Piece, Script }
+import ./stated_abilities { StatedAbilities }
 
 // ## Callers
 
@@ -152,17 +152,11 @@ pub fn all_abilities(director: Director) -> sql.Rows<AbilityRows> {
   AbilityRows.whole().for_staff(director.staff).read_only()
 }
 
-pub data StatedAbilities is Row {
-  dancer_id: DancerId,
-  skills: Skills,
-  crossing_seconds: Seconds,
-  rest_seconds: Seconds?,
-  max_stage_seconds: Seconds?,
-}
+pub data AbilitiesRow is Row { dancer_id: DancerId, stated: StatedAbilities }
 
 // For judging a touring copy, whoever is calling. package.stet lets only saved_tours.stet use it.
-pub fn abilities_of(cast: [DancerId]) -> sql.Rows<StatedAbilities> {
-  AbilityRows.whole().any_owner_read<StatedAbilities>("dancer_id = any({cast})")
+pub fn abilities_of(cast: [DancerId]) -> sql.Rows<AbilitiesRow> {
+  AbilityRows.whole().any_owner_read<AbilitiesRow>("dancer_id = any({cast})")
 }
 
 // ## Pieces

@@ -1,4 +1,5 @@
 // Directors add accounts and hand out their tokens, and dancers say what they can do.
+import format { Flat }
 import json { Json }
 import sql { Row }
 import server/auth
@@ -7,13 +8,12 @@ import server/http { Created, Later }
 import server/owned
 import server/row
 import server/verbs { Verbs }
-import ./access { Director, Member, Rank, StatedAbilities }
+import ./access { Director, Member, Rank }
 import ./name { Name }
 import ./new_names
-import ./piece { Seconds }
-import ./plan { Abilities, Skills }
 import ./refusals
 import ./saved_tours { Losses }
+import ./stated_abilities { NewAbilities, ShownAbilities, StatedAbilities }
 
 pub fn add_routes(edit router: access.Router) {
   router.change("POST /accounts", add_account)
@@ -56,20 +56,13 @@ fn replace_token(director: Director, edit tx: Tx, id: Int) -> http.Response {
   http.json_with_token(201, "token", token)
 }
 
-// Each of the last four is left out unless the dancer has stated it.
-data Account is Json, Row {
-  id: Int,
-  name: Name,
-  rank: Rank,
-  skills: Skills?,
-  crossing_seconds: Seconds?,
-  rest_seconds: Seconds?,
-  max_stage_seconds: Seconds?,
-}
+data Account is Json, Row { id: Int, name: Name, rank: Rank, abilities: Flat<ShownAbilities> }
+
+const ability_columns: Sql = "skills, crossing_seconds, rest_seconds, max_stage_seconds"
 
 fn list_accounts(director: Director, edit tx: Tx, paging: owned.Wanted<100>) -> Page<Account> {
   rows: sql.Rows<Account> = """
-    select id, name, rank, skills, crossing_seconds, rest_seconds, max_stage_seconds
+    select id, name, rank, {ability_columns}
     from {access.all_accounts(director)} left join {access.all_abilities(director)} on dancer_id = id
     """
   tx.page<Account>(rows, "id", paging.page())
@@ -77,17 +70,9 @@ fn list_accounts(director: Director, edit tx: Tx, paging: owned.Wanted<100>) -> 
 
 fn show_own_account(caller: Member, edit tx: Tx) -> Account {
   row.required(tx.one<Account>("""
-    select id, name, rank, skills, crossing_seconds, rest_seconds, max_stage_seconds
+    select id, name, rank, {ability_columns}
     from {access.own_account(caller)} left join {access.own_abilities(caller)} on dancer_id = id
     """))
-}
-
-// A limit that's left out stays as it was last stated, and null withdraws it.
-data NewAbilities is Json {
-  skills: Skills,
-  crossing_seconds: Seconds,
-  rest_seconds: Seconds??,
-  max_stage_seconds: Seconds??,
 }
 
 fn state_abilities(
@@ -97,28 +82,21 @@ fn state_abilities(
   body: Later<NewAbilities>,
 ) -> Losses {
   new = new_names.read(sent, body)
-  last = tx.one<StatedAbilities>("select * from {access.own_abilities(dancer)}")
-  stated = Abilities {
-    skills: Set.of(new.skills),
-    crossing_seconds: new.crossing_seconds,
-    rest_seconds: if new.rest_seconds is some(given) { given } else { last?.rest_seconds },
-    max_stage_seconds: if new.max_stage_seconds is some(given) {
-      given
-    } else {
-      last?.max_stage_seconds
-    },
-  }
+  last = tx.one<StatedAbilities>("select {ability_columns} from {access.own_abilities(dancer)}")
+  stated = stated_abilities.updated(last, new)
+  losses = saved_tours.save_losses(dancer, edit tx, last, stated)
+  save_abilities(dancer, edit tx, stated)
+  losses
+}
 
-  losses = saved_tours.save_losses(dancer, edit tx, stated)
+fn save_abilities(dancer: Member, edit tx: Tx, stated: StatedAbilities) {
   tx.execute("""
     insert into {access.own_abilities(dancer)}
       (skills, crossing_seconds, rest_seconds, max_stage_seconds)
-    values ({new.skills}::text[], {stated.crossing_seconds}, {stated.rest_seconds},
+    values ({stated.skills}::text[], {stated.crossing_seconds}, {stated.rest_seconds},
       {stated.max_stage_seconds})
     on conflict (dancer_id)
     do update set skills = excluded.skills, crossing_seconds = excluded.crossing_seconds,
       rest_seconds = excluded.rest_seconds, max_stage_seconds = excluded.max_stage_seconds
     """)
-
-  losses
 }

@@ -5,8 +5,6 @@ import ./name { Name, Skill }
 import ./piece { DancerId, Passage, Piece, Seconds }
 import ./rules
 
-pub type Skills = List<Skill> where it.size <= 100, "can have at most 100 skills"
-
 // What a dancer says of themselves. Crossing is getting from one side to the other, off stage.
 pub data Abilities {
   skills: Set<Skill>,  // A removal can look up millions, so these aren't a list.

@@ -5,11 +5,12 @@ import sql { Row }
 import server/db { Tx }
 import server/row
 import server/row_ids
-import ./access { Director, Member, PieceRow, StatedAbilities }
+import ./access { AbilitiesRow, Director, Member, PieceRow }
 import ./name { Name }
 import ./piece { DancerId, Piece, Script }
 import ./plan { Abilities, Fate, Plan }
 import ./refusals
+import ./stated_abilities { StatedAbilities, for_plan }
 import ./tour { Refusal, Tour }
 
 pub data SavedTour { id: Int, name: Name, piece_id: Int, tour: Tour }
@@ -73,25 +74,32 @@ fn Losses.add(edit self, tour_id: Int, passages: [Name]) {
   @lost.truncate(max_listed_losses)
 }
 
-// Saves what a dancer loses in each of their copies. Call it before their abilities are replaced,
-// since it's the old ones that give each sheet as it stands.
-pub fn save_losses(caller: Member, edit tx: Tx, stated: Abilities) -> Losses {
+// Saves what a dancer loses in each of their copies by going from the `last` abilities, which give
+// each sheet as it stands, to the `stated` ones.
+pub fn save_losses(
+  caller: Member,
+  edit tx: Tx,
+  last: StatedAbilities?,
+  stated: StatedAbilities,
+) -> Losses {
   (dancer, copies) = (caller.account_id(), access.tours_danced_by(caller))
 
   // What they lose doesn't depend on the others' abilities. Reading those would make this conflict
   // with everyone else who is restating.
-  own = load_abilities(edit tx, [dancer])
+  var own = Map<DancerId, Abilities>()
+  if last is some(abilities) { own[dancer] = for_plan(abilities) }
+  new = for_plan(stated)
 
   // A piece is slow to load, so its copies share it.
-  var last: (Int, Piece)? = none, losses = Losses {}
+  var loaded: (Int, Piece)? = none, losses = Losses {}
   for id in tx.all<Int>("select id from {copies} order by piece_id, id") {
     saved = row.required(tx.find<TourRow>(copies, id))
     before = saved.changes.value
     if not before.fates.any((_, fate) => fate == :reassigned(dancer)) { continue }
-    if last?.0 != saved.piece_id { last = (saved.piece_id, piece_of(edit tx, saved)) }
-    (_, made) = last else panic("the piece has been loaded")
+    if loaded?.0 != saved.piece_id { loaded = (saved.piece_id, piece_of(edit tx, saved)) }
+    (_, made) = loaded else panic("the piece has been loaded")
 
-    (after, lost) = after_restating(made, saved.dancer_ids, before, own, dancer, stated)
+    (after, lost) = after_restating(made, saved.dancer_ids, before, own, dancer, new)
     losses.add(id, lost)
     if after != before {
       tx.must_change("update {copies} set changes = {json.AsText(after)} where id = {id}")
@@ -129,17 +137,8 @@ fn after_restating(
 }
 
 fn load_abilities(edit tx: Tx, dancers: [DancerId]) -> Map<DancerId, Abilities> {
-  stated = tx.all<StatedAbilities>("select * from {access.abilities_of(dancers)}")
-  Map.of(stated, one => {
-    abilities = Abilities {
-      skills: Set.of(one.skills),
-      crossing_seconds: one.crossing_seconds,
-      rest_seconds: one.rest_seconds,
-      max_stage_seconds: one.max_stage_seconds,
-    }
-
-    (one.dancer_id, abilities)
-  })
+  rows = tx.all<AbilitiesRow>("select * from {access.abilities_of(dancers)}")
+  Map.of(rows, one => (one.dancer_id, for_plan(one.stated)))
 }
 
 fn piece_of(edit tx: Tx, saved: TourRow) -> Piece {
