@@ -9,10 +9,11 @@ import server/owned
 import server/row
 import server/verbs { Verbs }
 import ./access { Director, Member, Rank }
+import ./losses { Losses }
 import ./name { Name }
 import ./new_names
 import ./refusals
-import ./saved_tours { Losses }
+import ./saved_tours
 import ./stated_abilities { NewAbilities, ShownAbilities, StatedAbilities }
 
 pub fn add_routes(edit router: access.Router) {

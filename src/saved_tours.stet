@@ -4,8 +4,8 @@ import json { Json }
 import sql { Row }
 import server/db { Tx }
 import server/row
-import server/row_ids
 import ./access { AbilitiesRow, Director, Member, PieceRow }
+import ./losses { Losses }
 import ./name { Name }
 import ./piece { DancerId, Piece, Script }
 import ./plan { Abilities, Fate, Plan }
@@ -56,23 +56,9 @@ pub fn update(director: Director, edit tx: Tx, id: Int, change: pure fn(edit Tou
     """)
 }
 
-// What a restating took off its dancer's sheets. `lost` has only the first, by copy and then by
-// time.
-pub data Losses is Json { lost_count: Int = 0, lost: List<Loss> = [] }
-pub data Loss is Json { tour_id: Int, passage: Name }
-
-// The name is from a piece, which is never deleted, so a repeat may always be shown it.
-pub Loss is row_ids.Searchable { skip passage }
-
-const max_listed_losses = 100
-
-// Copies may be added in any order.
-fn Losses.add(edit self, tour_id: Int, passages: [Name]) {
-  @lost_count += passages.size
-  @lost.append(passages.map(passage => Loss { tour_id, passage }))
-  @lost.sort_by(loss => loss.tour_id)
-  @lost.truncate(max_listed_losses)
-}
+// `own` has what the dancer last stated, if anything. What they lose doesn't depend on the others'
+// abilities, and reading those would make this conflict with everyone else who is restating.
+data Restating { dancer: DancerId, own: Map<DancerId, Abilities>, stated: Abilities }
 
 // Saves what a dancer loses in each of their copies by going from the `last` abilities, which give
 // each sheet as it stands, to the `stated` ones.
@@ -82,55 +68,71 @@ pub fn save_losses(
   last: StatedAbilities?,
   stated: StatedAbilities,
 ) -> Losses {
-  (dancer, copies) = (caller.account_id(), access.tours_danced_by(caller))
+  dancer = caller.account_id()
+  var restating = Restating { dancer, own: Map(), stated: for_plan(stated) }
+  if last is some(abilities) { restating.own[dancer] = for_plan(abilities) }
 
-  // What they lose doesn't depend on the others' abilities. Reading those would make this conflict
-  // with everyone else who is restating.
-  var own = Map<DancerId, Abilities>()
-  if last is some(abilities) { own[dancer] = for_plan(abilities) }
-  new = for_plan(stated)
+  // A piece is slow to load, so its copies are judged together.
+  by_piece = tx.all<List<Int>>("""
+    select array_agg(id order by id) from {access.tours_danced_by(caller)}
+    group by piece_id order by piece_id
+    """)
 
-  // A piece is slow to load, so its copies share it.
-  var loaded: (Int, Piece)? = none, losses = Losses {}
-  for id in tx.all<Int>("select id from {copies} order by piece_id, id") {
-    saved = row.required(tx.find<TourRow>(copies, id))
-    before = saved.changes.value
-    if not before.fates.any((_, fate) => fate == :reassigned(dancer)) { continue }
-    if loaded?.0 != saved.piece_id { loaded = (saved.piece_id, piece_of(edit tx, saved)) }
-    (_, made) = loaded else panic("the piece has been loaded")
-
-    (after, lost) = after_restating(made, saved.dancer_ids, before, own, dancer, new)
-    losses.add(id, lost)
-    if after != before {
-      tx.must_change("update {copies} set changes = {json.AsText(after)} where id = {id}")
-    }
+  var all = Losses {}
+  for ids in by_piece {
+    all.merge(save_losses_in_piece(caller, edit tx, ids, restating))
   }
 
-  losses
+  all
+}
+
+// The ids are of one piece's copies, in order.
+fn save_losses_in_piece(caller: Member, edit tx: Tx, ids: [Int], restating: Restating) -> Losses {
+  var unread = Deque.of(ids), found = Losses {}
+  var saved = next_at_stake(caller, edit tx, edit unread) else return found
+  made = piece_of(edit tx, saved)
+  loop {
+    before = saved.changes.value
+    (after, lost) = after_restating(made, saved.dancer_ids, before, restating)
+    found.add(saved.id, lost)
+    if after != before {
+      tx.must_change("""
+        update {access.tours_danced_by(caller)} set changes = {json.AsText(after)}
+        where id = {saved.id}
+        """)
+    }
+
+    saved = next_at_stake(caller, edit tx, edit unread) else return found
+  }
+}
+
+// Reads on to the next copy in which the dancer has taken something over, and so could lose it.
+fn next_at_stake(caller: Member, edit tx: Tx, edit unread: Deque<Int>) -> TourRow? {
+  taken_over = Fate.reassigned(caller.account_id())
+  loop {
+    saved = row.required(tx.find<TourRow>(access.tours_danced_by(caller), try unread.pop_front()))
+    if saved.changes.value.fates.any((_, fate) => fate == taken_over) { return saved }
+  }
 }
 
 // Returns the changes to save, and the passages that the dancer loses by this. Those can be fewer
 // than the new losses in the changes, if an earlier build left some unsaved.
-//
-// `own` needn't have anyone else's abilities, since only this dancer's losses are recorded.
 fn after_restating(
   made: Piece,
   cast: [DancerId],
   before: Changes,
-  own: Map<DancerId, Abilities>,
-  dancer: DancerId,
-  stated: Abilities,
+  restating: Restating,
 ) -> (Changes, List<Name>) {
   claim every name: Text {
     result.0.fates.get(name) == before.fates.get(name)
-      or (before.fates.get(name) == Fate.reassigned(dancer)
-        and result.0.fates.get(name) == Fate.lost(dancer))
+      or (before.fates.get(name) == Fate.reassigned(restating.dancer)
+        and result.0.fates.get(name) == Fate.lost(restating.dancer))
   }
 
-  var judged = restore(made, cast, before, own), after = copy before
-  lost = judged.restate(dancer, stated)
+  var judged = restore(made, cast, before, restating.own), after = copy before
+  lost = judged.restate(restating.dancer, restating.stated)
   for at, fate in judged.plan.fates {
-    if fate == :lost(dancer) { after.fates[judged.plan.passage(at).name] = fate }
+    if fate == :lost(restating.dancer) { after.fates[judged.plan.passage(at).name] = fate }
   }
 
   (after, lost.map(at => judged.plan.passage(at).name))
