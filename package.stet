@@ -8,6 +8,7 @@ limits src/main.stet
   // One file says which rows a statement can reach. Plain SQL can reach any.
   only src/access may use server/tables
   only src/saved_tours may use src/access.abilities_of, src/access.tours_danced_by
+  only src/tokens may use src/access.token_owner, src/access.account_with_token
   nobody may use db.unchecked
 
   // The library looks a token up as its request begins to arrive, and it may have ended since. So

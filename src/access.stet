@@ -1,11 +1,8 @@
-// Who is calling, and which rows they may reach. A statement takes each table from one of these
+// Which rows each kind of caller may reach. A statement takes each table from one of these
 // functions, and the library adds the owner's condition, so a handler can't forget it.
 
-import error
 import json { Json }
-import keys
 import sql { Row }
-import server/auth
 import server/db { Tx }
 import server/http { SignedIn, Staff }
 import server/tables
@@ -13,6 +10,7 @@ import server/verbs
 import ./name { Name }
 import ./piece { DancerId, Piece, Script }
 import ./stated_abilities { StatedAbilities }
+import ./tokens { Bearer }
 
 // ## Callers
 
@@ -24,34 +22,7 @@ pub Rank is Row
 // The first migration adds this account, which is a director's.
 pub const admin_id = 1
 
-// Whose token a request had when it began to arrive. The admin's has no hash, since it isn't
-// stored.
-pub type Bearer { account_id: Int, token_hash: [u8; 32]? }
-
 pub type Router = http.Router<Bearer>
-
-data TokenOwner is Row { id: Int, rank: Rank }
-
-// The admin's token is a setting. Every other is stored, as its hash.
-pub fn sign_in(request: http.SignInRequest, admin_token: keys.Key) -> auth.SignIn<Bearer> {
-  proof = auth.verify_key("ADMIN_TOKEN", request.bearer(), admin_token) catch e {
-    return auth.key_unavailable(e)
-  }
-
-  if proof is not none {
-    admin = Bearer { account_id: admin_id, token_hash: none }
-    return auth.by_proof_lookup_with_id(proof, _ => :found(admin, Int(Rank.director)), id_of)
-  }
-
-  auth.by_hash_with_id(request.bearer(), find_bearer, id_of)
-}
-
-fn find_bearer(hash: [u8; 32]) -> auth.LookupResult<Bearer> {
-  owner = Accounts.whole().find_by_token<TokenOwner>("token_hash", hash) else return :unknown
-  :found(Bearer { account_id: owner.id, token_hash: hash }, Int(owner.rank))
-}
-
-fn id_of(bearer: Bearer) -> Text { "{bearer.account_id}" }
 
 // Anyone whose token still works in this transaction.
 pub check Member { signed_in: SignedIn<Bearer> }
@@ -59,10 +30,10 @@ pub check Member { signed_in: SignedIn<Bearer> }
 pub Member is verbs.Caller<Bearer> {
   checks = ["current token"]
 
-  fn enter(by: SignedIn<Bearer>, request: http.Request) { check_before_repeat(by, request) }
+  fn enter(by: SignedIn<Bearer>, request: http.Request) { tokens.check_before_repeat(by, request) }
 
   fn admit(take by: SignedIn<Bearer>, _given: (), edit tx: Tx) -> Member {
-    hold_token(by, edit tx)
+    tokens.admit(by, edit tx)
     Member { signed_in: by }
   }
 }
@@ -76,45 +47,13 @@ pub Director is verbs.Caller<Bearer> {
   checks = ["current token"]
 
   fn enter(by: Staff<Bearer>, request: http.Request) {
-    check_before_repeat(http.caller_of_staff(by), request)
+    tokens.check_before_repeat(http.caller_of_staff(by), request)
   }
 
   fn admit(take by: Staff<Bearer>, _given: (), edit tx: Tx) -> Director {
-    hold_token(http.caller_of_staff(by), edit tx)
+    tokens.admit(http.caller_of_staff(by), edit tx)
     Director { staff: by }
   }
-}
-
-// If `admit` refuses a repeat of a write, the library replies 409 and not 401. This comes first.
-fn check_before_repeat(caller: SignedIn<Bearer>, request: http.Request) {
-  if request.header("idempotency-key") is none { return }
-  db.snapshot(tx => hold_token(caller, edit tx))
-}
-
-// Fails with 401 if the caller's token has ended. In a change, it then can't end until the commit.
-fn hold_token(caller: SignedIn<Bearer>, edit tx: Tx) {
-  hash = caller.id.token_hash else return
-  id = caller.id.account_id
-  account = Accounts.writable(caller.owner()).where("token_hash = {hash}")
-
-  // The database is asked, since a route that writes also admits its caller in snapshots.
-  is_snapshot = tx.one<Bool>(
-    "select current_setting('transaction_read_only')::boolean from {account}"
-  ) else fail error.new(401, "sign in to do this")
-  if is_snapshot { return }
-
-  // A change doesn't see a token end after its first statement. But locking the row then conflicts,
-  // and it's run again from the top.
-  _ = tx.one<Int>("select 1 from pg_advisory_xact_lock_shared(hashtextextended('token', {id}))")
-  _ = tx.one<Int>("select id from {account} for share")
-}
-
-// Ends an account's token, once the changes that hold it are over. Fails with 404 if there's no
-// such account.
-pub fn replace_token(director: Director, edit tx: Tx, id: Int, hash: [u8; 32]) {
-  // This lock is granted in order, unlike a row's, so a stream of changes can't keep it waiting.
-  _ = tx.one<Int>("select 1 from pg_advisory_xact_lock(hashtextextended('token', {id}))")
-  tx.must_change("update {all_accounts(director)} set token_hash = {hash} where id = {id}")
 }
 
 // ## Accounts
@@ -132,6 +71,19 @@ pub fn all_accounts(director: Director) -> sql.Writable<Accounts, sql.Everyone> 
 
 pub fn own_account(caller: Member) -> sql.Rows<Accounts> {
   Accounts.readable(caller.signed_in.owner())
+}
+
+pub data TokenOwner is Row { id: Int, rank: Rank }
+
+// This and the next are for finding out who is calling. package.stet lets only tokens.stet use
+// them.
+pub fn token_owner(hash: [u8; 32]) -> TokenOwner? {
+  Accounts.whole().find_by_token<TokenOwner>("token_hash", hash)
+}
+
+// The caller's account, as long as it still has this token.
+pub fn account_with_token(caller: SignedIn<Bearer>, hash: [u8; 32]) -> sql.Writable<Accounts> {
+  Accounts.writable(caller.owner()).where("token_hash = {hash}")
 }
 
 // ## Abilities

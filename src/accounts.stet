@@ -15,6 +15,7 @@ import ./new_names
 import ./refusals
 import ./saved_tours
 import ./stated_abilities { NewAbilities, ShownAbilities, StatedAbilities }
+import ./tokens
 
 pub fn add_routes(edit router: access.Router) {
   router.change("POST /accounts", add_account)
@@ -27,7 +28,7 @@ pub fn add_routes(edit router: access.Router) {
   })
 
   // A token is never stored, so a retry can't be sent the same one. It gets a new one.
-  router.change("POST /accounts/:id/token", replace_token, key: :ignored)
+  router.change("POST /accounts/:id/token", issue_token, key: :ignored)
 }
 
 data NewAccount is Json { name: Name, rank: Rank }
@@ -47,13 +48,13 @@ fn add_account(
 }
 
 // The account's last token stops working. The admin's is a setting, which no request can end.
-fn replace_token(director: Director, edit tx: Tx, id: Int) -> http.Response {
+fn issue_token(director: Director, edit tx: Tx, id: Int) -> http.Response {
   if id == access.admin_id {
     fail refusals.conflict("admin_token", "To replace the admin's token, change ADMIN_TOKEN.")
   }
 
   token = auth.new_token()
-  access.replace_token(director, edit tx, id, token.hash)
+  tokens.replace(director, edit tx, id, token.hash)
   http.json_with_token(201, "token", token)
 }
 

@@ -14,6 +14,7 @@ import ./database
 import ./pieces
 import ./privacy  // so that its claims are proved
 import ./refusals
+import ./tokens
 import ./tour_routes
 
 fn add_routes(edit router: access.Router) {
@@ -51,7 +52,7 @@ fn main() {
         host,
         port,
         http_config,
-        request => access.sign_in(request, admin_token),
+        request => tokens.sign_in(request, admin_token),
         refusals.respond,
         add_routes,
       )
