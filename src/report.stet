@@ -39,7 +39,7 @@ pub data Unfilled {
 pub data Candidate {
   role: Name,
   can_take: Bool,
-  obstacle: Text? = none,
+  obstacle: Literal? = none,
   details: Flat<Details> = Flat(Details {}),
 }
 
