@@ -22,54 +22,37 @@ These also hold when a dancer restates just as a director changes one of their c
 
 ## Other rules
 - One service is one company, so every director can change every touring copy.
-- An offer takes effect at once. Its dancer needn't accept it, and a director can overrule it.
-- A remaining role's own passages are never dropped, whatever its dancer states. If they don't fit, the
-  director gets warnings, which block nothing. A dancer whose own passages exceed their most time on
-  stage takes nothing over.
-- `skills` and `crossing_seconds` are always required. A limit that a request leaves out stays as last
-  stated, and `null` withdraws it.
-- Crossing isn't rest, so where a dancer changes sides the gap has to cover both. Only the
-  neighboring passages on their sheet count.
-- The most time on stage is for each copy, and counts the dancer's own passages. Exactly that much
-  is allowed.
-- `needs_rest` is given only if no other obstacle but `over_limit` applies, and `over_limit` only if
-  none does. That goes for a whole request of decisions too. A refusal for either names a passage
-  that the request gave out, if one has that obstacle.
-- A sheet may name a dancer's new partner, though that shows that the partner has the passage's
-  skills. Rule 8 allows it, and README.md lists what can be worked out.
-- A dancer has one role in a piece, and a copy starts with the piece's cast. To recast or correct a
-  piece, add it again.
-- Partners have to share at least a second on stage. It's enough for one to name the other.
-- Unless its dancer needs rest, a passage may start in the second that another ends. Coming back on
-  the same side takes no time.
-- A dancer who hasn't stated their abilities is offered nothing, not even a passage with no skills.
-- Skills and names are matched by their exact spelling, so "fußarbeit" isn't "fussarbeit". Skills
-  have to be in lower case, with their accents composed (NFC).
-- A skill that's listed again counts as new. So a dancer whose saved list has a hidden character has
-  to take it out when they next restate, and loses any passage that needs that very spelling.
-- Passages with the fewest takers are offered first. Among those with equally many, the longer goes
-  first, and then the earlier. Each goes to the taker with the least time on stage, or on a tie to
-  the earlier role. A removal needn't find the best arrangement. It places them one at a time, so a
-  director may find one that fills more. A dancer whose limits rule a passage out isn't a taker.
-- A removal offers all that the role danced, including what it had taken over. It doesn't offer what
-  was already cut or unfilled, and nor does a dancer's new skill.
-- A role that comes back has its place in the piece's order again, and all of its own passages,
-  whatever became of them and whatever its dancer has stated. It doesn't get back what it had taken
-  over, and nothing is offered. A `lost_by` ends on its own passages, and stays on any other, even one
-  that names this role.
-- The last role can't be removed, and a remaining role's own passages can't be cut or moved.
-- The decisions in one request are made together or not at all. Taking a passage away is refused if
-  it carried its dancer across to another that they took over, unless that one goes too.
-- A dancer who restates their abilities keeps the set of their passages that fits all that they now
-  state, limits included, and has the most seconds on stage. Between two such sets, they keep the one
-  with the latest passage that the other lacks. Easing a limit brings nothing back.
-- A copy whose dancer restated before losses were saved is settled by today's rules, from how a
-  director last left it. So its sheets can change once, at the upgrade.
-- A partnership needs rehearsal as a `new_pairing` if either passage was reassigned, or as
-  `partner_missing` if just one of the two is cut or unfilled.
 - Accounts aren't deleted. A director shuts out anyone but the admin by issuing a token and not
   handing it over. A dancer who's shut out is still given passages, by what they last stated.
 - Issuing a token waits for the changes that the last one is in the middle of making, and those stand.
   One whose reply is a copy may then get 409 `already_done` in place of that reply.
-- A piece has at most 40 roles, 500 passages and 4 MiB of JSON. A passage has at most 20 skills and
-  20 partners, a dancer 100 skills, and a name 100 characters. No time is over 24 hours.
+- A repeat of a restating under the same `idempotency-key` gets the same reply. What was lost earlier
+  is never counted again.
+- Skills and names are matched by their exact spelling, so "fußarbeit" isn't "fussarbeit", and nor do
+  letters that only look alike match. A skill's accents have to be composed (NFC).
+- A hidden character is a control character (Unicode's category Cc). In a skill, it's also any space
+  but U+0020, and any formatting character (Cf) but the joiners U+200C and U+200D.
+- What was saved with a hidden character can still be used. But a skill that's listed again counts as
+  new, so its dancer has to take it out when they next restate, and loses any passage that needs it.
+- It's enough for one of two partners to name the other.
+- Unless its dancer needs rest, a passage may start in the second that another ends. Coming back on
+  the same side takes no time, and only the neighboring passages on a sheet count. If both are too
+  close for a rest, the earlier one is the `other_passage`.
+- A sheet may have exactly its dancer's most time on stage. A dancer whose own passages exceed it
+  takes nothing over.
+- An offer takes effect at once, and its dancer needn't accept it. What was already cut or unfilled is
+  never offered again, whether by a later removal or because a dancer lists a new skill.
+- Taking a passage away is refused if it carried its dancer across to another that they took over,
+  unless that one goes too.
+- A request of decisions is refused with `needs_rest` only if no obstacle but `over_limit` applies to
+  any of it, and with `over_limit` only if no other does. Either names a passage that the request gave
+  out, if one has that obstacle.
+- A `lost_by` stays when the role that it names is removed or comes back. A decision ends it even if
+  its outcome is `unfilled`.
+- Warnings are always current, and come by role, in the piece's order. A dancer who has stated nothing
+  gets just `nothing_stated`. Otherwise each own `passage`, in order of time, gets `lacks_skill` for the
+  first skill that's missing, and then `cannot_cross_from` or else `needs_rest` if the one before it
+  is too close. `over_limit` comes last.
+- A copy whose dancer restated before losses were saved is settled by today's rules, from how a
+  director last left it, so its sheets can change once, at the upgrade. A passage that an earlier
+  build's return left unfilled has no `lost_by`.

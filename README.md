@@ -1,30 +1,39 @@
 # A Dance for Fewer Dancers
 
-A dance company's HTTP service, on Postgres. It copies a piece for a smaller cast, and folds a
-removed role's passages into the roles that remain. Dancers state their own skills, crossing time,
-rest and most time on stage. A director removes a role from a touring copy, and gets new running
-sheets, the passages that nobody could take, and the partnerships that need rehearsal. When its
-dancer rejoins the tour, the role can be brought back.
+A wheelchair dance company often tours with fewer dancers than a piece was made for. This HTTP
+service copies a piece for a smaller cast. A director removes a role from a touring copy, and the
+service gives its passages to the dancers who can take them. It replies with new running sheets, the
+passages that nobody could take, and the partnerships that need rehearsal.
 
 ## Running it
-It needs Postgres 14 or later. `stet build` writes the program to tmp/main, which makes its tables
-when it starts. `HOST` and `PORT` default to 127.0.0.1 and 8080, and `HOSTS` lists any other names
-that it's called by. `ADMIN_TOKEN` signs in the first director, the admin. It's their only
-token, so change it to shut out whoever knows it.
-
-    export ADMIN_TOKEN=$(openssl rand -hex 16)
-    DATABASE_URL=postgres://user:password@localhost/dance tmp/main
-
-To try it on a development database, run `sh kit/bin/with-database tmp/main` instead. Then, with the
-same `ADMIN_TOKEN` and an empty database:
+It needs Postgres 14 or later. These commands build it, and start it on a development database:
 
 ```sh
-as() { token=$1 path=$2; shift 2; curl -s -H "Authorization: Bearer $token" "127.0.0.1:8080$path" "$@"; echo; }
+stet build
+export ADMIN_TOKEN=$(openssl rand -hex 16)
+sh kit/bin/with-database tmp/main &
+```
 
-# Three dancers, whose ids are 2, 3 and 4. Cy signs in and says what they can do.
+To use your own database, run `DATABASE_URL=postgres://user:password@localhost/dance tmp/main`
+instead. The program makes its tables when it starts. `ADMIN_TOKEN` signs in the first director, the
+admin, and has to be at least 16 bytes. `HOST` and `PORT` default to 127.0.0.1 and 8080, and `HOSTS`
+lists any other names that the server is called by. `GET /healthz` replies "ok" once it's up.
+
+## An example
+Once the server is up on an empty database, run this in the same shell. Each `#>` line shows what
+comes back.
+
+```sh
+as() { token=$1 route=$2; shift 2; curl -s -H "Authorization: Bearer $token" "127.0.0.1:8080$route" "$@"; echo; }
+
 for name in Ann Bo Cy; do as $ADMIN_TOKEN /accounts --json '{"name": "'$name'", "rank": "dancer"}'; done
+#> {"id":2}
+#> {"id":3}
+#> {"id":4}
+
 CY=$(as $ADMIN_TOKEN /accounts/4/token -X POST | cut -d'"' -f4)
-as $CY /me/abilities -X PUT --json '{"skills": ["tilt", "spin"], "crossing_seconds": 20}'
+as $CY /me/abilities -X PUT --json '{"skills": ["tilt"], "crossing_seconds": 20}'
+#> {"lost_count":0,"lost":[]}
 
 as $ADMIN_TOKEN /pieces --json '{"title": "Tides", "roles": [
   {"name": "Moon", "dancer_id": 2, "passages": [
@@ -32,226 +41,209 @@ as $ADMIN_TOKEN /pieces --json '{"title": "Tides", "roles": [
     {"name": "eclipse", "start": 100, "end": 130, "entry": "right", "exit": "left", "skills": ["wheelie"]}]},
   {"name": "Sea", "dancer_id": 3, "passages": [
     {"name": "swell", "start": 0, "end": 50, "entry": "right", "exit": "right"}]},
-  {"name": "Wind", "dancer_id": 4, "passages": [
-    {"name": "gust", "start": 60, "end": 90, "entry": "left", "exit": "left"}]}]}'
+  {"name": "Wind", "dancer_id": 4, "passages": []}]}'
+#> {"id":1}
 
-# Without the Moon, Cy takes "pull" and rehearses it with Bo. Nobody can take "eclipse", so it's cut.
-as $ADMIN_TOKEN /tours --json '{"piece_id": 1, "name": "Spring"}'
+as $ADMIN_TOKEN /tours --json '{"piece_id": 1, "name": "Spring"}' | cut -d, -f1-3
+#> {"id":1,"name":"Spring","piece_id":1
+
 as $ADMIN_TOKEN /tours/1/removals --json '{"role": "Moon"}'
-as $ADMIN_TOKEN /tours/1/decisions --json '{"decisions": [{"passage": "eclipse", "outcome": "cut"}]}'
-as $CY /tours/1/sheet
-
-# Ann rejoins the tour, and has "pull" and "eclipse" again.
-as $ADMIN_TOKEN /tours/1/returns --json '{"role": "Moon"}'
+#> {"id":1,"name":"Spring","piece_id":1,"removed_roles":["Moon"],
+#>  "running_sheets":[
+#>   {"role":"Sea","dancer_id":3,"stage_seconds":50,"added_seconds":0,"cues":[
+#>    {"passage":"swell","start":0,"end":50,"entry":"right","exit":"right","skills":[],
+#>     "partners":[{"passage":"pull","role":"Wind"}]}]},
+#>   {"role":"Wind","dancer_id":4,"stage_seconds":40,"added_seconds":40,"cues":[
+#>    {"passage":"pull","start":0,"end":40,"entry":"left","exit":"right","skills":["tilt"],
+#>     "partners":[{"passage":"swell","role":"Sea"}],"taken_from":"Moon"}]}],
+#>  "reassigned":[{"passage":"pull","from_role":"Moon","to_role":"Wind"}],
+#>  "cut":[],
+#>  "unfilled":[{"passage":"eclipse","from_role":"Moon","start":100,"end":130,"candidates":[
+#>   {"role":"Sea","can_take":false,"obstacle":"nothing_stated"},
+#>   {"role":"Wind","can_take":false,"obstacle":"lacks_skill","skill":"wheelie"}]}],
+#>  "rehearsals":[{"reason":"new_pairing","between":[{"passage":"pull","role":"Wind"},{"passage":"swell","role":"Sea"}]}],
+#>  "warnings":[{"role":"Sea","obstacle":"nothing_stated"}]}
 ```
 
-## Routes
-| Route | Who | What it does |
-|-|-|-|
-| `POST /accounts`, `GET /accounts` | Directors | Adds a `dancer` or a `director`, or lists them with their abilities |
-| `POST /accounts/:id/token` | Directors | Issues a token, and ends the last one. The admin's is refused with 409 |
-| `GET /me`, `PUT /me/abilities` | Anyone signed in | Shows or states their own skills, crossing time and limits, and says which passages that cost them |
-| `POST /pieces` | Directors | Adds a piece, which can't be changed afterward |
-| `GET /pieces`, `GET /pieces/:id`, `GET /tours` | Anyone signed in | Reads pieces, and lists touring copies |
-| `POST /tours`, `GET /tours/:id`, `DELETE /tours/:id` | Directors | Makes, shows or deletes a touring copy |
-| `POST /tours/:id/removals` | Directors | Removes a role, and offers its passages to the rest |
-| `POST /tours/:id/returns` | Directors | Brings a removed role back, with all of its own passages |
-| `POST /tours/:id/decisions` | Directors | Sets each passage's `outcome`: `cut`, `unfilled`, or `reassigned` with a `role` |
-| `GET /tours/:id/sheet` | Its cast | The caller's own running sheet and rehearsals |
-| `GET /healthz` | Anyone | Says that the server is up |
+The last reply is one line, which is broken up here. Cy has taken over "pull", and has to rehearse it
+with Bo. Nobody can take "eclipse", since Bo has stated nothing and Cy hasn't listed its skill.
 
-Once a token has been ended, a request with it gets 401 and changes nothing, even one that had begun
-to arrive. What was done before then stands. A repeat of a saved write may get 409 `already_done` instead,
-and it too changes and shows nothing.
+## Requests
+A request carries its token as in the example. Times are whole seconds from 0 to 86,400, and sides
+are `left` and `right`. A list takes a `limit` of up to 100, and `after`, which is the last page's
+`next`. A write may carry an `idempotency-key` header, so that a repeat isn't carried out twice.
 
-A touring copy is shown as `removed_roles`, `running_sheets`, `reassigned`, `cut`, `unfilled`,
-`rehearsals` and `warnings`. Each unfilled passage has `candidates`, which say whether each remaining
-role `can_take` it, or else its `obstacle`: `nothing_stated`, `lacks_skill`, `own_partner`, `busy`,
-`cannot_cross_from`, `cannot_cross_to`, `needs_rest` or `over_limit`. A decision that would break a
-rule gets 409, with the same word as its `code`. Every running sheet has `stage_seconds`, its total,
-and `added_seconds`, the part that was taken over.
+A name or a skill has 1 to 100 characters, and a skill is in lower case. A new one with a hidden
+character gets 400 `hidden_character`, with the `field` and the `character`.
 
-When a dancer restates, each of their sheets is judged as it then stands. What they took over and
-no longer fits becomes unfilled, and isn't offered to the others. Its `lost_by`, which only directors
-see, names the role that lost it. It stays that way until an accepted decision names the passage,
-even as `unfilled`, or the role that it was made for comes back. Listing the skill again doesn't
-bring it back, and removing the role that lost it doesn't clear `lost_by`. Restating goes through
-every copy in which the dancer has taken something over, so it takes longer the more of those there
-are.
+## What a director does
+### Accounts
+`POST /accounts` adds a `dancer` or a `director`, and `GET /accounts` lists them with their
+abilities. `POST /accounts/:id/token` issues an account's token, and ends its last one. For the admin
+that gets 409 `admin_token`, so change `ADMIN_TOKEN` instead.
 
-`PUT /me/abilities` replies 200 with `lost_count`, which is how many passages that request took off the
-caller's sheets in all copies. `lost` has the first 100 of them, by the copy's id and then in order of
-time, as in `{"tour_id": 1, "passage": "pull"}`. What was lost earlier isn't counted. A repeat under the
-same `idempotency-key` gets the same reply.
+A request whose token has ended gets 401 and changes nothing, even if it had begun to arrive. There
+is one limit to that: a repeat of a saved write may get 409 `already_done` instead, though it too
+changes and shows nothing.
 
-Times are whole seconds from the start of the piece, and sides are `left` and `right`. A passage's
-`partners` name the passages that are danced with it. Lists take `limit` and `after`, and a write
-may carry an `idempotency-key` header.
+Directors are trusted not to sign in as a dancer. Nothing stops one who does, and the dancer would
+only see their own token stop working.
 
-A new name or skill can't have a control character (Unicode's category Cc). Nor can a new skill have
-any space but U+0020, or a formatting character (Cf) other than the joiners U+200C and U+200D. The
-refusal is a 400 whose `code` is `hidden_character`, with the `field`, and the `character` written
-like U+200B. What was saved with such characters can still be used. Spellings that only look alike
-are still different skills, such as "spin" with a Cyrillic letter for its p, or with a joiner in it.
+### Pieces
+`POST /pieces` adds a piece, which can never be changed or deleted. It can have 40 roles, 500 passages
+and 4 MiB of JSON. A passage can need 20 skills, and name 20 `partners`, which are the passages that
+are danced with it. A piece that can't be danced gets 400, with one of these as its `code`:
 
-## Bringing a role back
-`POST /tours/:id/returns` takes a `role`, and replies with the copy. The role has its place in the
-piece's order again, and all of its own passages, whether they were reassigned, cut or unfilled. If
-they don't fit its dancer, the copy has warnings. It doesn't get back what it had taken over, and
-nothing is offered. A role that's in the cast gets 409 `already_in_cast`, and one that the piece lacks
-gets 400 `unknown_role`.
+| Code | Why |
+|-|-|
+| `no_roles`, `too_many_roles`, `too_many_passages` | The piece is empty or too large. |
+| `repeated_role`, `repeated_passage` | Two roles or two passages have the same name. |
+| `unknown_dancer`, `dancer_in_two_roles` | A role's dancer has no account, or has another role. |
+| `overlap` | Two of a role's passages overlap. |
+| `unknown_partner`, `own_partner`, `partners_never_meet` | A partner isn't another passage that shares a second on stage. |
 
-The other removed roles' passages stay as they are, with one exception. A passage that goes back may
-have carried its dancer across the stage, so that they now haven't the time to get to or from another
-that they took over. They then keep the passages that fit and have the most seconds. The rest become
-unfilled, with a `lost_by` that names their role, and that lasts and ends as it does after a restating.
-Any that an earlier build left unfilled in this way have none.
+### Touring copies
+`POST /tours` copies a piece for its full cast, `GET /tours/:id` shows the copy, and
+`DELETE /tours/:id` deletes it. Making or changing a copy replies with it as it now is, even to a
+repeat, or with 409 `already_done` if it has since been deleted. The example shows its parts:
+- A running sheet's `stage_seconds` is its total, and `added_seconds` is the part that was taken over.
+- An unfilled passage's `candidates` say whether each remaining role could take it, or else give the
+  first obstacle below that applies.
+- A partnership needs rehearsal as a `new_pairing` if either passage was reassigned, or as
+  `partner_missing` if just one of them is no longer danced.
+- A remaining role always keeps its own passages. If they don't fit its dancer, `warnings` gives the
+  obstacles, which block nothing.
 
-## Rest, and the most time on stage
-Beside `skills` and `crossing_seconds`, which it always needs, `PUT /me/abilities` takes two limits.
-Each is whole seconds from 0 to 86,400. One that's left out stays as last stated, and `null`
-withdraws it. `GET /me` and `GET /accounts` show each only while it's stated.
-- `rest_seconds` is the rest that a dancer needs before and after a passage that they take over.
-  Crossing isn't rest, so where they change sides the gap has to cover both. The obstacle is
-  `needs_rest`, with the neighbor as `other_passage`, or the earlier one if both are too close.
-- `max_stage_seconds` is the most that they'll dance in any one copy, with their own passages. If
-  those alone are more, they keep them and take nothing over. The obstacle is `over_limit`, and
-  `seconds_over` says by how much the sheet would exceed the limit with this passage.
+| Obstacle | Why the dancer can't take the passage |
+|-|-|
+| `nothing_stated` | They haven't stated their abilities. |
+| `lacks_skill` | They haven't listed its `skill`. |
+| `own_partner`, `busy` | They're on stage then, in the `other_passage`, which is its partner or isn't. |
+| `cannot_cross_from`, `cannot_cross_to` | They couldn't change sides in time, from or to the `other_passage`. |
+| `needs_rest` | They wouldn't have their rest between it and the `other_passage`. |
+| `over_limit` | Their sheet would exceed their most time on stage, by `seconds_over`. |
 
-These two come after every other obstacle, in that order. A director can't overrule them, but can make
-room by taking another passage away in the same request. A dancer who tightens a limit keeps the
-passages that fit and have the most seconds, and easing it brings nothing back.
+### Removing a role
+`POST /tours/:id/removals` takes a `role`, and offers all that it danced to the rest of the cast,
+including what it had taken over. The passages that the fewest dancers can take go first, then the
+longer, and then the earlier. Each goes to whichever of those dancers has the least time on stage, or
+on a tie to the earlier role. What nobody can take is unfilled. Passages are placed one at a time, so
+a director may find an arrangement that fills more.
 
-## Warnings
-A remaining role's own passages are never dropped. If they don't fit its dancer, the copy's `warnings`
-say so. Those are always current, block nothing, and are only shown to directors. Each has a `role`
-and an `obstacle`, and they come by role, in the piece's order:
-- A dancer who has stated nothing gets just `nothing_stated`.
-- Otherwise each own `passage`, in order of time, gets `lacks_skill` with the first `skill` that's
-  missing. Then, if the one before it on the sheet is also their own and too close, it gets
-  `cannot_cross_from` or else `needs_rest`, with that `other_passage`.
-- Last comes `over_limit`, with `seconds_over`, if their own passages exceed their limit.
+### Deciding on passages
+`POST /tours/:id/decisions` overrules a removal. Its decisions are made together or not at all, so two
+dancers can swap, and taking one passage away can make room for another:
 
-## Directors are trusted
-Directors issue the tokens, and are trusted not to sign in as a dancer. Nothing stops one who does:
-they could state skills in that dancer's name, and then give them a passage that needs those. The
-dancer would only see their own token stop working.
+```json
+{"decisions": [{"passage": "eclipse", "outcome": "cut"}, {"passage": "pull", "outcome": "reassigned", "role": "Wind"}]}
+```
 
-## What a dancer can learn of the others
+An `outcome` can also be `unfilled`. A director can't overrule an obstacle.
+
+### Bringing a role back
+`POST /tours/:id/returns` takes a `role`, which has its place in the cast again, and all of its own
+passages. It doesn't get back what it had taken over, and nothing is offered. A passage that goes back
+may have carried its dancer across the stage to another, which they can then lose (see below).
+
+### When a change is refused
+| Status and code | Why |
+|-|-|
+| 400 `unknown_role`, `unknown_passage` | The piece has no such role or passage. |
+| 400 `repeated_passage` | Two decisions name the same passage. |
+| 409 `already_removed`, `last_role` | The role to remove is already out, or is the only one left. |
+| 409 `already_in_cast` | The role to bring back hasn't been removed. |
+| 409 `role_not_removed` | A decision names a remaining role's own passage. |
+| 409 `not_in_cast` | A decision gives a passage to a removed role. |
+| 409 with an obstacle | After the decisions, that `role` couldn't dance that `passage`. |
+
+## What a dancer does
+Anyone who is signed in can read `GET /pieces`, `GET /pieces/:id` and `GET /tours`. A dancer in a
+copy's cast gets their own running sheet and rehearsals from `GET /tours/:id/sheet`.
+
+### Stating abilities
+`PUT /me/abilities` states these four, and `GET /me` shows them. The first two are always needed. The
+others are limits, which stay as they were if they're left out, and are withdrawn by `null`.
+- `skills` lists up to 100 skills.
+- `crossing_seconds` is the time that they need to get from one side to the other, off stage.
+- `rest_seconds` is the rest that they need before and after a passage that they take over. Crossing
+  isn't rest, so where they change sides the gap has to cover both.
+- `max_stage_seconds` is the most that they'll dance in any one copy, counting their own passages.
+
+### Losing a passage
+When a dancer restates, or a role comes back, what they've taken over may no longer fit. They keep the
+set that fits and has the most seconds, or on a tie the one with the latest passage that the other
+lacks. The rest are lost. A lost passage is unfilled, isn't offered to anyone, and has a `lost_by` that
+tells directors which role lost it. It stays lost until a decision names it or its own role comes
+back, even if the dancer lists the skill again or eases the limit.
+
+A restating goes through all of the dancer's copies, so it takes longer the more they have. Its
+reply's `lost_count` is how many passages it cost them, and `lost` lists the first 100, by copy and
+then by time, as in `{"tour_id": 1, "passage": "pull"}`.
+
+### What other dancers can learn
 No route shows a dancer what another has stated. But anyone can read a piece, and a sheet says who
-now dances each partner's passage, so a dancer can work out that:
-- A partner who has taken a passage over has listed its skills, and can cross in the time it allows.
-  They need no more rest than the gaps around it, and any limit that they have on their time on stage
-  is at least its length and that of their own passages together.
-- If a partner's passage is no longer danced, they may have withdrawn a skill, need longer to cross
-  or to rest, or have lowered their time on stage. The sheet doesn't say which, or whether a director
-  took it back. But the piece may rule some of those out. If the passage needs no skill and no
-  crossing, it was a limit or a director, and if it's also far from all others, it wasn't rest.
-- If a removal gives them a passage, those with less time on stage couldn't take it. If it leaves a
-  partner's passage unfilled, nobody could. Where skills, overlaps and crossings don't explain that,
-  the other has stated a limit, or has stated nothing at all.
-- If a partner's passage stops being danced just as a role comes back, the gap that this left is
-  likely too short for them to cross and rest in.
-- Put together over several passages or copies, what a partner kept and what they lost or couldn't
-  take can narrow down their rest or their most time on stage, even to the second.
+dances each partner's passage, so a dancer can work some of it out:
+- A partner who took a passage over has its skills, and their crossing, rest and limit allow it.
+- If a partner's passage stops being danced, it may no longer fit them. The sheet doesn't say why, or
+  whether a director took it back, but the piece or a role's return may leave only one reason.
+- If a removal gives a dancer a passage, those with less time on stage couldn't take it. If it leaves
+  one unfilled, nobody could, which can show that they have a limit or have stated nothing.
+- Over several passages or copies, this can narrow down a partner's rest or limit, even to the second.
 
-## What's proved, and what's tested
+## What's proved, and what's only tested
+`stet prove` checks the proofs, and `stet test --scripts` runs the tests.
+
 ### Proved
-The proofs start once the rows and the request have been read, and stop before a report or a sheet
-is put into its reply. They trust each route to call the proved code, with the real caller and the
-right copy. They don't rule out a panic or running out of time, so a change that "succeeds" below can
-still get 500.
+The proofs start once the rows and the request have been read, and stop before the reply is written.
+They trust each route to call the proved code with the real caller and the right copy. They don't rule
+out a panic or running out of time, so a change that "succeeds" here can still get 500.
 
-Of every piece:
-- The passages that copies work with are exactly those that the director wrote, each with its own
-  role and dancer. No two passages or roles share a name, and nobody has two roles.
-
-Of every touring copy, whatever was removed, brought back, decided or restated:
-- Nobody has two passages that overlap, is their own partner, or dances once their role is removed.
-- Whoever takes over a passage has listed all of its skills. Between it and the passages that they
-  dance just before and after it, they have their rest, and their crossing time on top if they change
-  sides. Nothing else that they dance is nearer to it than their rest.
-- Whoever has taken anything over has a sheet whose total is within their most time on stage.
-- No change to a copy alters the piece inside it.
-- A passage that a restating or a return takes off a sheet is lost by that sheet's role, unless it went
-  back to its own.
-- A lost passage stays lost, by the same role, until an accepted decision names it or the role that
-  it was made for comes back.
-
-Of a director's change, at the moment that it's made (its reply reads the copy again, so it may
-also show a later change):
-- A removal succeeds exactly when the role that it names is in the cast with another. It cuts
-  nothing, and moves only the passages that the role danced. It leaves one of those unfilled only if
-  no remaining dancer could add it to their sheet. Another arrangement may still fill more, and a
-  passage that was already unfilled stays so, even if someone could take it.
-- A return succeeds exactly when the role that it names is the piece's and has been removed. A
-  refused one changes nothing.
-- After a return, the cast is in the piece's order. The role has exactly its own passages, and nobody
-  else has one of them or gains any other.
-- A return leaves every other passage as it was, unless a dancer's sheet no longer fits without the
-  passages that they gave back. That dancer keeps the best set that fits, chosen as when they restate,
-  and the rest are lost.
-- Decisions give each passage that they name the outcome that was asked for, and leave the rest
-  alone. If they name only the piece's passages and roles, and no passage twice, they're refused
-  exactly when they'd break a rule above, or touch a remaining role's own passage.
-
-Of a dancer's restating, compared with the copy as it stood:
-- It adds to no sheet, and nobody else loses a passage. This dancer can only lose passages that they
-  took over, and loses none if those all still fit.
-- They keep the set that fits all that they state, limits included, and has the most seconds on
-  stage, and on a tie the one with the latest passage that the other lacks. Nothing that they lose
-  could be given back to them as things stand.
-- In each copy, the passages that it finds for the reply are exactly those that left this dancer's sheet,
-  in order of time. Naming them, adding them up over the copies and listing the first 100 are only tested.
-- What's written back to a copy differs only in passages that this dancer had and has now lost. That
-  those are exactly the ones above, in each of their copies, is only tested.
-
-Of what's shown:
-- Each role has one running sheet, unless it's listed as removed. Each passage that the director
-  wrote is on its own role's sheet if that role stays. Otherwise it's listed as cut, as unfilled, or
-  as reassigned to the role whose sheet has it. Those three lists have nothing else.
-- A sheet has its dancer's passages once each, in order of time, with their times, sides, skills and
-  origin. Each cue has all of its partners and no others, with the role that now dances each.
-  Its `stage_seconds` is the total of its cues, and `added_seconds` of those that were taken over.
-- The rehearsals are the partnerships that have changed and that someone still dances, once each,
-  with the right roles and reason. A dancer is given those that they're in.
-- An unfilled passage has `lost_by` exactly when it's lost, and that names the role that lost it.
-- A candidate `can_take` a passage exactly when they're free, have its skills, have their crossing
-  time and rest, and would be within their most time on stage.
-- A role has a warning exactly when it remains, and its dancer has stated nothing, or lacks the
-  skills, crossing time, rest or time on stage for their sheet. What the warnings say, and their
-  order, are only tested.
-- Once it's settled who dances what, a dancer's reply from `GET /tours/:id/sheet`, or its refusal,
-  doesn't depend on what anyone has stated. If others state something new, it changes only if one of
-  them loses a passage that's danced with this dancer. Who dances what can still give things away, as
-  "What a dancer can learn of the others" says. How long the reply takes isn't covered.
-
-Of saving:
-- A piece is unchanged by being written as JSON and read back. So is what became of each passage in a
-  copy, as long as no dancer has restated in between.
+- **A piece** has exactly the passages that the director wrote, each with its own role and dancer. No
+  two roles or passages share a name, and nobody has two roles. No change to a copy alters its piece.
+- **In every copy,** nobody has two passages that overlap, is their own partner, or dances once their
+  role is removed. Whoever has taken a passage over has its skills, has their crossing time and rest
+  on both sides of it, and is within their most time on stage.
+- **A removal** succeeds exactly when its role is in the cast with another. It cuts nothing, moves only
+  what that role danced, and leaves one of those unfilled only if nobody could add it to their sheet.
+- **Decisions** give each passage that they name its outcome, and leave the rest alone. If they name
+  real passages and roles, and no passage twice, they're refused exactly when they'd break a rule of
+  every copy or touch a remaining role's own passage. Refused decisions change nothing.
+- **A return** succeeds exactly when its role has been removed, and otherwise changes nothing. The cast
+  is then in the piece's order, the role has exactly its own passages, and nobody else has one of them
+  or gains any other.
+- **A restating** adds to no sheet, and changes nobody else's. In each copy, the passages that it finds
+  for its reply are exactly those that left the sheet, in order of time. What it writes back differs
+  only in passages that this dancer had and has lost.
+- **After a restating or a return,** each dancer keeps the set that "Losing a passage" describes. So they
+  lose nothing if it all fits, and nothing that they could still take. The rest are marked as lost by
+  them, and stay so until an accepted decision names them or their own role comes back.
+- **A copy's reply** has one sheet for each remaining role. Each passage is on its own role's sheet, or
+  else is listed as cut, as unfilled, or as reassigned to the role whose sheet has it, and those lists
+  have nothing else. `lost_by` is there exactly when a passage is lost, and names the role that lost it.
+  `can_take` is true exactly when no obstacle applies. A remaining role has a warning exactly when its
+  dancer has stated nothing or its sheet doesn't fit them.
+- **A sheet** has its dancer's passages once each, in order of time, with the right times, sides, skills,
+  origins, partners and totals. The rehearsals are the partnerships that have changed and that someone
+  still dances, once each, with the right roles and reason. A dancer is given those that they're in.
+- **A dancer's own sheet,** or its refusal, doesn't depend on what anyone has stated, once it's settled
+  who dances what. If others restate, it changes only if a partner loses a passage that's danced with
+  this dancer. How long the reply takes isn't covered.
+- **A piece that's written as JSON** reads back unchanged. So does what became of each passage in a copy,
+  as long as no dancer has restated in between.
 
 ### Checked at run time
-- The database refuses to update or delete a piece, or to store a token for the admin.
-- Each time that a copy is loaded, its piece and its cast are checked again, and so is that the cast
-  agrees with which passages are kept. If one of those checks fails, the request gets 500.
+The database refuses to update or delete a piece, or to store a token for the admin. Each time that a
+copy is loaded, its piece and cast are checked again, and a damaged one gets 500.
 
 ### Only tested
-- The routes, the SQL, what Postgres gives back, and the replies' JSON. Generated copies are run
-  through the server beside one that's never saved, and each reply has to match, also after a kill.
-- That a script which can be danced is accepted, the order of a removal's offers, which dancer is
-  chosen, and the reasons that are given for an obstacle or a refusal. Generated copies are also
-  played through second by second, by a separate model.
-- That a limit which is left out stays as it was, that `null` withdraws it, and that a bad value is
-  refused.
-- That hidden characters are refused. Every control, formatting and space character is tried in each
-  kind of new name and skill.
-- Who may use each route, that only a dancer changes what they've stated, and that no other route
-  gives it away. The access test can't make up a passage that ends after it starts, so it notes that
-  it hasn't varied `POST /pieces`, and a scene does that.
-- That a return changes no other copy.
-- That only an account's latest token works. Each route is tried with a token that ends while the
-  request is arriving, and each write with one that ends while it's under way. package.stet keeps a new
-  route from taking one of the library's callers, which would skip that check.
-- That a removal finishes in time. Pieces of the largest size are drawn so that the offers go round
-  hundreds of times, with the longest skills.
-- Directors and dancers who act at once, in about 15 orders for each race, and the largest pieces.
+- The routes, the SQL and the replies' JSON are tested, as is the rule that a change touches no other
+  copy. Generated copies are run through the server beside one that's never saved, also after a kill.
+- Who gets a passage in a removal is tested against a separate model, which plays each copy second by
+  second. Tests also cover that a sound piece is accepted, and which reason a refusal, an obstacle or
+  a warning gives.
+- Tests cover that a restating saves its losses in every copy, and that its reply names and counts them.
+  They also cover leaving a limit out, withdrawing it, and refusing bad values and hidden characters.
+- Who may use each route is tested, as is the rule that only a dancer changes what they've stated and
+  that no other route gives it away. Each route is tried with a token that ends during the request.
+- Directors and dancers who act at once are tried in a dozen or so orders for each race. The largest
+  pieces are run through the built server, to see that each change finishes in time.
