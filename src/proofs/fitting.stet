@@ -482,6 +482,7 @@ proof fn choosing_is_right(saved: Plan, search: Search, chosen: Plan) {
   }
 
   claim every dancer: DancerId { rules.keeps_best(saved, chosen, dancer) } by {
+    // It's no worse than each other choice in turn.
     chosen_is_best(saved, search, chosen, dancer)
   }
 
